@@ -1,0 +1,1 @@
+// Reads potters' written firing schedules, and rewrites them as settings for a kiln's controller.
