@@ -1,1 +1,3 @@
 // Reads potters' written firing schedules, and rewrites them as settings for a kiln's controller.
+
+import ./src/units
