@@ -1,0 +1,234 @@
+// Groups tokens into the terms that a schedule is made of: quantities such as "80C an hour" or "two
+// and a half hours", and keywords such as "no faster than".
+
+import ./problem { Span }
+import ./tokens { Token }
+import ./units { Scale }
+
+pub table TimeUnit | minutes: Int {
+  hour             | 60
+  minute           | 1
+}
+
+pub type Unit = whole_number | decimal_number | degrees | degrees_per(TimeUnit) | minutes
+
+pub data Quantity { hundredths: Size, unit: Unit, scale: Scale? = none }
+  where hundredths < 1_000_000_000
+
+pub type Keyword = to | from | at | hold | lasting | separator
+
+pub type Meaning = quantity(Quantity) | keyword(Keyword)
+
+pub data Term { meaning: Meaning, span: Span }
+
+// Where one phrase begins with another, the longer has to come first.
+const keywords: List<(Text, Keyword)> = [
+  ("to", :to),
+  ("from", :from),
+  ("start at", :from),
+  ("start from", :from),
+  ("starting at", :from),
+  ("starting from", :from),
+  ("at", :at),
+  ("hold", :hold),
+  ("soak", :hold),
+  ("dwell", :hold),
+  ("for", :lasting),
+  ("then", :separator),
+  ("and", :separator),
+]
+
+// These add nothing to what the terms around them say. Any other unknown word is refused, since it
+// may be one like "not".
+const fillers: List<Text> = [
+  "a", "an", "the", "of", "with", "in", "over", "ramp", "rate", "speed", "fire", "go",
+]
+
+const below_twenty: List<Text> = [
+  "zero", "one", "two", "three", "four", "five", "six", "seven", "eight", "nine", "ten", "eleven",
+  "twelve", "thirteen", "fourteen", "fifteen", "sixteen", "seventeen", "eighteen", "nineteen",
+]
+
+const tens: List<Text> = [
+  "twenty", "thirty", "forty", "fifty", "sixty", "seventy", "eighty", "ninety",
+]
+
+table time_unit_named(word: Str) -> TimeUnit? {
+  "h" or "hr" or "hrs" or "hour" or "hours" => :hour
+  "m" or "min" or "mins" or "minute" or "minutes" => :minute
+  else                                      => none
+}
+
+table scale_named(word: Str) -> Scale? {
+  "c" or "celsius" or "centigrade" or "degc" => :celsius
+  "f" or "fahrenheit" or "degf"              => :fahrenheit
+  else                                       => none
+}
+
+pub fn read(text: [u8]) -> List<Term> {
+  all = tokens.split(text)
+  var terms = List<Term>(), at: Size = 0
+  while at < all.size {
+    decreases all.size - at
+
+    var cursor = Cursor { tokens: all[at..] }
+    first = all[at]
+    meaning = cursor.meaning()
+    if cursor.at == 0 { fail first.span.unreadable(:unknown_word) }
+    at += cursor.at
+    span = Span { start: first.span.start, end: all[at - 1].span.end }
+    if meaning is some(found) { terms.push(Term { meaning: found, span }) }
+  }
+
+  terms
+}
+
+// Each method that reads something moves past it, and stays where it is if that isn't there.
+type Cursor { tokens: [Token], at: Size = 0 } where at <= tokens.size
+
+// Returns none for a filler, which it moves past, and for an unknown word.
+fn Cursor.meaning(edit self) -> Meaning? {
+  if @quantity() is some(quantity) { return :quantity(quantity) }
+  if @tokens.get(@at)?.kind is some(:separator) {
+    @at += 1
+    return :keyword(:separator)
+  }
+
+  for (phrase, keyword) in keywords {
+    if @skip(phrase) { return :keyword(keyword) }
+  }
+
+  _ = @skip_one_of(fillers)
+  none
+}
+
+fn Cursor.quantity(edit self) -> Quantity? {
+  if @skip("half an hour") or @skip("half hour") { return length_of_time(3000) }
+  if @skip("a minute") { return length_of_time(100) }
+  if @skip("an hour") { return @rest_of_hours(100) }
+
+  number = try @number()
+  if number.unit is :minutes { return number }
+  match @time_unit() {
+    some(:hour) => return @rest_of_hours(number.hundredths)
+    some(:minute) => return length_of_time(number.hundredths)
+    none => {}
+  }
+
+  says_degrees = @skip_one_of(["degrees", "degree", "deg"])
+  scale = @scale()
+  unit = if @per_time_unit() is some(per) {
+    Unit.degrees_per(per)
+  } else if says_degrees or scale is not none {
+    Unit.degrees
+  } else {
+    number.unit
+  }
+
+  Quantity { hundredths: number.hundredths, unit, scale }
+}
+
+fn length_of_time(hundredths: Size) -> Quantity { Quantity { hundredths, unit: :minutes } }
+
+// Reads what may follow "2 hours": "and a half", "and 30 minutes", or the 30 of "2h30".
+fn Cursor.rest_of_hours(edit self, hours: Size) -> Quantity {
+  if @skip("and a half") { return length_of_time(hours * 60 + 3000) }
+
+  start = @at
+  is_attached = @is_attached()
+  _ = @skip("and")
+  if @number() is some(more) and more.unit is :whole_number and more.hundredths < 6000 {
+    unit = @time_unit()
+    if unit is some(:minute) or unit is none and is_attached {
+      return length_of_time(hours * 60 + more.hundredths)
+    }
+  }
+
+  @at = start
+  length_of_time(hours * 60)
+}
+
+// Whether the next token follows the last with no space between them.
+fn Cursor.is_attached(self) -> Bool {
+  0 < @at < @tokens.size and @tokens[@at - 1].span.end == @tokens[@at].span.start
+}
+
+fn Cursor.number(edit self) -> Quantity? {
+  token = try @tokens.get(@at)
+  var number = match token.kind {
+    :number(hundredths) => Quantity { hundredths, unit: :whole_number }
+    :decimal(hundredths) => Quantity { hundredths, unit: :decimal_number }
+    :clock(hundredths) => length_of_time(hundredths)
+    :word(word) => Quantity { hundredths: 100 * try number_named(word), unit: :whole_number }
+    :separator => return none
+  }
+
+  @at += 1
+  if token.kind is :word(word)
+      and tens.has(word)
+      and number_named(@word()) is some(ones)
+      and 1 <= ones <= 9 {
+    @at += 1
+    number.hundredths += 100 * ones
+  }
+
+  if number.unit is :whole_number and @skip("and a half") {
+    number = Quantity { hundredths: number.hundredths + 50, unit: :decimal_number }
+  }
+
+  number
+}
+
+fn number_named(word: Str) -> Size? {
+  below_twenty.find_where(name => name == word)
+    else tens.find_where(name => name == word).map(at => 20 + 10 * at)
+}
+
+fn Cursor.per_time_unit(edit self) -> TimeUnit? {
+  start = @at
+  if @skip_one_of(["per", "an", "a", "each", "every"]) and @time_unit() is some(unit) {
+    return unit
+  }
+
+  @at = start
+  none
+}
+
+fn Cursor.time_unit(edit self) -> TimeUnit? {
+  unit = try time_unit_named(@word())
+  @at += 1
+  unit
+}
+
+fn Cursor.scale(edit self) -> Scale? {
+  scale = try scale_named(@word())
+  @at += 1
+  scale
+}
+
+fn Cursor.skip(edit self, phrase: Str) -> Bool {
+  start = @at
+  for word in phrase.words() {
+    if @at == @tokens.size or @word() != word {
+      @at = start
+      return false
+    }
+
+    @at += 1
+  }
+
+  true
+}
+
+fn Cursor.skip_one_of(edit self, phrases: [Text]) -> Bool {
+  for phrase in phrases {
+    if @skip(phrase) { return true }
+  }
+
+  false
+}
+
+// Returns the next word, or nothing if the next token isn't one.
+fn Cursor.word(self) -> Str {
+  if @tokens.get(@at) is some(token) and token.kind is :word(word) { word } else { "" }
+}
