@@ -1,4 +1,4 @@
 // Reads potters' written firing schedules, and rewrites them as settings for a kiln's controller.
 
 import ./src/units
-import ./src/terms
+import ./src/reader

@@ -5,6 +5,18 @@ pub table Problem   | message: Str {
   unknown_word      | "this word isn't understood"
   bad_number        | "write a number like 600, 1,200, 1.25 or 1:30, and a space after a comma"
   out_of_range      | "this number is out of range"
+  out_of_place      | "this doesn't belong here"
+  said_twice        | "the step already has one of these: put a comma between steps"
+  no_scale          | "say whether this is C or F"
+  no_unit           | "give this a unit, as in 80 an hour or 2 hours"
+  no_target         | "say what temperature this step goes to"
+  no_pace           | "give this step a rate or a time"
+  no_hold_length    | "say how long this hold is"
+  part_of_a_minute  | "this isn't a whole number of minutes"
+  hold_before_ramp  | "a hold needs a ramp before it"
+  already_there     | "the kiln is already at this temperature"
+  not_there         | "the kiln is at another temperature by now"
+  no_steps          | "there are no steps"
 }
 
 // The place of something in the text, as offsets in bytes. `end` is just past it.

@@ -1,0 +1,120 @@
+// Sorts the terms between two separators by the part that each plays, whatever their order.
+
+import ./problem { Span }
+import ./terms { Keyword, Quantity, Term }
+
+// A quantity, and where it was written.
+pub data Written { quantity: Quantity, span: Span }
+
+// What a clause says about a ramp. It may leave out anything, which its reader has to deal with.
+pub data RampWords { span: Span, from: Written? = none, to: Written? = none, pace: Written? = none }
+
+pub data HoldWords { span: Span, length: Written, at: Written? }
+
+// A ramp, a hold, or a ramp and then a hold.
+pub data Clause { ramp: RampWords?, hold: HoldWords? }
+
+pub fn read(terms: [Term]) -> Clause {
+  var hold_start = terms.find_where(term => term.meaning is :keyword(:hold)) else terms.size
+
+  // The length comes first in "a 15 minute hold".
+  if 0 < hold_start < terms.size and is_time(terms[hold_start - 1]) {
+    if not names_a_length(terms[hold_start..]) { hold_start -= 1 }
+  }
+
+  Clause {
+    ramp: if hold_start > 0 { read_ramp(terms[..hold_start]) } else { none },
+    hold: if hold_start < terms.size { read_hold(terms[hold_start..]) } else { none },
+  }
+}
+
+fn read_ramp(terms: [Term]) -> RampWords {
+  require terms.size > 0
+
+  var ramp = RampWords { span: span_of(terms) }
+  for at, term in terms {
+    match term.meaning {
+      :keyword(:to | :from | :at) => expect_quantity_after(terms, at)
+      // "To 900 for an hour" may mean a hold, so it isn't read as a ramp of an hour.
+      :keyword(:lasting | :hold | :separator) => fail term.span.unreadable(:out_of_place)
+      :quantity(quantity) => {
+        written = Written { quantity, span: term.span }
+        if keyword_at(terms, at - 1) is some(:to) {
+          set_once(edit ramp.to, written)
+        } else if keyword_at(terms, at - 1) is some(:from) {
+          set_once(edit ramp.from, written)
+        } else {
+          set_once(edit ramp.pace, written)
+        }
+      }
+    }
+  }
+
+  ramp
+}
+
+fn read_hold(terms: [Term]) -> HoldWords {
+  require terms.size > 0
+
+  var length: Written? = none, temperature: Written? = none
+  for at, term in terms {
+    match term.meaning {
+      :keyword(:hold) => {}
+      :keyword(:at | :lasting) => expect_quantity_after(terms, at)
+      :keyword(_) => fail term.span.unreadable(:out_of_place)
+      :quantity(quantity) => {
+        written = Written { quantity, span: term.span }
+        if is_length(terms, at) {
+          set_once(edit length, written)
+        } else {
+          set_once(edit temperature, written)
+        }
+      }
+    }
+  }
+
+  span = span_of(terms)
+  HoldWords { span, length: length else fail span.unreadable(:no_hold_length), at: temperature }
+}
+
+// Whether a term of a hold says how long it is, and not where, as "at 600" and "600C" do.
+fn is_length(terms: [Term], at: Size) -> Bool {
+  terms.get(at)?.meaning is some(:quantity(quantity))
+    and quantity.unit is not :degrees
+    and keyword_at(terms, at - 1) is not some(:at)
+}
+
+fn names_a_length(terms: [Term]) -> Bool {
+  for at in 0..terms.size {
+    if is_length(terms, at) { return true }
+  }
+
+  false
+}
+
+fn is_time(term: Term) -> Bool {
+  term.meaning is :quantity(quantity) and quantity.unit is :minutes
+}
+
+fn keyword_at(terms: [Term], at: Int) -> Keyword? {
+  if terms.get(at)?.meaning is some(:keyword(keyword)) { keyword } else { none }
+}
+
+fn expect_quantity_after(terms: [Term], at: Size) {
+  require at < terms.size
+
+  if terms.get(at + 1)?.meaning is not some(:quantity(_)) {
+    fail terms[at].span.unreadable(:out_of_place)
+  }
+}
+
+fn set_once(edit part: Written?, written: Written) {
+  if part is not none { fail written.span.unreadable(:said_twice) }
+  part = written
+}
+
+fn span_of(terms: [Term]) -> Span {
+  require terms.size > 0
+
+  Span { start: terms[0].span.start, end: terms[terms.size - 1].span.end }
+}

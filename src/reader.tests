@@ -1,0 +1,91 @@
+import ./problem { Problem }
+
+fn degrees(hundredths: Int, scale: Scale) -> Text { "{F64(hundredths) / 100.0}{scale.symbol}" }
+
+// Writes each step that was read as "from pace to hold".
+fn steps(text: Str) -> Text {
+  parse(text).steps
+    .map(step => {
+      pace = match step.pace {
+        :rate(rate) => "{degrees(rate.hundredths_per_hour, rate.scale)}/h"
+        :minutes(minutes) => "{minutes}m"
+      }
+
+      from = degrees(step.from.hundredths, step.from.scale)
+      "{from} {pace} {degrees(step.to.hundredths, step.to.scale)} {step.hold_minutes}"
+    })
+    .join("; ")
+}
+
+// Returns the problem, and the text that it's about.
+fn refusal(text: Str) -> (Problem, Text) {
+  _ = parse(text) catch e {
+    return (e.problem, text.bytes[e.span.start..e.span.end].utf8_lossy())
+  }
+
+  panic("that was read")
+}
+
+expect steps("80C an hour to 600, then four hours to 1000, hold 15")
+  == "20C 80C/h 600C 0; 600C 240m 1000C 15"
+
+test "a ramp's parts can come in any order" {
+  text = each("100F/h to 900", "to 900F at 100 an hour", "Ramp at 100/hr to 900°F.")
+  expect steps(text) == "20C 100F/h 900F 0"
+}
+
+test "a hold can be written in many ways" {
+  hold = each(
+    ", hold 90",
+    " hold 1:30",
+    " and soak for an hour and a half",
+    " with a 90 minute hold",
+    ". Hold at 600 for 1.5 hours",
+    "\nhold 90 at 1112F",
+    "; hold 1 hour; hold 30",
+    ", 90 min hold at 600",
+    ", hold 600C 90",
+  )
+
+  expect steps("2 hours to 600C{hold}") == "20C 120m 600C 90"
+}
+
+test steps {
+  "to 600C in 2 hours hold 15"                    => "20C 120m 600C 15"
+  "1.5C a minute to 99.5"                         => "20C 90C/h 99.5C 0"
+  "start at 70F, 1h to 200"                       => "70F 60m 200F 0"
+  "from 100C to 600 in 1h, from 600 to 700 in 2h" => "100C 60m 600C 0; 600C 120m 700C 0"
+  "1h to 600C, 90/h to 1800F, 1h to 1900"         => "20C 60m 600C 0; 600C 90F/h 1800F 0; 1800F 60m 1900F 0"
+  "100C/h to 1800F"                               => "20C 100C/h 1800F 0"
+  "1. 1h to 600C\n2. 1h to 500\n"                 => "20C 60m 600C 0; 600C 60m 500C 0"
+}
+
+test refusal {
+  ""                                  => (:no_steps, "")
+  "from 100C"                         => (:no_steps, "from 100C")
+  "80 an hour to 1800"                => (:no_scale, "1800")
+  "100C/h to 1800F, 1h to 1900"       => (:no_scale, "1900")
+  "80C an hour"                       => (:no_target, "80C an hour")
+  "to 600C"                           => (:no_pace, "to 600C")
+  "80C to 600"                        => (:no_unit, "80C")
+  "1h to 600C, hold 2.00"             => (:no_unit, "2.00")
+  "1h to 600C, hold"                  => (:no_hold_length, "hold")
+  "1h to 600C, hold 0.33 hours"       => (:part_of_a_minute, "0.33 hours")
+  "hold 30, 1h to 600C"               => (:hold_before_ramp, "hold 30")
+  "1h to 600C, 1h to 1112F"           => (:already_there, "1112F")
+  "1h to 600C, hold 5 at 700"         => (:not_there, "700")
+  "1h to 600C, from 500 to 700 in 1h" => (:not_there, "500")
+  "from 50C, from 60 to 700 in 1h"    => (:not_there, "60")
+  "80C/h to 600 100/h to 900"         => (:said_twice, "100/h")
+  "1h to 600C, hold 1000 for 15"      => (:said_twice, "15")
+  "to 900C for an hour"               => (:out_of_place, "for")
+  "1h to 600C, hold 5 to 700"         => (:out_of_place, "to")
+  "1h to 600C, hold 5 an hour"        => (:out_of_place, "5 an hour")
+  "1h to 2 hours"                     => (:out_of_place, "2 hours")
+  "1h to 600C to"                     => (:out_of_place, "to")
+  "0C/h to 600"                       => (:out_of_range, "0C/h")
+  "200C/min to 600"                   => (:out_of_range, "200C/min")
+  "0 min to 600C"                     => (:out_of_range, "0 min")
+  "1h to 10000C"                      => (:out_of_range, "10000C")
+  "1h to 600C, hold 999:59, hold 1"   => (:out_of_range, "1")
+}

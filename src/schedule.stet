@@ -1,0 +1,43 @@
+// A firing schedule, in the units that its author used.
+
+import ./units { Rate, Temperature }
+
+// This is 999 hours and 59 minutes, the most that a controller with five digits for a time can
+// show.
+pub const max_minutes = 59_999
+
+pub type Minutes = Int where 0 <= it <= max_minutes
+pub type RampMinutes = Int where 1 <= it <= max_minutes
+
+// How quickly a step gets to its temperature.
+pub type Pace = rate(Rate) | minutes(RampMinutes)
+
+// A ramp up or down to a temperature, and then a hold there, which may be of no minutes.
+pub data Step { from: Temperature, to: Temperature, pace: Pace, hold_minutes: Minutes }
+  where from.ticks() != to.ticks()
+
+pub type Schedule { pub readonly start: Temperature, pub readonly steps: List<Step> }
+  // Each step carries on from the temperature that the last one reached.
+  claim if @steps.size > 0 { @steps[0].from == @start }
+  claim every at in 1..@steps.size { @steps[at].from == @steps[at - 1].to }
+
+// Returns the steps in order. They belong to the schedule, and last as long as it does.
+export fn Schedule.list_steps(self) -> [Step] { @steps }
+
+pub fn Schedule.starting_at(start: Temperature) -> Schedule { Schedule { start, steps: [] } }
+
+// Returns the temperature that the steps so far have reached.
+pub fn Schedule.temperature(self) -> Temperature { @steps.last()?.to else @start }
+
+pub fn Schedule.add_ramp(edit self, to: Temperature, pace: Pace) {
+  require to.ticks() != @temperature().ticks()
+
+  @steps.push(Step { from: @temperature(), to, pace, hold_minutes: 0 })
+}
+
+// Sets the hold that follows the last ramp.
+pub fn Schedule.set_hold(edit self, minutes: Minutes) {
+  require @steps.size > 0
+
+  @steps[@steps.size - 1].hold_minutes = minutes
+}
