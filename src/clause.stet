@@ -1,13 +1,23 @@
 // Sorts the terms between two separators by the part that each plays, whatever their order.
 
 import ./problem { Span }
-import ./terms { Keyword, Quantity, Term }
+import ./terms { Bound, Keyword, Quantity, Term }
 
 // A quantity, and where it was written.
 pub data Written { quantity: Quantity, span: Span }
 
 // What a clause says about a ramp. It may leave out anything, which its reader has to deal with.
-pub data RampWords { span: Span, from: Written? = none, to: Written? = none, pace: Written? = none }
+pub data RampWords {
+  span: Span,
+  from: Written? = none,
+  to: Written? = none,
+  pace: Written? = none,
+  bound: Bound? = none,
+  says_heat: Bool = false,
+  says_cool: Bool = false,
+  says_full_speed: Bool = false,
+  says_off: Bool = false,
+}
 
 pub data HoldWords { span: Span, length: Written, at: Written? }
 
@@ -34,7 +44,19 @@ fn read_ramp(terms: [Term]) -> RampWords {
   var ramp = RampWords { span: span_of(terms) }
   for at, term in terms {
     match term.meaning {
-      :keyword(:to | :from | :at) => expect_quantity_after(terms, at)
+      :keyword(:to | :from) => expect_quantity_after(terms, at)
+      :keyword(:at) => if keyword_at(terms, at + 1) is not some(:full_speed | :bound(_)) {
+        expect_quantity_after(terms, at)
+      }
+      :keyword(:bound(bound)) => {
+        if ramp.bound is not none { fail term.span.unreadable(:said_twice) }
+        ramp.bound = bound
+      }
+      :keyword(:heat) => ramp.says_heat = true
+      :keyword(:cool) => ramp.says_cool = true
+      :keyword(:full_speed) => ramp.says_full_speed = true
+      :keyword(:naturally) => (ramp.says_cool, ramp.says_full_speed) = (true, true)
+      :keyword(:off) => ramp.says_off = true
       // "To 900 for an hour" may mean a hold, so it isn't read as a ramp of an hour.
       :keyword(:lasting | :hold | :separator) => fail term.span.unreadable(:out_of_place)
       :quantity(quantity) => {

@@ -16,6 +16,11 @@ pub table Problem   | message: Str {
   hold_before_ramp  | "a hold needs a ramp before it"
   already_there     | "the kiln is already at this temperature"
   not_there         | "the kiln is at another temperature by now"
+  not_heating       | "this step says to heat, but the kiln is already hotter"
+  not_cooling       | "this step says to cool, but its temperature is higher than the last"
+  two_paces         | "the step can't also go at full speed"
+  not_a_maximum     | "only a maximum rate or a minimum time can be kept to"
+  after_the_end     | "the kiln is off by now"
   no_steps          | "there are no steps"
 }
 

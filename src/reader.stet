@@ -3,7 +3,7 @@
 import ./clause { HoldWords, RampWords, Written }
 import ./problem { Span, Unreadable }
 import ./schedule { Minutes, Pace, RampMinutes, Schedule }
-import ./terms
+import ./terms { Bound, TimeUnit }
 import ./units { Hundredths, Rate, Scale, Temperature }
 
 const room_temperature = Temperature { hundredths: 2000, scale: :celsius }
@@ -32,26 +32,64 @@ type Reader {
 
   // The scale of a number that doesn't name one.
   scale: Scale? = none,
+
+  // The unit of the last ramp's rate, if it was written as one.
+  rate_unit: TimeUnit? = none,
   is_start_written: Bool = false,
+  is_off: Bool = false,
 }
 
 fn Reader.add_ramp(edit self, ramp: RampWords) {
+  if ends_the_firing(ramp) {
+    @is_off = true
+    return
+  }
+
+  if @is_off { fail ramp.span.unreadable(:after_the_end) }
+  if ramp.says_off { fail ramp.span.unreadable(:out_of_place) }
   @note_scales([ramp.from, ramp.pace, ramp.to])
   if ramp.from is some(from) {
     @begin_at(from)
-    if ramp.to is none and ramp.pace is none { return }
+    if ramp == (RampWords { span: ramp.span, from }) { return }
   }
 
   target = ramp.to else fail ramp.span.unreadable(:no_target)
   to = @temperature(target)
-  pace = @pace(ramp.pace else fail ramp.span.unreadable(:no_pace))
+  now = @schedule.temperature().ticks()
 
   // It's more likely a slip for another temperature than a way to write a hold.
-  if to.ticks() == @schedule.temperature().ticks() { fail target.span.unreadable(:already_there) }
-  @schedule.add_ramp(to, pace)
+  if to.ticks() == now { fail target.span.unreadable(:already_there) }
+  if ramp.says_heat and to.ticks() < now { fail ramp.span.unreadable(:not_heating) }
+  if ramp.says_cool and to.ticks() > now { fail ramp.span.unreadable(:not_cooling) }
+  pace = @pace(ramp)
+  if ramp.bound is some(bound) and not marks_a_maximum_rate(bound, pace) {
+    fail ramp.span.unreadable(:not_a_maximum)
+  }
+
+  @schedule.add_ramp(to, pace, ramp.bound is not none)
+  if ramp.pace?.quantity.unit is some(:degrees_per(unit)) { @rate_unit = unit }
+  if pace is not :rate(_) { @rate_unit = none }
+}
+
+// The other bounds ask for a step never to be slower, which no controller can promise.
+table marks_a_maximum_rate(bound: Bound, pace: Pace) -> Bool {
+  :at_most or :no_faster  | :rate(_)    => true
+  :at_least or :no_faster | :minutes(_) => true
+  _                       | _           => false
+}
+
+// "Off" and "cool naturally" need no setting, since that's what a kiln does after its last one.
+fn ends_the_firing(ramp: RampWords) -> Bool {
+  (ramp.says_off or ramp.says_cool)
+    and not ramp.says_heat
+    and ramp.from is none
+    and ramp.to is none
+    and ramp.pace is none
+    and ramp.bound is none
 }
 
 fn Reader.add_hold(edit self, hold: HoldWords) {
+  if @is_off { fail hold.span.unreadable(:after_the_end) }
   last = @schedule.steps.last() else fail hold.span.unreadable(:hold_before_ramp)
   total = last.hold_minutes + hold_minutes(hold.length)
   minutes = Minutes.of(total) else fail hold.length.span.unreadable(:out_of_range)
@@ -90,17 +128,36 @@ fn Reader.temperature(self, written: Written) -> Temperature {
   Temperature { hundredths, scale: @scale_of(written) }
 }
 
-fn Reader.pace(self, written: Written) -> Pace {
+fn Reader.pace(self, ramp: RampWords) -> Pace {
+  written = ramp.pace else {
+    // A kiln can be left to cool, but full power cracks pots, so it has to be asked for.
+    if ramp.says_full_speed or ramp.says_cool { return :full_speed }
+    fail ramp.span.unreadable(:no_pace)
+  }
+
+  if ramp.says_full_speed { fail written.span.unreadable(:two_paces) }
   match written.quantity.unit {
     :minutes => :minutes(
       RampMinutes.of(whole_minutes(written)) else fail written.span.unreadable(:out_of_range)
     )
     :degrees_per(unit) => :rate(@rate(written, unit))
-    :whole_number | :decimal_number | :degrees => fail written.span.unreadable(:no_unit)
+    :whole_number | :decimal_number | :degrees => :rate(@carried_rate(written))
   }
 }
 
-fn Reader.rate(self, written: Written, per: terms.TimeUnit) -> Rate {
+// Reads the 150 of "80C an hour to 600, 150 to 1000".
+fn Reader.carried_rate(self, written: Written) -> Rate {
+  unit = @rate_unit else fail written.span.unreadable(:no_unit)
+
+  // "600 to 1000" names where the step begins, and says nothing of its rate.
+  if @temperature(written).ticks() == @schedule.temperature().ticks() {
+    fail written.span.unreadable(:no_unit)
+  }
+
+  @rate(written, unit)
+}
+
+fn Reader.rate(self, written: Written, per: TimeUnit) -> Rate {
   per_hour = written.quantity.hundredths * 60 / per.minutes
   if not 0 < per_hour <= units.max_degrees * 100 { fail written.span.unreadable(:out_of_range) }
   Rate { hundredths_per_hour: per_hour, scale: @scale_of(written) }

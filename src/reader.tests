@@ -9,10 +9,11 @@ fn steps(text: Str) -> Text {
       pace = match step.pace {
         :rate(rate) => "{degrees(rate.hundredths_per_hour, rate.scale)}/h"
         :minutes(minutes) => "{minutes}m"
+        :full_speed => "full"
       }
 
       from = degrees(step.from.hundredths, step.from.scale)
-      "{from} {pace} {degrees(step.to.hundredths, step.to.scale)} {step.hold_minutes}"
+      "{from} {if step.is_maximum { "max " } else { "" }}{pace} {degrees(step.to.hundredths, step.to.scale)} {step.hold_minutes}"
     })
     .join("; ")
 }
@@ -88,4 +89,64 @@ test refusal {
   "0 min to 600C"                     => (:out_of_range, "0 min")
   "1h to 10000C"                      => (:out_of_range, "10000C")
   "1h to 600C, hold 999:59, hold 1"   => (:out_of_range, "1")
+}
+
+test "a cooling step has a rate, a time or neither" {
+  expect steps("full power to 1200C, cool to 1000, down to 900 in 2h, cool at 50/h to 800, hold 5")
+    == "20C full 1200C 0; 1200C full 1000C 0; 1000C 120m 900C 0; 900C 50C/h 800C 5"
+
+  cooling = each("crash cool to 900", "naturally to 900", "AFAP to 900", "to 900 at full speed")
+  expect steps("1h to 1000C, {cooling}") == "20C 60m 1000C 0; 1000C full 900C 0"
+}
+
+test "switching off at the end adds no step" {
+  end = each("off", "then cool naturally", "cool to room temperature", "switch off and cool. End.")
+  expect steps("1h to 1000C, {end}") == "20C 60m 1000C 0"
+}
+
+test "a step that contradicts itself or the end is refused" {
+  expect refusal("1h to 600C, cool to 900") == (:not_cooling, "cool to 900")
+  expect refusal("1h to 600C, up to 500 in 1h") == (:not_heating, "up to 500 in 1h")
+  expect refusal("cool naturally at 50C/h to 10") == (:two_paces, "50C/h")
+  expect refusal("1h to 600C, off, 1h to 500") == (:after_the_end, "1h to 500")
+  expect refusal("1h to 600C, cool and hold 5") == (:after_the_end, "hold 5")
+  expect refusal("1h to 600C off") == (:out_of_place, "1h to 600C off")
+  expect refusal("1h to 600C, cool 50/h") == (:no_target, "cool 50/h")
+  expect refusal("1h to 600C, heat from 600") == (:no_target, "heat from 600")
+}
+
+test "a rate's unit carries forward to the next ramp" {
+  expect steps("2C a minute to 600, hold 5, 3 to 900, down to 800 at 1")
+    == "20C 120C/h 600C 5; 600C 180C/h 900C 0; 900C 60C/h 800C 0"
+}
+
+test "a bare number that may not be a rate is refused" {
+  expect refusal("80C an hour to 600, 600 to 1000") == (:no_unit, "600")
+  expect refusal("80C an hour to 600, 4 hours to 900, 2 to 1000") == (:no_unit, "2")
+}
+
+test "a maximum rate can be marked in many ways, and only marks its own step" {
+  ramp = each(
+    "max 80C/h to 600",
+    "80C/h to 600 (maximum)",
+    "to 600 at no more than 80C an hour",
+    "no faster than 80C/h to 600",
+    "to 600 at 80C/h or slower",
+    "to 600 at a max rate of 80C/h",
+  )
+
+  expect steps("{ramp}, 100 to 700") == "20C max 80C/h 600C 0; 600C 100C/h 700C 0"
+}
+
+test "a minimum time is a maximum rate" {
+  ramp = each("at least 4 hours to 600C", "to 600C in 4 hours or more", "no faster than 4h to 600C")
+  expect steps(ramp) == "20C max 240m 600C 0"
+}
+
+test "any other bound is refused, and so is one that's cut off from its step" {
+  text = each("max 4 hours to 600C", "at least 80C/h to 600", "max full speed to 600C")
+  expect refusal(text) == (:not_a_maximum, text)
+  expect refusal("80C/h to 600, max") == (:no_target, "max")
+  expect refusal("max to 600C") == (:no_pace, "max to 600C")
+  expect refusal("1h to 600C, hold at least 5") == (:out_of_place, "at least")
 }

@@ -9,12 +9,22 @@ pub const max_minutes = 59_999
 pub type Minutes = Int where 0 <= it <= max_minutes
 pub type RampMinutes = Int where 1 <= it <= max_minutes
 
-// How quickly a step gets to its temperature.
-pub type Pace = rate(Rate) | minutes(RampMinutes)
+// How quickly a step gets to its temperature. Full speed is as fast as the kiln can heat, or as it
+// cools by itself, and takes a time that nobody knows.
+pub type Pace = rate(Rate) | minutes(RampMinutes) | full_speed
 
 // A ramp up or down to a temperature, and then a hold there, which may be of no minutes.
-pub data Step { from: Temperature, to: Temperature, pace: Pace, hold_minutes: Minutes }
-  where from.ticks() != to.ticks()
+pub data Step {
+  from: Temperature,
+  to: Temperature,
+  pace: Pace,
+
+  // Whether the pace is a maximum rate, which the kiln must never exceed.
+  is_maximum: Bool,
+  hold_minutes: Minutes,
+} where from.ticks() != to.ticks()
+
+pub fn Step.is_heating(self) -> Bool { @to.ticks() > @from.ticks() }
 
 pub type Schedule { pub readonly start: Temperature, pub readonly steps: List<Step> }
   // Each step carries on from the temperature that the last one reached.
@@ -29,10 +39,10 @@ pub fn Schedule.starting_at(start: Temperature) -> Schedule { Schedule { start, 
 // Returns the temperature that the steps so far have reached.
 pub fn Schedule.temperature(self) -> Temperature { @steps.last()?.to else @start }
 
-pub fn Schedule.add_ramp(edit self, to: Temperature, pace: Pace) {
+pub fn Schedule.add_ramp(edit self, to: Temperature, pace: Pace, is_maximum: Bool) {
   require to.ticks() != @temperature().ticks()
 
-  @steps.push(Step { from: @temperature(), to, pace, hold_minutes: 0 })
+  @steps.push(Step { from: @temperature(), to, pace, is_maximum, hold_minutes: 0 })
 }
 
 // Sets the hold that follows the last ramp.

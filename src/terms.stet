@@ -15,7 +15,22 @@ pub type Unit = whole_number | decimal_number | degrees | degrees_per(TimeUnit) 
 pub data Quantity { hundredths: Size, unit: Unit, scale: Scale? = none }
   where hundredths < 1_000_000_000
 
-pub type Keyword = to | from | at | hold | lasting | separator
+// "At most" and "at least" are about the number, and "no faster" is about the step.
+pub type Bound = at_most | at_least | no_faster
+
+pub type Keyword =
+  | to
+  | from
+  | at
+  | hold
+  | lasting
+  | separator
+  | heat
+  | cool
+  | full_speed
+  | naturally
+  | off
+  | bound(Bound)
 
 pub type Meaning = quantity(Quantity) | keyword(Keyword)
 
@@ -23,12 +38,25 @@ pub data Term { meaning: Meaning, span: Span }
 
 // Where one phrase begins with another, the longer has to come first.
 const keywords: List<(Text, Keyword)> = [
+  ("to room temperature", :off),
   ("to", :to),
   ("from", :from),
   ("start at", :from),
   ("start from", :from),
   ("starting at", :from),
   ("starting from", :from),
+  ("max", :bound(:at_most)),
+  ("maximum", :bound(:at_most)),
+  ("at most", :bound(:at_most)),
+  ("no more than", :bound(:at_most)),
+  ("or less", :bound(:at_most)),
+  ("minimum", :bound(:at_least)),
+  ("at least", :bound(:at_least)),
+  ("no less than", :bound(:at_least)),
+  ("or more", :bound(:at_least)),
+  ("no faster than", :bound(:no_faster)),
+  ("no faster", :bound(:no_faster)),
+  ("or slower", :bound(:no_faster)),
   ("at", :at),
   ("hold", :hold),
   ("soak", :hold),
@@ -36,6 +64,25 @@ const keywords: List<(Text, Keyword)> = [
   ("for", :lasting),
   ("then", :separator),
   ("and", :separator),
+  ("heat", :heat),
+  ("up", :heat),
+  ("climb", :heat),
+  ("cool", :cool),
+  ("cooling", :cool),
+  ("down", :cool),
+  ("drop", :cool),
+  ("full power", :full_speed),
+  ("full", :full_speed),
+  ("as fast as possible", :full_speed),
+  ("afap", :full_speed),
+  ("crash", :naturally),
+  ("naturally", :naturally),
+  ("natural", :naturally),
+  ("freely", :naturally),
+  ("switch off", :off),
+  ("turn off", :off),
+  ("off", :off),
+  ("end", :off),
 ]
 
 // These add nothing to what the terms around them say. Any other unknown word is refused, since it
