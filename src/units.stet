@@ -9,6 +9,8 @@ pub table Scale | symbol: Str | ticks_per_hundredth: Int | freezing_hundredths: 
   fahrenheit    | "F"         | 5                        | 3200
 }
 
+pub fn Scale.ticks_per_degree(self) -> Int { 100 * @ticks_per_hundredth }
+
 // Controllers show four digits, so that's as many as a temperature or a rate may have.
 pub const max_degrees = 9999
 
@@ -22,6 +24,15 @@ pub data Rate { hundredths_per_hour: Hundredths, scale: Scale } where hundredths
 
 // Returns how many ticks this is above freezing.
 pub fn Temperature.ticks(self) -> Int { temperature_ticks(i32(@hundredths), @scale) }
+
+pub fn Temperature.nearest_degrees(self, scale: Scale) -> Int {
+  nearest(@ticks(), scale.ticks_per_degree()) + scale.freezing_hundredths / 100
+}
+
+// Returns the highest whole degree that isn't above this temperature.
+pub fn Temperature.degrees_at_most(self, scale: Scale) -> Int {
+  @ticks().floor_div(scale.ticks_per_degree()) + scale.freezing_hundredths / 100
+}
 
 pub fn Rate.ticks_per_hour(self) -> Int { rate_ticks(i32(@hundredths_per_hour), @scale) }
 

@@ -1,0 +1,85 @@
+// A kiln's controller, and how temperatures and ramps are rounded to what it can be set to.
+
+import ./run { Run, Timing }
+import ./schedule { Schedule }
+import ./units { Scale, Temperature, nearest }
+
+// Whether a ramp is keyed in as a rate, or as the time to reach its temperature.
+pub type RampUnit = degrees_per_hour | minutes
+
+// A kiln's profile. Its degrees are whole ones of its own scale.
+pub data Controller {
+  scale: Scale,
+  ramp_unit: RampUnit,
+
+  // How many segments a program may have. Each has a ramp, a temperature and a hold.
+  slots: u16,
+  max_temperature: u16,
+
+  // In degrees an hour. A faster ramp is slowed to this, unless it's written as full speed.
+  max_rate: u16,
+
+  // The longest time that can be keyed in, for a hold or a ramp.
+  max_minutes: u16,
+}
+
+pub type Ramp = degrees_per_hour(u16) | minutes(u16) | full_speed
+
+// A controller that's being set for one schedule.
+pub type Dial {
+  pub readonly controller: Controller,
+
+  // The highest whole degree that isn't above the schedule's peak.
+  ceiling: Degrees,
+}
+
+// The whole degrees that a temperature can come to in either scale.
+pub type Degrees = Int where -18 <= it <= 18_031
+
+pub fn Dial.new(controller: Controller, schedule: Schedule) -> Dial {
+  var ceiling = schedule.start.degrees_at_most(controller.scale)
+  for step in schedule.steps {
+    ceiling = max(ceiling, step.to.degrees_at_most(controller.scale))
+  }
+
+  Dial { controller, ceiling }
+}
+
+pub fn Dial.degrees(self, temperature: Temperature) -> Degrees {
+  min(temperature.nearest_degrees(@controller.scale), @ceiling)
+}
+
+// Returns none if the controller can't go slowly enough.
+pub fn Dial.ramp(self, run: Run) -> Ramp? {
+  timing = run.timing else return :full_speed
+  if @controller.max_rate == 0 { return none }
+  match @controller.ramp_unit {
+    :degrees_per_hour => :degrees_per_hour(try @rate(timing))
+    :minutes => :minutes(try @minutes(timing, (@degrees(run.to) - @degrees(run.from)).abs()))
+  }
+}
+
+fn Dial.rate(self, timing: Timing) -> u16? {
+  degree = @controller.scale.ticks_per_degree()
+  wanted = nearest(timing.slowest.ticks * 60, timing.slowest.minutes * degree)
+  var rate = min(max(wanted, 1), Int(@controller.max_rate))
+  if timing.limit is some(limit) {
+    rate = min(rate, limit.ticks * 60 / (limit.minutes * degree))
+  }
+
+  if rate > 0 { u16(rate) } else { none }
+}
+
+// The limits apply to the degrees that are really set, which rounding may have moved apart.
+fn Dial.minutes(self, timing: Timing, degrees: Int) -> u16? {
+  require 0 <= degrees <= 20_000, @controller.max_rate > 0
+
+  wanted = nearest(timing.milliseconds, 60_000)
+  var minutes = max(max(wanted, 1), (degrees * 60).ceil_div(@controller.max_rate))
+  if timing.limit is some(limit) {
+    ticks = degrees * @controller.scale.ticks_per_degree()
+    minutes = max(minutes, (ticks * limit.minutes).ceil_div(limit.ticks))
+  }
+
+  if minutes <= @controller.max_minutes { u16(minutes) } else { none }
+}

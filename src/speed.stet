@@ -1,0 +1,26 @@
+// How fast a ramp goes, as an exact fraction, whether it was written as a rate or as a time.
+
+import ./schedule { RampMinutes, Step }
+
+// More than the distance between any two temperatures, and than any rate in an hour.
+pub const max_ticks = 10_000_000
+
+pub type Distance = Int where 1 <= it <= max_ticks
+
+pub data Speed { ticks: Distance, minutes: RampMinutes }
+
+pub fn distance_of(step: Step) -> Distance { (step.to.ticks() - step.from.ticks()).abs() }
+
+// Returns none for a step at full speed.
+pub fn Speed.of(step: Step) -> Speed? {
+  match step.pace {
+    :rate(rate) => Speed { ticks: rate.ticks_per_hour(), minutes: 60 }
+    :minutes(minutes) => Speed { ticks: distance_of(step), minutes }
+    :full_speed => none
+  }
+}
+
+// Returns how long it takes to go this far, rounded up so that it's never zero.
+pub fn Speed.milliseconds_for(self, distance: Distance) -> Int {
+  (distance * @minutes * 60_000).ceil_div(@ticks)
+}
