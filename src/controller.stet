@@ -21,6 +21,9 @@ pub data Controller {
 
   // The longest time that can be keyed in, for a hold or a ramp.
   max_minutes: u16,
+
+  // Ramps may share a slot if the fastest is at most this many percent faster than the slowest.
+  similar_percent: u16,
 }
 
 pub type Ramp = degrees_per_hour(u16) | minutes(u16) | full_speed
@@ -54,14 +57,21 @@ pub fn Dial.ramp(self, run: Run) -> Ramp? {
   timing = run.timing else return :full_speed
   if @controller.max_rate == 0 { return none }
   match @controller.ramp_unit {
-    :degrees_per_hour => :degrees_per_hour(try @rate(timing))
+    :degrees_per_hour => :degrees_per_hour(try @rate(run, timing))
     :minutes => :minutes(try @minutes(timing, (@degrees(run.to) - @degrees(run.from)).abs()))
   }
 }
 
-fn Dial.rate(self, timing: Timing) -> u16? {
+fn Dial.rate(self, run: Run, timing: Timing) -> u16? {
   degree = @controller.scale.ticks_per_degree()
-  wanted = nearest(timing.slowest.ticks * 60, timing.slowest.minutes * degree)
+
+  // Unlike rates are averaged so that the run takes as long as it did.
+  wanted = if timing.slowest.is_slower_than(timing.fastest) {
+    nearest(run.ticks() * 3_600_000, timing.milliseconds * degree)
+  } else {
+    nearest(timing.slowest.ticks * 60, timing.slowest.minutes * degree)
+  }
+
   var rate = min(max(wanted, 1), Int(@controller.max_rate))
   if timing.limit is some(limit) {
     rate = min(rate, limit.ticks * 60 / (limit.minutes * degree))

@@ -9,6 +9,7 @@ pub const celsius_kiln = Controller {
   max_temperature: 1300,
   max_rate: 999,
   max_minutes: 5999,
+  similar_percent: 50,
 }
 
 pub const fahrenheit_kiln = Controller { ..celsius_kiln, scale: :fahrenheit, max_temperature: 2350 }

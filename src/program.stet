@@ -1,5 +1,6 @@
 // Rewrites a schedule as the numbered settings of one controller.
 
+import ./combine
 import ./controller { Controller, Degrees, Dial, Ramp }
 import ./run { Run }
 import ./schedule { Minutes, Schedule, Step }
@@ -51,20 +52,30 @@ export fn fit(schedule: Schedule, controller: Controller) -> Program fails Refus
     if step.hold_minutes > controller.max_minutes { fail Refusal.hold_too_long(at + 1) }
   }
 
-  var settings = List<Setting>()
-  for at, step in steps { settings.push(setting_for(dial, step, at + 1)) }
+  joins = combine.choose_joins(steps, dial)
+  var settings = List<Setting>(), first = 0
+  for end in 1..steps.size + 1 {
+    if end < steps.size and joins[end] { continue }
+    settings.push(setting_for(dial, steps, first, end, settings.size + 1))
+    first = end
+  }
+
   if settings.size > controller.slots { fail Refusal.too_few_slots(settings.size) }
   Program { scale: controller.scale, settings }
 }
 
-fn setting_for(dial: Dial, step: Step, number: Size) -> Setting {
+// Returns the one setting that stands for steps[first..end].
+fn setting_for(dial: Dial, steps: [Step], first: Size, end: Size, number: Size) -> Setting {
+  require first < end <= steps.size
+
+  run = Run.of_all(steps[first..end])
   Setting {
     number,
-    first_step: number,
-    last_step: number,
-    from: dial.degrees(step.from),
-    ramp: dial.ramp(Run.of(step)) else fail Refusal.ramp_too_slow(number),
-    to: dial.degrees(step.to),
-    hold_minutes: step.hold_minutes,
+    first_step: first + 1,
+    last_step: end,
+    from: dial.degrees(run.from),
+    ramp: dial.ramp(run) else fail Refusal.ramp_too_slow(first + 1),
+    to: dial.degrees(run.to),
+    hold_minutes: steps[end - 1].hold_minutes,
   }
 }

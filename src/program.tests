@@ -66,3 +66,46 @@ test "a schedule that's past a limit is refused" {
     slots: 1,
   }) fails :too_few_slots(2)
 }
+
+fn in_slots(text: Str, slots: u16) -> Text { settings(text, Controller { ..celsius_kiln, slots }) }
+
+test "ramps are combined only when slots run out, and take as long as they did" {
+  expect in_slots(bisque, 2) == "80/h 600 0; 100/h 1000 15"
+  expect in_slots(bisque, 1) == "87/h 1000 15"
+  expect settings(bisque, Controller { ..timed_kiln, slots: 1 }) == "675m 1000 15"
+  expect in_slots("full to 900C, full to 1000, 60/h to 900, 90 to 810", 2)
+    == "full 1000 0; 71/h 810 0"
+}
+
+test "the most similar ramps are the ones combined" {
+  expect in_slots("100C/h to 100, 140 to 200, 160 to 300", 2) == "100/h 100 0; 149/h 300 0"
+  expect in_slots("100C/h to 100, 130 to 200, 300 to 300, 390 to 400, 200 to 500, 200 to 600", 4)
+    == "100/h 100 0; 130/h 200 0; 339/h 400 0; 200/h 600 0"
+}
+
+test "the closest pair stays apart if joining it would leave no way to fit" {
+  expect in_slots("100C/h to 120, 140 to 260, 150 to 410, 210 to 620", 2)
+    == "120/h 260 0; 180/h 620 0"
+}
+
+test "a combined ramp keeps to the lowest maximum rate in it" {
+  text = "100C/h to 200, max 90 to 400, max 80 to 600, 120 to 1000"
+  expect in_slots(text, 1) == "80/h 1000 0"
+  expect settings(text, Controller { ..timed_kiln, slots: 1 }) == "735m 1000 0"
+  expect in_slots("80C/h to 600, max 100 to 1000", 1) == "87/h 1000 0"
+}
+
+test "a hold, a turn, full speed or unlike rates keep two ramps apart" {
+  second = each("hold 1, 100 to 900", "100 to 500", "full to 900", "150.01 to 900", "66 to 900")
+  expect in_slots("100C/h to 600, {second}", 1) fails :too_few_slots(2)
+  expect in_slots("100C/h to 520, 150 to 670", 1) == "108/h 670 0"
+}
+
+test "ramps aren't combined into a time that's too long to key in" {
+  kiln = Controller { ..timed_kiln, slots: 2, max_minutes: 600 }
+  expect settings("6h to 620C, 5h to 1120, 1h to 1240", kiln) == "360m 620 0; 360m 1240 0"
+}
+
+test "a refusal says how many slots would do" {
+  expect in_slots("80C/h to 600, 100 to 900, 300 to 1000, 50 to 900", 0) fails :too_few_slots(3)
+}

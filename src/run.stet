@@ -1,11 +1,12 @@
-// Sums up the ramp of the steps that share one slot.
+// Sums up the ramps of the steps that share one slot.
 
 import ./schedule { Step }
-import ./speed { Speed }
+import ./speed { Speed, distance_of }
 import ./units { Temperature }
 
 pub data Timing {
   slowest: Speed,
+  fastest: Speed,
 
   // The lowest of the steps' maximum rates.
   limit: Speed?,
@@ -16,11 +17,57 @@ pub data Timing {
 pub data Run { from: Temperature, to: Temperature, timing: Timing? }
 
 pub fn Run.of(step: Step) -> Run {
-  timing = Speed.of(step).map(pace => Timing {
-    slowest: pace,
-    limit: if step.is_maximum { pace } else { none },
-    milliseconds: pace.milliseconds_for(speed.distance_of(step)),
+  timing = Speed.of(step).map(speed => Timing {
+    slowest: speed,
+    fastest: speed,
+    limit: if step.is_maximum { speed } else { none },
+    milliseconds: speed.milliseconds_for(distance_of(step)),
   })
 
   Run { from: step.from, to: step.to, timing }
 }
+
+// Whether one ramp could stand for both steps, however unlike their rates are. It would lose a hold
+// or a turning point between them, and full speed has no rate to average.
+pub fn can_follow(step: Step, next: Step) -> Bool {
+  step.hold_minutes == 0
+    and step.is_heating() == next.is_heating()
+    and (step.pace is :full_speed) == (next.pace is :full_speed)
+}
+
+// Each step has to be one that can follow the last.
+pub fn Run.of_all(steps: [Step]) -> Run {
+  require steps.size > 0
+
+  var run = Run.of(steps[0])
+  for at in 1..steps.size { run = run.then(steps[at]) }
+  run
+}
+
+pub fn Run.then(self, step: Step) -> Run {
+  require (@timing is none) == (step.pace is :full_speed)
+
+  timing = if (@timing, Run.of(step).timing) is (some(a), some(b)) { a.plus(b) } else { none }
+  Run { from: @from, to: step.to, timing }
+}
+
+fn Timing.plus(self, other: Timing) -> Timing {
+  Timing {
+    slowest: @slowest.or_slower(other.slowest),
+    fastest: if @fastest.is_slower_than(other.fastest) { other.fastest } else { @fastest },
+    limit: if (@limit, other.limit) is (some(a), some(b)) {
+      a.or_slower(b)
+    } else {
+      @limit else other.limit
+    },
+    milliseconds: @milliseconds + other.milliseconds,
+  }
+}
+
+// Returns how much faster the fastest step is than the slowest, in percent, rounded up.
+pub fn Run.spread(self) -> Int {
+  timing = @timing else return 0
+  timing.fastest.percent_of(timing.slowest) - 100
+}
+
+pub fn Run.ticks(self) -> Int { (@to.ticks() - @from.ticks()).abs() }

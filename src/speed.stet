@@ -24,3 +24,16 @@ pub fn Speed.of(step: Step) -> Speed? {
 pub fn Speed.milliseconds_for(self, distance: Distance) -> Int {
   (distance * @minutes * 60_000).ceil_div(@ticks)
 }
+
+pub fn Speed.is_slower_than(self, other: Speed) -> Bool {
+  @ticks * other.minutes < other.ticks * @minutes
+}
+
+pub fn Speed.or_slower(self, other: Speed) -> Speed {
+  if other.is_slower_than(self) { other } else { self }
+}
+
+// This is rounded up.
+pub fn Speed.percent_of(self, other: Speed) -> Int {
+  (100 * @ticks * other.minutes).ceil_div(other.ticks * @minutes)
+}
