@@ -1,27 +1,21 @@
 // Rewrites a schedule as the numbered settings of one controller.
 
 import ./combine
-import ./controller { Controller, Degrees, Dial, Ramp }
-import ./run { Run }
-import ./schedule { Minutes, Schedule, Step }
+import ./controller { Controller, Dial }
+import ./schedule { Schedule, Step }
+import ./setting { Setting }
+import ./timing { Difference }
 import ./units { Scale }
 
-// What to key into one slot. Settings and steps are both numbered from 1.
-pub data Setting {
-  number: Size,
+pub data Program {
+  scale: Scale,
+  settings: List<Setting>,
+  differences: List<Difference>,
 
-  // The written steps that it stands for.
-  first_step: Size,
-  last_step: Size,
-
-  // Where the kiln is when it begins, which isn't keyed in.
-  from: Degrees,
-  ramp: Ramp,
-  to: Degrees,
-  hold_minutes: Minutes,
+  // The length of the whole firing, apart from any ramps at full speed.
+  written_seconds: Int,
+  set_seconds: Int,
 }
-
-pub data Program { scale: Scale, settings: List<Setting> }
 
 // Why a schedule doesn't fit a controller.
 pub type Refusal =
@@ -40,7 +34,8 @@ export fn Refusal.message(self) -> Text {
   }
 }
 
-// Rewrites a schedule in a controller's units and within its slots.
+// Rewrites a schedule in a controller's units and within its slots, and reports each step that will
+// take a different time.
 export fn fit(schedule: Schedule, controller: Controller) -> Program fails Refusal {
   dial = Dial.new(controller, schedule)
   steps = schedule.steps[..]
@@ -52,30 +47,30 @@ export fn fit(schedule: Schedule, controller: Controller) -> Program fails Refus
     if step.hold_minutes > controller.max_minutes { fail Refusal.hold_too_long(at + 1) }
   }
 
+  settings = settings_for(steps, dial)
+  if settings.size > controller.slots { fail Refusal.too_few_slots(settings.size) }
+
+  var differences = List<Difference>()
+  for setting in settings {
+    timing.add_differences(edit differences, setting, steps, controller)
+  }
+
+  written_seconds =
+    steps.sum(step => (timing.written_seconds(step) else 0) + step.hold_minutes * 60)
+  set_seconds = written_seconds + differences.sum(each => each.set_seconds - each.written_seconds)
+  Program { scale: controller.scale, settings, differences, written_seconds, set_seconds }
+}
+
+fn settings_for(steps: [Step], dial: Dial) -> List<Setting> {
   joins = combine.choose_joins(steps, dial)
   var settings = List<Setting>(), first = 0
   for end in 1..steps.size + 1 {
     if end < steps.size and joins[end] { continue }
-    settings.push(setting_for(dial, steps, first, end, settings.size + 1))
+    setting = Setting.of(dial, steps, first, end, settings.size + 1)
+      else fail Refusal.ramp_too_slow(first + 1)
+    settings.push(setting)
     first = end
   }
 
-  if settings.size > controller.slots { fail Refusal.too_few_slots(settings.size) }
-  Program { scale: controller.scale, settings }
-}
-
-// Returns the one setting that stands for steps[first..end].
-fn setting_for(dial: Dial, steps: [Step], first: Size, end: Size, number: Size) -> Setting {
-  require first < end <= steps.size
-
-  run = Run.of_all(steps[first..end])
-  Setting {
-    number,
-    first_step: first + 1,
-    last_step: end,
-    from: dial.degrees(run.from),
-    ramp: dial.ramp(run) else fail Refusal.ramp_too_slow(first + 1),
-    to: dial.degrees(run.to),
-    hold_minutes: steps[end - 1].hold_minutes,
-  }
+  settings
 }

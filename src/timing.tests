@@ -1,0 +1,45 @@
+import ./kilns { celsius_kiln, fahrenheit_kiln, timed_kiln }
+import ./program { fit }
+import ./reader { parse }
+
+fn differences(text: Str, controller: Controller) -> List<(Int, Int, Int, Cause)> {
+  fit(parse(text), controller).differences
+    .map(d => (Int(d.step), d.written_seconds, d.set_seconds, d.cause))
+}
+
+const bisque = "80C an hour to 600, then four hours to 1000, hold 15"
+
+test "an exact rewrite has no differences" {
+  kiln = each(celsius_kiln, fahrenheit_kiln, timed_kiln)
+  expect differences("{bisque}, cool to 900", kiln).is_empty()
+}
+
+test "each combined step is reported, even when the total is the same" {
+  expect differences(bisque, Controller { ..timed_kiln, slots: 1 })
+    == [(1, 26_100, 23_969, :combined), (2, 14_400, 16_531, :combined)]
+}
+
+test "combining equal rates makes no difference" {
+  expect differences("80C/h to 600, 80 to 900", Controller { ..celsius_kiln, slots: 1 }).is_empty()
+}
+
+test "a rounded rate, time or temperature is reported" {
+  expect differences("7 hours to 600C", celsius_kiln) == [(1, 25_200, 25_157, :rounded)]
+  expect differences("90C/h to 100", timed_kiln) == [(1, 3200, 3180, :rounded)]
+  expect differences("60C/h to 80.9", celsius_kiln) == [(1, 3654, 3600, :rounded)]
+}
+
+test "a ramp that rounds to nothing is reported" {
+  expect differences("60C/h to 80, 1h to 80.2", celsius_kiln) == [(2, 3600, 0, :rounded)]
+}
+
+test "a ramp that's slowed to the top rate is reported" {
+  kiln = each(celsius_kiln, timed_kiln)
+  expect differences("30 min to 1019C", kiln) == [(1, 1800, 3600, :over_max_rate)]
+}
+
+test "the totals count ramps and holds, but not time at full speed" {
+  program = fit(parse("{bisque}, cool to 900, hold 5"), Controller { ..celsius_kiln, slots: 2 })
+  expect program.written_seconds == (435 + 240 + 15 + 5) * 60
+  expect program.set_seconds == 40_552 + (15 + 5) * 60
+}
