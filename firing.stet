@@ -3,3 +3,4 @@
 import ./src/units
 import ./src/program
 import ./src/reader
+import ./src/sheet
