@@ -50,15 +50,14 @@ export fn fit(schedule: Schedule, controller: Controller) -> Program fails Refus
   settings = settings_for(steps, dial)
   if settings.size > controller.slots { fail Refusal.too_few_slots(settings.size) }
 
-  var differences = List<Difference>()
-  for setting in settings {
-    timing.add_differences(edit differences, setting, steps, controller)
+  comparison = timing.compare(steps, settings, controller)
+  Program {
+    scale: controller.scale,
+    settings,
+    differences: comparison.differences,
+    written_seconds: timing.seconds(comparison.written_milliseconds),
+    set_seconds: timing.seconds(comparison.set_milliseconds),
   }
-
-  written_seconds =
-    steps.sum(step => (timing.written_seconds(step) else 0) + step.hold_minutes * 60)
-  set_seconds = written_seconds + differences.sum(each => each.set_seconds - each.written_seconds)
-  Program { scale: controller.scale, settings, differences, written_seconds, set_seconds }
 }
 
 fn settings_for(steps: [Step], dial: Dial) -> List<Setting> {

@@ -15,47 +15,55 @@ pub table Cause | phrase: Str {
 // A step whose ramp won't take the time that was written, to the nearest second.
 pub data Difference { step: Size, written_seconds: Int, set_seconds: Int, cause: Cause }
 
-// Adds a difference for each of a setting's steps that has one. A ramp at full speed has none, as
-// it's set just as it was written.
-pub fn add_differences(
-  edit differences: List<Difference>,
-  setting: Setting,
-  steps: [Step],
-  controller: Controller,
-) {
-  require 1 <= setting.first_step <= setting.last_step <= steps.size
+// The totals are finer than the differences, so that rounding doesn't build up over many steps.
+pub data Comparison {
+  differences: List<Difference> = [],
+  written_milliseconds: Int = 0,
+  set_milliseconds: Int = 0,
+}
 
-  whole =
-    (steps[setting.last_step - 1].to.ticks() - steps[setting.first_step - 1].from.ticks()).abs()
-  for at in setting.first_step - 1..setting.last_step {
-    step = steps[at]
-    written = written_seconds(step) else continue
-    set = seconds_for_share(setting, distance_of(step), whole) else continue
-    if set != written {
-      differences.push(Difference {
-        step: at + 1,
-        written_seconds: written,
-        set_seconds: set,
-        cause: cause(setting, step, controller),
-      })
+pub fn compare(steps: [Step], settings: [Setting], controller: Controller) -> Comparison {
+  var comparison = Comparison {}
+  for setting in settings {
+    first = setting.first_step - 1
+    whole = (steps[setting.last_step - 1].to.ticks() - steps[first].from.ticks()).abs()
+    for at in first..setting.last_step {
+      step = steps[at]
+      written = written_milliseconds(step)
+      set = share_of_milliseconds(setting, distance_of(step), whole)
+      comparison.written_milliseconds += written + step.hold_minutes * 60_000
+      comparison.set_milliseconds += set
+      if seconds(set) != seconds(written) {
+        comparison.differences.push(Difference {
+          step: at + 1,
+          written_seconds: seconds(written),
+          set_seconds: seconds(set),
+          cause: cause(setting, step, controller),
+        })
+      }
     }
+
+    comparison.set_milliseconds += setting.hold_minutes * 60_000
   }
+
+  comparison
 }
 
-// Returns none for a ramp at full speed.
-pub fn written_seconds(step: Step) -> Int? {
-  speed = try Speed.of(step)
-  nearest(distance_of(step) * speed.minutes * 60, speed.ticks)
+pub fn seconds(milliseconds: Int) -> Int { nearest(milliseconds, 1000) }
+
+// A ramp at full speed is set just as it was written, so its unknown time is left out of both
+// sides.
+fn written_milliseconds(step: Step) -> Int {
+  speed = Speed.of(step) else return 0
+  distance_of(step) * speed.minutes * 60_000 / speed.ticks
 }
 
-// A setting's ramp is steady, so each of its steps gets the same share of its time as of its
-// degrees.
-fn seconds_for_share(setting: Setting, part: Int, whole: Int) -> Int? {
+// A setting's ramp is steady, so each step gets the same share of its time as of its degrees.
+fn share_of_milliseconds(setting: Setting, part: Int, whole: Int) -> Int {
   match setting.ramp {
-    :degrees_per_hour(rate) =>
-      nearest((setting.to - setting.from).abs() * 3600 * part, rate * whole)
-    :minutes(minutes) => nearest(Int(minutes) * 60 * part, whole)
-    :full_speed => none
+    :degrees_per_hour(rate) => (setting.to - setting.from).abs() * 3_600_000 * part / (rate * whole)
+    :minutes(minutes) => Int(minutes) * 60_000 * part / whole
+    :full_speed => 0
   }
 }
 

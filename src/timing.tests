@@ -43,3 +43,9 @@ test "the totals count ramps and holds, but not time at full speed" {
   expect program.written_seconds == (435 + 240 + 15 + 5) * 60
   expect program.set_seconds == 40_552 + (15 + 5) * 60
 }
+
+test "rounding to seconds doesn't build up in the totals" {
+  // Each step takes 0.6 seconds.
+  text = "60C/h to 20.01, 60 to 20.02, 60 to 20.03, 60 to 20.04, 60 to 20.05"
+  expect fit(parse(text), celsius_kiln).written_seconds == 3
+}
