@@ -12,3 +12,47 @@ compile() {
 
 compile tests
 dist/tests
+
+compile booking
+
+# Takes a kiln, a schedule, and the exit code and output that they should give.
+check() {
+  status=0
+  output=$(printf '%s\n' "$2" | dist/booking "$1" 2>&1) || status=$?
+  if [ "$status" != "$3" ] || [ "$output" != "$4" ]; then
+    printf 'booking %s exited with %s, and printed:\n%s\n' "$1" "$status" "$output"
+    exit 1
+  fi
+}
+
+bisque='80C an hour to 600, then four hours to 1000, hold 15'
+
+check top-loader "$bisque" 0 'Start at 68F
+1. 144F/h to 1112F, hold 0 min
+2. 180F/h to 1832F, hold 15 min
+
+The firing takes 11h 30m, as written.'
+
+check test-kiln "$bisque" 0 "Start at 20C
+1. 87C/h to 1000C, hold 15 min (steps 1 to 2)
+
+Step 1's ramp takes 6h 40m instead of 7h 15m: combined with another step.
+Step 2's ramp takes 4h 35m 52s instead of 4h: combined with another step.
+The firing takes 11h 30m 52s instead of 11h 30m."
+
+check test-kiln "$bisque, cool to 900" 1 \
+  "Can't use this kiln: the schedule needs 2 slots, which is more than this controller has."
+
+check front-loader "$bisque
+cool to 1100" 1 \
+  "Can't read \"cool to 1100\" on line 2: this step says to cool, but its temperature is higher than the last."
+
+check pit "$bisque" 2 'Usage: booking KILN < schedule.txt
+Kilns: top-loader front-loader test-kiln'
+
+# 100,000 steps are far more than any firing has, and would show work that's quadratic in them.
+long=$(awk 'BEGIN { for (i = 1; i <= 100000; i++) printf "60C/h to %.2f\n", 20 + i / 100 }')
+check test-kiln "$long" 0 'Start at 20C
+1. 60C/h to 1020C, hold 0 min (steps 1 to 100000)
+
+The firing takes 16h 40m, as written.'
