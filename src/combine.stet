@@ -8,6 +8,8 @@ import ./schedule { Step }
 // has to, and keeps the widest spread of rates in any slot as small as it can. If the steps can't
 // fit, it joins as many as possible.
 pub fn choose_joins(steps: [Step], dial: Dial) -> List<Bool> {
+  claim are_allowed(result, steps)
+
   slots = Int(dial.controller.slots)
 
   // A wider spread never needs more slots, so halving finds the narrowest that fits.
@@ -26,9 +28,17 @@ pub fn choose_joins(steps: [Step], dial: Dial) -> List<Bool> {
   joins
 }
 
+pub spec fn are_allowed(joins: [Bool], steps: [Step]) -> Bool {
+  joins.size == steps.size and every at in 1..steps.size {
+    if joins[at] { can_follow(steps[at - 1], steps[at]) }
+  }
+}
+
 // Makes each run as long as it can be. Any part of a run could be a run itself, so no other choice
 // uses fewer slots.
 fn join_within(steps: [Step], dial: Dial, spread: Int) -> List<Bool> {
+  claim are_allowed(result, steps)
+
   var joins = List.filled(steps.size, false)
   var run = Run.of(steps.first() else return joins)
   for at in 1..steps.size {
@@ -45,7 +55,8 @@ fn join_within(steps: [Step], dial: Dial, spread: Int) -> List<Bool> {
 
 // Parts the neighbors whose rates differ most, until every slot or every step is used.
 fn use_spare_slots(edit joins: List<Bool>, steps: [Step], slots: Int) {
-  require joins.size == steps.size
+  proved require are_allowed(joins, steps)
+  claim are_allowed(joins, steps)
 
   var joined = List<Size>()
   for at in 1..joins.size {

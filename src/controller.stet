@@ -1,5 +1,6 @@
 // A kiln's controller, and how temperatures and ramps are rounded to what it can be set to.
 
+import ./rules
 import ./run { Run, Timing }
 import ./schedule { Schedule }
 import ./units { Scale, Temperature, nearest }
@@ -33,13 +34,17 @@ pub type Dial {
   pub readonly controller: Controller,
 
   // The highest whole degree that isn't above the schedule's peak.
-  ceiling: Degrees,
+  pub readonly ceiling: Degrees,
 }
 
 // The whole degrees that a temperature can come to in either scale.
 pub type Degrees = Int where -18 <= it <= 18_031
 
 pub fn Dial.new(controller: Controller, schedule: Schedule) -> Dial {
+  claim result.controller == controller
+  claim rules.is_not_above_peak(result.ceiling, controller.scale, schedule)
+  claim result.reaches(schedule.start) and every step in schedule.steps { result.reaches(step.to) }
+
   var ceiling = schedule.start.degrees_at_most(controller.scale)
   for step in schedule.steps {
     ceiling = max(ceiling, step.to.degrees_at_most(controller.scale))
@@ -48,12 +53,27 @@ pub fn Dial.new(controller: Controller, schedule: Schedule) -> Dial {
   Dial { controller, ceiling }
 }
 
+pub spec fn Dial.reaches(self, temperature: Temperature) -> Bool {
+  rules.written_heat(temperature) < rules.heat(100 * (@ceiling + 1), @controller.scale)
+}
+
 pub fn Dial.degrees(self, temperature: Temperature) -> Degrees {
+  claim result <= @ceiling
+  claim if @reaches(temperature) {
+    rules.is_within_a_degree(result, @controller.scale, temperature)
+  }
+
   min(temperature.nearest_degrees(@controller.scale), @ceiling)
 }
 
 // Returns none if the controller can't go slowly enough.
 pub fn Dial.ramp(self, run: Run) -> Ramp? {
+  spec across = (@degrees(run.to) - @degrees(run.from)).abs()
+  claim if result is some(ramp) { rules.ramp_can_be_keyed_in(ramp, across, @controller) }
+  claim if result is some(ramp) and run.timing is some(timing) and timing.limit is some(limit) {
+    rules.is_no_faster(ramp, across, @controller.scale, limit.ticks, limit.minutes)
+  }
+
   timing = run.timing else return :full_speed
   if @controller.max_rate == 0 { return none }
   match @controller.ramp_unit {

@@ -2,6 +2,8 @@
 
 import ./combine
 import ./controller { Controller, Dial }
+import ./rules
+import ./run { can_follow }
 import ./schedule { Schedule, Step }
 import ./setting { Setting }
 import ./timing { Difference }
@@ -37,6 +39,41 @@ export fn Refusal.message(self) -> Text {
 // Rewrites a schedule in a controller's units and within its slots, and reports each step that will
 // take a different time.
 export fn fit(schedule: Schedule, controller: Controller) -> Program fails Refusal {
+  spec scale = controller.scale
+
+  // No step is dropped, and the controller can take every setting.
+  claim if succeeds {
+    result.scale == scale and rules.covers(result.settings, schedule.steps.size)
+  }
+
+  claim if succeeds { result.settings.size <= controller.slots }
+  claim if succeeds {
+    every setting in result.settings { rules.can_be_keyed_in(setting, controller) }
+  }
+
+  // Holds keep their exact minutes, and every hold and turning point keeps its temperature.
+  claim if succeeds {
+    every setting in result.settings { rules.keeps_shape(setting, scale, schedule.steps) }
+  }
+
+  // The kiln is never set hotter than the written peak.
+  claim if succeeds {
+    every setting in result.settings { rules.is_not_above_peak(setting.to, scale, schedule) }
+  }
+
+  // A maximum rate is never exceeded, from where the kiln really is when each setting begins.
+  claim if succeeds {
+    every setting in result.settings { rules.keeps_maximum_rates(setting, scale, schedule.steps) }
+  }
+
+  claim if succeeds {
+    every at in 1..result.settings.size { result.settings[at].from == result.settings[at - 1].to }
+  }
+
+  claim if succeeds and result.settings.size > 0 {
+    rules.is_within_a_degree(result.settings[0].from, scale, schedule.start)
+  }
+
   dial = Dial.new(controller, schedule)
   steps = schedule.steps[..]
   for at, step in steps {
@@ -61,9 +98,19 @@ export fn fit(schedule: Schedule, controller: Controller) -> Program fails Refus
 }
 
 fn settings_for(steps: [Step], dial: Dial) -> List<Setting> {
+  claim if succeeds { rules.covers(result, steps.size) }
+  claim if succeeds {
+    every setting in result { is_sound(setting, steps, dial) }
+  }
+
   joins = combine.choose_joins(steps, dial)
   var settings = List<Setting>(), first = 0
   for end in 1..steps.size + 1 {
+    invariant 0 <= first < end and (end <= steps.size or first == steps.size)
+    invariant rules.covers(settings, first)
+    invariant every setting in settings { is_sound(setting, steps, dial) }
+    invariant every at in first + 1..min(end, steps.size) { joins[at] }
+
     if end < steps.size and joins[end] { continue }
     setting = Setting.of(dial, steps, first, end, settings.size + 1)
       else fail Refusal.ramp_too_slow(first + 1)
@@ -72,4 +119,9 @@ fn settings_for(steps: [Step], dial: Dial) -> List<Setting> {
   }
 
   settings
+}
+
+spec fn is_sound(setting: Setting, steps: [Step], dial: Dial) -> Bool {
+  setting.is_made_from(steps, dial)
+    and every at in setting.first_step..setting.last_step { can_follow(steps[at - 1], steps[at]) }
 }

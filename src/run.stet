@@ -1,5 +1,6 @@
 // Sums up the ramps of the steps that share one slot.
 
+import ./rules
 import ./schedule { Step }
 import ./speed { Speed, distance_of }
 import ./units { Temperature }
@@ -38,10 +39,25 @@ pub fn can_follow(step: Step, next: Step) -> Bool {
 // Each step has to be one that can follow the last.
 pub fn Run.of_all(steps: [Step]) -> Run {
   require steps.size > 0
+  claim result.from == steps[0].from and result.to == steps[steps.size - 1].to
+  claim every step in steps { result.keeps_limit_of(step) }
 
   var run = Run.of(steps[0])
-  for at in 1..steps.size { run = run.then(steps[at]) }
+  for at in 1..steps.size {
+    invariant run.from == steps[0].from and run.to == steps[at - 1].to
+    invariant every before in 0..at { run.keeps_limit_of(steps[before]) }
+
+    run = run.then(steps[at])
+  }
+
   run
+}
+
+pub spec fn Run.keeps_limit_of(self, step: Step) -> Bool {
+  not step.is_maximum
+    or @timing is some(timing)
+      and timing.limit is some(limit)
+      and limit.ticks * rules.pace_minutes(step) <= rules.pace_rise(step) * limit.minutes
 }
 
 pub fn Run.then(self, step: Step) -> Run {

@@ -22,7 +22,7 @@ pub data Step {
   // Whether the pace is a maximum rate, which the kiln must never exceed.
   is_maximum: Bool,
   hold_minutes: Minutes,
-} where from.ticks() != to.ticks()
+} where from.ticks() != to.ticks() and not (is_maximum and pace is :full_speed)
 
 pub fn Step.is_heating(self) -> Bool { @to.ticks() > @from.ticks() }
 
@@ -40,7 +40,7 @@ pub fn Schedule.starting_at(start: Temperature) -> Schedule { Schedule { start, 
 pub fn Schedule.temperature(self) -> Temperature { @steps.last()?.to else @start }
 
 pub fn Schedule.add_ramp(edit self, to: Temperature, pace: Pace, is_maximum: Bool) {
-  require to.ticks() != @temperature().ticks()
+  require to.ticks() != @temperature().ticks(), not (is_maximum and pace is :full_speed)
 
   @steps.push(Step { from: @temperature(), to, pace, is_maximum, hold_minutes: 0 })
 }

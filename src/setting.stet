@@ -1,8 +1,11 @@
 // What to key into one of a controller's slots.
 
 import ./controller { Degrees, Dial, Ramp }
+import ./rules
 import ./run { Run }
 import ./schedule { Minutes, Step }
+import ./speed { Speed }
+import ./units { Scale }
 
 // Settings and steps are both numbered from 1.
 pub data Setting {
@@ -22,15 +25,69 @@ pub data Setting {
 // Returns the one setting that stands for steps[first..end], or none if its ramp is too slow.
 pub fn Setting.of(dial: Dial, steps: [Step], first: Size, end: Size, number: Size) -> Setting? {
   require first < end <= steps.size
+  claim if result is some(setting) {
+    (setting.number, setting.first_step, setting.last_step) == (number, first + 1, end)
+      and setting.is_made_from(steps, dial)
+  }
 
   run = Run.of_all(steps[first..end])
+  ramp = try dial.ramp(run)
+  (from, to) = (dial.degrees(run.from), dial.degrees(run.to))
+  prove every at in first..end {
+    if steps[at].is_maximum {
+      rules.is_no_faster(
+        ramp,
+        (to - from).abs(),
+        dial.controller.scale,
+        rules.pace_rise(steps[at]),
+        rules.pace_minutes(steps[at]),
+      )
+    }
+  } by {
+    prove run.keeps_limit_of(steps[first..end][at - first])
+    if run.timing is some(timing) and timing.limit is some(limit) {
+      lower_limit_is_enough(
+        ramp,
+        (to - from).abs(),
+        dial.controller.scale,
+        limit,
+        rules.pace_rise(steps[at]),
+        rules.pace_minutes(steps[at]),
+      )
+    }
+  }
+
   Setting {
     number,
     first_step: first + 1,
     last_step: end,
-    from: dial.degrees(run.from),
-    ramp: try dial.ramp(run),
-    to: dial.degrees(run.to),
+    from,
+    ramp,
+    to,
     hold_minutes: steps[end - 1].hold_minutes,
+  }
+}
+
+pub spec fn Setting.is_made_from(self, steps: [Step], dial: Dial) -> Bool {
+  1 <= @first_step <= @last_step <= steps.size
+    and @from == dial.degrees(steps[@first_step - 1].from)
+    and @to == dial.degrees(steps[@last_step - 1].to)
+    and @hold_minutes == steps[@last_step - 1].hold_minutes
+    and rules.ramp_can_be_keyed_in(@ramp, (@to - @from).abs(), dial.controller)
+    and rules.keeps_maximum_rates(self, dial.controller.scale, steps)
+}
+
+proof fn lower_limit_is_enough(
+  ramp: Ramp,
+  degrees: Int,
+  scale: Scale,
+  limit: Speed,
+  most: Int,
+  minutes: Int,
+) {
+  require minutes > 0
+  claim if rules.is_no_faster(ramp, degrees, scale, limit.ticks, limit.minutes)
+      and limit.ticks * minutes <= most * limit.minutes {
+    rules.is_no_faster(ramp, degrees, scale, most, minutes)
   }
 }

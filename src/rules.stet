@@ -1,0 +1,113 @@
+// The terms that `fit`'s claims are stated in. They only read fields, and call none of the code, so
+// that a slip there can't change them too.
+
+import ./controller { Controller, Ramp }
+import ./schedule { Schedule, Step }
+import ./setting { Setting }
+import ./units { Scale, Temperature }
+
+// Heat is measured in 500ths of a Fahrenheit degree, from 0F. F = 9/5 C + 32.
+pub spec fn heat(hundredths: Int, scale: Scale) -> Int {
+  rise(hundredths, scale) + if scale is :celsius { 32 * 500 } else { 0 }
+}
+
+// A difference in heat has no offset.
+pub spec fn rise(hundredths: Int, scale: Scale) -> Int {
+  if scale is :celsius { 9 * hundredths } else { 5 * hundredths }
+}
+
+pub spec fn written_heat(temperature: Temperature) -> Int {
+  heat(temperature.hundredths, temperature.scale)
+}
+
+pub spec fn written_rise(step: Step) -> Int { written_heat(step.to) - written_heat(step.from) }
+
+pub spec fn is_within_a_degree(degrees: Int, scale: Scale, temperature: Temperature) -> Bool {
+  heat(100 * (degrees - 1), scale) < written_heat(temperature) < heat(100 * (degrees + 1), scale)
+}
+
+pub spec fn is_not_above_peak(degrees: Int, scale: Scale, schedule: Schedule) -> Bool {
+  heat(100 * degrees, scale) <= written_heat(schedule.start)
+    or any step in schedule.steps { heat(100 * degrees, scale) <= written_heat(step.to) }
+}
+
+// The settings are numbered from 1, and stand for steps 1 to `count` in order, once each.
+pub spec fn covers(settings: [Setting], count: Int) -> Bool {
+  count == (if settings.size == 0 { 0 } else { settings[settings.size - 1].last_step })
+    and every at in 0..settings.size {
+      settings[at].number == at + 1
+        and 1 <= settings[at].first_step <= settings[at].last_step <= count
+        and settings[at].first_step == (if at == 0 { 1 } else { settings[at - 1].last_step + 1 })
+    }
+}
+
+// Whether the step at this index is one of those that a setting stands for.
+pub spec fn stands_for(setting: Setting, at: Int) -> Bool {
+  setting.first_step <= at + 1 <= setting.last_step
+}
+
+// A setting ends with its last step's temperature and hold, and passes over no hold or turn.
+pub spec fn keeps_shape(setting: Setting, scale: Scale, steps: [Step]) -> Bool {
+  every at in 0..steps.size {
+    if at + 1 == setting.last_step {
+      setting.hold_minutes == steps[at].hold_minutes
+        and is_within_a_degree(setting.to, scale, steps[at].to)
+    } else if stands_for(setting, at) and at + 1 < steps.size {
+      steps[at].hold_minutes == 0
+        and (written_rise(steps[at]) > 0) == (written_rise(steps[at + 1]) > 0)
+    }
+  }
+}
+
+pub spec fn keeps_maximum_rates(setting: Setting, scale: Scale, steps: [Step]) -> Bool {
+  every at in 0..steps.size {
+    if stands_for(setting, at) and steps[at].is_maximum {
+      is_no_faster(
+        setting.ramp,
+        (setting.to - setting.from).abs(),
+        scale,
+        pace_rise(steps[at]),
+        pace_minutes(steps[at]),
+      )
+    }
+  }
+}
+
+// A step that has a rate or a time was written to move by `pace_rise` in `pace_minutes`.
+pub spec fn pace_rise(step: Step) -> Int {
+  if step.pace is :rate(rate) {
+    rise(rate.hundredths_per_hour, rate.scale)
+  } else {
+    written_rise(step).abs()
+  }
+}
+
+pub spec fn pace_minutes(step: Step) -> Int {
+  if step.pace is :minutes(minutes) { minutes } else { 60 }
+}
+
+// Whether a ramp across these degrees moves by no more than `most` in `minutes`.
+pub spec fn is_no_faster(ramp: Ramp, degrees: Int, scale: Scale, most: Int, minutes: Int) -> Bool {
+  match ramp {
+    :degrees_per_hour(rate) => rise(100 * rate, scale) * minutes <= most * 60
+    :minutes(set) => rise(100 * degrees, scale) * minutes <= most * set
+    :full_speed => false
+  }
+}
+
+pub spec fn can_be_keyed_in(setting: Setting, controller: Controller) -> Bool {
+  0 <= setting.to <= controller.max_temperature
+    and setting.hold_minutes <= controller.max_minutes
+    and ramp_can_be_keyed_in(setting.ramp, (setting.to - setting.from).abs(), controller)
+}
+
+pub spec fn ramp_can_be_keyed_in(ramp: Ramp, degrees: Int, controller: Controller) -> Bool {
+  match ramp {
+    :degrees_per_hour(rate) =>
+      controller.ramp_unit is :degrees_per_hour and 1 <= rate <= controller.max_rate
+    :minutes(minutes) => controller.ramp_unit is :minutes
+      and 1 <= minutes <= controller.max_minutes
+      and degrees * 60 <= controller.max_rate * minutes
+    :full_speed => true
+  }
+}
