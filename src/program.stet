@@ -74,6 +74,13 @@ export fn fit(schedule: Schedule, controller: Controller) -> Program fails Refus
     rules.is_within_a_degree(result.settings[0].from, scale, schedule.start)
   }
 
+  // Every timing difference is reported.
+  claim if succeeds {
+    every setting in result.settings {
+      rules.is_reported(setting, schedule.steps, result.differences)
+    }
+  }
+
   dial = Dial.new(controller, schedule)
   steps = schedule.steps[..]
   for at, step in steps {

@@ -4,6 +4,7 @@
 import ./controller { Controller, Ramp }
 import ./schedule { Schedule, Step }
 import ./setting { Setting }
+import ./timing { Difference }
 import ./units { Scale, Temperature }
 
 // Heat is measured in 500ths of a Fahrenheit degree, from 0F. F = 9/5 C + 32.
@@ -110,4 +111,50 @@ pub spec fn ramp_can_be_keyed_in(ramp: Ramp, degrees: Int, controller: Controlle
       and degrees * 60 <= controller.max_rate * minutes
     :full_speed => true
   }
+}
+
+// Each of a setting's steps whose ramp takes a different number of seconds is listed, with both.
+pub spec fn is_reported(setting: Setting, steps: [Step], differences: [Difference]) -> Bool {
+  every at in setting.first_step - 1..setting.last_step {
+    step_is_reported(setting, steps, at, differences)
+  }
+}
+
+pub spec fn step_is_reported(
+  setting: Setting,
+  steps: [Step],
+  at: Int,
+  differences: [Difference],
+) -> Bool {
+  written = written_seconds(steps, at)
+  set = set_seconds(setting, steps, at)
+  written == set or any each in differences {
+    each.step == at + 1 and each.written_seconds == written and each.set_seconds == set
+  }
+}
+
+pub spec fn written_seconds(steps: [Step], at: Int) -> Int {
+  step = steps.get(at) else return 0
+  if step.pace is :full_speed { return 0 }
+  to_seconds(written_rise(step).abs() * pace_minutes(step) * 60_000, pace_rise(step))
+}
+
+// A step gets the same share of its setting's time as it has of the setting's written rise.
+pub spec fn set_seconds(setting: Setting, steps: [Step], at: Int) -> Int {
+  first = steps.get(setting.first_step - 1) else return 0
+  last = steps.get(setting.last_step - 1) else return 0
+  step = steps.get(at) else return 0
+  part = written_rise(step).abs()
+  whole = (written_heat(last.to) - written_heat(first.from)).abs()
+  match setting.ramp {
+    :degrees_per_hour(rate) =>
+      to_seconds((setting.to - setting.from).abs() * 3_600_000 * part, rate * whole)
+    :minutes(minutes) => to_seconds(minutes * 60_000 * part, whole)
+    :full_speed => 0
+  }
+}
+
+// Rounds a fraction of milliseconds to the nearest second.
+spec fn to_seconds(dividend: Int, divisor: Int) -> Int {
+  if divisor > 0 { (dividend / divisor + 500) / 1000 } else { 0 }
 }

@@ -1,6 +1,7 @@
 // Compares how long each ramp will take as it's set with how long it took as it was written.
 
 import ./controller { Controller }
+import ./rules
 import ./schedule { Step }
 import ./setting { Setting }
 import ./speed { Speed, distance_of }
@@ -23,14 +24,30 @@ pub data Comparison {
 }
 
 pub fn compare(steps: [Step], settings: [Setting], controller: Controller) -> Comparison {
+  claim every setting in settings { rules.is_reported(setting, steps, result.differences) }
+
   var comparison = Comparison {}
-  for setting in settings {
+  for done, setting in settings {
+    invariant every earlier in settings[..done] {
+      rules.is_reported(earlier, steps, comparison.differences)
+    }
+
     first = setting.first_step - 1
     whole = (steps[setting.last_step - 1].to.ticks() - steps[first].from.ticks()).abs()
     for at in first..setting.last_step {
+      invariant every earlier in settings[..done] {
+        rules.is_reported(earlier, steps, comparison.differences)
+      }
+
+      invariant every before in first..at {
+        rules.step_is_reported(setting, steps, before, comparison.differences)
+      }
+
       step = steps[at]
       written = written_milliseconds(step)
       set = share_of_milliseconds(setting, distance_of(step), whole)
+      prove seconds(written) == rules.written_seconds(steps, at)
+      prove seconds(set) == rules.set_seconds(setting, steps, at)
       comparison.written_milliseconds += written + step.hold_minutes * 60_000
       comparison.set_milliseconds += set
       if seconds(set) != seconds(written) {
