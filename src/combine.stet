@@ -53,18 +53,23 @@ fn join_within(steps: [Step], dial: Dial, spread: Int) -> List<Bool> {
   joins
 }
 
-// Parts the neighbors whose rates differ most, until every slot or every step is used.
-fn use_spare_slots(edit joins: List<Bool>, steps: [Step], slots: Int) {
+data Join { at: Size, spread: Int }
+
+// Parts the neighbors whose rates differ most, until every slot or every step is used. In a tie the
+// earlier are parted, since pots are most fragile early in a firing.
+fn use_spare_slots(edit joins: List<Bool>, steps: [Step], slots: Size) {
   proved require are_allowed(joins, steps)
   claim are_allowed(joins, steps)
 
-  var joined = List<Size>()
+  var joined = List<Join>()
   for at in 1..joins.size {
-    if joins[at] { joined.push(at) }
+    if joins[at] {
+      joined.push(Join { at, spread: Run.of(steps[at - 1]).then(steps[at]).spread() })
+    }
   }
 
-  joined.sort_by_int(at => -Run.of(steps[at - 1]).then(steps[at]).spread())
-  for at in joined.first_items(max(slots - slots_used(joins), 0)) { joins[at] = false }
+  joined.sort_with((a, b) => a.spread > b.spread)
+  for join in joined.first_items(max(slots - slots_used(joins), 0)) { joins[join.at] = false }
 }
 
-fn slots_used(joins: [Bool]) -> Int { joins.count(is_joined => not is_joined) }
+fn slots_used(joins: [Bool]) -> Size { joins.count(is_joined => not is_joined) }

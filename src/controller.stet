@@ -87,7 +87,7 @@ fn Dial.rate(self, run: Run, timing: Timing) -> u16? {
 
   // Unlike rates are averaged so that the run takes as long as it did.
   wanted = if timing.slowest.is_slower_than(timing.fastest) {
-    nearest(run.ticks() * 3_600_000, timing.milliseconds * degree)
+    nearest(run.ticks() * 3_600_000 / degree, timing.milliseconds)
   } else {
     nearest(timing.slowest.ticks * 60, timing.slowest.minutes * degree)
   }

@@ -2,7 +2,7 @@
 
 import ./rules
 import ./schedule { Step }
-import ./speed { Speed, distance_of }
+import ./speed { Speed, add_milliseconds, distance_of }
 import ./units { Temperature }
 
 pub data Timing {
@@ -12,7 +12,7 @@ pub data Timing {
   // The lowest of the steps' maximum rates.
   limit: Speed?,
   milliseconds: Int,
-}
+} where milliseconds > 0
 
 // A run at full speed has no timing.
 pub data Run { from: Temperature, to: Temperature, timing: Timing? }
@@ -36,15 +36,15 @@ pub fn can_follow(step: Step, next: Step) -> Bool {
     and (step.pace is :full_speed) == (next.pace is :full_speed)
 }
 
-// Each step has to be one that can follow the last.
 pub fn Run.of_all(steps: [Step]) -> Run {
-  require steps.size > 0
+  proved require steps.size > 0, every at in 1..steps.size { can_follow(steps[at - 1], steps[at]) }
   claim result.from == steps[0].from and result.to == steps[steps.size - 1].to
   claim every step in steps { result.keeps_limit_of(step) }
 
   var run = Run.of(steps[0])
   for at in 1..steps.size {
     invariant run.from == steps[0].from and run.to == steps[at - 1].to
+    invariant (run.timing is none) == (steps[at - 1].pace is :full_speed)
     invariant every before in 0..at { run.keeps_limit_of(steps[before]) }
 
     run = run.then(steps[at])
@@ -76,7 +76,7 @@ fn Timing.plus(self, other: Timing) -> Timing {
     } else {
       @limit else other.limit
     },
-    milliseconds: @milliseconds + other.milliseconds,
+    milliseconds: add_milliseconds(@milliseconds, other.milliseconds),
   }
 }
 

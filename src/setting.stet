@@ -2,7 +2,7 @@
 
 import ./controller { Degrees, Dial, Ramp }
 import ./rules
-import ./run { Run }
+import ./run { Run, can_follow }
 import ./schedule { Minutes, Step }
 import ./speed { Speed }
 import ./units { Scale }
@@ -24,7 +24,8 @@ pub data Setting {
 
 // Returns the one setting that stands for steps[first..end], or none if its ramp is too slow.
 pub fn Setting.of(dial: Dial, steps: [Step], first: Size, end: Size, number: Size) -> Setting? {
-  require first < end <= steps.size
+  proved require first < end <= steps.size
+  proved require every at in first + 1..end { can_follow(steps[at - 1], steps[at]) }
   claim if result is some(setting) {
     (setting.number, setting.first_step, setting.last_step) == (number, first + 1, end)
       and setting.is_made_from(steps, dial)

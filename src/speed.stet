@@ -22,6 +22,8 @@ pub fn Speed.of(step: Step) -> Speed? {
 
 // Returns how long it takes to go this far, rounded up so that it's never zero.
 pub fn Speed.milliseconds_for(self, distance: Distance) -> Int {
+  claim result > 0
+
   (distance * @minutes * 60_000).ceil_div(@ticks)
 }
 
@@ -36,4 +38,8 @@ pub fn Speed.or_slower(self, other: Speed) -> Speed {
 // This is rounded up.
 pub fn Speed.percent_of(self, other: Speed) -> Int {
   (100 * @ticks * other.minutes).ceil_div(other.ticks * @minutes)
+}
+
+pub fn add_milliseconds(a: Int, b: Int) -> Int {
+  a.checked_add(b) else panic("a firing can't last 290 million years with under a billion steps")
 }

@@ -12,8 +12,13 @@ pub table TimeUnit | minutes: Int {
 
 pub type Unit = whole_number | decimal_number | degrees | degrees_per(TimeUnit) | minutes
 
-pub data Quantity { hundredths: Size, unit: Unit, scale: Scale? = none }
-  where hundredths < 1_000_000_000
+// No number that can be written is more hundredths than this, even with "and a half" after it.
+const max_written = (tokens.max_number + 2) * 100
+
+// This has room for the largest number of hours, in minutes.
+pub type Hundredths = Int where 0 <= it < 1_000_000_000
+
+pub data Quantity { hundredths: Hundredths, unit: Unit, scale: Scale? = none }
 
 // "At most" and "at least" are about the number, and "no faster" is about the step.
 pub type Bound = at_most | at_least | no_faster
@@ -175,10 +180,12 @@ fn Cursor.quantity(edit self) -> Quantity? {
   Quantity { hundredths: number.hundredths, unit, scale }
 }
 
-fn length_of_time(hundredths: Size) -> Quantity { Quantity { hundredths, unit: :minutes } }
+fn length_of_time(hundredths: Hundredths) -> Quantity { Quantity { hundredths, unit: :minutes } }
 
 // Reads what may follow "2 hours": "and a half", "and 30 minutes", or the 30 of "2h30".
-fn Cursor.rest_of_hours(edit self, hours: Size) -> Quantity {
+fn Cursor.rest_of_hours(edit self, hours: Hundredths) -> Quantity {
+  require hours <= max_written
+
   if @skip("and a half") { return length_of_time(hours * 60 + 3000) }
 
   start = @at
@@ -201,6 +208,8 @@ fn Cursor.is_attached(self) -> Bool {
 }
 
 fn Cursor.number(edit self) -> Quantity? {
+  claim if result is some(number) { number.hundredths <= max_written }
+
   token = try @tokens.get(@at)
   var number = match token.kind {
     :number(hundredths) => Quantity { hundredths, unit: :whole_number }

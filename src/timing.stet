@@ -4,7 +4,7 @@ import ./controller { Controller }
 import ./rules
 import ./schedule { Step }
 import ./setting { Setting }
-import ./speed { Speed, distance_of }
+import ./speed { Distance, Speed, add_milliseconds, distance_of }
 import ./units { nearest }
 
 pub table Cause | phrase: Str {
@@ -24,6 +24,11 @@ pub data Comparison {
 }
 
 pub fn compare(steps: [Step], settings: [Setting], controller: Controller) -> Comparison {
+  proved require every setting in settings {
+    1 <= setting.first_step <= setting.last_step <= steps.size
+      and setting.ramp != :degrees_per_hour(0)
+  }
+
   claim every setting in settings { rules.is_reported(setting, steps, result.differences) }
 
   var comparison = Comparison {}
@@ -33,7 +38,8 @@ pub fn compare(steps: [Step], settings: [Setting], controller: Controller) -> Co
     }
 
     first = setting.first_step - 1
-    whole = (steps[setting.last_step - 1].to.ticks() - steps[first].from.ticks()).abs()
+    whole = Distance.of((steps[setting.last_step - 1].to.ticks() - steps[first].from.ticks()).abs())
+      else panic("a setting's steps all go the same way")
     for at in first..setting.last_step {
       invariant every earlier in settings[..done] {
         rules.is_reported(earlier, steps, comparison.differences)
@@ -48,8 +54,7 @@ pub fn compare(steps: [Step], settings: [Setting], controller: Controller) -> Co
       set = share_of_milliseconds(setting, distance_of(step), whole)
       prove seconds(written) == rules.written_seconds(steps, at)
       prove seconds(set) == rules.set_seconds(setting, steps, at)
-      comparison.written_milliseconds += written + step.hold_minutes * 60_000
-      comparison.set_milliseconds += set
+      comparison.add_time(written + step.hold_minutes * 60_000, set)
       if seconds(set) != seconds(written) {
         comparison.differences.push(Difference {
           step: at + 1,
@@ -60,10 +65,15 @@ pub fn compare(steps: [Step], settings: [Setting], controller: Controller) -> Co
       }
     }
 
-    comparison.set_milliseconds += setting.hold_minutes * 60_000
+    comparison.add_time(0, setting.hold_minutes * 60_000)
   }
 
   comparison
+}
+
+fn Comparison.add_time(edit self, written: Int, set: Int) {
+  @written_milliseconds = add_milliseconds(@written_milliseconds, written)
+  @set_milliseconds = add_milliseconds(@set_milliseconds, set)
 }
 
 pub fn seconds(milliseconds: Int) -> Int { nearest(milliseconds, 1000) }
@@ -76,7 +86,9 @@ fn written_milliseconds(step: Step) -> Int {
 }
 
 // A setting's ramp is steady, so each step gets the same share of its time as of its degrees.
-fn share_of_milliseconds(setting: Setting, part: Int, whole: Int) -> Int {
+fn share_of_milliseconds(setting: Setting, part: Distance, whole: Distance) -> Int {
+  require setting.ramp != :degrees_per_hour(0)
+
   match setting.ramp {
     :degrees_per_hour(rate) => (setting.to - setting.from).abs() * 3_600_000 * part / (rate * whole)
     :minutes(minutes) => Int(minutes) * 60_000 * part / whole

@@ -3,7 +3,7 @@
 import ./problem { Span, Unreadable }
 
 // Every unit has a lower limit than this, which only keeps the arithmetic small.
-const max_number = 99_999
+pub const max_number = 99_999
 
 // A number as it was written, in hundredths.
 pub type Amount = Int where 0 <= it < (max_number + 1) * 100
