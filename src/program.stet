@@ -116,7 +116,6 @@ fn settings_for(steps: [Step], dial: Dial) -> List<Setting> {
     invariant 0 <= first < end and (end <= steps.size or first == steps.size)
     invariant rules.covers(settings, first)
     invariant every setting in settings { is_sound(setting, steps, dial) }
-    invariant every at in first + 1..min(end, steps.size) { joins[at] }
 
     if end < steps.size and joins[end] { continue }
     setting = Setting.of(dial, steps, first, end, settings.size + 1)

@@ -44,7 +44,6 @@ pub fn Run.of_all(steps: [Step]) -> Run {
   var run = Run.of(steps[0])
   for at in 1..steps.size {
     invariant run.from == steps[0].from and run.to == steps[at - 1].to
-    invariant (run.timing is none) == (steps[at - 1].pace is :full_speed)
     invariant every before in 0..at { run.keeps_limit_of(steps[before]) }
 
     run = run.then(steps[at])

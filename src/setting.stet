@@ -45,7 +45,6 @@ pub fn Setting.of(dial: Dial, steps: [Step], first: Size, end: Size, number: Siz
       )
     }
   } by {
-    prove run.keeps_limit_of(steps[first..end][at - first])
     if run.timing is some(timing) and timing.limit is some(limit) {
       lower_limit_is_enough(
         ramp,

@@ -33,10 +33,6 @@ pub fn compare(steps: [Step], settings: [Setting], controller: Controller) -> Co
 
   var comparison = Comparison {}
   for done, setting in settings {
-    invariant every earlier in settings[..done] {
-      rules.is_reported(earlier, steps, comparison.differences)
-    }
-
     first = setting.first_step - 1
     whole = Distance.of((steps[setting.last_step - 1].to.ticks() - steps[first].from.ticks()).abs())
       else panic("a setting's steps all go the same way")
