@@ -61,7 +61,7 @@ fn Reader.add_ramp(edit self, ramp: RampWords) {
   if to.ticks() == now { fail target.span.unreadable(:already_there) }
   if ramp.says_heat and to.ticks() < now { fail ramp.span.unreadable(:not_heating) }
   if ramp.says_cool and to.ticks() > now { fail ramp.span.unreadable(:not_cooling) }
-  pace = @pace(ramp)
+  pace = @pace(ramp, to)
   if ramp.bound is some(bound) and not marks_a_maximum_rate(bound, pace) {
     fail ramp.span.unreadable(:not_a_maximum)
   }
@@ -128,7 +128,7 @@ fn Reader.temperature(self, written: Written) -> Temperature {
   Temperature { hundredths, scale: @scale_of(written) }
 }
 
-fn Reader.pace(self, ramp: RampWords) -> Pace {
+fn Reader.pace(self, ramp: RampWords, to: Temperature) -> Pace {
   written = ramp.pace else {
     // A kiln can be left to cool, but full power cracks pots, so it has to be asked for.
     if ramp.says_full_speed or ramp.says_cool { return :full_speed }
@@ -141,7 +141,18 @@ fn Reader.pace(self, ramp: RampWords) -> Pace {
       RampMinutes.of(whole_minutes(written)) else fail written.span.unreadable(:out_of_range)
     )
     :degrees_per(unit) => :rate(@rate(written, unit))
-    :whole_number | :decimal_number | :degrees => :rate(@carried_rate(written))
+    :whole_number | :decimal_number | :degrees => {
+      rate = @carried_rate(written)
+
+      // "Drop 50 to 550" says how far the step goes, and not how fast.
+      distance = (to.ticks() - @schedule.temperature().ticks()).abs()
+      is_distance = written.quantity.hundredths * rate.scale.ticks_per_hundredth == distance
+      if is_distance and (ramp.says_heat or ramp.says_cool) {
+        fail written.span.unreadable(:no_unit)
+      }
+
+      :rate(rate)
+    }
   }
 }
 

@@ -121,6 +121,8 @@ test "a rate's unit carries forward to the next ramp" {
 }
 
 test "a bare number that may not be a rate is refused" {
+  expect refusal("80C an hour to 600, drop 50 to 550") == (:no_unit, "50")
+  expect refusal("80F an hour to 600, up 100 degrees to 700") == (:no_unit, "100 degrees")
   expect refusal("80C an hour to 600, 600 to 1000") == (:no_unit, "600")
   expect refusal("80C an hour to 600, 4 hours to 900, 2 to 1000") == (:no_unit, "2")
 }
