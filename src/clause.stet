@@ -16,6 +16,7 @@ pub data RampWords {
   says_heat: Bool = false,
   says_cool: Bool = false,
   says_full_speed: Bool = false,
+  says_slowly: Bool = false,
   says_off: Bool = false,
 }
 
@@ -56,6 +57,7 @@ fn read_ramp(terms: [Term]) -> RampWords {
       :keyword(:cool) => ramp.says_cool = true
       :keyword(:full_speed) => ramp.says_full_speed = true
       :keyword(:naturally) => (ramp.says_cool, ramp.says_full_speed) = (true, true)
+      :keyword(:slowly) => ramp.says_slowly = true
       :keyword(:off) => ramp.says_off = true
       // "To 900 for an hour" may mean a hold, so it isn't read as a ramp of an hour.
       :keyword(:lasting | :hold | :separator) => fail term.span.unreadable(:out_of_place)

@@ -82,6 +82,7 @@ table marks_a_maximum_rate(bound: Bound, pace: Pace) -> Bool {
 fn ends_the_firing(ramp: RampWords) -> Bool {
   (ramp.says_off or ramp.says_cool)
     and not ramp.says_heat
+    and not ramp.says_slowly
     and ramp.from is none
     and ramp.to is none
     and ramp.pace is none
@@ -131,7 +132,7 @@ fn Reader.temperature(self, written: Written) -> Temperature {
 fn Reader.pace(self, ramp: RampWords, to: Temperature) -> Pace {
   written = ramp.pace else {
     // A kiln can be left to cool, but full power cracks pots, so it has to be asked for.
-    if ramp.says_full_speed or ramp.says_cool { return :full_speed }
+    if (ramp.says_full_speed or ramp.says_cool) and not ramp.says_slowly { return :full_speed }
     fail ramp.span.unreadable(:no_pace)
   }
 

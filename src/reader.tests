@@ -152,3 +152,13 @@ test "any other bound is refused, and so is one that's cut off from its step" {
   expect refusal("max to 600C") == (:no_pace, "max to 600C")
   expect refusal("1h to 600C, hold at least 5") == (:out_of_place, "at least")
 }
+
+test "a step can be put in everyday words" {
+  expect steps("2 hours to reach 600C, hold it there for 15, slow cool 50/h to 300")
+    == "20C 120m 600C 15; 600C 50C/h 300C 0"
+}
+
+test "cooling slowly is never taken for cooling freely" {
+  expect refusal("1h to 600C, cool slowly to 300") == (:no_pace, "cool slowly to 300")
+  expect refusal("1h to 600C, cool slowly") == (:no_target, "cool slowly")
+}

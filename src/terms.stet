@@ -34,6 +34,7 @@ pub type Keyword =
   | cool
   | full_speed
   | naturally
+  | slowly
   | off
   | bound(Bound)
 
@@ -44,6 +45,8 @@ pub data Term { meaning: Meaning, span: Span }
 // Where one phrase begins with another, the longer has to come first.
 const keywords: List<(Text, Keyword)> = [
   ("to room temperature", :off),
+  ("to reach", :to),
+  ("to get to", :to),
   ("to", :to),
   ("from", :from),
   ("start at", :from),
@@ -84,6 +87,8 @@ const keywords: List<(Text, Keyword)> = [
   ("naturally", :naturally),
   ("natural", :naturally),
   ("freely", :naturally),
+  ("slow", :slowly),
+  ("slowly", :slowly),
   ("switch off", :off),
   ("turn off", :off),
   ("off", :off),
@@ -93,7 +98,8 @@ const keywords: List<(Text, Keyword)> = [
 // These add nothing to what the terms around them say. Any other unknown word is refused, since it
 // may be one like "not".
 const fillers: List<Text> = [
-  "a", "an", "the", "of", "with", "in", "over", "ramp", "rate", "speed", "fire", "go",
+  "a", "an", "the", "it", "there", "of", "with", "in", "over", "ramp", "rate", "speed", "fire",
+  "go",
 ]
 
 const below_twenty: List<Text> = [
