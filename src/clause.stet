@@ -46,7 +46,7 @@ fn read_ramp(terms: [Term]) -> RampWords {
   for at, term in terms {
     match term.meaning {
       :keyword(:to | :from) => expect_quantity_after(terms, at)
-      :keyword(:at) => if keyword_at(terms, at + 1) is not some(:full_speed | :bound(_)) {
+      :keyword(:at | :taking) => if keyword_at(terms, at + 1) is not some(:full_speed | :bound(_)) {
         expect_quantity_after(terms, at)
       }
       :keyword(:bound(bound)) => {

@@ -162,3 +162,8 @@ test "cooling slowly is never taken for cooling freely" {
   expect refusal("1h to 600C, cool slowly to 300") == (:no_pace, "cool slowly to 300")
   expect refusal("1h to 600C, cool slowly") == (:no_target, "cool slowly")
 }
+
+test "a ramp's time isn't taken for the length of a hold that has none" {
+  expect refusal("1h to 1000C, cool to 900 in 2 hours hold") == (:out_of_place, "in")
+  expect steps("to 600C in at least 2 hours") == "20C max 120m 600C 0"
+}

@@ -27,6 +27,7 @@ pub type Keyword =
   | to
   | from
   | at
+  | taking
   | hold
   | lasting
   | separator
@@ -66,6 +67,8 @@ const keywords: List<(Text, Keyword)> = [
   ("no faster", :bound(:no_faster)),
   ("or slower", :bound(:no_faster)),
   ("at", :at),
+  ("in", :taking),
+  ("over", :taking),
   ("hold", :hold),
   ("soak", :hold),
   ("dwell", :hold),
@@ -98,7 +101,7 @@ const keywords: List<(Text, Keyword)> = [
 // These add nothing to what the terms around them say. Any other unknown word is refused, since it
 // may be one like "not".
 const fillers: List<Text> = [
-  "a", "an", "the", "it", "there", "of", "with", "in", "over", "ramp", "rate", "speed", "fire",
+  "a", "an", "the", "it", "there", "of", "with", "ramp", "rate", "speed", "fire",
   "go",
 ]
 
