@@ -14,3 +14,22 @@
 5. The settings fit my controller, or the schedule is refused. No step is dropped to make it fit.
 6. I'm told of every step that will take a different time from what I wrote.
 7. A schedule is read as I meant it or refused. No word of it is skipped or guessed at.
+
+## Other rules
+Reading:
+- A scale that's named anywhere in a step holds for all of it. After a step that names both, the next has to name one.
+- A bare number is a rate only straight after a ramp that had one. It's refused if it could be the kiln's temperature ("600 to 1000") or a distance ("drop 50 to 550"). "Max" doesn't carry forward.
+- A ramp to a lower temperature cools, with or without the word. Heating needs a rate, a time or "full", and so does "cool slowly".
+- Holds in a row add up. A hold before any ramp is refused, and so is a ramp to where the kiln already is.
+- Times are whole minutes, up to 999:59. Temperatures and hourly rates have up to two decimal places, aren't negative, and go up to 9999.
+- These are refused, as they can be read in two ways: "hold 2.00", "to 900 for an hour", "1,5 hours" and "10-15".
+- A minimum rate or a maximum time is refused, since no controller can promise one.
+
+Fitting:
+- Temperatures, rates and ramp times go to the nearest whole number, apart from the peak and maximum rates. A ramp is never set below 1 degree an hour or 1 minute.
+- A ramp that's over the controller's top rate is slowed to it, and reported. Every controller is taken to have a full-speed setting, which that rate doesn't limit.
+- A temperature that would be set below 0 or above the kiln's maximum is refused. So is a hold or a ramp that's too long to key in, which isn't split over two slots, and a maximum rate that's below the slowest setting.
+- Ramps are combined only if slots run out, and never across a hold or a turn. Full speed combines only with full speed.
+- The widest spread of rates in any slot is kept as small as it can be, to a whole percent.
+- A combined ramp takes as long as its parts did, unless that would break the lowest maximum rate among them. All of it then goes at that rate.
+- Times are compared to the nearest second. Ramps at full speed have no known time, and are left out of the totals.

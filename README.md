@@ -1,3 +1,84 @@
 # firing
 
-A library for C that reads potters' written firing schedules, and rewrites them as numbered settings for a kiln's controller.
+A library for C that reads potters' written firing schedules, and rewrites them as numbered settings for a kiln's controller. It converts the units, combines similar ramps if there are too few slots, and reports every step whose time changes. A schedule that can't be read, or can't fit, is refused with the reason.
+
+## Try it
+hosts/c/booking.c is a small caller, with the profiles of three kilns. Its `test-kiln` has only one slot.
+```sh
+stet release firing.stet --lib c -o out
+cc -O2 -iquote out hosts/c/booking.c out/libfiring.a -o out/booking
+echo '80C an hour to 600, then four hours to 1000, hold 15' | out/booking test-kiln
+```
+```text
+Start at 20C
+1. 87C/h to 1000C, hold 15 min (steps 1 to 2)
+
+Step 1's ramp takes 6h 40m instead of 7h 15m: combined with another step.
+Step 2's ramp takes 4h 35m 52s instead of 4h: combined with another step.
+The firing takes 11h 30m 52s instead of 11h 30m.
+```
+
+## Call it
+```c
+#include <stdio.h>
+#include <string.h>
+#include "firing.h"
+
+int main(void) {
+  const char *text = "max 80C an hour to 600, then four hours to 1000, hold 15";
+  firing_Controller kiln = {
+    .scale = firing_Scale_fahrenheit,
+    .ramp_unit = firing_RampUnit_degrees_per_hour,  // Or minutes, if ramps are keyed in as times.
+    .slots = 8,                                     // Each has a ramp, a temperature and a hold.
+    .max_temperature = 2350,
+    .max_rate = 1799,                               // In degrees an hour.
+    .max_minutes = 5999,                            // The longest time that can be keyed in.
+    .similar_percent = 50,                          // 100 and 150 an hour may share a slot.
+  };
+
+  firing_ScheduleOrUnreadable schedule = firing_parse((firing_Bytes){(const uint8_t *)text, strlen(text)});
+  if (schedule.kind != firing_ScheduleOrUnreadable_ok) return 1;  // See firing_Unreadable_message.
+
+  firing_ProgramOrRefusal program = firing_fit(&schedule.ok, &kiln);
+  firing_drop_Schedule(&schedule.ok);
+  if (program.kind != firing_ProgramOrRefusal_ok) return 1;  // See firing_Refusal_message.
+
+  firing_Text sheet = firing_write_sheet(&program.ok);
+  fwrite(sheet.data, 1, sheet.size, stdout);  // A text has no zero byte after it.
+  firing_drop_Text(&sheet);
+  firing_drop_Program(&program.ok);
+}
+```
+A program's `settings` and `differences` are plain structs too. out/firing.h describes them, along with `firing_Schedule_list_steps`, `firing_convert_temperature` and `firing_convert_rate`. Any text and any numbers in a profile are safe to pass, but an enum's value has to be one of its constants. Running out of memory ends the process unless the call is inside `firing_TRY`.
+
+## Writing a schedule
+A step is a ramp and any hold after it. Put a comma, a full stop, a new line, "then" or "and" between steps. Lines may be numbered.
+
+| To say | Write |
+|-|-|
+| A rate | `80C an hour to 600`, `to 1,832F at 150/hr`, `1.5C a minute to 600` |
+| A time | `four hours to 1000C`, `to 1000C in 2h30`, `an hour and a half to 200C` |
+| A hold | `hold 15` (minutes), `soak 1:30`, `with a 20 minute hold`, `hold at 600 for an hour` |
+| A maximum rate | `max 80C/h to 600`, `no faster than 80C/h to 600`, `at least 4 hours to 600C` |
+| Full speed | `full power to 1260C`, `AFAP to 1260C` |
+| Cooling | `cool 50C/h to 800`, `down to 800C in 2 hours`, `cool to 900C` (as fast as the kiln cools) |
+| The start, if it isn't 20C | `from 70F` |
+| The end, if you like | `off`, `cool naturally` |
+
+The scale and the temperature carry forward, and so does a rate's unit, as in `80C an hour to 600, 150 to 1000`. Cones aren't read. NOTES.md has the finer rules.
+
+## What's proved
+Temperatures and rates convert to the nearest hundredth of a degree, and rates take no offset. And whenever `firing_fit` gives a program for the steps that were read:
+- Its settings stand for all of the steps, in order, and are within the controller's slots, temperatures, rates and times.
+- Every hold keeps its exact minutes. Every hold and turning point, including the peak, is set less than a degree from where it was written.
+- No setting is hotter than the written peak, in whichever scales they are.
+- A step that's marked as a maximum rate is never set faster, whether it's rounded or combined.
+- Every step whose ramp will take a different number of seconds is in `differences`, with both times.
+
+No index, sum or division can stop the calling program. That rests on two things that are checked on every call: that a setting's ramp goes somewhere, and that a firing lasts less than 290 million years.
+
+## What's only tested
+- Reading the text, and so that a step's numbers and its "max" are the ones that were meant.
+- That a schedule is refused only if it can't fit, that only similar ramps are combined, and that each ramp is as near to its written pace as the controller allows. Random schedules are compared with a plain model that tries every way to combine them.
+- The totals, the causes of the differences, that none is reported needlessly, and the sheet's wording.
+- The C callers, which test/hosts.sh builds and runs.

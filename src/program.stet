@@ -61,7 +61,7 @@ export fn fit(schedule: Schedule, controller: Controller) -> Program fails Refus
     every setting in result.settings { rules.is_not_above_peak(setting.to, scale, schedule) }
   }
 
-  // A maximum rate is never exceeded, from where the kiln really is when each setting begins.
+  // A maximum rate is never exceeded. It's measured from where the setting before left off.
   claim if succeeds {
     every setting in result.settings { rules.keeps_maximum_rates(setting, scale, schedule.steps) }
   }
