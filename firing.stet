@@ -1,5 +1,7 @@
 // Reads potters' written firing schedules, and rewrites them as settings for a kiln's controller.
 
+pub module
+
 // A panic would end the C program that called us.
 must only panic explicitly
 
