@@ -115,6 +115,8 @@ fn settings_for(steps: [Step], dial: Dial) -> List<Setting> {
   for end in 1..steps.size + 1 {
     invariant 0 <= first < end and (end <= steps.size or first == steps.size)
     invariant rules.covers(settings, first)
+
+    // All of `fit`'s claims about a single setting follow from this.
     invariant every setting in settings { is_sound(setting, steps, dial) }
 
     if end < steps.size and joins[end] { continue }
