@@ -11,6 +11,7 @@ const room_temperature = Temperature { hundredths: 2000, scale: :celsius }
 // Reads a schedule such as "80C an hour to 600, then four hours to 1000, hold 15". The text may be
 // any bytes, and is refused unless all of it is understood.
 export fn parse(text: [u8]) -> Schedule fails Unreadable {
+  claim never panics
   claim if succeeds { result.steps.size > 0 }
 
   var reader = Reader { schedule: Schedule.starting_at(room_temperature) }

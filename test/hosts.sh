@@ -18,7 +18,7 @@ compile booking
 # Takes a kiln, a schedule, and the exit code and output that they should give.
 check() {
   status=0
-  output=$(printf '%s\n' "$2" | dist/booking "$1" 2>&1) || status=$?
+  output=$(printf '%s\n' "$2" | timeout 60 dist/booking "$1" 2>&1) || status=$?
   if [ "$status" != "$3" ] || [ "$output" != "$4" ]; then
     printf 'booking %s exited with %s, and printed:\n%s\n' "$1" "$status" "$output"
     exit 1
@@ -56,3 +56,23 @@ check test-kiln "$long" 0 'Start at 20C
 1. 60C/h to 1020C, hold 0 min (steps 1 to 100000)
 
 The firing takes 16h 40m, as written.'
+
+# `parse` is proved to end, but not to end soon. Each paste repeats what one of its loops works
+# through, often enough that quadratic work would run out of time.
+many() { awk -v part="$1" 'BEGIN { for (i = 0; i < 300000; i++) printf "%s", part }'; }
+
+hour="Start at 20C
+1. 60C/h to 80C, hold 0 min
+
+The firing takes 1h, as written."
+
+check test-kiln "$(many ' (')1h to 80C" 0 "$hour"
+check test-kiln "$(many '1. \n')1h to 80C" 0 "$hour"
+check test-kiln "$(many '0000')1h to 80C" 0 "$hour"
+check test-kiln "$(many 'ramp up ')1h to 80C" 0 "$hour"
+check test-kiln "1h to 80C $(many 'hold ')0" 0 "$hour"
+check test-kiln "1h to 80C$(many ', hold 0')" 0 "$hour"
+
+number=$(many '1,1.')1
+check test-kiln "$number" 1 \
+  "Can't read \"$number\" on line 1: write a number like 600, 1,200, 1.25 or 1:30, and a space after a comma."
