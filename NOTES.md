@@ -19,6 +19,7 @@
 Reading:
 - A scale that's named anywhere in a step holds for all of it. After a step that names both, the next has to name one.
 - A bare number is a rate only straight after a ramp that had one. It's refused if it could be the kiln's temperature ("600 to 1000") or a distance ("drop 50 to 550"). "Max" doesn't carry forward.
+- "In" and "over" need a length of time, so "to 900 in 2" and "over 100 an hour" are refused.
 - A ramp to a lower temperature cools, with or without the word. Heating needs a rate, a time or "full", and so does "cool slowly".
 - Holds in a row add up. A hold before any ramp is refused, and so is a ramp to where the kiln already is.
 - Times are whole minutes, up to 999:59. Temperatures and hourly rates have up to two decimal places, aren't negative, and go up to 9999.

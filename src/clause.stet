@@ -13,6 +13,7 @@ pub data RampWords {
   to: Written? = none,
   pace: Written? = none,
   bound: Bound? = none,
+  says_taking: Bool = false,
   says_heat: Bool = false,
   says_cool: Bool = false,
   says_full_speed: Bool = false,
@@ -46,8 +47,10 @@ fn read_ramp(terms: [Term]) -> RampWords {
   for at, term in terms {
     match term.meaning {
       :keyword(:to | :from) => expect_quantity_after(terms, at)
-      :keyword(:at | :taking) => if keyword_at(terms, at + 1) is not some(:full_speed | :bound(_)) {
-        expect_quantity_after(terms, at)
+      :keyword(:at) => expect_pace_after(terms, at)
+      :keyword(:taking) => {
+        expect_pace_after(terms, at)
+        ramp.says_taking = true
       }
       :keyword(:bound(bound)) => {
         if ramp.bound is not none { fail term.span.unreadable(:said_twice) }
@@ -129,6 +132,14 @@ fn expect_quantity_after(terms: [Term], at: Size) {
 
   if terms.get(at + 1)?.meaning is not some(:quantity(_)) {
     fail terms[at].span.unreadable(:out_of_place)
+  }
+}
+
+fn expect_pace_after(terms: [Term], at: Size) {
+  require at < terms.size
+
+  if keyword_at(terms, at + 1) is not some(:full_speed | :bound(_)) {
+    expect_quantity_after(terms, at)
   }
 }
 

@@ -22,6 +22,7 @@ pub table Problem   | message: Str {
   not_a_maximum     | "only a maximum rate or a minimum time can be kept to"
   after_the_end     | "the kiln is off by now"
   no_steps          | "there are no steps"
+  not_a_time        | "give a length of time here, as in 2 hours"
 }
 
 // The place of something in the text, as offsets in bytes. `end` is just past it.

@@ -138,6 +138,12 @@ fn Reader.pace(self, ramp: RampWords, to: Temperature) -> Pace {
   }
 
   if ramp.says_full_speed { fail written.span.unreadable(:two_paces) }
+
+  // "In 2" has left out its hours, and "over 100 an hour" is a minimum rate.
+  if ramp.says_taking and written.quantity.unit is not :minutes {
+    fail written.span.unreadable(:not_a_time)
+  }
+
   match written.quantity.unit {
     :minutes => :minutes(
       RampMinutes.of(whole_minutes(written)) else fail written.span.unreadable(:out_of_range)

@@ -127,6 +127,12 @@ test "a bare number that may not be a rate is refused" {
   expect refusal("80C an hour to 600, 4 hours to 900, 2 to 1000") == (:no_unit, "2")
 }
 
+test "what follows \"in\" or \"over\" is never read as a rate" {
+  expect refusal("80C/h to 600, to 900 in 2") == (:not_a_time, "2")
+  expect refusal("80C/h to 600, to 900 in no more than 4") == (:not_a_time, "4")
+  expect refusal("80C/h to 600, over 100/h to 900") == (:not_a_time, "100/h")
+}
+
 test "a maximum rate can be marked in many ways, and only marks its own step" {
   ramp = each(
     "max 80C/h to 600",
