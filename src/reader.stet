@@ -95,8 +95,13 @@ fn Reader.add_hold(edit self, hold: HoldWords) {
   last = @schedule.steps.last() else fail hold.span.unreadable(:hold_before_ramp)
   total = last.hold_minutes + hold_minutes(hold.length)
   minutes = Minutes.of(total) else fail hold.length.span.unreadable(:out_of_range)
-  @note_scales([hold.at])
-  if hold.at is some(at) { @expect_kiln_at(at) }
+  if hold.at is some(at) {
+    @expect_kiln_at(at)
+
+    // A hold is part of its ramp's step, which has now been given in both scales.
+    if at.quantity.scale is some(named) and @scale != named { @scale = none }
+  }
+
   @schedule.set_hold(minutes)
 }
 

@@ -91,6 +91,12 @@ test refusal {
   "1h to 600C, hold 999:59, hold 1"   => (:out_of_range, "1")
 }
 
+test "a hold in the other scale doesn't change the scale of later steps" {
+  expect refusal("100F/h to 212, hold 15 at 100C, 200/h to 1000") == (:no_scale, "1000")
+  expect refusal("100C/h to 1832F, hold 15 at 1000C, 200/h to 1200") == (:no_scale, "1200")
+  expect steps("1h to 212F, hold 15 at 212F, 1h to 300") == "20C 60m 212F 15; 212F 60m 300F 0"
+}
+
 test "a cooling step has a rate, a time or neither" {
   expect steps("full power to 1200C, cool to 1000, down to 900 in 2h, cool at 50/h to 800, hold 5")
     == "20C full 1200C 0; 1200C full 1000C 0; 1000C 120m 900C 0; 900C 50C/h 800C 5"
