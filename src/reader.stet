@@ -155,6 +155,10 @@ fn Reader.pace(self, ramp: RampWords, to: Temperature) -> Pace {
     )
     :degrees_per(unit) => :rate(@rate(written, unit))
     :whole_number | :decimal_number | :degrees => {
+      if ramp.to is some(target) and may_be_thousands(target, written) {
+        fail Span { start: target.span.start, end: written.span.end }.unreadable(:bad_number)
+      }
+
       rate = @carried_rate(written)
 
       // "Drop 50 to 550" says how far the step goes, and not how fast.
@@ -167,6 +171,12 @@ fn Reader.pace(self, ramp: RampWords, to: Temperature) -> Pace {
       :rate(rate)
     }
   }
+}
+
+// Whether two numbers may be one that has a space for its thousands, as in "cool to 1 050".
+fn may_be_thousands(first: Written, second: Written) -> Bool {
+  // A no-break space takes two bytes.
+  first.span.end - first.span.start == 1 and 1 <= second.span.start - first.span.end <= 2
 }
 
 // Reads the 150 of "80C an hour to 600, 150 to 1000".

@@ -133,6 +133,12 @@ test "a bare number that may not be a rate is refused" {
   expect refusal("80C an hour to 600, 4 hours to 900, 2 to 1000") == (:no_unit, "2")
 }
 
+test "a space for thousands isn't taken to part a temperature from a rate" {
+  number = each("1 050", "1\u{a0}050", "1 100C")
+  expect refusal("80C/h to 1200, cool to {number}") == (:bad_number, number)
+  expect steps("80C/h to 1200, cool to 5 at 50") == "20C 80C/h 1200C 0; 1200C 50C/h 5C 0"
+}
+
 test "what follows \"in\" or \"over\" is never read as a rate" {
   expect refusal("80C/h to 600, to 900 in 2") == (:not_a_time, "2")
   expect refusal("80C/h to 600, to 900 in no more than 4") == (:not_a_time, "4")
