@@ -1,0 +1,46 @@
+// However a plan is worded, it's read back with every number just as it was meant.
+
+import random
+import /src/reader { parse }
+import /src/schedule { Minutes, Pace, Step }
+import /src/units { Temperature }
+import ./plans { Plan, celsius_of, is_same, random_plan }
+import ./writer { write }
+
+fn check_reading(plan: Plan, seed: u64) {
+  text = write(plan, seed)
+  schedule = parse(text) catch e { panic("{e.message()}, at byte {e.span.start} of: {text}") }
+  expect (text, schedule.start, schedule.steps) == (text, plan.start, plan.steps)
+}
+
+test "a likely firing is read as it was meant" (seed: u32) {
+  var rng = random.new(seed)
+  for _ in 0..20 {
+    plan = random_plan(edit rng)
+    check_reading(plan, rng.next())
+  }
+}
+
+data Wish { to: Temperature, pace: Pace, is_maximum: Bool, hold_minutes: Minutes }
+
+test "so is one with any numbers that a step can have" (
+  start: Temperature,
+  wishes: List<Wish>,
+  seed: u64,
+) {
+  var steps = List<Step>(), from = start
+  for Wish { to, pace, is_maximum, hold_minutes } in wishes {
+    if is_same(celsius_of(to), celsius_of(from)) { continue }
+    steps.push(Step {
+      from,
+      to,
+      pace,
+      is_maximum: is_maximum and pace is not :full_speed,
+      hold_minutes,
+    })
+
+    from = to
+  }
+
+  if not steps.is_empty() { check_reading(Plan { start, steps }, seed) }
+}

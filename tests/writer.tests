@@ -1,0 +1,194 @@
+// Puts a plan into words, drawing each choice that README.md and NOTES.md give its author.
+
+import random { Rng }
+import /src/schedule { Step }
+import /src/units { Rate, Scale, Temperature }
+import ./plans { Plan, celsius, celsius_of, degree_of, is_same, one_in, room_temperature }
+
+type Per = hour | minute
+
+// The scale and the rate's unit are those that a reader can carry forward by now.
+type Writer { rng: Rng, scale: Scale? = none, per: Per? = none }
+
+pub fn write(plan: Plan, seed: u64) -> Text {
+  var writer = Writer { rng: random.new(seed) }
+  writer.plan(plan)
+}
+
+fn Writer.one_in(edit self, count: Int) -> Bool { one_in(edit @rng, count) }
+
+// Draws one of the wordings that are between the bars.
+fn Writer.say(edit self, wordings: Str) -> Text {
+  choices = wordings.split('|').list()
+  choices[@rng.below(choices.size)]
+}
+
+fn Writer.plan(edit self, plan: Plan) -> Text {
+  var lines = List<Text>(), is_start_owed = plan.start != room_temperature
+  if @one_in(if is_start_owed { 2 } else { 10 }) {
+    from = @say("from|start at|start from|starting at|starting from")
+    lines.push("{from} {@temperature(plan.start, true)}")
+    (@scale, is_start_owed) = (plan.start.scale, false)
+  }
+
+  for at, step in plan.steps {
+    says_from = at == 0 and is_start_owed or @one_in(8)
+    ramp = @ramp(step, says_from)
+    lines.push(ramp + @holds(step))
+  }
+
+  if @one_in(2) {
+    lines.push(@say("off|switch off|turn off|end|cool naturally|cool to room temperature"))
+  }
+
+  var text = ""
+  is_list = @one_in(4)
+  for at, line in lines {
+    text.add(
+      if is_list {
+        @say("{at + 1}. |{at + 1}) |- |* |• ") + line + @say("\n|\r\n|.\n")
+      } else {
+        line + @say(", |. |; |\n| then |, then | and then ")
+      }
+    )
+  }
+
+  if @one_in(8) { text.upper_ascii() } else { text }
+}
+
+fn Writer.ramp(edit self, step: Step, says_from: Bool) -> Text {
+  // Either every part names its scale, or they all have the same one and it's known.
+  scale = step.to.scale
+  is_mixed =
+    says_from and step.from.scale != scale or step.pace is :rate(rate) and rate.scale != scale
+  from_names = says_from and (is_mixed or @one_in(2))
+  rate_names = step.pace is :rate(_) and (is_mixed or @one_in(3))
+  to_names = is_mixed or @scale != scale and not from_names and not rate_names or @one_in(4)
+  @scale = if is_mixed { none } else { scale }
+
+  from = if says_from { "from {@temperature(step.from, from_names)} " } else { "" }
+  span = "{from}{@say("to |to |to reach |to get to |-> |→")}{@temperature(step.to, to_names)}"
+  is_cooling = celsius_of(step.to) < celsius_of(step.from)
+  verb = @say(if is_cooling { "||cool |down |drop |cooling " } else { "|||heat |up |climb |ramp " })
+
+  per = @per.take()
+  match step.pace {
+    :full_speed => {
+      if is_cooling and @one_in(2) { return "{@say("cool|crash cool|cool freely|down")} {span}" }
+      full = @say("full speed|full power|full|AFAP|as fast as possible")
+      verb + @say("{full} {span}|{span} at {full}")
+    }
+    :minutes(minutes) => {
+      var time = @time(minutes)
+      if step.is_maximum {
+        time = @say(
+          "at least {time}|minimum {time}|no less than {time}|{time} or more|no faster than {time}"
+        )
+      }
+
+      verb + @say("{time} {span}|{span} in {time}|{span} over {time}")
+    }
+    :rate(rate) => {
+      var pace = @rate(step, rate, rate_names, per)
+      if step.is_maximum {
+        pace = @say(
+          "max {pace}|{pace} (maximum)|at most {pace}|no more than {pace}|{pace} or less|no faster than {pace}|{pace} or slower"
+        )
+      }
+
+      verb + @say("{pace} {span}|at {pace} {span}|{span} at {pace}|{span} @ {pace}")
+    }
+  }
+}
+
+fn Writer.rate(edit self, step: Step, rate: Rate, names_scale: Bool, carried: Per?) -> Text {
+  per: Per = if rate.hundredths_per_hour % 60 == 0 and @one_in(2) { :minute } else { :hour }
+  @per = per
+  hundredths = rate.hundredths_per_hour / if per is :minute { 60 } else { 1 }
+  amount = @temperature(Temperature { hundredths, scale: rate.scale }, names_scale)
+
+  // Without its unit, it mustn't look like where the step begins or how far it goes.
+  degrees = F64(hundredths) / 100.0
+  distance = (celsius_of(step.to) - celsius_of(step.from)).abs()
+  is_clear = not is_same(celsius(degrees, rate.scale), celsius_of(step.from))
+    and not is_same(degrees * degree_of(rate.scale), distance)
+  if carried == per and is_clear and @one_in(2) { return amount }
+
+  amount + @say(match per {
+    :hour => "/h|/hr| an hour| per hour| each hour| every hour"
+    :minute => "/min|/m| a minute| per minute"
+  })
+}
+
+// A hold may be written as several in a row, and one of no minutes needn't be written at all.
+fn Writer.holds(edit self, step: Step) -> Text {
+  if step.hold_minutes == 0 and not @one_in(10) { return "" }
+  var text = @say(", | | with "), left = step.hold_minutes
+  while @one_in(3) {
+    part = @rng.below(left + 1)
+    text.add(@hold(part, step.to) + @say(", |. |\n| then "))
+    left -= part
+  }
+
+  text + @hold(left, step.to)
+}
+
+fn Writer.hold(edit self, minutes: Int, temperature: Temperature) -> Text {
+  hold = @say("hold|soak|dwell")
+  time = @time(minutes)
+  at = "at {@temperature(temperature, @scale is none or @one_in(2))}"
+  @say(
+    "{hold} {minutes}|{hold} {time}|{hold} it there for {time}|the {time} {hold}|{hold} {at} for {time}|{hold} {minutes} {at}"
+  )
+}
+
+fn Writer.temperature(edit self, temperature: Temperature, names_scale: Bool) -> Text {
+  @number(temperature.hundredths) + @say(match temperature.scale {
+    _ if not names_scale => "|||°| degrees"
+    :celsius => " C|°C|℃| Celsius| degrees centigrade| degC"
+    :fahrenheit => " F|°F|℉| Fahrenheit| deg F| degF"
+  })
+}
+
+fn Writer.time(edit self, minutes: Int) -> Text {
+  (hours, rest) = (minutes / 60, minutes % 60)
+  hour = @say("h|hr|hrs|hour|hours")
+  minute = @say("m|min|mins|minute|minutes")
+  if minutes == 1 and @one_in(2) { return "a minute" }
+  if minutes == 30 and @one_in(2) { return "half an hour" }
+  if minutes == 60 and @one_in(2) { return "an hour" }
+  if minutes == 90 and @one_in(2) { return "an hour and a half" }
+  if rest == 30 and @one_in(2) {
+    return @say("{hours} and a half {hour}|{hours} {hour} and a half")
+  }
+
+  // Three minutes are 0.05 hours.
+  if minutes % 3 == 0 and @one_in(2) { return "{@number(minutes / 3 * 5)} {hour}" }
+  match @rng.below(3) {
+    0 => @say("{hours}:{rest.zero_pad(2)}|{hours}h{rest.zero_pad(2)}|{minutes}-{minute}")
+    1 => "{@whole_number(hours)} {hour} {@say("|and ")}{@whole_number(rest)} {minute}"
+    else => "{@whole_number(minutes)} {minute}"
+  }
+}
+
+fn Writer.number(edit self, hundredths: Int) -> Text {
+  (units, fraction) = (hundredths / 100, hundredths % 100)
+  if fraction == 0 and not @one_in(10) { return @whole_number(units) }
+  digits = if fraction % 10 == 0 and @one_in(2) { "{fraction / 10}" } else { fraction.zero_pad(2) }
+  if units == 0 and @one_in(2) { ".{digits}" } else { "{@digits(units)}.{digits}" }
+}
+
+const small_numbers = "zero one two three four five six seven eight nine ten eleven twelve thirteen fourteen fifteen sixteen seventeen eighteen nineteen"
+const tens = "- - twenty thirty forty fifty sixty seventy eighty ninety"
+
+fn Writer.whole_number(edit self, number: Int) -> Text {
+  if number > 99 or @one_in(2) { return @digits(number) }
+  small = small_numbers.words().list()
+  if number < 20 { return small[number] }
+  ten = tens.words().list()[number / 10]
+  if number % 10 == 0 { ten } else { "{ten}{@say("-| ")}{small[number % 10]}" }
+}
+
+fn Writer.digits(edit self, number: Int) -> Text {
+  if number < 10_000 and @one_in(2) { number.with_commas() } else { "{number}" }
+}
