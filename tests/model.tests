@@ -1,87 +1,121 @@
 // Writes random schedules as text, and checks what's made of them against a slow, plain model. The
 // model works in floating-point Celsius, and shares no code with the library.
 
-import random
-import /src/controller { Controller }
+import random { Rng }
+import /src/controller { Controller, Ramp }
 import /src/program { Program, Refusal, fit }
 import /src/reader { parse }
+import /src/timing { Cause }
+import /src/units { Scale }
+import ./plans { Plan, celsius, celsius_of, degree_of, from_celsius, one_in, one_of, slack, whole }
+import ./writer
 
 // A rate is in degrees an hour, and is none at full speed.
 data Leg { from: F64, to: F64, rate: F64?, is_maximum: Bool, hold: Int }
-data Firing { text: Text, legs: List<Leg> }
 
-// Covers the error of floating point, and nothing more.
-const slack = 0.000001
-
-fn celsius(degrees: F64, is_fahrenheit: Bool) -> F64 {
-  if is_fahrenheit { (degrees - 32.0) / 1.8 } else { degrees }
-}
+// A controller, and the hottest that the firing was written to be.
+data Kiln { controller: Controller, peak: F64 }
 
 fn Leg.seconds(self) -> F64 {
   if @rate is some(rate) { (@to - @from).abs() / rate * 3600.0 } else { 0.0 }
 }
 
-fn random_firing(edit rng: random.Rng) -> Firing {
-  var text = "", legs = List<Leg>(), from = 20.0, is_fahrenheit = false
-  for at in 0..1 + rng.below(7) {
-    names_scale = at == 0 or rng.below(4) == 0
-    if names_scale { is_fahrenheit = rng.below(2) == 0 }
-    degree = if is_fahrenheit { 1.0 / 1.8 } else { 1.0 }
-    is_cooling = from > 300.0 and rng.below(4) == 0
-    moved = from + F64(2 + rng.below(170)) * if is_cooling { -1.0 } else { 1.0 }
-    target = ((if is_fahrenheit { moved * 1.8 + 32.0 } else { moved }) * 10.0).round() / 10.0
-    var leg = Leg {
-      from,
-      to: celsius(target, is_fahrenheit),
-      rate: none,
-      is_maximum: false,
-      hold: 0,
+fn legs_of(plan: Plan) -> List<Leg> {
+  plan.steps.map(step => {
+    (from, to) = (celsius_of(step.from), celsius_of(step.to))
+    rate: F64? = match step.pace {
+      :rate(written) => F64(written.hundredths_per_hour) / 100.0 * degree_of(written.scale)
+      :minutes(minutes) => (to - from).abs() * 60.0 / F64(minutes)
+      :full_speed => none
     }
 
-    pace = rng.below(10)
-    if pace == 0 {
-      text.add("full speed")
-    } else {
-      leg.is_maximum = rng.below(4) == 0
-      if leg.is_maximum { text.add("no faster than ") }
-      number = 60 + rng.below(120)
-      text.add("{number} {if pace <= 3 { "minutes" } else { "an hour" }}")
-      leg.rate = if pace <= 3 {
-        (leg.to - from).abs() * 60.0 / F64(number)
-      } else {
-        F64(number) * degree
-      }
-    }
-
-    text.add(" to {target.to_fixed(1)}")
-    if names_scale {
-      text.add(if is_fahrenheit { "F" } else { "C" })
-    }
-
-    if rng.below(6) == 0 {
-      leg.hold = 1 + rng.below(200)
-      text.add(", hold {leg.hold}")
-    }
-
-    text.add(", then ")
-    from = leg.to
-    legs.push(leg)
-  }
-
-  Firing { text: text + "off", legs }
+    Leg { from, to, rate, is_maximum: step.is_maximum, hold: step.hold_minutes }
+  })
 }
 
-fn random_controller(edit rng: random.Rng) -> Controller {
-  Controller {
-    scale: if rng.below(2) == 0 { :celsius } else { :fahrenheit },
-    ramp_unit: if rng.below(2) == 0 { :degrees_per_hour } else { :minutes },
-    slots: u16(1 + rng.below(6)),
-    max_temperature: 2400,
-    max_rate: u16(100 + rng.below(300)),
-    max_minutes: 59_999,
-    similar_percent: u16(rng.below(150)),
-  }
+// A half goes up.
+fn rounded(number: F64) -> Int { whole((number + 0.5 + slack).floor()) }
+
+fn Kiln.degree(self) -> F64 { degree_of(@controller.scale) }
+
+fn Kiln.degrees(self, temperature: F64) -> Int {
+  highest = whole((from_celsius(@peak, @controller.scale) + slack).floor())
+  min(rounded(from_celsius(temperature, @controller.scale)), highest)
 }
+
+// Returns the lowest of the controller's top rate and the legs' maximum rates.
+fn Kiln.rate_limit(self, legs: [Leg]) -> F64 {
+  var limit = F64(@controller.max_rate) * @degree()
+  for leg in legs {
+    if leg.is_maximum and leg.rate is some(rate) { limit = min(limit, rate) }
+  }
+
+  limit
+}
+
+// Each leg's time is taken up to a whole millisecond.
+fn hours_of(legs: [Leg]) -> F64 {
+  legs.sum(leg => (leg.seconds() * 1000.0 - 0.001).ceil()) / 3_600_000.0
+}
+
+// Returns the minutes that are nearest to the legs' time, and not too fast.
+fn Kiln.minutes(self, legs: [Leg]) -> Int {
+  degrees = (@degrees(legs[legs.size - 1].to) - @degrees(legs[0].from)).abs()
+  fewest = whole((F64(degrees) * @degree() / @rate_limit(legs) * 60.0 - slack).ceil())
+  max(max(rounded(hours_of(legs) * 60.0), fewest), 1)
+}
+
+// Returns the one ramp for these legs, or none if the controller can't go slowly enough.
+fn Kiln.ramp(self, legs: [Leg]) -> Ramp? {
+  first_rate = legs[0].rate else return :full_speed
+  if @controller.max_rate == 0 { return none }
+  if @controller.ramp_unit is :minutes {
+    minutes = @minutes(legs)
+    return if minutes <= @controller.max_minutes { :minutes(u16(minutes)) } else { none }
+  }
+
+  is_steady = legs.all(leg => leg.rate is some(rate) and plans.is_same(rate, first_rate))
+  average = (legs[legs.size - 1].to - legs[0].from).abs() / hours_of(legs)
+  nearest = rounded((if is_steady { first_rate } else { average }) / @degree())
+  fastest = whole((@rate_limit(legs) / @degree() + slack).floor())
+  if fastest == 0 { none } else { :degrees_per_hour(u16(nearest.clamp(1, fastest))) }
+}
+
+// Each limit either has room to spare, or is within one of what some of the legs need.
+fn random_kiln(edit rng: Rng, legs: [Leg]) -> Kiln {
+  var peak = legs[0].from
+  for leg in legs { peak = max(peak, leg.to) }
+  var kiln = Kiln {
+    peak,
+    controller: Controller {
+      scale: one_of(edit rng, Scale.all),
+      ramp_unit: if one_in(edit rng, 2) { :degrees_per_hour } else { :minutes },
+      slots: u16(if one_in(edit rng, 40) { 0 } else { 1 + rng.below(7) }),
+      max_temperature: 9999,
+      max_rate: u16(if one_in(edit rng, 20) { 1 + rng.below(100) } else { 100 + rng.below(300) }),
+      max_minutes: 59_999,
+      similar_percent: u16(rng.below(one_of(edit rng, [150, 150, 1000]))),
+    },
+  }
+
+  if one_in(edit rng, 4) {
+    kiln.controller.max_temperature = near(edit rng, kiln.degrees(peak))
+  }
+
+  if one_in(edit rng, 3) {
+    times = legs.flat_map(leg => [leg.hold, kiln.minutes([leg])]).sorted()
+    first = rng.below(legs.size)
+    some_legs = kiln.minutes(legs[first..rng.between(first + 1, legs.size)])
+    longest_hold = legs.map(leg => leg.hold).max() else panic("there's a leg")
+    needed = one_of(edit rng, [times[times.size - 1], some_legs, longest_hold])
+    kiln.controller.max_minutes = near(edit rng, needed)
+  }
+
+  if one_in(edit rng, 40) { kiln.controller.max_rate = 0 }
+  kiln
+}
+
+fn near(edit rng: Rng, limit: Int) -> u16 { u16((limit + rng.between(-1, 1)).clamp(0, 65_535)) }
 
 // Returns the percent by which these legs' rates differ, or none if they can't be one ramp.
 fn spread(legs: [Leg]) -> F64? {
@@ -96,12 +130,13 @@ fn spread(legs: [Leg]) -> F64? {
 }
 
 // Tries every way to cut the legs up, and returns the slots and the widest spread of each.
-fn every_division(legs: [Leg]) -> List<(Int, F64)> {
+fn every_division(legs: [Leg], kiln: Kiln) -> List<(Int, F64)> {
   if legs.is_empty() { return [(0, 0.0)] }
   var divisions = List<(Int, F64)>()
   for size in 1..=legs.size {
     first = spread(legs[..size]) else continue
-    for (slots, widest) in every_division(legs[size..]) {
+    if kiln.ramp(legs[..size]) is none { continue }
+    for (slots, widest) in every_division(legs[size..], kiln) {
       divisions.push((slots + 1, max(first, widest)))
     }
   }
@@ -109,45 +144,48 @@ fn every_division(legs: [Leg]) -> List<(Int, F64)> {
   divisions
 }
 
-fn check_combining(legs: [Leg], controller: Controller, program: Program) {
+fn check_combining(legs: [Leg], kiln: Kiln, program: Program) {
+  controller = kiln.controller
+  divisions = every_division(legs, kiln)
   expect program.settings.size == min(legs.size, controller.slots)
   for setting in program.settings {
     own = spread(legs[setting.first_step - 1..setting.last_step])
       else panic("these can't be one ramp")
     expect own <= F64(controller.similar_percent)
-    expect every_division(legs).all(((slots, widest)) => slots > controller.slots or widest >= own)
+    expect divisions.all(((slots, widest)) => slots > controller.slots or widest >= own)
   }
 }
 
 // Fires the settings as a controller would.
-fn check_firing(legs: [Leg], controller: Controller, program: Program) {
-  is_fahrenheit = controller.scale is :fahrenheit
-  degree = if is_fahrenheit { 1.0 / 1.8 } else { 1.0 }
-  peak = legs.map(leg => leg.to).max_by(to => to) else panic("there's a leg")
-  var temperature = 20.0, total = 0.0, next_step = 1, reported = 0
+fn check_firing(legs: [Leg], kiln: Kiln, program: Program) {
+  (scale, degree, peak) = (kiln.controller.scale, kiln.degree(), kiln.peak)
+  var degrees = kiln.degrees(legs[0].from), total = 0.0, next_step = 1, reported = List<Int>()
+  expect program.scale == scale
   for setting in program.settings {
     expect setting.first_step == next_step
     next_step = setting.last_step + 1
     own = legs[setting.first_step - 1..setting.last_step]
     (first, last) = (own[0], own[own.size - 1])
-    to = celsius(F64(setting.to), is_fahrenheit)
+    expect (setting.from, setting.to) == (degrees, kiln.degrees(last.to))
+    to = celsius(F64(setting.to), scale)
     expect to <= peak + slack and setting.hold_minutes == last.hold
     expect (to - last.to).abs() <= degree * (if to + degree > peak { 1.0 } else { 0.5 }) + slack
 
-    distance = (to - temperature).abs()
+    distance = F64((setting.to - degrees).abs()) * degree
     hours = match setting.ramp {
       :degrees_per_hour(rate) => distance / (F64(rate) * degree)
       :minutes(minutes) => F64(minutes) / 60.0
       :full_speed => 0.0
     }
 
-    expect (setting.ramp is :full_speed) == (first.rate is none)
-    if first.rate is not none { check_pace(own, controller, degree, distance, hours) }
+    expect setting.ramp == kiln.ramp(own)
+    expect distance <= kiln.rate_limit(own) * hours + slack or setting.ramp is :full_speed
     for at, leg in own {
       seconds = hours * 3600.0 * (leg.to - leg.from) / (last.to - first.from)
       if program.differences.first_where(each => each.step == setting.first_step + at)
           is some(found) {
-        reported += 1
+        reported.push(found.step)
+        expect found.cause == cause(own, kiln)
         expect found.set_seconds != found.written_seconds
         expect (F64(found.written_seconds) - leg.seconds()).abs() <= 0.5 + slack
         expect (F64(found.set_seconds) - seconds).abs() <= 0.5 + slack
@@ -156,11 +194,11 @@ fn check_firing(legs: [Leg], controller: Controller, program: Program) {
       }
     }
 
-    temperature = to
+    degrees = setting.to
     total += hours * 3600.0 + F64(setting.hold_minutes * 60)
   }
 
-  expect next_step == legs.size + 1 and reported == program.differences.size
+  expect next_step == legs.size + 1 and reported == program.differences.map(each => Int(each.step))
 
   // Each of the seven steps may lose a millisecond.
   expect (F64(program.set_seconds) - total).abs() <= 0.507
@@ -168,53 +206,71 @@ fn check_firing(legs: [Leg], controller: Controller, program: Program) {
     <= 0.507
 }
 
-// A ramp keeps to every limit, and is otherwise as near to the written pace as it can be.
-fn check_pace(legs: [Leg], controller: Controller, degree: F64, distance: F64, hours: F64) {
-  var limit = F64(controller.max_rate) * degree
-  for leg in legs {
-    if leg.is_maximum and leg.rate is some(rate) { limit = min(limit, rate) }
-  }
-
-  rate = distance / hours
-  expect rate <= limit + slack
-
-  written_hours = legs.sum(leg => leg.seconds()) / 3600.0
-  if controller.ramp_unit is :minutes {
-    is_held_back = hours > written_hours and distance > limit * (hours - 1.0 / 60.0)
-    expect is_held_back or (hours - written_hours).abs() * 60.0 <= 0.501
-  } else {
-    written_rate = (legs[legs.size - 1].to - legs[0].from).abs() / written_hours
-    is_held_back = rate < written_rate and rate + degree > limit
-    expect is_held_back or (rate - written_rate).abs() / degree <= 0.51
-  }
+fn cause(legs: [Leg], kiln: Kiln) -> Cause {
+  [leg] = legs else return :combined
+  top_rate = F64(kiln.controller.max_rate) * kiln.degree()
+  if leg.rate is some(rate) and rate > top_rate + slack { :over_max_rate } else { :rounded }
 }
 
-fn check_refusal(legs: [Leg], controller: Controller, refusal: Refusal) {
-  // No controller that takes rates can keep to a maximum of less than one degree an hour.
-  degree = if controller.scale is :fahrenheit { 1.0 / 1.8 } else { 1.0 }
-  too_slow =
-    legs.find_where(leg => leg.is_maximum and leg.rate is some(rate) and rate < degree - slack)
-  if controller.ramp_unit is :degrees_per_hour and too_slow is some(at) {
-    expect refusal == :ramp_too_slow(at + 1)
-    return
+// Returns none if there's any way for the legs to fit.
+fn refusal(legs: [Leg], kiln: Kiln) -> Refusal? {
+  controller = kiln.controller
+  for at, leg in legs {
+    if not 0 <= kiln.degrees(leg.to) <= controller.max_temperature {
+      return :temperature_out_of_range(at + 1)
+    }
+
+    if leg.hold > controller.max_minutes { return :hold_too_long(at + 1) }
   }
 
-  allowed = every_division(legs).filter(((_, widest)) => widest <= F64(controller.similar_percent))
+  if legs.find_where(leg => kiln.ramp([leg]) is none) is some(at) { return :ramp_too_slow(at + 1) }
+  allowed =
+    every_division(legs, kiln).filter(((_, widest)) => widest <= F64(controller.similar_percent))
   fewest = allowed.map(((slots, _)) => slots).min() else panic("each leg can have a slot")
-  expect fewest > controller.slots and refusal == :too_few_slots(fewest)
+  if fewest > controller.slots { :too_few_slots(fewest) } else { none }
 }
 
 test "a written schedule is fitted as the model says, or can't be" (seed: u32) {
   var rng = random.new(seed)
-  for _ in 0..40 {
-    firing = random_firing(edit rng)
-    controller = random_controller(edit rng)
-    program = fit(parse(firing.text), controller) catch Refusal(refusal) {
-      check_refusal(firing.legs, controller, refusal)
+  for _ in 0..60 {
+    plan = plans.random_plan(edit rng)
+    legs = legs_of(plan)
+    kiln = random_kiln(edit rng, legs)
+    program = fit(parse(writer.write(plan, rng.next())), kiln.controller) catch Refusal(reason) {
+      expect reason == refusal(legs, kiln)
       continue
     }
 
-    check_combining(firing.legs, controller, program)
-    check_firing(firing.legs, controller, program)
+    expect refusal(legs, kiln) is none
+    check_combining(legs, kiln, program)
+    check_firing(legs, kiln, program)
   }
+}
+
+// Otherwise the model could agree with the library only because it was never asked.
+test "the draws reach every refusal, every cause, and a fit that's right at each limit" {
+  var rng = random.new(1), seen = Map<Text, Int>()
+  for _ in 0..3000 {
+    plan = plans.random_plan(edit rng)
+    controller = random_kiln(edit rng, legs_of(plan)).controller
+    program = fit(parse(writer.write(plan, 0)), controller) catch Refusal(reason) {
+      seen.increment(match reason {
+        :temperature_out_of_range(_) => "temperature"
+        :hold_too_long(_) => "long hold"
+        :ramp_too_slow(_) => "slow ramp in {controller.ramp_unit}"
+        :too_few_slots(_) => "slots"
+      })
+
+      continue
+    }
+
+    for difference in program.differences { seen.increment(difference.cause.name) }
+    for setting in program.settings {
+      if setting.to == controller.max_temperature { seen.increment("top temperature") }
+      if setting.hold_minutes == controller.max_minutes > 0 { seen.increment("longest hold") }
+      if setting.ramp == :minutes(controller.max_minutes) { seen.increment("longest ramp") }
+    }
+  }
+
+  expect seen.size == 11 and seen.all((_, count) => count >= 10)
 }
