@@ -109,3 +109,10 @@ test "ramps aren't combined into a time that's too long to key in" {
 test "a refusal says how many slots would do" {
   expect in_slots("80C/h to 600, 100 to 900, 300 to 1000, 50 to 900", 0) fails :too_few_slots(3)
 }
+
+test Refusal.message {
+  :too_few_slots(1)            => "the schedule needs 1 slot, which is more than this controller has"
+  :temperature_out_of_range(2) => "step 2's temperature is outside this kiln's range"
+  :hold_too_long(3)            => "step 3's hold is too long for this controller"
+  :ramp_too_slow(4)            => "step 4's ramp is too slow for this controller"
+}

@@ -1,12 +1,15 @@
-// Writes random schedules as text, and checks what's made of them against a slow, plain model. The
-// model works in floating-point Celsius, and shares no code with the library.
+// Writes random schedules as text, and checks what's made of them, as far as the sheet, against a
+// slow, plain model. The model works in floating-point Celsius, and shares no code with the
+// library.
 
 import random { Rng }
 import /src/controller { Controller, Ramp }
 import /src/program { Program, Refusal, fit }
 import /src/reader { parse }
+import /src/sheet { write_sheet }
 import /src/timing { Cause }
 import /src/units { Scale }
+import ./member
 import ./plans { Plan, celsius, celsius_of, degree_of, from_celsius, one_in, one_of, slack, whole }
 import ./writer
 
@@ -244,6 +247,7 @@ test "a written schedule is fitted as the model says, or can't be" (seed: u32) {
     expect refusal(legs, kiln) is none
     check_combining(legs, kiln, program)
     check_firing(legs, kiln, program)
+    expect member.read_sheet(write_sheet(program)) == program
   }
 }
 
