@@ -9,8 +9,12 @@ import ./schedule { Step }
 // fit, it joins as many as possible.
 pub fn choose_joins(steps: [Step], dial: Dial) -> List<Bool> {
   claim are_allowed(result, steps)
+  claim if steps.size <= dial.controller.slots {
+    every is_joined in result { not is_joined }
+  }
 
   slots = Int(dial.controller.slots)
+  if steps.size <= slots { return List.filled(steps.size, false) }
 
   // A wider spread never needs more slots, so halving finds the narrowest that fits.
   var narrowest = 0, widest = Int(dial.controller.similar_percent)

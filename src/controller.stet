@@ -103,6 +103,14 @@ fn Dial.rate(self, run: Run, timing: Timing) -> u16? {
 // The limits apply to the degrees that are really set, which rounding may have moved apart.
 fn Dial.minutes(self, timing: Timing, degrees: Int) -> u16? {
   require 0 <= degrees <= 20_000, @controller.max_rate > 0
+  spec longest = @controller.max_minutes
+  claim if result is none {
+    longest == 0
+      or timing.milliseconds > longest * 60_000
+      or degrees * 60 > longest * @controller.max_rate
+      or timing.limit is some(limit)
+        and rules.rise(100 * degrees, @controller.scale) * limit.minutes > longest * limit.ticks
+  }
 
   wanted = nearest(timing.milliseconds, 60_000)
   var minutes = max(max(wanted, 1), (degrees * 60).ceil_div(@controller.max_rate))

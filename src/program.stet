@@ -41,6 +41,19 @@ export fn Refusal.message(self) -> Text {
 export fn fit(schedule: Schedule, controller: Controller) -> Program fails Refusal {
   spec scale = controller.scale
 
+  spec has_enough_slots = schedule.steps.size <= controller.slots
+
+  // A schedule that's within the limits and has a slot for each step is accepted, and not combined.
+  claim if has_enough_slots
+      and every step in schedule.steps { rules.is_within_limits(step, controller) } {
+    succeeds
+  }
+
+  claim if succeeds and has_enough_slots { result.settings.size == schedule.steps.size }
+
+  // A refusal gives a true reason.
+  claim if fails Refusal(refusal) { is_due(refusal, schedule.steps, controller) }
+
   // No step is dropped, and the controller can take every setting.
   claim if succeeds {
     result.scale == scale and rules.covers(result.settings, schedule.steps.size)
@@ -104,7 +117,24 @@ export fn fit(schedule: Schedule, controller: Controller) -> Program fails Refus
   }
 }
 
+// Where there are more steps than slots, this doesn't say that no way of combining them would fit.
+spec fn is_due(refusal: Refusal, steps: [Step], controller: Controller) -> Bool {
+  match refusal {
+    :too_few_slots(needed) => controller.slots < needed <= steps.size
+    :temperature_out_of_range(number) =>
+      steps.get(number - 1) is some(step) and rules.is_out_of_range(step, controller)
+    :hold_too_long(number) =>
+      steps.get(number - 1) is some(step) and step.hold_minutes > controller.max_minutes
+    :ramp_too_slow(number) => steps.get(number - 1) is some(step)
+      and (steps.size > controller.slots or rules.is_too_slow(step, controller))
+  }
+}
+
 fn settings_for(steps: [Step], dial: Dial) -> List<Setting> {
+  proved require every step in steps { dial.reaches(step.from) and dial.reaches(step.to) }
+  claim if fails Refusal(refusal) { is_due(refusal, steps, dial.controller) }
+  claim if succeeds { result.size <= steps.size }
+  claim if succeeds and steps.size <= dial.controller.slots { result.size == steps.size }
   claim if succeeds { rules.covers(result, steps.size) }
   claim if succeeds {
     every setting in result { is_sound(setting, steps, dial) }
@@ -114,7 +144,8 @@ fn settings_for(steps: [Step], dial: Dial) -> List<Setting> {
   var settings = List<Setting>(), first = 0
   for end in 1..steps.size + 1 {
     invariant 0 <= first < end and (end <= steps.size or first == steps.size)
-    invariant rules.covers(settings, first)
+    invariant rules.covers(settings, first) and settings.size <= first
+    invariant if steps.size <= dial.controller.slots { settings.size == first == end - 1 }
 
     // All of `fit`'s claims about a single setting follow from this.
     invariant every setting in settings { is_sound(setting, steps, dial) }

@@ -113,6 +113,37 @@ pub spec fn ramp_can_be_keyed_in(ramp: Ramp, degrees: Int, controller: Controlle
   }
 }
 
+// A step may only be refused for its temperature if that's below 0, or rounds to above the maximum.
+pub spec fn is_out_of_range(step: Step, controller: Controller) -> Bool {
+  written_heat(step.to) < heat(0, controller.scale)
+    or written_heat(step.to) >= heat(100 * controller.max_temperature + 50, controller.scale)
+}
+
+// Whether a step that has a slot to itself may be refused for its ramp.
+pub spec fn is_too_slow(step: Step, controller: Controller) -> Bool {
+  if step.pace is :full_speed { return false }
+  if controller.max_rate == 0 { return true }
+  degree = rise(100, controller.scale)
+  if controller.ramp_unit is :degrees_per_hour {
+    return step.is_maximum and pace_rise(step) * 60 < degree * pace_minutes(step)
+  }
+
+  // Rounding its two ends may add up to two degrees, which the limits on its rate apply to.
+  written = written_rise(step).abs()
+  widened = written + 2 * degree
+  longest = controller.max_minutes
+  longest == 0
+    or (if step.is_maximum { widened } else { written }) * pace_minutes(step)
+      > longest * pace_rise(step)
+    or widened * 60 > longest * controller.max_rate * degree
+}
+
+pub spec fn is_within_limits(step: Step, controller: Controller) -> Bool {
+  not is_out_of_range(step, controller)
+    and step.hold_minutes <= controller.max_minutes
+    and not is_too_slow(step, controller)
+}
+
 // Each of a setting's steps whose ramp takes a different number of seconds is listed, with both.
 pub spec fn is_reported(setting: Setting, steps: [Step], differences: [Difference]) -> Bool {
   every at in setting.first_step - 1..setting.last_step {

@@ -40,6 +40,7 @@ pub fn Run.of_all(steps: [Step]) -> Run {
   proved require steps.size > 0, every at in 1..steps.size { can_follow(steps[at - 1], steps[at]) }
   claim result.from == steps[0].from and result.to == steps[steps.size - 1].to
   claim every step in steps { result.keeps_limit_of(step) }
+  claim if steps.size == 1 { result == Run.of(steps[0]) }
 
   var run = Run.of(steps[0])
   for at in 1..steps.size {

@@ -31,7 +31,15 @@ pub fn Setting.of(dial: Dial, steps: [Step], first: Size, end: Size, number: Siz
       and setting.is_made_from(steps, dial)
   }
 
+  claim if result is none
+      and end == first + 1
+      and dial.reaches(steps[first].from)
+      and dial.reaches(steps[first].to) {
+    rules.is_too_slow(steps[first], dial.controller)
+  }
+
   run = Run.of_all(steps[first..end])
+  proof only_a_slow_step_is_refused(dial, steps[first])
   ramp = try dial.ramp(run)
   (from, to) = (dial.degrees(run.from), dial.degrees(run.to))
   prove every at in first..end {
@@ -89,5 +97,37 @@ proof fn lower_limit_is_enough(
   claim if rules.is_no_faster(ramp, degrees, scale, limit.ticks, limit.minutes)
       and limit.ticks * minutes <= most * limit.minutes {
     rules.is_no_faster(ramp, degrees, scale, most, minutes)
+  }
+}
+
+proof fn only_a_slow_step_is_refused(dial: Dial, step: Step) {
+  claim if dial.reaches(step.from) and dial.reaches(step.to) and dial.ramp(Run.of(step)) is none {
+    rules.is_too_slow(step, dial.controller)
+  }
+
+  controller = dial.controller
+  degree = rules.rise(100, controller.scale)
+  across = (dial.degrees(step.to) - dial.degrees(step.from)).abs()
+  written = rules.written_rise(step).abs()
+  if dial.reaches(step.from) and dial.reaches(step.to) and Run.of(step).timing is some(timing) {
+    prove across * degree <= written + 2 * degree by { cases controller.scale }
+    prove timing.slowest.ticks == rules.pace_rise(step)
+      and timing.slowest.minutes == rules.pace_minutes(step)
+    prove (timing.milliseconds - 1) * rules.pace_rise(step)
+      < written * rules.pace_minutes(step) * 60_000
+    prove if timing.milliseconds > controller.max_minutes * 60_000 {
+      written * rules.pace_minutes(step) > controller.max_minutes * rules.pace_rise(step)
+    } by {
+      prove controller.max_minutes * 60_000 * rules.pace_rise(step)
+        <= (timing.milliseconds - 1) * rules.pace_rise(step)
+    }
+
+    prove across * degree * rules.pace_minutes(step)
+      <= (written + 2 * degree) * rules.pace_minutes(step)
+    prove if across * 60 > controller.max_minutes * controller.max_rate {
+      (written + 2 * degree) * 60 > controller.max_minutes * controller.max_rate * degree
+    } by {
+      cases controller.scale
+    }
   }
 }

@@ -23,6 +23,7 @@ pub fn Speed.of(step: Step) -> Speed? {
 // Returns how long it takes to go this far, rounded up so that it's never zero.
 pub fn Speed.milliseconds_for(self, distance: Distance) -> Int {
   claim result > 0
+  claim (result - 1) * @ticks < distance * @minutes * 60_000 <= result * @ticks
 
   (distance * @minutes * 60_000).ceil_div(@ticks)
 }
