@@ -87,6 +87,11 @@ export fn fit(schedule: Schedule, controller: Controller) -> Program fails Refus
     rules.is_within_a_degree(result.settings[0].from, scale, schedule.start)
   }
 
+  // A ramp is set at the pace that was written, as nearly as the controller allows.
+  claim if succeeds {
+    every setting in result.settings { rules.keeps_pace(setting, schedule.steps, controller) }
+  }
+
   // Every timing difference is reported.
   claim if succeeds {
     every setting in result.settings {

@@ -96,6 +96,43 @@ pub spec fn is_no_faster(ramp: Ramp, degrees: Int, scale: Scale, most: Int, minu
   }
 }
 
+// Full speed is set where it was written and nowhere else, and a step that has a slot to itself is
+// set as near to its pace as it can be.
+pub spec fn keeps_pace(setting: Setting, steps: [Step], controller: Controller) -> Bool {
+  every at in 0..steps.size {
+    if stands_for(setting, at) {
+      (setting.ramp is :full_speed) == (steps[at].pace is :full_speed)
+        and (setting.first_step < setting.last_step
+          or is_nearest(setting.ramp, (setting.to - setting.from).abs(), steps[at], controller))
+    }
+  }
+}
+
+// A ramp is within half a unit of the written pace, unless the next unit toward it isn't allowed.
+pub spec fn is_nearest(ramp: Ramp, degrees: Int, step: Step, controller: Controller) -> Bool {
+  (written, minutes, scale) = (pace_rise(step), pace_minutes(step), controller.scale)
+  match ramp {
+    :degrees_per_hour(rate) => {
+      is_too_fast = rise(100 * rate - 50, scale) * minutes > written * 60
+      is_too_slow = rise(100 * rate + 50, scale) * minutes < written * 60
+      is_held_back = rate == controller.max_rate
+        or step.is_maximum and rise(100 * rate + 100, scale) * minutes > written * 60
+      (not is_too_fast or rate == 1) and (not is_too_slow or is_held_back)
+    }
+    :minutes(set) => {
+      // The written time is taken up to a whole millisecond.
+      distance = written_rise(step).abs()
+      is_too_fast = (set * 60_000 + 30_000) * written < distance * minutes * 60_000
+      is_too_slow = (set * 60_000 - 30_001) * written > distance * minutes * 60_000
+      is_held_back = set == 1
+        or degrees * 60 > controller.max_rate * (set - 1)
+        or step.is_maximum and rise(100 * degrees, scale) * minutes > written * (set - 1)
+      not is_too_fast and (not is_too_slow or is_held_back)
+    }
+    :full_speed => true
+  }
+}
+
 pub spec fn can_be_keyed_in(setting: Setting, controller: Controller) -> Bool {
   0 <= setting.to <= controller.max_temperature
     and setting.hold_minutes <= controller.max_minutes

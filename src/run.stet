@@ -40,12 +40,14 @@ pub fn Run.of_all(steps: [Step]) -> Run {
   proved require steps.size > 0, every at in 1..steps.size { can_follow(steps[at - 1], steps[at]) }
   claim result.from == steps[0].from and result.to == steps[steps.size - 1].to
   claim every step in steps { result.keeps_limit_of(step) }
+  claim every step in steps { (result.timing is none) == (step.pace is :full_speed) }
   claim if steps.size == 1 { result == Run.of(steps[0]) }
 
   var run = Run.of(steps[0])
   for at in 1..steps.size {
     invariant run.from == steps[0].from and run.to == steps[at - 1].to
     invariant every before in 0..at { run.keeps_limit_of(steps[before]) }
+    invariant every before in 0..at { (run.timing is none) == (steps[before].pace is :full_speed) }
 
     run = run.then(steps[at])
   }

@@ -42,6 +42,7 @@ pub fn Setting.of(dial: Dial, steps: [Step], first: Size, end: Size, number: Siz
   proof only_a_slow_step_is_refused(dial, steps[first])
   ramp = try dial.ramp(run)
   (from, to) = (dial.degrees(run.from), dial.degrees(run.to))
+  proof a_lone_step_keeps_its_pace(dial, steps[first])
   prove every at in first..end {
     if steps[at].is_maximum {
       rules.is_no_faster(
@@ -83,6 +84,7 @@ pub spec fn Setting.is_made_from(self, steps: [Step], dial: Dial) -> Bool {
     and @hold_minutes == steps[@last_step - 1].hold_minutes
     and rules.ramp_can_be_keyed_in(@ramp, (@to - @from).abs(), dial.controller)
     and rules.keeps_maximum_rates(self, dial.controller.scale, steps)
+    and rules.keeps_pace(self, steps, dial.controller)
 }
 
 proof fn lower_limit_is_enough(
@@ -128,6 +130,29 @@ proof fn only_a_slow_step_is_refused(dial: Dial, step: Step) {
       (written + 2 * degree) * 60 > controller.max_minutes * controller.max_rate * degree
     } by {
       cases controller.scale
+    }
+  }
+}
+
+proof fn a_lone_step_keeps_its_pace(dial: Dial, step: Step) {
+  spec across = (dial.degrees(step.to) - dial.degrees(step.from)).abs()
+  claim if dial.ramp(Run.of(step)) is some(ramp) {
+    rules.is_nearest(ramp, across, step, dial.controller)
+  }
+
+  written = rules.pace_rise(step)
+  minutes = rules.pace_minutes(step)
+  distance = rules.written_rise(step).abs()
+  if Run.of(step).timing is some(timing) and dial.ramp(Run.of(step)) is some(ramp) {
+    prove timing.slowest.ticks == written and timing.slowest.minutes == minutes
+    prove (timing.milliseconds - 1) * written
+      < distance * minutes * 60_000
+      <= timing.milliseconds * written
+    if ramp is :minutes(set) {
+      prove (set * 60_000 + 30_000) * written >= timing.milliseconds * written
+      prove if set * 60_000 - 30_000 <= timing.milliseconds {
+        (set * 60_000 - 30_001) * written <= (timing.milliseconds - 1) * written
+      }
     }
   }
 }
