@@ -1,7 +1,8 @@
 // Chooses which steps share a slot, when a schedule has more steps than its controller has slots.
 
 import ./controller { Dial }
-import ./run { Run, can_follow }
+import ./rules
+import ./run { Run, a_longer_run_spans, a_narrow_run_is_similar, can_follow }
 import ./schedule { Step }
 
 // Says for each step whether it shares the slot of the one before. It joins no more steps than it
@@ -9,6 +10,7 @@ import ./schedule { Step }
 // fit, it joins as many as possible.
 pub fn choose_joins(steps: [Step], dial: Dial) -> List<Bool> {
   claim are_allowed(result, steps)
+  claim are_similar(result, steps, dial.controller.similar_percent)
   claim if steps.size <= dial.controller.slots {
     every is_joined in result { not is_joined }
   }
@@ -28,7 +30,14 @@ pub fn choose_joins(steps: [Step], dial: Dial) -> List<Bool> {
   }
 
   var joins = join_within(steps, dial, widest)
+  spec before = joins
   use_spare_slots(edit joins, steps, slots)
+  prove every a in 0..steps.size {
+    every b in a + 1..steps.size {
+      if share_a_slot(joins, a, b) { share_a_slot(before, a, b) }
+    }
+  }
+
   joins
 }
 
@@ -38,20 +47,71 @@ pub spec fn are_allowed(joins: [Bool], steps: [Step]) -> Bool {
   }
 }
 
+pub spec fn share_a_slot(joins: [Bool], first: Int, last: Int) -> Bool {
+  every at in 0..joins.size {
+    if first < at <= last { joins[at] }
+  }
+}
+
+pub spec fn are_similar(joins: [Bool], steps: [Step], percent: Int) -> Bool {
+  every a in 0..steps.size {
+    every b in a + 1..steps.size {
+      if share_a_slot(joins, a, b) { rules.are_similar(steps[a], steps[b], percent) }
+    }
+  }
+}
+
 // Makes each run as long as it can be. Any part of a run could be a run itself, so no other choice
 // uses fewer slots.
 fn join_within(steps: [Step], dial: Dial, spread: Int) -> List<Bool> {
+  spec percent = dial.controller.similar_percent
+  proved require spread <= percent
   claim are_allowed(result, steps)
+  claim are_similar(result, steps, percent)
 
   var joins = List.filled(steps.size, false)
   var run = Run.of(steps.first() else return joins)
+  spec var first = 0
   for at in 1..steps.size {
-    if can_follow(steps[at - 1], steps[at]) {
-      run = run.then(steps[at])
-      joins[at] = run.spread() <= spread and dial.ramp(run) is not none
+    invariant 0 <= first < at and joins.size == steps.size and not joins[first]
+    invariant every later in at..steps.size { not joins[later] }
+    invariant every each in first..at { run.spans(steps[each]) }
+    invariant every a in 0..at {
+      every b in a + 1..at {
+        if share_a_slot(joins, a, b) { rules.are_similar(steps[a], steps[b], percent) }
+      }
     }
 
-    if not joins[at] { run = Run.of(steps[at]) }
+    spec before = joins
+    if can_follow(steps[at - 1], steps[at]) {
+      spec shorter = run
+      run = run.then(steps[at])
+      prove every each in first..at + 1 { run.spans(steps[each]) } by {
+        a_longer_run_spans(shorter, steps[at], steps[each])
+      }
+
+      joins[at] = run.spread() <= spread and dial.ramp(run) is not none
+      prove every a in first..at {
+        if joins[at] { rules.are_similar(steps[a], steps[at], percent) }
+      } by {
+        a_narrow_run_is_similar(run, steps[a], steps[at], percent)
+      }
+    }
+
+    prove every a in 0..at {
+      every b in a + 1..at {
+        if share_a_slot(joins, a, b) { share_a_slot(before, a, b) }
+      }
+    }
+
+    prove every a in 0..at {
+      if share_a_slot(joins, a, at) { a >= first and joins[at] }
+    }
+
+    if not joins[at] {
+      run = Run.of(steps[at])
+      spec first = at
+    }
   }
 
   joins
@@ -64,6 +124,9 @@ data Join { at: Size, spread: Int }
 fn use_spare_slots(edit joins: List<Bool>, steps: [Step], slots: Size) {
   proved require are_allowed(joins, steps)
   claim are_allowed(joins, steps)
+  claim every at in 0..joins.size {
+    if joins[at] { (old joins)[at] }
+  }
 
   var joined = List<Join>()
   for at in 1..joins.size {

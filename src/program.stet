@@ -92,6 +92,13 @@ export fn fit(schedule: Schedule, controller: Controller) -> Program fails Refus
     every setting in result.settings { rules.keeps_pace(setting, schedule.steps, controller) }
   }
 
+  // Only similar ramps are combined.
+  claim if succeeds {
+    every setting in result.settings {
+      rules.combines_similar_ramps(setting, schedule.steps, controller.similar_percent)
+    }
+  }
+
   // Every timing difference is reported.
   claim if succeeds {
     every setting in result.settings {
@@ -150,6 +157,7 @@ fn settings_for(steps: [Step], dial: Dial) -> List<Setting> {
   for end in 1..steps.size + 1 {
     invariant 0 <= first < end and (end <= steps.size or first == steps.size)
     invariant rules.covers(settings, first) and settings.size <= first
+    invariant every at in first + 1..end { at < steps.size and joins[at] }
     invariant if steps.size <= dial.controller.slots { settings.size == first == end - 1 }
 
     // All of `fit`'s claims about a single setting follow from this.
@@ -158,6 +166,11 @@ fn settings_for(steps: [Step], dial: Dial) -> List<Setting> {
     if end < steps.size and joins[end] { continue }
     setting = Setting.of(dial, steps, first, end, settings.size + 1)
       else fail Refusal.ramp_too_slow(first + 1)
+    prove every a in first..end {
+      every b in a + 1..end { combine.share_a_slot(joins, a, b) }
+    }
+
+    prove rules.combines_similar_ramps(setting, steps, dial.controller.similar_percent)
     settings.push(setting)
     first = end
   }
@@ -167,5 +180,6 @@ fn settings_for(steps: [Step], dial: Dial) -> List<Setting> {
 
 spec fn is_sound(setting: Setting, steps: [Step], dial: Dial) -> Bool {
   setting.is_made_from(steps, dial)
+    and rules.combines_similar_ramps(setting, steps, dial.controller.similar_percent)
     and every at in setting.first_step..setting.last_step { can_follow(steps[at - 1], steps[at]) }
 }

@@ -133,6 +133,23 @@ pub spec fn is_nearest(ramp: Ramp, degrees: Int, step: Step, controller: Control
   }
 }
 
+pub spec fn combines_similar_ramps(setting: Setting, steps: [Step], percent: Int) -> Bool {
+  every a in 0..steps.size {
+    every b in a + 1..steps.size {
+      if stands_for(setting, a) and stands_for(setting, b) {
+        are_similar(steps[a], steps[b], percent)
+      }
+    }
+  }
+}
+
+// Neither ramp is more than this many percent faster than the other.
+pub spec fn are_similar(a: Step, b: Step, percent: Int) -> Bool {
+  if a.pace is :full_speed or b.pace is :full_speed { return a.pace == b.pace }
+  (rate_a, rate_b) = (pace_rise(a) * pace_minutes(b), pace_rise(b) * pace_minutes(a))
+  100 * rate_a <= (100 + percent) * rate_b and 100 * rate_b <= (100 + percent) * rate_a
+}
+
 pub spec fn can_be_keyed_in(setting: Setting, controller: Controller) -> Bool {
   0 <= setting.to <= controller.max_temperature
     and setting.hold_minutes <= controller.max_minutes

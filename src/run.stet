@@ -89,3 +89,67 @@ pub fn Run.spread(self) -> Int {
 }
 
 pub fn Run.ticks(self) -> Int { (@to.ticks() - @from.ticks()).abs() }
+
+// Whether a step's rate is between this run's slowest and its fastest.
+pub spec fn Run.spans(self, step: Step) -> Bool {
+  timing = @timing else return step.pace is :full_speed
+  step.pace is not :full_speed
+    and timing.slowest.ticks * rules.pace_minutes(step)
+      <= rules.pace_rise(step) * timing.slowest.minutes
+    and timing.fastest.ticks * rules.pace_minutes(step)
+      >= rules.pace_rise(step) * timing.fastest.minutes
+}
+
+pub proof fn a_longer_run_spans(run: Run, next: Step, step: Step) {
+  require (run.timing is none) == (next.pace is :full_speed)
+  claim if run.then(next) returns longer {
+    longer.spans(next) and if run.spans(step) { longer.spans(step) }
+  }
+}
+
+pub proof fn a_narrow_run_is_similar(run: Run, a: Step, b: Step, percent: Size) {
+  claim if run.spans(a) and run.spans(b) and run.spread() <= percent {
+    rules.are_similar(a, b, percent)
+  }
+
+  if run.timing is some(timing) and run.spans(a) and run.spans(b) and run.spread() <= percent {
+    prove 100 * timing.fastest.ticks * timing.slowest.minutes
+      <= (100 + percent) * timing.slowest.ticks * timing.fastest.minutes
+    is_within(timing, a, b, percent)
+    is_within(timing, b, a, percent)
+  }
+}
+
+proof fn is_within(timing: Timing, a: Step, b: Step, percent: Size) {
+  spec (fast, slow) = (timing.fastest, timing.slowest)
+
+  require 100 * fast.ticks * slow.minutes <= (100 + percent) * slow.ticks * fast.minutes
+  require fast.ticks * rules.pace_minutes(a) >= rules.pace_rise(a) * fast.minutes
+  require slow.ticks * rules.pace_minutes(b) <= rules.pace_rise(b) * slow.minutes
+
+  claim 100 * rules.pace_rise(a) * rules.pace_minutes(b)
+    <= (100 + percent) * rules.pace_rise(b) * rules.pace_minutes(a)
+
+  no_faster_than_either(
+    100 * rules.pace_rise(a),
+    rules.pace_minutes(a),
+    100 * fast.ticks,
+    fast.minutes,
+    (100 + percent) * slow.ticks,
+    slow.minutes,
+  )
+  no_faster_than_either(
+    100 * rules.pace_rise(a),
+    rules.pace_minutes(a),
+    (100 + percent) * slow.ticks,
+    slow.minutes,
+    (100 + percent) * rules.pace_rise(b),
+    rules.pace_minutes(b),
+  )
+}
+
+// If a/b <= c/d <= e/f, then a/b <= e/f.
+proof fn no_faster_than_either(a: Int, b: Int, c: Int, d: Int, e: Int, f: Int) {
+  require b > 0, d > 0, f > 0, a * d <= c * b, c * f <= e * d
+  claim a * f <= e * b
+}
