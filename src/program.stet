@@ -106,6 +106,15 @@ export fn fit(schedule: Schedule, controller: Controller) -> Program fails Refus
     }
   }
 
+  // Nothing else is reported, and nothing twice.
+  claim if succeeds {
+    rules.are_in_order(result.differences) and every difference in result.differences {
+      any setting in result.settings {
+        rules.is_true_of(difference, setting, schedule.steps, controller)
+      }
+    }
+  }
+
   dial = Dial.new(controller, schedule)
   steps = schedule.steps[..]
   for at, step in steps {

@@ -218,6 +218,33 @@ pub spec fn step_is_reported(
   }
 }
 
+// A difference is about one of this setting's steps, whose time does change, and gives the reason.
+pub spec fn is_true_of(
+  difference: Difference,
+  setting: Setting,
+  steps: [Step],
+  controller: Controller,
+) -> Bool {
+  at = difference.step - 1
+  step = steps.get(at) else return false
+  is_combined = setting.first_step < setting.last_step
+  is_over =
+    pace_rise(step) * 60 > rise(100 * controller.max_rate, controller.scale) * pace_minutes(step)
+  stands_for(setting, at)
+    and difference.written_seconds == written_seconds(steps, at)
+    and difference.set_seconds == set_seconds(setting, steps, at)
+    and difference.set_seconds != difference.written_seconds
+    and match difference.cause {
+      :combined => is_combined
+      :over_max_rate => not is_combined and is_over
+      :rounded => not is_combined and (step.pace is :full_speed or not is_over)
+    }
+}
+
+pub spec fn are_in_order(differences: [Difference]) -> Bool {
+  every at in 1..differences.size { differences[at - 1].step < differences[at].step }
+}
+
 pub spec fn written_seconds(steps: [Step], at: Int) -> Int {
   step = steps.get(at) else return 0
   if step.pace is :full_speed { return 0 }

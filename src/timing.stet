@@ -24,15 +24,29 @@ pub data Comparison {
 }
 
 pub fn compare(steps: [Step], settings: [Setting], controller: Controller) -> Comparison {
+  proved require rules.covers(settings, steps.size)
   proved require every setting in settings {
     1 <= setting.first_step <= setting.last_step <= steps.size
       and setting.ramp != :degrees_per_hour(0)
   }
 
   claim every setting in settings { rules.is_reported(setting, steps, result.differences) }
+  claim rules.are_in_order(result.differences)
+  claim every difference in result.differences {
+    any setting in settings { rules.is_true_of(difference, setting, steps, controller) }
+  }
 
   var comparison = Comparison {}
   for done, setting in settings {
+    invariant rules.are_in_order(comparison.differences)
+    invariant every difference in comparison.differences {
+      done > 0 and difference.step <= settings[done - 1].last_step
+    }
+
+    invariant every difference in comparison.differences {
+      any each in settings { rules.is_true_of(difference, each, steps, controller) }
+    }
+
     first = setting.first_step - 1
     whole = Distance.of((steps[setting.last_step - 1].to.ticks() - steps[first].from.ticks()).abs())
       else panic("a setting's steps all go the same way")
@@ -43,6 +57,12 @@ pub fn compare(steps: [Step], settings: [Setting], controller: Controller) -> Co
 
       invariant every before in first..at {
         rules.step_is_reported(setting, steps, before, comparison.differences)
+      }
+
+      invariant rules.are_in_order(comparison.differences)
+      invariant every difference in comparison.differences { difference.step <= at }
+      invariant every difference in comparison.differences {
+        any each in settings { rules.is_true_of(difference, each, steps, controller) }
       }
 
       step = steps[at]
@@ -58,6 +78,13 @@ pub fn compare(steps: [Step], settings: [Setting], controller: Controller) -> Co
           set_seconds: seconds(set),
           cause: cause(setting, step, controller),
         })
+
+        prove rules.is_true_of(
+          comparison.differences[comparison.differences.size - 1],
+          setting,
+          steps,
+          controller,
+        )
       }
     }
 
