@@ -6,6 +6,7 @@ import ./rules
 import ./run { can_follow }
 import ./schedule { Schedule, Step }
 import ./setting { Setting }
+import ./speed
 import ./timing { Difference }
 import ./units { Scale }
 
@@ -42,6 +43,8 @@ export fn fit(schedule: Schedule, controller: Controller) -> Program fails Refus
   spec scale = controller.scale
 
   spec has_enough_slots = schedule.steps.size <= controller.slots
+
+  claim never panics except [speed.add_milliseconds]
 
   // A schedule that's within the limits and has a slot for each step is accepted, and not combined.
   claim if has_enough_slots
@@ -128,6 +131,11 @@ export fn fit(schedule: Schedule, controller: Controller) -> Program fails Refus
   settings = settings_for(steps, dial)
   if settings.size > controller.slots { fail Refusal.too_few_slots(settings.size) }
 
+  // Without this step the proof of the holds only just passes.
+  prove every setting in settings { rules.keeps_shape(setting, scale, steps) } by {
+    a_sound_setting_keeps_shape(setting, steps, dial)
+  }
+
   comparison = timing.compare(steps, settings, controller)
   Program {
     scale: controller.scale,
@@ -152,6 +160,7 @@ spec fn is_due(refusal: Refusal, steps: [Step], controller: Controller) -> Bool 
 }
 
 fn settings_for(steps: [Step], dial: Dial) -> List<Setting> {
+  proved require every at in 1..steps.size { steps[at].from == steps[at - 1].to }
   proved require every step in steps { dial.reaches(step.from) and dial.reaches(step.to) }
   claim if fails Refusal(refusal) { is_due(refusal, steps, dial.controller) }
   claim if succeeds { result.size <= steps.size }
@@ -180,6 +189,7 @@ fn settings_for(steps: [Step], dial: Dial) -> List<Setting> {
     }
 
     prove rules.combines_similar_ramps(setting, steps, dial.controller.similar_percent)
+    proof run.goes_one_way(steps, first, end)
     settings.push(setting)
     first = end
   }
@@ -189,6 +199,14 @@ fn settings_for(steps: [Step], dial: Dial) -> List<Setting> {
 
 spec fn is_sound(setting: Setting, steps: [Step], dial: Dial) -> Bool {
   setting.is_made_from(steps, dial)
+    and steps[setting.first_step - 1].from.ticks() != steps[setting.last_step - 1].to.ticks()
     and rules.combines_similar_ramps(setting, steps, dial.controller.similar_percent)
     and every at in setting.first_step..setting.last_step { can_follow(steps[at - 1], steps[at]) }
+}
+
+proof fn a_sound_setting_keeps_shape(setting: Setting, steps: [Step], dial: Dial) {
+  require is_sound(setting, steps, dial), every step in steps { dial.reaches(step.to) }
+  claim rules.keeps_shape(setting, dial.controller.scale, steps)
+
+  prove every step in steps { step.is_heating() == (rules.written_rise(step) > 0) }
 }

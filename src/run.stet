@@ -153,3 +153,16 @@ proof fn no_faster_than_either(a: Int, b: Int, c: Int, d: Int, e: Int, f: Int) {
   require b > 0, d > 0, f > 0, a * d <= c * b, c * f <= e * d
   claim a * f <= e * b
 }
+
+// Steps that share a slot never end up where they began.
+pub proof fn goes_one_way(steps: [Step], first: Size, end: Size) {
+  require first < end <= steps.size
+  require every at in first + 1..end {
+    steps[at].from == steps[at - 1].to and can_follow(steps[at - 1], steps[at])
+  }
+
+  spec rise = steps[end - 1].to.ticks() - steps[first].from.ticks()
+  claim if steps[end - 1].is_heating() { rise > 0 } else { rise < 0 }
+
+  if first + 1 < end { goes_one_way(steps, first, end - 1) }
+}

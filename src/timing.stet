@@ -27,6 +27,7 @@ pub fn compare(steps: [Step], settings: [Setting], controller: Controller) -> Co
   proved require rules.covers(settings, steps.size)
   proved require every setting in settings {
     1 <= setting.first_step <= setting.last_step <= steps.size
+      and steps[setting.first_step - 1].from.ticks() != steps[setting.last_step - 1].to.ticks()
       and setting.ramp != :degrees_per_hour(0)
   }
 
@@ -48,8 +49,7 @@ pub fn compare(steps: [Step], settings: [Setting], controller: Controller) -> Co
     }
 
     first = setting.first_step - 1
-    whole = Distance.of((steps[setting.last_step - 1].to.ticks() - steps[first].from.ticks()).abs())
-      else panic("a setting's steps all go the same way")
+    whole = Distance((steps[setting.last_step - 1].to.ticks() - steps[first].from.ticks()).abs())
     for at in first..setting.last_step {
       invariant every earlier in settings[..done] {
         rules.is_reported(earlier, steps, comparison.differences)
