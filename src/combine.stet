@@ -71,7 +71,7 @@ fn join_within(steps: [Step], dial: Dial, spread: Int) -> List<Bool> {
 
   var joins = List.filled(steps.size, false)
   var run = Run.of(steps.first() else return joins)
-  spec var first = 0
+  spec var first = 0  // Where the run began.
   for at in 1..steps.size {
     invariant 0 <= first < at and joins.size == steps.size and not joins[first]
     invariant every later in at..steps.size { not joins[later] }
@@ -82,7 +82,6 @@ fn join_within(steps: [Step], dial: Dial, spread: Int) -> List<Bool> {
       }
     }
 
-    spec before = joins
     if can_follow(steps[at - 1], steps[at]) {
       spec shorter = run
       run = run.then(steps[at])
@@ -96,16 +95,6 @@ fn join_within(steps: [Step], dial: Dial, spread: Int) -> List<Bool> {
       } by {
         a_narrow_run_is_similar(run, steps[a], steps[at], percent)
       }
-    }
-
-    prove every a in 0..at {
-      every b in a + 1..at {
-        if share_a_slot(joins, a, b) { share_a_slot(before, a, b) }
-      }
-    }
-
-    prove every a in 0..at {
-      if share_a_slot(joins, a, at) { a >= first and joins[at] }
     }
 
     if not joins[at] {

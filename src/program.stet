@@ -174,9 +174,11 @@ fn settings_for(steps: [Step], dial: Dial) -> List<Setting> {
   var settings = List<Setting>(), first = 0
   for end in 1..steps.size + 1 {
     invariant 0 <= first < end and (end <= steps.size or first == steps.size)
-    invariant rules.covers(settings, first) and settings.size <= first
     invariant every at in first + 1..end { at < steps.size and joins[at] }
     invariant if steps.size <= dial.controller.slots { settings.size == first == end - 1 }
+
+    // The settings so far stand for the steps before `first`.
+    invariant rules.covers(settings, first) and settings.size <= first
 
     // All of `fit`'s claims about a single setting follow from this.
     invariant every setting in settings { is_sound(setting, steps, dial) }
@@ -207,6 +209,4 @@ spec fn is_sound(setting: Setting, steps: [Step], dial: Dial) -> Bool {
 proof fn a_sound_setting_keeps_shape(setting: Setting, steps: [Step], dial: Dial) {
   require is_sound(setting, steps, dial), every step in steps { dial.reaches(step.to) }
   claim rules.keeps_shape(setting, dial.controller.scale, steps)
-
-  prove every step in steps { step.is_heating() == (rules.written_rise(step) > 0) }
 }

@@ -47,7 +47,6 @@ pub fn Run.of_all(steps: [Step]) -> Run {
   for at in 1..steps.size {
     invariant run.from == steps[0].from and run.to == steps[at - 1].to
     invariant every before in 0..at { run.keeps_limit_of(steps[before]) }
-    invariant every before in 0..at { (run.timing is none) == (steps[before].pace is :full_speed) }
 
     run = run.then(steps[at])
   }
@@ -115,43 +114,7 @@ pub proof fn a_narrow_run_is_similar(run: Run, a: Step, b: Step, percent: Size) 
   if run.timing is some(timing) and run.spans(a) and run.spans(b) and run.spread() <= percent {
     prove 100 * timing.fastest.ticks * timing.slowest.minutes
       <= (100 + percent) * timing.slowest.ticks * timing.fastest.minutes
-    is_within(timing, a, b, percent)
-    is_within(timing, b, a, percent)
   }
-}
-
-proof fn is_within(timing: Timing, a: Step, b: Step, percent: Size) {
-  spec (fast, slow) = (timing.fastest, timing.slowest)
-
-  require 100 * fast.ticks * slow.minutes <= (100 + percent) * slow.ticks * fast.minutes
-  require fast.ticks * rules.pace_minutes(a) >= rules.pace_rise(a) * fast.minutes
-  require slow.ticks * rules.pace_minutes(b) <= rules.pace_rise(b) * slow.minutes
-
-  claim 100 * rules.pace_rise(a) * rules.pace_minutes(b)
-    <= (100 + percent) * rules.pace_rise(b) * rules.pace_minutes(a)
-
-  no_faster_than_either(
-    100 * rules.pace_rise(a),
-    rules.pace_minutes(a),
-    100 * fast.ticks,
-    fast.minutes,
-    (100 + percent) * slow.ticks,
-    slow.minutes,
-  )
-  no_faster_than_either(
-    100 * rules.pace_rise(a),
-    rules.pace_minutes(a),
-    (100 + percent) * slow.ticks,
-    slow.minutes,
-    (100 + percent) * rules.pace_rise(b),
-    rules.pace_minutes(b),
-  )
-}
-
-// If a/b <= c/d <= e/f, then a/b <= e/f.
-proof fn no_faster_than_either(a: Int, b: Int, c: Int, d: Int, e: Int, f: Int) {
-  require b > 0, d > 0, f > 0, a * d <= c * b, c * f <= e * d
-  claim a * f <= e * b
 }
 
 // Steps that share a slot never end up where they began.

@@ -112,24 +112,17 @@ proof fn only_a_slow_step_is_refused(dial: Dial, step: Step) {
   across = (dial.degrees(step.to) - dial.degrees(step.from)).abs()
   written = rules.written_rise(step).abs()
   if dial.reaches(step.from) and dial.reaches(step.to) and Run.of(step).timing is some(timing) {
-    prove across * degree <= written + 2 * degree by { cases controller.scale }
+    prove across * degree <= written + 2 * degree
     prove timing.slowest.ticks == rules.pace_rise(step)
       and timing.slowest.minutes == rules.pace_minutes(step)
-    prove (timing.milliseconds - 1) * rules.pace_rise(step)
-      < written * rules.pace_minutes(step) * 60_000
     prove if timing.milliseconds > controller.max_minutes * 60_000 {
       written * rules.pace_minutes(step) > controller.max_minutes * rules.pace_rise(step)
-    } by {
-      prove controller.max_minutes * 60_000 * rules.pace_rise(step)
-        <= (timing.milliseconds - 1) * rules.pace_rise(step)
     }
 
     prove across * degree * rules.pace_minutes(step)
       <= (written + 2 * degree) * rules.pace_minutes(step)
     prove if across * 60 > controller.max_minutes * controller.max_rate {
       (written + 2 * degree) * 60 > controller.max_minutes * controller.max_rate * degree
-    } by {
-      cases controller.scale
     }
   }
 }

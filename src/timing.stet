@@ -39,15 +39,6 @@ pub fn compare(steps: [Step], settings: [Setting], controller: Controller) -> Co
 
   var comparison = Comparison {}
   for done, setting in settings {
-    invariant rules.are_in_order(comparison.differences)
-    invariant every difference in comparison.differences {
-      done > 0 and difference.step <= settings[done - 1].last_step
-    }
-
-    invariant every difference in comparison.differences {
-      any each in settings { rules.is_true_of(difference, each, steps, controller) }
-    }
-
     first = setting.first_step - 1
     whole = Distance((steps[setting.last_step - 1].to.ticks() - steps[first].from.ticks()).abs())
     for at in first..setting.last_step {
