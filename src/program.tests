@@ -88,6 +88,13 @@ test "the closest pair stays apart if joining it would leave no way to fit" {
     == "120/h 260 0; 180/h 620 0"
 }
 
+test "a spare slot parts the most unlike neighbors, or the earlier in a tie" {
+  expect in_slots("100C/h to 100, 102 to 200, 110 to 300, hold 5, 100 to 400, 110 to 500", 3)
+    == "104/h 300 5; 100/h 400 0; 110/h 500 0"
+  expect in_slots("100C/h to 200, 110 to 300, hold 5, 100 to 400, 110 to 500", 3)
+    == "100/h 200 0; 110/h 300 5; 105/h 500 0"
+}
+
 test "a combined ramp keeps to the lowest maximum rate in it" {
   text = "100C/h to 200, max 90 to 400, max 80 to 600, 120 to 1000"
   expect in_slots(text, 1) == "80/h 1000 0"

@@ -101,7 +101,13 @@ test "a cooling step has a rate, a time or neither" {
   expect steps("full power to 1200C, cool to 1000, down to 900 in 2h, cool at 50/h to 800, hold 5")
     == "20C full 1200C 0; 1200C full 1000C 0; 1000C 120m 900C 0; 900C 50C/h 800C 5"
 
-  cooling = each("crash cool to 900", "naturally to 900", "AFAP to 900", "to 900 at full speed")
+  cooling = each(
+    "crash cool to 900",
+    "naturally to 900",
+    "natural cool to 900",
+    "AFAP to 900",
+    "to 900 at full speed",
+  )
   expect steps("1h to 1000C, {cooling}") == "20C 60m 1000C 0; 1000C full 900C 0"
 }
 
@@ -152,6 +158,7 @@ test "a maximum rate can be marked in many ways, and only marks its own step" {
     "to 600 at no more than 80C an hour",
     "no faster than 80C/h to 600",
     "to 600 at 80C/h or slower",
+    "80C/h (no faster) to 600",
     "to 600 at a max rate of 80C/h",
   )
 

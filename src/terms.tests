@@ -52,6 +52,18 @@ test "a length of time doesn't swallow the start of the next step" {
   ]
 }
 
+test "a whole hour's minutes aren't added to the hours before them" {
+  expect meanings("1 hour 59 minutes").size == 1
+  expect meanings("1 hour 60 minutes").size == 2
+}
+
+test "half of a rate's unit isn't skipped" {
+  expect read("100 {each("per", "each", "every")} to 900") fails Unreadable {
+    problem: :unknown_word,
+    ..,
+  }
+}
+
 test "a term's span covers all of its words, and fillers are left out" {
   expect read("ramp 80C an hour to").map(term => (term.span.start, term.span.end))
     == [(5, 16), (17, 19)]

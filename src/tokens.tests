@@ -8,6 +8,10 @@ test "numbers and words need no space between them" {
 test kinds {
   "1,200"            => [:number(120_000)]
   "1.5 .25 1,200.5"  => [:decimal(150), :decimal(25), :decimal(120_050)]
+  "99999"            => [:number(9_999_900)]
+  "a,5"              => [:word("a"), :separator, :number(500)]
+  "1. 2. a"          => [:number(200), :separator, :word("a")]
+  ". a"              => [:separator, :word("a")]
   "1:30"             => [:clock(9000)]
   "600, 15."         => [:number(60_000), :separator, :number(1500), :separator]
   "15-minute (max)"  => [:number(1500), :word("minute"), :word("max")]
