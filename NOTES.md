@@ -5,6 +5,7 @@
 - **May rounding raise the peak?** The spec only forbids combining to. We forbid both, so a peak of 1945F (1062.8C) is set as 1062C. Likewise a maximum rate is rounded down.
 - **Where does a firing start?** At 20C, unless the schedule says "from 100". A controller that takes ramps as times will run its first ramp faster than planned in a kiln that's colder than that.
 - **What if a schedule names no scale?** It's refused, since 1800F read as Celsius would melt the kiln.
+- **Is "fire down to 900" a slow cool?** To some potters it is. With no rate or time, it's read like "cool to 900", and the sheet shows it as full speed.
 
 ## What must always hold
 1. A temperature or a rate means the same in either scale, and a rate takes no offset.
@@ -31,6 +32,6 @@ Fitting:
 - A ramp that's over the controller's top rate is slowed to it, and reported. Every controller is taken to have a full-speed setting, which that rate doesn't limit.
 - A temperature that would be set below 0 or above the kiln's maximum is refused. So is a hold or a ramp that's too long to key in, which isn't split over two slots, and a maximum rate that's below the slowest setting.
 - Ramps are combined only if slots run out, and never across a hold or a turn. Full speed combines only with full speed.
-- The widest spread of rates in any slot is kept as small as it can be, to a whole percent.
+- The widest spread of rates in any slot is kept as small as it can be, to a whole percent. Any slots that are left over part the most unlike neighbors, or the earlier in a tie.
 - A combined ramp takes as long as its parts did, unless that would break the lowest maximum rate among them. All of it then goes at that rate.
-- Times are compared to the nearest second. Ramps at full speed have no known time, and are left out of the totals.
+- Each step's time is worked out to a whole millisecond, and times are compared to the nearest second. Ramps at full speed have no known time, and are left out of the totals.

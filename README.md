@@ -68,17 +68,27 @@ A step is a ramp and any hold after it. Put a comma, a full stop, a new line, "t
 The scale and the temperature carry forward, and so does a rate's unit, as in `80C an hour to 600, 150 to 1000`. Cones aren't read. NOTES.md has the finer rules.
 
 ## What's proved
-Temperatures and rates convert to the nearest hundredth of a degree, and rates take no offset. And whenever `firing_fit` gives a program for the steps that were read:
+Temperatures and rates convert to the nearest hundredth of a degree, and rates take no offset. The other proofs begin at the steps that were read and end at the program's structs, so they don't cover the text or the sheet.
+
+Whenever `firing_fit` gives a program:
 - Its settings stand for all of the steps, in order, and are within the controller's slots, temperatures, rates and times.
 - Every hold keeps its exact minutes. Every hold and turning point, including the peak, is set less than a degree from where it was written.
-- No setting is hotter than the written peak, in whichever scales they are.
+- No setting is hotter than the written peak, in whichever scales they are. The starting temperature counts toward the peak.
 - A step that's marked as a maximum rate is never set faster, whether it's rounded or combined.
-- Every step whose ramp will take a different number of seconds is in `differences`, with both times.
+- Full speed is set where it was written, and nowhere else. Any other step that has a slot to itself is set to the nearest rate or minute that the controller and its own maximum allow.
+- Ramps aren't combined if there's a slot for each step. Those that share a slot are all within `similar_percent` of each other.
+- `differences` lists exactly the steps whose ramps will take a different number of seconds, once each and in order, with both times and the cause.
 
-No index, sum or division can stop the calling program. That rests on two things that are checked on every call: that a setting's ramp goes somewhere, and that a firing lasts less than 290 million years.
+And it doesn't refuse without reason:
+- It accepts any schedule that has a slot for each step, and whose temperatures, holds and ramps are within the controller's limits. Where ramps are keyed in as times, this asks for two degrees to spare in each ramp, since its ends are rounded.
+- A step that's refused for its temperature or its hold really is past that limit.
+
+Every call ends, whatever it's given, and no index, sum or division can stop the calling program. That rests on one thing that's checked on every call to `firing_fit`: that a firing lasts less than 290 million years. Time and memory aren't bounded by any proof, so cap the size of what members can paste.
 
 ## What's only tested
-- Reading the text, and so that a step's numbers and its "max" are the ones that were meant.
-- That a schedule is refused only if it can't fit, that only similar ramps are combined, and that each ramp is as near to its written pace as the controller allows. Random schedules are compared with a plain model that tries every way to combine them.
-- The totals, the causes of the differences, that none is reported needlessly, and the sheet's wording.
+- Reading the text. Drawn firings are written in many wordings and have to be read back exactly. Jumbled ones have to be refused, or keep each number and "max" in its step. A wording that we didn't think of could still be misread.
+- What happens when there are more steps than slots: that the schedule is refused only if no way of combining its ramps fits, which ramps are combined, and the pace that they're given. Drawn schedules of up to seven steps are compared with a plain model that tries every way, on controllers that are often within one of a limit.
+- That a temperature goes to the nearer degree, and just where a timed ramp becomes too long. The same model checks those.
+- The totals, and the sheet. Each drawn program's sheet is read back, and has to give the same program.
+- That a refusal's span is inside the text, and that pastes of a megabyte or two are read promptly.
 - The C callers, which test/hosts.sh builds and runs.
