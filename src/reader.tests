@@ -192,3 +192,18 @@ test "a ramp's time isn't taken for the length of a hold that has none" {
   expect refusal("1h to 1000C, cool to 900 in 2 hours hold") == (:out_of_place, "in")
   expect steps("to 600C in at least 2 hours") == "20C max 120m 600C 0"
 }
+
+test "a number that's only beside a step isn't taken for its rate" {
+  expect refusal("80C/h to 600, then up to 1000C (1832F)") == (:no_unit, "1832F")
+  expect refusal("80C/h to 600, up to 1000, max 1020") == (:no_pace, "up to 1000")
+  expect refusal("80C/h to 600, up to 1000 max 1020") == (:no_unit, "1020")
+  expect refusal("80C/h to 1220, cool to nine fifty") == (:no_unit, "fifty")
+  expect refusal("80C/h to 1220, cool to 900 with one 15 minute hold") == (:no_unit, "one")
+  expect refusal("1) 80C/h to 1000, 2) cool to 900") == (:no_unit, "2")
+  expect refusal("1) 1h to 100C, 2) an hour to 200") == (:out_of_place, "2) an hour")
+}
+
+test "a bare rate may follow its temperature if a word says what it is" {
+  rate = each("at max 50", "(at 50 or less)", "no faster than 50")
+  expect steps("80C/h to 600, to 900 {rate}") == "20C 80C/h 600C 0; 600C max 50C/h 900C 0"
+}
