@@ -5,7 +5,7 @@ import /src/reader { parse }
 import /src/schedule { Minutes, Pace, Step }
 import /src/units { Temperature }
 import ./plans { Plan, celsius_of, is_same, random_plan }
-import ./writer { write }
+import ./writer { Habit, write }
 
 fn check_reading(plan: Plan, seed: u64) {
   text = write(plan, seed)
@@ -43,4 +43,16 @@ test "so is one with any numbers that a step can have" (
   }
 
   if not steps.is_empty() { check_reading(Plan { start, steps }, seed) }
+}
+
+test "a wording that isn't promised is read as it was meant, or refused" (seed: u32) {
+  var rng = random.new(seed)
+  for habit in Habit.all {
+    for _ in 0..200 {
+      plan = random_plan(edit rng)
+      text = write(plan, rng.next(), habit)
+      schedule = parse(text) catch _ { continue }
+      expect (habit, text, schedule.start, schedule.steps) == (habit, text, plan.start, plan.steps)
+    }
+  }
 }

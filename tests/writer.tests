@@ -7,15 +7,25 @@ import ./plans { Plan, celsius, celsius_of, degree_of, is_same, one_in, room_tem
 
 type Per = hour | minute
 
-// The scale and the rate's unit are those that a reader can carry forward by now.
-type Writer { rng: Rng, scale: Scale? = none, per: Per? = none }
+// Things that potters write, which the library doesn't promise to read.
+pub type Habit = gives_both_scales | speaks_hundreds | numbers_steps_anywhere
 
-pub fn write(plan: Plan, seed: u64) -> Text {
-  var writer = Writer { rng: random.new(seed) }
+// The scale and the rate's unit are those that a reader can carry forward by now.
+type Writer { rng: Rng, habit: Habit?, scale: Scale? = none, per: Per? = none }
+
+pub fn write(plan: Plan, seed: u64, habit: Habit? = none) -> Text {
+  var writer = Writer { rng: random.new(seed), habit }
   writer.plan(plan)
 }
 
 fn Writer.one_in(edit self, count: Int) -> Bool { one_in(edit @rng, count) }
+
+// A habit shows at most once in a text, so that one refusal can't hide a misreading elsewhere.
+fn Writer.shows(edit self, habit: Habit) -> Bool {
+  if @habit != habit or not @one_in(3) { return false }
+  @habit = none
+  true
+}
 
 // Draws one of the wordings that are between the bars.
 fn Writer.say(edit self, wordings: Str) -> Text {
@@ -34,7 +44,13 @@ fn Writer.plan(edit self, plan: Plan) -> Text {
   for at, step in plan.steps {
     says_from = at == 0 and is_start_owed or @one_in(8)
     ramp = @ramp(step, says_from)
-    lines.push(ramp + @holds(step))
+    label = if @shows(:numbers_steps_anywhere) {
+      @say("{at + 1}) |{at + 1})|({at + 1}) ")
+    } else {
+      ""
+    }
+
+    lines.push(label + ramp + @holds(step))
   }
 
   if @one_in(2) {
@@ -143,11 +159,33 @@ fn Writer.hold(edit self, minutes: Int, temperature: Temperature) -> Text {
 }
 
 fn Writer.temperature(edit self, temperature: Temperature, names_scale: Bool) -> Text {
-  @number(temperature.hundredths) + @say(match temperature.scale {
+  degrees = temperature.hundredths / 100
+  if @shows(:gives_both_scales) {
+    other =
+      rounded_in(temperature, if temperature.scale is :celsius { :fahrenheit } else { :celsius })
+    return "{@temperature(temperature, names_scale)} ({@temperature(other, true)})"
+  }
+
+  // Unlike "nine fifty", "twenty five" would be a number of its own.
+  number = if 100 <= degrees < 2000 and @shows(:speaks_hundreds) {
+    "{@whole_number(degrees / 100)} {@whole_number(degrees % 100)}"
+  } else {
+    @number(temperature.hundredths)
+  }
+
+  number + @say(match temperature.scale {
     _ if not names_scale => "|||°| degrees"
     :celsius => " C|°C|℃| Celsius| degrees centigrade| degC"
     :fahrenheit => " F|°F|℉| Fahrenheit| deg F| degF"
   })
+}
+
+fn rounded_in(temperature: Temperature, scale: Scale) -> Temperature {
+  whole_degrees(plans.from_celsius(celsius_of(temperature), scale), scale)
+}
+
+fn whole_degrees(degrees: F64, scale: Scale) -> Temperature {
+  Temperature { hundredths: 100 * plans.whole(degrees.abs().round()), scale }
 }
 
 fn Writer.time(edit self, minutes: Int) -> Text {
