@@ -3,8 +3,8 @@
 import ./problem { Span }
 import ./terms { Bound, Keyword, Quantity, Term }
 
-// A quantity, and where it was written.
-pub data Written { quantity: Quantity, span: Span }
+// A quantity, where it was written, and inside how many brackets.
+pub data Written { quantity: Quantity, span: Span, depth: Int }
 
 // What a clause says about a ramp. It may leave out anything, which its reader has to deal with.
 pub data RampWords {
@@ -13,6 +13,7 @@ pub data RampWords {
   to: Written? = none,
   pace: Written? = none,
   bound: Bound? = none,
+  says_at: Bool = false,
   says_taking: Bool = false,
   says_heat: Bool = false,
   says_cool: Bool = false,
@@ -47,7 +48,10 @@ fn read_ramp(terms: [Term]) -> RampWords {
   for at, term in terms {
     match term.meaning {
       :keyword(:to | :from) => expect_quantity_after(terms, at)
-      :keyword(:at) => expect_pace_after(terms, at)
+      :keyword(:at) => {
+        expect_pace_after(terms, at)
+        ramp.says_at = true
+      }
       :keyword(:taking) => {
         expect_pace_after(terms, at)
         ramp.says_taking = true
@@ -65,7 +69,7 @@ fn read_ramp(terms: [Term]) -> RampWords {
       // "To 900 for an hour" may mean a hold, so it isn't read as a ramp of an hour.
       :keyword(:lasting | :hold | :separator) => fail term.span.unreadable(:out_of_place)
       :quantity(quantity) => {
-        written = Written { quantity, span: term.span }
+        written = Written { quantity, span: term.span, depth: term.depth }
         if keyword_at(terms, at - 1) is some(:to) {
           set_once(edit ramp.to, written)
         } else if keyword_at(terms, at - 1) is some(:from) {
@@ -90,7 +94,7 @@ fn read_hold(terms: [Term]) -> HoldWords {
       :keyword(:at | :lasting) => expect_quantity_after(terms, at)
       :keyword(_) => fail term.span.unreadable(:out_of_place)
       :quantity(quantity) => {
-        written = Written { quantity, span: term.span }
+        written = Written { quantity, span: term.span, depth: term.depth }
         if is_length(terms, at) {
           set_once(edit length, written)
         } else {

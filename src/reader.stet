@@ -62,7 +62,7 @@ fn Reader.add_ramp(edit self, ramp: RampWords) {
   if to.ticks() == now { fail target.span.unreadable(:already_there) }
   if ramp.says_heat and to.ticks() < now { fail ramp.span.unreadable(:not_heating) }
   if ramp.says_cool and to.ticks() > now { fail ramp.span.unreadable(:not_cooling) }
-  pace = @pace(ramp, to)
+  pace = @pace(ramp, target, to)
   if ramp.bound is some(bound) and not marks_a_maximum_rate(bound, pace) {
     fail ramp.span.unreadable(:not_a_maximum)
   }
@@ -135,7 +135,7 @@ fn Reader.temperature(self, written: Written) -> Temperature {
   Temperature { hundredths, scale: @scale_of(written) }
 }
 
-fn Reader.pace(self, ramp: RampWords, to: Temperature) -> Pace {
+fn Reader.pace(self, ramp: RampWords, target: Written, to: Temperature) -> Pace {
   written = ramp.pace else {
     // A kiln can be left to cool, but full power cracks pots, so it has to be asked for.
     if (ramp.says_full_speed or ramp.says_cool) and not ramp.says_slowly { return :full_speed }
@@ -155,10 +155,11 @@ fn Reader.pace(self, ramp: RampWords, to: Temperature) -> Pace {
     )
     :degrees_per(unit) => :rate(@rate(written, unit))
     :whole_number | :decimal_number | :degrees => {
-      if ramp.to is some(target) and may_be_thousands(target, written) {
+      if may_be_thousands(target, written) {
         fail Span { start: target.span.start, end: written.span.end }.unreadable(:bad_number)
       }
 
+      if not is_placed_as_a_rate(ramp, written, target) { fail written.span.unreadable(:no_unit) }
       rate = @carried_rate(written)
 
       // "Drop 50 to 550" says how far the step goes, and not how fast.
@@ -177,6 +178,14 @@ fn Reader.pace(self, ramp: RampWords, to: Temperature) -> Pace {
 fn may_be_thousands(first: Written, second: Written) -> Bool {
   // A no-break space takes two bytes.
   first.span.end - first.span.start == 1 and 1 <= second.span.start - first.span.end <= 2
+}
+
+// A bare number has to lead its step, as in "150 to 1000", or have a word that makes it a rate. Any
+// other may be a label or an aside, as in "2) cool to 900" or "up to 1000C (1832F)".
+fn is_placed_as_a_rate(ramp: RampWords, number: Written, target: Written) -> Bool {
+  ramp.says_at
+    or ramp.bound is some(:no_faster)
+    or number.span.start < target.span.start and number.depth == target.depth
 }
 
 // Reads the 150 of "80C an hour to 600, 150 to 1000".

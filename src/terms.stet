@@ -41,7 +41,7 @@ pub type Keyword =
 
 pub type Meaning = quantity(Quantity) | keyword(Keyword)
 
-pub data Term { meaning: Meaning, span: Span }
+pub data Term { meaning: Meaning, span: Span, depth: Int }
 
 // Where one phrase begins with another, the longer has to come first.
 const keywords: List<(Text, Keyword)> = [
@@ -137,8 +137,14 @@ pub fn read(text: [u8]) -> List<Term> {
     meaning = cursor.meaning()
     if cursor.at == 0 { fail first.span.unreadable(:unknown_word) }
     at += cursor.at
-    span = Span { start: first.span.start, end: all[at - 1].span.end }
-    if meaning is some(found) { terms.push(Term { meaning: found, span }) }
+    last = all[at - 1]
+    span = Span { start: first.span.start, end: last.span.end }
+
+    // "2) an hour to 900" isn't two degrees an hour.
+    if last.depth < first.depth { fail span.unreadable(:out_of_place) }
+    if meaning is some(found) {
+      terms.push(Term { meaning: found, span, depth: first.depth })
+    }
   }
 
   terms

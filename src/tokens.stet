@@ -15,7 +15,9 @@ pub type Kind =
   | word(Text)       // In lower case.
   | separator
 
-pub data Token { kind: Kind, span: Span }
+// The depth is how many brackets are open. It's below zero after one that closes nothing, as in
+// "2)".
+pub data Token { kind: Kind, span: Span, depth: Int = 0 }
 
 const digits = ascii_set("0123456789")
 const letters = ascii_set_where(byte => byte.is_letter())
@@ -33,18 +35,21 @@ const signs: List<(Text, Text)> = [
 ]
 
 // Text that's pasted from elsewhere may have a no-break space or a byte-order mark.
-const blanks: List<Text> = [" ", "\t", "(", ")", "\u{a0}", "\u{feff}"]
+const blanks: List<Text> = [" ", "\t", "\u{a0}", "\u{feff}"]
 
 const bullets: List<Text> = ["- ", "* ", "• "]
 
 pub fn split(text: [u8]) -> List<Token> {
-  var tokens = List<Token>(), at: Size = 0, is_line_start = true
+  var tokens = List<Token>(), at: Size = 0, depth = 0, is_line_start = true
   while at < text.size {
     decreases text.size - at
 
     rest = text[at..]
     if blanks.first_where(blank => rest.starts_with(blank)) is some(blank) {
       at += blank.size
+    } else if rest[0] is '(' | ')' {
+      depth += if rest[0] == '(' { 1 } else { -1 }
+      at += 1
     } else if is_joining_hyphen(text, at) {
       at += 1
     } else if is_line_start and list_marker_size(rest) is some(size) {
@@ -54,7 +59,7 @@ pub fn split(text: [u8]) -> List<Token> {
       token = read_token(text, at)
       at = token.span.end
       is_line_start = rest[0] is '\n' | '\r'
-      tokens.push(token)
+      tokens.push(Token { ..token, depth })
     }
   }
 
