@@ -139,6 +139,20 @@ test "a bare number that may not be a rate is refused" {
   expect refusal("80C an hour to 600, 4 hours to 900, 2 to 1000") == (:no_unit, "2")
 }
 
+test "nor is a start or a distance read as a rate for being rounded, or in the other scale" {
+  expect refusal("80C/h to 600, 600 to 1800F") == (:no_unit, "600")
+  expect refusal("80C/h to 600, 601 to 1000") == (:no_unit, "601")
+  expect refusal("108F/h to 1000, 538C to 1000C") == (:no_unit, "538C")
+  expect refusal("108F/h to 1000, 540C to 1000C") == (:no_unit, "540C")
+  expect refusal("80C/h to 600, drop 50 to 1022F") == (:no_unit, "50")
+  expect refusal("100F/h to 1000, drop 38C to 500C") == (:no_unit, "38C")
+}
+
+test "nor is a temperature that the kiln cools through" {
+  expect refusal("80C/h to 1220, slow cool 1000 to 800") == (:no_unit, "1000")
+  expect refusal("80C/h to 1220, at 1000C slow cool to 800") == (:no_unit, "1000C")
+}
+
 test "a space for thousands isn't taken to part a temperature from a rate" {
   number = each("1 050", "1\u{a0}050", "1 100C")
   expect refusal("80C/h to 1200, cool to {number}") == (:bad_number, number)
