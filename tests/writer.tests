@@ -8,7 +8,12 @@ import ./plans { Plan, celsius, celsius_of, degree_of, is_same, one_in, room_tem
 type Per = hour | minute
 
 // Things that potters write, which the library doesn't promise to read.
-pub type Habit = gives_both_scales | speaks_hundreds | numbers_steps_anywhere
+pub type Habit =
+  | gives_both_scales
+  | speaks_hundreds
+  | numbers_steps_anywhere
+  | gives_a_range_for_a_pace
+  | gives_a_distance_for_a_pace
 
 // The scale and the rate's unit are those that a reader can carry forward by now.
 type Writer { rng: Rng, habit: Habit?, scale: Scale? = none, per: Per? = none }
@@ -87,6 +92,11 @@ fn Writer.ramp(edit self, step: Step, says_from: Bool) -> Text {
   is_cooling = celsius_of(step.to) < celsius_of(step.from)
   verb = @say(if is_cooling { "||cool |down |drop |cooling " } else { "|||heat |up |climb |ramp " })
 
+  if @shows(:gives_a_range_for_a_pace) { return "{verb}{@start_of(step)} {span}" }
+  if @shows(:gives_a_distance_for_a_pace) {
+    return "{if is_cooling { "drop" } else { "climb" }} {@distance_of(step)} {span}"
+  }
+
   per = @per.take()
   match step.pace {
     :full_speed => {
@@ -115,6 +125,22 @@ fn Writer.ramp(edit self, step: Step, says_from: Bool) -> Text {
       verb + @say("{pace} {span}|at {pace} {span}|{span} at {pace}|{span} @ {pace}")
     }
   }
+}
+
+// A kiln may be left to cool part of the way before its step begins.
+fn Writer.start_of(edit self, step: Step) -> Text {
+  scale = plans.one_of(edit @rng, Scale.all)
+  (from, to) = (celsius_of(step.from), celsius_of(step.to))
+  start = if to + 2.0 < from and @one_in(2) { (from + to) / 2.0 } else { from }
+  names_scale = scale != step.from.scale or @one_in(2)
+  @temperature(whole_degrees(plans.from_celsius(start, scale), scale), names_scale)
+}
+
+fn Writer.distance_of(edit self, step: Step) -> Text {
+  scale = plans.one_of(edit @rng, Scale.all)
+  distance = (celsius_of(step.to) - celsius_of(step.from)) / degree_of(scale)
+  names_scale = scale != step.from.scale or @one_in(2)
+  @temperature(whole_degrees(distance, scale), names_scale)
 }
 
 fn Writer.rate(edit self, step: Step, rate: Rate, names_scale: Bool, carried: Per?) -> Text {
