@@ -62,7 +62,7 @@ fn Reader.add_ramp(edit self, ramp: RampWords) {
   if to.ticks() == now { fail target.span.unreadable(:already_there) }
   if ramp.says_heat and to.ticks() < now { fail ramp.span.unreadable(:not_heating) }
   if ramp.says_cool and to.ticks() > now { fail ramp.span.unreadable(:not_cooling) }
-  pace = @pace(ramp, target, to)
+  pace = @pace(ramp, target)
   if ramp.bound is some(bound) and not marks_a_maximum_rate(bound, pace) {
     fail ramp.span.unreadable(:not_a_maximum)
   }
@@ -135,7 +135,7 @@ fn Reader.temperature(self, written: Written) -> Temperature {
   Temperature { hundredths, scale: @scale_of(written) }
 }
 
-fn Reader.pace(self, ramp: RampWords, target: Written, to: Temperature) -> Pace {
+fn Reader.pace(self, ramp: RampWords, target: Written) -> Pace {
   written = ramp.pace else {
     // A kiln can be left to cool, but full power cracks pots, so it has to be asked for.
     if (ramp.says_full_speed or ramp.says_cool) and not ramp.says_slowly { return :full_speed }
@@ -154,24 +154,22 @@ fn Reader.pace(self, ramp: RampWords, target: Written, to: Temperature) -> Pace 
       RampMinutes.of(whole_minutes(written)) else fail written.span.unreadable(:out_of_range)
     )
     :degrees_per(unit) => :rate(@rate(written, unit))
-    :whole_number | :decimal_number | :degrees => {
-      if may_be_thousands(target, written) {
-        fail Span { start: target.span.start, end: written.span.end }.unreadable(:bad_number)
-      }
-
-      if not is_placed_as_a_rate(ramp, written, target) { fail written.span.unreadable(:no_unit) }
-      rate = @carried_rate(written)
-
-      // "Drop 50 to 550" says how far the step goes, and not how fast.
-      distance = (to.ticks() - @schedule.temperature().ticks()).abs()
-      is_distance = written.quantity.hundredths * rate.scale.ticks_per_hundredth == distance
-      if is_distance and (ramp.says_heat or ramp.says_cool) {
-        fail written.span.unreadable(:no_unit)
-      }
-
-      :rate(rate)
-    }
+    :whole_number | :decimal_number | :degrees => :rate(@carried_rate(ramp, written, target))
   }
+}
+
+// Reads the 150 of "80C an hour to 600, 150 to 1000".
+fn Reader.carried_rate(self, ramp: RampWords, number: Written, target: Written) -> Rate {
+  if may_be_thousands(target, number) {
+    fail Span { start: target.span.start, end: number.span.end }.unreadable(:bad_number)
+  }
+
+  unit = @rate_unit else fail number.span.unreadable(:no_unit)
+  if not is_placed_as_a_rate(ramp, number, target) or @may_be_degrees(ramp, number, target) {
+    fail number.span.unreadable(:no_unit)
+  }
+
+  @rate(number, unit)
 }
 
 // Whether two numbers may be one that has a space for its thousands, as in "cool to 1 050".
@@ -188,16 +186,37 @@ fn is_placed_as_a_rate(ramp: RampWords, number: Written, target: Written) -> Boo
     or number.span.start < target.span.start and number.depth == target.depth
 }
 
-// Reads the 150 of "80C an hour to 600, 150 to 1000".
-fn Reader.carried_rate(self, written: Written) -> Rate {
-  unit = @rate_unit else fail written.span.unreadable(:no_unit)
+// Whether a bare number may say where its step begins or how far it goes, and not how fast.
+fn Reader.may_be_degrees(self, ramp: RampWords, number: Written, target: Written) -> Bool {
+  from = @schedule.temperature().ticks()
+  is_like_a_range = number.span.start < target.span.start and ramp.bound is none
+  is_like_a_distance = ramp.says_heat or ramp.says_cool
+  for degrees in @readings(number) {
+    // "600 to 1000"
+    if is_about(degrees.ticks(), from) { return true }
 
-  // "600 to 1000" names where the step begins, and says nothing of its rate.
-  if @temperature(written).ticks() == @schedule.temperature().ticks() {
-    fail written.span.unreadable(:no_unit)
+    for to in @readings(target) {
+      // "Slow cool 1000 to 800" may begin once a hotter kiln has cooled to 1000 by itself.
+      if is_like_a_range and to.ticks() < degrees.ticks() < from { return true }
+
+      // "Drop 50 to 550"
+      distance = degrees.hundredths * degrees.scale.ticks_per_hundredth
+      if is_like_a_distance and is_about(distance, (to.ticks() - from).abs()) { return true }
+    }
   }
 
-  @rate(written, unit)
+  false
+}
+
+// The 600 of "600 to 1800F" may be in its own step's scale, or still in that of the step before.
+fn Reader.readings(self, written: Written) -> [Temperature; 2] {
+  own = @temperature(written)
+  [own, Temperature { ..own, scale: written.quantity.scale else @schedule.temperature().scale }]
+}
+
+// People round, most of all between scales, so this allows a Celsius degree or one percent.
+fn is_about(ticks: Int, exact: Int) -> Bool {
+  (ticks - exact).abs() <= max(Scale.celsius.ticks_per_degree(), exact / 100)
 }
 
 fn Reader.rate(self, written: Written, per: TimeUnit) -> Rate {

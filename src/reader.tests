@@ -153,6 +153,15 @@ test "nor is a temperature that the kiln cools through" {
   expect refusal("80C/h to 1220, at 1000C slow cool to 800") == (:no_unit, "1000C")
 }
 
+test "a bare number that's clear of those is still a rate" {
+  expect refusal("80C/h to 50, 51 to 600") == (:no_unit, "51")
+  expect refusal("80C/h to 300, 297 to 600") == (:no_unit, "297")
+  expect steps("80C/h to 50, 52 to 300, 296 to 600")
+    == "20C 80C/h 50C 0; 50C 52C/h 300C 0; 300C 296C/h 600C 0"
+  expect steps("80C/h to 600, cool to 100 at 150") == "20C 80C/h 600C 0; 600C 150C/h 100C 0"
+  expect steps("80C/h to 600, max 150 to 100") == "20C 80C/h 600C 0; 600C max 150C/h 100C 0"
+}
+
 test "a space for thousands isn't taken to part a temperature from a rate" {
   number = each("1 050", "1\u{a0}050", "1 100C")
   expect refusal("80C/h to 1200, cool to {number}") == (:bad_number, number)

@@ -92,9 +92,9 @@ fn Writer.ramp(edit self, step: Step, says_from: Bool) -> Text {
   is_cooling = celsius_of(step.to) < celsius_of(step.from)
   verb = @say(if is_cooling { "||cool |down |drop |cooling " } else { "|||heat |up |climb |ramp " })
 
-  if @shows(:gives_a_range_for_a_pace) { return "{verb}{@start_of(step)} {span}" }
-  if @shows(:gives_a_distance_for_a_pace) {
-    return "{if is_cooling { "drop" } else { "climb" }} {@distance_of(step)} {span}"
+  if @degrees_for_a_pace(step, verb, is_cooling) is some(degrees) {
+    // There's no rate now to name a change of scale.
+    return "{degrees} {from}to {@temperature(step.to, to_names or scale != step.from.scale)}"
   }
 
   per = @per.take()
@@ -115,7 +115,7 @@ fn Writer.ramp(edit self, step: Step, says_from: Bool) -> Text {
       verb + @say("{time} {span}|{span} in {time}|{span} over {time}")
     }
     :rate(rate) => {
-      var pace = @rate(step, rate, rate_names, per)
+      var pace = @rate(step, rate, rate_names, to_names, per)
       if step.is_maximum {
         pace = @say(
           "max {pace}|{pace} (maximum)|at most {pace}|no more than {pace}|{pace} or less|no faster than {pace}|{pace} or slower"
@@ -127,11 +127,17 @@ fn Writer.ramp(edit self, step: Step, says_from: Bool) -> Text {
   }
 }
 
+fn Writer.degrees_for_a_pace(edit self, step: Step, verb: Str, is_cooling: Bool) -> Text? {
+  if @shows(:gives_a_range_for_a_pace) { return "{verb}{@start_of(step)}" }
+  if not @shows(:gives_a_distance_for_a_pace) { return none }
+  "{if is_cooling { "drop" } else { "climb" }} {@distance_of(step)}"
+}
+
 // A kiln may be left to cool part of the way before its step begins.
 fn Writer.start_of(edit self, step: Step) -> Text {
-  scale = plans.one_of(edit @rng, Scale.all)
   (from, to) = (celsius_of(step.from), celsius_of(step.to))
   start = if to + 2.0 < from and @one_in(2) { (from + to) / 2.0 } else { from }
+  scale: Scale = if start < 0.0 { :fahrenheit } else { plans.one_of(edit @rng, Scale.all) }
   names_scale = scale != step.from.scale or @one_in(2)
   @temperature(whole_degrees(plans.from_celsius(start, scale), scale), names_scale)
 }
@@ -143,17 +149,28 @@ fn Writer.distance_of(edit self, step: Step) -> Text {
   @temperature(whole_degrees(distance, scale), names_scale)
 }
 
-fn Writer.rate(edit self, step: Step, rate: Rate, names_scale: Bool, carried: Per?) -> Text {
+fn Writer.rate(
+  edit self,
+  step: Step,
+  rate: Rate,
+  names_scale: Bool,
+  to_names: Bool,
+  carried: Per?,
+) -> Text {
   per: Per = if rate.hundredths_per_hour % 60 == 0 and @one_in(2) { :minute } else { :hour }
   @per = per
   hundredths = rate.hundredths_per_hour / if per is :minute { 60 } else { 1 }
   amount = @temperature(Temperature { hundredths, scale: rate.scale }, names_scale)
 
-  // Without its unit, it mustn't look like where the step begins or how far it goes.
-  degrees = F64(hundredths) / 100.0
-  distance = (celsius_of(step.to) - celsius_of(step.from)).abs()
-  is_clear = not is_same(celsius(degrees, rate.scale), celsius_of(step.from))
-    and not is_same(degrees * degree_of(rate.scale), distance)
+  // A number that names no scale might be taken to be in that of the step before.
+  rate_scales = [rate.scale, if names_scale { rate.scale } else { step.from.scale }]
+  ends = [
+    step.to,
+    if to_names { step.to } else { Temperature { ..step.to, scale: step.from.scale } },
+  ]
+  is_clear = not rate_scales.any(
+    scale => ends.any(to => looks_like_degrees(hundredths, scale, step.from, to))
+  )
   if carried == per and is_clear and @one_in(2) { return amount }
 
   amount + @say(match per {
@@ -161,6 +178,17 @@ fn Writer.rate(edit self, step: Step, rate: Rate, names_scale: Bool, carried: Pe
     :minute => "/min|/m| a minute| per minute"
   })
 }
+
+// Without its unit, a rate mustn't look like where its step begins or how far it goes.
+fn looks_like_degrees(hundredths: Int, scale: Scale, start: Temperature, end: Temperature) -> Bool {
+  degrees = F64(hundredths) / 100.0
+  (from, to) = (celsius_of(start), celsius_of(end))
+  is_near(celsius(degrees, scale), from)
+    or to < celsius(degrees, scale) < from
+    or is_near(degrees * degree_of(scale), (to - from).abs())
+}
+
+fn is_near(a: F64, b: F64) -> Bool { (a - b).abs() <= max(1.0, b * 0.01) + plans.slack }
 
 // A hold may be written as several in a row, and one of no minutes needn't be written at all.
 fn Writer.holds(edit self, step: Step) -> Text {
