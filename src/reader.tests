@@ -230,3 +230,16 @@ test "a bare rate may follow its temperature if a word says what it is" {
   rate = each("at max 50", "(at 50 or less)", "no faster than 50")
   expect steps("80C/h to 600, to 900 {rate}") == "20C 80C/h 600C 0; 600C max 50C/h 900C 0"
 }
+
+test "a hold that's given again in brackets isn't counted twice" {
+  expect refusal("1h to 1000C, hold 0.5 hours (30 min)") == (:said_twice, "30 min")
+  expect refusal("1h to 1000C, cool to 900 with a 1.5 hour soak (90 min)")
+    == (:said_twice, "90 min")
+  expect refusal("1h to 1000C, cool to 900 with a 1.5 hour (90 min) soak")
+    == (:said_twice, "90 min")
+}
+
+test "a hold that's given once may have brackets" {
+  hold = each("hold (15 min)", "(hold 15)", "(15 min hold)", "hold 15 (min)")
+  expect steps("to 600C in 2 hours {hold}") == "20C 120m 600C 15"
+}
