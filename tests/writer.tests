@@ -14,6 +14,7 @@ pub type Habit =
   | numbers_steps_anywhere
   | gives_a_range_for_a_pace
   | gives_a_distance_for_a_pace
+  | gives_a_time_twice
 
 // The scale and the rate's unit are those that a reader can carry forward by now.
 type Writer { rng: Rng, habit: Habit?, scale: Scale? = none, per: Per? = none }
@@ -243,6 +244,7 @@ fn whole_degrees(degrees: F64, scale: Scale) -> Temperature {
 }
 
 fn Writer.time(edit self, minutes: Int) -> Text {
+  if @shows(:gives_a_time_twice) { return "{@time(minutes)} ({@time(minutes)})" }
   (hours, rest) = (minutes / 60, minutes % 60)
   hour = @say("h|hr|hrs|hour|hours")
   minute = @say("m|min|mins|minute|minutes")
