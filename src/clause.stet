@@ -29,11 +29,7 @@ pub data Clause { ramp: RampWords?, hold: HoldWords? }
 
 pub fn read(terms: [Term]) -> Clause {
   var hold_start = terms.find_where(term => term.meaning is :keyword(:hold)) else terms.size
-
-  // The length comes first in "a 15 minute hold".
-  if 0 < hold_start < terms.size and is_time(terms[hold_start - 1]) {
-    if not names_a_length(terms[hold_start..]) { hold_start -= 1 }
-  }
+  if 0 < hold_start < terms.size and follows_its_length(terms, hold_start) { hold_start -= 1 }
 
   Clause {
     ramp: if hold_start > 0 { read_ramp(terms[..hold_start]) } else { none },
@@ -115,12 +111,20 @@ fn is_length(terms: [Term], at: Size) -> Bool {
     and keyword_at(terms, at - 1) is not some(:at)
 }
 
-fn names_a_length(terms: [Term]) -> Bool {
-  for at in 0..terms.size {
-    if is_length(terms, at) { return true }
+// Whether a time just before the word "hold" is the hold's, as in "a 15 minute hold".
+fn follows_its_length(terms: [Term], hold: Size) -> Bool {
+  require 0 < hold < terms.size
+
+  depth = terms[hold].depth
+  if not is_time(terms[hold - 1]) or terms[hold - 1].depth != depth { return false }
+  for at in hold..terms.size {
+    // The time is the ramp's if the hold has another, unless that only repeats it in brackets.
+    if is_length(terms, at) {
+      return terms[at].depth > depth and keyword_at(terms, hold - 2) is not some(:taking)
+    }
   }
 
-  false
+  true
 }
 
 fn is_time(term: Term) -> Bool {

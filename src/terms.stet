@@ -203,6 +203,9 @@ fn Cursor.rest_of_hours(edit self, hours: Hundredths) -> Quantity {
 
   if @skip("and a half") { return length_of_time(hours * 60 + 3000) }
 
+  // "0.5 hours (30 min)" says the same thing twice.
+  if @is_at_bracket() { return length_of_time(hours * 60) }
+
   start = @at
   is_attached = @is_attached()
   _ = @skip("and")
@@ -220,6 +223,10 @@ fn Cursor.rest_of_hours(edit self, hours: Hundredths) -> Quantity {
 // Whether the next token follows the last with no space between them.
 fn Cursor.is_attached(self) -> Bool {
   0 < @at < @tokens.size and @tokens[@at - 1].span.end == @tokens[@at].span.start
+}
+
+fn Cursor.is_at_bracket(self) -> Bool {
+  0 < @at < @tokens.size and @tokens[@at - 1].depth != @tokens[@at].depth
 }
 
 fn Cursor.number(edit self) -> Quantity? {
