@@ -243,3 +243,10 @@ test "a hold that's given once may have brackets" {
   hold = each("hold (15 min)", "(hold 15)", "(15 min hold)", "hold 15 (min)")
   expect steps("to 600C in 2 hours {hold}") == "20C 120m 600C 15"
 }
+
+test "a full stop with no space after it isn't taken for a decimal point" {
+  expect refusal("Start at 20C.5 hours to 600") == (:bad_number, ".5")
+  expect refusal("1h to 600C...5 hours to 1000") == (:bad_number, ".5")
+  expect refusal("80C/h to {each("600C", "600°", "600 (max)")}.2 hour soak") == (:bad_number, ".2")
+  expect refusal("max.80C/h to 600") == (:bad_number, ".80")
+}
