@@ -15,6 +15,7 @@ pub type Habit =
   | gives_a_range_for_a_pace
   | gives_a_distance_for_a_pace
   | gives_a_time_twice
+  | leaves_out_a_space
 
 // The scale and the rate's unit are those that a reader can carry forward by now.
 type Writer { rng: Rng, habit: Habit?, scale: Scale? = none, per: Per? = none }
@@ -69,6 +70,8 @@ fn Writer.plan(edit self, plan: Plan) -> Text {
     text.add(
       if is_list {
         @say("{at + 1}. |{at + 1}) |- |* |• ") + line + @say("\n|\r\n|.\n")
+      } else if @shows(:leaves_out_a_space) {
+        line + @say(",|.|;|...")
       } else {
         line + @say(", |. |; |\n| then |, then | and then ")
       }
