@@ -25,7 +25,7 @@ Reading:
 - A ramp to a lower temperature cools, with or without the word. Heating needs a rate, a time or "full", and so does "cool slowly".
 - Holds in a row add up. A hold before any ramp is refused, and so is a ramp to where the kiln already is.
 - Times are whole minutes, up to 999:59. Temperatures and hourly rates have up to two decimal places, aren't negative, and go up to 9999.
-- These are refused, as they can be read in two ways: "hold 2.00", "to 900 for an hour", "1,5 hours", "to 1 050", "0.5 hours (30 min)" and "10-15".
+- These are refused, as they can be read in two ways: "hold 2.00", "to 900 for an hour", "1,5 hours", "600C.5 hours", "to 1 050", "0.5 hours (30 min)" and "10-15".
 - A minimum rate or a maximum time is refused, since no controller can promise one.
 
 Fitting:

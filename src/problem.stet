@@ -3,7 +3,7 @@
 pub table Problem   | message: Str {
   unknown_character | "this character isn't understood"
   unknown_word      | "this word isn't understood"
-  bad_number        | "write a number like 600, 1,200, 1.25 or 1:30, and a space after a comma"
+  bad_number        | "write a number like 600, 1,200, 1.25 or 1:30, and a space after punctuation"
   out_of_range      | "this number is out of range"
   out_of_place      | "this doesn't belong here"
   said_twice        | "the step already has one of these: put a comma between steps"

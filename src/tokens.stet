@@ -39,6 +39,9 @@ const blanks: List<Text> = [" ", "\t", "\u{a0}", "\u{feff}"]
 
 const bullets: List<Text> = ["- ", "* ", "• "]
 
+// What may come before a full stop, apart from a word or a number.
+const endings: List<Text> = [".", ")", "°", "º", "℃", "℉"]
+
 pub fn split(text: [u8]) -> List<Token> {
   var tokens = List<Token>(), at: Size = 0, depth = 0, is_line_start = true
   while at < text.size {
@@ -86,6 +89,9 @@ fn read_token(text: [u8], start: Size) -> Token {
   rest = text[start..]
   if size_of_number(rest) is some(size) {
     span = Span { start, end: start + size }
+
+    // "20C.5 hours" may have left out the space after a full stop.
+    if rest[0] == '.' and may_end_a_sentence(text[..start]) { fail span.unreadable(:bad_number) }
     return Token { kind: read_number(rest[..size], span), span }
   }
 
@@ -107,6 +113,11 @@ fn read_token(text: [u8], start: Size) -> Token {
 
   size = if rest.decode_char(0) is some((_, char_size)) { char_size } else { 1 }
   fail Span { start, end: start + size }.unreadable(:unknown_character)
+}
+
+fn may_end_a_sentence(text: [u8]) -> Bool {
+  last = text.last() else return false
+  last.is_letter() or endings.any(ending => text.ends_with(ending))
 }
 
 // A number takes in all punctuation that has a digit straight after it, so that "1,5 hours" and

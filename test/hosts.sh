@@ -75,4 +75,4 @@ check test-kiln "1h to 80C$(many ', hold 0')" 0 "$hour"
 
 number=$(many '1,1.')1
 check test-kiln "$number" 1 \
-  "Can't read \"$number\" on line 1: write a number like 600, 1,200, 1.25 or 1:30, and a space after a comma."
+  "Can't read \"$number\" on line 1: write a number like 600, 1,200, 1.25 or 1:30, and a space after punctuation."
