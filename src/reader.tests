@@ -250,3 +250,14 @@ test "a full stop with no space after it isn't taken for a decimal point" {
   expect refusal("80C/h to {each("600C", "600°", "600 (max)")}.2 hour soak") == (:bad_number, ".2")
   expect refusal("max.80C/h to 600") == (:bad_number, ".80")
 }
+
+test "a cone's number isn't taken for a temperature" {
+  cone = each("04", "06", "010", "022", "1", "6", "ten", "14")
+  expect refusal("80C/h to 600, fire to {cone} at 150/h, hold 10").1 == cone
+  expect refusal("80C/h to 1220, cool to 04").1 == "04"
+}
+
+test "a low temperature that can't be a cone is read" {
+  expect steps("from 20C, cool to 14, 1h to 6C, 1h to 04°, 1h to 0, 1h to 15, 1h to 023")
+    == "20C full 14C 0; 14C 60m 6C 0; 6C 60m 4C 0; 4C 60m 0C 0; 0C 60m 15C 0; 15C 60m 23C 0"
+}
