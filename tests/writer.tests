@@ -16,6 +16,7 @@ pub type Habit =
   | gives_a_distance_for_a_pace
   | gives_a_time_twice
   | leaves_out_a_space
+  | fires_to_a_cone
 
 // The scale and the rate's unit are those that a reader can carry forward by now.
 type Writer { rng: Rng, habit: Habit?, scale: Scale? = none, per: Per? = none }
@@ -92,8 +93,10 @@ fn Writer.ramp(edit self, step: Step, says_from: Bool) -> Text {
   @scale = if is_mixed { none } else { scale }
 
   from = if says_from { "from {@temperature(step.from, from_names)} " } else { "" }
-  span = "{from}{@say("to |to |to reach |to get to |-> |→")}{@temperature(step.to, to_names)}"
   is_cooling = celsius_of(step.to) < celsius_of(step.from)
+  names_cone = not is_cooling and celsius_of(step.to) > 580.0 and @shows(:fires_to_a_cone)
+  target = if names_cone { @cone() } else { @temperature(step.to, to_names) }
+  span = "{from}{@say("to |to |to reach |to get to |-> |→")}{target}"
   verb = @say(if is_cooling { "||cool |down |drop |cooling " } else { "|||heat |up |climb |ramp " })
 
   if @degrees_for_a_pace(step, verb, is_cooling) is some(degrees) {
@@ -129,6 +132,11 @@ fn Writer.ramp(edit self, step: Step, says_from: Bool) -> Text {
       verb + @say("{pace} {span}|at {pace} {span}|{span} at {pace}|{span} @ {pace}")
     }
   }
+}
+
+// Potters' cones run from 022, at about 580C, up through 01 and 1 to 14.
+fn Writer.cone(edit self) -> Text {
+  if @one_in(2) { "0{@rng.between(1, 22)}" } else { @whole_number(@rng.between(1, 14)) }
 }
 
 fn Writer.degrees_for_a_pace(edit self, step: Step, verb: Str, is_cooling: Bool) -> Text? {
