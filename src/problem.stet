@@ -23,6 +23,7 @@ pub table Problem   | message: Str {
   after_the_end     | "the kiln is off by now"
   no_steps          | "there are no steps"
   not_a_time        | "give a length of time here, as in 2 hours"
+  may_be_a_cone     | "cones aren't read: give a temperature, with C or F"
 }
 
 // The place of something in the text, as offsets in bytes. `end` is just past it.

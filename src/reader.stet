@@ -3,7 +3,7 @@
 import ./clause { HoldWords, RampWords, Written }
 import ./problem { Span, Unreadable }
 import ./schedule { Minutes, Pace, RampMinutes, Schedule }
-import ./terms { Bound, TimeUnit }
+import ./terms { Bound, Quantity, TimeUnit }
 import ./units { Hundredths, Rate, Scale, Temperature }
 
 const room_temperature = Temperature { hundredths: 2000, scale: :celsius }
@@ -55,6 +55,7 @@ fn Reader.add_ramp(edit self, ramp: RampWords) {
   }
 
   target = ramp.to else fail ramp.span.unreadable(:no_target)
+  if may_be_a_cone(target.quantity, ramp) { fail target.span.unreadable(:may_be_a_cone) }
   to = @temperature(target)
   now = @schedule.temperature().ticks()
 
@@ -70,6 +71,17 @@ fn Reader.add_ramp(edit self, ramp: RampWords) {
   @schedule.add_ramp(to, pace, ramp.bound is not none)
   if ramp.pace?.quantity.unit is some(:degrees_per(unit)) { @rate_unit = unit }
   if pace is not :rate(_) { @rate_unit = none }
+}
+
+// Potters' cones run from 022 to 01, and then from 1 to 14. But "cool to 10" means a cold studio.
+fn may_be_a_cone(target: Quantity, ramp: RampWords) -> Bool {
+  number = target.hundredths / 100
+  target.unit is :whole_number
+    and if target.has_leading_zero {
+      1 <= number <= 22
+    } else {
+      1 <= number <= 14 and not ramp.says_cool
+    }
 }
 
 // The other bounds ask for a step never to be slower, which no controller can promise.

@@ -253,8 +253,8 @@ test "a full stop with no space after it isn't taken for a decimal point" {
 
 test "a cone's number isn't taken for a temperature" {
   cone = each("04", "06", "010", "022", "1", "6", "ten", "14")
-  expect refusal("80C/h to 600, fire to {cone} at 150/h, hold 10").1 == cone
-  expect refusal("80C/h to 1220, cool to 04").1 == "04"
+  expect refusal("80C/h to 600, fire to {cone} at 150/h, hold 10") == (:may_be_a_cone, cone)
+  expect refusal("80C/h to 1220, cool to 04") == (:may_be_a_cone, "04")
 }
 
 test "a low temperature that can't be a cone is read" {

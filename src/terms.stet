@@ -18,7 +18,12 @@ const max_written = (tokens.max_number + 2) * 100
 // This has room for the largest number of hours, in minutes.
 pub type Hundredths = Int where 0 <= it < 1_000_000_000
 
-pub data Quantity { hundredths: Hundredths, unit: Unit, scale: Scale? = none }
+pub data Quantity {
+  hundredths: Hundredths,
+  unit: Unit,
+  scale: Scale? = none,
+  has_leading_zero: Bool = false,
+}
 
 // "At most" and "at least" are about the number, and "no faster" is about the step.
 pub type Bound = at_most | at_least | no_faster
@@ -192,7 +197,7 @@ fn Cursor.quantity(edit self) -> Quantity? {
     number.unit
   }
 
-  Quantity { hundredths: number.hundredths, unit, scale }
+  Quantity { ..number, unit, scale }
 }
 
 fn length_of_time(hundredths: Hundredths) -> Quantity { Quantity { hundredths, unit: :minutes } }
@@ -234,7 +239,11 @@ fn Cursor.number(edit self) -> Quantity? {
 
   token = try @tokens.get(@at)
   var number = match token.kind {
-    :number(hundredths) => Quantity { hundredths, unit: :whole_number }
+    :number(hundredths) => Quantity {
+      hundredths,
+      unit: :whole_number,
+      has_leading_zero: token.has_leading_zero,
+    }
     :decimal(hundredths) => Quantity { hundredths, unit: :decimal_number }
     :clock(hundredths) => length_of_time(hundredths)
     :word(word) => Quantity { hundredths: 100 * try number_named(word), unit: :whole_number }

@@ -38,10 +38,10 @@ test "a rate can be written in many ways" {
 }
 
 test only_quantity {
-  "1.5 a minute" => Quantity { hundredths: 150, unit: :degrees_per(:minute), scale: none }
-  "1,832F"       => Quantity { hundredths: 183_200, unit: :degrees, scale: :fahrenheit }
-  "600°"         => Quantity { hundredths: 60_000, unit: :degrees, scale: none }
-  "2.00"         => Quantity { hundredths: 200, unit: :decimal_number, scale: none }
+  "1.5 a minute" => Quantity { hundredths: 150, unit: :degrees_per(:minute), scale: none, has_leading_zero: false }
+  "1,832F"       => Quantity { hundredths: 183_200, unit: :degrees, scale: :fahrenheit, has_leading_zero: false }
+  "600°"         => Quantity { hundredths: 60_000, unit: :degrees, scale: none, has_leading_zero: false }
+  "2.00"         => Quantity { hundredths: 200, unit: :decimal_number, scale: none, has_leading_zero: false }
 }
 
 test "a length of time doesn't swallow the start of the next step" {

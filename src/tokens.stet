@@ -17,7 +17,7 @@ pub type Kind =
 
 // The depth is how many brackets are open. It's below zero after one that closes nothing, as in
 // "2)".
-pub data Token { kind: Kind, span: Span, depth: Int = 0 }
+pub data Token { kind: Kind, span: Span, depth: Int = 0, has_leading_zero: Bool = false }
 
 const digits = ascii_set("0123456789")
 const letters = ascii_set_where(byte => byte.is_letter())
@@ -92,7 +92,7 @@ fn read_token(text: [u8], start: Size) -> Token {
 
     // "20C.5 hours" may have left out the space after a full stop.
     if rest[0] == '.' and may_end_a_sentence(text[..start]) { fail span.unreadable(:bad_number) }
-    return Token { kind: read_number(rest[..size], span), span }
+    return Token { kind: read_number(rest[..size], span), span, has_leading_zero: rest[0] == '0' }
   }
 
   if rest[0].is_letter() {

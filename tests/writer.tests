@@ -89,7 +89,11 @@ fn Writer.ramp(edit self, step: Step, says_from: Bool) -> Text {
     says_from and step.from.scale != scale or step.pace is :rate(rate) and rate.scale != scale
   from_names = says_from and (is_mixed or @one_in(2))
   rate_names = step.pace is :rate(_) and (is_mixed or @one_in(3))
-  to_names = is_mixed or @scale != scale and not from_names and not rate_names or @one_in(4)
+  is_like_a_cone = step.to.hundredths % 100 == 0 and 100 <= step.to.hundredths <= 1400
+  to_names = is_mixed
+    or is_like_a_cone
+    or @scale != scale and not from_names and not rate_names
+    or @one_in(4)
   @scale = if is_mixed { none } else { scale }
 
   from = if says_from { "from {@temperature(step.from, from_names)} " } else { "" }
