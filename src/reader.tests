@@ -261,3 +261,11 @@ test "a low temperature that can't be a cone is read" {
   expect steps("from 20C, cool to 14, 1h to 6C, 1h to 04°, 1h to 0, 1h to 15, 1h to 023")
     == "20C full 14C 0; 14C 60m 6C 0; 6C 60m 4C 0; 4C 60m 0C 0; 0C 60m 15C 0; 15C 60m 23C 0"
 }
+
+test "a hold's temperature isn't taken for its length" {
+  expect refusal("80C/h to 1220, soak 1220") == (:no_unit, "1220")
+  expect refusal("80C/h to 1220, soak 1220, hold 15") == (:no_unit, "1220")
+
+  hold = each("hold 90 min", "hold for 90", "hold 90 at 90")
+  expect steps("1h to 90C, {hold}") == "20C 60m 90C 90"
+}
