@@ -17,6 +17,7 @@ pub type Habit =
   | gives_a_time_twice
   | leaves_out_a_space
   | fires_to_a_cone
+  | gives_a_hold_no_length
 
 // The scale and the rate's unit are those that a reader can carry forward by now.
 type Writer { rng: Rng, habit: Habit?, scale: Scale? = none, per: Per? = none }
@@ -221,6 +222,10 @@ fn Writer.holds(edit self, step: Step) -> Text {
 
 fn Writer.hold(edit self, minutes: Int, temperature: Temperature) -> Text {
   hold = @say("hold|soak|dwell")
+  if @shows(:gives_a_hold_no_length) {
+    return "{hold} {@say("|at ")}{@temperature(temperature, @one_in(2))}"
+  }
+
   time = @time(minutes)
   at = "at {@temperature(temperature, @scale is none or @one_in(2))}"
   @say(
