@@ -26,7 +26,7 @@ Reading:
 - A target that could be a cone needs its C, F or degree sign. Those are 01 to 022, and 1 to 14 unless the step says to cool.
 - Holds in a row add up. A hold before any ramp is refused, and so is a ramp to where the kiln already is.
 - Times are whole minutes, up to 999:59. Temperatures and hourly rates have up to two decimal places, aren't negative, and go up to 9999.
-- These are refused, as they can be read in two ways: "hold 2.00", "to 900 for an hour", "1,5 hours", "600C.5 hours", "to 1 050", "0.5 hours (30 min)" and "10-15".
+- These are refused, as they can be read in two ways: "hold 2.00", "to 1220, soak 1220", "to 900 for an hour", "1,5 hours", "600C.5 hours", "to 1 050", "0.5 hours (30 min)" and "10-15".
 - A minimum rate or a maximum time is refused, since no controller can promise one.
 
 Fitting:

@@ -22,7 +22,7 @@ pub data RampWords {
   says_off: Bool = false,
 }
 
-pub data HoldWords { span: Span, length: Written, at: Written? }
+pub data HoldWords { span: Span, length: Written, at: Written?, says_lasting: Bool }
 
 // A ramp, a hold, or a ramp and then a hold.
 pub data Clause { ramp: RampWords?, hold: HoldWords? }
@@ -101,7 +101,12 @@ fn read_hold(terms: [Term]) -> HoldWords {
   }
 
   span = span_of(terms)
-  HoldWords { span, length: length else fail span.unreadable(:no_hold_length), at: temperature }
+  HoldWords {
+    span,
+    length: length else fail span.unreadable(:no_hold_length),
+    at: temperature,
+    says_lasting: terms.any(term => term.meaning is :keyword(:lasting)),
+  }
 }
 
 // Whether a term of a hold says how long it is, and not where, as "at 600" and "600C" do.

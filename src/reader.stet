@@ -105,6 +105,7 @@ fn ends_the_firing(ramp: RampWords) -> Bool {
 fn Reader.add_hold(edit self, hold: HoldWords) {
   if @is_off { fail hold.span.unreadable(:after_the_end) }
   last = @schedule.steps.last() else fail hold.span.unreadable(:hold_before_ramp)
+  if may_have_no_length(hold, last.to) { fail hold.length.span.unreadable(:no_unit) }
   total = last.hold_minutes + hold_minutes(hold.length)
   minutes = Minutes.of(total) else fail hold.length.span.unreadable(:out_of_range)
   if hold.at is some(at) {
@@ -239,6 +240,15 @@ fn Reader.rate(self, written: Written, per: TimeUnit) -> Rate {
 
 fn Reader.scale_of(self, written: Written) -> Scale {
   written.quantity.scale else @scale else fail written.span.unreadable(:no_scale)
+}
+
+// "To 1220, soak 1220" says where the hold is, and not how long.
+fn may_have_no_length(hold: HoldWords, kiln: Temperature) -> Bool {
+  number = hold.length.quantity
+  number.unit is :whole_number
+    and number.hundredths == kiln.hundredths
+    and hold.at is none
+    and not hold.says_lasting
 }
 
 fn hold_minutes(length: Written) -> Int {

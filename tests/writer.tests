@@ -228,8 +228,9 @@ fn Writer.hold(edit self, minutes: Int, temperature: Temperature) -> Text {
 
   time = @time(minutes)
   at = "at {@temperature(temperature, @scale is none or @one_in(2))}"
+  bare = if minutes * 100 == temperature.hundredths { "for {minutes}" } else { "{minutes}" }
   @say(
-    "{hold} {minutes}|{hold} {time}|{hold} it there for {time}|the {time} {hold}|{hold} {at} for {time}|{hold} {minutes} {at}"
+    "{hold} {bare}|{hold} {time}|{hold} it there for {time}|the {time} {hold}|{hold} {at} for {time}|{hold} {minutes} {at}"
   )
 }
 
