@@ -269,3 +269,9 @@ test "a hold's temperature isn't taken for its length" {
   hold = each("hold 90 min", "hold for 90", "hold 90 at 90")
   expect steps("1h to 90C, {hold}") == "20C 60m 90C 90"
 }
+
+test "what follows \"at\" is never read as a ramp's length" {
+  expect refusal("80C/h to 1000, at 18:00 cool to 900") == (:out_of_place, "18:00")
+  expect refusal("to 600C at 4h, to 1000 at 7h") == (:out_of_place, "4h")
+  expect refusal("to 600C at 2 min") == (:out_of_place, "2 min")
+}
