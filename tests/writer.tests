@@ -18,6 +18,7 @@ pub type Habit =
   | leaves_out_a_space
   | fires_to_a_cone
   | gives_a_hold_no_length
+  | says_when_for_a_pace
 
 // The scale and the rate's unit are those that a reader can carry forward by now.
 type Writer { rng: Rng, habit: Habit?, scale: Scale? = none, per: Per? = none }
@@ -107,6 +108,11 @@ fn Writer.ramp(edit self, step: Step, says_from: Bool) -> Text {
   if @degrees_for_a_pace(step, verb, is_cooling) is some(degrees) {
     // There's no rate now to name a change of scale.
     return "{degrees} {from}to {@temperature(step.to, to_names or scale != step.from.scale)}"
+  }
+
+  if @shows(:says_when_for_a_pace) {
+    when = "{@say("at|@")} {@time(@rng.below(24 * 60))}"
+    return @say("{when} {verb}{span}|{verb}{span} {when}")
   }
 
   per = @per.take()
