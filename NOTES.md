@@ -21,7 +21,7 @@ Reading:
 - A scale that's named anywhere in a ramp holds for all of it, and for its hold. After a step that uses both, even in its hold, the next has to name one.
 - A bare number is a rate only straight after a ramp that had one. It has to come before the "to", with no brackets of its own, unless the step says "at" or "no faster". "Max" doesn't carry forward.
 - It's refused if it's within 1C or 1% of the kiln's temperature ("600 to 1000"), or of the distance in a step that says to heat or cool ("drop 50 to 550"). So is one that the kiln would cool through ("slow cool 1000 to 800").
-- "In" and "over" need a length of time, so "to 900 in 2" and "over 100 an hour" are refused.
+- "In" and "over" need a length of time, so "to 900 in 2" and "over 100 an hour" are refused. "At" can't have one, so "to 900 at 6:30" is too.
 - A ramp to a lower temperature cools, with or without the word. Heating needs a rate, a time or "full", and so does "cool slowly".
 - A target that could be a cone needs its C, F or degree sign. Those are 01 to 022, and 1 to 14 unless the step says to cool.
 - Holds in a row add up. A hold before any ramp is refused, and so is a ramp to where the kiln already is.

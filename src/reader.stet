@@ -162,6 +162,11 @@ fn Reader.pace(self, ramp: RampWords, target: Written) -> Pace {
     fail written.span.unreadable(:not_a_time)
   }
 
+  // "At 18:00" and "at 4 hours" say when, and not for how long.
+  if ramp.says_at and written.quantity.unit is :minutes {
+    fail written.span.unreadable(:out_of_place)
+  }
+
   match written.quantity.unit {
     :minutes => :minutes(
       RampMinutes.of(whole_minutes(written)) else fail written.span.unreadable(:out_of_range)
