@@ -275,3 +275,12 @@ test "what follows \"at\" is never read as a ramp's length" {
   expect refusal("to 600C at 4h, to 1000 at 7h") == (:out_of_place, "4h")
   expect refusal("to 600C at 2 min") == (:out_of_place, "2 min")
 }
+
+test "firing down is only at full speed if the step says so" {
+  verb = each("fire down", "fire it down", "down-fire", "ramp down", "ramp it down")
+  expect refusal("1h to 1220C, {verb} to 900") == (:no_pace, "{verb} to 900")
+  expect refusal("1h to 1220C, {verb}") == (:no_target, verb)
+  expect refusal("1h to 600C, {verb} to 900 in 1h").0 == :not_cooling
+  expect steps("1h to 1220C, {verb} AFAP to 1000, {verb} to 900 at 50/h, {verb} naturally")
+    == "20C 60m 1220C 0; 1220C full 1000C 0; 1000C 50C/h 900C 0"
+}
