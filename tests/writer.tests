@@ -19,6 +19,7 @@ pub type Habit =
   | fires_to_a_cone
   | gives_a_hold_no_length
   | says_when_for_a_pace
+  | gives_a_slow_cool_no_pace
 
 // The scale and the rate's unit are those that a reader can carry forward by now.
 type Writer { rng: Rng, habit: Habit?, scale: Scale? = none, per: Per? = none }
@@ -113,6 +114,11 @@ fn Writer.ramp(edit self, step: Step, says_from: Bool) -> Text {
   if @shows(:says_when_for_a_pace) {
     when = "{@say("at|@")} {@time(@rng.below(24 * 60))}"
     return @say("{when} {verb}{span}|{verb}{span} {when}")
+  }
+
+  if is_cooling and step.pace is not :full_speed and @shows(:gives_a_slow_cool_no_pace) {
+    slow = @say("fire down|fire it down|down-fire|ramp down|ramp it down|slow cool|cool slowly")
+    return @say("{slow} {span}|{slow}")
   }
 
   per = @per.take()
