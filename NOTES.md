@@ -5,7 +5,6 @@
 - **May rounding raise the peak?** The spec only forbids combining to. We forbid both, so a peak of 1945F (1062.8C) is set as 1062C. Likewise a maximum rate is rounded down.
 - **Where does a firing start?** At 20C, unless the schedule says "from 100". A controller that takes ramps as times will run its first ramp faster than planned in a kiln that's colder than that.
 - **What if a schedule names no scale?** It's refused, since 1800F read as Celsius would melt the kiln.
-- **Is "fire down to 900" a slow cool?** To some potters it is. With no rate or time, it's read like "cool to 900", and the sheet shows it as full speed.
 
 ## What must always hold
 1. A temperature or a rate means the same in either scale, and a rate takes no offset.
@@ -22,7 +21,7 @@ Reading:
 - A bare number is a rate only straight after a ramp that had one. It has to come before the "to", with no brackets of its own, unless the step says "at" or "no faster". "Max" doesn't carry forward.
 - It's refused if it's within 1C or 1% of the kiln's temperature ("600 to 1000"), or of the distance in a step that says to heat or cool ("drop 50 to 550"). So is one that the kiln would cool through ("slow cool 1000 to 800").
 - "In" and "over" need a length of time, so "to 900 in 2" and "over 100 an hour" are refused. "At" can't have one, so "to 900 at 6:30" is too.
-- A ramp to a lower temperature cools, with or without the word. Heating needs a rate, a time or "full", and so does "cool slowly".
+- A ramp to a lower temperature cools, with or without the word. Heating needs a rate, a time or "full", and so do "fire down" and "ramp down". "Cool slowly" needs a rate or a time.
 - A target that could be a cone needs its C, F or degree sign. Those are 01 to 022, and 1 to 14 unless the step says to cool.
 - Holds in a row add up. A hold before any ramp is refused, and so is a ramp to where the kiln already is.
 - Times are whole minutes, up to 999:59. Temperatures and hourly rates have up to two decimal places, aren't negative, and go up to 9999.

@@ -17,6 +17,7 @@ pub data RampWords {
   says_taking: Bool = false,
   says_heat: Bool = false,
   says_cool: Bool = false,
+  says_fire_down: Bool = false,
   says_full_speed: Bool = false,
   says_slowly: Bool = false,
   says_off: Bool = false,
@@ -58,6 +59,7 @@ fn read_ramp(terms: [Term]) -> RampWords {
       }
       :keyword(:heat) => ramp.says_heat = true
       :keyword(:cool) => ramp.says_cool = true
+      :keyword(:fire_down) => (ramp.says_cool, ramp.says_fire_down) = (true, true)
       :keyword(:full_speed) => ramp.says_full_speed = true
       :keyword(:naturally) => (ramp.says_cool, ramp.says_full_speed) = (true, true)
       :keyword(:slowly) => ramp.says_slowly = true

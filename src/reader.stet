@@ -95,11 +95,16 @@ table marks_a_maximum_rate(bound: Bound, pace: Pace) -> Bool {
 fn ends_the_firing(ramp: RampWords) -> Bool {
   (ramp.says_off or ramp.says_cool)
     and not ramp.says_heat
-    and not ramp.says_slowly
+    and not needs_a_pace(ramp)
     and ramp.from is none
     and ramp.to is none
     and ramp.pace is none
     and ramp.bound is none
+}
+
+// To fire down is to cool with the elements on, so it's slow unless the step says otherwise.
+fn needs_a_pace(ramp: RampWords) -> Bool {
+  ramp.says_slowly or ramp.says_fire_down and not ramp.says_full_speed
 }
 
 fn Reader.add_hold(edit self, hold: HoldWords) {
@@ -151,7 +156,7 @@ fn Reader.temperature(self, written: Written) -> Temperature {
 fn Reader.pace(self, ramp: RampWords, target: Written) -> Pace {
   written = ramp.pace else {
     // A kiln can be left to cool, but full power cracks pots, so it has to be asked for.
-    if (ramp.says_full_speed or ramp.says_cool) and not ramp.says_slowly { return :full_speed }
+    if (ramp.says_full_speed or ramp.says_cool) and not needs_a_pace(ramp) { return :full_speed }
     fail ramp.span.unreadable(:no_pace)
   }
 

@@ -38,6 +38,7 @@ pub type Keyword =
   | separator
   | heat
   | cool
+  | fire_down
   | full_speed
   | naturally
   | slowly
@@ -85,6 +86,11 @@ const keywords: List<(Text, Keyword)> = [
   ("climb", :heat),
   ("cool", :cool),
   ("cooling", :cool),
+  ("fire down", :fire_down),
+  ("fire it down", :fire_down),
+  ("ramp down", :fire_down),
+  ("ramp it down", :fire_down),
+  ("down fire", :fire_down),
   ("down", :cool),
   ("drop", :cool),
   ("full power", :full_speed),
