@@ -76,7 +76,7 @@ Whenever `firing_fit` gives a program:
 - No setting is hotter than the written peak, in whichever scales they are. The starting temperature counts toward the peak.
 - A step that's marked as a maximum rate is never set faster, whether it's rounded or combined.
 - Full speed is set where it was written, and nowhere else. Any other step that has a slot to itself is set to the nearest rate or minute that the controller and its own maximum allow.
-- Ramps aren't combined if there's a slot for each step. Those that share a slot are all within `similar_percent` of each other.
+- Ramps aren't combined if there's a slot for each step. Those that share a slot are all within `similar_percent` of each other, and are set no faster than the fastest of them, apart from rounding.
 - `differences` lists exactly the steps whose ramps will take a different number of seconds, once each and in order, with both times and the cause.
 
 And it doesn't refuse without reason:
@@ -87,7 +87,7 @@ Every call ends, whatever it's given, and no index, sum or division can stop the
 
 ## What's only tested
 - Reading the text. Drawn firings are written in many wordings and have to be read back exactly. Jumbled ones have to be refused, or keep each number and "max" in its step. A wording that we didn't think of could still be misread.
-- What happens when there are more steps than slots: that the schedule is refused only if no way of combining its ramps fits, which ramps are combined, and the pace that they're given. Drawn schedules of up to seven steps are compared with a plain model that tries every way, on controllers that are often within one of a limit.
+- What happens when there are more steps than slots: that the schedule is refused only if no way of combining its ramps fits, which ramps are combined, and that they then take as long as they did. Drawn schedules of up to seven steps are compared with a plain model that tries every way, on controllers that are often within one of a limit.
 - That a temperature goes to the nearer degree, and just where a timed ramp becomes too long. The same model checks those.
 - The totals, and the sheet. Each drawn program's sheet is read back, and has to give the same program.
 - That a refusal's span is inside the text, and that pastes of a megabyte or two are read promptly.

@@ -95,6 +95,11 @@ export fn fit(schedule: Schedule, controller: Controller) -> Program fails Refus
     every setting in result.settings { rules.keeps_pace(setting, schedule.steps, controller) }
   }
 
+  // Combining never hurries the pots more than the fastest of its steps would have.
+  claim if succeeds {
+    every setting in result.settings { rules.is_not_rushed(setting, scale, schedule.steps) }
+  }
+
   // Only similar ramps are combined.
   claim if succeeds {
     every setting in result.settings {

@@ -133,6 +133,38 @@ pub spec fn is_nearest(ramp: Ramp, degrees: Int, step: Step, controller: Control
   }
 }
 
+// A setting is no faster than the fastest of its steps, apart from rounding.
+pub spec fn is_not_rushed(setting: Setting, scale: Scale, steps: [Step]) -> Bool {
+  first = steps.get(setting.first_step - 1) else return false
+  last = steps.get(setting.last_step - 1) else return false
+  distance = (written_heat(last.to) - written_heat(first.from)).abs()
+  setting.ramp is :full_speed or any at in 0..steps.size {
+    stands_for(setting, at)
+      and rounds_to_no_faster(
+        setting.ramp,
+        distance,
+        scale,
+        pace_rise(steps[at]),
+        pace_minutes(steps[at]),
+      )
+  }
+}
+
+// Like `is_no_faster`, but it allows half a unit, and the slowest rate that can be keyed in.
+pub spec fn rounds_to_no_faster(
+  ramp: Ramp,
+  distance: Int,
+  scale: Scale,
+  most: Int,
+  minutes: Int,
+) -> Bool {
+  match ramp {
+    :degrees_per_hour(rate) => rate == 1 or rise(100 * rate - 50, scale) * minutes <= most * 60
+    :minutes(set) => 2 * distance * minutes <= most * (2 * set + 1)
+    :full_speed => false
+  }
+}
+
 pub spec fn combines_similar_ramps(setting: Setting, steps: [Step], percent: Int) -> Bool {
   every a in 0..steps.size {
     every b in a + 1..steps.size {

@@ -38,17 +38,29 @@ pub fn can_follow(step: Step, next: Step) -> Bool {
 
 pub fn Run.of_all(steps: [Step]) -> Run {
   proved require steps.size > 0, every at in 1..steps.size { can_follow(steps[at - 1], steps[at]) }
+  proved require every at in 1..steps.size { steps[at].from == steps[at - 1].to }
+  claim result.takes_long_enough() and any step in steps { result.is_as_fast_as(step) }
   claim result.from == steps[0].from and result.to == steps[steps.size - 1].to
   claim every step in steps { result.keeps_limit_of(step) }
   claim every step in steps { (result.timing is none) == (step.pace is :full_speed) }
   claim if steps.size == 1 { result == Run.of(steps[0]) }
 
   var run = Run.of(steps[0])
+  spec var fastest = 0
   for at in 1..steps.size {
     invariant run.from == steps[0].from and run.to == steps[at - 1].to
     invariant every before in 0..at { run.keeps_limit_of(steps[before]) }
+    invariant run.takes_long_enough()
+    invariant 0 <= fastest < at and run.is_as_fast_as(steps[fastest])
 
+    proof a_longer_run_takes_long_enough(run, steps[at])
+    spec shorter = run
     run = run.then(steps[at])
+    prove every each in 0..at + 1 { run.keeps_limit_of(steps[each]) } by {
+      a_longer_run_keeps_limits(shorter, steps[at], steps[each])
+    }
+
+    spec fastest = if run.is_as_fast_as(steps[at]) { at } else { fastest }
   }
 
   run
@@ -59,6 +71,20 @@ pub spec fn Run.keeps_limit_of(self, step: Step) -> Bool {
     or @timing is some(timing)
       and timing.limit is some(limit)
       and limit.ticks * rules.pace_minutes(step) <= rules.pace_rise(step) * limit.minutes
+}
+
+// Whether this step is the run's fastest.
+pub spec fn Run.is_as_fast_as(self, step: Step) -> Bool {
+  timing = @timing else return true
+  timing.fastest.ticks == rules.pace_rise(step)
+    and timing.fastest.minutes == rules.pace_minutes(step)
+}
+
+// Whether the run takes at least as long as it would at its fastest step's rate.
+pub spec fn Run.takes_long_enough(self) -> Bool {
+  timing = @timing else return true
+  @ticks() * 60_000 * timing.fastest.minutes <= timing.milliseconds * timing.fastest.ticks
+    and not timing.fastest.is_slower_than(timing.slowest)
 }
 
 pub fn Run.then(self, step: Step) -> Run {
@@ -128,4 +154,47 @@ pub proof fn goes_one_way(steps: [Step], first: Size, end: Size) {
   claim if steps[end - 1].is_heating() { rise > 0 } else { rise < 0 }
 
   if first + 1 < end { goes_one_way(steps, first, end - 1) }
+}
+
+proof fn a_longer_run_takes_long_enough(run: Run, next: Step) {
+  require (run.timing is none) == (next.pace is :full_speed)
+  require run.takes_long_enough(), next.from == run.to
+  claim if run.then(next) returns longer { longer.takes_long_enough() }
+
+  if run.timing is some(a) and Run.of(next).timing is some(b) {
+    fastest = if a.fastest.is_slower_than(b.fastest) { b.fastest } else { a.fastest }
+    faster_takes_no_longer(run.ticks() * 60_000, a.milliseconds, a.fastest, fastest)
+    faster_takes_no_longer(distance_of(next) * 60_000, b.milliseconds, b.fastest, fastest)
+    if run.then(next) returns longer and longer.timing is some(both) {
+      prove both.fastest == fastest and both.milliseconds == a.milliseconds + b.milliseconds
+      prove longer.ticks() <= run.ticks() + distance_of(next)
+      times_add_up(
+        run.ticks(),
+        distance_of(next),
+        longer.ticks(),
+        a.milliseconds,
+        b.milliseconds,
+        fastest,
+      )
+    }
+  }
+}
+
+proof fn faster_takes_no_longer(distance: Int, time: Int, slow: Speed, fast: Speed) {
+  require time > 0, not fast.is_slower_than(slow), distance * slow.minutes <= time * slow.ticks
+  claim distance * fast.minutes <= time * fast.ticks
+}
+
+proof fn times_add_up(a: Int, b: Int, whole: Int, time_a: Int, time_b: Int, speed: Speed) {
+  require a * 60_000 * speed.minutes <= time_a * speed.ticks
+  require b * 60_000 * speed.minutes <= time_b * speed.ticks
+  require whole <= a + b
+  claim whole * 60_000 * speed.minutes <= (time_a + time_b) * speed.ticks
+}
+
+proof fn a_longer_run_keeps_limits(run: Run, next: Step, step: Step) {
+  require (run.timing is none) == (next.pace is :full_speed)
+  claim if run.then(next) returns longer {
+    longer.keeps_limit_of(next) and if run.keeps_limit_of(step) { longer.keeps_limit_of(step) }
+  }
 }

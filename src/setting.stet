@@ -26,6 +26,7 @@ pub data Setting {
 pub fn Setting.of(dial: Dial, steps: [Step], first: Size, end: Size, number: Size) -> Setting? {
   proved require first < end <= steps.size
   proved require every at in first + 1..end { can_follow(steps[at - 1], steps[at]) }
+  proved require every at in 1..steps.size { steps[at].from == steps[at - 1].to }
   claim if result is some(setting) {
     (setting.number, setting.first_step, setting.last_step) == (number, first + 1, end)
       and setting.is_made_from(steps, dial)
@@ -43,6 +44,7 @@ pub fn Setting.of(dial: Dial, steps: [Step], first: Size, end: Size, number: Siz
   ramp = try dial.ramp(run)
   (from, to) = (dial.degrees(run.from), dial.degrees(run.to))
   proof a_lone_step_keeps_its_pace(dial, steps[first])
+  proof a_run_is_not_rushed(dial, run)
   prove every at in first..end {
     if steps[at].is_maximum {
       rules.is_no_faster(
@@ -85,6 +87,7 @@ pub spec fn Setting.is_made_from(self, steps: [Step], dial: Dial) -> Bool {
     and rules.ramp_can_be_keyed_in(@ramp, (@to - @from).abs(), dial.controller)
     and rules.keeps_maximum_rates(self, dial.controller.scale, steps)
     and rules.keeps_pace(self, steps, dial.controller)
+    and rules.is_not_rushed(self, dial.controller.scale, steps)
 }
 
 proof fn lower_limit_is_enough(
@@ -148,4 +151,44 @@ proof fn a_lone_step_keeps_its_pace(dial: Dial, step: Step) {
       }
     }
   }
+}
+
+proof fn a_run_is_not_rushed(dial: Dial, run: Run) {
+  require run.takes_long_enough()
+  claim if run.timing is some(timing) and dial.ramp(run) is some(ramp) {
+    rules.rounds_to_no_faster(
+      ramp,
+      run.ticks(),
+      dial.controller.scale,
+      timing.fastest.ticks,
+      timing.fastest.minutes,
+    )
+  }
+
+  if run.timing is some(timing) and dial.ramp(run) is some(ramp) {
+    match ramp {
+      :degrees_per_hour(rate) if rate > 1 => {
+        least = rules.rise(100 * rate - 50, dial.controller.scale)
+        if timing.slowest.is_slower_than(timing.fastest) {
+          prove least * timing.milliseconds <= 60 * (run.ticks() * 60_000)
+          rates_are_ordered(least, run.ticks() * 60_000, timing.milliseconds, timing.fastest)
+        } else {
+          prove least * timing.slowest.minutes <= 60 * timing.slowest.ticks
+          rates_are_ordered(least, timing.slowest.ticks, timing.slowest.minutes, timing.fastest)
+        }
+      }
+      :minutes(set) => {
+        prove timing.milliseconds <= 30_000 * (2 * set + 1)
+        prove timing.milliseconds * timing.fastest.ticks
+          <= 30_000 * (2 * set + 1) * timing.fastest.ticks
+      }
+      else => {}
+    }
+  }
+}
+
+proof fn rates_are_ordered(per_hour: Int, ticks: Int, minutes: Int, fastest: Speed) {
+  require minutes > 0, per_hour * minutes <= 60 * ticks
+  require ticks * fastest.minutes <= minutes * fastest.ticks
+  claim per_hour * fastest.minutes <= fastest.ticks * 60
 }
