@@ -170,18 +170,13 @@ proof fn a_run_is_not_rushed(dial: Dial, run: Run) {
       :degrees_per_hour(rate) if rate > 1 => {
         least = rules.rise(100 * rate - 50, dial.controller.scale)
         if timing.slowest.is_slower_than(timing.fastest) {
-          prove least * timing.milliseconds <= 60 * (run.ticks() * 60_000)
           rates_are_ordered(least, run.ticks() * 60_000, timing.milliseconds, timing.fastest)
         } else {
           prove least * timing.slowest.minutes <= 60 * timing.slowest.ticks
           rates_are_ordered(least, timing.slowest.ticks, timing.slowest.minutes, timing.fastest)
         }
       }
-      :minutes(set) => {
-        prove timing.milliseconds <= 30_000 * (2 * set + 1)
-        prove timing.milliseconds * timing.fastest.ticks
-          <= 30_000 * (2 * set + 1) * timing.fastest.ticks
-      }
+      :minutes(set) => { prove timing.milliseconds <= 30_000 * (2 * set + 1) }
       else => {}
     }
   }
