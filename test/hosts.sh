@@ -47,6 +47,9 @@ check front-loader "$bisque
 cool to 1100" 1 \
   "Can't read \"cool to 1100\" on line 2: this step says to cool, but its temperature is higher than the last."
 
+unknown="Can't read \" \" on line 1: this character isn't understood."
+check test-kiln "$(printf '\302\233')" 1 "$unknown"
+
 check pit "$bisque" 2 'Usage: booking KILN < schedule.txt
 Kilns: top-loader front-loader test-kiln'
 
