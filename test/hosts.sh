@@ -47,8 +47,13 @@ check front-loader "$bisque
 cool to 1100" 1 \
   "Can't read \"cool to 1100\" on line 2: this step says to cool, but its temperature is higher than the last."
 
+# No control character reaches the terminal, whether it's a lone byte or in UTF-8.
 unknown="Can't read \" \" on line 1: this character isn't understood."
-check test-kiln "$(printf '\302\233')" 1 "$unknown"
+for code in $(seq 1 8) 11 12 $(seq 14 31) $(seq 127 159); do
+  byte=$(printf '\\%o' "$code")
+  check test-kiln "$(printf "$byte")" 1 "$unknown"
+  if [ "$code" -ge 128 ]; then check test-kiln "$(printf "\\302$byte")" 1 "$unknown"; fi
+done
 
 check pit "$bisque" 2 'Usage: booking KILN < schedule.txt
 Kilns: top-loader front-loader test-kiln'
