@@ -50,15 +50,23 @@ static uint8_t *read_input(size_t *size) {
   return NULL;
 }
 
+// The text is a member's, so its control characters are kept from the terminal.
+static void quote(const uint8_t *part, size_t size) {
+  // One that's past ASCII is always refused by itself, as a stray byte or as U+0080 to U+009F.
+  if ((size == 1 && part[0] >= 0x80) || (size == 2 && part[0] == 0xc2 && part[1] < 0xa0)) {
+    fputc(' ', stderr);
+    return;
+  }
+
+  for (size_t at = 0; at < size; at++) fputc(part[at] < ' ' || part[at] == 127 ? ' ' : part[at], stderr);
+}
+
 static void explain_unreadable(const firing_Unreadable *unreadable, const uint8_t *text) {
   size_t line = 1;
   for (int64_t at = 0; at < unreadable->span.start; at++) line += text[at] == '\n';
 
-  // The text is a member's, so its control characters are kept from the terminal.
   fprintf(stderr, "Can't read \"");
-  for (int64_t at = unreadable->span.start; at < unreadable->span.end; at++) {
-    fputc(text[at] < ' ' || text[at] == 127 ? ' ' : text[at], stderr);
-  }
+  quote(text + unreadable->span.start, unreadable->span.end - unreadable->span.start);
 
   firing_Str message = firing_Unreadable_message(unreadable);
   fprintf(stderr, "\" on line %zu: %.*s.\n", line, (int)message.size, message.data);
