@@ -3,8 +3,11 @@
 ## Open questions about the spec
 - **How alike are "similar" ramps?** The spec doesn't say, so each kiln's profile does, as the percentage by which the fastest ramp in a slot may exceed the slowest.
 - **May rounding raise the peak?** The spec only forbids combining to. We forbid both, so a peak of 1945F (1062.8C) is set as 1062C. Likewise a maximum rate is rounded down.
-- **Where does a firing start?** At 20C, unless the schedule says "from 100". A controller that takes ramps as times will run its first ramp faster than planned in a kiln that's colder than that.
+- **Where does a firing start?** At 20C, unless the schedule says "from 100". A controller that takes ramps as times will run its first ramp faster than planned in a kiln that's colder than that, even if it's marked as a maximum. The start isn't keyed in, so it isn't checked against the kiln's range.
 - **What if a schedule names no scale?** It's refused, since 1800F read as Celsius would melt the kiln.
+- **Should every rate need its unit?** The spec carries units forward, so after "80C/h to 600" both "650 to 1000" and "400 to 1000" are read as rates, though they could be a start and a distance. Asking for the unit would end that doubt, but would refuse "150 to 1000" too.
+- **Are these read as members mean them?** "1.4 hours to 600" is a decimal, and not line 1 of a list. "Hold 15:00" is 15 hours. "Drop to 60" cools to 60 degrees, even as "drop the rate to 60". Refusing them would also refuse ordinary steps that look the same.
+- **How long may a paste be?** Neither the library nor the sample caller sets a limit. Reading takes up to about 100 bytes of memory for each byte of text.
 
 ## What must always hold
 1. A temperature or a rate means the same in either scale, and a rate takes no offset.
@@ -19,7 +22,7 @@
 Reading:
 - A scale that's named anywhere in a ramp holds for all of it, and for its hold. After a step that uses both, even in its hold, the next has to name one.
 - A bare number is a rate only straight after a ramp that had one. It has to come before the "to", with no brackets of its own, unless the step says "at" or "no faster". "Max" doesn't carry forward.
-- It's refused if it's within 1C or 1% of the kiln's temperature ("600 to 1000"), or of the distance in a step that says to heat or cool ("drop 50 to 550"). So is one that the kiln would cool through ("slow cool 1000 to 800").
+- A bare number is refused if it's within 1C or 1% of the kiln's temperature ("600 to 1000"), or of the distance in a step that says to heat or cool ("drop 50 to 550"). So is one that the kiln would cool through ("slow cool 1000 to 800").
 - "In" and "over" need a length of time, so "to 900 in 2" and "over 100 an hour" are refused. "At" can't have one, so "to 900 at 6:30" is too.
 - A ramp to a lower temperature cools, with or without the word. Heating needs a rate, a time or "full", and so do "fire down" and "ramp down". "Cool slowly" needs a rate or a time.
 - A target that could be a cone needs its C, F or degree sign. Those are 01 to 022, and 1 to 14 unless the step says to cool.

@@ -49,7 +49,7 @@ int main(void) {
   firing_drop_Program(&program.ok);
 }
 ```
-A program's `settings` and `differences` are plain structs too. out/firing.h describes them, along with `firing_Schedule_list_steps`, `firing_convert_temperature` and `firing_convert_rate`. Any text and any numbers in a profile are safe to pass, but an enum's value has to be one of its constants. Running out of memory ends the process unless the call is inside `firing_TRY`.
+A program's `settings` and `differences` are plain structs too. out/firing.h describes them, along with `firing_Schedule_list_steps`, `firing_convert_temperature` and `firing_convert_rate`. Any text and any numbers in a profile are safe to pass, but an enum's value has to be one of its constants. Pass a program or a refusal back as it came, since a field that's outside its range ends the process. Running out of memory ends the process unless the call is inside `firing_TRY`.
 
 ## Writing a schedule
 A step is a ramp and any hold after it. Put a comma, a full stop, a new line, "then" or "and" between steps. Lines may be numbered.
@@ -71,10 +71,10 @@ The scale and the temperature carry forward, and so does a rate's unit, as in `8
 Temperatures and rates convert to the nearest hundredth of a degree, and rates take no offset. The other proofs begin at the steps that were read and end at the program's structs, so they don't cover the text or the sheet.
 
 Whenever `firing_fit` gives a program:
-- Its settings stand for all of the steps, in order, and are within the controller's slots, temperatures, rates and times.
+- Its settings stand for all of the steps, in order, and are within the controller's slots, temperatures, rates and times. The starting temperature isn't keyed in, and may be outside them.
 - Every hold keeps its exact minutes. Every hold and turning point, including the peak, is set less than a degree from where it was written.
 - No setting is hotter than the written peak, in whichever scales they are. The starting temperature counts toward the peak.
-- A step that's marked as a maximum rate is never set faster, whether it's rounded or combined.
+- A step that's marked as a maximum rate is never set faster, whether it's rounded or combined. A ramp that's keyed in as a time is measured from its setting's `from`, so the kiln has to start where the sheet says.
 - Full speed is set where it was written, and nowhere else. Any other step that has a slot to itself is set to the nearest rate or minute that the controller and its own maximum allow.
 - Ramps aren't combined if there's a slot for each step. Those that share a slot are all within `similar_percent` of each other, and are set no faster than the fastest of them, apart from rounding.
 - `differences` lists exactly the steps whose ramps will take a different number of seconds, once each and in order, with both times and the cause.
@@ -86,7 +86,7 @@ And it doesn't refuse without reason:
 Every call ends, whatever it's given, and no index, sum or division can stop the calling program. That rests on one thing that's checked on every call to `firing_fit`: that a firing lasts less than 290 million years. Time and memory aren't bounded by any proof, so cap the size of what members can paste.
 
 ## What's only tested
-- Reading the text. Drawn firings are written in many wordings and have to be read back exactly. Jumbled ones have to be refused, or keep each number and "max" in its step. A wording that we didn't think of could still be misread.
+- Reading the text. Drawn firings are written in many wordings and have to be read back exactly. Those written in ways that aren't promised above, such as with a cone's number or both scales, have to be read as they were meant or refused. Jumbled ones have to be refused, or keep each number and "max" in its step. A wording that we didn't think of could still be misread.
 - What happens when there are more steps than slots: that the schedule is refused only if no way of combining its ramps fits, which ramps are combined, and that they then take as long as they did. Drawn schedules of up to seven steps are compared with a plain model that tries every way, on controllers that are often within one of a limit.
 - That a temperature goes to the nearer degree, and just where a timed ramp becomes too long. The same model checks those.
 - The totals, and the sheet. Each drawn program's sheet is read back, and has to give the same program.

@@ -3,7 +3,7 @@
 import ./problem { Span }
 import ./terms { Bound, Keyword, Quantity, Term }
 
-// A quantity, where it was written, and inside how many brackets.
+// A quantity, where it was written, and how deep in brackets.
 pub data Written { quantity: Quantity, span: Span, depth: Int }
 
 // What a clause says about a ramp. It may leave out anything, which its reader has to deal with.

@@ -15,8 +15,7 @@ pub type Kind =
   | word(Text)       // In lower case.
   | separator
 
-// The depth is how many brackets are open. It's below zero after one that closes nothing, as in
-// "2)".
+// The depth goes up at each "(" and down at each ")", even one that closes nothing, as in "2)".
 pub data Token { kind: Kind, span: Span, depth: Int = 0, has_leading_zero: Bool = false }
 
 const digits = ascii_set("0123456789")
