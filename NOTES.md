@@ -1,13 +1,7 @@
 # Notes
 
 ## Open questions about the spec
-- **How alike are "similar" ramps?** The spec doesn't say, so each kiln's profile does, as the percentage by which the fastest ramp in a slot may exceed the slowest.
-- **May rounding raise the peak?** The spec only forbids combining to. We forbid both, so a peak of 1945F (1062.8C) is set as 1062C. Likewise a maximum rate is rounded down.
-- **Where does a firing start?** At 20C, unless the schedule says "from 100". A controller that takes ramps as times will run its first ramp faster than planned in a kiln that's colder than that, even if it's marked as a maximum. The start isn't keyed in, so it isn't checked against the kiln's range.
-- **What if a schedule names no scale?** It's refused, since 1800F read as Celsius would melt the kiln.
-- **Should every rate need its unit?** The spec carries units forward, so after "80C/h to 600" both "650 to 1000" and "400 to 1000" are read as rates, though they could be a start and a distance. Asking for the unit would end that doubt, but would refuse "150 to 1000" too.
-- **Are these read as members mean them?** "1.4 hours to 600" is a decimal, and not line 1 of a list. "Hold 15:00" is 15 hours. "Drop to 60" cools to 60 degrees, even as "drop the rate to 60". Refusing them would also refuse ordinary steps that look the same.
-- **How long may a paste be?** Neither the library nor the sample caller sets a limit. Reading takes up to about 100 bytes of memory for each byte of text.
+None.
 
 ## What must always hold
 1. A temperature or a rate means the same in either scale, and a rate takes no offset.
@@ -20,6 +14,10 @@
 
 ## Other rules
 Reading:
+- A schedule that names no scale is refused, since 1800F read as Celsius would melt the kiln.
+- A firing starts at 20C unless it says otherwise. A controller that takes ramps as times will run its first ramp faster than planned in a kiln that's colder than that, even if it's marked as a maximum.
+- A time with a colon is always hours and minutes.
+- The library doesn't cap a paste, which is the caller's job. Reading takes up to about 100 bytes of memory for each byte of text.
 - A scale that's named anywhere in a ramp holds for all of it, and for its hold. After a step that uses both, even in its hold, the next has to name one.
 - A bare number is a rate only straight after a ramp that had one. It has to come before the "to", with no brackets of its own, unless the step says "at" or "no faster". "Max" doesn't carry forward.
 - A bare number is refused if it's within 1C or 1% of the kiln's temperature ("600 to 1000"), or of the distance in a step that says to heat or cool ("drop 50 to 550"). So is one that the kiln would cool through ("slow cool 1000 to 800").
@@ -32,9 +30,11 @@ Reading:
 - A minimum rate or a maximum time is refused, since no controller can promise one.
 
 Fitting:
-- Temperatures, rates and ramp times go to the nearest whole number, apart from the peak and maximum rates. A ramp is never set below 1 degree an hour or 1 minute.
+- Rounding never raises the peak or a maximum rate, so a peak of 1945F (1062.8C) is set as 1062C.
+- Other temperatures, rates and ramp times go to the nearest whole number. A ramp is never set below 1 degree an hour or 1 minute.
 - A ramp that's over the controller's top rate is slowed to it, and reported. Every controller is taken to have a full-speed setting, which that rate doesn't limit.
 - A temperature that would be set below 0 or above the kiln's maximum is refused. So is a hold or a ramp that's too long to key in, which isn't split over two slots, and a maximum rate that's below the slowest setting.
+- Ramps are "similar" if the fastest exceeds the slowest by no more than the profile's percentage.
 - Ramps are combined only if slots run out, and never across a hold or a turn. Full speed combines only with full speed.
 - The widest spread of rates in any slot is kept as small as it can be, to a whole percent. Any slots that are left over part the most unlike neighbors, or the earlier in a tie.
 - A combined ramp takes as long as its parts did, unless that would break the lowest maximum rate among them. All of it then goes at that rate.

@@ -65,7 +65,7 @@ A step is a ramp and any hold after it. Put a comma, a full stop, a new line, "t
 | The start, if it isn't 20C | `from 70F` |
 | The end, if you like | `off`, `cool naturally` |
 
-The scale and the temperature carry forward, and so does a rate's unit, as in `80C an hour to 600, 150 to 1000`. Cones aren't read. NOTES.md has the finer rules.
+The scale and the temperature carry forward, and so does a rate's unit, as in `80C an hour to 600, 150 to 1000`. A time with a colon is always hours and minutes, so `hold 15:00` is 15 hours. Cones aren't read. NOTES.md has the finer rules.
 
 ## What's proved
 Temperatures and rates convert to the nearest hundredth of a degree, and rates take no offset. The other proofs begin at the steps that were read and end at the program's structs, so they don't cover the text or the sheet.

@@ -51,6 +51,10 @@ test "a hold can be written in many ways" {
   expect steps("2 hours to 600C{hold}") == "20C 120m 600C 90"
 }
 
+test "a time with a colon is always hours and minutes" {
+  expect steps("0:45 to 600C, hold 15:00") == "20C 45m 600C 900"
+}
+
 test steps {
   "to 600C in 2 hours hold 15"                    => "20C 120m 600C 15"
   "1.5C a minute to 99.5"                         => "20C 90C/h 99.5C 0"
