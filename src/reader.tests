@@ -288,3 +288,38 @@ test "firing down is only at full speed if the step says so" {
   expect steps("1h to 1220C, {verb} AFAP to 1000, {verb} to 900 at 50/h, {verb} naturally")
     == "20C 60m 1220C 0; 1220C full 1000C 0; 1000C 50C/h 900C 0"
 }
+
+test "a list number with no space after it isn't taken for a decimal" {
+  (text, number) = each(
+    ("1.4 hours to 600C\n2.3 hours to 1000C", "1.4"),
+    ("1. 4 hours to 600C\n2.3 hours to 1000C", "2.3"),
+    ("1.80C/h to 600\nhold 20\n2.60C/h to 1000", "1.80"),
+    ("1.4 hours to 600C\n2. 3 hours to 1000C", "1.4"),
+    ("1.100C/h to 600\n2.150C/h to 1000", "1.100"),
+    ("1.1:30 to 600C\n2.hold 5", "1.1:30"),
+    ("\u{feff} 9.4 hours to 600C\r\n\r\n\t10.3 hours to 1000C", "9.4"),
+    ("01.4 hours to 600C\r02.3 hours to 1000C", "01.4"),
+    ("0.5 hours to 80C\n1.5 hours to 200C\n2.5 hours to 600C", "1.5"),
+  )
+
+  expect refusal(text).1 == number
+}
+
+test "any other decimal that begins a line is still a decimal" {
+  text = each(
+    "1. 1.5 hours to 200C\n2. 2.5 hours to 600C",
+    "1.5 hours to 200C, 2.5 hours to 600C",
+    "- 1.5 hours to 200C\n- 2.5 hours to 600C",
+    "(1.5 hours) to 200C\n(2.5 hours) to 600C",
+  )
+
+  expect steps(text) == "20C 90m 200C 0; 200C 150m 600C 0"
+  expect steps("1.5 hours to 200C\n4 hours to 600C") == "20C 90m 200C 0; 200C 240m 600C 0"
+  expect steps("0.5 hours to 80C\n1.5 hours to 200C") == "20C 30m 80C 0; 80C 90m 200C 0"
+}
+
+test "a line's number is only compared with that of the last line that had one" {
+  (between, minutes) = each(("0.5", 30), ("3.5", 210))
+  expect steps("1.5 hours to 200C\n{between} hours to 300\n2.5 hours to 600")
+    == "20C 90m 200C 0; 200C {minutes}m 300C 0; 300C 150m 600C 0"
+}
