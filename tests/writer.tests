@@ -20,6 +20,7 @@ pub type Habit =
   | gives_a_hold_no_length
   | says_when_for_a_pace
   | gives_a_slow_cool_no_pace
+  | crowds_a_list
 
 // The scale and the rate's unit are those that a reader can carry forward by now.
 type Writer { rng: Rng, habit: Habit?, scale: Scale? = none, per: Per? = none }
@@ -68,6 +69,9 @@ fn Writer.plan(edit self, plan: Plan) -> Text {
     lines.push(@say("off|switch off|turn off|end|cool naturally|cool to room temperature"))
   }
 
+  // One line by itself can't be told from a decimal.
+  if lines.size > 1 and @shows(:crowds_a_list) { return @crowded_list(lines) }
+
   var text = ""
   is_list = @one_in(4)
   for at, line in lines {
@@ -83,6 +87,18 @@ fn Writer.plan(edit self, plan: Plan) -> Text {
   }
 
   if @one_in(8) { text.upper_ascii() } else { text }
+}
+
+// A numbered list, which may begin at any number and leave out the space after any of them.
+fn Writer.crowded_list(edit self, lines: [Text]) -> Text {
+  var text = ""
+  first = @rng.between(1, 12)
+  for at, line in lines {
+    space = if line[0].is_digit() or @one_in(20) { @say("|| ") } else { " " }
+    text.add("{@say("|| |\t")}{first + at}.{space}{line}{@say("\n|\r\n|\r|\n\n")}")
+  }
+
+  text
 }
 
 fn Writer.ramp(edit self, step: Step, says_from: Bool) -> Text {
