@@ -11,6 +11,7 @@ None.
 5. The settings fit my controller, or the schedule is refused. No step is dropped to make it fit.
 6. I'm told of every step that will take a different time from what I wrote.
 7. A schedule is read as I meant it or refused. No word of it is skipped or guessed at.
+8. List numbers in sequence are never read as decimals.
 
 ## Other rules
 Reading:
@@ -24,6 +25,7 @@ Reading:
 - "In" and "over" need a length of time, so "to 900 in 2" and "over 100 an hour" are refused. "At" can't have one, so "to 900 at 6:30" is too.
 - A ramp to a lower temperature cools, with or without the word. Heating needs a rate, a time or "full", and so do "fire down" and "ramp down". "Cool slowly" needs a rate or a time.
 - A target that could be a cone needs its C, F or degree sign. Those are 01 to 022, and 1 to 14 unless the step says to cool.
+- A list's line may be indented, but one that begins with a bullet or a bracket has no list number.
 - Holds in a row add up. A hold before any ramp is refused, and so is a ramp to where the kiln already is.
 - Times are whole minutes, up to 999:59. Temperatures and hourly rates have up to two decimal places, aren't negative, and go up to 9999.
 - These are refused, as they can be read in two ways: "hold 2.00", "to 1220, soak 1220", "to 900 for an hour", "1,5 hours", "600C.5 hours", "to 1 050", "0.5 hours (30 min)" and "10-15".

@@ -67,6 +67,9 @@ A step is a ramp and any hold after it. Put a comma, a full stop, a new line, "t
 
 The scale and the temperature carry forward, and so does a rate's unit, as in `80C an hour to 600, 150 to 1000`. A time with a colon is always hours and minutes, so `hold 15:00` is 15 hours. Cones aren't read. NOTES.md has the finer rules.
 
+Where the text can't settle what was meant, a simple rule does, and each has its limit:
+- **List numbers in sequence are never decimals.** Of the lines that begin with digits and a full stop, if one's number is one more than that of the last, both are list numbers, though 0 never is. A list number with a digit straight after its stop is refused. So `1.4 hours to 600C` above `2.3 hours to 1000C` is refused even if decimals were meant: write `1. 4 hours`, or a time like `1:24`. Any other is a decimal, so `1.4 hours to 600C` is 84 minutes if it's alone, on the same line as the next step, or in a list that skips 2.
+
 ## What's proved
 Temperatures and rates convert to the nearest hundredth of a degree, and rates take no offset. The other proofs begin at the steps that were read and end at the program's structs, so they don't cover the text or the sheet.
 

@@ -24,6 +24,7 @@ pub table Problem   | message: Str {
   no_steps          | "there are no steps"
   not_a_time        | "give a length of time here, as in 2 hours"
   may_be_a_cone     | "cones aren't read: give a temperature, with C or F"
+  list_number       | "this looks like a list number: put a space after its stop, or write a time like 1:30"
 }
 
 // The place of something in the text, as offsets in bytes. `end` is just past it.

@@ -302,7 +302,7 @@ test "a list number with no space after it isn't taken for a decimal" {
     ("0.5 hours to 80C\n1.5 hours to 200C\n2.5 hours to 600C", "1.5"),
   )
 
-  expect refusal(text).1 == number
+  expect refusal(text) == (:list_number, number)
 }
 
 test "any other decimal that begins a line is still a decimal" {
@@ -319,7 +319,7 @@ test "any other decimal that begins a line is still a decimal" {
 }
 
 test "a line's number is only compared with that of the last line that had one" {
-  (between, minutes) = each(("0.5", 30), ("3.5", 210))
+  (between, minutes) = each(("0.5", 30), ("3.5", 210), ("99999999999999999999. 4", 240))
   expect steps("1.5 hours to 200C\n{between} hours to 300\n2.5 hours to 600")
     == "20C 90m 200C 0; 200C {minutes}m 300C 0; 300C 150m 600C 0"
 }

@@ -20,6 +20,7 @@ pub data Token { kind: Kind, span: Span, depth: Int = 0, has_leading_zero: Bool 
 
 const digits = ascii_set("0123456789")
 const letters = ascii_set_where(byte => byte.is_letter())
+const line_ends = ascii_set("\n\r")
 
 // Signs, and the words that they stand for.
 const signs: List<(Text, Text)> = [
@@ -42,6 +43,8 @@ const bullets: List<Text> = ["- ", "* ", "• "]
 const endings: List<Text> = [".", ")", "°", "º", "℃", "℉"]
 
 pub fn split(text: [u8]) -> List<Token> {
+  if find_crowded_list_number(text) is some(span) { fail span.unreadable(:list_number) }
+
   var tokens = List<Token>(), at: Size = 0, depth = 0, is_line_start = true
   while at < text.size {
     decreases text.size - at
@@ -60,12 +63,55 @@ pub fn split(text: [u8]) -> List<Token> {
     } else {
       token = read_token(text, at)
       at = token.span.end
-      is_line_start = rest[0] is '\n' | '\r'
+      is_line_start = line_ends.has(rest[0])
       tokens.push(Token { ..token, depth })
     }
   }
 
   tokens
+}
+
+// The digits that begin a line and have a full stop after them. If a digit comes straight after the
+// stop, `decimal` is all that would be read as one number.
+data LineNumber { value: Int, decimal: Span? }
+
+// Finds the first list number that has no space before its step's digits, as in "1.4 hours" above
+// "2.3 hours". Only being in sequence tells it from a decimal.
+fn find_crowded_list_number(text: [u8]) -> Span? {
+  var last: LineNumber? = none
+  for at in 0..text.size {
+    if at > 0 and not line_ends.has(text[at - 1]) { continue }
+    number = line_number(text, at) else continue
+    if last is some(before)
+        and before.value > 0
+        and number.value - 1 == before.value
+        and (before.decimal else number.decimal) is some(span) {
+      return span
+    }
+
+    last = number
+  }
+
+  none
+}
+
+fn line_number(text: [u8], line_start: Size) -> LineNumber? {
+  require line_start <= text.size
+
+  var start = line_start
+  while blanks.first_where(blank => text[start..].starts_with(blank)) is some(blank) {
+    decreases text.size - start
+
+    start += blank.size
+  }
+
+  stop = text.skip(start, digits)
+  if stop == start or text.get(stop) is not some('.') { return none }
+
+  // Like 0, a number that's too large to read is in no sequence.
+  value = text[start..stop].parse_digits(10) else 0
+  end = start + try size_of_number(text[start..])
+  LineNumber { value, decimal: if end > stop { Span { start, end } } else { none } }
 }
 
 // The hyphen of "twenty-five" or "15-minute". Any other may be a minus sign or a range.

@@ -47,6 +47,10 @@ check front-loader "$bisque
 cool to 1100" 1 \
   "Can't read \"cool to 1100\" on line 2: this step says to cool, but its temperature is higher than the last."
 
+check front-loader '1.4 hours to 600C
+2.3 hours to 1000C' 1 \
+  "Can't read \"1.4\" on line 1: this looks like a list number: put a space after its stop, or write a time like 1:30."
+
 # No control character reaches the terminal, whether it's a lone byte or in UTF-8.
 unknown="Can't read \" \" on line 1: this character isn't understood."
 for code in $(seq 1 8) 11 12 $(seq 14 31) $(seq 127 159); do

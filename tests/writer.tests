@@ -75,6 +75,7 @@ fn Writer.plan(edit self, plan: Plan) -> Text {
   var text = ""
   is_list = @one_in(4)
   for at, line in lines {
+    if not is_list and continues_a_list(text, line) { text.add("then ") }
     text.add(
       if is_list {
         @say("{at + 1}. |{at + 1}) |- |* |• ") + line + @say("\n|\r\n|.\n")
@@ -88,6 +89,14 @@ fn Writer.plan(edit self, plan: Plan) -> Text {
 
   if @one_in(8) { text.upper_ascii() } else { text }
 }
+
+// Whether a line's decimal would be taken for a list number if it came next.
+fn continues_a_list(text: Str, line: Str) -> Bool {
+  last = text.lines().filter_map(number_before_stop).last() else return false
+  text.ends_with("\n") and last > 0 and number_before_stop(line) == last + 1
+}
+
+fn number_before_stop(line: Str) -> Int? { line.cut('.').0.parse_digits(10) }
 
 // A numbered list, which may begin at any number and leave out the space after any of them.
 fn Writer.crowded_list(edit self, lines: [Text]) -> Text {
