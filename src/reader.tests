@@ -323,3 +323,21 @@ test "a line's number is only compared with that of the last line that had one" 
   expect steps("1.5 hours to 200C\n{between} hours to 300\n2.5 hours to 600")
     == "20C 90m 200C 0; 200C {minutes}m 300C 0; 300C 150m 600C 0"
 }
+
+test "a number in degrees alone is never a rate" {
+  (text, number) = each(
+    ("100C/h to 573, 600C to 1000C", "600C"),
+    ("80C/h to 600, 400 degrees to 1000", "400 degrees"),
+    ("100C/h to 1000C, drop 50 degrees to 900", "50 degrees"),
+    ("80C/h to 600, to 1000 at 150C", "150C"),
+    ("80C/h to 600, 150C to 1000C", "150C"),
+    ("80C/h to 600, no faster than 150° to 1000", "150°"),
+    ("2F a minute to 600, max 3℉ to 1000", "3℉"),
+  )
+
+  expect refusal(text) == (:no_unit, number)
+}
+
+test "a plain number is still a rate, even if it could be a temperature" {
+  expect steps("80C/h to 600, 650 to 1000") == "20C 80C/h 600C 0; 600C 650C/h 1000C 0"
+}
