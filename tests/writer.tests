@@ -21,6 +21,7 @@ pub type Habit =
   | says_when_for_a_pace
   | gives_a_slow_cool_no_pace
   | crowds_a_list
+  | gives_any_degrees_for_a_rate
 
 // The scale and the rate's unit are those that a reader can carry forward by now.
 type Writer { rng: Rng, habit: Habit?, scale: Scale? = none, per: Per? = none }
@@ -213,6 +214,7 @@ fn Writer.rate(
 ) -> Text {
   per: Per = if rate.hundredths_per_hour % 60 == 0 and @one_in(2) { :minute } else { :hour }
   @per = per
+  if @shows(:gives_any_degrees_for_a_rate) { return @any_degrees(rate.scale) }
   hundredths = rate.hundredths_per_hour / if per is :minute { 60 } else { 1 }
   amount = @temperature(Temperature { hundredths, scale: rate.scale }, names_scale)
 
@@ -231,6 +233,13 @@ fn Writer.rate(
     :hour => "/h|/hr| an hour| per hour| each hour| every hour"
     :minute => "/min|/m| a minute| per minute"
   })
+}
+
+// Degrees that have nothing to do with the step's rate, and no unit of time.
+fn Writer.any_degrees(edit self, scale: Scale) -> Text {
+  hundredths = 100 * @rng.between(1, plans.one_of(edit @rng, [10, 1300]))
+  if @one_in(2) { return @temperature(Temperature { hundredths, scale }, true) }
+  @number(hundredths) + @say("°|º| deg| degree| degrees")
 }
 
 // Without its unit, a rate mustn't look like where its step begins or how far it goes.
