@@ -12,6 +12,7 @@ None.
 6. I'm told of every step that will take a different time from what I wrote.
 7. A schedule is read as I meant it or refused. No word of it is skipped or guessed at.
 8. List numbers in sequence are never read as decimals.
+9. A number in degrees alone is never a rate.
 
 ## Other rules
 Reading:
@@ -20,7 +21,7 @@ Reading:
 - A time with a colon is always hours and minutes.
 - The library doesn't cap a paste, which is the caller's job. Reading takes up to about 100 bytes of memory for each byte of text.
 - A scale that's named anywhere in a ramp holds for all of it, and for its hold. After a step that uses both, even in its hold, the next has to name one.
-- A bare number is a rate only straight after a ramp that had one. It has to come before the "to", with no brackets of its own, unless the step says "at" or "no faster". "Max" doesn't carry forward.
+- A bare number, which has no scale, degrees or unit of time, is a rate only straight after a ramp that had one. It has to come before the "to", with no brackets of its own, unless the step says "at" or "no faster". "Max" doesn't carry forward.
 - A bare number is refused if it's within 1C or 1% of the kiln's temperature ("600 to 1000"), or of the distance in a step that says to heat or cool ("drop 50 to 550"). So is one that the kiln would cool through ("slow cool 1000 to 800").
 - "In" and "over" need a length of time, so "to 900 in 2" and "over 100 an hour" are refused. "At" can't have one, so "to 900 at 6:30" is too.
 - A ramp to a lower temperature cools, with or without the word. Heating needs a rate, a time or "full", and so do "fire down" and "ramp down". "Cool slowly" needs a rate or a time.

@@ -187,6 +187,8 @@ fn Reader.carried_rate(self, ramp: RampWords, number: Written, target: Written) 
     fail Span { start: target.span.start, end: number.span.end }.unreadable(:bad_number)
   }
 
+  // "600C to 1000C" says where the step begins, and "drop 50 degrees" how far it goes.
+  if number.quantity.unit is :degrees { fail number.span.unreadable(:no_unit) }
   unit = @rate_unit else fail number.span.unreadable(:no_unit)
   if not is_placed_as_a_rate(ramp, number, target) or @may_be_degrees(ramp, number, target) {
     fail number.span.unreadable(:no_unit)

@@ -216,10 +216,9 @@ fn Writer.rate(
   @per = per
   if @shows(:gives_any_degrees_for_a_rate) { return @any_degrees(rate.scale) }
   hundredths = rate.hundredths_per_hour / if per is :minute { 60 } else { 1 }
-  amount = @temperature(Temperature { hundredths, scale: rate.scale }, names_scale)
 
   // A number that names no scale might be taken to be in that of the step before.
-  rate_scales = [rate.scale, if names_scale { rate.scale } else { step.from.scale }]
+  rate_scales = [rate.scale, step.from.scale]
   ends = [
     step.to,
     if to_names { step.to } else { Temperature { ..step.to, scale: step.from.scale } },
@@ -227,8 +226,9 @@ fn Writer.rate(
   is_clear = not rate_scales.any(
     scale => ends.any(to => looks_like_degrees(hundredths, scale, step.from, to))
   )
-  if carried == per and is_clear and @one_in(2) { return amount }
+  if carried == per and not names_scale and is_clear and @one_in(2) { return @number(hundredths) }
 
+  amount = @temperature(Temperature { hundredths, scale: rate.scale }, names_scale)
   amount + @say(match per {
     :hour => "/h|/hr| an hour| per hour| each hour| every hour"
     :minute => "/min|/m| a minute| per minute"
