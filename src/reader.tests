@@ -341,3 +341,37 @@ test "a number in degrees alone is never a rate" {
 test "a plain number is still a rate, even if it could be a temperature" {
   expect steps("80C/h to 600, 650 to 1000") == "20C 80C/h 600C 0; 600C 650C/h 1000C 0"
 }
+
+test "a step that says rate, speed or ramp is only at full speed if it says so" {
+  (step, words) = each(
+    ("drop the rate to 60", "drop the rate to 60"),
+    ("speed down to 60", "down to 60"),
+    ("drop the ramp to 60", "drop the ramp to 60"),
+    ("cool to 60 rate", "cool to 60"),
+    ("cool to 60 with a 10 minute hold ramp", "cool to 60"),
+  )
+
+  expect refusal("100C/h to 1000, {step}") == (:no_pace, words)
+}
+
+test "nor is it taken for the end of the firing" {
+  expect refusal("100C/h to 1000, drop the {each("rate", "speed", "ramp")}") == (:no_target, "drop")
+  expect refusal("100C/h to 1000, ramp to room temperature").0 == :out_of_place
+}
+
+test "those words change nothing in a step that has its pace" {
+  (step, read) = each(
+    ("drop to 60", "full 60C 0"),
+    ("cool at full speed to 60", "full 60C 0"),
+    ("ramp naturally to 60", "full 60C 0"),
+    ("rate 60 to 1200", "60C/h 1200C 0"),
+    ("cool to 900 at a rate of 60", "60C/h 900C 0"),
+    ("2 hour ramp to 900, ramp hold 5", "120m 900C 5"),
+  )
+
+  expect steps("100C/h to 1000, {step}") == "20C 100C/h 1000C 0; 1000C {read}"
+}
+
+test "nor do they in a heading or a start, which aren't steps" {
+  expect steps("Ramp\nramp from 50C\n100/h to 1000") == "50C 100C/h 1000C 0"
+}
