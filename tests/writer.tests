@@ -22,6 +22,7 @@ pub type Habit =
   | gives_a_slow_cool_no_pace
   | crowds_a_list
   | gives_any_degrees_for_a_rate
+  | only_mentions_a_pace
 
 // The scale and the rate's unit are those that a reader can carry forward by now.
 type Writer { rng: Rng, habit: Habit?, scale: Scale? = none, per: Per? = none }
@@ -147,6 +148,10 @@ fn Writer.ramp(edit self, step: Step, says_from: Bool) -> Text {
     return @say("{slow} {span}|{slow}")
   }
 
+  if step.pace is not :full_speed and @shows(:only_mentions_a_pace) {
+    return @mention_a_pace(@say("{verb}{span}|{verb}{span}|drop|cool|{verb}to room temperature"))
+  }
+
   per = @per.take()
   match step.pace {
     :full_speed => {
@@ -175,6 +180,13 @@ fn Writer.ramp(edit self, step: Step, says_from: Bool) -> Text {
       verb + @say("{pace} {span}|at {pace} {span}|{span} at {pace}|{span} @ {pace}")
     }
   }
+}
+
+// Puts a word for a pace between any two of a step's words, or at either end.
+fn Writer.mention_a_pace(edit self, step: Str) -> Text {
+  var words = step.words().map(word => copy word)
+  words.insert(@rng.between(0, words.size), @say("|the ") + @say("rate|speed|ramp"))
+  words.join(" ")
 }
 
 // Potters' cones run from 022, at about 580C, up through 01 and 1 to 14.
