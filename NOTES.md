@@ -1,7 +1,7 @@
 # Notes
 
 ## Open questions about the spec
-None.
+- **Is "ramp", "rate" or "speed" a step when there's no ramp beside it?** We take it not to be, so a heading, "ramp from 20C" and "ramp hold 10" are read as if the word weren't there. So is a step that was left unfinished, as in "80C/h to 600, ramp, hold 10".
 
 ## What must always hold
 1. A temperature or a rate means the same in either scale, and a rate takes no offset.
@@ -24,7 +24,7 @@ Reading:
 - A bare number, which has no scale, degrees or unit of time, is a rate only straight after a ramp that had one. It has to come before the "to", with no brackets of its own, unless the step says "at" or "no faster". "Max" doesn't carry forward.
 - A bare number is refused if it's within 1C or 1% of the kiln's temperature ("600 to 1000"), or of the distance in a step that says to heat or cool ("drop 50 to 550"). So is one that the kiln would cool through ("slow cool 1000 to 800").
 - "In" and "over" need a length of time, so "to 900 in 2" and "over 100 an hour" are refused. "At" can't have one, so "to 900 at 6:30" is too.
-- A ramp to a lower temperature cools, with or without the word. Heating needs a rate, a time or "full", and so do "fire down" and "ramp down". "Cool slowly" needs a rate or a time.
+- A ramp to a lower temperature cools, with or without the word. Heating needs a rate, a time or "full", and so does a step that says "fire down", "rate", "speed" or "ramp". "Cool slowly" needs a rate or a time. None of those can stand for the end, so "drop the rate" and "ramp to room temperature" are refused.
 - A target that could be a cone needs its C, F or degree sign. Those are 01 to 022, and 1 to 14 unless the step says to cool.
 - A list's line may be indented, but one that begins with a bullet or a bracket has no list number.
 - Holds in a row add up. A hold before any ramp is refused, and so is a ramp to where the kiln already is.

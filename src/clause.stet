@@ -17,10 +17,12 @@ pub data RampWords {
   says_taking: Bool = false,
   says_heat: Bool = false,
   says_cool: Bool = false,
-  says_fire_down: Bool = false,
   says_full_speed: Bool = false,
   says_slowly: Bool = false,
   says_off: Bool = false,
+
+  // Whether it says "rate", "speed", "ramp" or "fire down".
+  implies_a_pace: Bool = false,
 }
 
 pub data HoldWords { span: Span, length: Written, at: Written?, says_lasting: Bool }
@@ -28,20 +30,24 @@ pub data HoldWords { span: Span, length: Written, at: Written?, says_lasting: Bo
 // A ramp, a hold, or a ramp and then a hold.
 pub data Clause { ramp: RampWords?, hold: HoldWords? }
 
-pub fn read(terms: [Term]) -> Clause {
+pub fn read(all: [Term]) -> Clause {
+  // These may come between terms that belong together, as in "at a rate of 80".
+  terms = all.filter(term => term.meaning is not :keyword(:pace_word))
+  has_pace_word = terms.size < all.size
+
   var hold_start = terms.find_where(term => term.meaning is :keyword(:hold)) else terms.size
   if 0 < hold_start < terms.size and follows_its_length(terms, hold_start) { hold_start -= 1 }
 
   Clause {
-    ramp: if hold_start > 0 { read_ramp(terms[..hold_start]) } else { none },
+    ramp: if hold_start > 0 { read_ramp(terms[..hold_start], has_pace_word) } else { none },
     hold: if hold_start < terms.size { read_hold(terms[hold_start..]) } else { none },
   }
 }
 
-fn read_ramp(terms: [Term]) -> RampWords {
+fn read_ramp(terms: [Term], has_pace_word: Bool) -> RampWords {
   require terms.size > 0
 
-  var ramp = RampWords { span: span_of(terms) }
+  var ramp = RampWords { span: span_of(terms), implies_a_pace: has_pace_word }
   for at, term in terms {
     match term.meaning {
       :keyword(:to | :from) => expect_quantity_after(terms, at)
@@ -59,7 +65,8 @@ fn read_ramp(terms: [Term]) -> RampWords {
       }
       :keyword(:heat) => ramp.says_heat = true
       :keyword(:cool) => ramp.says_cool = true
-      :keyword(:fire_down) => (ramp.says_cool, ramp.says_fire_down) = (true, true)
+      :keyword(:fire_down) => (ramp.says_cool, ramp.implies_a_pace) = (true, true)
+      :keyword(:pace_word) => {}  // `read` has taken these out.
       :keyword(:full_speed) => ramp.says_full_speed = true
       :keyword(:naturally) => (ramp.says_cool, ramp.says_full_speed) = (true, true)
       :keyword(:slowly) => ramp.says_slowly = true

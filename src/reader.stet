@@ -51,7 +51,9 @@ fn Reader.add_ramp(edit self, ramp: RampWords) {
   @note_scales([ramp.from, ramp.pace, ramp.to])
   if ramp.from is some(from) {
     @begin_at(from)
-    if ramp == (RampWords { span: ramp.span, from }) { return }
+
+    // A start by itself isn't a step, even as "ramp from 20C".
+    if ramp == (RampWords { span: ramp.span, from, implies_a_pace: ramp.implies_a_pace }) { return }
   }
 
   target = ramp.to else fail ramp.span.unreadable(:no_target)
@@ -102,9 +104,10 @@ fn ends_the_firing(ramp: RampWords) -> Bool {
     and ramp.bound is none
 }
 
-// To fire down is to cool with the elements on, so it's slow unless the step says otherwise.
+// To fire down is to cool with the elements on, and "drop the rate to 60" may not mean cooling at
+// all. So neither is left to the kiln unless the step says so.
 fn needs_a_pace(ramp: RampWords) -> Bool {
-  ramp.says_slowly or ramp.says_fire_down and not ramp.says_full_speed
+  ramp.says_slowly or ramp.implies_a_pace and not ramp.says_full_speed
 }
 
 fn Reader.add_hold(edit self, hold: HoldWords) {

@@ -39,6 +39,7 @@ pub type Keyword =
   | heat
   | cool
   | fire_down
+  | pace_word
   | full_speed
   | naturally
   | slowly
@@ -91,6 +92,9 @@ const keywords: List<(Text, Keyword)> = [
   ("ramp down", :fire_down),
   ("ramp it down", :fire_down),
   ("down fire", :fire_down),
+  ("rate", :pace_word),
+  ("speed", :pace_word),
+  ("ramp", :pace_word),
   ("down", :cool),
   ("drop", :cool),
   ("full power", :full_speed),
@@ -111,10 +115,7 @@ const keywords: List<(Text, Keyword)> = [
 
 // These add nothing to what the terms around them say. Any other unknown word is refused, since it
 // may be one like "not".
-const fillers: List<Text> = [
-  "a", "an", "the", "it", "there", "of", "with", "ramp", "rate", "speed", "fire",
-  "go",
-]
+const fillers: List<Text> = ["a", "an", "the", "it", "there", "of", "with", "fire", "go"]
 
 const below_twenty: List<Text> = [
   "zero", "one", "two", "three", "four", "five", "six", "seven", "eight", "nine", "ten", "eleven",

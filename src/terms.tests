@@ -65,7 +65,7 @@ test "half of a rate's unit isn't skipped" {
 }
 
 test "a term's span covers all of its words, and fillers are left out" {
-  expect read("ramp 80C an hour to").map(term => (term.span.start, term.span.end))
+  expect read("fire 80C an hour to").map(term => (term.span.start, term.span.end))
     == [(5, 16), (17, 19)]
 }
 
