@@ -375,3 +375,11 @@ test "those words change nothing in a step that has its pace" {
 test "nor do they in a heading or a start, which aren't steps" {
   expect steps("Ramp\nramp from 50C\n100/h to 1000") == "50C 100C/h 1000C 0"
 }
+
+test "\"and a half\" is still part of any other number" {
+  expect steps("100C/h to 1000, hold 2 and a half hours") == "20C 100C/h 1000C 150"
+  expect steps("100C/h to 1000, hold 2 and a half hour") == "20C 100C/h 1000C 150"
+  expect steps("to 600C in 2 and a half hour") == "20C 150m 600C 0"
+  expect steps("to 600C at 80 and a half an hour") == "20C 80.5C/h 600C 0"
+  expect steps("100C/h to 999 and a half hold 5") == "20C 100C/h 999.5C 5"
+}

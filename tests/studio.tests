@@ -23,3 +23,13 @@ test "plain numbers carry a rate's unit forward" {
 
     """
 }
+
+test "a half hour soak can follow a target that names no scale" {
+  expect sheet("100C/h to 1000 and a half hour soak") == """
+    Start at 20C
+    1. 100C/h to 1000C, hold 30 min
+
+    The firing takes 10h 18m, as written.
+
+    """
+}
