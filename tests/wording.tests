@@ -56,3 +56,26 @@ test "a wording that isn't promised is read as it was meant, or refused" (seed: 
     }
   }
 }
+
+type Degrees = Int where 21 <= it <= 9999
+
+test "a time after a temperature is read the same whether or not that names its scale" (
+  degrees: Degrees,
+) {
+  ramp = each(
+    "100/h to {degrees}",
+    "2h to reach {degrees.with_commas()}",
+    "full → the {degrees}",
+    "1h to ninety-five",
+    "ramp to {degrees} in 2h from 20",
+  )
+
+  joint = each(" and a ", " and ", ", with a ", ", then a ", " and the ")
+  time = each("half hour", "half-hour", "half an hour", "30 minute", "0.5 hour", "0:30")
+  (before, after) = each(("", " soak"), ("", " to 15"), ("(", " hold)"))
+  unnamed = parse("from 20C, {ramp}{before}{joint}{time}{after}")
+  expect unnamed.steps == parse("from 20C, {ramp} C{before}{joint}{time}{after}").steps
+
+  last = unnamed.steps[unnamed.steps.size - 1]
+  expect last.hold_minutes == 30 or last.pace == :minutes(30)
+}
