@@ -27,6 +27,7 @@ Reading:
 - A ramp to a lower temperature cools, with or without the word. Heating needs a rate, a time or "full", and so does a step that says "fire down", "rate", "speed" or "ramp". "Cool slowly" needs a rate or a time. None of those can stand for the end, so "drop the rate" and "ramp to room temperature" are refused.
 - A target that could be a cone needs its C, F or degree sign. Those are 01 to 022, and 1 to 14 unless the step says to cool.
 - A list's line may be indented, but one that begins with a bullet or a bracket has no list number.
+- After the temperature that follows "to" or "from", "and a half hour" is 30 minutes, whether or not that names its scale. After any other number the half is part of it, as in "hold 2 and a half hours".
 - Holds in a row add up. A hold before any ramp is refused, and so is a ramp to where the kiln already is.
 - Times are whole minutes, up to 999:59. Temperatures and hourly rates have up to two decimal places, aren't negative, and go up to 9999.
 - These are refused, as they can be read in two ways: "hold 2.00", "to 1220, soak 1220", "to 900 for an hour", "1,5 hours", "600C.5 hours", "to 1 050", "0.5 hours (30 min)" and "10-15".

@@ -58,7 +58,7 @@ A step is a ramp and any hold after it. Put a comma, a full stop, a new line, "t
 |-|-|
 | A rate | `80C an hour to 600`, `to 1,832F at 150/hr`, `1.5C a minute to 600` |
 | A time | `four hours to 1000C`, `to 1000C in 2h30`, `an hour and a half to 200C` |
-| A hold | `hold 15` (minutes), `soak 1:30`, `with a 20 minute hold`, `hold at 600 for an hour` |
+| A hold | `hold 15` (minutes), `soak 1:30`, `with a 20 minute hold`, `and a half hour soak`, `hold at 600 for an hour` |
 | A maximum rate | `max 80C/h to 600`, `no faster than 80C/h to 600`, `at least 4 hours to 600C` |
 | Full speed | `full power to 1260C`, `AFAP to 1260C` |
 | Cooling | `cool 50C/h to 800`, `down to 800C in 2 hours`, `cool to 900C` (as fast as the kiln cools) |

@@ -140,11 +140,11 @@ table scale_named(word: Str) -> Scale? {
 
 pub fn read(text: [u8]) -> List<Term> {
   all = tokens.split(text)
-  var terms = List<Term>(), at: Size = 0
+  var terms = List<Term>(), at: Size = 0, expects_temperature = false
   while at < all.size {
     decreases all.size - at
 
-    var cursor = Cursor { tokens: all[at..] }
+    var cursor = Cursor { tokens: all[at..], expects_temperature }
     first = all[at]
     meaning = cursor.meaning()
     if cursor.at == 0 { fail first.span.unreadable(:unknown_word) }
@@ -156,6 +156,7 @@ pub fn read(text: [u8]) -> List<Term> {
     if last.depth < first.depth { fail span.unreadable(:out_of_place) }
     if meaning is some(found) {
       terms.push(Term { meaning: found, span, depth: first.depth })
+      if found is not :keyword(:pace_word) { expects_temperature = found is :keyword(:to | :from) }
     }
   }
 
@@ -163,7 +164,7 @@ pub fn read(text: [u8]) -> List<Term> {
 }
 
 // Each method that reads something moves past it, and stays where it is if that isn't there.
-type Cursor { tokens: [Token], at: Size = 0 } where at <= tokens.size
+type Cursor { tokens: [Token], expects_temperature: Bool, at: Size = 0 } where at <= tokens.size
 
 // Returns none for a filler, which it moves past, and for an unknown word.
 fn Cursor.meaning(edit self) -> Meaning? {
@@ -266,7 +267,9 @@ fn Cursor.number(edit self) -> Quantity? {
     number.hundredths += 100 * ones
   }
 
-  if number.unit is :whole_number and @skip("and a half") {
+  // "To 1000 and a half hour soak" has a temperature and a time, and not 1000.5 hours.
+  ends_here = @expects_temperature and (@is_at("and a half hour") or @is_at("and a half an hour"))
+  if number.unit is :whole_number and not ends_here and @skip("and a half") {
     number = Quantity { hundredths: number.hundredths + 50, unit: :decimal_number }
   }
 
@@ -312,6 +315,11 @@ fn Cursor.skip(edit self, phrase: Str) -> Bool {
   }
 
   true
+}
+
+fn Cursor.is_at(self, phrase: Str) -> Bool {
+  var ahead = copy self
+  ahead.skip(phrase)
 }
 
 fn Cursor.skip_one_of(edit self, phrases: [Text]) -> Bool {
