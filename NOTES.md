@@ -40,6 +40,6 @@ Fitting:
 - A temperature that would be set below 0 or above the kiln's maximum is refused. So is a hold or a ramp that's too long to key in, which isn't split over two slots, and a maximum rate that's below the slowest setting.
 - Ramps are "similar" if the fastest exceeds the slowest by no more than the profile's percentage.
 - Ramps are combined only if slots run out, and never across a hold or a turn. Full speed combines only with full speed.
-- The widest spread of rates in any slot is kept as small as it can be, to a whole percent. Any slots that are left over part the most unlike neighbors, or the earlier in a tie.
+- The widest spread of rates in any slot is kept as small as it can be, to a whole percent. At that spread, each slot in turn takes as many ramps as it can. Any slots that are left over part the most unlike neighbors, or the earlier in a tie.
 - A combined ramp takes as long as its parts did, unless that would break the lowest maximum rate among them. All of it then goes at that rate.
 - Each step's time is worked out to a whole millisecond, and times are compared to the nearest second. Ramps at full speed have no known time, and are left out of the totals.

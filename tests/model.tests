@@ -132,31 +132,94 @@ fn spread(legs: [Leg]) -> F64? {
   ).ceil()
 }
 
-// Tries every way to cut the legs up, and returns the slots and the widest spread of each.
-fn every_division(legs: [Leg], kiln: Kiln) -> List<(Int, F64)> {
-  if legs.is_empty() { return [(0, 0.0)] }
-  var divisions = List<(Int, F64)>()
-  for size in 1..=legs.size {
-    first = spread(legs[..size]) else continue
-    if kiln.ramp(legs[..size]) is none { continue }
-    for (slots, widest) in every_division(legs[size..], kiln) {
-      divisions.push((slots + 1, max(first, widest)))
+// Every way to cut the legs up into similar ramps that can be keyed in.
+data Divisions {
+  // The spread of legs[first..end] by (first, end), if they can be one ramp.
+  spreads: Map<(Int, Int), F64>,
+
+  // The least that the widest spread can be by (first, slots), if legs[first..] can fill just that
+  // many slots.
+  narrowest: Map<(Int, Int), F64>,
+}
+
+fn Divisions.of(legs: [Leg], kiln: Kiln) -> Divisions {
+  var spreads = Map<(Int, Int), F64>(), narrowest = Map<(Int, Int), F64>()
+  narrowest[(legs.size, 0)] = 0.0
+  for first in reverse 0..legs.size {
+    for end in first + 1..=legs.size {
+      own = spread(legs[first..end]) else continue
+      if own > F64(kiln.controller.similar_percent) { continue }
+      if kiln.ramp(legs[first..end]) is none { continue }
+      spreads[(first, end)] = own
+      for slots in 0..=legs.size - end {
+        widest = max(own, narrowest.get((end, slots)) else continue)
+        narrowest[(first, slots + 1)] = min(widest, narrowest.get((first, slots + 1)) else widest)
+      }
     }
   }
 
-  divisions
+  Divisions { spreads, narrowest }
+}
+
+// Returns the fewest slots that legs[first..] can have, with no wider a spread in any.
+fn Divisions.fewest_slots(self, first: Int, widest: F64 = F64.infinity()) -> Int? {
+  @narrowest
+    .filter_map((key, least) => if key.0 == first and least <= widest { key.1 } else { none })
+    .min()
+}
+
+// Returns the first leg of each slot, as NOTES.md chooses them.
+fn first_legs(legs: [Leg], kiln: Kiln, divisions: Divisions) -> List<Int> {
+  slots = min(legs.size, Int(kiln.controller.slots))
+  widest = divisions.narrowest
+      .filter_map((key, least) => if key.0 == 0 and key.1 <= slots { least } else { none })
+      .min_by(least => least)
+    else panic("the legs fit")
+
+  // They begin in the fewest slots at that spread, with the earlier slots as full as they can be.
+  var firsts = List<Int>(), first = 0
+  while first < legs.size {
+    firsts.push(first)
+    left = (divisions.fewest_slots(first, widest) else panic("the rest fit")) - 1
+    var end = legs.size
+    while not (divisions.spreads.get((first, end)) is some(own) and own <= widest)
+        or divisions.fewest_slots(end, widest) != left {
+      end -= 1
+    }
+
+    first = end
+  }
+
+  // Each spare slot parts the most unlike neighbors, or the earlier in a tie.
+  while firsts.size < slots {
+    var parted = 0, most = -1.0
+    for at in 1..legs.size {
+      if not firsts.has(at) and spread(legs[at - 1..at + 1]) is some(own) and own > most {
+        (parted, most) = (at, own)
+      }
+    }
+
+    firsts.push(parted)
+  }
+
+  firsts.sorted()
 }
 
 fn check_combining(legs: [Leg], kiln: Kiln, program: Program) {
   controller = kiln.controller
-  divisions = every_division(legs, kiln)
+  divisions = Divisions.of(legs, kiln)
   expect program.settings.size == min(legs.size, controller.slots)
   for setting in program.settings {
     own = spread(legs[setting.first_step - 1..setting.last_step])
       else panic("these can't be one ramp")
     expect own <= F64(controller.similar_percent)
-    expect divisions.all(((slots, widest)) => slots > controller.slots or widest >= own)
+    expect divisions.narrowest.all(
+      (key, widest) => key.0 > 0 or key.1 > controller.slots or widest >= own
+    )
   }
+
+  expect program.settings.map(setting => setting.first_step - 1)
+    == first_legs(legs, kiln, divisions)
 }
 
 // Fires the settings as a controller would.
@@ -227,9 +290,7 @@ fn refusal(legs: [Leg], kiln: Kiln) -> Refusal? {
   }
 
   if legs.find_where(leg => kiln.ramp([leg]) is none) is some(at) { return :ramp_too_slow(at + 1) }
-  allowed =
-    every_division(legs, kiln).filter(((_, widest)) => widest <= F64(controller.similar_percent))
-  fewest = allowed.map(((slots, _)) => slots).min() else panic("each leg can have a slot")
+  fewest = Divisions.of(legs, kiln).fewest_slots(0) else panic("each leg can have a slot")
   if fewest > controller.slots { :too_few_slots(fewest) } else { none }
 }
 
