@@ -266,10 +266,11 @@ fn check_firing(legs: [Leg], kiln: Kiln, program: Program) {
 
   expect next_step == legs.size + 1 and reported == program.differences.map(each => Int(each.step))
 
-  // Each of the seven steps may lose a millisecond.
-  expect (F64(program.set_seconds) - total).abs() <= 0.507
+  // Each step may lose a millisecond.
+  leeway = 0.5 + 0.001 * F64(legs.size)
+  expect (F64(program.set_seconds) - total).abs() <= leeway
   expect (F64(program.written_seconds) - legs.sum(leg => leg.seconds() + F64(leg.hold * 60))).abs()
-    <= 0.507
+    <= leeway
 }
 
 fn cause(legs: [Leg], kiln: Kiln) -> Cause {
@@ -294,21 +295,47 @@ fn refusal(legs: [Leg], kiln: Kiln) -> Refusal? {
   if fewest > controller.slots { :too_few_slots(fewest) } else { none }
 }
 
+// Returns the program, or none if the plan was rightly refused.
+fn check_fit(edit rng: Rng, plan: Plan, kiln: Kiln) -> Program? {
+  legs = legs_of(plan)
+  program = fit(parse(writer.write(plan, rng.next())), kiln.controller) catch Refusal(reason) {
+    expect reason == refusal(legs, kiln)
+    return none
+  }
+
+  expect refusal(legs, kiln) is none
+  check_combining(legs, kiln, program)
+  check_firing(legs, kiln, program)
+  expect member.read_sheet(write_sheet(program)) == program
+  program
+}
+
 test "a written schedule is fitted as the model says, or can't be" (seed: u32) {
   var rng = random.new(seed)
   for _ in 0..60 {
     plan = plans.random_plan(edit rng)
-    legs = legs_of(plan)
-    kiln = random_kiln(edit rng, legs)
-    program = fit(parse(writer.write(plan, rng.next())), kiln.controller) catch Refusal(reason) {
-      expect reason == refusal(legs, kiln)
-      continue
-    }
+    kiln = random_kiln(edit rng, legs_of(plan))
+    _ = check_fit(edit rng, plan, kiln)
+  }
+}
 
-    expect refusal(legs, kiln) is none
-    check_combining(legs, kiln, program)
-    check_firing(legs, kiln, program)
-    expect member.read_sheet(write_sheet(program)) == program
+const most_steps = 30
+const most_slots = 20
+
+fn random_long_firing(edit rng: Rng) -> (Plan, Kiln) {
+  run_size = one_of(edit rng, [1, 1, 2, 4, most_steps])
+  plan = plans.random_plan(edit rng, most_steps, run_size)
+  (plan, random_kiln(edit rng, legs_of(plan)))
+}
+
+test "so is one of up to 30 steps, with any number of slots up to 20" (seed: u32) {
+  var rng = random.new(seed)
+  for _ in 0..10 {
+    var (plan, kiln) = random_long_firing(edit rng)
+    for slots in 0..=most_slots {
+      kiln.controller.slots = u16(slots)
+      _ = check_fit(edit rng, plan, kiln)
+    }
   }
 }
 
@@ -338,4 +365,28 @@ test "the draws reach every refusal, every cause, and a fit that's right at each
   }
 
   expect seen.size == 11 and seen.all((_, count) => count >= 10)
+}
+
+test "the long draws are combined and refused with each number of slots, and have every size" {
+  var rng = random.new(1), seen = Map<Text, Int>()
+  for _ in 0..1000 {
+    var (plan, kiln) = random_long_firing(edit rng)
+    schedule = parse(writer.write(plan, 0))
+    for slots in 1..=min(most_slots, plan.steps.size - 1) {
+      kiln.controller.slots = u16(slots)
+      program = fit(schedule, kiln.controller) catch Refusal(reason) {
+        if reason == :too_few_slots(slots + 1) { seen.increment("{slots} slots are one too few") }
+        continue
+      }
+
+      seen.increment("{slots} slots of {kiln.controller.ramp_unit}")
+      seen.increment("{plan.steps.size} steps")
+      if program.settings.any(each => each.last_step - each.first_step >= 20) {
+        seen.increment("a long run")
+      }
+    }
+  }
+
+  expect seen.size == 3 * most_slots + (most_steps - 1) + 1
+  expect seen.filter((_, count) => count < 3).is_empty()
 }

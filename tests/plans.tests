@@ -36,8 +36,9 @@ pub fn one_in(edit rng: Rng, count: Int) -> Bool { rng.below(count) == 0 }
 
 pub fn one_of<T: Copy>(edit rng: Rng, choices: [T]) -> T { choices[rng.below(choices.size)] }
 
-// Most steps are alike enough to share a slot, and the rest are near some limit.
-pub fn random_plan(edit rng: Rng) -> Plan {
+// Most steps are alike enough to share a slot, and the rest are near some limit. Only one in
+// `run_size` is drawn afresh, and the others carry on much as the step before them did.
+pub fn random_plan(edit rng: Rng, most_steps: Int = 7, run_size: Int = 1) -> Plan {
   var scale = one_of(edit rng, Scale.all)
   start = if one_in(edit rng, 3) {
     temperature_near(edit rng, rng.float() * one_of(edit rng, [5.0, 1000.0]), scale)
@@ -46,8 +47,16 @@ pub fn random_plan(edit rng: Rng) -> Plan {
   }
 
   var steps = List<Step>(), from = start
-  count = 1 + rng.below(7)
+  count = 1 + rng.below(most_steps)
   while steps.size < count {
+    if steps.last() is some(last) and not one_in(edit rng, run_size) {
+      step = similar_step(edit rng, last) else continue
+      steps[steps.size - 1].hold_minutes = 0
+      steps.push(step)
+      from = step.to
+      continue
+    }
+
     if one_in(edit rng, 4) { scale = one_of(edit rng, Scale.all) }
     is_cooling = one_in(edit rng, if celsius_of(from) > 300.0 { 4 } else { 20 })
     distance = rng.float() * if one_in(edit rng, 12) { 2.0 } else { 172.0 }
@@ -64,6 +73,25 @@ pub fn random_plan(edit rng: Rng) -> Plan {
   }
 
   Plan { start, steps }
+}
+
+// Goes on the same way, and takes over the hold. Its rate is one of a few, so that ties are common.
+fn similar_step(edit rng: Rng, last: Step) -> Step? {
+  (from, scale) = (celsius_of(last.to), last.to.scale)
+  distance = 2.0 + rng.float() * 80.0
+  moved = from + if from < celsius_of(last.from) { -distance } else { distance }
+  to = temperature_near(edit rng, moved, scale)
+  if is_same(celsius_of(to), from) { return none }
+  if last.pace is :full_speed { return Step { ..last, from: last.to, to } }
+
+  per_hour = 100 + 5 * rng.below(12)
+  pace: Pace = if one_in(edit rng, 5) {
+    :minutes(whole((distance / degree_of(scale) * 60.0 / F64(per_hour)).ceil()))
+  } else {
+    :rate(Rate { hundredths_per_hour: 100 * per_hour, scale })
+  }
+
+  Step { ..last, from: last.to, to, pace, is_maximum: one_in(edit rng, 8) }
 }
 
 fn temperature_near(edit rng: Rng, degrees: F64, scale: Scale) -> Temperature {
