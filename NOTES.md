@@ -13,6 +13,7 @@
 7. A schedule is read as I meant it or refused. No word of it is skipped or guessed at.
 8. List numbers in sequence are never read as decimals.
 9. A number in degrees alone is never a rate.
+10. A schedule that can fit my controller isn't refused, however many slots it has.
 
 ## Other rules
 Reading:

@@ -123,3 +123,23 @@ test Refusal.message {
   :hold_too_long(3)            => "step 3's hold is too long for this controller"
   :ramp_too_slow(4)            => "step 4's ramp is too slow for this controller"
 }
+
+test "a schedule that can just fit isn't refused, however many slots it takes" {
+  slots = each(2, 8, 21, 32, 100, 255, 256, 257, 32_768, 65_535)
+
+  // Each climb and each fall has two similar ramps, and needs a slot of its own.
+  var text = "from 100C"
+  for at in 0..slots {
+    text.add(", 100/h to 200, 150/h to {if at % 2 == 0 { 300 } else { 100 }}")
+  }
+
+  schedule = parse(text)
+
+  program = fit(schedule, Controller { ..celsius_kiln, slots: u16(slots) })
+  expect program.settings.size == slots
+  expect program.settings.all(setting => setting.ramp == :degrees_per_hour(120))
+  expect (program.written_seconds, program.set_seconds) == (slots * 6000, slots * 6000)
+  expect fit(schedule, Controller { ..celsius_kiln, slots: u16(slots - 1) }) fails :too_few_slots(
+    slots
+  )
+}
