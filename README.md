@@ -91,7 +91,7 @@ And it doesn't refuse without reason:
 Every call ends, whatever it's given, and no index, sum or division can stop the calling program. That rests on one thing that's checked on every call to `firing_fit`: that a firing lasts less than 290 million years. Time and memory aren't bounded by any proof, so cap the size of what members can paste.
 
 ## What's only tested
-- Reading the text. Drawn firings are written in many wordings and have to be read back exactly. Those written in ways that aren't promised above, such as with a cone's number or both scales, have to be read as they were meant or refused. Jumbled ones have to be refused, or keep each number and "max" in its step. A wording that we didn't think of could still be misread.
+- Reading the text, including the rules on list numbers, degrees and "rate". Drawn firings are written in many wordings and have to be read back exactly. Those written in ways that aren't promised above, such as with a cone's number, both scales or a list with no spaces, have to be read as they were meant or refused. Jumbled ones have to be refused, or keep each number and "max" in its step. A wording that we didn't think of could still be misread.
 - What happens when there are more steps than slots: that the schedule is refused only if no way of combining its ramps fits, which ramps are combined, and that they then take as long as they did. Drawn schedules of up to 30 steps are compared with a plain model that weighs every way, on controllers with each number of slots up to 20, whose other limits are often within one of what's needed. Past that, only one pattern of schedule is tried, on up to 65,535 slots.
 - That a temperature goes to the nearer degree, and just where a timed ramp becomes too long. The same model checks those.
 - The totals, which the model checks too, and the sheet. Each drawn program's sheet is read back, and has to give the same program.
