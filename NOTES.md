@@ -1,12 +1,13 @@
 # Notes
 
 ## Open questions about the spec
-- **Is "ramp", "rate" or "speed" a step when there's no ramp beside it?** We take it not to be, so a heading, "ramp from 20C" and "ramp hold 10" are read as if the word weren't there. So is a step that was left unfinished, as in "80C/h to 600, ramp, hold 10".
+- **Is a cone's temperature "lower" if it was only rounded down into Fahrenheit?** We take it not to be, as the sheet has no line about it. So after 1222C (2231.6F) is set as 2231F, a cooling rate that takes less time is "rounded for the controller".
+- **Does a cone have to stay above the other temperatures as they're written, or as they're rounded?** We compare the whole degree that the cone is set at with the others as written. So a cone that's set at 2231F is refused after a step to 2231F. One that's set at 1231C is accepted after a step to 1230.6C, though that's set at 1231C too.
 
 ## What must always hold
 1. A temperature or a rate means the same in either scale, and a rate takes no offset.
-2. Every hold lasts exactly the minutes that I wrote, at the temperature where I wrote it.
-3. My pots are never fired hotter than the peak that I wrote, and they do get there.
+2. Every hold lasts exactly the minutes that I wrote, at the temperature where I wrote it. A cone's hold is where the cone is set.
+3. My pots are never fired hotter than the peak that I wrote, and they do get there. If that's a cone, they get to where it's set.
 4. A step that I marked as a maximum rate never goes faster.
 5. The settings fit my controller, or the schedule is refused. No step is dropped to make it fit.
 6. I'm told of every step that will take a different time from what I wrote.
@@ -14,6 +15,9 @@
 8. List numbers in sequence are never read as decimals.
 9. A number in degrees alone is never a rate.
 10. A schedule that can fit my controller isn't refused, however many slots it has.
+11. A cone is set at the chart's temperature for its set rate, rounded down, however ramps are slowed or combined. That's never hotter than its written rate would give.
+12. Cone 06 is never taken for cone 6, nor a cone for a temperature.
+13. A cone is the peak: it's above every other temperature, including the start, both as it's written and as it's set.
 
 ## Other rules
 Reading:
@@ -26,7 +30,10 @@ Reading:
 - A bare number is refused if it's within 1C or 1% of the kiln's temperature ("600 to 1000"), or of the distance in a step that says to heat or cool ("drop 50 to 550"). So is one that the kiln would cool through ("slow cool 1000 to 800").
 - "In" and "over" need a length of time, so "to 900 in 2" and "over 100 an hour" are refused. "At" can't have one, so "to 900 at 6:30" is too.
 - A ramp to a lower temperature cools, with or without the word. Heating needs a rate, a time or "full", and so does a step that says "fire down", "rate", "speed" or "ramp". "Cool slowly" needs a rate or a time. A step that lacks its pace is never taken for the end, so "drop the rate" and "ramp to room temperature" are refused.
-- A target that could be a cone needs its C, F or degree sign. Those are 01 to 022, and 1 to 14 unless the step says to cool.
+- "Ramp", "rate" or "speed" with no ramp beside it isn't a step. So a heading, "ramp from 20C", "ramp hold 10" and "80C/h to 600, ramp, hold 10" are read as if the word weren't there.
+- A target that could be a cone needs "cone", or else its C, F or degree sign. Those are 01 to 022, and 1 to 14 unless the step says to cool.
+- A cone can only be a ramp's target or the place of its hold, so "from cone 6" is refused. So is a next step that gives the cone's temperature as its start. "Cone six" is cone 6.
+- A bare number after a cone may be its temperature, if it's at least the lowest that the chart has for that cone. So "to cone 6 at 1222" and "to cone 6, soak 2232" are refused.
 - A list's line may be indented, but one that begins with a bullet or a bracket has no list number.
 - After the temperature that follows "to" or "from", "and a half hour" is 30 minutes, whether or not that names its scale. After any other number the half is part of it, as in "hold 2 and a half hours".
 - Holds in a row add up. A hold before any ramp is refused, and so is a ramp to where the kiln already is.
@@ -37,10 +44,12 @@ Reading:
 Fitting:
 - Rounding never raises the peak or a maximum rate, so a peak of 1945F (1062.8C) is set as 1062C.
 - Other temperatures, rates and ramp times go to the nearest whole number. A ramp is never set below 1 degree an hour or 1 minute.
+- A cone's rate is rounded down instead. Its time is that of the degrees that are keyed in, rounded up.
 - A ramp that's over the controller's top rate is slowed to it, and reported. Every controller is taken to have a full-speed setting, which that rate doesn't limit.
 - A temperature that would be set below 0 or above the kiln's maximum is refused. So is a hold or a ramp that's too long to key in, which isn't split over two slots, and a maximum rate that's below the slowest setting.
-- Ramps are "similar" if the fastest exceeds the slowest by no more than the profile's percentage.
+- Ramps are "similar" if the fastest exceeds the slowest by no more than the profile's percentage. That goes by how they were written, even where a cone is set lower.
 - Ramps are combined only if slots run out, and never across a hold or a turn. Full speed combines only with full speed.
 - The widest spread of rates in any slot is kept as small as it can be, to a whole percent. At that spread, each slot in turn takes as many ramps as it can. Any slots that are left over part the most unlike neighbors, or the earlier in a tie.
 - A combined ramp takes as long as its parts did, unless that would break the lowest maximum rate among them. All of it then goes at that rate.
+- A cone's slot goes at its set rate instead, so it may take in ramps that would be too long to key in without it. A slot that's left over only parts it where all that comes before, in that slot, could be keyed in as one ramp.
 - Each step's time is worked out to a whole millisecond, and times are compared to the nearest second. Ramps at full speed have no known time, and are left out of the totals.
