@@ -1,10 +1,22 @@
 // Sorts the terms between two separators by the part that each plays, whatever their order.
 
+import ./cone { Cone }
 import ./problem { Span }
 import ./terms { Bound, Keyword, Quantity, Term }
 
 // A quantity, where it was written, and how deep in brackets.
 pub data Written { quantity: Quantity, span: Span, depth: Int }
+
+pub fn Written.cone(self) -> Cone? {
+  if @quantity.unit is :cone(cone) { cone } else { none }
+}
+
+// Whether this may be the temperature at which a cone falls, in either scale.
+pub fn Written.may_be_temperature_of(self, cone: Cone) -> Bool {
+  @quantity.unit is :degrees
+    or @quantity.unit is :whole_number | :decimal_number
+      and @quantity.hundredths >= 100 * cone.coolest()
+}
 
 // What a clause says about a ramp. It may leave out anything, which its reader has to deal with.
 pub data RampWords {
@@ -76,9 +88,13 @@ fn read_ramp(terms: [Term], has_pace_word: Bool) -> RampWords {
       :quantity(quantity) => {
         written = Written { quantity, span: term.span, depth: term.depth }
         if keyword_at(terms, at - 1) is some(:to) {
-          set_once(edit ramp.to, written)
+          set_place(edit ramp.to, written)
         } else if keyword_at(terms, at - 1) is some(:from) {
           set_once(edit ramp.from, written)
+        } else if ramp.to is some(target) and is_cone_and_temperature(target, written) {
+          fail term.span.unreadable(:cone_and_temperature)
+        } else if quantity.unit is :cone(_) {
+          fail term.span.unreadable(:out_of_place)
         } else {
           set_once(edit ramp.pace, written)
         }
@@ -103,7 +119,7 @@ fn read_hold(terms: [Term]) -> HoldWords {
         if is_length(terms, at) {
           set_once(edit length, written)
         } else {
-          set_once(edit temperature, written)
+          set_place(edit temperature, written)
         }
       }
     }
@@ -121,7 +137,7 @@ fn read_hold(terms: [Term]) -> HoldWords {
 // Whether a term of a hold says how long it is, and not where, as "at 600" and "600C" do.
 fn is_length(terms: [Term], at: Size) -> Bool {
   terms.get(at)?.meaning is some(:quantity(quantity))
-    and quantity.unit is not :degrees
+    and quantity.unit is not :degrees | :cone(_)
     and keyword_at(terms, at - 1) is not some(:at)
 }
 
@@ -168,6 +184,21 @@ fn expect_pace_after(terms: [Term], at: Size) {
 fn set_once(edit part: Written?, written: Written) {
   if part is not none { fail written.span.unreadable(:said_twice) }
   part = written
+}
+
+// Sets where a ramp goes to, or where a hold is.
+fn set_place(edit place: Written?, written: Written) {
+  if place is some(first) and (first.cone() is none) != (written.cone() is none) {
+    fail written.span.unreadable(:cone_and_temperature)
+  }
+
+  set_once(edit place, written)
+}
+
+// "To 2232F (cone 6)", or "to cone 6 at 1222".
+fn is_cone_and_temperature(target: Written, next: Written) -> Bool {
+  cone = target.cone() else return next.cone() is not none
+  next.may_be_temperature_of(cone)
 }
 
 fn span_of(terms: [Term]) -> Span {

@@ -1,8 +1,9 @@
 // Reads a written schedule, carrying its scale and its temperature from each step to the next.
 
 import ./clause { HoldWords, RampWords, Written }
+import ./cone { Cone }
 import ./problem { Span, Unreadable }
-import ./schedule { Minutes, Pace, RampMinutes, Schedule }
+import ./schedule { Minutes, Pace, RampMinutes, Schedule, Step }
 import ./terms { Bound, Quantity, TimeUnit }
 import ./units { Hundredths, Rate, Scale, Temperature }
 
@@ -58,7 +59,16 @@ fn Reader.add_ramp(edit self, ramp: RampWords) {
 
   target = ramp.to else fail ramp.span.unreadable(:no_target)
   if may_be_a_cone(target.quantity, ramp) { fail target.span.unreadable(:may_be_a_cone) }
-  to = @temperature(target)
+  to = if target.cone() is some(cone) {
+    @cone_temperature(cone, ramp, target)
+  } else {
+    @temperature(target)
+  }
+
+  if not @schedule.keeps_cone_the_peak(to, target.cone()) {
+    fail target.span.unreadable(:cone_not_the_peak)
+  }
+
   now = @schedule.temperature().ticks()
 
   // It's more likely a slip for another temperature than a way to write a hold.
@@ -70,9 +80,20 @@ fn Reader.add_ramp(edit self, ramp: RampWords) {
     fail ramp.span.unreadable(:not_a_maximum)
   }
 
-  @schedule.add_ramp(to, pace, ramp.bound is not none)
+  @schedule.add_ramp(to, pace, ramp.bound is not none, target.cone())
   if ramp.pace?.quantity.unit is some(:degrees_per(unit)) { @rate_unit = unit }
   if pace is not :rate(_) { @rate_unit = none }
+}
+
+fn Reader.cone_temperature(self, cone: Cone, ramp: RampWords, target: Written) -> Temperature {
+  if @schedule.cone_at is not none { fail target.span.unreadable(:second_cone) }
+  written = ramp.pace else fail ramp.span.unreadable(:cone_needs_a_rate)
+  :rate(rate) = @pace(ramp, target) else fail written.span.unreadable(:cone_needs_a_rate)
+  read_chart(cone, rate, written)
+}
+
+fn read_chart(cone: Cone, rate: Rate, written: Written) -> Temperature {
+  cone.temperature(rate) else fail written.span.unreadable(:too_slow_for_the_cone)
 }
 
 // Potters' cones run from 022 to 01, and then from 1 to 14. But "cool to 10" means a cold studio.
@@ -113,11 +134,11 @@ fn needs_a_pace(ramp: RampWords) -> Bool {
 fn Reader.add_hold(edit self, hold: HoldWords) {
   if @is_off { fail hold.span.unreadable(:after_the_end) }
   last = @schedule.steps.last() else fail hold.span.unreadable(:hold_before_ramp)
-  if may_have_no_length(hold, last.to) { fail hold.length.span.unreadable(:no_unit) }
+  if may_have_no_length(hold, last) { fail hold.length.span.unreadable(:no_unit) }
   total = last.hold_minutes + hold_minutes(hold.length)
   minutes = Minutes.of(total) else fail hold.length.span.unreadable(:out_of_range)
   if hold.at is some(at) {
-    @expect_kiln_at(at)
+    if at.cone() is some(cone) { @expect_cone(cone, at, last) } else { @expect_kiln_at(at) }
 
     // A hold is part of its ramp's step, which has now been given in both scales.
     if at.quantity.scale is some(named) and @scale != named { @scale = none }
@@ -141,13 +162,26 @@ fn Reader.begin_at(edit self, from: Written) {
 }
 
 fn Reader.expect_kiln_at(self, written: Written) {
-  if @temperature(written).ticks() != @schedule.temperature().ticks() {
+  expected = @temperature(written)
+
+  // Not even the chart's own temperature will do, since a controller may change it.
+  if @schedule.steps.last()?.cone is not none {
+    fail written.span.unreadable(:cone_and_temperature)
+  }
+
+  if expected.ticks() != @schedule.temperature().ticks() {
     fail written.span.unreadable(:not_there)
   }
 }
 
+fn Reader.expect_cone(self, cone: Cone, written: Written, last: Step) {
+  at = @schedule.cone_at else fail written.span.unreadable(:cone_and_temperature)
+  if @schedule.steps[at].cone != cone { fail written.span.unreadable(:second_cone) }
+  if last.cone is none { fail written.span.unreadable(:not_there) }
+}
+
 fn Reader.temperature(self, written: Written) -> Temperature {
-  if written.quantity.unit is :minutes | :degrees_per(_) {
+  if written.quantity.unit is :minutes | :degrees_per(_) | :cone(_) {
     fail written.span.unreadable(:out_of_place)
   }
 
@@ -181,6 +215,7 @@ fn Reader.pace(self, ramp: RampWords, target: Written) -> Pace {
     )
     :degrees_per(unit) => :rate(@rate(written, unit))
     :whole_number | :decimal_number | :degrees => :rate(@carried_rate(ramp, written, target))
+    :cone(_) => fail written.span.unreadable(:out_of_place)
   }
 }
 
@@ -193,7 +228,7 @@ fn Reader.carried_rate(self, ramp: RampWords, number: Written, target: Written) 
   // "600C to 1000C" says where the step begins, and "drop 50 degrees" how far it goes.
   if number.quantity.unit is :degrees { fail number.span.unreadable(:no_unit) }
   unit = @rate_unit else fail number.span.unreadable(:no_unit)
-  if not is_placed_as_a_rate(ramp, number, target) or @may_be_degrees(ramp, number, target) {
+  if not is_placed_as_a_rate(ramp, number, target) or @may_be_degrees(ramp, number, unit, target) {
     fail number.span.unreadable(:no_unit)
   }
 
@@ -215,15 +250,27 @@ fn is_placed_as_a_rate(ramp: RampWords, number: Written, target: Written) -> Boo
 }
 
 // Whether a bare number may say where its step begins or how far it goes, and not how fast.
-fn Reader.may_be_degrees(self, ramp: RampWords, number: Written, target: Written) -> Bool {
+fn Reader.may_be_degrees(
+  self,
+  ramp: RampWords,
+  number: Written,
+  per: TimeUnit,
+  target: Written,
+) -> Bool {
   from = @schedule.temperature().ticks()
   is_like_a_range = number.span.start < target.span.start and ramp.bound is none
   is_like_a_distance = ramp.says_heat or ramp.says_cool
+  ends = if target.cone() is some(cone) {
+    [read_chart(cone, @rate(number, per), number); 2]
+  } else {
+    @readings(target)
+  }
+
   for degrees in @readings(number) {
     // "600 to 1000"
     if is_about(degrees.ticks(), from) { return true }
 
-    for to in @readings(target) {
+    for to in ends {
       // "Slow cool 1000 to 800" may begin once a hotter kiln has cooled to 1000 by itself.
       if is_like_a_range and to.ticks() < degrees.ticks() < from { return true }
 
@@ -239,7 +286,13 @@ fn Reader.may_be_degrees(self, ramp: RampWords, number: Written, target: Written
 // The 600 of "600 to 1800F" may be in its own step's scale, or still in that of the step before.
 fn Reader.readings(self, written: Written) -> [Temperature; 2] {
   own = @temperature(written)
-  [own, Temperature { ..own, scale: written.quantity.scale else @schedule.temperature().scale }]
+  [own, Temperature { ..own, scale: written.quantity.scale else @last_scale() }]
+}
+
+// A cone names no scale, so its step was written in its rate's, and not in the chart's.
+fn Reader.last_scale(self) -> Scale {
+  last = @schedule.steps.last() else return @schedule.start.scale
+  if last.cone is not none and last.pace is :rate(rate) { rate.scale } else { last.to.scale }
 }
 
 // People round, most of all between scales, so this allows a Celsius degree or one percent.
@@ -258,12 +311,11 @@ fn Reader.scale_of(self, written: Written) -> Scale {
 }
 
 // "To 1220, soak 1220" says where the hold is, and not how long.
-fn may_have_no_length(hold: HoldWords, kiln: Temperature) -> Bool {
+fn may_have_no_length(hold: HoldWords, last: Step) -> Bool {
   number = hold.length.quantity
-  number.unit is :whole_number
-    and number.hundredths == kiln.hundredths
-    and hold.at is none
-    and not hold.says_lasting
+  if number.unit is not :whole_number or hold.says_lasting { return false }
+  if last.cone is some(cone) { return hold.length.may_be_temperature_of(cone) }
+  number.hundredths == last.to.hundredths and hold.at is none
 }
 
 fn hold_minutes(length: Written) -> Int {
@@ -271,7 +323,7 @@ fn hold_minutes(length: Written) -> Int {
     :minutes | :whole_number => whole_minutes(length)
     // Some controllers show two hours as 2.00, so that isn't read as two minutes.
     :decimal_number => fail length.span.unreadable(:no_unit)
-    :degrees | :degrees_per(_) => fail length.span.unreadable(:out_of_place)
+    :degrees | :degrees_per(_) | :cone(_) => fail length.span.unreadable(:out_of_place)
   }
 }
 

@@ -13,7 +13,8 @@ fn steps(text: Str) -> Text {
       }
 
       from = degrees(step.from.hundredths, step.from.scale)
-      "{from} {if step.is_maximum { "max " } else { "" }}{pace} {degrees(step.to.hundredths, step.to.scale)} {step.hold_minutes}"
+      cone = if step.cone is some(named) { " ^{named.number()}" } else { "" }
+      "{from} {if step.is_maximum { "max " } else { "" }}{pace} {degrees(step.to.hundredths, step.to.scale)}{cone} {step.hold_minutes}"
     })
     .join("; ")
 }
@@ -382,4 +383,112 @@ test "\"and a half\" is still part of any other number" {
   expect steps("to 600C in 2 and a half hour") == "20C 150m 600C 0"
   expect steps("to 600C at 80 and a half an hour") == "20C 80.5C/h 600C 0"
   expect steps("100C/h to 999 and a half hold 5") == "20C 100C/h 999.5C 5"
+}
+
+test "a cone can be written in many ways, and is at the chart's temperature for its rate" {
+  sign = each("cone ", "Cone", "^", "Δ", "Δ ")
+  (number, read) =
+    each(("6", "1231C ^6"), ("06", "1004C ^06"), ("10", "1293C ^10"), ("010", "908C ^010"))
+  expect steps("100C/h to {sign}{number}") == "20C 100C/h {read} 0"
+  expect steps("max 180F/h to cone six") == "20C max 180F/h 1231C ^6 0"
+}
+
+test "a cone's hold may be at that cone" {
+  hold = each(
+    ", hold 30",
+    ", hold at cone 10 for 30 minutes",
+    " hold 30 at ^10",
+    " and a half hour soak",
+    ", hold 10, hold Δ10 for 20",
+  )
+
+  expect steps("60C/h to cone 10{hold}") == "20C 60C/h 1285C ^10 30"
+}
+
+test "a cone leaves the scale and a rate's unit as they were" {
+  expect steps("200F/h to 2000, to cone 6 at 108, hold 5 at cone 6, cool 122 to 1100")
+    == "20C 200F/h 2000F 0; 2000F 108F/h 1222C ^6 5; 1222C 122F/h 1100F 0"
+  expect refusal("150 an hour to cone 6") == (:no_scale, "150 an hour")
+  expect refusal("100C/h to 1800F, 60/h to cone 6") == (:no_scale, "60/h")
+}
+
+test "a cone that isn't in the chart is refused" {
+  cone = each(
+    "cone 15",
+    "cone 006",
+    "cone 5.5",
+    "cone 5 and a half",
+    "cone 6.0",
+    "^0",
+    "Δ023",
+    "cone 22",
+    "cone 0:06",
+    "cone",
+  )
+  expect refusal("60C/h to {cone}, hold 5") == (:not_in_the_chart, cone)
+}
+
+test "a cone's step needs a rate that's in the chart" {
+  (step, problem, words) = each(
+    ("4 hours to cone 04", Problem.cone_needs_a_rate, "4 hours"),
+    ("full power to cone 6", Problem.cone_needs_a_rate, "full power to cone 6"),
+    ("to cone 6", Problem.cone_needs_a_rate, "to cone 6"),
+    ("cool to cone 6", Problem.cone_needs_a_rate, "cool to cone 6"),
+    ("14C/h to cone 6", Problem.too_slow_for_the_cone, "14C/h"),
+    ("26.99F/h to cone 6", Problem.too_slow_for_the_cone, "26.99F/h"),
+    ("59C/h to cone 022", Problem.too_slow_for_the_cone, "59C/h"),
+    ("14 to cone 6", Problem.too_slow_for_the_cone, "14"),
+  )
+
+  expect refusal("100C/h to 500, {step}") == (problem, words)
+}
+
+test "a cone can't be given a temperature too" {
+  (text, words) = each(
+    ("108F/h to 2232F (cone 6)", "cone 6"),
+    ("60C/h to 1222 to cone 6", "cone 6"),
+    ("60C/h to cone 6 (1222C)", "1222C"),
+    ("to cone 6 (1222) at 60C/h", "1222"),
+    ("100C/h to 600, to cone 6 at 1185", "1185"),
+    ("60C/h to cone 6, hold at 1222 for 10 minutes", "1222"),
+    ("60C/h to cone 6, hold at cone 6 (1222C) for 10", "1222C"),
+    ("60C/h to 1222, hold at cone 6 for 10", "cone 6"),
+    ("60C/h to cone 6, from 1222 to 900 at 50/h", "1222"),
+  )
+
+  expect refusal(text) == (:cone_and_temperature, words)
+}
+
+test "nor is its temperature taken for a hold's length or a rate" {
+  expect refusal("60C/h to cone 6, soak 1220") == (:no_unit, "1220")
+  expect refusal("108F/h to cone 6, soak 2232 at cone 6") == (:no_unit, "2232")
+  expect refusal("108F/h to cone 6, 2232 to 1000C") == (:no_unit, "2232")
+  expect refusal("100C/h to 1093, up 150 to cone 6") == (:no_unit, "150")
+  expect refusal("100C/h to 600, 600 to cone 6") == (:no_unit, "600")
+  expect steps("100C/h to 600, to cone 6 at 1184, hold for 1243, hold 1184")
+    == "20C 100C/h 600C 0; 600C 1184C/h 1243C ^6 2427"
+}
+
+test "a cone is the one peak" {
+  expect refusal("100C/h to 1222, 60C/h to cone 6") == (:cone_not_the_peak, "cone 6")
+  expect refusal("1h to 1222C, cool to 900, 60/h to ^6") == (:cone_not_the_peak, "^6")
+  expect refusal("from 1222C, cool to 900, 60/h to ^6") == (:cone_not_the_peak, "^6")
+  expect refusal("60C/h to cone 04, 100C/h to 1100") == (:cone_not_the_peak, "1100")
+  expect refusal("60C/h to cone 04, cool to 900, 1h to 1063") == (:cone_not_the_peak, "1063")
+  expect refusal("100C/h to cone 04, 60C/h to cone 6") == (:second_cone, "cone 6")
+  expect refusal("100C/h to cone 6, cool 60C/h to cone 04") == (:second_cone, "cone 04")
+  expect refusal("60C/h to cone 6, hold 5 at cone 06") == (:second_cone, "cone 06")
+  expect steps("1h to 1221.99C, 60/h to ^6, cool to 1221.99")
+    == "20C 60m 1221.99C 0; 1221.99C 60C/h 1222C ^6 0; 1222C full 1221.99C 0"
+}
+
+test "a cone is refused anywhere else" {
+  text = each(
+    "from cone 6, cool to 900C",
+    "cone 6\n60C/h to 900",
+    "60C/h to cone 6, cool from cone 6 to 900",
+  )
+  expect refusal(text) == (:out_of_place, "cone 6")
+  expect refusal("60C/h to cone 6, cool to 900, hold 5 at cone 6") == (:not_there, "cone 6")
+  expect refusal("60C/h to cone 6, hold at cone 6") == (:no_hold_length, "hold at cone 6")
 }

@@ -1,5 +1,6 @@
 // A firing schedule, in the units that its author used.
 
+import ./cone { Cone }
 import ./units { Rate, Temperature }
 
 // This is 999 hours and 59 minutes, the most that a controller with five digits for a time can
@@ -22,14 +23,27 @@ pub data Step {
   // Whether the pace is a maximum rate, which the kiln must never exceed.
   is_maximum: Bool,
   hold_minutes: Minutes,
-} where from.ticks() != to.ticks() and not (is_maximum and pace is :full_speed)
+
+  // If the step fires to a cone, `to` is the chart's temperature at the step's rate.
+  cone: Cone? = none,
+}
+  where from.ticks() != to.ticks() and not (is_maximum and pace is :full_speed),
+    cone is none or pace is :rate(_)
 
 pub fn Step.is_heating(self) -> Bool { @to.ticks() > @from.ticks() }
 
-pub type Schedule { pub readonly start: Temperature, pub readonly steps: List<Step> }
+pub type Schedule {
+  pub readonly start: Temperature,
+  pub readonly steps: List<Step>,
+
+  // The index of the step that fires to a cone, if any does.
+  pub readonly cone_at: Size? = none,
+}
   // Each step carries on from the temperature that the last one reached.
   claim if @steps.size > 0 { @steps[0].from == @start }
   claim every at in 1..@steps.size { @steps[at].from == @steps[at - 1].to }
+  claim if @cone_at is some(at) { at < @steps.size }
+  claim every at in 0..@steps.size { (@steps[at].cone is not none) == (@cone_at == at) }
 
 // Returns the steps in order. They belong to the schedule, and last as long as it does.
 export fn Schedule.list_steps(self) -> [Step] { @steps }
@@ -39,10 +53,25 @@ pub fn Schedule.starting_at(start: Temperature) -> Schedule { Schedule { start, 
 // Returns the temperature that the steps so far have reached.
 pub fn Schedule.temperature(self) -> Temperature { @steps.last()?.to else @start }
 
-pub fn Schedule.add_ramp(edit self, to: Temperature, pace: Pace, is_maximum: Bool) {
-  require to.ticks() != @temperature().ticks(), not (is_maximum and pace is :full_speed)
+// Whether this is hotter than the start, and than every step that isn't to a cone.
+pub fn Schedule.is_all_below(self, peak: Temperature) -> Bool {
+  @start.ticks() < peak.ticks()
+    and @steps.all(step => step.cone is not none or step.to.ticks() < peak.ticks())
+}
 
-  @steps.push(Step { from: @temperature(), to, pace, is_maximum, hold_minutes: 0 })
+// Whether any cone would be the one peak, once there's a ramp to here.
+pub fn Schedule.keeps_cone_the_peak(self, to: Temperature, cone: Cone?) -> Bool {
+  if @cone_at is some(at) { return cone is none and to.ticks() < @steps[at].to.ticks() }
+  cone is none or @is_all_below(to)
+}
+
+pub fn Schedule.add_ramp(edit self, to: Temperature, pace: Pace, is_maximum: Bool, cone: Cone?) {
+  require to.ticks() != @temperature().ticks(), not (is_maximum and pace is :full_speed)
+  require @keeps_cone_the_peak(to, cone)
+  require if cone is some(named) { pace is :rate(rate) and named.temperature(rate) == to }
+
+  @steps.push(Step { from: @temperature(), to, pace, is_maximum, hold_minutes: 0, cone })
+  if cone is not none { @cone_at = @steps.size - 1 }
 }
 
 // Sets the hold that follows the last ramp.

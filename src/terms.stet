@@ -1,6 +1,7 @@
 // Groups tokens into the terms that a schedule is made of: quantities such as "80C an hour" or "two
 // and a half hours", and keywords such as "no faster than".
 
+import ./cone { Cone }
 import ./problem { Span }
 import ./tokens { Token }
 import ./units { Scale }
@@ -10,7 +11,13 @@ pub table TimeUnit | minutes: Int {
   minute           | 1
 }
 
-pub type Unit = whole_number | decimal_number | degrees | degrees_per(TimeUnit) | minutes
+pub type Unit =
+  | whole_number
+  | decimal_number
+  | degrees
+  | degrees_per(TimeUnit)
+  | minutes
+  | cone(Cone)  // A cone's number is only its name, so its quantity has no hundredths.
 
 // No number that can be written is more hundredths than this, even with "and a half" after it.
 const max_written = (tokens.max_number + 2) * 100
@@ -168,6 +175,10 @@ type Cursor { tokens: [Token], expects_temperature: Bool, at: Size = 0 } where a
 
 // Returns none for a filler, which it moves past, and for an unknown word.
 fn Cursor.meaning(edit self) -> Meaning? {
+  if @cone() is some(cone) {
+    return :quantity(Quantity { hundredths: 0, unit: :cone(cone) })
+  }
+
   if @quantity() is some(quantity) { return :quantity(quantity) }
   if @tokens.get(@at)?.kind is some(:separator) {
     @at += 1
@@ -180,6 +191,21 @@ fn Cursor.meaning(edit self) -> Meaning? {
 
   _ = @skip_one_of(fillers)
   none
+}
+
+fn Cursor.cone(edit self) -> Cone? {
+  if @word() != "cone" { return none }
+  start = @tokens[@at].span.start
+  @at += 1
+  number = @number()
+  last = @tokens[@at - 1].span
+  if number is some(written) and written.unit is :whole_number {
+    // Every leading zero counts, since 6, 06 and 006 all differ.
+    width = if written.has_leading_zero { last.end - last.start } else { 0 }
+    if Cone.numbered((written.hundredths / 100).zero_pad(width)) is some(cone) { return cone }
+  }
+
+  fail Span { start, end: last.end }.unreadable(:not_in_the_chart)
 }
 
 fn Cursor.quantity(edit self) -> Quantity? {

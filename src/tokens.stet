@@ -32,6 +32,8 @@ const signs: List<(Text, Text)> = [
   ("º", "degrees"),
   ("℃", "c"),
   ("℉", "f"),
+  ("^", "cone"),
+  ("Δ", "cone"),
 ]
 
 // Text that's pasted from elsewhere may have a no-break space or a byte-order mark.
