@@ -8,7 +8,9 @@ import ./schedule { Step }
 // Says for each step whether it shares the slot of the one before. It joins no more steps than it
 // has to, and keeps the widest spread of rates in any slot as small as it can. If the steps can't
 // fit, it joins as many as possible.
-pub fn choose_joins(steps: [Step], dial: Dial) -> List<Bool> {
+//
+// Rates are compared as they were written, but it's the `fired` steps that have to be keyed in.
+pub fn choose_joins(steps: [Step], fired: [Step], dial: Dial) -> List<Bool> {
   claim are_allowed(result, steps)
   claim are_similar(result, steps, dial.controller.similar_percent)
   claim if steps.size <= dial.controller.slots {
@@ -22,14 +24,14 @@ pub fn choose_joins(steps: [Step], dial: Dial) -> List<Bool> {
   var narrowest = 0, widest = Int(dial.controller.similar_percent)
   while narrowest < widest {
     spread = (narrowest + widest) / 2
-    if slots_used(join_within(steps, dial, spread)) <= slots {
+    if slots_used(join_within(steps, fired, dial, spread)) <= slots {
       widest = spread
     } else {
       narrowest = spread + 1
     }
   }
 
-  var joins = join_within(steps, dial, widest)
+  var joins = join_within(steps, fired, dial, widest)
   spec before = joins
   use_spare_slots(edit joins, steps, slots)
   prove every a in 0..steps.size {
@@ -63,14 +65,14 @@ pub spec fn are_similar(joins: [Bool], steps: [Step], percent: Int) -> Bool {
 
 // Makes each run as long as it can be. Any part of a run could be a run itself, so no other choice
 // uses fewer slots.
-fn join_within(steps: [Step], dial: Dial, spread: Int) -> List<Bool> {
+fn join_within(steps: [Step], fired: [Step], dial: Dial, spread: Int) -> List<Bool> {
   spec percent = dial.controller.similar_percent
   proved require spread <= percent
   claim are_allowed(result, steps)
   claim are_similar(result, steps, percent)
 
   var joins = List.filled(steps.size, false)
-  var run = Run.of(steps.first() else return joins)
+  var run = Run.of(steps.first() else return joins), fired_run = Run.of(fired[0])
   spec var first = 0  // Where the run began.
   for at in 1..steps.size {
     invariant 0 <= first < at and joins.size == steps.size and not joins[first]
@@ -84,12 +86,12 @@ fn join_within(steps: [Step], dial: Dial, spread: Int) -> List<Bool> {
 
     if can_follow(steps[at - 1], steps[at]) {
       spec shorter = run
-      run = run.then(steps[at])
+      (run, fired_run) = (run.then(steps[at]), fired_run.then(fired[at]))
       prove every each in first..at + 1 { run.spans(steps[each]) } by {
         a_longer_run_spans(shorter, steps[at], steps[each])
       }
 
-      joins[at] = run.spread() <= spread and dial.ramp(run) is not none
+      joins[at] = run.spread() <= spread and dial.ramp(fired_run) is not none
       prove every a in first..at {
         if joins[at] { rules.are_similar(steps[a], steps[at], percent) }
       } by {
@@ -98,7 +100,7 @@ fn join_within(steps: [Step], dial: Dial, spread: Int) -> List<Bool> {
     }
 
     if not joins[at] {
-      run = Run.of(steps[at])
+      (run, fired_run) = (Run.of(steps[at]), Run.of(fired[at]))
       spec first = at
     }
   }

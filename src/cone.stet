@@ -1,6 +1,6 @@
 // Pyrometric cones, and the temperatures at which they fall.
 
-import ./units { Rate, Scale, Temperature }
+import ./units { Scale, Temperature }
 
 type Celsius = Int where 0 <= it <= units.max_degrees
 
@@ -54,8 +54,8 @@ pub fn Cone.numbered(number: Str) -> Cone? { Cone.all.first_where(cone => cone.l
 pub fn Cone.coolest(self) -> Int { @at_15 else @at_60 }
 
 // Reads the chart, down to a whole degree Celsius. Returns none if the rate is too slow for it.
-pub fn Cone.temperature(self, rate: Rate) -> Temperature? {
-  (ticks, degree) = (rate.ticks_per_hour(), Scale.celsius.ticks_per_degree())
+pub fn Cone.temperature(self, ticks_per_hour: Int) -> Temperature? {
+  (ticks, degree) = (ticks_per_hour, Scale.celsius.ticks_per_degree())
   degrees = if ticks >= 150 * degree {
     @at_150
   } else if ticks >= 60 * degree {

@@ -1,6 +1,8 @@
+import ./units { Rate }
+
 fn celsius(number: Str, hundredths_per_hour: Int, scale: Scale) -> Int? {
   cone = Cone.numbered(number) else panic("that's not in the chart")
-  (try cone.temperature(Rate { hundredths_per_hour, scale })).hundredths / 100
+  (try cone.temperature(Rate { hundredths_per_hour, scale }.ticks_per_hour())).hundredths / 100
 }
 
 test celsius {

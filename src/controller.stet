@@ -3,7 +3,7 @@
 import ./rules
 import ./run { Run, Timing }
 import ./schedule { Schedule }
-import ./units { Scale, Temperature, nearest }
+import ./units { Rate, Scale, Temperature, nearest }
 
 // Whether a ramp is keyed in as a rate, or as the time to reach its temperature.
 pub type RampUnit = degrees_per_hour | minutes
@@ -25,6 +25,12 @@ pub data Controller {
 
   // Ramps may share a slot if the fastest is at most this many percent faster than the slowest.
   similar_percent: u16,
+}
+
+// Returns a cone's set rate, in degrees an hour. It's rounded down, so that the cone is never set
+// hotter than its written rate would give.
+pub fn Controller.cone_rate(self, written: Rate) -> u16 {
+  u16(min(written.ticks_per_hour() / @scale.ticks_per_degree(), Int(@max_rate)))
 }
 
 pub type Ramp = degrees_per_hour(u16) | minutes(u16) | full_speed
@@ -76,10 +82,26 @@ pub fn Dial.ramp(self, run: Run) -> Ramp? {
 
   timing = run.timing else return :full_speed
   if @controller.max_rate == 0 { return none }
+  degrees = (@degrees(run.to) - @degrees(run.from)).abs()
+  if run.cone_rate is some(written) { return @cone_ramp(written, timing, degrees) }
   match @controller.ramp_unit {
     :degrees_per_hour => :degrees_per_hour(try @rate(run, timing))
-    :minutes => :minutes(try @minutes(timing, (@degrees(run.to) - @degrees(run.from)).abs()))
+    :minutes => :minutes(try @minutes(timing, degrees))
   }
+}
+
+// The cone's temperature is only right for its set rate, so that can't give way to an average or to
+// another step's maximum.
+fn Dial.cone_ramp(self, written: Rate, timing: Timing, degrees: Int) -> Ramp? {
+  require 0 <= degrees <= 20_000
+
+  rate = @controller.cone_rate(written)
+  if rate == 0 { return none }
+  ticks = Int(rate) * @controller.scale.ticks_per_degree()
+  if timing.limit is some(limit) and limit.ticks * 60 < ticks * limit.minutes { return none }
+  if @controller.ramp_unit is :degrees_per_hour { return :degrees_per_hour(rate) }
+  minutes = max((degrees * 60).ceil_div(rate), 1)
+  if minutes <= @controller.max_minutes { :minutes(u16(minutes)) } else { none }
 }
 
 fn Dial.rate(self, run: Run, timing: Timing) -> u16? {

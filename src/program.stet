@@ -2,6 +2,7 @@
 
 import ./combine
 import ./controller { Controller, Dial }
+import ./peak
 import ./rules
 import ./run { can_follow }
 import ./schedule { Schedule, Step }
@@ -26,6 +27,8 @@ pub type Refusal =
   | temperature_out_of_range(Size)  // This and the rest have the number of a step.
   | hold_too_long(Size)
   | ramp_too_slow(Size)
+  | cone_too_slow(Size)
+  | cone_not_the_peak(Size)
 
 // Says what's wrong, in words for the member who wrote the schedule.
 export fn Refusal.message(self) -> Text {
@@ -34,6 +37,10 @@ export fn Refusal.message(self) -> Text {
     :temperature_out_of_range(step) => "step {step}'s temperature is outside this kiln's range"
     :hold_too_long(step) => "step {step}'s hold is too long for this controller"
     :ramp_too_slow(step) => "step {step}'s ramp is too slow for this controller"
+    :cone_too_slow(step) =>
+      "step {step}'s rate on this controller is too slow for the chart of cones"
+    :cone_not_the_peak(step) =>
+      "step {step}'s cone, as this controller sets it, is no longer above every other temperature"
   }
 }
 
@@ -125,7 +132,8 @@ export fn fit(schedule: Schedule, controller: Controller) -> Program fails Refus
 
   dial = Dial.new(controller, schedule)
   steps = schedule.steps[..]
-  for at, step in steps {
+  fired = peak.steps_as_fired(schedule, controller)
+  for at, step in fired {
     if not 0 <= dial.degrees(step.to) <= controller.max_temperature {
       fail Refusal.temperature_out_of_range(at + 1)
     }
@@ -133,7 +141,7 @@ export fn fit(schedule: Schedule, controller: Controller) -> Program fails Refus
     if step.hold_minutes > controller.max_minutes { fail Refusal.hold_too_long(at + 1) }
   }
 
-  settings = settings_for(steps, dial)
+  settings = settings_for(steps, fired, dial)
   if settings.size > controller.slots { fail Refusal.too_few_slots(settings.size) }
 
   // Without this step the proof of the holds only just passes.
@@ -141,7 +149,7 @@ export fn fit(schedule: Schedule, controller: Controller) -> Program fails Refus
     a_sound_setting_keeps_shape(setting, steps, dial)
   }
 
-  comparison = timing.compare(steps, settings, controller)
+  comparison = timing.compare(steps, fired, settings, controller)
   Program {
     scale: controller.scale,
     settings,
@@ -161,10 +169,11 @@ spec fn is_due(refusal: Refusal, steps: [Step], controller: Controller) -> Bool 
       steps.get(number - 1) is some(step) and step.hold_minutes > controller.max_minutes
     :ramp_too_slow(number) => steps.get(number - 1) is some(step)
       and (steps.size > controller.slots or rules.is_too_slow(step, controller))
+    :cone_too_slow(number) | :cone_not_the_peak(number) => steps.get(number - 1)?.cone is not none
   }
 }
 
-fn settings_for(steps: [Step], dial: Dial) -> List<Setting> {
+fn settings_for(written: [Step], steps: [Step], dial: Dial) -> List<Setting> {
   proved require every at in 1..steps.size { steps[at].from == steps[at - 1].to }
   proved require every step in steps { dial.reaches(step.from) and dial.reaches(step.to) }
   claim if fails Refusal(refusal) { is_due(refusal, steps, dial.controller) }
@@ -175,7 +184,7 @@ fn settings_for(steps: [Step], dial: Dial) -> List<Setting> {
     every setting in result { is_sound(setting, steps, dial) }
   }
 
-  joins = combine.choose_joins(steps, dial)
+  joins = combine.choose_joins(written, steps, dial)
   var settings = List<Setting>(), first = 0
   for end in 1..steps.size + 1 {
     invariant 0 <= first < end and (end <= steps.size or first == steps.size)

@@ -1,4 +1,4 @@
-import ./kilns { celsius_kiln, fahrenheit_kiln, timed_kiln }
+import ./kilns { celsius_kiln, fahrenheit_kiln, slow_kiln, timed_kiln }
 import ./reader { parse }
 
 // Writes each setting as "ramp to hold".
@@ -122,6 +122,8 @@ test Refusal.message {
   :temperature_out_of_range(2) => "step 2's temperature is outside this kiln's range"
   :hold_too_long(3)            => "step 3's hold is too long for this controller"
   :ramp_too_slow(4)            => "step 4's ramp is too slow for this controller"
+  :cone_too_slow(5)            => "step 5's rate on this controller is too slow for the chart of cones"
+  :cone_not_the_peak(6)        => "step 6's cone, as this controller sets it, is no longer above every other temperature"
 }
 
 test "a schedule that can just fit isn't refused, however many slots it takes" {
@@ -142,4 +144,62 @@ test "a schedule that can just fit isn't refused, however many slots it takes" {
   expect fit(schedule, Controller { ..celsius_kiln, slots: u16(slots - 1) }) fails :too_few_slots(
     slots
   )
+}
+
+test "a cone is set at the chart's temperature for its set rate, rounded down" {
+  expect settings("150C/h to cone 6, hold 10", celsius_kiln) == "150/h 1243 10"
+  expect settings("150C/h to cone 6, hold 10", slow_kiln) == "100/h 1231 10"
+  expect settings("107.9F/h to cone 6", celsius_kiln) == "59/h 1221 0"
+  expect settings("60C/h to cone 6", fahrenheit_kiln) == "108/h 2231 0"
+  expect settings("9999C/h to cone 6", Controller { ..fahrenheit_kiln, max_rate: 65_535 })
+    == "17998/h 2269 0"
+}
+
+test "a cone's time is that of the degrees that are keyed in, rounded up" {
+  expect settings("1h to 600C, 100F/h to cone 6", timed_kiln) == "60m 600 0; 674m 1217 0"
+  expect settings("2h to 1169.5C, 15/h to cone 6", timed_kiln) == "120m 1170 0; 60m 1185 0"
+  expect settings("2h to 1184.5C, 15/h to cone 6", timed_kiln) == "120m 1185 0; 1m 1185 0"
+  expect fit(parse("15C/h to cone 6"), Controller {
+    ..timed_kiln,
+    max_minutes: 4659,
+  }) fails :ramp_too_slow(1)
+}
+
+test "the kiln's maximum applies to a cone as it's set" {
+  schedule = parse("100C/h to 1000, 150C/h to cone 6")
+  expect fit(schedule, Controller { ..slow_kiln, max_temperature: 1231 }).settings[1].to == 1231
+  expect fit(schedule, Controller {
+    ..slow_kiln,
+    max_temperature: 1230,
+  }) fails :temperature_out_of_range(2)
+}
+
+test "a kiln is refused if its cone would no longer be the peak" {
+  (text, step) = each(
+    ("100C/h to 1231, 150C/h to cone 6", 2),
+    ("150C/h to cone 6, cool to 1235", 1),
+    ("from 1231C, cool to 900, 150/h to cone 6", 2),
+  )
+
+  expect fit(parse(text), celsius_kiln).settings[step - 1].to == 1243
+  expect fit(parse(text), slow_kiln) fails :cone_not_the_peak(step)
+}
+
+test "rounding a cone down may be enough for that" {
+  expect fit(parse("200F/h to 2231, 108 to cone 6"), fahrenheit_kiln) fails :cone_not_the_peak(2)
+  expect settings("200F/h to 2230, 108 to cone 6", fahrenheit_kiln) == "200/h 2230 0; 108/h 2231 0"
+}
+
+test "a kiln is refused if its top rate is too slow for the chart" {
+  (number, max_rate) = each(("022", 50), ("020", 59), ("6", 14), ("6", 0))
+  kiln = Controller { ..celsius_kiln, max_rate: u16(max_rate) }
+  expect fit(parse("60C/h to cone {number}"), kiln) fails :cone_too_slow(1)
+}
+
+test "the step after a cone starts where that's set, and keeps its rate or its time" {
+  (cooling, set) =
+    each(("50/h to 1111", "50/h"), ("2h to 1111", "60/h"), ("at least 119 min to 1111", "60/h"))
+  expect settings("150C/h to cone 6, {cooling}", slow_kiln) == "100/h 1231 0; {set} 1111 0"
+  expect settings("150C/h to cone 6, 60/h to 1111", Controller { ..slow_kiln, ramp_unit: :minutes })
+    == "727m 1231 0; 120m 1111 0"
 }

@@ -93,7 +93,7 @@ fn Reader.cone_temperature(self, cone: Cone, ramp: RampWords, target: Written) -
 }
 
 fn read_chart(cone: Cone, rate: Rate, written: Written) -> Temperature {
-  cone.temperature(rate) else fail written.span.unreadable(:too_slow_for_the_cone)
+  cone.temperature(rate.ticks_per_hour()) else fail written.span.unreadable(:too_slow_for_the_cone)
 }
 
 // Potters' cones run from 022 to 01, and then from 1 to 14. But "cool to 10" means a cold studio.
@@ -292,7 +292,7 @@ fn Reader.readings(self, written: Written) -> [Temperature; 2] {
 // A cone names no scale, so its step was written in its rate's, and not in the chart's.
 fn Reader.last_scale(self) -> Scale {
   last = @schedule.steps.last() else return @schedule.start.scale
-  if last.cone is not none and last.pace is :rate(rate) { rate.scale } else { last.to.scale }
+  last.cone_rate()?.scale else last.to.scale
 }
 
 // People round, most of all between scales, so this allows a Celsius degree or one percent.

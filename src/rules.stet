@@ -262,6 +262,9 @@ pub spec fn is_true_of(
   is_combined = setting.first_step < setting.last_step
   is_over =
     pace_rise(step) * 60 > rise(100 * controller.max_rate, controller.scale) * pace_minutes(step)
+  is_after_lower_cone = step.pace is :rate(_)
+    and heat(100 * (setting.from + 1), controller.scale) <= written_heat(step.from)
+    and difference.set_seconds < difference.written_seconds
   stands_for(setting, at)
     and difference.written_seconds == written_seconds(steps, at)
     and difference.set_seconds == set_seconds(setting, steps, at)
@@ -269,7 +272,9 @@ pub spec fn is_true_of(
     and match difference.cause {
       :combined => is_combined
       :over_max_rate => not is_combined and is_over
-      :rounded => not is_combined and (step.pace is :full_speed or not is_over)
+      :cone_is_lower => not is_combined and not is_over and is_after_lower_cone
+      :rounded =>
+        not is_combined and (step.pace is :full_speed or not is_over) and not is_after_lower_cone
     }
 }
 

@@ -3,7 +3,7 @@
 import ./rules
 import ./schedule { Step }
 import ./speed { Speed, add_milliseconds, distance_of }
-import ./units { Temperature }
+import ./units { Rate, Temperature }
 
 pub data Timing {
   slowest: Speed,
@@ -14,8 +14,8 @@ pub data Timing {
   milliseconds: Int,
 } where milliseconds > 0
 
-// A run at full speed has no timing.
-pub data Run { from: Temperature, to: Temperature, timing: Timing? }
+// A run at full speed has no timing. One that ends at a cone has the rate that was written for it.
+pub data Run { from: Temperature, to: Temperature, timing: Timing?, cone_rate: Rate? }
 
 pub fn Run.of(step: Step) -> Run {
   timing = Speed.of(step).map(speed => Timing {
@@ -25,7 +25,7 @@ pub fn Run.of(step: Step) -> Run {
     milliseconds: speed.milliseconds_for(distance_of(step)),
   })
 
-  Run { from: step.from, to: step.to, timing }
+  Run { from: step.from, to: step.to, timing, cone_rate: step.cone_rate() }
 }
 
 // Whether one ramp could stand for both steps, however unlike their rates are. It would lose a hold
@@ -91,7 +91,7 @@ pub fn Run.then(self, step: Step) -> Run {
   require (@timing is none) == (step.pace is :full_speed)
 
   timing = if (@timing, Run.of(step).timing) is (some(a), some(b)) { a.plus(b) } else { none }
-  Run { from: @from, to: step.to, timing }
+  Run { from: @from, to: step.to, timing, cone_rate: step.cone_rate() }
 }
 
 fn Timing.plus(self, other: Timing) -> Timing {

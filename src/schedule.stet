@@ -32,6 +32,11 @@ pub data Step {
 
 pub fn Step.is_heating(self) -> Bool { @to.ticks() > @from.ticks() }
 
+// Returns the rate that's written for a cone, or none if this step doesn't fire to one.
+pub fn Step.cone_rate(self) -> Rate? {
+  if @cone is not none and @pace is :rate(rate) { rate } else { none }
+}
+
 pub type Schedule {
   pub readonly start: Temperature,
   pub readonly steps: List<Step>,
@@ -68,7 +73,9 @@ pub fn Schedule.keeps_cone_the_peak(self, to: Temperature, cone: Cone?) -> Bool 
 pub fn Schedule.add_ramp(edit self, to: Temperature, pace: Pace, is_maximum: Bool, cone: Cone?) {
   require to.ticks() != @temperature().ticks(), not (is_maximum and pace is :full_speed)
   require @keeps_cone_the_peak(to, cone)
-  require if cone is some(named) { pace is :rate(rate) and named.temperature(rate) == to }
+  require if cone is some(named) {
+    pace is :rate(rate) and named.temperature(rate.ticks_per_hour()) == to
+  }
 
   @steps.push(Step { from: @temperature(), to, pace, is_maximum, hold_minutes: 0, cone })
   if cone is not none { @cone_at = @steps.size - 1 }

@@ -11,6 +11,7 @@ pub table Cause | phrase: Str {
   rounded       | "rounded for the controller"
   over_max_rate | "slowed to the controller's top rate"
   combined      | "combined with another step"
+  cone_is_lower | "the cone's temperature is lower"
 }
 
 // A step whose ramp won't take the time that was written, to the nearest second.
@@ -23,7 +24,13 @@ pub data Comparison {
   set_milliseconds: Int = 0,
 }
 
-pub fn compare(steps: [Step], settings: [Setting], controller: Controller) -> Comparison {
+// `fired` has the same steps, with any cone at the temperature that it's set to.
+pub fn compare(
+  steps: [Step],
+  fired: [Step],
+  settings: [Setting],
+  controller: Controller,
+) -> Comparison {
   proved require rules.covers(settings, steps.size)
   proved require every setting in settings {
     1 <= setting.first_step <= setting.last_step <= steps.size
@@ -40,7 +47,7 @@ pub fn compare(steps: [Step], settings: [Setting], controller: Controller) -> Co
   var comparison = Comparison {}
   for done, setting in settings {
     first = setting.first_step - 1
-    whole = Distance((steps[setting.last_step - 1].to.ticks() - steps[first].from.ticks()).abs())
+    whole = Distance((fired[setting.last_step - 1].to.ticks() - fired[first].from.ticks()).abs())
     for at in first..setting.last_step {
       invariant every earlier in settings[..done] {
         rules.is_reported(earlier, steps, comparison.differences)
@@ -58,7 +65,7 @@ pub fn compare(steps: [Step], settings: [Setting], controller: Controller) -> Co
 
       step = steps[at]
       written = written_milliseconds(step)
-      set = share_of_milliseconds(setting, distance_of(step), whole)
+      set = share_of_milliseconds(setting, distance_of(fired[at]), whole)
       prove seconds(written) == rules.written_seconds(steps, at)
       prove seconds(set) == rules.set_seconds(setting, steps, at)
       comparison.add_time(written + step.hold_minutes * 60_000, set)
@@ -67,7 +74,7 @@ pub fn compare(steps: [Step], settings: [Setting], controller: Controller) -> Co
           step: at + 1,
           written_seconds: seconds(written),
           set_seconds: seconds(set),
-          cause: cause(setting, step, controller),
+          cause: cause(setting, step, fired[at], set < written, controller),
         })
 
         prove rules.is_true_of(
@@ -110,9 +117,19 @@ fn share_of_milliseconds(setting: Setting, part: Distance, whole: Distance) -> I
   }
 }
 
-fn cause(setting: Setting, step: Step, controller: Controller) -> Cause {
+fn cause(
+  setting: Setting,
+  step: Step,
+  fired: Step,
+  is_shorter: Bool,
+  controller: Controller,
+) -> Cause {
   if setting.first_step < setting.last_step { return :combined }
   top_rate = Int(controller.max_rate) * controller.scale.ticks_per_degree()
-  is_over = Speed.of(step) is some(speed) and speed.ticks * 60 > top_rate * speed.minutes
-  if is_over { :over_max_rate } else { :rounded }
+  is_over = Speed.of(fired) is some(speed) and speed.ticks * 60 > top_rate * speed.minutes
+  if is_over { return :over_max_rate }
+
+  // Only a cone's set rate can have a step start lower than rounding down would.
+  starts_lower = setting.from < step.from.degrees_at_most(controller.scale)
+  if starts_lower and step.pace is :rate(_) and is_shorter { :cone_is_lower } else { :rounded }
 }

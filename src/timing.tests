@@ -1,4 +1,4 @@
-import ./kilns { celsius_kiln, fahrenheit_kiln, timed_kiln }
+import ./kilns { celsius_kiln, fahrenheit_kiln, slow_kiln, timed_kiln }
 import ./program { fit }
 import ./reader { parse }
 
@@ -48,4 +48,26 @@ test "rounding to seconds doesn't build up in the totals" {
   // Each step takes 0.6 seconds.
   text = "60C/h to 20.01, 60 to 20.02, 60 to 20.03, 60 to 20.04, 60 to 20.05"
   expect fit(parse(text), celsius_kiln).written_seconds == 3
+}
+
+// Returns the causes for the steps that follow a cone, which is set at 1231C instead of 1243C.
+fn causes_after_a_cone(cooling: Str) -> List<Cause> {
+  kiln = Controller { ..slow_kiln, slots: 2 }
+  differences("150C/h to cone 6, {cooling}", kiln)[1..].map(difference => difference.3)
+}
+
+test causes_after_a_cone {
+  "50/h to 1100"               => [:cone_is_lower]
+  "50/h to 1100, 50/h to 1000" => [:combined]
+  "101/h to 1100"              => [:over_max_rate]
+  "2.4/h to 1000"              => [:rounded]
+  "2h to 1111"                 => []
+  "2h to 1100"                 => [:rounded]
+  "80 min to 1100"             => [:rounded]
+  "cool to 1100"               => []
+}
+
+test "a cone that's only rounded down isn't said to be lower" {
+  expect differences("108F/h to cone 6, 100 to 2131", fahrenheit_kiln)
+    == [(1, 72_120, 72_100, :rounded), (2, 3622, 3600, :rounded)]
 }

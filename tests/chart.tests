@@ -68,7 +68,7 @@ test "the library has the same cones, in order" {
 test "it reads the chart the same way at every half degree an hour, in either scale" {
   (cone, scale) = (each(Cone.all), each(Scale.all))
   for halves in 1..600 {
-    found = cone.temperature(Rate { hundredths_per_hour: 50 * halves, scale })
+    found = cone.temperature(Rate { hundredths_per_hour: 50 * halves, scale }.ticks_per_hour())
     expect found.map(celsius_of) == reading(cone.number(), F64(halves) / 2.0 * degree_of(scale))
   }
 }

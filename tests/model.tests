@@ -351,6 +351,8 @@ test "the draws reach every refusal, every cause, and a fit that's right at each
         :hold_too_long(_) => "long hold"
         :ramp_too_slow(_) => "slow ramp in {controller.ramp_unit}"
         :too_few_slots(_) => "slots"
+        :cone_too_slow(_) => "slow cone"
+        :cone_not_the_peak(_) => "low cone"
       })
 
       continue
