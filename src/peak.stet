@@ -1,9 +1,28 @@
 // Sets a cone's temperature for the rate at which a controller will really heat it.
 
-import ./controller { Controller }
+import ./cone { Cone }
+import ./controller { Controller, Degrees }
 import ./program { Refusal }
 import ./schedule { Schedule, Step }
 import ./units { Temperature }
+
+// A cone that's set cooler than it was written, because its ramp is slower. Both temperatures are
+// rounded down into the controller's scale.
+pub data LoweredCone {
+  cone: Cone,
+  written_degrees: Degrees,
+  set_degrees: Degrees,
+  degrees_per_hour: u16,
+}
+
+pub fn LoweredCone.of(schedule: Schedule, controller: Controller) -> LoweredCone? {
+  step = schedule.steps[try schedule.cone_at]
+  written_degrees = step.to.degrees_at_most(controller.scale)
+  set_degrees = (try set_temperature(step, controller)).degrees_at_most(controller.scale)
+  if set_degrees == written_degrees { return none }
+  degrees_per_hour = controller.cone_rate(try step.cone_rate())
+  LoweredCone { cone: try step.cone, written_degrees, set_degrees, degrees_per_hour }
+}
 
 // Returns the steps as this controller will fire them. A cone's step ends at the whole degree that
 // it's set to, and the next step starts from there. Nothing else changes.

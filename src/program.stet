@@ -2,7 +2,7 @@
 
 import ./combine
 import ./controller { Controller, Dial }
-import ./peak
+import ./peak { LoweredCone }
 import ./rules
 import ./run { can_follow }
 import ./schedule { Schedule, Step }
@@ -19,6 +19,7 @@ pub data Program {
   // The length of the whole firing, apart from any ramps at full speed.
   written_seconds: Int,
   set_seconds: Int,
+  lowered_cone: LoweredCone? = none,
 }
 
 // Why a schedule doesn't fit a controller.
@@ -156,6 +157,7 @@ export fn fit(schedule: Schedule, controller: Controller) -> Program fails Refus
     differences: comparison.differences,
     written_seconds: timing.seconds(comparison.written_milliseconds),
     set_seconds: timing.seconds(comparison.set_milliseconds),
+    lowered_cone: LoweredCone.of(schedule, controller),
   }
 }
 

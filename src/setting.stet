@@ -1,5 +1,6 @@
 // What to key into one of a controller's slots.
 
+import ./cone { Cone }
 import ./controller { Degrees, Dial, Ramp }
 import ./rules
 import ./run { Run, can_follow }
@@ -20,6 +21,9 @@ pub data Setting {
   ramp: Ramp,
   to: Degrees,
   hold_minutes: Minutes,
+
+  // The cone that it fires to, if any.
+  cone: Cone? = none,
 }
 
 // Returns the one setting that stands for steps[first..end], or none if its ramp is too slow.
@@ -76,6 +80,7 @@ pub fn Setting.of(dial: Dial, steps: [Step], first: Size, end: Size, number: Siz
     ramp,
     to,
     hold_minutes: steps[end - 1].hold_minutes,
+    cone: steps[end - 1].cone,
   }
 }
 

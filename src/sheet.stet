@@ -1,10 +1,12 @@
 // Writes a program out for the member who will key it in.
 
+import ./peak { LoweredCone }
 import ./program { Program }
 import ./setting { Setting }
 import ./timing { Difference }
 
-// Returns a line for each setting, then one for each timing difference, and then the total time.
+// Returns a line for each setting, one for a cone that was lowered, one for each timing difference,
+// and then the total time.
 export fn write_sheet(program: Program) -> Text {
   var sheet = ""
   if program.settings.first() is some(first) {
@@ -13,6 +15,10 @@ export fn write_sheet(program: Program) -> Text {
 
   for setting in program.settings { sheet.add("{setting_line(setting, program.scale.symbol)}\n") }
   sheet.add("\n")
+  if program.lowered_cone is some(lowered) {
+    sheet.add("{cone_line(lowered, program.scale.symbol)}\n")
+  }
+
   for difference in program.differences { sheet.add("{difference_line(difference)}\n") }
   sheet.add("{total_line(program)}\n")
   sheet
@@ -25,12 +31,20 @@ fn setting_line(setting: Setting, symbol: Str) -> Text {
     :full_speed => "full speed"
   }
 
-  var line = "{setting.number}. {ramp} to {setting.to}{symbol}, hold {setting.hold_minutes} min"
+  var line = "{setting.number}. {ramp} to {setting.to}{symbol}"
+  if setting.cone is some(cone) { line.add(" (cone {cone.number()})") }
+  line.add(", hold {setting.hold_minutes} min")
   if setting.first_step < setting.last_step {
     line.add(" (steps {setting.first_step} to {setting.last_step})")
   }
 
   line
+}
+
+fn cone_line(lowered: LoweredCone, symbol: Str) -> Text {
+  degrees = "{lowered.set_degrees}{symbol} instead of {lowered.written_degrees}{symbol}"
+  rate = "{lowered.degrees_per_hour}{symbol}/h"
+  "Cone {lowered.cone.number()} is set at {degrees}: its ramp goes at {rate}."
 }
 
 fn difference_line(difference: Difference) -> Text {

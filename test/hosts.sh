@@ -51,6 +51,17 @@ check front-loader '1.4 hours to 600C
 2.3 hours to 1000C' 1 \
   "Can't read \"1.4\" on line 1: this looks like a list number: put a space after its stop, or write a time like 1:30."
 
+check front-loader '100C/h to 600, 100F/h to Δ6' 0 "Start at 20C
+1. 348 min to 600C, hold 0 min
+2. 674 min to 1217C (cone 6), hold 0 min
+
+Cone 6 is set at 1217C instead of 1218C: its ramp goes at 55C/h.
+Step 2's ramp takes 11h 14m instead of 11h 7m 26s: rounded for the controller.
+The firing takes 17h 2m instead of 16h 55m 26s."
+
+check front-loader '60C/h to 06' 1 \
+  "Can't read \"06\" on line 1: write \"cone\" before a cone's number, or give a temperature with C or F."
+
 # No control character reaches the terminal, whether it's a lone byte or in UTF-8.
 unknown="Can't read \" \" on line 1: this character isn't understood."
 for code in $(seq 1 8) 11 12 $(seq 14 31) $(seq 127 159); do

@@ -1,6 +1,8 @@
 // Reads a sheet as the member who keys it in would, going only by what's printed on it.
 
+import /src/cone { Cone }
 import /src/controller { Degrees, Ramp }
+import /src/peak { LoweredCone }
 import /src/program { Program }
 import /src/schedule { Minutes }
 import /src/setting { Setting }
@@ -25,6 +27,7 @@ pub fn read_sheet(sheet: Str) -> Program {
     settings.push(setting)
   }
 
+  lowered_cone = page.lowered_cone(symbol)
   var differences = List<Difference>()
   while page.skip("Step ") { differences.push(page.difference()) }
 
@@ -39,7 +42,7 @@ pub fn read_sheet(sheet: Str) -> Program {
 
   if settings.any(each => each.ramp is :full_speed) { page.pass(", plus the time at full speed") }
   expect page.rest == ".\n"
-  Program { scale, settings, differences, written_seconds, set_seconds }
+  Program { scale, settings, differences, written_seconds, set_seconds, lowered_cone }
 }
 
 fn Page.setting(edit self, symbol: Str, from: Degrees, first_step: Size) -> Setting {
@@ -48,7 +51,14 @@ fn Page.setting(edit self, symbol: Str, from: Degrees, first_step: Size) -> Sett
   ramp = @ramp(symbol)
   @pass(" to ")
   to = Degrees(@number())
-  @pass("{symbol}, hold ")
+  @pass(symbol)
+  var cone: Cone? = none
+  if @skip(" (cone ") {
+    cone = @cone()
+    @pass(")")
+  }
+
+  @pass(", hold ")
   hold_minutes = Minutes(@number())
   @pass(" min")
 
@@ -60,7 +70,28 @@ fn Page.setting(edit self, symbol: Str, from: Degrees, first_step: Size) -> Sett
   }
 
   @pass("\n")
-  Setting { number, first_step, last_step, from, ramp, to, hold_minutes }
+  Setting { number, first_step, last_step, from, ramp, to, hold_minutes, cone }
+}
+
+fn Page.cone(edit self) -> Cone {
+  size = @rest.bytes.skip(0, in_a_number)
+  cone =
+    Cone.from_name("cone_{@rest[..size]}") else panic("the sheet should have a cone at: {@rest}")
+  @rest = @rest[size..]
+  cone
+}
+
+fn Page.lowered_cone(edit self, symbol: Str) -> LoweredCone? {
+  if not @skip("Cone ") { return none }
+  cone = @cone()
+  @pass(" is set at ")
+  set_degrees = Degrees(@number())
+  @pass("{symbol} instead of ")
+  written_degrees = Degrees(@number())
+  @pass("{symbol}: its ramp goes at ")
+  degrees_per_hour = u16(@number())
+  @pass("{symbol}/h.\n")
+  LoweredCone { cone, written_degrees, set_degrees, degrees_per_hour }
 }
 
 fn Page.ramp(edit self, symbol: Str) -> Ramp {
@@ -81,6 +112,8 @@ fn Page.difference(edit self) -> Difference {
     :combined
   } else if @skip(": slowed to the controller's top rate.\n") {
     :over_max_rate
+  } else if @skip(": the cone's temperature is lower.\n") {
+    :cone_is_lower
   } else {
     @pass(": rounded for the controller.\n")
     :rounded

@@ -1,13 +1,14 @@
 // Takes members' schedules all the way to the sheets for the studio's kilns.
 
 import /src/controller { Controller }
-import /src/kilns { celsius_kiln, fahrenheit_kiln }
+import /src/kilns { celsius_kiln, fahrenheit_kiln, slow_kiln, timed_kiln }
 import /src/program { fit }
 import /src/reader { parse }
 import /src/sheet { write_sheet }
 
 const stoneware_kiln = Controller { ..celsius_kiln, max_temperature: 1320 }
 const top_loader = Controller { ..fahrenheit_kiln, max_rate: 1799 }
+const front_loader = Controller { ..timed_kiln, slots: 4, max_rate: 400 }
 
 fn sheet(text: Str, kiln: Controller = stoneware_kiln) -> Text {
   write_sheet(fit(parse(text), kiln))
@@ -51,6 +52,87 @@ test "nine steps fit the top-loader's eight slots" {
     Step 1's ramp takes 1h 14m 43s instead of 1h 19m 12s: combined with another step.
     Step 2's ramp takes 1h 53m 12s instead of 1h 49m 5s: combined with another step.
     The firing takes 13h 54m 2s instead of 13h 54m 24s, plus the time at full speed.
+
+    """
+}
+
+test "the sheet names a cone after its temperature" {
+  end = each(
+    "cone 6, hold 10",
+    "Cone6, hold 10",
+    "^6, hold 10",
+    "Δ6, hold 10",
+    "cone 6, hold at cone 6 for 10 minutes",
+  )
+
+  expect sheet("100C/h to 600, 150 to 1100, 60 to {end}") == """
+    Start at 20C
+    1. 100C/h to 600C, hold 0 min
+    2. 150C/h to 1100C, hold 0 min
+    3. 60C/h to 1222C (cone 6), hold 10 min
+
+    The firing takes 11h 20m, as written.
+
+    """
+}
+
+test "a cone's temperature depends on its rate" {
+  (text, setting, time) = each(
+    ("100C/h to cone 6", "100C/h to 1231C (cone 6)", "12h 6m 36s"),
+    ("100C/h to cone 06", "100C/h to 1004C (cone 06)", "9h 50m 24s"),
+    ("to cone 04 at 300C/h", "300C/h to 1077C (cone 04)", "3h 31m 24s"),
+    ("30C/h to cone 10", "30C/h to 1262C (cone 10)", "41h 24m"),
+    ("15C/h to cone 1", "15C/h to 1109C (cone 1)", "72h 36m"),
+    ("60C/h to cone 022", "60C/h to 586C (cone 022)", "9h 26m"),
+  )
+
+  expect sheet(text)
+    == "Start at 20C\n1. {setting}, hold 0 min\n\nThe firing takes {time}, as written.\n"
+}
+
+test "a cone is rounded down into Fahrenheit like any peak" {
+  expect sheet("200F/h to 2000, 108 to cone 6, hold 10, cool to 2100, hold 30", top_loader) == """
+    Start at 68F
+    1. 200F/h to 2000F, hold 0 min
+    2. 108F/h to 2231F (cone 6), hold 10 min
+    3. full speed to 2100F, hold 30 min
+
+    Step 2's ramp takes 2h 8m 20s instead of 2h 8m 40s: rounded for the controller.
+    The firing takes 12h 27m 56s instead of 12h 28m 16s, plus the time at full speed.
+
+    """
+}
+
+test "a slow kiln lowers a cone, and the sheet says so" {
+  text = "100C/h to 1000, 150C/h to cone 6, hold 10, cool 50C/h to 1100"
+  expect sheet(text, slow_kiln) == """
+    Start at 20C
+    1. 100C/h to 1000C, hold 0 min
+    2. 100C/h to 1231C (cone 6), hold 10 min
+    3. 50C/h to 1100C, hold 0 min
+
+    Cone 6 is set at 1231C instead of 1243C: its ramp goes at 100C/h.
+    Step 2's ramp takes 2h 18m 36s instead of 1h 37m 12s: slowed to the controller's top rate.
+    Step 3's ramp takes 2h 37m 12s instead of 2h 51m 36s: the cone's temperature is lower.
+    The firing takes 14h 53m 48s instead of 14h 26m 48s.
+
+    """
+
+  expect sheet(text, Controller {
+    ..slow_kiln,
+    max_temperature: 1230,
+  }) fails program.Refusal.temperature_out_of_range(2)
+}
+
+test "so may rounding its rate, even if that's keyed in as a time" {
+  expect sheet("100C/h to 600, 100F/h to cone 6", front_loader) == """
+    Start at 20C
+    1. 348 min to 600C, hold 0 min
+    2. 674 min to 1217C (cone 6), hold 0 min
+
+    Cone 6 is set at 1217C instead of 1218C: its ramp goes at 55C/h.
+    Step 2's ramp takes 11h 14m instead of 11h 7m 26s: rounded for the controller.
+    The firing takes 17h 2m instead of 16h 55m 26s.
 
     """
 }

@@ -98,11 +98,41 @@ static void test_refusal(void) {
   firing_drop_Schedule(&schedule.ok);
 }
 
+static void test_cones(void) {
+  firing_ScheduleOrUnreadable schedule = parse("150C/h to 600, 150 to cone 06");
+  firing_StepSlice steps = firing_Schedule_list_steps(&schedule.ok);
+  EXPECT(!steps.data[0].cone.is_some && steps.data[1].cone.is_some);
+  EXPECT(steps.data[1].cone.value == firing_Cone_cone_06 && steps.data[1].to.hundredths == 101300);
+
+  firing_Controller slow = one_slot;
+  slow.slots = 2;
+  slow.max_rate = 108;
+  firing_ProgramOrRefusal program = firing_fit(&schedule.ok, &slow);
+  const firing_Setting *settings = program.ok.settings.data;
+  EXPECT(!settings[0].cone.is_some && settings[1].cone.is_some);
+  EXPECT(settings[1].cone.value == firing_Cone_cone_06 && settings[1].to == 1828);
+
+  const firing_LoweredCone *lowered = &program.ok.lowered_cone.value;
+  EXPECT(program.ok.lowered_cone.is_some && lowered->degrees_per_hour == 108);
+  EXPECT(lowered->written_degrees == 1855 && lowered->set_degrees == 1828);
+  firing_drop_Program(&program.ok);
+  firing_drop_Schedule(&schedule.ok);
+
+  firing_Str cool = firing_Cone_number(firing_Cone_cone_06), hot = firing_Cone_number(firing_Cone_cone_6);
+  EXPECT(is_text(cool.data, cool.size, "06") && is_text(hot.data, hot.size, "6"));
+}
+
+// A caller may have stored these, so new cases go after them.
+_Static_assert(firing_Problem_may_be_a_cone == 22 && firing_Problem_list_number == 23, "a problem moved");
+_Static_assert(firing_Refusal_ramp_too_slow == 3, "a refusal moved");
+_Static_assert(firing_Cause_combined == 2, "a cause moved");
+
 int main(void) {
   test_conversions();
   test_steps();
   test_program();
   test_unreadable_text();
   test_refusal();
+  test_cones();
   puts("The C tests passed.");
 }
