@@ -20,11 +20,16 @@ pub fn choose_joins(steps: [Step], fired: [Step], dial: Dial) -> List<Bool> {
   slots = Int(dial.controller.slots)
   if steps.size <= slots { return List.filled(steps.size, false) }
 
+  // A ramp that's too slow for a slot of its own can only fit by going at a cone's rate.
+  too_slow = fired.find_where(step => dial.ramp(Run.of(step)) is none)
+
   // A wider spread never needs more slots, so halving finds the narrowest that fits.
   var narrowest = 0, widest = Int(dial.controller.similar_percent)
   while narrowest < widest {
     spread = (narrowest + widest) / 2
-    if slots_used(join_within(steps, fired, dial, spread)) <= slots {
+    tried = join_within(steps, fired, dial, spread)
+    is_left_alone = too_slow is some(at) and tried.get(at + 1) is not some(true)
+    if slots_used(tried) <= slots and not is_left_alone {
       widest = spread
     } else {
       narrowest = spread + 1
@@ -33,7 +38,7 @@ pub fn choose_joins(steps: [Step], fired: [Step], dial: Dial) -> List<Bool> {
 
   var joins = join_within(steps, fired, dial, widest)
   spec before = joins
-  use_spare_slots(edit joins, steps, slots)
+  use_spare_slots(edit joins, steps, fired, dial)
   prove every a in 0..steps.size {
     every b in a + 1..steps.size {
       if share_a_slot(joins, a, b) { share_a_slot(before, a, b) }
@@ -64,7 +69,8 @@ pub spec fn are_similar(joins: [Bool], steps: [Step], percent: Int) -> Bool {
 }
 
 // Makes each run as long as it can be. Any part of a run could be a run itself, so no other choice
-// uses fewer slots.
+// uses fewer slots. But the start of a cone's run may be too slow without the cone, so a run that
+// can reach the cone carries on to it.
 fn join_within(steps: [Step], fired: [Step], dial: Dial, spread: Int) -> List<Bool> {
   spec percent = dial.controller.similar_percent
   proved require spread <= percent
@@ -73,7 +79,8 @@ fn join_within(steps: [Step], fired: [Step], dial: Dial, spread: Int) -> List<Bo
 
   var joins = List.filled(steps.size, false)
   var run = Run.of(steps.first() else return joins), fired_run = Run.of(fired[0])
-  spec var first = 0  // Where the run began.
+  var first = 0  // Where the run began.
+  cone_run = longest_cone_run(fired, dial, spread)
   for at in 1..steps.size {
     invariant 0 <= first < at and joins.size == steps.size and not joins[first]
     invariant every later in at..steps.size { not joins[later] }
@@ -91,7 +98,8 @@ fn join_within(steps: [Step], fired: [Step], dial: Dial, spread: Int) -> List<Bo
         a_longer_run_spans(shorter, steps[at], steps[each])
       }
 
-      joins[at] = run.spread() <= spread and dial.ramp(fired_run) is not none
+      reaches_cone = cone_run is some(cone) and cone.first <= first and at <= cone.last
+      joins[at] = run.spread() <= spread and (reaches_cone or dial.ramp(fired_run) is not none)
       prove every a in first..at {
         if joins[at] { rules.are_similar(steps[a], steps[at], percent) }
       } by {
@@ -101,18 +109,33 @@ fn join_within(steps: [Step], fired: [Step], dial: Dial, spread: Int) -> List<Bo
 
     if not joins[at] {
       (run, fired_run) = (Run.of(steps[at]), Run.of(fired[at]))
-      spec first = at
+      first = at
     }
   }
 
   joins
 }
 
+data ConeRun { first: Size, last: Size }
+
+// Returns the indexes of the steps that could share a cone's slot, if there's a cone.
+fn longest_cone_run(fired: [Step], dial: Dial, spread: Int) -> ConeRun? {
+  last = try fired.find_where(step => step.cone is not none)
+  var run = Run.of(fired[last]), first = last
+  while first > 0 and can_follow(fired[first - 1], fired[first]) {
+    run = run.after(fired[first - 1])
+    if run.spread() > spread or dial.ramp(run) is none { break }
+    first -= 1
+  }
+
+  ConeRun { first, last }
+}
+
 data Join { at: Size, spread: Int }
 
 // Parts the neighbors whose rates differ most, until every slot or every step is used. In a tie the
 // earlier are parted, since pots are most fragile early in a firing.
-fn use_spare_slots(edit joins: List<Bool>, steps: [Step], slots: Size) {
+fn use_spare_slots(edit joins: List<Bool>, steps: [Step], fired: [Step], dial: Dial) {
   proved require are_allowed(joins, steps)
   claim are_allowed(joins, steps)
   claim every at in 0..joins.size {
@@ -120,14 +143,19 @@ fn use_spare_slots(edit joins: List<Bool>, steps: [Step], slots: Size) {
   }
 
   var joined = List<Join>()
+  var run = Run.of(fired.first() else return)
   for at in 1..joins.size {
-    if joins[at] {
+    // The start of a cone's run may be too slow to have a slot of its own.
+    if joins[at] and dial.ramp(run) is not none {
       joined.push(Join { at, spread: Run.of(steps[at - 1]).then(steps[at]).spread() })
     }
+
+    run = if joins[at] { run.then(fired[at]) } else { Run.of(fired[at]) }
   }
 
   joined.sort_with((a, b) => a.spread > b.spread)
-  for join in joined.first_items(max(slots - slots_used(joins), 0)) { joins[join.at] = false }
+  spare = max(Int(dial.controller.slots) - slots_used(joins), 0)
+  for join in joined.first_items(spare) { joins[join.at] = false }
 }
 
 fn slots_used(joins: [Bool]) -> Size { joins.count(is_joined => not is_joined) }

@@ -203,3 +203,40 @@ test "the step after a cone starts where that's set, and keeps its rate or its t
   expect settings("150C/h to cone 6, 60/h to 1111", Controller { ..slow_kiln, ramp_unit: :minutes })
     == "727m 1231 0; 120m 1111 0"
 }
+
+test "a cone's slot goes at its set rate, so a lower maximum can't join it" {
+  expect in_slots("80C/h to 600, 100 to cone 04", 1) == "100/h 1069 0"
+  expect in_slots("max 100C/h to 600, 100.9 to cone 04", 1) == "100/h 1069 0"
+  expect in_slots("max 99.99C/h to 600, 100 to cone 04", 1) fails :too_few_slots(2)
+  expect in_slots("max 90C/h to 300, 90 to 600, 100 to cone 04", 2) == "90/h 600 0; 100/h 1069 0"
+  expect settings("80C/h to 600, 100 to cone 04", Controller { ..timed_kiln, slots: 1 })
+    == "630m 1069 0"
+}
+
+test "ramps are judged by their written rates, however a cone is slowed" {
+  (one_slot, two_slots) =
+    (Controller { ..slow_kiln, slots: 1 }, Controller { ..slow_kiln, slots: 2 })
+  expect settings("max 100C/h to 600, 150 to cone 6", one_slot) == "100/h 1231 0"
+  expect settings("99C/h to 600, 150 to cone 6", one_slot) fails :too_few_slots(2)
+
+  // The second step was written at 21.5C an hour, and now goes at 15.5.
+  expect settings("150C/h to cone 6, 2h to 1200, 30/h to 1140", two_slots)
+    == "100/h 1231 0; 23/h 1140 0"
+}
+
+test "a cone's slot can take ramps that would be too long to key in without it" {
+  (text, slots, set) = each(
+    ("100C/h to 520, 100 to 920, 150 to cone 06", 1, "398m 1013 0"),
+    ("100C/h to 920, 150 to cone 06", 1, "398m 1013 0"),
+    ("100C/h to 820, 140 to 900, 150 to cone 06", 2, "398m 1013 0"),
+    (
+      "110C/h to 420, 110 to 820, 150 to 900, 150 to cone 06",
+      3,
+      "218m 420 0; 218m 820 0; 78m 1013 0",
+    ),
+    ("150C/h to 100, 120 to 500, 120 to 900, 150 to cone 06", 2, "32m 100 0; 366m 1013 0"),
+    ("140C/h to 100, 110 to 900, 150 to cone 06", 2, "34m 100 0; 366m 1013 0"),
+  )
+
+  expect settings(text, Controller { ..timed_kiln, slots: u16(slots), max_minutes: 399 }) == set
+}

@@ -94,6 +94,13 @@ pub fn Run.then(self, step: Step) -> Run {
   Run { from: @from, to: step.to, timing, cone_rate: step.cone_rate() }
 }
 
+// Like `then`, but it adds a step at the start.
+pub fn Run.after(self, step: Step) -> Run {
+  require (@timing is none) == (step.pace is :full_speed)
+
+  Run { ..@then(step), from: step.from, to: @to, cone_rate: @cone_rate }
+}
+
 fn Timing.plus(self, other: Timing) -> Timing {
   Timing {
     slowest: @slowest.or_slower(other.slowest),

@@ -9,6 +9,7 @@ import /src/sheet { write_sheet }
 const stoneware_kiln = Controller { ..celsius_kiln, max_temperature: 1320 }
 const top_loader = Controller { ..fahrenheit_kiln, max_rate: 1799 }
 const front_loader = Controller { ..timed_kiln, slots: 4, max_rate: 400 }
+const test_kiln = Controller { ..celsius_kiln, slots: 1, max_temperature: 1100, max_minutes: 599 }
 
 fn sheet(text: Str, kiln: Controller = stoneware_kiln) -> Text {
   write_sheet(fit(parse(text), kiln))
@@ -135,4 +136,27 @@ test "so may rounding its rate, even if that's keyed in as a time" {
     The firing takes 17h 2m instead of 16h 55m 26s.
 
     """
+}
+
+test "the test-kiln's one slot goes at the cone's rate" {
+  expect sheet("110C/h to 900, 75C/h to cone 06", test_kiln) == """
+    Start at 20C
+    1. 75C/h to 1000C (cone 06), hold 0 min (steps 1 to 2)
+
+    Step 1's ramp takes 11h 44m instead of 8h: combined with another step.
+    The firing takes 13h 4m instead of 9h 20m.
+
+    """
+
+  text = "80C/h to 600, 100C/h to cone 04, hold 15"
+  expect sheet(text, test_kiln) == """
+    Start at 20C
+    1. 100C/h to 1069C (cone 04), hold 15 min (steps 1 to 2)
+
+    Step 1's ramp takes 5h 48m instead of 7h 15m: combined with another step.
+    The firing takes 10h 44m 24s instead of 12h 11m 24s.
+
+    """
+
+  expect sheet("max {text}", test_kiln) fails program.Refusal.too_few_slots(2)
 }
