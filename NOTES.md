@@ -33,7 +33,7 @@ Reading:
 - "Ramp", "rate" or "speed" with no ramp beside it isn't a step. So a heading, "ramp from 20C", "ramp hold 10" and "80C/h to 600, ramp, hold 10" are read as if the word weren't there.
 - A target that could be a cone needs "cone", or else its C, F or degree sign. Those are 01 to 022, and 1 to 14 unless the step says to cool.
 - A cone can only be a ramp's target or the place of its hold, so "from cone 6" is refused. So is a next step that gives the cone's temperature as its start. "Cone six" is cone 6.
-- A bare number after a cone may be its temperature, if it's at least the lowest that the chart has for that cone. So "to cone 6 at 1222" and "to cone 6, soak 2232" are refused.
+- A bare number after a cone may be its temperature, if it's at least the lowest that the chart has for that cone. So "to cone 6 at 1222" and "to cone 6, soak 2232" are refused. So is "up 120 to cone 6" if 120 degrees more would be about anywhere in that cone's row, though "up at 120" is a rate.
 - A list's line may be indented, but one that begins with a bullet or a bracket has no list number.
 - After the temperature that follows "to" or "from", "and a half hour" is 30 minutes, whether or not that names its scale. After any other number the half is part of it, as in "hold 2 and a half hours".
 - Holds in a row add up. A hold before any ramp is refused, and so is a ramp to where the kiln already is.

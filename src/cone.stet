@@ -50,8 +50,9 @@ export fn Cone.number(self) -> Str { @label }
 
 pub fn Cone.numbered(number: Str) -> Cone? { Cone.all.first_where(cone => cone.label == number) }
 
-// Returns the lowest temperature that the chart has for this cone, in degrees Celsius.
+// These return the ends of the cone's row of the chart, in degrees Celsius.
 pub fn Cone.coolest(self) -> Int { @at_15 else @at_60 }
+pub fn Cone.hottest(self) -> Int { @at_150 }
 
 // Reads the chart, down to a whole degree Celsius. Returns none if the rate is too slow for it.
 pub fn Cone.temperature(self, ticks_per_hour: Int) -> Temperature? {

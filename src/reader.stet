@@ -89,10 +89,6 @@ fn Reader.cone_temperature(self, cone: Cone, ramp: RampWords, target: Written) -
   if @schedule.cone_at is not none { fail target.span.unreadable(:second_cone) }
   written = ramp.pace else fail ramp.span.unreadable(:cone_needs_a_rate)
   :rate(rate) = @pace(ramp, target) else fail written.span.unreadable(:cone_needs_a_rate)
-  read_chart(cone, rate, written)
-}
-
-fn read_chart(cone: Cone, rate: Rate, written: Written) -> Temperature {
   cone.temperature(rate.ticks_per_hour()) else fail written.span.unreadable(:too_slow_for_the_cone)
 }
 
@@ -228,7 +224,7 @@ fn Reader.carried_rate(self, ramp: RampWords, number: Written, target: Written) 
   // "600C to 1000C" says where the step begins, and "drop 50 degrees" how far it goes.
   if number.quantity.unit is :degrees { fail number.span.unreadable(:no_unit) }
   unit = @rate_unit else fail number.span.unreadable(:no_unit)
-  if not is_placed_as_a_rate(ramp, number, target) or @may_be_degrees(ramp, number, unit, target) {
+  if not is_placed_as_a_rate(ramp, number, target) or @may_be_degrees(ramp, number, target) {
     fail number.span.unreadable(:no_unit)
   }
 
@@ -250,32 +246,32 @@ fn is_placed_as_a_rate(ramp: RampWords, number: Written, target: Written) -> Boo
 }
 
 // Whether a bare number may say where its step begins or how far it goes, and not how fast.
-fn Reader.may_be_degrees(
-  self,
-  ramp: RampWords,
-  number: Written,
-  per: TimeUnit,
-  target: Written,
-) -> Bool {
+fn Reader.may_be_degrees(self, ramp: RampWords, number: Written, target: Written) -> Bool {
   from = @schedule.temperature().ticks()
   is_like_a_range = number.span.start < target.span.start and ramp.bound is none
   is_like_a_distance = ramp.says_heat or ramp.says_cool
-  ends = if target.cone() is some(cone) {
-    [read_chart(cone, @rate(number, per), number); 2]
-  } else {
-    @readings(target)
-  }
-
   for degrees in @readings(number) {
     // "600 to 1000"
     if is_about(degrees.ticks(), from) { return true }
 
-    for to in ends {
+    distance = degrees.hundredths * degrees.scale.ticks_per_hundredth
+    if target.cone() is some(cone) {
+      // "Up 120 to cone 6" has no rate if it's a distance, so it may be to anywhere in the cone's
+      // row.
+      degree = Scale.celsius.ticks_per_degree()
+      nearest = min(max(distance, cone.coolest() * degree - from), cone.hottest() * degree - from)
+      if ramp.says_heat and is_like_a_range and not ramp.says_at and is_about(distance, nearest) {
+        return true
+      }
+
+      continue
+    }
+
+    for to in @readings(target) {
       // "Slow cool 1000 to 800" may begin once a hotter kiln has cooled to 1000 by itself.
       if is_like_a_range and to.ticks() < degrees.ticks() < from { return true }
 
       // "Drop 50 to 550"
-      distance = degrees.hundredths * degrees.scale.ticks_per_hundredth
       if is_like_a_distance and is_about(distance, (to.ticks() - from).abs()) { return true }
     }
   }

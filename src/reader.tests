@@ -463,7 +463,6 @@ test "nor is its temperature taken for a hold's length or a rate" {
   expect refusal("60C/h to cone 6, soak 1220") == (:no_unit, "1220")
   expect refusal("108F/h to cone 6, soak 2232 at cone 6") == (:no_unit, "2232")
   expect refusal("108F/h to cone 6, 2232 to 1000C") == (:no_unit, "2232")
-  expect refusal("100C/h to 1093, up 150 to cone 6") == (:no_unit, "150")
   expect refusal("100C/h to 600, 600 to cone 6") == (:no_unit, "600")
   expect steps("100C/h to 600, to cone 6 at 1184, hold for 1243, hold 1184")
     == "20C 100C/h 600C 0; 600C 1184C/h 1243C ^6 2427"
@@ -491,4 +490,21 @@ test "a cone is refused anywhere else" {
   expect refusal(text) == (:out_of_place, "cone 6")
   expect refusal("60C/h to cone 6, cool to 900, hold 5 at cone 6") == (:not_there, "cone 6")
   expect refusal("60C/h to cone 6, hold at cone 6") == (:no_hold_length, "hold at cone 6")
+}
+
+test "a distance to anywhere in a cone's row isn't taken for its rate" {
+  distance = each("84", "122", "144")
+  expect refusal("100C/h to 1100, climb {distance} to cone 6") == (:no_unit, distance)
+  expect refusal("390C/h to 1046, climb 91 to cone 1") == (:no_unit, "91")
+}
+
+test "but a number that can't be that distance is" {
+  ramp = each(
+    "up 150 to cone 6",
+    "up 80 to cone 6",
+    "100 to cone 6",
+    "heat at 100 to cone 6",
+    "up to cone 6 at 100",
+  )
+  expect parse("100C/h to 1100, {ramp}").steps[1].cone == :cone_6
 }

@@ -61,6 +61,12 @@ pub fn reading(number: Str, rate: F64) -> F64? {
   none
 }
 
+// Returns the lowest and the highest temperature that a cone has.
+pub fn ends(number: Str) -> (F64, F64) {
+  readings = [15.0, 60.0, 150.0].filter_map(rate => reading(number, rate))
+  (readings[0], readings[readings.size - 1])
+}
+
 test "the library has the same cones, in order" {
   expect Cone.all.map(cone => copy cone.number()) == numbers()
 }

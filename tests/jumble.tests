@@ -117,8 +117,8 @@ test "a jumbled schedule is refused, or has every number and maximum where it wa
 // The C program indexes the text by a refusal's span, with no check of its own.
 test "a damaged schedule's refusal points inside its text" (seed: u32) {
   var rng = random.new(seed)
-  for _ in 0..20 {
-    plan = plans.random_plan(edit rng)
+  for count in 0..30 {
+    plan = if count < 20 { plans.random_plan(edit rng) } else { plans.random_cone_plan(edit rng) }
     var text = writer.write(plan, rng.next()).into_bytes()
     at = rng.below(text.size)
     match rng.below(3) {
@@ -133,9 +133,10 @@ test "a damaged schedule's refusal points inside its text" (seed: u32) {
 
 test "an unknown word is never skipped, wherever it's put" (seed: u32) {
   var rng = random.new(seed)
-  plan = plans.random_plan(edit rng)
-  text = writer.write(plan, rng.next())
-  for at, byte in text.bytes {
-    if byte.is_space() { expect parse("{text[..at]} not{text[at..]}") fails _ }
+  for plan in [plans.random_plan(edit rng), plans.random_cone_plan(edit rng)] {
+    text = writer.write(plan, rng.next())
+    for at, byte in text.bytes {
+      if byte.is_space() { expect parse("{text[..at]} not{text[at..]}") fails _ }
+    }
   }
 }

@@ -1,8 +1,10 @@
 // Draws what a potter might mean a firing to be, before it's put into words.
 
 import random { Rng }
+import /src/cone { Cone }
 import /src/schedule { Pace, Step }
 import /src/units { Rate, Scale, Temperature }
+import ./chart
 
 pub data Plan { start: Temperature, steps: List<Step> }
 
@@ -74,6 +76,44 @@ pub fn random_plan(edit rng: Rng, most_steps: Int = 7, run_size: Int = 1) -> Pla
 
   Plan { start, steps }
 }
+
+// Like `random_plan`, but all of its temperatures are moved so that the hottest is a cone's.
+pub fn random_cone_plan(edit rng: Rng, most_steps: Int = 7, run_size: Int = 1) -> Plan {
+  loop {
+    plan = random_plan(edit rng, most_steps, run_size)
+    if move_to_a_cone(edit rng, plan) is some(moved) { return moved }
+  }
+}
+
+// Returns none if the hottest step can't be a cone's.
+fn move_to_a_cone(edit rng: Rng, plan: Plan) -> Plan? {
+  cone_at = try plan.steps.find_max_by(step => celsius_of(step.to))
+  :rate(rate) = plan.steps[cone_at].pace else return none
+  number = one_of(edit rng, chart.numbers())
+  peak = try chart.reading(number, F64(rate.hundredths_per_hour) / 100.0 * degree_of(rate.scale))
+  rise = peak - celsius_of(plan.steps[cone_at].to)
+  start = temperature_near(edit rng, celsius_of(plan.start) + rise, plan.start.scale)
+  var steps = List<Step>(), from = start
+  for at, step in plan.steps {
+    var to = Temperature { hundredths: 100 * whole(peak), scale: :celsius }
+    if at != cone_at {
+      to = temperature_near(edit rng, celsius_of(step.to) + rise, step.to.scale)
+    }
+
+    if at != cone_at and celsius_of(to) + slack > peak or celsius_of(start) + slack > peak {
+      return none
+    }
+
+    if is_same(celsius_of(to), celsius_of(from)) { return none }
+    cone = if at == cone_at { Cone.from_name("cone_{number}") } else { none }
+    steps.push(Step { ..step, from, to, cone })
+    from = to
+  }
+
+  Plan { start, steps }
+}
+
+pub fn number_of(cone: Cone) -> Text { cone.name.trim_prefix("cone_") }
 
 // Goes on the same way, and takes over the hold. Its rate is one of a few, so that ties are common.
 fn similar_step(edit rng: Rng, last: Step) -> Step? {

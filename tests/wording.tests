@@ -4,7 +4,7 @@ import random
 import /src/reader { parse }
 import /src/schedule { Minutes, Pace, Step }
 import /src/units { Temperature }
-import ./plans { Plan, celsius_of, is_same, random_plan }
+import ./plans { Plan, celsius_of, is_same, random_cone_plan, random_plan }
 import ./writer { Habit, write }
 
 fn check_reading(plan: Plan, seed: u64) {
@@ -17,6 +17,14 @@ test "a likely firing is read as it was meant" (seed: u32) {
   var rng = random.new(seed)
   for _ in 0..20 {
     plan = random_plan(edit rng)
+    check_reading(plan, rng.next())
+  }
+}
+
+test "so is one that fires to a cone" (seed: u32) {
+  var rng = random.new(seed)
+  for _ in 0..20 {
+    plan = random_cone_plan(edit rng)
     check_reading(plan, rng.next())
   }
 }
@@ -48,8 +56,8 @@ test "so is one with any numbers that a step can have" (
 test "a wording that isn't promised is read as it was meant, or refused" (seed: u32) {
   var rng = random.new(seed)
   for habit in Habit.all {
-    for _ in 0..200 {
-      plan = random_plan(edit rng)
+    for count in 0..250 {
+      plan = if count < 200 { random_plan(edit rng) } else { random_cone_plan(edit rng) }
       text = write(plan, rng.next(), habit)
       schedule = parse(text) catch _ { continue }
       expect (habit, text, schedule.start, schedule.steps) == (habit, text, plan.start, plan.steps)

@@ -3,6 +3,7 @@
 import random { Rng }
 import /src/schedule { Step }
 import /src/units { Rate, Scale, Temperature }
+import ./chart
 import ./plans { Plan, celsius, celsius_of, degree_of, is_same, one_in, room_temperature }
 
 type Per = hour | minute
@@ -23,12 +24,21 @@ pub type Habit =
   | crowds_a_list
   | gives_any_degrees_for_a_rate
   | only_mentions_a_pace
+  | gives_a_cone_its_temperature
 
 // The scale and the rate's unit are those that a reader can carry forward by now.
-type Writer { rng: Rng, habit: Habit?, scale: Scale? = none, per: Per? = none }
+type Writer {
+  rng: Rng,
+  habit: Habit?,
+  scale: Scale? = none,
+  per: Per? = none,
+
+  // The scale that the last step was written in, which for a cone is its rate's.
+  last_scale: Scale,
+}
 
 pub fn write(plan: Plan, seed: u64, habit: Habit? = none) -> Text {
-  var writer = Writer { rng: random.new(seed), habit }
+  var writer = Writer { rng: random.new(seed), habit, last_scale: plan.start.scale }
   writer.plan(plan)
 }
 
@@ -56,8 +66,10 @@ fn Writer.plan(edit self, plan: Plan) -> Text {
   }
 
   for at, step in plan.steps {
-    says_from = at == 0 and is_start_owed or @one_in(8)
+    follows_a_cone = plan.steps.get(at - 1)?.cone is not none
+    says_from = at == 0 and is_start_owed or @one_in(8) and not follows_a_cone
     ramp = @ramp(step, says_from)
+    @last_scale = scale_of(step)
     label = if @shows(:numbers_steps_anywhere) {
       @say("{at + 1}) |{at + 1})|({at + 1}) ")
     } else {
@@ -112,13 +124,18 @@ fn Writer.crowded_list(edit self, lines: [Text]) -> Text {
   text
 }
 
+fn scale_of(step: Step) -> Scale {
+  if step.cone is not none and step.pace is :rate(rate) { rate.scale } else { step.to.scale }
+}
+
 fn Writer.ramp(edit self, step: Step, says_from: Bool) -> Text {
   // Either every part names its scale, or they all have the same one and it's known.
-  scale = step.to.scale
+  scale = scale_of(step)
   is_mixed =
     says_from and step.from.scale != scale or step.pace is :rate(rate) and rate.scale != scale
   from_names = says_from and (is_mixed or @one_in(2))
-  rate_names = step.pace is :rate(_) and (is_mixed or @one_in(3))
+  is_left_to_the_rate = step.cone is not none and @scale != scale and not from_names
+  rate_names = step.pace is :rate(_) and (is_mixed or is_left_to_the_rate or @one_in(3))
   is_like_a_cone = step.to.hundredths % 100 == 0 and 100 <= step.to.hundredths <= 1400
   to_names = is_mixed
     or is_like_a_cone
@@ -129,13 +146,13 @@ fn Writer.ramp(edit self, step: Step, says_from: Bool) -> Text {
   from = if says_from { "from {@temperature(step.from, from_names)} " } else { "" }
   is_cooling = celsius_of(step.to) < celsius_of(step.from)
   names_cone = not is_cooling and celsius_of(step.to) > 580.0 and @shows(:fires_to_a_cone)
-  target = if names_cone { @cone() } else { @temperature(step.to, to_names) }
+  target = if names_cone { @cone() } else { @place(step, to_names) }
   span = "{from}{@say("to |to |to reach |to get to |-> |→")}{target}"
   verb = @say(if is_cooling { "||cool |down |drop |cooling " } else { "|||heat |up |climb |ramp " })
 
   if @degrees_for_a_pace(step, verb, is_cooling) is some(degrees) {
     // There's no rate now to name a change of scale.
-    return "{degrees} {from}to {@temperature(step.to, to_names or scale != step.from.scale)}"
+    return "{degrees} {from}to {@place(step, to_names or scale != @last_scale)}"
   }
 
   if @shows(:says_when_for_a_pace) {
@@ -194,6 +211,15 @@ fn Writer.cone(edit self) -> Text {
   if @one_in(2) { "0{@rng.between(1, 22)}" } else { @whole_number(@rng.between(1, 14)) }
 }
 
+// Writes where a step goes to and holds.
+fn Writer.place(edit self, step: Step, names_scale: Bool) -> Text {
+  cone = step.cone else return @temperature(step.to, names_scale)
+  named = @say("cone |cone |Cone|^|Δ") + plans.number_of(cone)
+  if not @shows(:gives_a_cone_its_temperature) { return named }
+  degrees = @temperature(rounded_in(step.to, scale_of(step)), @one_in(2))
+  @say("{named} ({degrees})|{named} at {degrees}|{degrees} ({named})|{degrees} {named}")
+}
+
 fn Writer.degrees_for_a_pace(edit self, step: Step, verb: Str, is_cooling: Bool) -> Text? {
   if @shows(:gives_a_range_for_a_pace) { return "{verb}{@start_of(step)}" }
   if not @shows(:gives_a_distance_for_a_pace) { return none }
@@ -205,14 +231,14 @@ fn Writer.start_of(edit self, step: Step) -> Text {
   (from, to) = (celsius_of(step.from), celsius_of(step.to))
   start = if to + 2.0 < from and @one_in(2) { (from + to) / 2.0 } else { from }
   scale: Scale = if start < 0.0 { :fahrenheit } else { plans.one_of(edit @rng, Scale.all) }
-  names_scale = scale != step.from.scale or @one_in(2)
+  names_scale = scale != @last_scale or @one_in(2)
   @temperature(whole_degrees(plans.from_celsius(start, scale), scale), names_scale)
 }
 
 fn Writer.distance_of(edit self, step: Step) -> Text {
   scale = plans.one_of(edit @rng, Scale.all)
   distance = (celsius_of(step.to) - celsius_of(step.from)) / degree_of(scale)
-  names_scale = scale != step.from.scale or @one_in(2)
+  names_scale = scale != @last_scale or @one_in(2)
   @temperature(whole_degrees(distance, scale), names_scale)
 }
 
@@ -230,13 +256,11 @@ fn Writer.rate(
   hundredths = rate.hundredths_per_hour / if per is :minute { 60 } else { 1 }
 
   // A number that names no scale might be taken to be in that of the step before.
-  rate_scales = [rate.scale, step.from.scale]
-  ends = [
-    step.to,
-    if to_names { step.to } else { Temperature { ..step.to, scale: step.from.scale } },
-  ]
+  rate_scales = [rate.scale, @last_scale]
+  ends = [step.to, if to_names { step.to } else { Temperature { ..step.to, scale: @last_scale } }]
   is_clear = not rate_scales.any(
     scale => ends.any(to => looks_like_degrees(hundredths, scale, step.from, to))
+      or looks_like_the_way_to_a_cone(hundredths, scale, step)
   )
   if carried == per and not names_scale and is_clear and @one_in(2) { return @number(hundredths) }
 
@@ -263,6 +287,13 @@ fn looks_like_degrees(hundredths: Int, scale: Scale, start: Temperature, end: Te
     or is_near(degrees * degree_of(scale), (to - from).abs())
 }
 
+fn looks_like_the_way_to_a_cone(hundredths: Int, scale: Scale, step: Step) -> Bool {
+  row = chart.ends(plans.number_of(step.cone else return false))
+  distance = F64(hundredths) / 100.0 * degree_of(scale)
+  from = celsius_of(step.from)
+  is_near(distance, distance.clamp(row.0 - from, row.1 - from))
+}
+
 fn is_near(a: F64, b: F64) -> Bool { (a - b).abs() <= max(1.0, b * 0.01) + plans.slack }
 
 // A hold may be written as several in a row, and one of no minutes needn't be written at all.
@@ -271,24 +302,27 @@ fn Writer.holds(edit self, step: Step) -> Text {
   var text = @say(", | | with "), left = step.hold_minutes
   while @one_in(3) {
     part = @rng.below(left + 1)
-    text.add(@hold(part, step.to) + @say(", |. |\n| then "))
+    text.add(@hold(part, step) + @say(", |. |\n| then "))
     left -= part
   }
 
-  text + @hold(left, step.to)
+  text + @hold(left, step)
 }
 
-fn Writer.hold(edit self, minutes: Int, temperature: Temperature) -> Text {
+fn Writer.hold(edit self, minutes: Int, step: Step) -> Text {
   hold = @say("hold|soak|dwell")
   if @shows(:gives_a_hold_no_length) {
+    temperature = if step.cone is none { step.to } else { rounded_in(step.to, scale_of(step)) }
     return "{hold} {@say("|at ")}{@temperature(temperature, @one_in(2))}"
   }
 
   time = @time(minutes)
-  at = "at {@temperature(temperature, @scale is none or @one_in(2))}"
-  bare = if minutes * 100 == temperature.hundredths { "for {minutes}" } else { "{minutes}" }
+  at = "at {@place(step, @scale is none or @one_in(2))}"
+  is_like_a_cones = step.cone is some(cone) and F64(minutes) >= chart.ends(plans.number_of(cone)).0
+  length = if is_like_a_cones { "for {minutes}" } else { "{minutes}" }
+  bare = if minutes * 100 == step.to.hundredths { "for {minutes}" } else { length }
   @say(
-    "{hold} {bare}|{hold} {time}|{hold} it there for {time}|the {time} {hold}|{hold} {at} for {time}|{hold} {minutes} {at}"
+    "{hold} {bare}|{hold} {time}|{hold} it there for {time}|the {time} {hold}|{hold} {at} for {time}|{hold} {length} {at}"
   )
 }
 
