@@ -4,17 +4,32 @@
 
 import random { Rng }
 import /src/controller { Controller, Ramp }
+import /src/peak { LoweredCone }
 import /src/program { Program, Refusal, fit }
 import /src/reader { parse }
 import /src/sheet { write_sheet }
 import /src/timing { Cause }
 import /src/units { Scale }
+import ./chart
 import ./member
 import ./plans { Plan, celsius, celsius_of, degree_of, from_celsius, one_in, one_of, slack, whole }
 import ./writer
 
 // A rate is in degrees an hour, and is none at full speed.
-data Leg { from: F64, to: F64, rate: F64?, is_maximum: Bool, hold: Int }
+data Leg {
+  from: F64,
+  to: F64,
+  rate: F64?,
+  is_maximum: Bool,
+  hold: Int,
+  cone: Text?,
+  is_timed: Bool,
+
+  // These stay as they are when a cone's temperature is changed for a kiln.
+  written_rate: F64?,
+  written_seconds: F64 = 0.0,
+  follows_a_lowered_cone: Bool = false,
+}
 
 // A controller, and the hottest that the firing was written to be.
 data Kiln { controller: Controller, peak: F64 }
@@ -32,7 +47,18 @@ fn legs_of(plan: Plan) -> List<Leg> {
       :full_speed => none
     }
 
-    Leg { from, to, rate, is_maximum: step.is_maximum, hold: step.hold_minutes }
+    leg = Leg {
+      from,
+      to,
+      rate,
+      is_maximum: step.is_maximum,
+      hold: step.hold_minutes,
+      cone: step.cone.map(plans.number_of),
+      is_timed: step.pace is :minutes(_),
+      written_rate: rate,
+    }
+
+    Leg { ..leg, written_seconds: leg.seconds() }
   })
 }
 
@@ -41,9 +67,37 @@ fn rounded(number: F64) -> Int { whole((number + 0.5 + slack).floor()) }
 
 fn Kiln.degree(self) -> F64 { degree_of(@controller.scale) }
 
+fn Kiln.rounded_down(self, temperature: F64) -> Int {
+  whole((from_celsius(temperature, @controller.scale) + slack).floor())
+}
+
 fn Kiln.degrees(self, temperature: F64) -> Int {
-  highest = whole((from_celsius(@peak, @controller.scale) + slack).floor())
-  min(rounded(from_celsius(temperature, @controller.scale)), highest)
+  min(rounded(from_celsius(temperature, @controller.scale)), @rounded_down(@peak))
+}
+
+// Returns the degrees an hour that a cone's leg is set to, in the controller's scale.
+fn Kiln.set_rate(self, leg: Leg) -> Int {
+  written = (leg.rate else panic("a cone has a rate")) / @degree()
+  whole((min(written, F64(@controller.max_rate)) + slack).floor())
+}
+
+// Moves any cone to where this kiln sets it, and starts the next leg from there.
+fn Kiln.set_cone(self, take legs: List<Leg>) -> List<Leg> fails Refusal {
+  at = legs.find_where(leg => leg.cone is not none) else return legs
+  number = legs[at].cone else panic("that leg has a cone")
+  reading =
+    chart.reading(number, F64(@set_rate(legs[at])) * @degree()) else fail :cone_too_slow(at + 1)
+  peak = celsius(F64(@rounded_down(reading)), @controller.scale)
+  others = [legs[0].from] + legs.filter(leg => leg.cone is none).map(leg => leg.to)
+  if others.any(other => other + slack > peak) { fail :cone_not_the_peak(at + 1) }
+  if edit legs.get(at + 1) is some(next) {
+    next.follows_a_lowered_cone = reading < next.from
+    next.from = peak
+    if next.is_timed { next.rate = (peak - next.to) / next.written_seconds * 3600.0 }
+  }
+
+  legs[at].to = peak
+  legs
 }
 
 // Returns the lowest of the controller's top rate and the legs' maximum rates.
@@ -64,6 +118,11 @@ fn hours_of(legs: [Leg]) -> F64 {
 // Returns the minutes that are nearest to the legs' time, and not too fast.
 fn Kiln.minutes(self, legs: [Leg]) -> Int {
   degrees = (@degrees(legs[legs.size - 1].to) - @degrees(legs[0].from)).abs()
+  if legs[legs.size - 1].cone is not none {
+    hours = F64(degrees) / F64(@set_rate(legs[legs.size - 1]))
+    return max(whole((hours * 60.0 - slack).ceil()), 1)
+  }
+
   fewest = whole((F64(degrees) * @degree() / @rate_limit(legs) * 60.0 - slack).ceil())
   max(max(rounded(hours_of(legs) * 60.0), fewest), 1)
 }
@@ -72,6 +131,12 @@ fn Kiln.minutes(self, legs: [Leg]) -> Int {
 fn Kiln.ramp(self, legs: [Leg]) -> Ramp? {
   first_rate = legs[0].rate else return :full_speed
   if @controller.max_rate == 0 { return none }
+  last = legs[legs.size - 1]
+  if last.cone is not none {
+    if F64(@set_rate(last)) * @degree() > @rate_limit(legs) + slack { return none }
+    if @controller.ramp_unit is :degrees_per_hour { return :degrees_per_hour(u16(@set_rate(last))) }
+  }
+
   if @controller.ramp_unit is :minutes {
     minutes = @minutes(legs)
     return if minutes <= @controller.max_minutes { :minutes(u16(minutes)) } else { none }
@@ -85,9 +150,9 @@ fn Kiln.ramp(self, legs: [Leg]) -> Ramp? {
 }
 
 // Each limit either has room to spare, or is within one of what some of the legs need.
-fn random_kiln(edit rng: Rng, legs: [Leg]) -> Kiln {
-  var peak = legs[0].from
-  for leg in legs { peak = max(peak, leg.to) }
+fn random_kiln(edit rng: Rng, written: [Leg]) -> Kiln {
+  var peak = written[0].from
+  for leg in written { peak = max(peak, leg.to) }
   var kiln = Kiln {
     peak,
     controller: Controller {
@@ -101,8 +166,10 @@ fn random_kiln(edit rng: Rng, legs: [Leg]) -> Kiln {
     },
   }
 
+  legs = kiln.set_cone(copy written) catch _ { return kiln }
   if one_in(edit rng, 4) {
-    kiln.controller.max_temperature = near(edit rng, kiln.degrees(peak))
+    hottest = legs.first_where(leg => leg.cone is not none)?.to else peak
+    kiln.controller.max_temperature = near(edit rng, kiln.degrees(hottest))
   }
 
   if one_in(edit rng, 3) {
@@ -124,7 +191,7 @@ fn near(edit rng: Rng, limit: Int) -> u16 { u16((limit + rng.between(-1, 1)).cla
 fn spread(legs: [Leg]) -> F64? {
   if legs[..legs.size - 1].any(leg => leg.hold > 0) { return none }
   if legs.any(leg => leg.to > leg.from) and legs.any(leg => leg.to < leg.from) { return none }
-  rates = legs.filter_map(leg => leg.rate)
+  rates = legs.filter_map(leg => leg.written_rate)
   if rates.is_empty() { return 0.0 }
   if rates.size < legs.size { return none }
   (
@@ -190,25 +257,42 @@ fn first_legs(legs: [Leg], kiln: Kiln, divisions: Divisions) -> List<Int> {
     first = end
   }
 
-  // Each spare slot parts the most unlike neighbors, or the earlier in a tie.
+  // Each spare slot parts the most unlike neighbors, or the earlier in a tie. What comes before
+  // them in their slot has to be a ramp, which it always is unless that slot is a cone's.
+  var partable = List<Int>(), start = 0
+  for at in 1..legs.size {
+    if firsts.has(at) { start = at }
+    if divisions.spreads.has((start, at)) { partable.push(at) }
+  }
+
   while firsts.size < slots {
-    var parted = 0, most = -1.0
-    for at in 1..legs.size {
+    var parted: Int? = none, most = -1.0
+    for at in partable {
       if not firsts.has(at) and spread(legs[at - 1..at + 1]) is some(own) and own > most {
         (parted, most) = (at, own)
       }
     }
 
-    firsts.push(parted)
+    firsts.push(parted else break)
   }
 
   firsts.sorted()
+}
+
+// Whether the legs that share a cone's slot couldn't be keyed in without it.
+fn needs_its_cone(legs: [Leg], kiln: Kiln, program: Program) -> Bool {
+  program.settings.any(
+    each => each.cone is not none
+      and each.first_step < each.last_step
+      and kiln.ramp(legs[each.first_step - 1..each.last_step - 1]) is none
+  )
 }
 
 fn check_combining(legs: [Leg], kiln: Kiln, program: Program) {
   controller = kiln.controller
   divisions = Divisions.of(legs, kiln)
   expect program.settings.size == min(legs.size, controller.slots)
+    or needs_its_cone(legs, kiln, program)
   for setting in program.settings {
     own = spread(legs[setting.first_step - 1..setting.last_step])
       else panic("these can't be one ramp")
@@ -235,6 +319,7 @@ fn check_firing(legs: [Leg], kiln: Kiln, program: Program) {
     expect (setting.from, setting.to) == (degrees, kiln.degrees(last.to))
     to = celsius(F64(setting.to), scale)
     expect to <= peak + slack and setting.hold_minutes == last.hold
+    expect setting.cone.map(plans.number_of) == last.cone
     expect (to - last.to).abs() <= degree * (if to + degree > peak { 1.0 } else { 0.5 }) + slack
 
     distance = F64((setting.to - degrees).abs()) * degree
@@ -251,12 +336,12 @@ fn check_firing(legs: [Leg], kiln: Kiln, program: Program) {
       if program.differences.first_where(each => each.step == setting.first_step + at)
           is some(found) {
         reported.push(found.step)
-        expect found.cause == cause(own, kiln)
+        expect found.cause == cause(own, kiln, seconds)
         expect found.set_seconds != found.written_seconds
-        expect (F64(found.written_seconds) - leg.seconds()).abs() <= 0.5 + slack
+        expect (F64(found.written_seconds) - leg.written_seconds).abs() <= 0.5 + slack
         expect (F64(found.set_seconds) - seconds).abs() <= 0.5 + slack
       } else {
-        expect (seconds - leg.seconds()).abs() < 1.0
+        expect (seconds - leg.written_seconds).abs() < 1.0
       }
     }
 
@@ -269,14 +354,46 @@ fn check_firing(legs: [Leg], kiln: Kiln, program: Program) {
   // Each step may lose a millisecond.
   leeway = 0.5 + 0.001 * F64(legs.size)
   expect (F64(program.set_seconds) - total).abs() <= leeway
-  expect (F64(program.written_seconds) - legs.sum(leg => leg.seconds() + F64(leg.hold * 60))).abs()
-    <= leeway
+  expect (
+    F64(program.written_seconds) - legs.sum(leg => leg.written_seconds + F64(leg.hold * 60))
+  ).abs() <= leeway
 }
 
-fn cause(legs: [Leg], kiln: Kiln) -> Cause {
+// Goes by the settings themselves as far as it can, and not by how the model set the cone.
+fn check_cone(written: [Leg], kiln: Kiln, program: Program) {
+  leg = written.first_where(each => each.cone is not none) else {
+    expect program.lowered_cone is none
+    return
+  }
+
+  [setting] = program.settings.filter(each => each.cone is not none) else panic("one has the cone")
+  cone = setting.cone else panic("that one has it")
+  rate = if setting.ramp is :degrees_per_hour(set) { Int(set) } else { kiln.set_rate(leg) }
+  reading = chart.reading(plans.number_of(cone), F64(rate) * kiln.degree())
+  expect reading.map(degrees => kiln.rounded_down(degrees)) == setting.to
+  expect program.settings.all(each => each.to <= setting.to)
+
+  written_degrees = kiln.rounded_down(leg.to)
+  expect setting.to <= written_degrees
+  expect program.lowered_cone
+    == if setting.to < written_degrees {
+      some(LoweredCone {
+        cone,
+        written_degrees,
+        set_degrees: setting.to,
+        degrees_per_hour: u16(rate),
+      })
+    } else {
+      none
+    }
+}
+
+fn cause(legs: [Leg], kiln: Kiln, set_seconds: F64) -> Cause {
   [leg] = legs else return :combined
   top_rate = F64(kiln.controller.max_rate) * kiln.degree()
-  if leg.rate is some(rate) and rate > top_rate + slack { :over_max_rate } else { :rounded }
+  if leg.rate is some(rate) and rate > top_rate + slack { return :over_max_rate }
+  is_shorter = not leg.is_timed and set_seconds < leg.written_seconds
+  if leg.follows_a_lowered_cone and is_shorter { :cone_is_lower } else { :rounded }
 }
 
 // Returns none if there's any way for the legs to fit.
@@ -290,15 +407,32 @@ fn refusal(legs: [Leg], kiln: Kiln) -> Refusal? {
     if leg.hold > controller.max_minutes { return :hold_too_long(at + 1) }
   }
 
-  if legs.find_where(leg => kiln.ramp([leg]) is none) is some(at) { return :ramp_too_slow(at + 1) }
-  fewest = Divisions.of(legs, kiln).fewest_slots(0) else panic("each leg can have a slot")
+  // A leg that's too slow by itself may still share a cone's slot, if slots run out.
+  divisions = Divisions.of(legs, kiln)
+  for at, leg in legs {
+    if kiln.ramp([leg]) is not none { continue }
+    can_share =
+      divisions.spreads.any((key, _) => key.0 <= at < key.1 and legs[key.1 - 1].cone is not none)
+    if legs.size <= controller.slots or not can_share { return :ramp_too_slow(at + 1) }
+  }
+
+  fewest = divisions.fewest_slots(0) else panic("each leg can have a slot")
   if fewest > controller.slots { :too_few_slots(fewest) } else { none }
 }
 
 // Returns the program, or none if the plan was rightly refused.
 fn check_fit(edit rng: Rng, plan: Plan, kiln: Kiln) -> Program? {
-  legs = legs_of(plan)
-  program = fit(parse(writer.write(plan, rng.next())), kiln.controller) catch Refusal(reason) {
+  schedule = parse(writer.write(plan, rng.next()))
+  legs = kiln.set_cone(legs_of(plan)) catch reason {
+    _ = fit(schedule, kiln.controller) catch Refusal(found) {
+      expect found == reason
+      return none
+    }
+
+    panic("the cone should have been refused: {reason.message()}")
+  }
+
+  program = fit(schedule, kiln.controller) catch Refusal(reason) {
     expect reason == refusal(legs, kiln)
     return none
   }
@@ -306,6 +440,7 @@ fn check_fit(edit rng: Rng, plan: Plan, kiln: Kiln) -> Program? {
   expect refusal(legs, kiln) is none
   check_combining(legs, kiln, program)
   check_firing(legs, kiln, program)
+  check_cone(legs_of(plan), kiln, program)
   expect member.read_sheet(write_sheet(program)) == program
   program
 }
@@ -391,4 +526,54 @@ test "the long draws are combined and refused with each number of slots, and hav
 
   expect seen.size == 3 * most_slots + (most_steps - 1) + 1
   expect seen.filter((_, count) => count < 3).is_empty()
+}
+
+// A third of the kilns take times, and have only just long enough for a run that ends at the cone.
+fn random_cone_firing(edit rng: Rng) -> (Plan, Kiln) {
+  plan = plans.random_cone_plan(edit rng, one_of(edit rng, [4, 8, 16]), one_of(edit rng, [1, 2, 8]))
+  var kiln = random_kiln(edit rng, legs_of(plan))
+  if one_in(edit rng, 3) {
+    legs = kiln.set_cone(legs_of(plan)) catch _ { return (plan, kiln) }
+    end = (legs.find_where(leg => leg.cone is not none) else panic("there's a cone")) + 1
+    kiln.controller.ramp_unit = :minutes
+    kiln.controller.max_minutes = near(edit rng, kiln.minutes(legs[rng.below(end)..end]))
+  }
+
+  (plan, kiln)
+}
+
+test "so is one that fires to a cone, with any number of slots" (seed: u32) {
+  var rng = random.new(seed)
+  for _ in 0..30 {
+    var (plan, kiln) = random_cone_firing(edit rng)
+    for slots in 0..=plan.steps.size {
+      kiln.controller.slots = u16(slots)
+      _ = check_fit(edit rng, plan, kiln)
+    }
+  }
+}
+
+test "the cone's draws reach each of its rules" {
+  var rng = random.new(1), seen = Map<Text, Int>()
+  for _ in 0..10_000 {
+    var (plan, kiln) = random_cone_firing(edit rng)
+    kiln.controller.slots = u16(1 + rng.below(plan.steps.size))
+    legs = kiln.set_cone(legs_of(plan)) catch reason {
+      seen.increment(if reason is :cone_too_slow(_) { "too slow" } else { "not the peak" })
+      continue
+    }
+
+    program = check_fit(edit rng, plan, kiln) else continue
+    (scale, unit) = (kiln.controller.scale, kiln.controller.ramp_unit)
+    if program.differences.any(each => each.cause is :cone_is_lower) { seen.increment("lower") }
+    if needs_its_cone(legs, kiln, program) { seen.increment("needs its cone") }
+    if program.lowered_cone is none { continue }
+    for setting in program.settings {
+      if setting.first_step == setting.last_step { continue }
+      if setting.cone is not none { seen.increment("shared in {scale} and {unit}") }
+      if legs[setting.first_step - 1].follows_a_lowered_cone { seen.increment("shared after") }
+    }
+  }
+
+  expect seen.size == 9 and seen.filter((_, count) => count < 5).is_empty()
 }
