@@ -240,3 +240,9 @@ test "a cone's slot can take ramps that would be too long to key in without it" 
 
   expect settings(text, Controller { ..timed_kiln, slots: u16(slots), max_minutes: 399 }) == set
 }
+
+test "ramps after a cone can share a slot that they only fit once it's lowered" {
+  kiln = Controller { ..slow_kiln, ramp_unit: :minutes, slots: 2, max_minutes: 727 }
+  expect settings("150C/h to cone 6, 10/h to 1171, 10/h to 1111", kiln)
+    == "727m 1231 0; 720m 1111 0"
+}
