@@ -11,6 +11,7 @@ import ./schedule { Step }
 //
 // Rates are compared as they were written, but it's the `fired` steps that have to be keyed in.
 pub fn choose_joins(steps: [Step], fired: [Step], dial: Dial) -> List<Bool> {
+  proved require rules.are_alike(steps, fired)
   claim are_allowed(result, steps)
   claim are_similar(result, steps, dial.controller.similar_percent)
   claim if steps.size <= dial.controller.slots {
@@ -73,7 +74,7 @@ pub spec fn are_similar(joins: [Bool], steps: [Step], percent: Int) -> Bool {
 // can reach the cone carries on to it.
 fn join_within(steps: [Step], fired: [Step], dial: Dial, spread: Int) -> List<Bool> {
   spec percent = dial.controller.similar_percent
-  proved require spread <= percent
+  proved require spread <= percent, rules.are_alike(steps, fired)
   claim are_allowed(result, steps)
   claim are_similar(result, steps, percent)
 
@@ -84,6 +85,7 @@ fn join_within(steps: [Step], fired: [Step], dial: Dial, spread: Int) -> List<Bo
   for at in 1..steps.size {
     invariant 0 <= first < at and joins.size == steps.size and not joins[first]
     invariant every later in at..steps.size { not joins[later] }
+    invariant (fired_run.timing is none) == (steps[at - 1].pace is :full_speed)
     invariant every each in first..at { run.spans(steps[each]) }
     invariant every a in 0..at {
       every b in a + 1..at {
@@ -136,7 +138,7 @@ data Join { at: Size, spread: Int }
 // Parts the neighbors whose rates differ most, until every slot or every step is used. In a tie the
 // earlier are parted, since pots are most fragile early in a firing.
 fn use_spare_slots(edit joins: List<Bool>, steps: [Step], fired: [Step], dial: Dial) {
-  proved require are_allowed(joins, steps)
+  proved require are_allowed(joins, steps), rules.are_alike(steps, fired)
   claim are_allowed(joins, steps)
   claim every at in 0..joins.size {
     if joins[at] { (old joins)[at] }
@@ -145,6 +147,8 @@ fn use_spare_slots(edit joins: List<Bool>, steps: [Step], fired: [Step], dial: D
   var joined = List<Join>()
   var run = Run.of(fired.first() else return)
   for at in 1..joins.size {
+    invariant (run.timing is none) == (steps[at - 1].pace is :full_speed)
+
     // The start of a cone's run may be too slow to have a slot of its own.
     if joins[at] and dial.ramp(run) is not none {
       joined.push(Join { at, spread: Run.of(steps[at - 1]).then(steps[at]).spread() })

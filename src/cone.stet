@@ -1,5 +1,6 @@
 // Pyrometric cones, and the temperatures at which they fall.
 
+import ./rules
 import ./units { Scale, Temperature }
 
 type Celsius = Int where 0 <= it <= units.max_degrees
@@ -56,6 +57,12 @@ pub fn Cone.hottest(self) -> Int { @at_150 }
 
 // Reads the chart, down to a whole degree Celsius. Returns none if the rate is too slow for it.
 pub fn Cone.temperature(self, ticks_per_hour: Int) -> Temperature? {
+  claim (result is not none) == rules.is_in_chart(self, ticks_per_hour)
+  claim if result is some(reading) {
+    reading.scale is :celsius
+      and reading.hundredths == 100 * rules.chart_degrees(self, ticks_per_hour)
+  }
+
   (ticks, degree) = (ticks_per_hour, Scale.celsius.ticks_per_degree())
   degrees = if ticks >= 150 * degree {
     @at_150
@@ -68,4 +75,9 @@ pub fn Cone.temperature(self, ticks_per_hour: Int) -> Temperature? {
   }
 
   Temperature { hundredths: 100 * degrees, scale: :celsius }
+}
+
+pub proof fn slower_is_never_hotter(cone: Cone, slow: Int, fast: Int) {
+  require rules.is_in_chart(cone, slow), slow <= fast
+  claim 500 <= rules.chart_degrees(cone, slow) <= rules.chart_degrees(cone, fast) <= 1500
 }

@@ -80,6 +80,10 @@ pub fn Dial.ramp(self, run: Run) -> Ramp? {
     rules.is_no_faster(ramp, across, @controller.scale, limit.ticks, limit.minutes)
   }
 
+  claim if result is some(ramp) and run.timing is not none and run.cone_rate is some(written) {
+    rules.goes_at(ramp, across, @controller.cone_rate(written))
+  }
+
   timing = run.timing else return :full_speed
   if @controller.max_rate == 0 { return none }
   degrees = (@degrees(run.to) - @degrees(run.from)).abs()

@@ -1,8 +1,9 @@
 // Sets a cone's temperature for the rate at which a controller will really heat it.
 
-import ./cone { Cone }
+import ./cone { Cone, slower_is_never_hotter }
 import ./controller { Controller, Degrees }
 import ./program { Refusal }
+import ./rules
 import ./schedule { Schedule, Step }
 import ./units { Temperature }
 
@@ -16,6 +17,14 @@ pub data LoweredCone {
 }
 
 pub fn LoweredCone.of(schedule: Schedule, controller: Controller) -> LoweredCone? {
+  claim if schedule.cone_at is some(at) {
+    if rules.has_a_set_temperature(schedule.steps[at], controller) {
+      rules.tells_of_cone(result, schedule.steps[at], controller)
+    }
+  } else {
+    result is none
+  }
+
   step = schedule.steps[try schedule.cone_at]
   written_degrees = step.to.degrees_at_most(controller.scale)
   set_degrees = (try set_temperature(step, controller)).degrees_at_most(controller.scale)
@@ -27,6 +36,25 @@ pub fn LoweredCone.of(schedule: Schedule, controller: Controller) -> LoweredCone
 // Returns the steps as this controller will fire them. A cone's step ends at the whole degree that
 // it's set to, and the next step starts from there. Nothing else changes.
 pub fn steps_as_fired(schedule: Schedule, controller: Controller) -> List<Step> fails Refusal {
+  claim if schedule.cone_at is some(at) {
+    succeeds == rules.can_set_cone(schedule.steps[at], schedule, controller)
+  } else {
+    succeeds and result == schedule.steps
+  }
+
+  claim if fails Refusal(refusal) { is_due(refusal, schedule, controller) }
+  claim if succeeds { rules.are_fired_as(schedule.steps, result, controller) }
+
+  // No step gets hotter, or goes further than it did.
+  claim if succeeds {
+    every at in 0..result.size {
+      (step, fired) = (schedule.steps[at], result[at])
+      rules.written_heat(fired.to) <= rules.written_heat(step.to)
+        and rules.written_heat(fired.from) <= rules.written_heat(step.from)
+        and rules.pace_rise(fired) <= rules.pace_rise(step)
+    }
+  }
+
   var steps = copy schedule.steps
   at = schedule.cone_at else return steps
   peak = set_temperature(steps[at], controller) else fail Refusal.cone_too_slow(at + 1)
@@ -36,10 +64,32 @@ pub fn steps_as_fired(schedule: Schedule, controller: Controller) -> List<Step> 
   steps
 }
 
+pub spec fn is_due(refusal: Refusal, schedule: Schedule, controller: Controller) -> Bool {
+  at = schedule.cone_at else return false
+  step = schedule.steps[at]
+  match refusal {
+    :cone_too_slow(number) => number == at + 1 and not rules.has_a_set_temperature(step, controller)
+    :cone_not_the_peak(number) => number == at + 1
+      and rules.has_a_set_temperature(step, controller)
+      and not rules.can_set_cone(step, schedule, controller)
+    else => false
+  }
+}
+
 // Returns none if the set rate is too slow for the chart.
 fn set_temperature(step: Step, controller: Controller) -> Temperature? {
+  proved require rules.is_read_from_chart(step)
+  claim (result is not none) == rules.has_a_set_temperature(step, controller)
+  claim if result is some(set) {
+    set.scale == controller.scale
+      and set.hundredths == 100 * rules.set_degrees(step, controller)
+      and rules.written_heat(set) <= rules.written_heat(step.to)
+  }
+
   scale = controller.scale
   rate = Int(controller.cone_rate(try step.cone_rate()))
-  reading = try (try step.cone).temperature(rate * scale.ticks_per_degree())
+  cone = try step.cone
+  reading = try cone.temperature(rate * scale.ticks_per_degree())
+  proof slower_is_never_hotter(cone, rate * scale.ticks_per_degree(), rules.pace_rise(step))
   Temperature { hundredths: 100 * reading.degrees_at_most(scale), scale }
 }

@@ -52,18 +52,25 @@ export fn fit(schedule: Schedule, controller: Controller) -> Program fails Refus
 
   spec has_enough_slots = schedule.steps.size <= controller.slots
 
+  // These are the written steps, unless there's a cone to set.
+  spec as_fired = peak.steps_as_fired(schedule, controller)
+
   claim never panics except [speed.add_milliseconds]
+  claim if succeeds { rules.are_fired_as(schedule.steps, as_fired, controller) }
 
   // A schedule that's within the limits and has a slot for each step is accepted, and not combined.
   claim if has_enough_slots
-      and every step in schedule.steps { rules.is_within_limits(step, controller) } {
+      and as_fired succeeds
+      and every step in as_fired { rules.is_within_limits(step, controller) } {
     succeeds
   }
 
   claim if succeeds and has_enough_slots { result.settings.size == schedule.steps.size }
 
   // A refusal gives a true reason.
-  claim if fails Refusal(refusal) { is_due(refusal, schedule.steps, controller) }
+  claim if fails Refusal(refusal) {
+    peak.is_due(refusal, schedule, controller) or is_due(refusal, as_fired, controller)
+  }
 
   // No step is dropped, and the controller can take every setting.
   claim if succeeds {
@@ -77,7 +84,7 @@ export fn fit(schedule: Schedule, controller: Controller) -> Program fails Refus
 
   // Holds keep their exact minutes, and every hold and turning point keeps its temperature.
   claim if succeeds {
-    every setting in result.settings { rules.keeps_shape(setting, scale, schedule.steps) }
+    every setting in result.settings { rules.keeps_shape(setting, scale, as_fired) }
   }
 
   // The kiln is never set hotter than the written peak.
@@ -85,9 +92,38 @@ export fn fit(schedule: Schedule, controller: Controller) -> Program fails Refus
     every setting in result.settings { rules.is_not_above_peak(setting.to, scale, schedule) }
   }
 
+  // A cone is set at the chart's temperature for its set rate, and its whole slot goes at that
+  // rate.
+  claim if succeeds {
+    every setting in result.settings { rules.keeps_cone(setting, schedule.steps, controller) }
+  }
+
+  // That's still the peak, and no setting is hotter than it, or than the written rate would give.
+  claim if succeeds and schedule.cone_at is some(at) and schedule.steps[at].cone is some(cone) {
+    step = schedule.steps[at]
+    written = rules.heat(100 * rules.chart_degrees(cone, rules.pace_rise(step)), :celsius)
+    rules.can_set_cone(step, schedule, controller) and every setting in result.settings {
+      setting.to <= rules.set_degrees(step, controller)
+        and rules.heat(100 * setting.to, scale) <= written
+    }
+  }
+
+  claim if succeeds {
+    if schedule.cone_at is some(at) {
+      rules.tells_of_cone(result.lowered_cone, schedule.steps[at], controller)
+    } else {
+      result.lowered_cone is none
+    }
+  }
+
   // A maximum rate is never exceeded. It's measured from where the setting before left off.
   claim if succeeds {
     every setting in result.settings { rules.keeps_maximum_rates(setting, scale, schedule.steps) }
+  }
+
+  // A step that starts from a lowered cone still gets its minimum time.
+  claim if succeeds {
+    every setting in result.settings { rules.keeps_maximum_rates(setting, scale, as_fired) }
   }
 
   claim if succeeds {
@@ -100,12 +136,12 @@ export fn fit(schedule: Schedule, controller: Controller) -> Program fails Refus
 
   // A ramp is set at the pace that was written, as nearly as the controller allows.
   claim if succeeds {
-    every setting in result.settings { rules.keeps_pace(setting, schedule.steps, controller) }
+    every setting in result.settings { rules.keeps_pace(setting, as_fired, controller) }
   }
 
   // Combining never hurries the pots more than the fastest of its steps would have.
   claim if succeeds {
-    every setting in result.settings { rules.is_not_rushed(setting, scale, schedule.steps) }
+    every setting in result.settings { rules.is_not_rushed(setting, scale, as_fired) }
   }
 
   // Only similar ramps are combined.
@@ -118,7 +154,7 @@ export fn fit(schedule: Schedule, controller: Controller) -> Program fails Refus
   // Every timing difference is reported.
   claim if succeeds {
     every setting in result.settings {
-      rules.is_reported(setting, schedule.steps, result.differences)
+      rules.is_reported(setting, schedule.steps, as_fired, result.differences)
     }
   }
 
@@ -126,7 +162,7 @@ export fn fit(schedule: Schedule, controller: Controller) -> Program fails Refus
   claim if succeeds {
     rules.are_in_order(result.differences) and every difference in result.differences {
       any setting in result.settings {
-        rules.is_true_of(difference, setting, schedule.steps, controller)
+        rules.is_true_of(difference, setting, schedule.steps, as_fired, controller)
       }
     }
   }
@@ -134,6 +170,7 @@ export fn fit(schedule: Schedule, controller: Controller) -> Program fails Refus
   dial = Dial.new(controller, schedule)
   steps = schedule.steps[..]
   fired = peak.steps_as_fired(schedule, controller)
+  prove every at in 0..fired.size { dial.reaches(steps[at].to) and dial.reaches(fired[at].to) }
   for at, step in fired {
     if not 0 <= dial.degrees(step.to) <= controller.max_temperature {
       fail Refusal.temperature_out_of_range(at + 1)
@@ -146,10 +183,25 @@ export fn fit(schedule: Schedule, controller: Controller) -> Program fails Refus
   if settings.size > controller.slots { fail Refusal.too_few_slots(settings.size) }
 
   // Without this step the proof of the holds only just passes.
-  prove every setting in settings { rules.keeps_shape(setting, scale, steps) } by {
-    a_sound_setting_keeps_shape(setting, steps, dial)
+  prove every setting in settings { rules.keeps_shape(setting, scale, fired) } by {
+    a_sound_setting_keeps_shape(setting, fired, dial)
   }
 
+  prove every setting in settings { rules.keeps_cone(setting, steps, controller) } by {
+    a_sound_setting_keeps_its_cone(setting, steps, fired, dial)
+  }
+
+  prove every setting in settings { rules.keeps_maximum_rates(setting, scale, steps) } by {
+    a_lower_start_keeps_maximum_rates(setting, scale, steps, fired)
+  }
+
+  prove every setting in settings {
+    if schedule.cone_at is some(at) { setting.to <= rules.set_degrees(steps[at], controller) }
+  } by {
+    no_setting_is_above_the_cone(setting, schedule, fired, controller)
+  }
+
+  proof sound_settings_carry_on(settings, fired, dial)
   comparison = timing.compare(steps, fired, settings, controller)
   Program {
     scale: controller.scale,
@@ -171,11 +223,12 @@ spec fn is_due(refusal: Refusal, steps: [Step], controller: Controller) -> Bool 
       steps.get(number - 1) is some(step) and step.hold_minutes > controller.max_minutes
     :ramp_too_slow(number) => steps.get(number - 1) is some(step)
       and (steps.size > controller.slots or rules.is_too_slow(step, controller))
-    :cone_too_slow(number) | :cone_not_the_peak(number) => steps.get(number - 1)?.cone is not none
+    :cone_too_slow(_) | :cone_not_the_peak(_) => false
   }
 }
 
 fn settings_for(written: [Step], steps: [Step], dial: Dial) -> List<Setting> {
+  proved require rules.are_alike(written, steps)
   proved require every at in 1..steps.size { steps[at].from == steps[at - 1].to }
   proved require every step in steps { dial.reaches(step.from) and dial.reaches(step.to) }
   claim if fails Refusal(refusal) { is_due(refusal, steps, dial.controller) }
@@ -184,6 +237,12 @@ fn settings_for(written: [Step], steps: [Step], dial: Dial) -> List<Setting> {
   claim if succeeds { rules.covers(result, steps.size) }
   claim if succeeds {
     every setting in result { is_sound(setting, steps, dial) }
+  }
+
+  claim if succeeds {
+    every setting in result {
+      rules.combines_similar_ramps(setting, written, dial.controller.similar_percent)
+    }
   }
 
   joins = combine.choose_joins(written, steps, dial)
@@ -196,8 +255,11 @@ fn settings_for(written: [Step], steps: [Step], dial: Dial) -> List<Setting> {
     // The settings so far stand for the steps before `first`.
     invariant rules.covers(settings, first) and settings.size <= first
 
-    // All of `fit`'s claims about a single setting follow from this.
+    // All of `fit`'s claims about a single setting follow from these.
     invariant every setting in settings { is_sound(setting, steps, dial) }
+    invariant every setting in settings {
+      rules.combines_similar_ramps(setting, written, dial.controller.similar_percent)
+    }
 
     if end < steps.size and joins[end] { continue }
     setting = Setting.of(dial, steps, first, end, settings.size + 1)
@@ -206,7 +268,7 @@ fn settings_for(written: [Step], steps: [Step], dial: Dial) -> List<Setting> {
       every b in a + 1..end { combine.share_a_slot(joins, a, b) }
     }
 
-    prove rules.combines_similar_ramps(setting, steps, dial.controller.similar_percent)
+    prove rules.combines_similar_ramps(setting, written, dial.controller.similar_percent)
     proof run.goes_one_way(steps, first, end)
     settings.push(setting)
     first = end
@@ -218,11 +280,57 @@ fn settings_for(written: [Step], steps: [Step], dial: Dial) -> List<Setting> {
 spec fn is_sound(setting: Setting, steps: [Step], dial: Dial) -> Bool {
   setting.is_made_from(steps, dial)
     and steps[setting.first_step - 1].from.ticks() != steps[setting.last_step - 1].to.ticks()
-    and rules.combines_similar_ramps(setting, steps, dial.controller.similar_percent)
     and every at in setting.first_step..setting.last_step { can_follow(steps[at - 1], steps[at]) }
 }
 
 proof fn a_sound_setting_keeps_shape(setting: Setting, steps: [Step], dial: Dial) {
   require is_sound(setting, steps, dial), every step in steps { dial.reaches(step.to) }
   claim rules.keeps_shape(setting, dial.controller.scale, steps)
+}
+
+proof fn a_sound_setting_keeps_its_cone(
+  setting: Setting,
+  steps: [Step],
+  fired: [Step],
+  dial: Dial,
+) {
+  require is_sound(setting, fired, dial), every step in fired { dial.reaches(step.to) }
+  require rules.are_fired_as(steps, fired, dial.controller)
+  claim rules.keeps_cone(setting, steps, dial.controller)
+}
+
+proof fn a_lower_start_keeps_maximum_rates(
+  setting: Setting,
+  scale: Scale,
+  steps: [Step],
+  fired: [Step],
+) {
+  require rules.are_alike(steps, fired), rules.keeps_maximum_rates(setting, scale, fired)
+  require every at in 0..steps.size { rules.pace_rise(fired[at]) <= rules.pace_rise(steps[at]) }
+  claim rules.keeps_maximum_rates(setting, scale, steps)
+}
+
+proof fn no_setting_is_above_the_cone(
+  setting: Setting,
+  schedule: Schedule,
+  fired: [Step],
+  controller: Controller,
+) {
+  require 1 <= setting.last_step <= fired.size, rules.keeps_shape(setting, controller.scale, fired)
+  require rules.are_fired_as(schedule.steps, fired, controller)
+  claim if schedule.cone_at is some(at)
+      and rules.can_set_cone(schedule.steps[at], schedule, controller) {
+    setting.to <= rules.set_degrees(schedule.steps[at], controller)
+  }
+
+  last = setting.last_step - 1
+  prove rules.is_within_a_degree(setting.to, controller.scale, fired[last].to)
+  prove (schedule.steps[last].cone is not none) == (schedule.cone_at == last)
+}
+
+proof fn sound_settings_carry_on(settings: [Setting], steps: [Step], dial: Dial) {
+  require rules.covers(settings, steps.size),
+    every setting in settings { is_sound(setting, steps, dial) }
+  require every at in 1..steps.size { steps[at].from == steps[at - 1].to }
+  claim every at in 1..settings.size { settings[at].from == settings[at - 1].to }
 }

@@ -1,7 +1,9 @@
 // The terms that `fit`'s claims are stated in. They only read fields, and call none of the code, so
 // that a slip there can't change them too.
 
+import ./cone { Cone }
 import ./controller { Controller, Ramp }
+import ./peak { LoweredCone }
 import ./schedule { Schedule, Step }
 import ./setting { Setting }
 import ./timing { Difference }
@@ -30,6 +32,127 @@ pub spec fn is_within_a_degree(degrees: Int, scale: Scale, temperature: Temperat
 pub spec fn is_not_above_peak(degrees: Int, scale: Scale, schedule: Schedule) -> Bool {
   heat(100 * degrees, scale) <= written_heat(schedule.start)
     or any step in schedule.steps { heat(100 * degrees, scale) <= written_heat(step.to) }
+}
+
+// Whether the chart has a temperature for a cone that rises by this much heat in an hour.
+pub spec fn is_in_chart(cone: Cone, per_hour: Int) -> Bool {
+  per_hour >= rise(if cone.at_15 is none { 6000 } else { 1500 }, :celsius)
+}
+
+// The chart's degrees Celsius, in a straight line between its columns and rounded down.
+pub spec fn chart_degrees(cone: Cone, per_hour: Int) -> Int {
+  (slow, usual, fast) = (rise(1500, :celsius), rise(6000, :celsius), rise(15_000, :celsius))
+  if per_hour < usual and cone.at_15 is some(at_15) {
+    return (at_15 * (usual - per_hour) + cone.at_60 * (per_hour - slow)) / (usual - slow)
+  }
+
+  rate = min(per_hour, fast)
+  (cone.at_60 * (fast - rate) + cone.at_150 * (rate - usual)) / (fast - usual)
+}
+
+// A cone's step is written to the chart's temperature at its own rate.
+pub spec fn is_read_from_chart(step: Step) -> Bool {
+  cone = step.cone else return true
+  is_in_chart(cone, pace_rise(step))
+    and written_heat(step.to) == heat(100 * chart_degrees(cone, pace_rise(step)), :celsius)
+}
+
+// Whether some heat is above the start, and above every step that isn't to a cone.
+pub spec fn is_above_the_rest(peak: Int, start: Temperature, steps: [Step]) -> Bool {
+  written_heat(start) < peak
+    and every step in steps { step.cone is not none or written_heat(step.to) < peak }
+}
+
+// A cone's written rate, cut to the top rate and rounded down into the controller's scale.
+pub spec fn set_rate(step: Step, controller: Controller) -> Int {
+  min(pace_rise(step), rise(100 * controller.max_rate, controller.scale))
+    / rise(100, controller.scale)
+}
+
+pub spec fn has_a_set_temperature(step: Step, controller: Controller) -> Bool {
+  step.cone is some(cone)
+    and is_in_chart(cone, rise(100 * set_rate(step, controller), controller.scale))
+}
+
+// The chart's temperature for a cone's set rate, rounded down into the controller's scale.
+pub spec fn set_degrees(step: Step, controller: Controller) -> Int {
+  cone = step.cone else return 0
+  reading = chart_degrees(cone, rise(100 * set_rate(step, controller), controller.scale))
+  rounded_down(heat(100 * reading, :celsius), controller.scale)
+}
+
+pub spec fn rounded_down(warmth: Int, scale: Scale) -> Int {
+  (warmth - heat(0, scale)) / rise(100, scale)
+}
+
+// Whether a cone can be set by the chart, and is still the peak there.
+pub spec fn can_set_cone(step: Step, schedule: Schedule, controller: Controller) -> Bool {
+  peak = heat(100 * set_degrees(step, controller), controller.scale)
+  has_a_set_temperature(step, controller)
+    and is_above_the_rest(peak, schedule.start, schedule.steps)
+}
+
+// The fired steps are the written ones, except that a cone's ends where it's set, and the next
+// starts from there.
+pub spec fn are_fired_as(steps: [Step], fired: [Step], controller: Controller) -> Bool {
+  are_alike(steps, fired) and every at in 0..steps.size {
+    fired[at].from == (if at == 0 { steps[0].from } else { fired[at - 1].to })
+      and if steps[at].cone is none {
+        fired[at].to == steps[at].to
+      } else {
+        fired[at].to.scale == controller.scale
+          and fired[at].to.hundredths == 100 * set_degrees(steps[at], controller)
+      }
+  }
+}
+
+// Whether two lists of steps differ in nothing but how far each goes.
+pub spec fn are_alike(steps: [Step], fired: [Step]) -> Bool {
+  fired.size == steps.size and every at in 0..steps.size {
+    fired[at].pace == steps[at].pace
+      and fired[at].is_maximum == steps[at].is_maximum
+      and fired[at].hold_minutes == steps[at].hold_minutes
+      and fired[at].cone == steps[at].cone
+      and (written_rise(fired[at]) > 0) == (written_rise(steps[at]) > 0)
+  }
+}
+
+// A setting ends at any cone among its steps, names it, and has the temperature for its set rate.
+pub spec fn keeps_cone(setting: Setting, steps: [Step], controller: Controller) -> Bool {
+  every at in 0..steps.size {
+    if at + 1 == setting.last_step {
+      setting.cone == steps[at].cone
+        and if steps[at].cone is not none {
+          setting.to == set_degrees(steps[at], controller)
+            and goes_at(
+              setting.ramp,
+              (setting.to - setting.from).abs(),
+              set_rate(steps[at], controller),
+            )
+        }
+    } else if stands_for(setting, at) {
+      steps[at].cone is none
+    }
+  }
+}
+
+// Whether a ramp is this rate, or the time at this rate rounded up to a whole minute.
+pub spec fn goes_at(ramp: Ramp, degrees: Int, rate: Int) -> Bool {
+  match ramp {
+    :degrees_per_hour(set) => set == rate
+    :minutes(set) => degrees * 60 <= set * rate and (set == 1 or (set - 1) * rate < degrees * 60)
+    :full_speed => false
+  }
+}
+
+// A cone is said to be lowered just when it is, with the right numbers.
+pub spec fn tells_of_cone(lowered: LoweredCone?, step: Step, controller: Controller) -> Bool {
+  (written, set) =
+    (rounded_down(written_heat(step.to), controller.scale), set_degrees(step, controller))
+  told = lowered else return set == written
+  step.cone == told.cone
+    and told.set_degrees == set < written == told.written_degrees
+    and told.degrees_per_hour == set_rate(step, controller)
 }
 
 // The settings are numbered from 1, and stand for steps 1 to `count` in order, once each.
@@ -97,13 +220,17 @@ pub spec fn is_no_faster(ramp: Ramp, degrees: Int, scale: Scale, most: Int, minu
 }
 
 // Full speed is set where it was written and nowhere else, and a step that has a slot to itself is
-// set as near to its pace as it can be.
+// set as near to its pace as it can be. A cone's step goes at its set rate, even if it shares one.
 pub spec fn keeps_pace(setting: Setting, steps: [Step], controller: Controller) -> Bool {
   every at in 0..steps.size {
     if stands_for(setting, at) {
       (setting.ramp is :full_speed) == (steps[at].pace is :full_speed)
-        and (setting.first_step < setting.last_step
-          or is_nearest(setting.ramp, (setting.to - setting.from).abs(), steps[at], controller))
+        and if steps[at].cone is not none {
+          goes_at(setting.ramp, (setting.to - setting.from).abs(), set_rate(steps[at], controller))
+        } else {
+          setting.first_step < setting.last_step
+            or is_nearest(setting.ramp, (setting.to - setting.from).abs(), steps[at], controller)
+        }
     }
   }
 }
@@ -133,10 +260,15 @@ pub spec fn is_nearest(ramp: Ramp, degrees: Int, step: Step, controller: Control
   }
 }
 
-// A setting is no faster than the fastest of its steps, apart from rounding.
+// A setting is no faster than the fastest of its steps, apart from rounding. A cone's is no faster
+// than was written for the cone.
 pub spec fn is_not_rushed(setting: Setting, scale: Scale, steps: [Step]) -> Bool {
   first = steps.get(setting.first_step - 1) else return false
   last = steps.get(setting.last_step - 1) else return false
+  if last.cone is not none {
+    return is_no_faster(setting.ramp, (setting.to - setting.from).abs(), scale, pace_rise(last), 60)
+  }
+
   distance = (written_heat(last.to) - written_heat(first.from)).abs()
   setting.ramp is :full_speed or any at in 0..steps.size {
     stands_for(setting, at)
@@ -210,6 +342,13 @@ pub spec fn is_too_slow(step: Step, controller: Controller) -> Bool {
   if step.pace is :full_speed { return false }
   if controller.max_rate == 0 { return true }
   degree = rise(100, controller.scale)
+  if step.cone is not none {
+    rate = set_rate(step, controller)
+    return rate == 0
+      or controller.ramp_unit is :minutes
+        and (written_rise(step).abs() + 2 * degree) * 60 > controller.max_minutes * rate * degree
+  }
+
   if controller.ramp_unit is :degrees_per_hour {
     return step.is_maximum and pace_rise(step) * 60 < degree * pace_minutes(step)
   }
@@ -231,20 +370,26 @@ pub spec fn is_within_limits(step: Step, controller: Controller) -> Bool {
 }
 
 // Each of a setting's steps whose ramp takes a different number of seconds is listed, with both.
-pub spec fn is_reported(setting: Setting, steps: [Step], differences: [Difference]) -> Bool {
+pub spec fn is_reported(
+  setting: Setting,
+  steps: [Step],
+  fired: [Step],
+  differences: [Difference],
+) -> Bool {
   every at in setting.first_step - 1..setting.last_step {
-    step_is_reported(setting, steps, at, differences)
+    step_is_reported(setting, steps, fired, at, differences)
   }
 }
 
 pub spec fn step_is_reported(
   setting: Setting,
   steps: [Step],
+  fired: [Step],
   at: Int,
   differences: [Difference],
 ) -> Bool {
   written = written_seconds(steps, at)
-  set = set_seconds(setting, steps, at)
+  set = set_seconds(setting, fired, at)
   written == set or any each in differences {
     each.step == at + 1 and each.written_seconds == written and each.set_seconds == set
   }
@@ -255,19 +400,21 @@ pub spec fn is_true_of(
   difference: Difference,
   setting: Setting,
   steps: [Step],
+  fired: [Step],
   controller: Controller,
 ) -> Bool {
   at = difference.step - 1
-  step = steps.get(at) else return false
+  written = steps.get(at) else return false
+  step = fired.get(at) else return false
   is_combined = setting.first_step < setting.last_step
   is_over =
     pace_rise(step) * 60 > rise(100 * controller.max_rate, controller.scale) * pace_minutes(step)
   is_after_lower_cone = step.pace is :rate(_)
-    and heat(100 * (setting.from + 1), controller.scale) <= written_heat(step.from)
+    and heat(100 * (setting.from + 1), controller.scale) <= written_heat(written.from)
     and difference.set_seconds < difference.written_seconds
   stands_for(setting, at)
     and difference.written_seconds == written_seconds(steps, at)
-    and difference.set_seconds == set_seconds(setting, steps, at)
+    and difference.set_seconds == set_seconds(setting, fired, at)
     and difference.set_seconds != difference.written_seconds
     and match difference.cause {
       :combined => is_combined
@@ -288,7 +435,7 @@ pub spec fn written_seconds(steps: [Step], at: Int) -> Int {
   to_seconds(written_rise(step).abs() * pace_minutes(step) * 60_000, pace_rise(step))
 }
 
-// A step gets the same share of its setting's time as it has of the setting's written rise.
+// A step gets the same share of its setting's time as it has of the setting's rise.
 pub spec fn set_seconds(setting: Setting, steps: [Step], at: Int) -> Int {
   first = steps.get(setting.first_step - 1) else return 0
   last = steps.get(setting.last_step - 1) else return 0

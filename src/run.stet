@@ -29,9 +29,10 @@ pub fn Run.of(step: Step) -> Run {
 }
 
 // Whether one ramp could stand for both steps, however unlike their rates are. It would lose a hold
-// or a turning point between them, and full speed has no rate to average.
+// or a turning point between them, such as a cone, and full speed has no rate to average.
 pub fn can_follow(step: Step, next: Step) -> Bool {
   step.hold_minutes == 0
+    and step.cone is none
     and step.is_heating() == next.is_heating()
     and (step.pace is :full_speed) == (next.pace is :full_speed)
 }
@@ -41,6 +42,7 @@ pub fn Run.of_all(steps: [Step]) -> Run {
   proved require every at in 1..steps.size { steps[at].from == steps[at - 1].to }
   claim result.takes_long_enough() and any step in steps { result.is_as_fast_as(step) }
   claim result.from == steps[0].from and result.to == steps[steps.size - 1].to
+  claim result.cone_rate == steps[steps.size - 1].cone_rate()
   claim every step in steps { result.keeps_limit_of(step) }
   claim every step in steps { (result.timing is none) == (step.pace is :full_speed) }
   claim if steps.size == 1 { result == Run.of(steps[0]) }
@@ -49,6 +51,7 @@ pub fn Run.of_all(steps: [Step]) -> Run {
   spec var fastest = 0
   for at in 1..steps.size {
     invariant run.from == steps[0].from and run.to == steps[at - 1].to
+    invariant run.cone_rate == steps[at - 1].cone_rate()
     invariant every before in 0..at { run.keeps_limit_of(steps[before]) }
     invariant run.takes_long_enough()
     invariant 0 <= fastest < at and run.is_as_fast_as(steps[fastest])

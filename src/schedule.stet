@@ -1,6 +1,7 @@
 // A firing schedule, in the units that its author used.
 
 import ./cone { Cone }
+import ./rules
 import ./units { Rate, Temperature }
 
 // This is 999 hours and 59 minutes, the most that a controller with five digits for a time can
@@ -50,6 +51,12 @@ pub type Schedule {
   claim if @cone_at is some(at) { at < @steps.size }
   claim every at in 0..@steps.size { (@steps[at].cone is not none) == (@cone_at == at) }
 
+  // A cone is at the chart's temperature for its rate, and that's the peak.
+  claim every step in @steps { rules.is_read_from_chart(step) }
+  claim if @cone_at is some(at) {
+    rules.is_above_the_rest(rules.written_heat(@steps[at].to), @start, @steps)
+  }
+
 // Returns the steps in order. They belong to the schedule, and last as long as it does.
 export fn Schedule.list_steps(self) -> [Step] { @steps }
 
@@ -60,6 +67,8 @@ pub fn Schedule.temperature(self) -> Temperature { @steps.last()?.to else @start
 
 // Whether this is hotter than the start, and than every step that isn't to a cone.
 pub fn Schedule.is_all_below(self, peak: Temperature) -> Bool {
+  claim result == rules.is_above_the_rest(rules.written_heat(peak), @start, @steps)
+
   @start.ticks() < peak.ticks()
     and @steps.all(step => step.cone is not none or step.to.ticks() < peak.ticks())
 }

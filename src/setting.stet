@@ -1,7 +1,7 @@
 // What to key into one of a controller's slots.
 
 import ./cone { Cone }
-import ./controller { Degrees, Dial, Ramp }
+import ./controller { Controller, Degrees, Dial, Ramp }
 import ./rules
 import ./run { Run, can_follow }
 import ./schedule { Minutes, Step }
@@ -49,6 +49,7 @@ pub fn Setting.of(dial: Dial, steps: [Step], first: Size, end: Size, number: Siz
   (from, to) = (dial.degrees(run.from), dial.degrees(run.to))
   proof a_lone_step_keeps_its_pace(dial, steps[first])
   proof a_run_is_not_rushed(dial, run)
+  proof a_cone_is_not_rushed(ramp, (to - from).abs(), steps[end - 1], dial.controller)
   prove every at in first..end {
     if steps[at].is_maximum {
       rules.is_no_faster(
@@ -89,6 +90,7 @@ pub spec fn Setting.is_made_from(self, steps: [Step], dial: Dial) -> Bool {
     and @from == dial.degrees(steps[@first_step - 1].from)
     and @to == dial.degrees(steps[@last_step - 1].to)
     and @hold_minutes == steps[@last_step - 1].hold_minutes
+    and @cone == steps[@last_step - 1].cone
     and rules.ramp_can_be_keyed_in(@ramp, (@to - @from).abs(), dial.controller)
     and rules.keeps_maximum_rates(self, dial.controller.scale, steps)
     and rules.keeps_pace(self, steps, dial.controller)
@@ -115,11 +117,15 @@ proof fn only_a_slow_step_is_refused(dial: Dial, step: Step) {
     rules.is_too_slow(step, dial.controller)
   }
 
+  if step.cone is not none { only_a_slow_cone_is_refused(dial, step) }
   controller = dial.controller
   degree = rules.rise(100, controller.scale)
   across = (dial.degrees(step.to) - dial.degrees(step.from)).abs()
   written = rules.written_rise(step).abs()
-  if dial.reaches(step.from) and dial.reaches(step.to) and Run.of(step).timing is some(timing) {
+  if step.cone is none
+      and dial.reaches(step.from)
+      and dial.reaches(step.to)
+      and Run.of(step).timing is some(timing) {
     prove across * degree <= written + 2 * degree
     prove timing.slowest.ticks == rules.pace_rise(step)
       and timing.slowest.minutes == rules.pace_minutes(step)
@@ -135,16 +141,38 @@ proof fn only_a_slow_step_is_refused(dial: Dial, step: Step) {
   }
 }
 
+proof fn only_a_slow_cone_is_refused(dial: Dial, step: Step) {
+  require step.cone is not none
+  claim if dial.reaches(step.from) and dial.reaches(step.to) and dial.ramp(Run.of(step)) is none {
+    rules.is_too_slow(step, dial.controller)
+  }
+
+  controller = dial.controller
+  degree = rules.rise(100, controller.scale)
+  across = (dial.degrees(step.to) - dial.degrees(step.from)).abs()
+  rate = rules.set_rate(step, controller)
+  if dial.reaches(step.from) and dial.reaches(step.to) and step.cone_rate() is some(written) {
+    prove across * degree <= rules.written_rise(step).abs() + 2 * degree
+    prove controller.cone_rate(written) == rate
+    prove if dial.ramp(Run.of(step)) is none and rate > 0 {
+      controller.ramp_unit is :minutes
+        and (controller.max_minutes == 0 or across * 60 > controller.max_minutes * rate)
+    }
+  }
+}
+
 proof fn a_lone_step_keeps_its_pace(dial: Dial, step: Step) {
   spec across = (dial.degrees(step.to) - dial.degrees(step.from)).abs()
-  claim if dial.ramp(Run.of(step)) is some(ramp) {
+  claim if step.cone is none and dial.ramp(Run.of(step)) is some(ramp) {
     rules.is_nearest(ramp, across, step, dial.controller)
   }
 
   written = rules.pace_rise(step)
   minutes = rules.pace_minutes(step)
   distance = rules.written_rise(step).abs()
-  if Run.of(step).timing is some(timing) and dial.ramp(Run.of(step)) is some(ramp) {
+  if step.cone is none
+      and Run.of(step).timing is some(timing)
+      and dial.ramp(Run.of(step)) is some(ramp) {
     prove timing.slowest.ticks == written and timing.slowest.minutes == minutes
     prove (timing.milliseconds - 1) * written
       < distance * minutes * 60_000
@@ -160,7 +188,7 @@ proof fn a_lone_step_keeps_its_pace(dial: Dial, step: Step) {
 
 proof fn a_run_is_not_rushed(dial: Dial, run: Run) {
   require run.takes_long_enough()
-  claim if run.timing is some(timing) and dial.ramp(run) is some(ramp) {
+  claim if run.cone_rate is none and run.timing is some(timing) and dial.ramp(run) is some(ramp) {
     rules.rounds_to_no_faster(
       ramp,
       run.ticks(),
@@ -170,7 +198,7 @@ proof fn a_run_is_not_rushed(dial: Dial, run: Run) {
     )
   }
 
-  if run.timing is some(timing) and dial.ramp(run) is some(ramp) {
+  if run.cone_rate is none and run.timing is some(timing) and dial.ramp(run) is some(ramp) {
     match ramp {
       :degrees_per_hour(rate) if rate > 1 => {
         least = rules.rise(100 * rate - 50, dial.controller.scale)
@@ -184,6 +212,17 @@ proof fn a_run_is_not_rushed(dial: Dial, run: Run) {
       :minutes(set) => { prove timing.milliseconds <= 30_000 * (2 * set + 1) }
       else => {}
     }
+  }
+}
+
+proof fn a_cone_is_not_rushed(ramp: Ramp, degrees: Int, step: Step, controller: Controller) {
+  claim if step.cone_rate() is some(written) {
+    controller.cone_rate(written) == rules.set_rate(step, controller)
+  }
+
+  claim if step.cone is not none
+      and rules.goes_at(ramp, degrees, rules.set_rate(step, controller)) {
+    rules.is_no_faster(ramp, degrees, controller.scale, rules.pace_rise(step), 60)
   }
 }
 

@@ -31,17 +31,19 @@ pub fn compare(
   settings: [Setting],
   controller: Controller,
 ) -> Comparison {
-  proved require rules.covers(settings, steps.size)
+  proved require rules.covers(settings, steps.size), rules.are_alike(steps, fired)
   proved require every setting in settings {
     1 <= setting.first_step <= setting.last_step <= steps.size
-      and steps[setting.first_step - 1].from.ticks() != steps[setting.last_step - 1].to.ticks()
+      and fired[setting.first_step - 1].from.ticks() != fired[setting.last_step - 1].to.ticks()
       and setting.ramp != :degrees_per_hour(0)
   }
 
-  claim every setting in settings { rules.is_reported(setting, steps, result.differences) }
+  claim every setting in settings { rules.is_reported(setting, steps, fired, result.differences) }
   claim rules.are_in_order(result.differences)
   claim every difference in result.differences {
-    any setting in settings { rules.is_true_of(difference, setting, steps, controller) }
+    any setting in settings {
+      rules.is_true_of(difference, setting, steps, fired, controller)
+    }
   }
 
   var comparison = Comparison {}
@@ -50,24 +52,24 @@ pub fn compare(
     whole = Distance((fired[setting.last_step - 1].to.ticks() - fired[first].from.ticks()).abs())
     for at in first..setting.last_step {
       invariant every earlier in settings[..done] {
-        rules.is_reported(earlier, steps, comparison.differences)
+        rules.is_reported(earlier, steps, fired, comparison.differences)
       }
 
       invariant every before in first..at {
-        rules.step_is_reported(setting, steps, before, comparison.differences)
+        rules.step_is_reported(setting, steps, fired, before, comparison.differences)
       }
 
       invariant rules.are_in_order(comparison.differences)
       invariant every difference in comparison.differences { difference.step <= at }
       invariant every difference in comparison.differences {
-        any each in settings { rules.is_true_of(difference, each, steps, controller) }
+        any each in settings { rules.is_true_of(difference, each, steps, fired, controller) }
       }
 
       step = steps[at]
       written = written_milliseconds(step)
       set = share_of_milliseconds(setting, distance_of(fired[at]), whole)
       prove seconds(written) == rules.written_seconds(steps, at)
-      prove seconds(set) == rules.set_seconds(setting, steps, at)
+      prove seconds(set) == rules.set_seconds(setting, fired, at)
       comparison.add_time(written + step.hold_minutes * 60_000, set)
       if seconds(set) != seconds(written) {
         comparison.differences.push(Difference {
@@ -81,6 +83,7 @@ pub fn compare(
           comparison.differences[comparison.differences.size - 1],
           setting,
           steps,
+          fired,
           controller,
         )
       }
