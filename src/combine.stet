@@ -87,6 +87,8 @@ fn join_within(steps: [Step], fired: [Step], dial: Dial, spread: Int) -> List<Bo
     invariant every later in at..steps.size { not joins[later] }
     invariant (fired_run.timing is none) == (steps[at - 1].pace is :full_speed)
     invariant every each in first..at { run.spans(steps[each]) }
+
+    // The steps that have been joined so far are similar.
     invariant every a in 0..at {
       every b in a + 1..at {
         if share_a_slot(joins, a, b) { rules.are_similar(steps[a], steps[b], percent) }

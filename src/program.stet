@@ -248,15 +248,16 @@ fn settings_for(written: [Step], steps: [Step], dial: Dial) -> List<Setting> {
   joins = combine.choose_joins(written, steps, dial)
   var settings = List<Setting>(), first = 0
   for end in 1..steps.size + 1 {
-    invariant 0 <= first < end and (end <= steps.size or first == steps.size)
     invariant every at in first + 1..end { at < steps.size and joins[at] }
     invariant if steps.size <= dial.controller.slots { settings.size == first == end - 1 }
 
     // The settings so far stand for the steps before `first`.
     invariant rules.covers(settings, first) and settings.size <= first
 
-    // All of `fit`'s claims about a single setting follow from these.
+    // All of `fit`'s claims about a single setting follow from this.
     invariant every setting in settings { is_sound(setting, steps, dial) }
+
+    // That's apart from their being similar, which goes by how they were written.
     invariant every setting in settings {
       rules.combines_similar_ramps(setting, written, dial.controller.similar_percent)
     }

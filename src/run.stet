@@ -53,7 +53,6 @@ pub fn Run.of_all(steps: [Step]) -> Run {
     invariant run.from == steps[0].from and run.to == steps[at - 1].to
     invariant run.cone_rate == steps[at - 1].cone_rate()
     invariant every before in 0..at { run.keeps_limit_of(steps[before]) }
-    invariant run.takes_long_enough()
     invariant 0 <= fastest < at and run.is_as_fast_as(steps[fastest])
 
     proof a_longer_run_takes_long_enough(run, steps[at])

@@ -50,6 +50,16 @@ pub fn Setting.of(dial: Dial, steps: [Step], first: Size, end: Size, number: Siz
   proof a_lone_step_keeps_its_pace(dial, steps[first])
   proof a_run_is_not_rushed(dial, run)
   proof a_cone_is_not_rushed(ramp, (to - from).abs(), steps[end - 1], dial.controller)
+
+  // Only the last step can be a cone's, and then the whole slot goes at its set rate.
+  prove every at in first..end {
+    (ramp is :full_speed) == (steps[at].pace is :full_speed)
+      and if steps[at].cone is not none {
+        at == end - 1
+          and rules.goes_at(ramp, (to - from).abs(), rules.set_rate(steps[at], dial.controller))
+      }
+  }
+
   prove every at in first..end {
     if steps[at].is_maximum {
       rules.is_no_faster(
@@ -146,19 +156,6 @@ proof fn only_a_slow_cone_is_refused(dial: Dial, step: Step) {
   claim if dial.reaches(step.from) and dial.reaches(step.to) and dial.ramp(Run.of(step)) is none {
     rules.is_too_slow(step, dial.controller)
   }
-
-  controller = dial.controller
-  degree = rules.rise(100, controller.scale)
-  across = (dial.degrees(step.to) - dial.degrees(step.from)).abs()
-  rate = rules.set_rate(step, controller)
-  if dial.reaches(step.from) and dial.reaches(step.to) and step.cone_rate() is some(written) {
-    prove across * degree <= rules.written_rise(step).abs() + 2 * degree
-    prove controller.cone_rate(written) == rate
-    prove if dial.ramp(Run.of(step)) is none and rate > 0 {
-      controller.ramp_unit is :minutes
-        and (controller.max_minutes == 0 or across * 60 > controller.max_minutes * rate)
-    }
-  }
 }
 
 proof fn a_lone_step_keeps_its_pace(dial: Dial, step: Step) {
@@ -169,14 +166,10 @@ proof fn a_lone_step_keeps_its_pace(dial: Dial, step: Step) {
 
   written = rules.pace_rise(step)
   minutes = rules.pace_minutes(step)
-  distance = rules.written_rise(step).abs()
   if step.cone is none
       and Run.of(step).timing is some(timing)
       and dial.ramp(Run.of(step)) is some(ramp) {
     prove timing.slowest.ticks == written and timing.slowest.minutes == minutes
-    prove (timing.milliseconds - 1) * written
-      < distance * minutes * 60_000
-      <= timing.milliseconds * written
     if ramp is :minutes(set) {
       prove (set * 60_000 + 30_000) * written >= timing.milliseconds * written
       prove if set * 60_000 - 30_000 <= timing.milliseconds {
@@ -205,7 +198,6 @@ proof fn a_run_is_not_rushed(dial: Dial, run: Run) {
         if timing.slowest.is_slower_than(timing.fastest) {
           rates_are_ordered(least, run.ticks() * 60_000, timing.milliseconds, timing.fastest)
         } else {
-          prove least * timing.slowest.minutes <= 60 * timing.slowest.ticks
           rates_are_ordered(least, timing.slowest.ticks, timing.slowest.minutes, timing.fastest)
         }
       }

@@ -51,10 +51,12 @@ pub fn compare(
     first = setting.first_step - 1
     whole = Distance((fired[setting.last_step - 1].to.ticks() - fired[first].from.ticks()).abs())
     for at in first..setting.last_step {
+      // The earlier settings are reported.
       invariant every earlier in settings[..done] {
         rules.is_reported(earlier, steps, fired, comparison.differences)
       }
 
+      // So are this setting's steps so far.
       invariant every before in first..at {
         rules.step_is_reported(setting, steps, fired, before, comparison.differences)
       }
@@ -78,14 +80,6 @@ pub fn compare(
           set_seconds: seconds(set),
           cause: cause(setting, step, fired[at], set < written, controller),
         })
-
-        prove rules.is_true_of(
-          comparison.differences[comparison.differences.size - 1],
-          setting,
-          steps,
-          fired,
-          controller,
-        )
       }
     }
 
