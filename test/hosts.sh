@@ -80,6 +80,12 @@ check test-kiln "$long" 0 'Start at 20C
 
 The firing takes 16h 40m, as written.'
 
+check test-kiln "$long
+60C/h to cone 04$(awk 'BEGIN { for (i = 0; i < 100000; i++) printf ", hold 0 at cone 04" }')" 0 'Start at 20C
+1. 60C/h to 1063C (cone 04), hold 0 min (steps 1 to 100001)
+
+The firing takes 17h 23m, as written.'
+
 # `parse` is proved to end, but not to end soon. Each paste repeats what one of its loops works
 # through, often enough that quadratic work would run out of time.
 many() { awk -v part="$1" 'BEGIN { for (i = 0; i < 300000; i++) printf "%s", part }'; }
@@ -95,6 +101,10 @@ check test-kiln "$(many '0000')1h to 80C" 0 "$hour"
 check test-kiln "$(many 'ramp up ')1h to 80C" 0 "$hour"
 check test-kiln "1h to 80C $(many 'hold ')0" 0 "$hour"
 check test-kiln "1h to 80C$(many ', hold 0')" 0 "$hour"
+
+cone="cone $(many '0000')6"
+check test-kiln "60C/h to $cone" 1 \
+  "Can't read \"$cone\" on line 1: the chart only has cones 022 to 01, and 1 to 14."
 
 number=$(many '1,1.')1
 check test-kiln "$number" 1 \
