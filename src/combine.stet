@@ -97,7 +97,10 @@ fn join_within(steps: [Step], fired: [Step], dial: Dial, spread: Int) -> List<Bo
 
     if can_follow(steps[at - 1], steps[at]) {
       spec shorter = run
-      (run, fired_run) = (run.then(steps[at]), fired_run.then(fired[at]))
+      run = run.then(steps[at])
+
+      // Without a cone the two are the same.
+      fired_run = if cone_run is none { run } else { fired_run.then(fired[at]) }
       prove every each in first..at + 1 { run.spans(steps[each]) } by {
         a_longer_run_spans(shorter, steps[at], steps[each])
       }
