@@ -3,6 +3,7 @@
 ## Open questions about the spec
 - **Is a cone's temperature "lower" if it was only rounded down into Fahrenheit?** We take it not to be, as the sheet has no line about it. So after 1222C (2231.6F) is set as 2231F, a cooling rate that takes less time is "rounded for the controller".
 - **Does a cone have to stay above the other temperatures as they're written, or as they're rounded?** We compare the whole degree that the cone is set at with the others as written. So a cone that's set at 2231F is refused after a step to 2231F. One that's set at 1231C is accepted after a step to 1230.6C, though that's set at 1231C too.
+- **May a ramp that's too long to key in share a cone's faster slot, even if there's a slot for each step?** We take it not to, since ramps are only combined when slots run out. So such a schedule can fit a controller that takes times and has few slots, and be refused by one that has more.
 
 ## What must always hold
 1. A temperature or a rate means the same in either scale, and a rate takes no offset.
@@ -17,7 +18,7 @@
 10. A schedule that can fit my controller isn't refused, however many slots it has.
 11. A cone is set at the chart's temperature for its set rate, rounded down, however ramps are slowed or combined. That's never hotter than its written rate would give.
 12. Cone 06 is never taken for cone 6, nor a cone for a temperature.
-13. A cone is the peak: it's above every other temperature, including the start, both as it's written and as it's set.
+13. A cone is the peak: it's above every other temperature that I wrote, including the start, even where it's set lower.
 
 ## Other rules
 Reading:

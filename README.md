@@ -49,7 +49,7 @@ int main(void) {
   firing_drop_Program(&program.ok);
 }
 ```
-A program's `settings` and `differences` are plain structs too. out/firing.h describes them, along with `firing_Schedule_list_steps`, `firing_convert_temperature` and `firing_convert_rate`. Any text and any numbers in a profile are safe to pass, but an enum's value has to be one of its constants. Pass a program or a refusal back as it came, since a field that's outside its range ends the process. Running out of memory ends the process unless the call is inside `firing_TRY`.
+A program's `settings` and `differences` are plain structs too. out/firing.h describes them, along with `firing_Schedule_list_steps`, `firing_convert_temperature` and `firing_convert_rate`. A step and a setting each have an optional `cone`, whose value is a constant such as `firing_Cone_cone_06` or `firing_Cone_cone_6`, and `firing_Cone_number` gives its "06" or "6". A program has a `lowered_cone` if its set rate lowered the cone's temperature. Any text and any numbers in a profile are safe to pass, but an enum's value has to be one of its constants. Pass a program or a refusal back as it came, since a field that's outside its range ends the process. Running out of memory ends the process unless the call is inside `firing_TRY`.
 
 ## Writing a schedule
 A step is a ramp and any hold after it. Put a comma, a full stop, a new line, "then" or "and" between steps. Lines may be numbered.
@@ -58,6 +58,7 @@ A step is a ramp and any hold after it. Put a comma, a full stop, a new line, "t
 |-|-|
 | A rate | `80C an hour to 600`, `to 1,832F at 150/hr`, `1.5C a minute to 600` |
 | A time | `four hours to 1000C`, `to 1000C in 2h30`, `an hour and a half to 200C` |
+| A cone | `60C/h to cone 6`, `108F/h to cone06`, `to ^6 at 60C/h`, `60C/h to Δ6, hold at cone 6 for 10 minutes` |
 | A hold | `hold 15` (minutes), `soak 1:30`, `with a 20 minute hold`, `and a half hour soak`, `hold at 600 for an hour` |
 | A maximum rate | `max 80C/h to 600`, `no faster than 80C/h to 600`, `at least 4 hours to 600C` |
 | Full speed | `full power to 1260C`, `AFAP to 1260C` |
@@ -65,34 +66,104 @@ A step is a ramp and any hold after it. Put a comma, a full stop, a new line, "t
 | The start, if it isn't 20C | `from 70F` |
 | The end, if you like | `off`, `cool naturally` |
 
-The scale and the temperature carry forward, and so does a rate's unit, as in `80C an hour to 600, 150 to 1000`. A time with a colon is always hours and minutes, so `hold 15:00` is 15 hours. Cones aren't read. NOTES.md has the finer rules.
+The scale and the temperature carry forward, and so does a rate's unit, as in `80C an hour to 600, 150 to 1000`. A time with a colon is always hours and minutes, so `hold 15:00` is 15 hours. NOTES.md has the finer rules.
 
 Where the text can't settle what was meant, a simple rule does, and each has its limit:
 - **List numbers in sequence are never decimals.** Of the lines that begin with digits and a full stop, if one's number is one more than that of the last, both are list numbers, though 0 never is. A list number with a digit straight after its stop is refused. So `1.4 hours to 600C` above `2.3 hours to 1000C` is refused even if decimals were meant: write `1. 4 hours`, or a time like `1:24`. Any other is a decimal, so `1.4 hours to 600C` is 84 minutes if it's alone, on the same line as the next step, or in a list that skips 2.
 - **A number in degrees alone is never a rate.** One that has a scale, "degrees" or a degree sign, and no unit of time, is refused in a rate's place, even after "at" or "no faster than". So `150C to 1000C` is refused even if a rate was meant. A plain number still carries the unit forward, so after `80C/h to 600`, `650 to 1000` is 650C an hour even if a start was meant.
 - **A step that says "rate", "speed" or "ramp" needs a rate, a time or a word for full speed,** as "fire down" does. So `drop the rate to 60` is refused. The word has to be there, and not parted from its ramp by a comma or the like, so `drop to 60` cools to 60 degrees at full speed even if a rate was meant.
 
+## Firing to a cone
+A leading zero matters: cone 06 is far cooler than cone 6. A cone names no scale, and leaves the carried one as it was. Its step needs a rate that's in the chart, and can't be given a temperature too, even in its hold. The cone is the peak, so there can only be one, and every other temperature has to be below it, including the start.
+
+**Its temperature** is read from the chart at its step's rate. Between columns that goes in a straight line, and is rounded down to a whole degree Celsius. Above 150C an hour it's the last column. The written times use this temperature.
+
+**On a controller,** its set rate is the written one, cut to the top rate and rounded down to a whole degree an hour. The chart is read again at that rate, and rounded down into the controller's scale. The hold is there, the kiln's maximum applies there, and the next step starts from there with its written rate or time. A controller that takes times gets the time at the set rate, rounded up to a whole minute. The kiln is refused if the set rate is below the chart, or if the cone is no longer above every other temperature.
+
+If slots run out, similar ramps before the cone's may share its slot. All of it then goes at the set rate, so a step whose maximum is lower can't join.
+
+The sheet names the cone, and says if the set rate lowered it. This is `100C/h to 600, 100F/h to cone 6` on the `front-loader`:
+```text
+Start at 20C
+1. 348 min to 600C, hold 0 min
+2. 674 min to 1217C (cone 6), hold 0 min
+
+Cone 6 is set at 1217C instead of 1218C: its ramp goes at 55C/h.
+Step 2's ramp takes 11h 14m instead of 11h 7m 26s: rounded for the controller.
+The firing takes 17h 2m instead of 16h 55m 26s.
+```
+
+The chart has its limits:
+- **It follows Orton's self-supporting cones, but is from memory and hasn't been checked against theirs.** Compare the two, and fire a witness cone.
+- Only the cone step's own rate counts, however short that step is.
+- A hold adds heat that isn't allowed for.
+
+It gives degrees Celsius, at 15, 60 and 150C an hour (27, 108 and 270F an hour). The first three cones have nothing below 60.
+
+| Cone | 15 | 60 | 150 |
+|-|-|-|-|
+| 022 | none | 586 | 590 |
+| 021 | none | 600 | 617 |
+| 020 | none | 626 | 638 |
+| 019 | 656 | 678 | 695 |
+| 018 | 686 | 715 | 734 |
+| 017 | 705 | 738 | 763 |
+| 016 | 742 | 772 | 796 |
+| 015 | 750 | 791 | 818 |
+| 014 | 757 | 807 | 838 |
+| 013 | 807 | 837 | 861 |
+| 012 | 843 | 861 | 882 |
+| 011 | 857 | 875 | 894 |
+| 010 | 891 | 903 | 915 |
+| 09 | 907 | 920 | 930 |
+| 08 | 922 | 942 | 956 |
+| 07 | 962 | 976 | 987 |
+| 06 | 981 | 998 | 1013 |
+| 05 | 1021 | 1031 | 1044 |
+| 04 | 1046 | 1063 | 1077 |
+| 03 | 1071 | 1086 | 1104 |
+| 02 | 1078 | 1102 | 1122 |
+| 01 | 1093 | 1119 | 1138 |
+| 1 | 1109 | 1137 | 1154 |
+| 2 | 1112 | 1142 | 1164 |
+| 3 | 1115 | 1152 | 1170 |
+| 4 | 1141 | 1162 | 1183 |
+| 5 | 1159 | 1186 | 1207 |
+| 6 | 1185 | 1222 | 1243 |
+| 7 | 1201 | 1239 | 1257 |
+| 8 | 1211 | 1249 | 1271 |
+| 9 | 1224 | 1260 | 1280 |
+| 10 | 1251 | 1285 | 1305 |
+| 11 | 1272 | 1294 | 1315 |
+| 12 | 1285 | 1306 | 1326 |
+| 13 | 1310 | 1331 | 1348 |
+| 14 | 1351 | 1365 | 1384 |
+
 ## What's proved
 Temperatures and rates convert to the nearest hundredth of a degree, and rates take no offset. The other proofs begin at the steps that were read and end at the program's structs, so they don't cover the text or the sheet.
 
+A schedule has at most one cone, which is at the chart's temperature for its written rate and is above every other temperature. The proofs take the chart's numbers as they find them.
+
 Whenever `firing_fit` gives a program:
 - Its settings stand for all of the steps, in order, and are within the controller's slots, temperatures, rates and times. The starting temperature isn't keyed in, and may be outside them.
-- Every hold keeps its exact minutes. Every hold and turning point, including the peak, is set less than a degree from where it was written.
+- Every hold keeps its exact minutes. Every hold and turning point, including the peak, is set less than a degree from where it was written, unless it's a cone's.
+- A cone's setting ends with the cone's step and names that cone, and no other setting names one. It's at the chart's temperature for its set rate, rounded down, and all of it goes at that rate, or takes the time at that rate rounded up. That's never hotter than the written rate would give. It's above every other written temperature, and no setting is above it. `lowered_cone` is there just when the set rate lowered it, with both temperatures and that rate.
 - No setting is hotter than the written peak, in whichever scales they are. The starting temperature counts toward the peak.
 - A step that's marked as a maximum rate is never set faster, whether it's rounded or combined. A ramp that's keyed in as a time is measured from its setting's `from`, so the kiln has to start where the sheet says.
-- Full speed is set where it was written, and nowhere else. Any other step that has a slot to itself is set to the nearest rate or minute that the controller and its own maximum allow.
+- Full speed is set where it was written, and nowhere else. Any other step that has a slot to itself, apart from a cone's, is set to the nearest rate or minute that the controller and its own maximum allow. The step after a cone is measured from where the cone is set.
 - Ramps aren't combined if there's a slot for each step. Those that share a slot are all within `similar_percent` of each other, and are set no faster than the fastest of them, apart from rounding.
 - `differences` lists exactly the steps whose ramps will take a different number of seconds, once each and in order, with both times and the cause.
 
 And it doesn't refuse without reason:
-- It accepts any schedule that has a slot for each step, and whose temperatures, holds and ramps are within the controller's limits. Where ramps are keyed in as times, this asks for two degrees to spare in each ramp, since its ends are rounded.
-- A step that's refused for its temperature or its hold really is past that limit.
+- It accepts any schedule that has a slot for each step, and whose temperatures, holds and ramps are within the controller's limits. Where ramps are keyed in as times, this asks for two degrees to spare in each ramp, since its ends are rounded. Any cone has to have a set rate that's in the chart, and still be the peak, and the limits apply to it as it's set.
+- A step that's refused for its temperature or its hold really is past that limit. A cone that's refused really is too slow for the chart, or no longer the peak.
 
 Every call ends, whatever it's given, and no index, sum or division can stop the calling program. That rests on one thing that's checked on every call to `firing_fit`: that a firing lasts less than 290 million years. Time and memory aren't bounded by any proof, so cap the size of what members can paste.
 
 ## What's only tested
-- Reading the text, including the rules on list numbers, degrees and "rate". Drawn firings are written in many wordings and have to be read back exactly. Those written in ways that aren't promised above, such as with a cone's number, both scales or a list with no spaces, have to be read as they were meant or refused. Jumbled ones have to be refused, or keep each number and "max" in its step. A wording that we didn't think of could still be misread.
-- What happens when there are more steps than slots: that the schedule is refused only if no way of combining its ramps fits, which ramps are combined, and that they then take as long as they did. Drawn schedules of up to 30 steps are compared with a plain model that weighs every way, on controllers with each number of slots up to 20, whose other limits are often within one of what's needed. Past that, only one pattern of schedule is tried, on up to 65,535 slots.
+- Reading the text, including the rules on list numbers, degrees and "rate", and that cone 06 is never taken for cone 6, nor a cone for a temperature. Drawn firings are written in many wordings and have to be read back exactly. Those written in ways that aren't promised above, such as with a cone's bare number, both scales or a list with no spaces, have to be read as they were meant or refused. Jumbled ones have to be refused, or keep each number and "max" in its step. A wording that we didn't think of could still be misread.
+- What happens when there are more steps than slots: that the schedule is refused only if no way of combining its ramps fits, which ramps are combined, and that they then take as long as they did. Drawn schedules of up to 30 steps are compared with a plain model that weighs every way, on controllers with each number of slots up to 20, whose other limits are often within one of what's needed. Past that, only one pattern of schedule is tried, on up to 65,535 slots. Those that fire to a cone are drawn with up to 16 steps.
+- That the library's chart has the numbers that its owner gave. Nothing checks those against real cones.
 - That a temperature goes to the nearer degree, and just where a timed ramp becomes too long. The same model checks those.
 - The totals, which the model checks too, and the sheet. Each drawn program's sheet is read back, and has to give the same program.
 - That a refusal's span is inside the text, and that pastes of a megabyte or two are read promptly.
