@@ -1,9 +1,7 @@
 # Notes
 
 ## Open questions about the spec
-- **Is a cone's temperature "lower" if it was only rounded down into Fahrenheit?** We take it not to be, as the sheet has no line about it. So after 1222C (2231.6F) is set as 2231F, a cooling rate that takes less time is "rounded for the controller".
-- **Does a cone have to stay above the other temperatures as they're written, or as they're rounded?** We compare the whole degree that the cone is set at with the others as written. So a cone that's set at 2231F is refused after a step to 2231F. One that's set at 1231C is accepted after a step to 1230.6C, though that's set at 1231C too.
-- **May a ramp that's too long to key in share a cone's faster slot, even if there's a slot for each step?** We take it not to, since ramps are only combined when slots run out. So such a schedule can fit a controller that takes times and has few slots, and be refused by one that has more.
+- **Should a maximum rate or a cone be sped up to the controller's slowest rate?** The ticket says that any ramp below it is, but rules 3, 4 and 11 outrank that. So with a slowest rate of 20, "max 10C/h to 100" is refused as too slow. So is "15C/h to cone 6", as the chart has 1189C for 20C an hour and only 1185C was written. A cone is sped up where the chart's temperature stays the same, as for "19.9C/h to cone 6".
 
 ## What must always hold
 1. A temperature or a rate means the same in either scale, and a rate takes no offset.
@@ -19,6 +17,8 @@
 11. A cone is set at the chart's temperature for its set rate, rounded down, however ramps are slowed or combined. That's never hotter than its written rate would give.
 12. Cone 06 is never taken for cone 6, nor a cone for a temperature.
 13. A cone is the peak: it's above every other temperature that I wrote, including the start, even where it's set lower.
+14. My sheet never gives a rate that's below my controller's slowest, unless it takes times, and so has none.
+15. A profile with no slowest rate, or one of 1, gets the sheets and refusals that it did before there was such a thing.
 
 ## Other rules
 Reading:
@@ -46,11 +46,15 @@ Fitting:
 - Rounding never raises the peak or a maximum rate, so a peak of 1945F (1062.8C) is set as 1062C.
 - Other temperatures, rates and ramp times go to the nearest whole number. A ramp is never set below 1 degree an hour or 1 minute.
 - A cone's rate is rounded down instead. Its time is that of the degrees that are keyed in, rounded up.
+- The whole degree that a cone is set at is compared with the other temperatures as they're written. So a cone that's set at 2231F is refused after a step to 2231F. One that's set at 1231C is accepted after a step to 1230.6C, though that's set at 1231C too.
+- A cone's temperature isn't "lower" if it was only rounded down into Fahrenheit. So after 1222C (2231.6F) is set as 2231F, a cooling rate that takes less time is "rounded for the controller".
 - A ramp that's over the controller's top rate is slowed to it, and reported. Every controller is taken to have a full-speed setting, which that rate doesn't limit.
+- A ramp that would be set below the controller's slowest rate is set at it, whether it heats or cools, and even if it's combined. If it has a slot to itself and its own rate is below that at all, it's reported as "sped up", whatever else changed its time. A time after a cone is measured from where the cone is set, so "at least 2 hours" is refused if it no longer allows the slowest rate.
+- A slowest rate of 0 or 1 is no slowest rate, and a controller that takes times ignores any. One that's above the top rate leaves only full speed, and any other ramp is refused as too slow, even a cone's.
 - A temperature that would be set below 0 or above the kiln's maximum is refused. So is a hold or a ramp that's too long to key in, which isn't split over two slots, and a maximum rate that's below the slowest setting.
-- Ramps are "similar" if the fastest exceeds the slowest by no more than the profile's percentage. That goes by how they were written, even where a cone is set lower.
+- Ramps are "similar" if the fastest exceeds the slowest by no more than the profile's percentage. That goes by how they were written, even where a cone is set lower or a ramp is sped up.
 - Ramps are combined only if slots run out, and never across a hold or a turn. Full speed combines only with full speed.
 - The widest spread of rates in any slot is kept as small as it can be, to a whole percent. At that spread, each slot in turn takes as many ramps as it can. Any slots that are left over part the most unlike neighbors, or the earlier in a tie.
 - A combined ramp takes as long as its parts did, unless that would break the lowest maximum rate among them. All of it then goes at that rate.
-- A cone's slot goes at its set rate instead, so it may take in ramps that would be too long to key in without it. A slot that's left over only parts it where all that comes before, in that slot, could be keyed in as one ramp.
+- A cone's slot goes at its set rate instead, so it may take in ramps that would be too long to key in without it, but only when slots run out. A slot that's left over only parts it where all that comes before, in that slot, could be keyed in as one ramp.
 - Each step's time is worked out to a whole millisecond, and times are compared to the nearest second. Ramps at full speed have no known time, and are left out of the totals.
