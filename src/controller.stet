@@ -25,6 +25,15 @@ pub data Controller {
 
   // Ramps may share a slot if the fastest is at most this many percent faster than the slowest.
   similar_percent: u16,
+
+  // In degrees an hour. A slower ramp is sped up to this, or refused if it mustn't be. It makes no
+  // difference if it's 0 or 1, or if ramps are keyed in as times.
+  min_rate: u16 = 0,
+}
+
+// Returns the rate that slower ramps are sped up to, or 0 if there's none.
+pub fn Controller.slowest_rate(self) -> Int {
+  if @ramp_unit is :degrees_per_hour and @min_rate > 1 { @min_rate } else { 0 }
 }
 
 // Returns a cone's set rate, in degrees an hour. It's rounded down, so that the cone is never set
@@ -100,7 +109,7 @@ fn Dial.cone_ramp(self, written: Rate, timing: Timing, degrees: Int) -> Ramp? {
   require 0 <= degrees <= 20_000
 
   rate = @controller.cone_rate(written)
-  if rate == 0 { return none }
+  if rate == 0 or rate < @controller.slowest_rate() { return none }
   ticks = Int(rate) * @controller.scale.ticks_per_degree()
   if timing.limit is some(limit) and limit.ticks * 60 < ticks * limit.minutes { return none }
   if @controller.ramp_unit is :degrees_per_hour { return :degrees_per_hour(rate) }
@@ -118,12 +127,13 @@ fn Dial.rate(self, run: Run, timing: Timing) -> u16? {
     nearest(timing.slowest.ticks * 60, timing.slowest.minutes * degree)
   }
 
-  var rate = min(max(wanted, 1), Int(@controller.max_rate))
+  lowest = max(@controller.slowest_rate(), 1)
+  var rate = min(max(wanted, lowest), Int(@controller.max_rate))
   if timing.limit is some(limit) {
     rate = min(rate, limit.ticks * 60 / (limit.minutes * degree))
   }
 
-  if rate > 0 { u16(rate) } else { none }
+  if rate >= lowest { u16(rate) } else { none }
 }
 
 // The limits apply to the degrees that are really set, which rounding may have moved apart.

@@ -15,3 +15,4 @@ pub const celsius_kiln = Controller {
 pub const fahrenheit_kiln = Controller { ..celsius_kiln, scale: :fahrenheit, max_temperature: 2350 }
 pub const timed_kiln = Controller { ..celsius_kiln, ramp_unit: :minutes }
 pub const slow_kiln = Controller { ..celsius_kiln, max_temperature: 1235, max_rate: 100 }
+pub const plain_kiln = Controller { ..celsius_kiln, max_temperature: 1320, min_rate: 20 }

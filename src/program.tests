@@ -1,4 +1,4 @@
-import ./kilns { celsius_kiln, fahrenheit_kiln, slow_kiln, timed_kiln }
+import ./kilns { celsius_kiln, fahrenheit_kiln, plain_kiln, slow_kiln, timed_kiln }
 import ./reader { parse }
 
 // Writes each setting as "ramp to hold".
@@ -245,4 +245,45 @@ test "ramps after a cone can share a slot that they only fit once it's lowered" 
   kiln = Controller { ..slow_kiln, ramp_unit: :minutes, slots: 2, max_minutes: 727 }
   expect settings("150C/h to cone 6, 10/h to 1171, 10/h to 1111", kiln)
     == "727m 1231 0; 720m 1111 0"
+}
+
+test "a ramp that would be set below the slowest rate is set at it" {
+  expect settings("10C/h to 100, 8h to 180, 21/h to 520, cool 5/h to 480", plain_kiln)
+    == "20/h 100 0; 20/h 180 0; 21/h 520 0; 20/h 480 0"
+  expect settings("15C/h to 100, 20C/h to 200", Controller { ..fahrenheit_kiln, min_rate: 30 })
+    == "30/h 212 0; 36/h 392 0"
+}
+
+test "so is a combined one, whose parts are still judged as they were written" {
+  kiln = Controller { ..plain_kiln, slots: 1 }
+  expect settings("10C/h to 60, 15C/h to 120", kiln) == "20/h 120 0"
+  expect settings("16C/h to 180, max 24C/h to 200", kiln) == "20/h 200 0"
+  expect settings("16C/h to 36, 24C/h to 180", kiln) == "23/h 180 0"
+  expect settings("5C/h to 60, 15C/h to 120", kiln) fails :too_few_slots(2)
+}
+
+test "a maximum rate is never sped up, so one that's below the slowest is refused" {
+  kiln = Controller { ..plain_kiln, slots: each(1, 2, 3) }
+  slow = each("max 19.99C/h to 100", "at least 2h 1m to 100C", "max 35.99F/h to 100C")
+  expect settings("21C/h to 60, {slow}, 21C/h to 200", kiln) fails :ramp_too_slow(2)
+  expect settings("max 20C/h to 100", kiln) == "20/h 100 0"
+}
+
+test "a minimum time after a lowered cone may no longer allow the slowest rate" {
+  kiln = Controller { ..slow_kiln, min_rate: 20 }
+  expect settings("150C/h to cone 6, at least 93 min to 1200", kiln) == "100/h 1231 0; 20/h 1200 0"
+  expect settings("150C/h to cone 6, at least 94 min to 1200", kiln) fails :ramp_too_slow(2)
+}
+
+test "a controller that takes times ignores its slowest rate" {
+  kiln = Controller { ..timed_kiln, min_rate: each(20, 65_535) }
+  expect settings("max 10C/h to 100, 15C/h to cone 6", kiln) == "480m 100 0; 4340m 1185 0"
+}
+
+test "a slowest rate above the top rate leaves only full speed" {
+  kiln = Controller { ..plain_kiln, max_rate: 100, min_rate: each(101, 200, 65_535) }
+  expect settings("{each(50, 100, 150, 250)}C/h to 600", kiln) fails :ramp_too_slow(1)
+  expect settings("Full power to 600C", kiln) == "full 600 0"
+  expect settings("50C/h to 600, 150 to 900", Controller { ..kiln, min_rate: 100 })
+    == "100/h 600 0; 100/h 900 0"
 }
