@@ -63,6 +63,18 @@ pub spec fn is_above_the_rest(peak: Int, start: Temperature, steps: [Step]) -> B
     and every step in steps { step.cone is not none or written_heat(step.to) < peak }
 }
 
+// In degrees an hour, or 0 if the profile gives none that counts.
+pub spec fn slowest_rate(controller: Controller) -> Int {
+  if controller.ramp_unit is :minutes or controller.min_rate <= 1 { 0 } else { controller.min_rate }
+}
+
+// Whether a step's own rate is below the slowest, however slightly.
+pub spec fn is_under_slowest(step: Step, controller: Controller) -> Bool {
+  step.pace is not :full_speed
+    and pace_rise(step) * 60
+      < rise(100 * slowest_rate(controller), controller.scale) * pace_minutes(step)
+}
+
 // A cone's written rate, cut to the top rate and rounded down into the controller's scale.
 pub spec fn set_rate(step: Step, controller: Controller) -> Int {
   min(pace_rise(step), rise(100 * controller.max_rate, controller.scale))
@@ -409,6 +421,7 @@ pub spec fn is_true_of(
   is_combined = setting.first_step < setting.last_step
   is_over =
     pace_rise(step) * 60 > rise(100 * controller.max_rate, controller.scale) * pace_minutes(step)
+  is_under = is_under_slowest(step, controller)
   is_after_lower_cone = step.pace is :rate(_)
     and heat(100 * (setting.from + 1), controller.scale) <= written_heat(written.from)
     and difference.set_seconds < difference.written_seconds
@@ -419,9 +432,12 @@ pub spec fn is_true_of(
     and match difference.cause {
       :combined => is_combined
       :over_max_rate => not is_combined and is_over
-      :cone_is_lower => not is_combined and not is_over and is_after_lower_cone
-      :rounded =>
-        not is_combined and (step.pace is :full_speed or not is_over) and not is_after_lower_cone
+      :under_min_rate => not is_combined and is_under
+      :cone_is_lower => not is_combined and not is_over and not is_under and is_after_lower_cone
+      :rounded => not is_combined
+        and (step.pace is :full_speed or not is_over)
+        and not is_under
+        and not is_after_lower_cone
     }
 }
 

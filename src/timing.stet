@@ -7,11 +7,12 @@ import ./setting { Setting }
 import ./speed { Distance, Speed, add_milliseconds, distance_of }
 import ./units { nearest }
 
-pub table Cause | phrase: Str {
-  rounded       | "rounded for the controller"
-  over_max_rate | "slowed to the controller's top rate"
-  combined      | "combined with another step"
-  cone_is_lower | "the cone's temperature is lower"
+pub table Cause  | phrase: Str {
+  rounded        | "rounded for the controller"
+  over_max_rate  | "slowed to the controller's top rate"
+  combined       | "combined with another step"
+  cone_is_lower  | "the cone's temperature is lower"
+  under_min_rate | "sped up to the controller's slowest rate"
 }
 
 // A step whose ramp won't take the time that was written, to the nearest second.
@@ -125,6 +126,9 @@ fn cause(
   top_rate = Int(controller.max_rate) * controller.scale.ticks_per_degree()
   is_over = Speed.of(fired) is some(speed) and speed.ticks * 60 > top_rate * speed.minutes
   if is_over { return :over_max_rate }
+  slowest_rate = controller.slowest_rate() * controller.scale.ticks_per_degree()
+  is_under = Speed.of(fired) is some(speed) and speed.ticks * 60 < slowest_rate * speed.minutes
+  if is_under { return :under_min_rate }
 
   // Only a cone's set rate can have a step start lower than rounding down would.
   starts_lower = setting.from < step.from.degrees_at_most(controller.scale)

@@ -1,4 +1,4 @@
-import ./kilns { celsius_kiln, fahrenheit_kiln, slow_kiln, timed_kiln }
+import ./kilns { celsius_kiln, fahrenheit_kiln, plain_kiln, slow_kiln, timed_kiln }
 import ./program { fit }
 import ./reader { parse }
 
@@ -70,4 +70,23 @@ test causes_after_a_cone {
 test "a cone that's only rounded down isn't said to be lower" {
   expect differences("108F/h to cone 6, 100 to 2131", fahrenheit_kiln)
     == [(1, 72_120, 72_100, :rounded), (2, 3622, 3600, :rounded)]
+}
+
+test "a step is sped up if its own rate is below the slowest, however slightly" {
+  expect differences("19.99C/h to 100", plain_kiln) == [(1, 14_407, 14_400, :under_min_rate)]
+  expect differences("4h 1m to 100C", plain_kiln) == [(1, 14_460, 14_400, :under_min_rate)]
+  expect differences("20C/h to 100.4", plain_kiln) == [(1, 14_472, 14_400, :rounded)]
+  expect differences("0.5C/h to 30", Controller { ..plain_kiln, min_rate: 2 })
+    == [(1, 72_000, 18_000, :under_min_rate)]
+}
+
+test "a controller that takes times never says so" {
+  expect differences("7C/h to 100", Controller { ..timed_kiln, min_rate: 20 })
+    == [(1, 41_143, 41_160, :rounded)]
+}
+
+test "a step after a lowered cone is sped up by its rate from there" {
+  (cooling, seconds) = each(("10/h to 1200", 15_480), ("2h to 1200", 7200))
+  kiln = Controller { ..slow_kiln, min_rate: 20 }
+  expect differences("150C/h to cone 6, {cooling}", kiln)[1] == (2, seconds, 5580, :under_min_rate)
 }

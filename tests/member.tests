@@ -112,6 +112,8 @@ fn Page.difference(edit self) -> Difference {
     :combined
   } else if @skip(": slowed to the controller's top rate.\n") {
     :over_max_rate
+  } else if @skip(": sped up to the controller's slowest rate.\n") {
+    :under_min_rate
   } else if @skip(": the cone's temperature is lower.\n") {
     :cone_is_lower
   } else {

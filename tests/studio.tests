@@ -1,7 +1,7 @@
 // Takes members' schedules all the way to the sheets for the studio's kilns.
 
 import /src/controller { Controller }
-import /src/kilns { celsius_kiln, fahrenheit_kiln, slow_kiln, timed_kiln }
+import /src/kilns { celsius_kiln, fahrenheit_kiln, plain_kiln, slow_kiln, timed_kiln }
 import /src/program { fit }
 import /src/reader { parse }
 import /src/sheet { write_sheet }
@@ -9,7 +9,14 @@ import /src/sheet { write_sheet }
 const stoneware_kiln = Controller { ..celsius_kiln, max_temperature: 1320 }
 const top_loader = Controller { ..fahrenheit_kiln, max_rate: 1799 }
 const front_loader = Controller { ..timed_kiln, slots: 4, max_rate: 400 }
-const test_kiln = Controller { ..celsius_kiln, slots: 1, max_temperature: 1100, max_minutes: 599 }
+
+const test_kiln = Controller {
+  ..celsius_kiln,
+  slots: 1,
+  max_temperature: 1100,
+  max_minutes: 599,
+  min_rate: 20,
+}
 
 fn sheet(text: Str, kiln: Controller = stoneware_kiln) -> Text {
   write_sheet(fit(parse(text), kiln))
@@ -159,4 +166,82 @@ test "the test-kiln's one slot goes at the cone's rate" {
     """
 
   expect sheet("max {text}", test_kiln) fails program.Refusal.too_few_slots(2)
+}
+
+test "a slow drying ramp is sped up, and the sheet says so" {
+  drying = each("10C/h to 100", "8 hours to 100C")
+  expect sheet("{drying}, hold 60, 100C/h to 600", plain_kiln) == """
+    Start at 20C
+    1. 20C/h to 100C, hold 60 min
+    2. 100C/h to 600C, hold 0 min
+
+    Step 1's ramp takes 4h instead of 8h: sped up to the controller's slowest rate.
+    The firing takes 10h instead of 14h.
+
+    """
+}
+
+test "so is slow cooling" {
+  expect sheet("100C/h to 520, cool 5C/h to 480", plain_kiln) == """
+    Start at 20C
+    1. 100C/h to 520C, hold 0 min
+    2. 20C/h to 480C, hold 0 min
+
+    Step 2's ramp takes 2h instead of 8h: sped up to the controller's slowest rate.
+    The firing takes 7h instead of 13h.
+
+    """
+}
+
+const sped_up = "sped up to the controller's slowest rate"
+
+// These return what follows the only setting on a sheet.
+fn as_written(time: Str) -> Text { "\nThe firing takes {time}, as written.\n" }
+
+fn changed(times: Str, cause: Str) -> Text {
+  "\nStep 1's ramp takes {times}: {cause}.\nThe firing takes {times}.\n"
+}
+
+test "a rate that rounds to the slowest is only sped up if it was below it" {
+  (rate, to, times) = each(
+    ("20", 100, as_written("4h")),
+    ("19.6", 118, changed("4h 54m instead of 5h", sped_up)),
+    ("20.4", 122, changed("5h 6m instead of 5h", "rounded for the controller")),
+  )
+
+  expect sheet("{rate}C/h to {to}", plain_kiln)
+    == "Start at 20C\n1. 20C/h to {to}C, hold 0 min\n{times}"
+}
+
+test "a slowest rate is in its controller's own scale" {
+  kiln = Controller { ..top_loader, min_rate: 30 }
+  expect sheet("15C/h to 100", kiln)
+    == "Start at 68F\n1. 30F/h to 212F, hold 0 min\n" + changed("4h 48m instead of 5h 20m", sped_up)
+  expect sheet("20C/h to 100", kiln)
+    == "Start at 68F\n1. 36F/h to 212F, hold 0 min\n" + as_written("4h")
+}
+
+test "steps that share a sped-up slot are still said to be combined" {
+  expect sheet("10C/h to 60, 15C/h to 120", test_kiln) == """
+    Start at 20C
+    1. 20C/h to 120C, hold 0 min (steps 1 to 2)
+
+    Step 1's ramp takes 2h instead of 4h: combined with another step.
+    Step 2's ramp takes 3h instead of 4h: combined with another step.
+    The firing takes 5h instead of 8h.
+
+    """
+
+  expect sheet("5C/h to 60, 15C/h to 120", test_kiln) fails program.Refusal.too_few_slots(2)
+  text = "16C/h to 36, 24C/h to 180"
+  expect sheet(text, test_kiln).contains("1. 23C/h to 180C, hold 0 min (steps 1 to 2)\n\n")
+  expect sheet(text, test_kiln) == sheet(text, Controller { ..test_kiln, min_rate: 0 })
+}
+
+test "a slowest rate changes nothing on the front-loader, or if it's 0 or 1" {
+  expect sheet("10C/h to 100", Controller { ..front_loader, min_rate: 20 })
+    == "Start at 20C\n1. 480 min to 100C, hold 0 min\n" + as_written("8h")
+  expect sheet("0.5C/h to 30", Controller { ..plain_kiln, min_rate: each(0, 1) })
+    == "Start at 20C\n1. 1C/h to 30C, hold 0 min\n"
+      + changed("10h instead of 20h", "rounded for the controller")
 }
