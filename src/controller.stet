@@ -37,9 +37,10 @@ pub fn Controller.slowest_rate(self) -> Int {
 }
 
 // Returns a cone's set rate, in degrees an hour. It's rounded down, so that the cone is never set
-// hotter than its written rate would give.
+// hotter than its written rate would give, unless that's below the slowest rate.
 pub fn Controller.cone_rate(self, written: Rate) -> u16 {
-  u16(min(written.ticks_per_hour() / @scale.ticks_per_degree(), Int(@max_rate)))
+  rate = max(written.ticks_per_hour() / @scale.ticks_per_degree(), @slowest_rate())
+  u16(min(rate, Int(@max_rate)))
 }
 
 pub type Ramp = degrees_per_hour(u16) | minutes(u16) | full_speed

@@ -57,7 +57,17 @@ pub fn steps_as_fired(schedule: Schedule, controller: Controller) -> List<Step> 
 
   var steps = copy schedule.steps
   at = schedule.cone_at else return steps
+
+  // If only full speed is left, the cone has no set rate to read the chart at.
+  if controller.slowest_rate() > controller.max_rate {
+    first_ramp = steps[..at].find_where(step => step.pace is not :full_speed) else at
+    fail Refusal.ramp_too_slow(first_ramp + 1)
+  }
+
   peak = set_temperature(steps[at], controller) else fail Refusal.cone_too_slow(at + 1)
+
+  // A cone that's sped up may need more heat than was written.
+  if peak.ticks() > steps[at].to.ticks() { fail Refusal.ramp_too_slow(at + 1) }
   if not schedule.is_all_below(peak) { fail Refusal.cone_not_the_peak(at + 1) }
   steps[at].to = peak
   if at + 1 < steps.size { steps[at + 1].from = peak }

@@ -287,3 +287,32 @@ test "a slowest rate above the top rate leaves only full speed" {
   expect settings("50C/h to 600, 150 to 900", Controller { ..kiln, min_rate: 100 })
     == "100/h 600 0; 100/h 900 0"
 }
+
+test "a cone is only sped up if the chart has the same temperature for that" {
+  expect settings("19.9C/h to cone 6", plain_kiln) == "20/h 1189 0"
+  expect settings("19.8C/h to cone 6", plain_kiln) fails :ramp_too_slow(1)
+  expect settings("100C/h to 600, 15C/h to cone 6", plain_kiln) fails :ramp_too_slow(2)
+  expect settings("150C/h to cone 6", Controller { ..plain_kiln, min_rate: 200 }) == "200/h 1243 0"
+
+  kiln = Controller { ..fahrenheit_kiln, min_rate: 110 }
+  expect settings("60C/h to cone 6", kiln) == "110/h 2231 0"
+  expect settings("59.9C/h to cone 6", kiln) fails :ramp_too_slow(1)
+}
+
+test "nor is it sped up past a maximum rate" {
+  kiln = Controller { ..plain_kiln, slots: 1 }
+  expect settings("max 19.9C/h to cone 6", kiln) fails :ramp_too_slow(1)
+  expect settings("max 19.9C/h to 600, 19.9 to cone 6", kiln) fails :ramp_too_slow(1)
+  expect settings("max 20C/h to 600, 19.9 to cone 6", kiln) == "20/h 1189 0"
+}
+
+test "slow ramps can share a cone's slot, at its set rate" {
+  expect settings("15C/h to 600, 22 to cone 6", Controller { ..plain_kiln, slots: 1 })
+    == "22/h 1190 0"
+}
+
+test "a cone is too slow like any other ramp if only full speed is left" {
+  kiln = Controller { ..plain_kiln, max_rate: each(0, 10, 100), min_rate: 200 }
+  expect settings("{each(60, 150, 250)}C/h to cone 6", kiln) fails :ramp_too_slow(1)
+  expect settings("full to 600C, 100/h to 1231, 150 to cone 6", kiln) fails :ramp_too_slow(2)
+}

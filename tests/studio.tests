@@ -245,3 +245,17 @@ test "a slowest rate changes nothing on the front-loader, or if it's 0 or 1" {
     == "Start at 20C\n1. 1C/h to 30C, hold 0 min\n"
       + changed("10h instead of 20h", "rounded for the controller")
 }
+
+test "a cone that's sped up isn't lowered, and isn't raised" {
+  expect sheet("100C/h to 900, 19.9C/h to cone 06", plain_kiln) == """
+    Start at 20C
+    1. 100C/h to 900C, hold 0 min
+    2. 20C/h to 982C (cone 06), hold 0 min
+
+    Step 2's ramp takes 4h 6m instead of 4h 7m 14s: sped up to the controller's slowest rate.
+    The firing takes 12h 54m instead of 12h 55m 14s.
+
+    """
+
+  expect sheet("15C/h to cone 06", test_kiln) fails program.Refusal.ramp_too_slow(1)
+}
