@@ -75,18 +75,35 @@ fn Kiln.degrees(self, temperature: F64) -> Int {
   min(rounded(from_celsius(temperature, @controller.scale)), @rounded_down(@peak))
 }
 
+// Returns the degrees an hour that no ramp may be set below, if the profile gives any that count.
+fn Kiln.slowest(self) -> Int? {
+  if @controller.ramp_unit is :minutes or @controller.min_rate is 0 | 1 { return none }
+  Int(@controller.min_rate)
+}
+
+fn Kiln.sped_up(self, rate: Int) -> Int {
+  if @slowest() is some(slowest) and rate < slowest { slowest } else { rate }
+}
+
 // Returns the degrees an hour that a cone's leg is set to, in the controller's scale.
 fn Kiln.set_rate(self, leg: Leg) -> Int {
   written = (leg.rate else panic("a cone has a rate")) / @degree()
-  whole((min(written, F64(@controller.max_rate)) + slack).floor())
+  @sped_up(whole((min(written, F64(@controller.max_rate)) + slack).floor()))
 }
 
 // Moves any cone to where this kiln sets it, and starts the next leg from there.
 fn Kiln.set_cone(self, take legs: List<Leg>) -> List<Leg> fails Refusal {
   at = legs.find_where(leg => leg.cone is not none) else return legs
   number = legs[at].cone else panic("that leg has a cone")
+  if @slowest() is some(slowest) and slowest > @controller.max_rate {
+    fail :ramp_too_slow(
+      1 + (legs.find_where(leg => leg.rate is not none) else panic("a cone has a rate"))
+    )
+  }
+
   reading =
     chart.reading(number, F64(@set_rate(legs[at])) * @degree()) else fail :cone_too_slow(at + 1)
+  if reading > legs[at].to + slack { fail :ramp_too_slow(at + 1) }
   peak = celsius(F64(@rounded_down(reading)), @controller.scale)
   others = [legs[0].from] + legs.filter(leg => leg.cone is none).map(leg => leg.to)
   if others.any(other => other + slack > peak) { fail :cone_not_the_peak(at + 1) }
@@ -146,7 +163,9 @@ fn Kiln.ramp(self, legs: [Leg]) -> Ramp? {
   average = (legs[legs.size - 1].to - legs[0].from).abs() / hours_of(legs)
   nearest = rounded((if is_steady { first_rate } else { average }) / @degree())
   fastest = whole((@rate_limit(legs) / @degree() + slack).floor())
-  if fastest == 0 { none } else { :degrees_per_hour(u16(nearest.clamp(1, fastest))) }
+  if fastest == 0 { return none }
+  rate = @sped_up(nearest.clamp(1, fastest))
+  if rate > fastest { none } else { :degrees_per_hour(u16(rate)) }
 }
 
 // Each limit either has room to spare, or is within one of what some of the legs need.
@@ -330,6 +349,7 @@ fn check_firing(legs: [Leg], kiln: Kiln, program: Program) {
     }
 
     expect setting.ramp == kiln.ramp(own)
+    if setting.ramp is :degrees_per_hour(rate) { expect rate >= kiln.controller.min_rate }
     expect distance <= kiln.rate_limit(own) * hours + slack or setting.ramp is :full_speed
     for at, leg in own {
       seconds = hours * 3600.0 * (leg.to - leg.from) / (last.to - first.from)
@@ -392,6 +412,12 @@ fn cause(legs: [Leg], kiln: Kiln, set_seconds: F64) -> Cause {
   [leg] = legs else return :combined
   top_rate = F64(kiln.controller.max_rate) * kiln.degree()
   if leg.rate is some(rate) and rate > top_rate + slack { return :over_max_rate }
+  if leg.rate is some(rate)
+      and kiln.slowest() is some(slowest)
+      and rate + slack < F64(slowest) * kiln.degree() {
+    return :under_min_rate
+  }
+
   is_shorter = not leg.is_timed and set_seconds < leg.written_seconds
   if leg.follows_a_lowered_cone and is_shorter { :cone_is_lower } else { :rounded }
 }
@@ -576,4 +602,87 @@ test "the cone's draws reach each of its rules" {
   }
 
   expect seen.size == 9 and seen.filter((_, count) => count < 5).is_empty()
+}
+
+// The slowest rate is often within one of a leg's rate.
+fn random_slow_firing(edit rng: Rng) -> (Plan, Kiln) {
+  var plan = if one_in(edit rng, 2) {
+    plans.random_cone_plan(edit rng, 7, one_of(edit rng, [1, 4]))
+  } else {
+    plans.random_plan(edit rng, 12, one_of(edit rng, [1, 4]))
+  }
+
+  if one_in(edit rng, 2) { plans.add_slow_cooling(edit rng, edit plan) }
+  legs = legs_of(plan)
+  var kiln = random_kiln(edit rng, legs)
+  rates = legs.filter_map(leg => leg.rate.map(rate => rounded(rate / kiln.degree())))
+  kiln.controller.min_rate = near(edit rng, one_of(edit rng, rates + [1, rng.below(200)]))
+  if not one_in(edit rng, 4) { kiln.controller.ramp_unit = :degrees_per_hour }
+
+  // A top rate that's just as slow may lower a cone.
+  if one_in(edit rng, 4) {
+    kiln.controller.max_rate = near(edit rng, kiln.controller.min_rate)
+  }
+
+  (plan, kiln)
+}
+
+test "a controller with a slowest rate is set as the model says, with any number of slots" (
+  seed: u32,
+) {
+  var rng = random.new(seed)
+  for _ in 0..30 {
+    var (plan, kiln) = random_slow_firing(edit rng)
+    for slots in 0..=plan.steps.size {
+      kiln.controller.slots = u16(slots)
+      _ = check_fit(edit rng, plan, kiln)
+    }
+  }
+}
+
+test "the slowest rate's draws reach each of its rules" {
+  var rng = random.new(1), seen = Map<Text, Int>()
+  for _ in 0..10_000 {
+    var (plan, kiln) = random_slow_firing(edit rng)
+    kiln.controller.slots = u16(1 + rng.below(plan.steps.size))
+    (legs, controller) = (legs_of(plan), kiln.controller)
+    has_only_full_speed = controller.min_rate > controller.max_rate > 0
+    program = fit(parse(writer.write(plan, 0)), controller) catch Refusal(reason) {
+      if reason is :ramp_too_slow(step) and controller.ramp_unit is :degrees_per_hour {
+        leg = legs[step - 1]
+        if has_only_full_speed {
+          seen.increment("only full speed")
+          continue
+        }
+
+        if leg.is_maximum { seen.increment("slow maximum") }
+        if leg.cone is not none and not leg.is_maximum { seen.increment("hotter cone") }
+      }
+
+      continue
+    }
+
+    if has_only_full_speed and controller.ramp_unit is :minutes { seen.increment("ignored") }
+    for difference in program.differences {
+      if difference.cause is not :under_min_rate { continue }
+      (leg, before) = (legs[difference.step - 1], legs.get(difference.step - 2))
+      seen.increment(
+        "{if leg.to > leg.from { "heating" } else { "cooling" }} in {controller.scale}"
+      )
+      if leg.is_timed { seen.increment("timed") }
+      if leg.cone is not none { seen.increment("cone") }
+      if before?.cone is not none and program.lowered_cone is not none {
+        seen.increment("after a cone")
+      }
+    }
+
+    for setting in program.settings {
+      if setting.first_step < setting.last_step
+          and setting.ramp == :degrees_per_hour(controller.min_rate) {
+        seen.increment(if setting.cone is none { "combined" } else { "combined with a cone" })
+      }
+    }
+  }
+
+  expect seen.size == 13 and seen.filter((_, count) => count < 5).is_empty()
 }

@@ -113,6 +113,20 @@ fn move_to_a_cone(edit rng: Rng, plan: Plan) -> Plan? {
   Plan { start, steps }
 }
 
+// Ends a firing with a ramp down by 30C, unless it's too cool for that.
+pub fn add_slow_cooling(edit rng: Rng, edit plan: Plan) {
+  from = plan.steps[plan.steps.size - 1].to
+  if celsius_of(from) < 40.0 { return }
+  to = temperature_near(edit rng, celsius_of(from) - 30.0, from.scale)
+  pace: Pace = if one_in(edit rng, 2) {
+    :minutes(15 + rng.below(120))
+  } else {
+    :rate(Rate { hundredths_per_hour: 100 + rng.below(10_000), scale: from.scale })
+  }
+
+  plan.steps.push(Step { from, to, pace, is_maximum: one_in(edit rng, 4), hold_minutes: 0 })
+}
+
 pub fn number_of(cone: Cone) -> Text { cone.name.trim_prefix("cone_") }
 
 // Goes on the same way, and takes over the hold. Its rate is one of a few, so that ties are common.
