@@ -62,6 +62,22 @@ The firing takes 17h 2m instead of 16h 55m 26s."
 check front-loader '60C/h to 06' 1 \
   "Can't read \"06\" on line 1: write \"cone\" before a cone's number, or give a temperature with C or F."
 
+# Only the test-kiln has a slowest rate.
+check test-kiln '10C/h to 100' 0 "Start at 20C
+1. 20C/h to 100C, hold 0 min
+
+Step 1's ramp takes 4h instead of 8h: sped up to the controller's slowest rate.
+The firing takes 4h instead of 8h."
+
+check top-loader '5C/h to 100' 0 'Start at 68F
+1. 9F/h to 212F, hold 0 min
+
+The firing takes 16h, as written.'
+
+too_slow="Can't use this kiln: step 1's ramp is too slow for this controller."
+check test-kiln 'max 10C/h to 100' 1 "$too_slow"
+check test-kiln '15C/h to cone 06' 1 "$too_slow"
+
 # No control character reaches the terminal, whether it's a lone byte or in UTF-8.
 unknown="Can't read \" \" on line 1: this character isn't understood."
 for code in $(seq 1 8) 11 12 $(seq 14 31) $(seq 127 159); do
@@ -85,6 +101,16 @@ check test-kiln "$long
 1. 60C/h to 1063C (cone 04), hold 0 min (steps 1 to 100001)
 
 The firing takes 17h 23m, as written.'
+
+# Each of these steps is sped up, but still takes 2 seconds to the nearest one, so it isn't listed.
+slow=$(printf '%s\n' "$long" | sed 's/^60C/19C/')
+check test-kiln "$slow" 0 'Start at 20C
+1. 20C/h to 1020C, hold 0 min (steps 1 to 100000)
+
+The firing takes 50h instead of 52h 36m 40s.'
+
+check test-kiln "$slow
+max 19C/h to 1050" 1 "Can't use this kiln: step 100001's ramp is too slow for this controller."
 
 # `parse` is proved to end, but not to end soon. Each paste repeats what one of its loops works
 # through, often enough that quadratic work would run out of time.

@@ -22,7 +22,8 @@ static const struct {
     .max_temperature = 1300, .max_rate = 400, .max_minutes = 5999, .similar_percent = 50}},
   {"test-kiln",
    {.scale = firing_Scale_celsius, .ramp_unit = firing_RampUnit_degrees_per_hour, .slots = 1,
-    .max_temperature = 1100, .max_rate = 999, .max_minutes = 599, .similar_percent = 50}},
+    .max_temperature = 1100, .max_rate = 999, .max_minutes = 599, .similar_percent = 50,
+    .min_rate = 20}},
 };
 
 enum { KILN_COUNT = sizeof kilns / sizeof kilns[0] };

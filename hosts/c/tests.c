@@ -122,10 +122,32 @@ static void test_cones(void) {
   EXPECT(is_text(cool.data, cool.size, "06") && is_text(hot.data, hot.size, "6"));
 }
 
+static void test_slowest_rate(void) {
+  firing_ScheduleOrUnreadable schedule = parse("15C/h to 100");
+
+  // A profile that leaves it out has none.
+  firing_ProgramOrRefusal program = firing_fit(&schedule.ok, &one_slot);
+  EXPECT(program.ok.settings.data[0].ramp.degrees_per_hour == 27 && program.ok.differences.size == 0);
+  firing_drop_Program(&program.ok);
+
+  firing_Controller brisk = one_slot;
+  brisk.min_rate = 30;
+  program = firing_fit(&schedule.ok, &brisk);
+  EXPECT(program.ok.settings.data[0].ramp.degrees_per_hour == 30 && program.ok.differences.size == 1);
+  EXPECT(program.ok.differences.data[0].cause == firing_Cause_under_min_rate);
+  firing_drop_Program(&program.ok);
+
+  brisk.min_rate = brisk.max_rate + 1;
+  program = firing_fit(&schedule.ok, &brisk);
+  EXPECT(program.kind == firing_ProgramOrRefusal_failed);
+  EXPECT(program.failed.kind == firing_Refusal_ramp_too_slow && program.failed.ramp_too_slow == 1);
+  firing_drop_Schedule(&schedule.ok);
+}
+
 // A caller may have stored these, so new cases go after them.
 _Static_assert(firing_Problem_may_be_a_cone == 22 && firing_Problem_list_number == 23, "a problem moved");
 _Static_assert(firing_Refusal_ramp_too_slow == 3, "a refusal moved");
-_Static_assert(firing_Cause_combined == 2, "a cause moved");
+_Static_assert(firing_Cause_combined == 2 && firing_Cause_cone_is_lower == 3, "a cause moved");
 
 int main(void) {
   test_conversions();
@@ -134,5 +156,6 @@ int main(void) {
   test_unreadable_text();
   test_refusal();
   test_cones();
+  test_slowest_rate();
   puts("The C tests passed.");
 }
