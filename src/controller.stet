@@ -119,6 +119,13 @@ fn Dial.cone_ramp(self, written: Rate, timing: Timing, degrees: Int) -> Ramp? {
 }
 
 fn Dial.rate(self, run: Run, timing: Timing) -> u16? {
+  spec least = max(rules.slowest_rate(@controller), 1)
+  claim if result is none {
+    least > @controller.max_rate
+      or timing.limit is some(limit)
+        and limit.ticks * 60 < rules.rise(100 * least, @controller.scale) * limit.minutes
+  }
+
   degree = @controller.scale.ticks_per_degree()
 
   // Unlike rates are averaged so that the run takes as long as it did.

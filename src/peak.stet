@@ -18,7 +18,7 @@ pub data LoweredCone {
 
 pub fn LoweredCone.of(schedule: Schedule, controller: Controller) -> LoweredCone? {
   claim if schedule.cone_at is some(at) {
-    if rules.has_a_set_temperature(schedule.steps[at], controller) {
+    if rules.can_set_cone(schedule.steps[at], schedule, controller) {
       rules.tells_of_cone(result, schedule.steps[at], controller)
     }
   } else {
@@ -78,9 +78,17 @@ pub spec fn is_due(refusal: Refusal, schedule: Schedule, controller: Controller)
   at = schedule.cone_at else return false
   step = schedule.steps[at]
   match refusal {
+    :ramp_too_slow(number) => if number == at + 1 {
+      rules.cannot_speed_cone_up(step, controller)
+    } else {
+      schedule.steps.get(number - 1) is some(other)
+        and other.pace is not :full_speed
+        and rules.slowest_rate(controller) > controller.max_rate
+    }
     :cone_too_slow(number) => number == at + 1 and not rules.has_a_set_temperature(step, controller)
     :cone_not_the_peak(number) => number == at + 1
       and rules.has_a_set_temperature(step, controller)
+      and not rules.cannot_speed_cone_up(step, controller)
       and not rules.can_set_cone(step, schedule, controller)
     else => false
   }
@@ -93,13 +101,15 @@ fn set_temperature(step: Step, controller: Controller) -> Temperature? {
   claim if result is some(set) {
     set.scale == controller.scale
       and set.hundredths == 100 * rules.set_degrees(step, controller)
-      and rules.written_heat(set) <= rules.written_heat(step.to)
+      and (rules.is_under_slowest(step, controller)
+        or rules.written_heat(set) <= rules.written_heat(step.to))
   }
 
   scale = controller.scale
   rate = Int(controller.cone_rate(try step.cone_rate()))
   cone = try step.cone
   reading = try cone.temperature(rate * scale.ticks_per_degree())
-  proof slower_is_never_hotter(cone, rate * scale.ticks_per_degree(), rules.pace_rise(step))
+  spec (set, written) = (rate * scale.ticks_per_degree(), rules.pace_rise(step))
+  proof slower_is_never_hotter(cone, min(set, written), max(set, written))
   Temperature { hundredths: 100 * reading.degrees_at_most(scale), scale }
 }

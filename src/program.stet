@@ -82,6 +82,14 @@ export fn fit(schedule: Schedule, controller: Controller) -> Program fails Refus
     every setting in result.settings { rules.can_be_keyed_in(setting, controller) }
   }
 
+  // No rate that the member is given is one that the keypad won't take, even in the cone's line.
+  claim if succeeds and controller.ramp_unit is :degrees_per_hour {
+    (if result.lowered_cone is some(lowered) { lowered.degrees_per_hour >= controller.min_rate })
+      and every setting in result.settings {
+        if setting.ramp is :degrees_per_hour(rate) { rate >= controller.min_rate }
+      }
+  }
+
   // Holds keep their exact minutes, and every hold and turning point keeps its temperature.
   claim if succeeds {
     every setting in result.settings { rules.keeps_shape(setting, scale, as_fired) }
@@ -139,9 +147,10 @@ export fn fit(schedule: Schedule, controller: Controller) -> Program fails Refus
     every setting in result.settings { rules.keeps_pace(setting, as_fired, controller) }
   }
 
-  // Combining never hurries the pots more than the fastest of its steps would have.
+  // Combining never hurries the pots more than the fastest of its steps, or the slowest rate,
+  // would.
   claim if succeeds {
-    every setting in result.settings { rules.is_not_rushed(setting, scale, as_fired) }
+    every setting in result.settings { rules.is_not_rushed(setting, controller, as_fired) }
   }
 
   // Only similar ramps are combined.

@@ -75,10 +75,11 @@ pub spec fn is_under_slowest(step: Step, controller: Controller) -> Bool {
       < rise(100 * slowest_rate(controller), controller.scale) * pace_minutes(step)
 }
 
-// A cone's written rate, cut to the top rate and rounded down into the controller's scale.
+// A cone's written rate, raised to the slowest rate, cut to the top rate and rounded down into the
+// controller's scale.
 pub spec fn set_rate(step: Step, controller: Controller) -> Int {
-  min(pace_rise(step), rise(100 * controller.max_rate, controller.scale))
-    / rise(100, controller.scale)
+  raised = max(pace_rise(step), rise(100 * slowest_rate(controller), controller.scale))
+  min(raised, rise(100 * controller.max_rate, controller.scale)) / rise(100, controller.scale)
 }
 
 pub spec fn has_a_set_temperature(step: Step, controller: Controller) -> Bool {
@@ -97,10 +98,18 @@ pub spec fn rounded_down(warmth: Int, scale: Scale) -> Int {
   (warmth - heat(0, scale)) / rise(100, scale)
 }
 
+// Whether the slowest rate leaves only full speed, or would have this cone hotter than written.
+pub spec fn cannot_speed_cone_up(step: Step, controller: Controller) -> Bool {
+  slowest_rate(controller) > controller.max_rate
+    or is_under_slowest(step, controller)
+      and heat(100 * set_degrees(step, controller), controller.scale) > written_heat(step.to)
+}
+
 // Whether a cone can be set by the chart, and is still the peak there.
 pub spec fn can_set_cone(step: Step, schedule: Schedule, controller: Controller) -> Bool {
   peak = heat(100 * set_degrees(step, controller), controller.scale)
   has_a_set_temperature(step, controller)
+    and not cannot_speed_cone_up(step, controller)
     and is_above_the_rest(peak, schedule.start, schedule.steps)
 }
 
@@ -256,7 +265,8 @@ pub spec fn is_nearest(ramp: Ramp, degrees: Int, step: Step, controller: Control
       is_too_slow = rise(100 * rate + 50, scale) * minutes < written * 60
       is_held_back = rate == controller.max_rate
         or step.is_maximum and rise(100 * rate + 100, scale) * minutes > written * 60
-      (not is_too_fast or rate == 1) and (not is_too_slow or is_held_back)
+      (not is_too_fast or rate == max(slowest_rate(controller), 1))
+        and (not is_too_slow or is_held_back)
     }
     :minutes(set) => {
       // The written time is taken up to a whole millisecond.
@@ -273,10 +283,12 @@ pub spec fn is_nearest(ramp: Ramp, degrees: Int, step: Step, controller: Control
 }
 
 // A setting is no faster than the fastest of its steps, apart from rounding. A cone's is no faster
-// than was written for the cone.
-pub spec fn is_not_rushed(setting: Setting, scale: Scale, steps: [Step]) -> Bool {
+// than was written for the cone. Either may go at the slowest rate, as there's nothing below it.
+pub spec fn is_not_rushed(setting: Setting, controller: Controller, steps: [Step]) -> Bool {
+  scale = controller.scale
   first = steps.get(setting.first_step - 1) else return false
   last = steps.get(setting.last_step - 1) else return false
+  if is_at_slowest(setting.ramp, controller) { return true }
   if last.cone is not none {
     return is_no_faster(setting.ramp, (setting.to - setting.from).abs(), scale, pace_rise(last), 60)
   }
@@ -294,7 +306,11 @@ pub spec fn is_not_rushed(setting: Setting, scale: Scale, steps: [Step]) -> Bool
   }
 }
 
-// Like `is_no_faster`, but it allows half a unit, and the slowest rate that can be keyed in.
+pub spec fn is_at_slowest(ramp: Ramp, controller: Controller) -> Bool {
+  ramp is :degrees_per_hour(rate) and rate == slowest_rate(controller) > 0
+}
+
+// Like `is_no_faster`, but it allows half a unit, and a rate of 1.
 pub spec fn rounds_to_no_faster(
   ramp: Ramp,
   distance: Int,
@@ -334,8 +350,8 @@ pub spec fn can_be_keyed_in(setting: Setting, controller: Controller) -> Bool {
 
 pub spec fn ramp_can_be_keyed_in(ramp: Ramp, degrees: Int, controller: Controller) -> Bool {
   match ramp {
-    :degrees_per_hour(rate) =>
-      controller.ramp_unit is :degrees_per_hour and 1 <= rate <= controller.max_rate
+    :degrees_per_hour(rate) => controller.ramp_unit is :degrees_per_hour
+      and max(controller.min_rate, 1) <= rate <= controller.max_rate
     :minutes(minutes) => controller.ramp_unit is :minutes
       and 1 <= minutes <= controller.max_minutes
       and degrees * 60 <= controller.max_rate * minutes
@@ -352,7 +368,8 @@ pub spec fn is_out_of_range(step: Step, controller: Controller) -> Bool {
 // Whether a step that has a slot to itself may be refused for its ramp.
 pub spec fn is_too_slow(step: Step, controller: Controller) -> Bool {
   if step.pace is :full_speed { return false }
-  if controller.max_rate == 0 { return true }
+  if controller.max_rate == 0 or slowest_rate(controller) > controller.max_rate { return true }
+  if step.is_maximum and is_under_slowest(step, controller) { return true }
   degree = rise(100, controller.scale)
   if step.cone is not none {
     rate = set_rate(step, controller)

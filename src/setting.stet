@@ -104,7 +104,7 @@ pub spec fn Setting.is_made_from(self, steps: [Step], dial: Dial) -> Bool {
     and rules.ramp_can_be_keyed_in(@ramp, (@to - @from).abs(), dial.controller)
     and rules.keeps_maximum_rates(self, dial.controller.scale, steps)
     and rules.keeps_pace(self, steps, dial.controller)
-    and rules.is_not_rushed(self, dial.controller.scale, steps)
+    and rules.is_not_rushed(self, dial.controller, steps)
 }
 
 proof fn lower_limit_is_enough(
@@ -139,6 +139,11 @@ proof fn only_a_slow_step_is_refused(dial: Dial, step: Step) {
     prove across * degree <= written + 2 * degree
     prove timing.slowest.ticks == rules.pace_rise(step)
       and timing.slowest.minutes == rules.pace_minutes(step)
+    lowest = max(rules.slowest_rate(controller), 1)
+    prove if rules.pace_rise(step) * 60 / (rules.pace_minutes(step) * degree) < lowest {
+      rules.pace_rise(step) * 60 < lowest * degree * rules.pace_minutes(step)
+    }
+
     prove if timing.milliseconds > controller.max_minutes * 60_000 {
       written * rules.pace_minutes(step) > controller.max_minutes * rules.pace_rise(step)
     }
@@ -182,18 +187,19 @@ proof fn a_lone_step_keeps_its_pace(dial: Dial, step: Step) {
 proof fn a_run_is_not_rushed(dial: Dial, run: Run) {
   require run.takes_long_enough()
   claim if run.cone_rate is none and run.timing is some(timing) and dial.ramp(run) is some(ramp) {
-    rules.rounds_to_no_faster(
-      ramp,
-      run.ticks(),
-      dial.controller.scale,
-      timing.fastest.ticks,
-      timing.fastest.minutes,
-    )
+    rules.is_at_slowest(ramp, dial.controller)
+      or rules.rounds_to_no_faster(
+        ramp,
+        run.ticks(),
+        dial.controller.scale,
+        timing.fastest.ticks,
+        timing.fastest.minutes,
+      )
   }
 
   if run.cone_rate is none and run.timing is some(timing) and dial.ramp(run) is some(ramp) {
     match ramp {
-      :degrees_per_hour(rate) if rate > 1 => {
+      :degrees_per_hour(rate) if rate > max(rules.slowest_rate(dial.controller), 1) => {
         least = rules.rise(100 * rate - 50, dial.controller.scale)
         if timing.slowest.is_slower_than(timing.fastest) {
           rates_are_ordered(least, run.ticks() * 60_000, timing.milliseconds, timing.fastest)
@@ -213,6 +219,7 @@ proof fn a_cone_is_not_rushed(ramp: Ramp, degrees: Int, step: Step, controller: 
   }
 
   claim if step.cone is not none
+      and not rules.is_under_slowest(step, controller)
       and rules.goes_at(ramp, degrees, rules.set_rate(step, controller)) {
     rules.is_no_faster(ramp, degrees, controller.scale, rules.pace_rise(step), 60)
   }
