@@ -3,7 +3,7 @@
 A library for C that reads potters' written firing schedules, and rewrites them as numbered settings for a kiln's controller. It converts the units, combines similar ramps if there are too few slots, and reports every step whose time changes. A schedule that can't be read, or can't fit, is refused with the reason.
 
 ## Try it
-hosts/c/booking.c is a small caller, with the profiles of three kilns. Its `test-kiln` has only one slot.
+hosts/c/booking.c is a small caller, with the profiles of three kilns. Its `test-kiln` has only one slot, and takes no rate below 20C an hour.
 ```sh
 stet release firing.stet --lib c -o out
 cc -O2 -iquote out hosts/c/booking.c out/libfiring.a -o out/booking
@@ -34,6 +34,7 @@ int main(void) {
     .max_rate = 1799,                               // In degrees an hour.
     .max_minutes = 5999,                            // The longest time that can be keyed in.
     .similar_percent = 50,                          // 100 and 150 an hour may share a slot.
+    .min_rate = 30,                                 // The slowest rate, if it has one.
   };
 
   firing_ScheduleOrUnreadable schedule = firing_parse((firing_Bytes){(const uint8_t *)text, strlen(text)});
@@ -73,14 +74,30 @@ Where the text can't settle what was meant, a simple rule does, and each has its
 - **A number in degrees alone is never a rate.** One that has a scale, "degrees" or a degree sign, and no unit of time, is refused in a rate's place, even after "at" or "no faster than". So `150C to 1000C` is refused even if a rate was meant. A plain number still carries the unit forward, so after `80C/h to 600`, `650 to 1000` is 650C an hour even if a start was meant.
 - **A step that says "rate", "speed" or "ramp" needs a rate, a time or a word for full speed,** as "fire down" does. So `drop the rate to 60` is refused. The word has to be there, and not parted from its ramp by a comma or the like, so `drop to 60` cools to 60 degrees at full speed even if a rate was meant.
 
+## A slowest rate
+A profile's `min_rate` is the slowest rate that its controller takes, in whole degrees an hour of its own scale. A ramp that would be set below it is set at it, whether it heats or cools, was written as a rate or a time, or is combined. This is `10C/h to 100` on the `test-kiln`:
+```text
+Start at 20C
+1. 20C/h to 100C, hold 0 min
+
+Step 1's ramp takes 4h instead of 8h: sped up to the controller's slowest rate.
+The firing takes 4h instead of 8h.
+```
+That cause is `firing_Cause_under_min_rate`. A step that shares a slot is still "combined with another step".
+
+A `min_rate` that's left out, 0 or 1 changes nothing, and a controller that takes times ignores it. Otherwise these are refused as too slow:
+- A maximum rate that's below it, such as `max 10C/h to 100` or `at least 8 hours to 100C`, since that's never sped up.
+- A cone that the chart would put hotter at the slowest rate than at its written one, such as `15C/h to cone 06`.
+- Every ramp but full speed, if it's above `max_rate`.
+
 ## Firing to a cone
 A leading zero matters: cone 06 is far cooler than cone 6. A cone names no scale, and leaves the carried one as it was. Its step needs a rate that's in the chart, and can't be given a temperature too, even in its hold. The cone is the peak, so there can only be one, and every other temperature has to be below it, including the start.
 
 **Its temperature** is read from the chart at its step's rate. Between columns that goes in a straight line, and is rounded down to a whole degree Celsius. Above 150C an hour it's the last column. The written times use this temperature.
 
-**On a controller,** its set rate is the written one, cut to the top rate and rounded down to a whole degree an hour. The chart is read again at that rate, and rounded down into the controller's scale. The hold is there, the kiln's maximum applies there, and the next step starts from there with its written rate or time. A controller that takes times gets the time at the set rate, rounded up to a whole minute. The kiln is refused if the set rate is below the chart, or if the cone is no longer above every other temperature.
+**On a controller,** its set rate is the written one, raised to any slowest rate, cut to the top rate and rounded down to a whole degree an hour. The chart is read again at that rate, and rounded down into the controller's scale. The hold is there, the kiln's maximum applies there, and the next step starts from there with its written rate or time. A controller that takes times gets the time at the set rate, rounded up to a whole minute. The kiln is refused if the set rate is below the chart, if it would make the cone hotter than written, or if the cone is no longer above every other temperature.
 
-If slots run out, similar ramps before the cone's may share its slot. All of it then goes at the set rate, so a step whose maximum is lower can't join.
+If slots run out, similar ramps before the cone's may share its slot. All of it then goes at the set rate, so a step whose maximum is lower can't join. A ramp that's too long to key in only joins a cone's slot when slots run out. That's a limit: such a schedule can fit a controller that takes times and has few slots, and be refused by one that has more.
 
 The sheet names the cone, and says if the set rate lowered it. This is `100C/h to 600, 100F/h to cone 6` on the `front-loader`:
 ```text
@@ -146,23 +163,25 @@ A schedule has at most one cone, which is at the chart's temperature for its wri
 
 Whenever `firing_fit` gives a program:
 - Its settings stand for all of the steps, in order, and are within the controller's slots, temperatures, rates and times. The starting temperature isn't keyed in, and may be outside them.
+- On a controller that takes rates, no setting's rate is below the slowest, and nor is that of `lowered_cone`.
 - Every hold keeps its exact minutes. Every hold and turning point, including the peak, is set less than a degree from where it was written, unless it's a cone's.
 - A cone's setting ends with the cone's step and names that cone, and no other setting names one. It's at the chart's temperature for its set rate, rounded down, and all of it goes at that rate, or takes the time at that rate rounded up. That's never hotter than the written rate would give. It's above every other written temperature, and no setting is above it. `lowered_cone` is there just when the set rate lowered it, with both temperatures and that rate.
 - No setting is hotter than the written peak, in whichever scales they are. The starting temperature counts toward the peak.
 - A step that's marked as a maximum rate is never set faster, whether it's rounded or combined. A ramp that's keyed in as a time is measured from its setting's `from`, so the kiln has to start where the sheet says.
 - Full speed is set where it was written, and nowhere else. Any other step that has a slot to itself, apart from a cone's, is set to the nearest rate or minute that the controller and its own maximum allow. The step after a cone is measured from where the cone is set.
-- Ramps aren't combined if there's a slot for each step. Those that share a slot are all within `similar_percent` of each other, and are set no faster than the fastest of them, apart from rounding.
+- Ramps aren't combined if there's a slot for each step. Those that share a slot are all within `similar_percent` of each other, and are set no faster than the fastest of them, apart from rounding, or else at just the controller's slowest rate.
 - `differences` lists exactly the steps whose ramps will take a different number of seconds, once each and in order, with both times and the cause.
 
 And it doesn't refuse without reason:
-- It accepts any schedule that has a slot for each step, and whose temperatures, holds and ramps are within the controller's limits. Where ramps are keyed in as times, this asks for two degrees to spare in each ramp, since its ends are rounded. Any cone has to have a set rate that's in the chart, and still be the peak, and the limits apply to it as it's set.
-- A step that's refused for its temperature or its hold really is past that limit. A cone that's refused really is too slow for the chart, or no longer the peak.
+- It accepts any schedule that has a slot for each step, and whose temperatures, holds and ramps are within the controller's limits. Where ramps are keyed in as times, this asks for two degrees to spare in each ramp, since its ends are rounded. A ramp that's below the slowest rate counts as within the limits, unless it's a maximum or only full speed is left. Any cone has to have a set rate that's in the chart, be no hotter for it, and still be the peak, and the limits apply to it as it's set.
+- A step that's refused for its temperature or its hold really is past that limit. A cone that's refused really is too slow for the chart, or no longer the peak, or can't be sped up to the slowest rate.
 
 Every call ends, whatever it's given, and no index, sum or division can stop the calling program. That rests on one thing that's checked on every call to `firing_fit`: that a firing lasts less than 290 million years. Time and memory aren't bounded by any proof, so cap the size of what members can paste.
 
 ## What's only tested
 - Reading the text, including the rules on list numbers, degrees and "rate", and that cone 06 is never taken for cone 6, nor a cone for a temperature. Drawn firings are written in many wordings and have to be read back exactly. Those written in ways that aren't promised above, such as with a cone's bare number, both scales or a list with no spaces, have to be read as they were meant or refused. Jumbled ones have to be refused, or keep each number and "max" in its step. A wording that we didn't think of could still be misread.
-- What happens when there are more steps than slots: that the schedule is refused only if no way of combining its ramps fits, which ramps are combined, and that they then take as long as they did. Drawn schedules of up to 30 steps are compared with a plain model that weighs every way, on controllers with each number of slots up to 20, whose other limits are often within one of what's needed. Past that, only one pattern of schedule is tried, on up to 65,535 slots. Those that fire to a cone are drawn with up to 16 steps.
+- What happens when there are more steps than slots: that the schedule is refused only if no way of combining its ramps fits, which ramps are combined, and that they then take as long as they did. Drawn schedules of up to 30 steps are compared with a plain model that weighs every way, on controllers with each number of slots up to 20, whose other limits are often within one of what's needed. Past that, only one pattern of schedule is tried, on up to 65,535 slots. Those that fire to a cone are drawn with up to 16 steps, and those for a controller with a slowest rate with up to 13.
+- That a slowest rate of 0 or 1, or any on a controller that takes times, changes nothing. The same model checks that.
 - That the library's chart has the numbers that its owner gave. Nothing checks those against real cones.
 - That a temperature goes to the nearer degree, and just where a timed ramp becomes too long. The same model checks those.
 - The totals, which the model checks too, and the sheet. Each drawn program's sheet is read back, and has to give the same program.
