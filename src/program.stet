@@ -182,12 +182,15 @@ export fn fit(schedule: Schedule, controller: Controller) -> Program fails Refus
   prove every at in 0..fired.size { dial.reaches(steps[at].to) and dial.reaches(fired[at].to) }
   for at, step in fired {
     if not 0 <= dial.degrees(step.to) <= controller.max_temperature {
+      prove rules.is_out_of_range(fired[at], controller)
       fail Refusal.temperature_out_of_range(at + 1)
     }
 
     if step.hold_minutes > controller.max_minutes { fail Refusal.hold_too_long(at + 1) }
   }
 
+  // Without this step and the last, proving that a schedule is accepted takes a long search.
+  prove as_fired succeeds and as_fired == fired
   settings = settings_for(steps, fired, dial)
   if settings.size > controller.slots { fail Refusal.too_few_slots(settings.size) }
 
