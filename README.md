@@ -157,26 +157,34 @@ It gives degrees Celsius, at 15, 60 and 150C an hour (27, 108 and 270F an hour).
 | 14 | 1351 | 1365 | 1384 |
 
 ## What's proved
-Temperatures and rates convert to the nearest hundredth of a degree, and rates take no offset. The other proofs begin at the steps that were read and end at the program's structs, so they don't cover the text or the sheet.
+Temperatures and rates convert to the nearest hundredth of a degree, and rates take no offset.
 
-A schedule has at most one cone, which is at the chart's temperature for its written rate and is above every other temperature. The proofs take the chart's numbers as they find them.
+The rules below begin at the steps that were read, and end at the program's structs. So "written" means "as the library read it": reading the text and writing the sheet are only tested, and REVIEWS.md lists wordings that have been misread. The proofs also take the chart's numbers on trust.
 
 Whenever `firing_fit` gives a program:
-- Its settings stand for all of the steps, in order, and are within the controller's slots, temperatures, rates and times. The starting temperature isn't keyed in, and may be outside them.
-- On a controller that takes rates, no setting's rate is below the slowest, and nor is that of `lowered_cone`.
-- Every hold keeps its exact minutes. Every hold and turning point, including the peak, is set less than a degree from where it was written, unless it's a cone's.
-- A cone's setting ends with the cone's step and names that cone, and no other setting names one. It's at the chart's temperature for its set rate, rounded down, and all of it goes at that rate, or takes the time at that rate rounded up. That's never hotter than the written rate would give. It's above every other written temperature, and no setting is above it. `lowered_cone` is there just when the set rate lowered it, with both temperatures and that rate.
-- No setting is hotter than the written peak, in whichever scales they are. The starting temperature counts toward the peak.
-- A step that's marked as a maximum rate is never set faster, whether it's rounded or combined. A ramp that's keyed in as a time is measured from its setting's `from`, so the kiln has to start where the sheet says.
-- Full speed is set where it was written, and nowhere else. Any other step that has a slot to itself, apart from a cone's, is set to the nearest rate or minute that the controller and its own maximum allow. The step after a cone is measured from where the cone is set.
-- Ramps aren't combined if there's a slot for each step. Those that share a slot are all within `similar_percent` of each other, and are set no faster than the fastest of them, apart from rounding, or else at just the controller's slowest rate.
-- `differences` lists exactly the steps whose ramps will take a different number of seconds, once each and in order, with both times and the cause.
+- **No step is dropped.** The settings stand for all of the steps, in order.
+- **It can be keyed in.** It's within the controller's slots, temperatures and times, and only full speed is above its top rate. On a controller that takes rates, no rate is below the slowest, even in `lowered_cone`. The starting temperature isn't keyed in, and may be outside the limits.
+- **Holds keep their exact minutes.** Every hold and turning point, including the peak, is set less than a degree from where it was written, unless it's a cone's.
+- **No setting is hotter than the written peak,** in either scale. The starting temperature counts toward the peak.
+- **A maximum rate is never set faster,** whether it's rounded or combined. If ramps are keyed in as times, the kiln has to start where the sheet says.
+- **Full speed is set where it was written,** and nowhere else.
+- **A step that has a slot to itself keeps its pace.** It gets the nearest rate or minute that the controller and its own maximum allow. A cone's step has its own rules, below, and the step after it is measured from where the cone is set.
+- **Only similar ramps are combined,** and only if there are more steps than slots. Those in one slot are all within `similar_percent` of each other. The slot goes no faster than the fastest of them, apart from rounding, unless it's at the controller's slowest rate. That it isn't set too slow is only tested.
+- **Every timing difference is listed.** `differences` has just the steps whose ramps will take a different number of seconds, once each and in order, with both times and the cause.
 
-And it doesn't refuse without reason:
-- It accepts any schedule that has a slot for each step, and whose temperatures, holds and ramps are within the controller's limits. Where ramps are keyed in as times, this asks for two degrees to spare in each ramp, since its ends are rounded. A ramp that's below the slowest rate counts as within the limits, unless it's a maximum or only full speed is left. Any cone has to have a set rate that's in the chart, be no hotter for it, and still be the peak, and the limits apply to it as it's set.
-- A step that's refused for its temperature or its hold really is past that limit. A cone that's refused really is too slow for the chart, or no longer the peak, or can't be sped up to the slowest rate.
+For a cone:
+- A schedule has at most one. As written, it's at the chart's temperature for its rate, and is above every other temperature.
+- It's set at the chart's temperature for its set rate, rounded down, which is never hotter than the written rate would give.
+- It's still the peak as it's set. It's above every other written temperature, and no setting is above it.
+- Its slot ends at the cone, and is the only one that names a cone. All of that slot goes at the set rate, or takes the time at that rate rounded up.
+- `lowered_cone` is there just when the set rate lowered the cone, and gives both temperatures and that rate.
 
-Every call ends, whatever it's given, and no index, sum or division can stop the calling program. That rests on one thing that's checked on every call to `firing_fit`: that a firing lasts less than 290 million years. Time and memory aren't bounded by any proof, so cap the size of what members can paste.
+For a refusal:
+- A step that's refused for its temperature or its hold really is past that limit. A cone that's refused as too slow for the chart, or as no longer the peak, really is.
+- If there's a slot for each step, a schedule that's within the controller's limits is accepted. A ramp that's below the slowest rate is within them, unless it's a maximum or only full speed is left. A cone has to be one that can be set, as "Firing to a cone" says. If ramps are keyed in as times, this asks for two degrees to spare in each ramp, since its ends are rounded.
+- If there are more steps than slots, nothing proves that a refusal for too few slots or a slow ramp was needed, or that the number of slots it asks for is the fewest. Those are only tested.
+
+Every call ends, and no text or profile can make an index, sum or division stop the calling program. One thing is checked on every call to `firing_fit` instead: that the firing lasts less than 290 million years. A bad enum, an altered struct or running out of memory can still end the process, as "Call it" says. No proof bounds time or memory, so cap the size of what members can paste.
 
 ## What's only tested
 - Reading the text, including the rules on list numbers, degrees and "rate", and that cone 06 is never taken for cone 6, nor a cone for a temperature. Drawn firings are written in many wordings and have to be read back exactly. Those written in ways that aren't promised above, such as with a cone's bare number, both scales or a list with no spaces, have to be read as they were meant or refused. Jumbled ones have to be refused, or keep each number and "max" in its step. A wording that we didn't think of could still be misread.
