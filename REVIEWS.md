@@ -38,3 +38,46 @@ These follow README.md or NOTES.md, but could hurt a member. They're on the fron
 - 100,000 random schedules of up to 7 steps, with cones, maximum rates, slowest rates and both kinds of controller, against a separate model that weighs every way of combining them. They agreed on what fits (48,203, of which 10,777 were combined), on each setting's ramp, temperature and hold, and on the number of slots needed.
 - Pastes of 4 MB took about a second at most, 130,000 steps took 0.3 s with up to 65,535 slots, and 1.6 million steps took 2.3 s. Nothing panicked. The worst paste, a run of "@", used about 130 bytes for each byte of text, where NOTES.md says about 100.
 - Four threads each read, fitted and wrote a schedule 100,000 times. They all got the same sheet, and used under 2 MB in all.
+
+## 2027-01-09, a second review, of 086df68
+The code is as it was for the review above, so its four bugs are still open. I found five more, all in reading the text, and none in fitting or in the C interface. Each gives a wrong sheet. They're on the front-loader unless another kiln is named, and `\n` is a line break.
+
+### Bugs, worst first
+1. **A cone's temperature is taken for its rate if it comes before the cone.**
+   - Input, on the top-loader: `180F/h to 1100, then fire at 2232 to cone 6`
+   - Right answer: refused with "give a cone or a temperature, but not both", as `fire to cone 6 at 2232` is. 2232F is cone 6, and README.md says that a cone's step can't be given a temperature too.
+   - It gave `2. 1799F/h to 2269F (cone 6), hold 0 min`, which is the kiln's top rate, to 37F above what the member wrote. The sheet only says that the ramp was slowed. On the front-loader, `100C/h to 600, 1222 to cone 6` gave `2. 97 min to 1243C (cone 6), hold 0 min`.
+2. **A comma in "1 hour, 30 minute soak" moves the hour from the hold to the ramp.**
+   - Input: `100C/h to 1220, then drop to 950 with a 1 hour, 30 minute soak`
+   - Right answer: `2. full speed to 950C, hold 90 min`, as it is without the comma, or a refusal (rules 2 and 7).
+   - It gave `2. 60 min to 950C, hold 30 min`, and "as written". So did "1 hr. 30 min soak", and a line break there has the same effect. `100C/h to 600, then up to 1000 with a 1 hour, 30 minute soak` heats at 400C an hour, where without the comma it's refused for having no pace.
+3. **A time of day with no colon is taken for a temperature or a rate.**
+   - Input: `Start at 0600 with max 100C/h to 1000`
+   - Right answer: refused, as "Start at 06:00" is. Nobody writes 600 degrees as 0600 (rule 7).
+   - It gave "Start at 600C" and `1. 240 min to 1000C, hold 0 min`. In a cold kiln that's 245C an hour, in a step with a maximum of 100 (rule 4). On the top-loader, `100C/h to 600, at 0900 heat to 1000` gave `2. 1620F/h to 1832F, hold 0 min`, "as written".
+4. **List numbers in sequence are read as decimals if a line between them begins with "0.5".**
+   - Input: `1.4 hours to 600C\n0.5 hour soak\n2.3 hours to 1000C`
+   - Right answer: refused as a list number, as it is with "30 minute soak" for the middle line. The 1 and the 2 are in sequence (rule 8), and README.md says that 0 is never a list number. Its "one more than that of the last" can be read to allow this, but rule 8 has no exception.
+   - It gave 87 and 138 minutes for ramps of 4 and 3 hours, the first at the kiln's top rate.
+5. **A number that a wrapped line begins with is dropped if it ends a sentence.**
+   - Input: `100C/h to 1220, soak 1 hour\n30. Then cool to 900`
+   - Right answer: refused, as it is on one line, or a hold of 90 minutes. There's no list here, and no word may be skipped (rules 2 and 7).
+   - It gave `1. 720 min to 1220C, hold 60 min`, and "as written".
+
+### For the owner to decide
+These follow README.md or NOTES.md, but could hurt a member.
+- **Should a list number and a comma be read as thousands?** Rows from a spreadsheet, such as `1,100C/h to 600\n2,150C/h to 1000`, are read as 1100 and 2150C an hour, and both are set at the top rate.
+- **Should a carried unit give any rate, however high?** In `1.5C/min to 600, 150 to 1000` the second ramp is 9000C an hour, and is set at the top rate. The sheet calls that "slowed".
+- **Should a bare rate take the scale of its target?** In `150F/h to 1100, 150 to 1000C` the second 150 is Celsius, so it's 1.8 times as fast as the first.
+- **Should a hold that's said twice be doubled?** `100C/h to 1220 with a 15 minute soak. Hold at 1220 for 15 minutes` holds the peak for 30 minutes.
+- **Should "1.30 hrs" be 78 minutes?** "Hold 2.00" is refused because controllers show times that way, but with a unit it's a decimal.
+- **Should a step's label be a rate?** On the top-loader, `100C/h to 600\nRamp 2 to 1000` is set at 4F an hour, for 180 hours.
+- **Should a cone's slot slow down for an earlier maximum?** The test-kiln takes `max 80C/h to 600, 100C/h to 1000`, all at 80, but refuses it with "cone 06" for 1000. So raising a profile's top rate can also turn a fit into a refusal.
+
+### What I tried
+- About 100 wordings by hand, mostly ordinary text that looks like a quantity: clock times, labels, rows and restated holds.
+- A line break, comma, full stop, "and" or nothing in place of each space in 1,281 good schedules, after their first ramp. Of those 88,000 texts, only the 27 of bug 2 were read differently without being refused.
+- 200,000 random schedules and profiles, of which 107,198 fitted. Each total matched its own settings. Each refusal for slots fitted with the number that it asked for, and not with one fewer.
+- Loosening one limit at a time turned 31 of those fits into refusals: 9 with more slots and 22 with a higher top rate. The six that I read were the limits on a cone's slot that README.md gives.
+- Each sheet's settings, pasted back in without their brackets, gave the same settings. The exceptions were 10 with a step that rounding had left going nowhere, which were refused.
+- From C, under the sanitizers: a million damaged or cut texts, with extreme profiles for those that were read; four threads with 128 KB stacks sharing one schedule; and 5,700 memory limits inside `firing_TRY`. Nothing crashed or leaked. README.md's example builds and runs, and `booking` reports an unreadable input and a full disk.
