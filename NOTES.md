@@ -1,7 +1,7 @@
 # Notes
 
 ## Open questions about the spec
-- **Should a maximum rate or a cone be sped up to the controller's slowest rate?** The ticket says that any ramp below it is, but rules 3, 4 and 11 outrank that. So with a slowest rate of 20, "max 10C/h to 100" is refused as too slow. So is "15C/h to cone 6", as the chart has 1189C for 20C an hour and only 1185C was written. A cone is sped up where the chart's temperature stays the same, as for "19.9C/h to cone 6".
+None.
 
 ## What must always hold
 1. A temperature or a rate means the same in either scale, and a rate takes no offset.
@@ -13,12 +13,13 @@
 7. A schedule is read as I meant it or refused. No word of it is skipped or guessed at.
 8. List numbers in sequence are never read as decimals.
 9. A number in degrees alone is never a rate.
-10. A schedule that can fit my controller isn't refused, however many slots it has.
+10. A schedule that can fit my controller isn't refused, however many slots it has, apart from the limits on a cone's slot that README.md gives.
 11. A cone is set at the chart's temperature for its set rate, rounded down, however ramps are slowed or combined. That's never hotter than its written rate would give.
 12. Cone 06 is never taken for cone 6, nor a cone for a temperature.
 13. A cone is the peak: it's above every other temperature that I wrote, including the start, even where it's set lower.
 14. My sheet never gives a rate that's below my controller's slowest, unless it takes times, and so has none.
 15. A profile with no slowest rate, or one of 1, gets the sheets and refusals that it did before there was such a thing.
+16. A maximum rate that's below my controller's slowest is refused, and so is a cone that the slowest rate would make hotter.
 
 ## Other rules
 Reading:
@@ -40,6 +41,9 @@ Reading:
 - Holds in a row add up. A hold before any ramp is refused, and so is a ramp to where the kiln already is.
 - Times are whole minutes, up to 999:59. Temperatures and hourly rates have up to two decimal places, aren't negative, and go up to 9999.
 - These are refused, as they can be read in two ways: "hold 2.00", "to 1220, soak 1220", "to 900 for an hour", "1,5 hours", "600C.5 hours", "to 1 050", "0.5 hours (30 min)" and "10-15".
+- These are read, though something else may have been meant. "1,100C/h" is 1100C an hour even at the start of a line, "1.30 hrs" is 78 minutes, and "ramp 2 to 1000" has a rate of 2. "Cool to 900C 2 hours and 15 minute hold" holds for 135 minutes.
+- A carried unit holds however high that makes the rate, so "1.5C/min to 600, 150 to 1000" ends at 9000C an hour.
+- A line break parts words as a comma does, so "fire" above "down to 900" cools at full speed.
 - A minimum rate or a maximum time is refused, since no controller can promise one.
 
 Fitting:
@@ -50,6 +54,7 @@ Fitting:
 - A cone's temperature isn't "lower" if it was only rounded down into Fahrenheit. So after 1222C (2231.6F) is set as 2231F, a cooling rate that takes less time is "rounded for the controller".
 - A ramp that's over the controller's top rate is slowed to it, and reported. Every controller is taken to have a full-speed setting, which that rate doesn't limit.
 - A ramp that would be set below the controller's slowest rate is set at it, whether it heats or cools, and even if it's combined. If it has a slot to itself and its own rate is below that at all, it's reported as "sped up", whatever else changed its time. A time after a cone is measured from where the cone is set, so "at least 2 hours" is refused if it no longer allows the slowest rate.
+- A cone is sped up to the slowest rate where the chart's temperature stays the same, as for "19.9C/h to cone 6" with a slowest rate of 20.
 - A slowest rate of 0 or 1 is no slowest rate, and a controller that takes times ignores any. One that's above the top rate leaves only full speed, and any other ramp is refused as too slow, even a cone's.
 - A temperature that would be set below 0 or above the kiln's maximum is refused. So is a hold or a ramp that's too long to key in, which isn't split over two slots, and a maximum rate that's below the slowest setting.
 - Ramps are "similar" if the fastest exceeds the slowest by no more than the profile's percentage. That goes by how they were written, even where a cone is set lower or a ramp is sped up.
