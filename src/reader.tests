@@ -508,3 +508,16 @@ test "but a number that can't be that distance is" {
   )
   expect parse("100C/h to 1100, {ramp}").steps[1].cone == :cone_6
 }
+
+test "a hold's plain number of 500 or more needs a unit" {
+  (text, number) = each(
+    ("100C/h to 1222, soak", "1220"),
+    ("100C/h to 2232F, soak for", "1222"),
+    ("100C/h to 600, 60C/h to cone 6, soak", "950"),
+    ("100C/h to 1220, hold 10, hold", "950"),
+    ("100C/h to 120, hold", "500"),
+    ("100C/h to 120, hold at 120 for", "500"),
+  )
+
+  expect refusal("{text} {number}") == (:no_unit, number)
+}

@@ -259,3 +259,23 @@ test "a cone that's sped up isn't lowered, and isn't raised" {
 
   expect sheet("15C/h to cone 06", test_kiln) fails program.Refusal.ramp_too_slow(1)
 }
+
+// Returns a sheet's last setting, without its number.
+fn last_setting(text: Str, kiln: Controller = front_loader) -> Text {
+  line = sheet(text, kiln).cut_text("\n\n").0.lines().last() else panic("a sheet has settings")
+  line.cut(' ').1 else panic("a setting has a number")
+}
+
+test "a hold is read if its number is below 500, or has a unit" {
+  (text, setting) = each(
+    ("100C/h to 120, hold 499", "60 min to 120C, hold 499 min"),
+    ("100C/h to 120, hold 600 minutes", "60 min to 120C, hold 600 min"),
+    ("100C/h to 120, hold 10 hours", "60 min to 120C, hold 600 min"),
+    ("100C/h to 120, hold 10:00", "60 min to 120C, hold 600 min"),
+    ("100C/h to 120, hold 300, hold 300", "60 min to 120C, hold 600 min"),
+    ("100C/h to 1220, soak at 1220 for 20", "720 min to 1220C, hold 20 min"),
+    ("100C/h to 460, soak 450", "264 min to 460C, hold 450 min"),
+  )
+
+  expect last_setting(text) == setting
+}
