@@ -25,6 +25,7 @@ pub type Habit =
   | gives_any_degrees_for_a_rate
   | only_mentions_a_pace
   | gives_a_cone_its_temperature
+  | gives_a_hold_any_temperature
 
 // The scale and the rate's unit are those that a reader can carry forward by now.
 type Writer {
@@ -314,6 +315,11 @@ fn Writer.hold(edit self, minutes: Int, step: Step) -> Text {
   if @shows(:gives_a_hold_no_length) {
     temperature = if step.cone is none { step.to } else { rounded_in(step.to, scale_of(step)) }
     return "{hold} {@say("|at ")}{@temperature(temperature, @one_in(2))}"
+  }
+
+  if @shows(:gives_a_hold_any_temperature) {
+    degrees = @digits(@rng.between(500, plans.one_of(edit @rng, [501, 1300, 2400])))
+    return "{hold} {@say("||for |of |it there ")}{degrees}"
   }
 
   time = @time(minutes)
