@@ -20,6 +20,7 @@ None.
 14. My sheet never gives a rate that's below my controller's slowest, unless it takes times, and so has none.
 15. A profile with no slowest rate, or one of 1, gets the sheets and refusals that it did before there was such a thing.
 16. A maximum rate that's below my controller's slowest is refused, and so is a cone that the slowest rate would make hotter.
+17. A plain number of 500 or more is never my hold's minutes.
 
 ## Other rules
 Reading:
@@ -35,12 +36,12 @@ Reading:
 - "Ramp", "rate" or "speed" with no ramp beside it isn't a step. So a heading, "ramp from 20C", "ramp hold 10" and "80C/h to 600, ramp, hold 10" are read as if the word weren't there.
 - A target that could be a cone needs "cone", or else its C, F or degree sign. Those are 01 to 022, and 1 to 14 unless the step says to cool.
 - A cone can only be a ramp's target or the place of its hold, so "from cone 6" is refused. So is a next step that gives the cone's temperature as its start. "Cone six" is cone 6.
-- A bare number after a cone may be its temperature, if it's at least the lowest that the chart has for that cone. So "to cone 6 at 1222" and "to cone 6, soak 2232" are refused. So is "up 120 to cone 6" if 120 degrees more would be about anywhere in that cone's row, though "up at 120" is a rate.
+- A bare number after a cone may be its temperature, if it's at least the lowest that the chart has for that cone. So "to cone 6 at 1222" is refused. So is "up 120 to cone 6" if 120 degrees more would be about anywhere in that cone's row, though "up at 120" is a rate.
 - A list's line may be indented, but one that begins with a bullet or a bracket has no list number.
 - After the temperature that follows "to" or "from", "and a half hour" is 30 minutes, whether or not that names its scale. After any other number the half is part of it, as in "hold 2 and a half hours".
 - Holds in a row add up. A hold before any ramp is refused, and so is a ramp to where the kiln already is.
 - Times are whole minutes, up to 999:59. Temperatures and hourly rates have up to two decimal places, aren't negative, and go up to 9999.
-- These are refused, as they can be read in two ways: "hold 2.00", "to 1220, soak 1220", "to 900 for an hour", "1,5 hours", "600C.5 hours", "to 1 050", "0.5 hours (30 min)" and "10-15".
+- These are refused, as they can be read in two ways: "hold 2.00", "to 90, soak 90", "to 900 for an hour", "1,5 hours", "600C.5 hours", "to 1 050", "0.5 hours (30 min)" and "10-15".
 - These are read, though something else may have been meant. "1,100C/h" is 1100C an hour even at the start of a line, "1.30 hrs" is 78 minutes, and "ramp 2 to 1000" has a rate of 2. "Cool to 900C 2 hours and 15 minute hold" holds for 135 minutes.
 - A carried unit holds however high that makes the rate, so "1.5C/min to 600, 150 to 1000" ends at 9000C an hour.
 - A line break parts words as a comma does, so "fire" above "down to 900" cools at full speed.

@@ -73,6 +73,7 @@ Where the text can't settle what was meant, a simple rule does, and each has its
 - **List numbers in sequence are never decimals.** Of the lines that begin with digits and a full stop, if one's number is one more than that of the last, both are list numbers, though 0 never is. A list number with a digit straight after its stop is refused. So `1.4 hours to 600C` above `2.3 hours to 1000C` is refused even if decimals were meant: write `1. 4 hours`, or a time like `1:24`. Any other is a decimal, so `1.4 hours to 600C` is 84 minutes if it's alone, on the same line as the next step, or in a list that skips 2.
 - **A number in degrees alone is never a rate.** One that has a scale, "degrees" or a degree sign, and no unit of time, is refused in a rate's place, even after "at" or "no faster than". So `150C to 1000C` is refused even if a rate was meant. A plain number still carries the unit forward, so after `80C/h to 600`, `650 to 1000` is 650C an hour even if a start was meant.
 - **A step that says "rate", "speed" or "ramp" needs a rate, a time or a word for full speed,** as "fire down" does. So `drop the rate to 60` is refused. The word has to be there, and not parted from its ramp by a comma or the like, so `drop to 60` cools to 60 degrees at full speed even if a rate was meant.
+- **A hold's length needs a unit if it's 500 or more.** So `to 1222, soak 1220` and `soak for 950` are refused: write `hold 600 minutes` or `hold 10:00`. A smaller plain number is minutes, unless it's just what the ramp went to. So `to 460, soak 450` holds for 450 minutes even if a temperature was meant.
 
 ## A slowest rate
 A profile's `min_rate` is the slowest rate that its controller takes, in whole degrees an hour of its own scale. A ramp that would be set below it is set at it, whether it heats or cools, was written as a rate or a time, or is combined. This is `10C/h to 100` on the `test-kiln`:

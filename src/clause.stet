@@ -12,7 +12,7 @@ pub fn Written.cone(self) -> Cone? {
 }
 
 // Whether this may be the temperature at which a cone falls, in either scale.
-pub fn Written.may_be_temperature_of(self, cone: Cone) -> Bool {
+fn Written.may_be_temperature_of(self, cone: Cone) -> Bool {
   @quantity.unit is :degrees
     or @quantity.unit is :whole_number | :decimal_number
       and @quantity.hundredths >= 100 * cone.coolest()

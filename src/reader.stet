@@ -9,6 +9,9 @@ import ./units { Hundredths, Rate, Scale, Temperature }
 
 const room_temperature = Temperature { hundredths: 2000, scale: :celsius }
 
+// The most minutes that a hold can have without a unit. Every cone's temperature is above this.
+const max_plain_hold = 499
+
 // Reads a schedule such as "80C an hour to 600, then four hours to 1000, hold 15". The text may be
 // any bytes, and is refused unless all of it is understood.
 export fn parse(text: [u8]) -> Schedule fails Unreadable {
@@ -306,12 +309,12 @@ fn Reader.scale_of(self, written: Written) -> Scale {
   written.quantity.scale else @scale else fail written.span.unreadable(:no_scale)
 }
 
-// "To 1220, soak 1220" says where the hold is, and not how long.
+// "To 1222, soak 1220" and "to 90, soak 90" may say where the hold is, and not how long.
 fn may_have_no_length(hold: HoldWords, last: Step) -> Bool {
   number = hold.length.quantity
-  if number.unit is not :whole_number or hold.says_lasting { return false }
-  if last.cone is some(cone) { return hold.length.may_be_temperature_of(cone) }
-  number.hundredths == last.to.hundredths and hold.at is none
+  if number.unit is not :whole_number { return false }
+  number.hundredths > 100 * max_plain_hold
+    or number.hundredths == last.to.hundredths and hold.at is none and not hold.says_lasting
 }
 
 fn hold_minutes(length: Written) -> Int {

@@ -464,7 +464,7 @@ test "nor is its temperature taken for a hold's length or a rate" {
   expect refusal("108F/h to cone 6, soak 2232 at cone 6") == (:no_unit, "2232")
   expect refusal("108F/h to cone 6, 2232 to 1000C") == (:no_unit, "2232")
   expect refusal("100C/h to 600, 600 to cone 6") == (:no_unit, "600")
-  expect steps("100C/h to 600, to cone 6 at 1184, hold for 1243, hold 1184")
+  expect steps("100C/h to 600, to cone 6 at 1184, hold for 1243 min, hold 1184 min")
     == "20C 100C/h 600C 0; 600C 1184C/h 1243C ^6 2427"
 }
 

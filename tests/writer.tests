@@ -324,9 +324,8 @@ fn Writer.hold(edit self, minutes: Int, step: Step) -> Text {
 
   time = @time(minutes)
   at = "at {@place(step, @scale is none or @one_in(2))}"
-  is_like_a_cones = step.cone is some(cone) and F64(minutes) >= chart.ends(plans.number_of(cone)).0
-  length = if is_like_a_cones { "for {minutes}" } else { "{minutes}" }
-  bare = if minutes * 100 == step.to.hundredths { "for {minutes}" } else { length }
+  length = if minutes >= 500 { "{minutes} min" } else { "{minutes}" }
+  bare = if minutes * 100 == step.to.hundredths { "for {length}" } else { length }
   @say(
     "{hold} {bare}|{hold} {time}|{hold} it there for {time}|the {time} {hold}|{hold} {at} for {time}|{hold} {length} {at}"
   )
