@@ -521,3 +521,14 @@ test "a hold's plain number of 500 or more needs a unit" {
 
   expect refusal("{text} {number}") == (:no_unit, number)
 }
+
+test "a cone's temperature isn't taken for its rate when it comes first" {
+  (text, number) = each(
+    ("180F/h to 1100, then fire at 2232 to cone 6", "2232"),
+    ("100C/h to 600, 1222 to cone 6", "1222"),
+    ("100C/h to 600, no faster than 1185 to cone 6", "1185"),
+    ("100C/h to 600, 999 to cone 06", "999"),
+  )
+
+  expect refusal(text) == (:cone_and_temperature, number)
+}

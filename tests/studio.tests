@@ -279,3 +279,11 @@ test "a hold is read if its number is below 500, or has a unit" {
 
   expect last_setting(text) == setting
 }
+
+test "a number before a cone is its rate if it has a unit of time, or is below the cone's row" {
+  text = "100C/h to 600, {each("1222C/h", "1184")} to cone 6"
+  expect last_setting(text) == "97 min to 1243C (cone 6), hold 0 min"
+  expect sheet(text, front_loader).contains(": slowed to the controller's top rate.")
+  expect last_setting("180F/h to 1100, 108 to cone 6", top_loader)
+    == "108F/h to 2231F (cone 6), hold 0 min"
+}
