@@ -1,9 +1,11 @@
 // However a plan is worded, it's read back with every number just as it was meant.
 
 import random
+import /src/problem { Span, Unreadable }
 import /src/reader { parse }
 import /src/schedule { Minutes, Pace, Step }
-import /src/units { Temperature }
+import /src/units { Scale, Temperature }
+import ./chart
 import ./plans { Plan, celsius_of, is_same, random_cone_plan, random_plan }
 import ./writer { Habit, write }
 
@@ -86,4 +88,30 @@ test "a time after a temperature is read the same whether or not that names its 
 
   last = unnamed.steps[unnamed.steps.size - 1]
   expect last.hold_minutes == 30 or last.pace == :minutes(30)
+}
+
+test "a number that could be a cone's temperature is only its rate if it has a unit of time" (
+  seed: u32,
+) {
+  var rng = random.new(seed)
+  for cone in chart.numbers() {
+    (coolest, hottest) = chart.ends(cone)
+    lowest = plans.whole(coolest)
+    highest = plans.whole(plans.from_celsius(hottest, :fahrenheit))
+    degrees = plans.one_of(edit rng, [lowest, rng.between(lowest, highest)])
+    number = plans.one_of(edit rng, ["{degrees}", degrees.with_commas(), "{degrees}.5"])
+    lead = plans.one_of(edit rng, ["", "at", "fire at", "up", "max", "no faster than", "rate"])
+    before = "100{plans.one_of(edit rng, Scale.all).symbol}/h to 100"
+    for (head, tail) in [("", " to cone {cone}"), ("to cone {cone} ", ""), ("(", ") →^{cone}")] {
+      start = "{before}, {head}{lead} "
+      span = Span { start: start.size, end: start.size + number.size }
+      expect parse("{start}{number}{tail}") fails Unreadable {
+        problem: :cone_and_temperature,
+        span,
+      }
+
+      expect parse("{start}{degrees}/h{tail}").steps[1].cone_rate()?.hundredths_per_hour
+        == 100 * degrees
+    }
+  }
 }
