@@ -21,6 +21,7 @@ None.
 15. A profile with no slowest rate, or one of 1, gets the sheets and refusals that it did before there was such a thing.
 16. A maximum rate that's below my controller's slowest is refused, and so is a cone that the slowest rate would make hotter.
 17. A plain number of 500 or more is never my hold's minutes.
+18. A plain number that could be my cone's temperature is never its rate.
 
 ## Other rules
 Reading:
@@ -36,7 +37,7 @@ Reading:
 - "Ramp", "rate" or "speed" with no ramp beside it isn't a step. So a heading, "ramp from 20C", "ramp hold 10" and "80C/h to 600, ramp, hold 10" are read as if the word weren't there.
 - A target that could be a cone needs "cone", or else its C, F or degree sign. Those are 01 to 022, and 1 to 14 unless the step says to cool.
 - A cone can only be a ramp's target or the place of its hold, so "from cone 6" is refused. So is a next step that gives the cone's temperature as its start. "Cone six" is cone 6.
-- A bare number after a cone may be its temperature, if it's at least the lowest that the chart has for that cone. So "to cone 6 at 1222" is refused. So is "up 120 to cone 6" if 120 degrees more would be about anywhere in that cone's row, though "up at 120" is a rate.
+- A bare number before or after a cone may be its temperature, if it's at least the lowest that the chart has for that cone. So "to cone 6 at 1222" and "1222 to cone 6" are refused. So is "up 120 to cone 6" if 120 degrees more would be about anywhere in that cone's row, though "up at 120" is a rate.
 - A list's line may be indented, but one that begins with a bullet or a bracket has no list number.
 - After the temperature that follows "to" or "from", "and a half hour" is 30 minutes, whether or not that names its scale. After any other number the half is part of it, as in "hold 2 and a half hours".
 - Holds in a row add up. A hold before any ramp is refused, and so is a ramp to where the kiln already is.

@@ -92,7 +92,7 @@ A `min_rate` that's left out, 0 or 1 changes nothing, and a controller that take
 - Every ramp but full speed, if it's above `max_rate`.
 
 ## Firing to a cone
-A leading zero matters: cone 06 is far cooler than cone 6. A cone names no scale, and leaves the carried one as it was. Its step needs a rate that's in the chart, and can't be given a temperature too, even in its hold. The cone is the peak, so there can only be one, and every other temperature has to be below it, including the start.
+A leading zero matters: cone 06 is far cooler than cone 6. A cone names no scale, and leaves the carried one as it was. Its step needs a rate that's in the chart, and can't be given a temperature too, even in its hold. So a plain number that's as high as the cone's row, as in `fire at 2232 to cone 6`, is refused unless it's given a unit of time. The cone is the peak, so there can only be one, and every other temperature has to be below it, including the start.
 
 **Its temperature** is read from the chart at its step's rate. Between columns that goes in a straight line, and is rounded down to a whole degree Celsius. Above 150C an hour it's the last column. The written times use this temperature.
 

@@ -11,11 +11,10 @@ pub fn Written.cone(self) -> Cone? {
   if @quantity.unit is :cone(cone) { cone } else { none }
 }
 
-// Whether this may be the temperature at which a cone falls, in either scale.
+// Whether this is a plain number that may be the temperature at which a cone falls, in either
+// scale.
 fn Written.may_be_temperature_of(self, cone: Cone) -> Bool {
-  @quantity.unit is :degrees
-    or @quantity.unit is :whole_number | :decimal_number
-      and @quantity.hundredths >= 100 * cone.coolest()
+  @quantity.unit is :whole_number | :decimal_number and @quantity.hundredths >= 100 * cone.coolest()
 }
 
 // What a clause says about a ramp. It may leave out anything, which its reader has to deal with.
@@ -100,6 +99,13 @@ fn read_ramp(terms: [Term], has_pace_word: Bool) -> RampWords {
         }
       }
     }
+  }
+
+  // The temperature may also come first, as in "fire at 2232 to cone 6".
+  if ramp.pace is some(pace)
+      and ramp.to?.cone() is some(cone)
+      and pace.may_be_temperature_of(cone) {
+    fail pace.span.unreadable(:cone_and_temperature)
   }
 
   ramp
@@ -198,7 +204,7 @@ fn set_place(edit place: Written?, written: Written) {
 // "To 2232F (cone 6)", or "to cone 6 at 1222".
 fn is_cone_and_temperature(target: Written, next: Written) -> Bool {
   cone = target.cone() else return next.cone() is not none
-  next.may_be_temperature_of(cone)
+  next.quantity.unit is :degrees or next.may_be_temperature_of(cone)
 }
 
 fn span_of(terms: [Term]) -> Span {
