@@ -532,3 +532,13 @@ test "a cone's temperature isn't taken for its rate when it comes first" {
 
   expect refusal(text) == (:cone_and_temperature, number)
 }
+
+test "a full soak doesn't turn on full power" {
+  expect parse("100C/h to 600, then up to 1000 with a full 30 minute soak") fails _
+  expect parse("100C/h to 1220, fire down to 900 with a full 30 minute soak") fails _
+}
+
+test "nor does a bound on a soak make its ramp a maximum" {
+  expect parse("8 hours to 100C with at least a 20 minute soak") fails _
+  expect parse("10C/h to 100 with a max 20 minute soak") fails _
+}

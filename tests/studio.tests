@@ -287,3 +287,13 @@ test "a number before a cone is its rate if it has a unit of time, or is below t
   expect last_setting("180F/h to 1100, 108 to cone 6", top_loader)
     == "108F/h to 2231F (cone 6), hold 0 min"
 }
+
+test "full speed can still come before a soak" {
+  step = each(
+    "full power to 1000 with a 30 minute soak",
+    "up to 1000 at full with a 30 minute soak",
+    "up to 1000 with full power and a 30 minute soak",
+  )
+
+  expect last_setting("100C/h to 600, then {step}") == "full speed to 1000C, hold 30 min"
+}
