@@ -1,0 +1,97 @@
+// What a member says about a soak never sets or limits the pace of its ramp.
+
+import /src/reader { parse }
+
+// Each of these can follow "100C/h to 600". The first few have no pace, so they have to be refused.
+const ramps: List<Text> = [
+  "up to 1000",
+  "to 1000",
+  "to 300",
+  "fire down to 300",
+  "cool slowly to 300",
+  "cool to 300",
+  "10C/h to 1000",
+  "to 1000 at 10C/h",
+  "to 1000 at 10",
+  "8 hours to 1000",
+  "to 300 in 8 hours",
+  "max 10C/h to 1000",
+  "to cone 6 at 60",
+  "full power to 1000",
+]
+
+// The soak is of 30 minutes, and the step has to be refused or read as if that were all it said.
+fn check_soak(soak: Str) {
+  for ramp in ramps {
+    text = "100C/h to 600, {ramp} {soak}"
+    schedule = parse(text) catch _ { continue }
+    meant = parse("100C/h to 600, {ramp}, hold 30") catch _ { panic("this has no pace: {text}") }
+    expect (text, schedule.steps) == (text, meant.steps)
+  }
+}
+
+const amounts: List<Text> = [
+  "full", "max", "maximum", "at most", "no more than", "minimum", "at least", "no less than",
+]
+
+const manners: List<Text> = ["slow", "heat", "cooling", "natural", "crash", "full power"]
+
+test "a word for how long a soak is never goes to its ramp" {
+  word = each(amounts)
+  (time, hold) = (each("30 minute", "half hour", "0:30"), each("soak", "hold"))
+  for lead in ["", "a ", "with ", "with a ", "with the "] {
+    check_soak("{lead}{word} {time} {hold}")
+    check_soak("({lead}{word} {time} {hold})")
+    check_soak("({lead}{word} {hold} for {time})")
+    if lead != "" { check_soak("{lead}{word} {hold} of {time}") }
+    if word != "full" { check_soak("{lead}{word} a {time} {hold}") }
+  }
+
+  // The text may be wrapped, or have an aside.
+  for rest in ["\n{time} {hold}", ", {time} {hold}", "\n{hold} of {time}", " ({time} {hold})"] {
+    check_soak("with a {word}{rest}")
+    if word != "full" { check_soak("with {word}{rest}") }
+  }
+}
+
+test "nor do any others that describe it" {
+  for first in amounts + manners + [""] {
+    for second in amounts + manners {
+      check_soak("with a {first} {second} 30 minute soak")
+      check_soak("with a {first} {second} soak of 30 minutes")
+      check_soak("with a {first} 30 minute {second} soak")
+      check_soak("with a {first} 30 minute soak {second}")
+    }
+  }
+}
+
+// Refusing every such step would pass the tests above.
+test "a word that's plainly the ramp's stays with it" {
+  (ramp, soak) = each(
+    ("up to 1000 at full", "hold 30"),
+    ("up to 1000 at full", "the 30 minute soak"),
+    ("up to 1000 at full", "(30 minute soak)"),
+    ("up to 1000 at full speed", "30 minute soak"),
+    ("up to 1000 full power", "30 minute soak"),
+    ("up to 1000 with full", "and a 30 minute soak"),
+    ("up to 1000 with full power", "soak 30"),
+    ("up to 1000 with a full speed ramp", "hold 30"),
+    ("to 300 with a natural cool", "with a 30 minute soak"),
+    ("to 300 with natural cooling", "hold 30"),
+    ("cool to 300 naturally", "30 minute soak"),
+    ("cool to 300", "with a cooling soak of 30 minutes"),
+    ("10C/h to 1000", "with a slow heat soak of 30 minutes"),
+    ("10C/h to 1000 max", "with a 30 minute soak"),
+    ("10C/h to 1000 (max)", "30 minute soak"),
+    ("10C/h to 1000 (max)", "(hold 30)"),
+    ("10C/h to 1000 max rate", "hold 30"),
+    ("10C/h to 1000 no faster", "30 minute soak"),
+    ("to 1000 at 10C/h max", "hold 30"),
+    ("to 1000 with a max of 10C/h", "30 minute soak"),
+    ("to 1000 at 10C/h or less", "30 minute soak"),
+    ("8 hours to 1000 or more", "hold 30"),
+  )
+
+  expect parse("100C/h to 600, {ramp} {soak}").steps
+    == parse("100C/h to 600, {ramp}, hold 30").steps
+}
