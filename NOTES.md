@@ -22,6 +22,7 @@ None.
 16. A maximum rate that's below my controller's slowest is refused, and so is a cone that the slowest rate would make hotter.
 17. A plain number of 500 or more is never my hold's minutes.
 18. A plain number that could be my cone's temperature is never its rate.
+19. What I say about a soak never sets or limits the pace of its ramp.
 
 ## Other rules
 Reading:
@@ -35,6 +36,8 @@ Reading:
 - "In" and "over" need a length of time, so "to 900 in 2" and "over 100 an hour" are refused. "At" can't have one, so "to 900 at 6:30" is too.
 - A ramp to a lower temperature cools, with or without the word. Heating needs a rate, a time or "full", and so does a step that says "fire down", "rate", "speed" or "ramp". "Cool slowly" needs a rate or a time. A step that lacks its pace is never taken for the end, so "drop the rate" and "ramp to room temperature" are refused.
 - "Ramp", "rate" or "speed" with no ramp beside it isn't a step. So a heading, "ramp from 20C", "ramp hold 10" and "80C/h to 600, ramp, hold 10" are read as if the word weren't there.
+- "Full", or a bound such as "max" or "at least", is refused where it runs into a hold, as in "to 1000 full soak 30" and "at 80C/h max 20 minute soak". A comma, a bracket or "with" between them keeps it for the ramp. So does following "at" or the ramp's pace, unless the hold's length is next, as in "at full hold 30" and "at 80C/h max hold 20". "Or less", "or more" and "no faster" are about the ramp.
+- Any word that would set or limit the pace is refused between "with a" and a hold, as in "with a full heat soak of 30 minutes". So is "with a full" or "with at least" at the end of a line.
 - A target that could be a cone needs "cone", or else its C, F or degree sign. Those are 01 to 022, and 1 to 14 unless the step says to cool.
 - A cone can only be a ramp's target or the place of its hold, so "from cone 6" is refused. So is a next step that gives the cone's temperature as its start. "Cone six" is cone 6.
 - A bare number before or after a cone may be its temperature, if it's at least the lowest that the chart has for that cone. So "to cone 6 at 1222" and "1222 to cone 6" are refused. So is "up 120 to cone 6" if 120 degrees more would be about anywhere in that cone's row, though "up at 120" is a rate.

@@ -74,6 +74,7 @@ Where the text can't settle what was meant, a simple rule does, and each has its
 - **A number in degrees alone is never a rate.** One that has a scale, "degrees" or a degree sign, and no unit of time, is refused in a rate's place, even after "at" or "no faster than". So `150C to 1000C` is refused even if a rate was meant. A plain number still carries the unit forward, so after `80C/h to 600`, `650 to 1000` is 650C an hour even if a start was meant.
 - **A step that says "rate", "speed" or "ramp" needs a rate, a time or a word for full speed,** as "fire down" does. So `drop the rate to 60` is refused. The word has to be there, and not parted from its ramp by a comma or the like, so `drop to 60` cools to 60 degrees at full speed even if a rate was meant.
 - **A hold's length needs a unit if it's 500 or more.** So `to 1222, soak 1220` and `soak for 950` are refused: write `hold 600 minutes` or `hold 10:00`. A smaller plain number is minutes, unless it's just what the ramp went to. So `to 460, soak 450` holds for 450 minutes even if a temperature was meant.
+- **What describes a soak never sets or limits its ramp's pace.** So `with a full 30 minute soak` and `with at least a 20 minute soak` are refused, at "full" and "at least". A word that's tied to the ramp stays with it, so `to 1000 at full hold 30` is full speed, and `to 600 at 80C/h max hold 20` is a maximum rate even if the hold's limit was meant.
 
 ## A slowest rate
 A profile's `min_rate` is the slowest rate that its controller takes, in whole degrees an hour of its own scale. A ramp that would be set below it is set at it, whether it heats or cools, was written as a rate or a time, or is combined. This is `10C/h to 100` on the `test-kiln`:

@@ -1,6 +1,7 @@
 // Sorts the terms between two separators by the part that each plays, whatever their order.
 
 import ./cone { Cone }
+import ./doubts
 import ./problem { Span }
 import ./terms { Bound, Keyword, Quantity, Term }
 
@@ -43,16 +44,20 @@ pub data Clause { ramp: RampWords?, hold: HoldWords? }
 
 pub fn read(all: [Term]) -> Clause {
   // These may come between terms that belong together, as in "at a rate of 80".
-  terms = all.filter(term => term.meaning is not :keyword(:pace_word))
+  terms = all.filter(term => not term.is_pace_word())
   has_pace_word = terms.size < all.size
 
   var hold_start = terms.find_where(term => term.meaning is :keyword(:hold)) else terms.size
   if 0 < hold_start < terms.size and follows_its_length(terms, hold_start) { hold_start -= 1 }
 
-  Clause {
+  clause = Clause {
     ramp: if hold_start > 0 { read_ramp(terms[..hold_start], has_pace_word) } else { none },
     hold: if hold_start < terms.size { read_hold(terms[hold_start..]) } else { none },
   }
+
+  hold = terms.get(hold_start)
+  doubts.check(all[..all.find_where(term => term.span == hold?.span) else all.size], hold)
+  clause
 }
 
 fn read_ramp(terms: [Term], has_pace_word: Bool) -> RampWords {
@@ -70,15 +75,15 @@ fn read_ramp(terms: [Term], has_pace_word: Bool) -> RampWords {
         expect_pace_after(terms, at)
         ramp.says_taking = true
       }
-      :keyword(:bound(bound)) => {
+      :keyword(:bound(bound) | :bound_after(bound)) => {
         if ramp.bound is not none { fail term.span.unreadable(:said_twice) }
         ramp.bound = bound
       }
       :keyword(:heat) => ramp.says_heat = true
       :keyword(:cool) => ramp.says_cool = true
-      :keyword(:fire_down) => (ramp.says_cool, ramp.implies_a_pace) = (true, true)
-      :keyword(:pace_word) => {}  // `read` has taken these out.
-      :keyword(:full_speed) => ramp.says_full_speed = true
+      :keyword(:fire_down | :ramp_down) => (ramp.says_cool, ramp.implies_a_pace) = (true, true)
+      :keyword(:pace_word | :ramp) => {}  // `read` has taken these out.
+      :keyword(:full | :full_speed) => ramp.says_full_speed = true
       :keyword(:naturally) => (ramp.says_cool, ramp.says_full_speed) = (true, true)
       :keyword(:slowly) => ramp.says_slowly = true
       :keyword(:off) => ramp.says_off = true
@@ -152,7 +157,7 @@ fn follows_its_length(terms: [Term], hold: Size) -> Bool {
   require 0 < hold < terms.size
 
   depth = terms[hold].depth
-  if not is_time(terms[hold - 1]) or terms[hold - 1].depth != depth { return false }
+  if not terms[hold - 1].is_time() or terms[hold - 1].depth != depth { return false }
   for at in hold..terms.size {
     // The time is the ramp's if the hold has another, unless that only repeats it in brackets.
     if is_length(terms, at) {
@@ -161,10 +166,6 @@ fn follows_its_length(terms: [Term], hold: Size) -> Bool {
   }
 
   true
-}
-
-fn is_time(term: Term) -> Bool {
-  term.meaning is :quantity(quantity) and quantity.unit is :minutes
 }
 
 fn keyword_at(terms: [Term], at: Int) -> Keyword? {
@@ -182,7 +183,7 @@ fn expect_quantity_after(terms: [Term], at: Size) {
 fn expect_pace_after(terms: [Term], at: Size) {
   require at < terms.size
 
-  if keyword_at(terms, at + 1) is not some(:full_speed | :bound(_)) {
+  if keyword_at(terms, at + 1) is not some(:full | :full_speed | :bound(_) | :bound_after(_)) {
     expect_quantity_after(terms, at)
   }
 }

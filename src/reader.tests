@@ -534,11 +534,21 @@ test "a cone's temperature isn't taken for its rate when it comes first" {
 }
 
 test "a full soak doesn't turn on full power" {
-  expect parse("100C/h to 600, then up to 1000 with a full 30 minute soak") fails _
-  expect parse("100C/h to 1220, fire down to 900 with a full 30 minute soak") fails _
+  text = each("100C/h to 600, then up to 1000", "100C/h to 1220, fire down to 900")
+  expect refusal("{text} with a full 30 minute soak") == (:may_be_about_the_hold, "full")
 }
 
 test "nor does a bound on a soak make its ramp a maximum" {
-  expect parse("8 hours to 100C with at least a 20 minute soak") fails _
-  expect parse("10C/h to 100 with a max 20 minute soak") fails _
+  (text, bound) = each(
+    ("8 hours to 100C with at least a 20 minute soak", "at least"),
+    ("10C/h to 100 with a max 20 minute soak", "max"),
+    ("10C/h to 100 max soak 20", "max"),
+  )
+
+  expect refusal(text) == (:may_be_about_the_hold, bound)
+}
+
+test "full speed can't be given a time" {
+  expect refusal("100C/h to 600, up to 1000 with a full 4 hour ramp") == (:two_paces, "4 hour")
+  expect refusal("100C/h to 600, hold a full 30 minutes") == (:out_of_place, "full")
 }

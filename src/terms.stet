@@ -46,16 +46,29 @@ pub type Keyword =
   | heat
   | cool
   | fire_down
+  | ramp_down
   | pace_word
+  | ramp
+  | full  // By itself, which may not be about speed.
   | full_speed
   | naturally
   | slowly
   | off
   | bound(Bound)
+  | bound_after(Bound)  // One that's only ever about what came before it, such as "or less".
 
 pub type Meaning = quantity(Quantity) | keyword(Keyword)
 
-pub data Term { meaning: Meaning, span: Span, depth: Int }
+// What was left out just before a term. If that has "with", only a filler after it counts.
+pub data Gap { has_with: Bool = false, has_filler: Bool = false, has_bracket: Bool = false }
+
+pub data Term { meaning: Meaning, span: Span, depth: Int, gap: Gap }
+
+pub fn Term.is_time(self) -> Bool {
+  @meaning is :quantity(quantity) and quantity.unit is :minutes
+}
+
+pub fn Term.is_pace_word(self) -> Bool { @meaning is :keyword(:pace_word | :ramp) }
 
 // Where one phrase begins with another, the longer has to come first.
 const keywords: List<(Text, Keyword)> = [
@@ -72,14 +85,14 @@ const keywords: List<(Text, Keyword)> = [
   ("maximum", :bound(:at_most)),
   ("at most", :bound(:at_most)),
   ("no more than", :bound(:at_most)),
-  ("or less", :bound(:at_most)),
+  ("or less", :bound_after(:at_most)),
   ("minimum", :bound(:at_least)),
   ("at least", :bound(:at_least)),
   ("no less than", :bound(:at_least)),
-  ("or more", :bound(:at_least)),
+  ("or more", :bound_after(:at_least)),
   ("no faster than", :bound(:no_faster)),
   ("no faster", :bound(:no_faster)),
-  ("or slower", :bound(:no_faster)),
+  ("or slower", :bound_after(:no_faster)),
   ("at", :at),
   ("in", :taking),
   ("over", :taking),
@@ -96,16 +109,16 @@ const keywords: List<(Text, Keyword)> = [
   ("cooling", :cool),
   ("fire down", :fire_down),
   ("fire it down", :fire_down),
-  ("ramp down", :fire_down),
-  ("ramp it down", :fire_down),
+  ("ramp down", :ramp_down),
+  ("ramp it down", :ramp_down),
   ("down fire", :fire_down),
   ("rate", :pace_word),
   ("speed", :pace_word),
-  ("ramp", :pace_word),
+  ("ramp", :ramp),
   ("down", :cool),
   ("drop", :cool),
   ("full power", :full_speed),
-  ("full", :full_speed),
+  ("full", :full),
   ("as fast as possible", :full_speed),
   ("afap", :full_speed),
   ("crash", :naturally),
@@ -147,7 +160,7 @@ table scale_named(word: Str) -> Scale? {
 
 pub fn read(text: [u8]) -> List<Term> {
   all = tokens.split(text)
-  var terms = List<Term>(), at: Size = 0, expects_temperature = false
+  var terms = List<Term>(), at: Size = 0, expects_temperature = false, gap = Gap {}
   while at < all.size {
     decreases all.size - at
 
@@ -161,9 +174,15 @@ pub fn read(text: [u8]) -> List<Term> {
 
     // "2) an hour to 900" isn't two degrees an hour.
     if last.depth < first.depth { fail span.unreadable(:out_of_place) }
+    if first.follows_a_bracket { gap.has_bracket = true }
     if meaning is some(found) {
-      terms.push(Term { meaning: found, span, depth: first.depth })
-      if found is not :keyword(:pace_word) { expects_temperature = found is :keyword(:to | :from) }
+      term = Term { meaning: found, span, depth: first.depth, gap: replace(edit gap, Gap {}) }
+      if not term.is_pace_word() { expects_temperature = found is :keyword(:to | :from) }
+      terms.push(term)
+    } else if first.kind is :word("with") {
+      (gap.has_with, gap.has_filler) = (true, false)
+    } else {
+      gap.has_filler = true
     }
   }
 

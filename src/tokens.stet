@@ -16,7 +16,13 @@ pub type Kind =
   | separator
 
 // The depth goes up at each "(" and down at each ")", even one that closes nothing, as in "2)".
-pub data Token { kind: Kind, span: Span, depth: Int = 0, has_leading_zero: Bool = false }
+pub data Token {
+  kind: Kind,
+  span: Span,
+  depth: Int = 0,
+  follows_a_bracket: Bool = false,
+  has_leading_zero: Bool = false,
+}
 
 const digits = ascii_set("0123456789")
 const letters = ascii_set_where(byte => byte.is_letter())
@@ -47,7 +53,11 @@ const endings: List<Text> = [".", ")", "°", "º", "℃", "℉"]
 pub fn split(text: [u8]) -> List<Token> {
   if find_crowded_list_number(text) is some(span) { fail span.unreadable(:list_number) }
 
-  var tokens = List<Token>(), at: Size = 0, depth = 0, is_line_start = true
+  var tokens = List<Token>()
+  var at: Size = 0
+  var depth = 0
+  var is_line_start = true
+  var follows_a_bracket = false
   while at < text.size {
     decreases text.size - at
 
@@ -56,6 +66,7 @@ pub fn split(text: [u8]) -> List<Token> {
       at += blank.size
     } else if rest[0] is '(' | ')' {
       depth += if rest[0] == '(' { 1 } else { -1 }
+      follows_a_bracket = true
       at += 1
     } else if is_joining_hyphen(text, at) {
       at += 1
@@ -66,7 +77,8 @@ pub fn split(text: [u8]) -> List<Token> {
       token = read_token(text, at)
       at = token.span.end
       is_line_start = line_ends.has(rest[0])
-      tokens.push(Token { ..token, depth })
+      tokens.push(Token { ..token, depth, follows_a_bracket })
+      follows_a_bracket = false
     }
   }
 

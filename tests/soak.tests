@@ -1,6 +1,7 @@
 // What a member says about a soak never sets or limits the pace of its ramp.
 
 import /src/reader { parse }
+import /src/schedule { Step }
 
 // Each of these can follow "100C/h to 600". The first few have no pace, so they have to be refused.
 const ramps: List<Text> = [
@@ -20,13 +21,18 @@ const ramps: List<Text> = [
   "full power to 1000",
 ]
 
+fn steps_of(text: Str) -> List<Step>? {
+  schedule = parse(text) catch _ { return none }
+  schedule.steps
+}
+
 // The soak is of 30 minutes, and the step has to be refused or read as if that were all it said.
 fn check_soak(soak: Str) {
   for ramp in ramps {
     text = "100C/h to 600, {ramp} {soak}"
-    schedule = parse(text) catch _ { continue }
-    meant = parse("100C/h to 600, {ramp}, hold 30") catch _ { panic("this has no pace: {text}") }
-    expect (text, schedule.steps) == (text, meant.steps)
+    meant = steps_of("100C/h to 600, {ramp}, hold 30")
+    steps = steps_of(text)
+    expect (text, steps) == (text, if steps is none { none } else { meant })
   }
 }
 
@@ -75,6 +81,7 @@ test "a word that's plainly the ramp's stays with it" {
     ("up to 1000 full power", "30 minute soak"),
     ("up to 1000 with full", "and a 30 minute soak"),
     ("up to 1000 with full power", "soak 30"),
+    ("up to 1000 fire it with full power", "soak 30"),
     ("up to 1000 with a full speed ramp", "hold 30"),
     ("to 300 with a natural cool", "with a 30 minute soak"),
     ("to 300 with natural cooling", "hold 30"),

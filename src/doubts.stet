@@ -1,0 +1,63 @@
+// Refuses words that a ramp would take for its own, but that may have been meant for a hold.
+
+import ./terms { Gap, Term }
+
+// `ramp` is all of a clause that comes before its hold, and `hold` is that hold's first term.
+pub fn check(ramp: [Term], hold: Term?) {
+  if (word_brought_in_for_a_hold(ramp, hold) else word_beside_a_hold(ramp, hold)) is some(word) {
+    fail word.span.unreadable(:may_be_about_the_hold)
+  }
+}
+
+// Finds the "full" of "with a full heat soak". "With a full" and "with at least" are still waiting
+// for what they describe, even if the line ends there, but "with full" and "with full heat" aren't.
+fn word_brought_in_for_a_hold(ramp: [Term], hold: Term?) -> Term? {
+  start = try ramp.find_last_where(term => term.gap.has_with)
+  (first, last) = (ramp[start], ramp[ramp.size - 1])
+  if not (first.gap.has_filler or first.meaning is :keyword(:bound(_))) { return none }
+  if not (is_an_amount(last) or runs_into(hold)) { return none }
+  if ramp[start..].any(term => term.meaning is :quantity(_) | :keyword(:ramp | :ramp_down)) {
+    return none
+  }
+
+  // "Cool" only means full speed in a step that has no other pace.
+  has_pace = any at in 0..start {
+    is_pace(ramp, at) or ramp[at].meaning is :keyword(:cool | :naturally | :full | :full_speed)
+  }
+
+  ramp[start..].first_where(
+    term => term.meaning is :keyword(:full | :full_speed | :naturally | :bound(_))
+      or term.meaning is :keyword(:cool) and not has_pace
+  )
+}
+
+// Finds the "full" of "full 30 minute soak", or the "max" of "to 600 max soak 20".
+fn word_beside_a_hold(ramp: [Term], hold: Term?) -> Term? {
+  (word, next) = (try ramp.last(), try hold)
+  if not is_an_amount(word) or not runs_into(next) { return none }
+
+  // A bound reaches its time past a filler, as in "at least a 20 minute soak".
+  if next.is_time() and (word.meaning is :keyword(:bound(_)) or not next.gap.has_filler) {
+    return word
+  }
+
+  // "At full hold 30", and "to 600 at 80C/h max hold 20".
+  before = ramp.size - 2
+  is_the_ramps = word.gap == Gap {}
+    and (ramp.get(before)?.meaning is some(:keyword(:at)) or is_pace(ramp, before))
+  if is_the_ramps { none } else { word }
+}
+
+// Whether a word can say how much of a hold there is, as well as how fast a ramp goes.
+fn is_an_amount(term: Term) -> Bool {
+  term.meaning is :keyword(:full | :bound(:at_most | :at_least))
+}
+
+fn runs_into(hold: Term?) -> Bool {
+  hold is some(first) and not first.gap.has_with and not first.gap.has_bracket
+}
+
+fn is_pace(ramp: [Term], at: Int) -> Bool {
+  ramp.get(at)?.meaning is some(:quantity(_))
+    and ramp.get(at - 1)?.meaning is not some(:keyword(:to | :from))
+}
