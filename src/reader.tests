@@ -552,3 +552,8 @@ test "full speed can't be given a time" {
   expect refusal("100C/h to 600, up to 1000 with a full 4 hour ramp") == (:two_paces, "4 hour")
   expect refusal("100C/h to 600, hold a full 30 minutes") == (:out_of_place, "full")
 }
+
+test "a time that \"with\" brings in isn't taken for the ramp's" {
+  words = each("an hour there", "2 hours", "a 1 hour, 30 minute soak")
+  expect parse("100C/h to 1220, then drop to 950 with {words}") fails _
+}

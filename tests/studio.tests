@@ -297,3 +297,14 @@ test "full speed can still come before a soak" {
 
   expect last_setting("100C/h to 600, then {step}") == "full speed to 1000C, hold 30 min"
 }
+
+test "a time that's called a hold or a ramp is read as one" {
+  (words, setting) = each(
+    ("with an hour hold", "full speed to 950C, hold 60 min"),
+    ("with a 1 hour 30 minute soak", "full speed to 950C, hold 90 min"),
+    ("with a 4 hour ramp", "240 min to 950C, hold 0 min"),
+    ("in 1 hour, 30 minute soak", "60 min to 950C, hold 30 min"),
+  )
+
+  expect last_setting("100C/h to 1220, then drop to 950 {words}") == setting
+}
