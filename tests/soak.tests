@@ -71,7 +71,52 @@ test "nor do any others that describe it" {
   }
 }
 
-// Refusing every such step would pass the tests above.
+test "nor does a soak's length, however \"with\" brings it in" {
+  for lead in amounts
+      + manners
+      + ["", "a", "over", "a minimum of", "a slow heat", "no faster than"] {
+    for time in ["30 minutes", "half an hour", "0:30", "0.5 hours", "(30 min)"] {
+      for rest in ["", "there", "or more", "of it", "soak", "\nsoak 0", "there hold 0"] {
+        check_soak("with {lead} {time} {rest}")
+      }
+    }
+
+    for joint in [" ", ", ", ". ", "\n", " and a ", " with a "] {
+      check_soak("with {lead} 10 minute{joint}20 minute soak")
+    }
+  }
+}
+
+test "a time that \"with\" brings in is only the ramp's if it's called a ramp" {
+  (words, is_the_ramps) = each(
+    ("to 300 with a 4 hour ramp", true),
+    ("to 300 with a ramp of 4 hours", true),
+    ("to 300 with 4 hours of ramp", true),
+    ("to 300 with a slow 4 hour cooling ramp", true),
+    ("to 300 with at least a 4 hour ramp", true),
+    ("to 300 with a 4 hour ramp with a 30 minute soak", true),
+    ("with a 4 hour ramp down to 300", true),
+    ("with a 4 hour ramp up to 900 hold 30", true),
+    ("with 4 hours to 300", false),
+    ("with 4 hours to 300 ramp", false),
+    ("with 4 hours there ramp down to 300", false),
+    ("ramp to 300 with 4 hours", false),
+    ("to 300 with a ramp with 4 hours there", false),
+    ("to 300 with 4 hours with a ramp", false),
+    ("to 300 with a 4 hour cool", false),
+    ("to 300 with a 4 hour fire down", false),
+    ("to 300 with a rate of 4 hours", false),
+
+    // Here it's another word that brings the time in.
+    ("with a slow cool to 300 in 4 hours", true),
+    ("to 300 with a slow cool over 4 hours", true),
+  )
+
+  pace = steps_of("100C/h to 600, {words}").map(steps => steps[1].pace)
+  expect pace == if is_the_ramps { :minutes(240) } else { none }
+}
+
+// Refusing every step that has such words would pass the first tests above.
 test "a word that's plainly the ramp's stays with it" {
   (ramp, soak) = each(
     ("up to 1000 at full", "hold 30"),
