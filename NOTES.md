@@ -38,6 +38,7 @@ Reading:
 - "Ramp", "rate" or "speed" with no ramp beside it isn't a step. So a heading, "ramp from 20C", "ramp hold 10" and "80C/h to 600, ramp, hold 10" are read as if the word weren't there.
 - "Full", or a bound such as "max" or "at least", is refused where it runs into a hold, as in "to 1000 full soak 30" and "at 80C/h max 20 minute soak". A comma, a bracket or "with" between them keeps it for the ramp. So does following "at" or the ramp's pace, unless the hold's length is next, as in "at full hold 30" and "at 80C/h max hold 20". "Or less", "or more" and "no faster" are about the ramp.
 - Any word that would set or limit the pace is refused between "with a" and a hold, as in "with a full heat soak of 30 minutes". So is "with a full" or "with at least" at the end of a line.
+- "With" doesn't bring in a time that has a temperature or a rate between them, or a verb's own "in" or "over". So "with a slow cool over 4 hours" is a ramp, but "with over 4 hours" and "with a 4 hour cool" are refused.
 - A target that could be a cone needs "cone", or else its C, F or degree sign. Those are 01 to 022, and 1 to 14 unless the step says to cool.
 - A cone can only be a ramp's target or the place of its hold, so "from cone 6" is refused. So is a next step that gives the cone's temperature as its start. "Cone six" is cone 6.
 - A bare number before or after a cone may be its temperature, if it's at least the lowest that the chart has for that cone. So "to cone 6 at 1222" and "1222 to cone 6" are refused. So is "up 120 to cone 6" if 120 degrees more would be about anywhere in that cone's row, though "up at 120" is a rate.

@@ -4,9 +4,34 @@ import ./terms { Gap, Term }
 
 // `ramp` is all of a clause that comes before its hold, and `hold` is that hold's first term.
 pub fn check(ramp: [Term], hold: Term?) {
+  if unnamed_time(ramp) is some(time) { fail time.span.unreadable(:unnamed_time) }
   if (word_brought_in_for_a_hold(ramp, hold) else word_beside_a_hold(ramp, hold)) is some(word) {
     fail word.span.unreadable(:may_be_about_the_hold)
   }
+}
+
+// Finds a time that "with" brings in and that isn't called a ramp, as in "with an hour there".
+fn unnamed_time(ramp: [Term]) -> Term? {
+  at = try ramp.find_where(term => term.is_time())
+  start = try ramp[..at + 1].find_last_where(term => term.gap.has_with)
+  before = ramp[start..at]
+
+  // "With a ramp of 4 hours", and "with a drop to 950 in 2 hours".
+  if before.any(term => says_ramp(term) or term.meaning is :quantity(_)) { return none }
+
+  // It's "over" that brings in the time of "with a cool over 2 hours", but not "with over 2 hours".
+  if before.any(term => term.meaning is :keyword(:taking))
+      and ramp[start].meaning is not :keyword(:taking | :bound(_)) {
+    return none
+  }
+
+  // "With a 4 hour cooling ramp", but not "with an hour there ramp down to 900".
+  for term in ramp[at + 1..] {
+    if term.gap.has_with or term.gap.has_filler or term.meaning is :quantity(_) { break }
+    if says_ramp(term) { return none }
+  }
+
+  ramp[at]
 }
 
 // Finds the "full" of "with a full heat soak". "With a full" and "with at least" are still waiting
@@ -16,9 +41,7 @@ fn word_brought_in_for_a_hold(ramp: [Term], hold: Term?) -> Term? {
   (first, last) = (ramp[start], ramp[ramp.size - 1])
   if not (first.gap.has_filler or first.meaning is :keyword(:bound(_))) { return none }
   if not (is_an_amount(last) or runs_into(hold)) { return none }
-  if ramp[start..].any(term => term.meaning is :quantity(_) | :keyword(:ramp | :ramp_down)) {
-    return none
-  }
+  if ramp[start..].any(term => says_ramp(term) or term.meaning is :quantity(_)) { return none }
 
   // "Cool" only means full speed in a step that has no other pace.
   has_pace = any at in 0..start {
@@ -47,6 +70,8 @@ fn word_beside_a_hold(ramp: [Term], hold: Term?) -> Term? {
     and (ramp.get(before)?.meaning is some(:keyword(:at)) or is_pace(ramp, before))
   if is_the_ramps { none } else { word }
 }
+
+fn says_ramp(term: Term) -> Bool { term.meaning is :keyword(:ramp | :ramp_down) }
 
 // Whether a word can say how much of a hold there is, as well as how fast a ramp goes.
 fn is_an_amount(term: Term) -> Bool {

@@ -32,6 +32,7 @@ pub table Problem       | message: Str {
   second_cone           | "a firing can only have one cone, which is its peak"
   cone_not_the_peak     | "the cone has to be hotter than every other temperature, including the start"
   may_be_about_the_hold | "this may be about the hold: leave it out, or begin the step with it if it's about the ramp"
+  unnamed_time          | "say what this time is for, as in a 2 hour hold or a 2 hour ramp"
 }
 
 // The place of something in the text, as offsets in bytes. `end` is just past it.

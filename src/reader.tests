@@ -554,6 +554,11 @@ test "full speed can't be given a time" {
 }
 
 test "a time that \"with\" brings in isn't taken for the ramp's" {
-  words = each("an hour there", "2 hours", "a 1 hour, 30 minute soak")
-  expect parse("100C/h to 1220, then drop to 950 with {words}") fails _
+  (words, time) = each(
+    ("an hour there", "an hour"),
+    ("2 hours", "2 hours"),
+    ("a 1 hour, 30 minute soak", "1 hour"),
+  )
+
+  expect refusal("100C/h to 1220, then drop to 950 with {words}") == (:unnamed_time, time)
 }

@@ -60,6 +60,7 @@ pub type Keyword =
 pub type Meaning = quantity(Quantity) | keyword(Keyword)
 
 // What was left out just before a term. If that has "with", only a filler after it counts.
+// "Of" never does, since it joins its neighbors, as in "4 hours of ramp".
 pub data Gap { has_with: Bool = false, has_filler: Bool = false, has_bracket: Bool = false }
 
 pub data Term { meaning: Meaning, span: Span, depth: Int, gap: Gap }
@@ -133,8 +134,8 @@ const keywords: List<(Text, Keyword)> = [
   ("end", :off),
 ]
 
-// These add nothing to what the terms around them say. Any other unknown word is refused, since it
-// may be one like "not".
+// These only show which terms belong together. Any other unknown word is refused, since it may be
+// one like "not".
 const fillers: List<Text> = ["a", "an", "the", "it", "there", "of", "with", "fire", "go"]
 
 const below_twenty: List<Text> = [
@@ -181,7 +182,7 @@ pub fn read(text: [u8]) -> List<Term> {
       terms.push(term)
     } else if first.kind is :word("with") {
       (gap.has_with, gap.has_filler) = (true, false)
-    } else {
+    } else if first.kind is not :word("of") {
       gap.has_filler = true
     }
   }

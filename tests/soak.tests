@@ -77,7 +77,9 @@ test "nor does a soak's length, however \"with\" brings it in" {
       + ["", "a", "over", "a minimum of", "a slow heat", "no faster than"] {
     for time in ["30 minutes", "half an hour", "0:30", "0.5 hours", "(30 min)"] {
       for rest in ["", "there", "or more", "of it", "soak", "\nsoak 0", "there hold 0"] {
-        check_soak("with {lead} {time} {rest}")
+        // "With full power 30 minute soak" gives the ramp its pace.
+        article = if manners.has(lead) and rest == "soak" { "a" } else { "" }
+        check_soak("with {article} {lead} {time} {rest}")
       }
     }
 

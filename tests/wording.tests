@@ -83,8 +83,17 @@ test "a time after a temperature is read the same whether or not that names its 
   joint = each(" and a ", " and ", ", with a ", ", then a ", " and the ")
   time = each("half hour", "half-hour", "half an hour", "30 minute", "0.5 hour", "0:30")
   (before, after) = each(("", " soak"), ("", " to 15"), ("(", " hold)"))
-  unnamed = parse("from 20C, {ramp}{before}{joint}{time}{after}")
-  expect unnamed.steps == parse("from 20C, {ramp} C{before}{joint}{time}{after}").steps
+  texts = ["", " C"].map(scale => "from 20C, {ramp}{scale}{before}{joint}{time}{after}")
+  if joint == ", with a " and after == " to 15" {
+    for text in texts {
+      expect parse(text) fails Unreadable { problem: :unnamed_time, .. }
+    }
+
+    return
+  }
+
+  unnamed = parse(texts[0])
+  expect unnamed.steps == parse(texts[1]).steps
 
   last = unnamed.steps[unnamed.steps.size - 1]
   expect last.hold_minutes == 30 or last.pace == :minutes(30)
