@@ -562,3 +562,13 @@ test "a time that \"with\" brings in isn't taken for the ramp's" {
 
   expect refusal("100C/h to 1220, then drop to 950 with {words}") == (:unnamed_time, time)
 }
+
+test "a time of day isn't taken for a temperature, a rate or a length of time" {
+  text = each(
+    "Start at 0600 with max 100C/h to 1000",
+    "100C/h to 600, at 0900 heat to 1000",
+    "100C/h to 600, hold 0130",
+  )
+
+  expect parse(text) fails _
+}

@@ -308,3 +308,9 @@ test "a time that's called a hold or a ramp is read as one" {
 
   expect last_setting("100C/h to 1220, then drop to 950 {words}") == setting
 }
+
+test "a leading zero is read in degrees, and in a number of another size" {
+  expect sheet("Start at 0600C, max 100C/h to 1000", front_loader)
+    == "Start at 600C\n1. 240 min to 1000C, hold 0 min\n" + as_written("4h")
+  expect last_setting("100C/h to 600, hold 05") == "348 min to 600C, hold 5 min"
+}
