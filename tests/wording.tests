@@ -124,3 +124,49 @@ test "a number that could be a cone's temperature is only its rate if it has a u
     }
   }
 }
+
+const digits = ascii_set("0123456789")
+
+// Whether a text begins with a scale, "degrees" or a degree sign.
+fn begins_with_degrees(text: Str) -> Bool {
+  rest = text.lower_ascii().trim_chars(" ")
+  word = rest[..rest.bytes.skip(0, ascii_set_where(byte => byte.is_letter()))]
+  ["c", "celsius", "f", "fahrenheit"].has(word)
+    or ["deg", "°", "º", "℃", "℉"].any(sign => rest.starts_with(sign))
+}
+
+test "a time of day in place of any number is refused, unless it's given in degrees" (seed: u32) {
+  var rng = random.new(seed)
+  for plan in [random_plan(edit rng), random_cone_plan(edit rng)] {
+    text = write(plan, rng.next())
+    for start, byte in text.bytes {
+      // Only whole numbers are replaced, and not the parts of 1.5, 1:30 or 1,200.
+      end = text.bytes.skip(start, digits)
+      if not byte.is_digit() or text.get(start - 1) is some('0'..='9' | '.' | ':' | ',') {
+        continue
+      }
+
+      if text.bytes[end..] is ['.' | ':' | ',', '0'..='9', ..] { continue }
+      if begins_with_degrees(text[end..]) { continue }
+
+      time = (100 * rng.below(10) + rng.below(60)).zero_pad(4)
+      timed = "{text[..start]}{time}{text[end..]}"
+      _ = parse(timed) catch e {
+        expect (timed, e.span) == (timed, Span { start, end: start + 4 })
+        continue
+      }
+
+      panic("this was read: {timed}")
+    }
+  }
+}
+
+test "four digits that begin with 0 are read as any others if they're in degrees" (seed: u32) {
+  var rng = random.new(seed)
+  degrees = rng.between(100, 999)
+  unit = each("C", " f", " Celsius", "°", "℉", " degrees", " deg", " degC")
+  for (before, after) in [("from 20C, 1h to ", ""), ("from 20C, ", "/h to 1000C")] {
+    padded = parse("{before}{degrees.zero_pad(4)}{unit}{after}")
+    expect padded.steps == parse("{before}{degrees}{unit}{after}").steps
+  }
+}
