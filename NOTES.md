@@ -23,6 +23,7 @@ None.
 17. A plain number of 500 or more is never my hold's minutes.
 18. A plain number that could be my cone's temperature is never its rate.
 19. What I say about a soak never sets or limits the pace of its ramp.
+20. A time of day such as 0600 is never a temperature, a rate or a length of time.
 
 ## Other rules
 Reading:
@@ -42,7 +43,7 @@ Reading:
 - A target that could be a cone needs "cone", or else its C, F or degree sign. Those are 01 to 022, and 1 to 14 unless the step says to cool.
 - A cone can only be a ramp's target or the place of its hold, so "from cone 6" is refused. So is a next step that gives the cone's temperature as its start. "Cone six" is cone 6.
 - A bare number before or after a cone may be its temperature, if it's at least the lowest that the chart has for that cone. So "to cone 6 at 1222" and "1222 to cone 6" are refused. So is "up 120 to cone 6" if 120 degrees more would be about anywhere in that cone's row, though "up at 120" is a rate.
-- A list's line may be indented, but one that begins with a bullet or a bracket has no list number.
+- A list's line may be indented, but one that begins with a bullet or a bracket has no list number. One that begins "0600." is refused as a time of day.
 - After the temperature that follows "to" or "from", "and a half hour" is 30 minutes, whether or not that names its scale. After any other number the half is part of it, as in "hold 2 and a half hours".
 - Holds in a row add up. A hold before any ramp is refused, and so is a ramp to where the kiln already is.
 - Times are whole minutes, up to 999:59. Temperatures and hourly rates have up to two decimal places, aren't negative, and go up to 9999.

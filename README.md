@@ -76,6 +76,7 @@ Where the text can't settle what was meant, a simple rule does, and each has its
 - **A hold's length needs a unit if it's 500 or more.** So `to 1222, soak 1220` and `soak for 950` are refused: write `hold 600 minutes` or `hold 10:00`. A smaller plain number is minutes, unless it's just what the ramp went to. So `to 460, soak 450` holds for 450 minutes even if a temperature was meant.
 - **What describes a soak never sets or limits its ramp's pace.** So `with a full 30 minute soak` and `with at least a 20 minute soak` are refused, at "full" and "at least". A word that's tied to the ramp stays with it, so `to 1000 at full hold 30` is full speed, and `to 600 at 80C/h max hold 20` is a maximum rate even if the hold's limit was meant.
 - **A length of time that "with" brings in is the ramp's only if it's called a ramp,** as in `with a 4 hour ramp` or `with a ramp of 4 hours`. If it's called a hold or a soak it's part of that, and any other is refused, such as `drop to 950 with an hour there` or `with a 1 hour, 30 minute soak`. The "with" has to be there, so `drop to 950 (2 hours there)` and `drop to 950 in 1 hour, 30 minute soak` give the hours to the ramp even if a hold was meant.
+- **A number of exactly four digits that begins with 0 is refused as a time of day,** wherever it stands, unless a scale, "degrees" or a degree sign follows it. So `start at 0600` and `hold 0130` are refused, and `start at 0600C` is 600C. No other number is known for a time of day, so after `100C/h to 600`, `at 1400 heat to 1000` is 1400C an hour even if two o'clock was meant. Likewise `06.00` is a decimal.
 
 ## A slowest rate
 A profile's `min_rate` is the slowest rate that its controller takes, in whole degrees an hour of its own scale. A ramp that would be set below it is set at it, whether it heats or cools, was written as a rate or a time, or is combined. This is `10C/h to 100` on the `test-kiln`:

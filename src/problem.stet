@@ -33,6 +33,7 @@ pub table Problem       | message: Str {
   cone_not_the_peak     | "the cone has to be hotter than every other temperature, including the start"
   may_be_about_the_hold | "this may be about the hold: leave it out, or begin the step with it if it's about the ramp"
   unnamed_time          | "say what this time is for, as in a 2 hour hold or a 2 hour ramp"
+  time_of_day           | "this looks like a time of day: leave it out, or write the number with no 0 in front"
 }
 
 // The place of something in the text, as offsets in bytes. `end` is just past it.

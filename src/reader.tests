@@ -564,11 +564,21 @@ test "a time that \"with\" brings in isn't taken for the ramp's" {
 }
 
 test "a time of day isn't taken for a temperature, a rate or a length of time" {
-  text = each(
-    "Start at 0600 with max 100C/h to 1000",
-    "100C/h to 600, at 0900 heat to 1000",
-    "100C/h to 600, hold 0130",
+  (text, number) = each(
+    ("Start at 0600 with max 100C/h to 1000", "0600"),
+    ("100C/h to 600, at 0900 heat to 1000", "0900"),
+    ("100C/h to 600, hold 0130", "0130"),
+    ("100C/h to 600, 0900 hours to 1000", "0900"),
+    ("100C/h to 600, 0100/h to 1000", "0100"),
+    ("100C/h to 600, hold 1 hour 0030 minutes", "0030"),
+    ("0600. 100C/h to 600", "0600"),
+    ("100C/h to 600\n0900) hold 10", "0900"),
   )
 
-  expect parse(text) fails _
+  expect refusal(text) == (:time_of_day, number)
+}
+
+test "no other number is known for a time of day" {
+  expect steps("100C/h to 00600, hold 030, at 1400 heat to 1000, 01:30 to 0.25")
+    == "20C 100C/h 600C 30; 600C 1400C/h 1000C 0; 1000C 90m 0.25C 0"
 }

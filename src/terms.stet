@@ -138,6 +138,8 @@ const keywords: List<(Text, Keyword)> = [
 // one like "not".
 const fillers: List<Text> = ["a", "an", "the", "it", "there", "of", "with", "fire", "go"]
 
+const words_for_degrees: List<Text> = ["degrees", "degree", "deg"]
+
 const below_twenty: List<Text> = [
   "zero", "one", "two", "three", "four", "five", "six", "seven", "eight", "nine", "ten", "eleven",
   "twelve", "thirteen", "fourteen", "fifteen", "sixteen", "seventeen", "eighteen", "nineteen",
@@ -241,7 +243,7 @@ fn Cursor.quantity(edit self) -> Quantity? {
     none => {}
   }
 
-  says_degrees = @skip_one_of(["degrees", "degree", "deg"])
+  says_degrees = @skip_one_of(words_for_degrees)
   scale = @scale()
   unit = if @per_time_unit() is some(per) {
     Unit.degrees_per(per)
@@ -288,8 +290,12 @@ fn Cursor.is_at_bracket(self) -> Bool {
   0 < @at < @tokens.size and @tokens[@at - 1].depth != @tokens[@at].depth
 }
 
+fn Cursor.is_at_degrees(self) -> Bool {
+  words_for_degrees.has(@word()) or scale_named(@word()) is not none
+}
+
 fn Cursor.number(edit self) -> Quantity? {
-  claim if result is some(number) { number.hundredths <= max_written }
+  claim if succeeds and result is some(number) { number.hundredths <= max_written }
 
   token = try @tokens.get(@at)
   var number = match token.kind {
@@ -305,6 +311,10 @@ fn Cursor.number(edit self) -> Quantity? {
   }
 
   @at += 1
+  if token.may_be_a_time_of_day() and not @is_at_degrees() {
+    fail token.span.unreadable(:time_of_day)
+  }
+
   if token.kind is :word(word)
       and tens.has(word)
       and number_named(@word()) is some(ones)

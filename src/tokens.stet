@@ -24,6 +24,11 @@ pub data Token {
   has_leading_zero: Bool = false,
 }
 
+// Whether this has four digits and begins with 0, as 0600 does.
+pub fn Token.may_be_a_time_of_day(self) -> Bool {
+  @kind is :number(_) and @has_leading_zero and @span.end - @span.start == 4
+}
+
 const digits = ascii_set("0123456789")
 const letters = ascii_set_where(byte => byte.is_letter())
 const line_ends = ascii_set("\n\r")
@@ -139,6 +144,9 @@ fn is_joining_hyphen(text: [u8], at: Size) -> Bool {
 fn list_marker_size(line: [u8]) -> Size? {
   if bullets.first_where(bullet => line.starts_with(bullet)) is some(bullet) { return bullet.size }
   size = line.skip(0, digits)
+
+  // "0600." is left to be refused as a time of day.
+  if size == 4 and line[0] == '0' { return none }
   if size > 0 and line[size..] is ['.' | ')', ' ' | '\t', ..] { size + 2 } else { none }
 }
 
