@@ -38,17 +38,21 @@ fn unnamed_time(ramp: [Term]) -> Term? {
 // for what they describe, even if the line ends there, but "with full" and "with full heat" aren't.
 fn word_brought_in_for_a_hold(ramp: [Term], hold: Term?) -> Term? {
   start = try ramp.find_last_where(term => term.gap.has_with)
-  (first, last) = (ramp[start], ramp[ramp.size - 1])
+  (first, words) = (ramp[start], ramp[start..])
   if not (first.gap.has_filler or first.meaning is :keyword(:bound(_))) { return none }
-  if not (is_an_amount(last) or runs_into(hold)) { return none }
-  if ramp[start..].any(term => says_ramp(term) or term.meaning is :quantity(_)) { return none }
+  if not (words.all(is_an_amount) or runs_into(hold)) { return none }
+
+  // "With a full speed ramp", "with a max of 80C/h" and "with the heat at full" are the ramp's.
+  if words.any(term => says_ramp(term) or term.meaning is :quantity(_) | :keyword(:at)) {
+    return none
+  }
 
   // "Cool" only means full speed in a step that has no other pace.
   has_pace = any at in 0..start {
     is_pace(ramp, at) or ramp[at].meaning is :keyword(:cool | :naturally | :full | :full_speed)
   }
 
-  ramp[start..].first_where(
+  words.first_where(
     term => term.meaning is :keyword(:full | :full_speed | :naturally | :bound(_))
       or term.meaning is :keyword(:cool) and not has_pace
   )

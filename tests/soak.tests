@@ -130,6 +130,8 @@ test "a word that's plainly the ramp's stays with it" {
     ("up to 1000 with full power", "soak 30"),
     ("up to 1000 fire it with full power", "soak 30"),
     ("up to 1000 with a full speed ramp", "hold 30"),
+    ("up to 1000 with the heat at full", "hold 30"),
+    ("up to 1000 with the heat up full", "with a 30 minute soak"),
     ("to 300 with a natural cool", "with a 30 minute soak"),
     ("to 300 with natural cooling", "hold 30"),
     ("cool to 300 naturally", "30 minute soak"),
