@@ -30,7 +30,7 @@ Reading:
 - A schedule that names no scale is refused, since 1800F read as Celsius would melt the kiln.
 - A firing starts at 20C unless it says otherwise. A controller that takes ramps as times will run its first ramp faster than planned in a kiln that's colder than that, even if it's marked as a maximum.
 - A time with a colon is always hours and minutes.
-- The library doesn't cap a paste, which is the caller's job. Reading takes up to about 100 bytes of memory for each byte of text.
+- The library doesn't cap a paste, which is the caller's job. Reading takes up to about 140 bytes of memory for each byte of text.
 - A scale that's named anywhere in a ramp holds for all of it, and for its hold. After a step that uses both, even in its hold, the next has to name one.
 - A bare number, which has no scale, degrees or unit of time, is a rate only straight after a ramp that had one. It has to come before the "to", with no brackets of its own, unless the step says "at" or "no faster". "Max" doesn't carry forward.
 - A bare number is refused if it's within 1C or 1% of the kiln's temperature ("600 to 1000"), or of the distance in a step that says to heat or cool ("drop 50 to 550"). So is one that the kiln would cool through ("slow cool 1000 to 800").

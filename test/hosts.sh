@@ -62,6 +62,21 @@ The firing takes 17h 2m instead of 16h 55m 26s."
 check front-loader '60C/h to 06' 1 \
   "Can't read \"06\" on line 1: write \"cone\" before a cone's number, or give a temperature with C or F."
 
+check front-loader '100C/h to 1222, soak 1220' 1 \
+  "Can't read \"1220\" on line 1: give this a unit, as in 80 an hour or 2 hours."
+
+check top-loader '180F/h to 1100, then fire at 2232 to cone 6' 1 \
+  "Can't read \"2232\" on line 1: give a cone or a temperature, but not both."
+
+about_the_hold="Can't read \"full\" on line 1: this may be about the hold: leave it out, or begin the step with it if it's about the ramp."
+check front-loader '100C/h to 600, then up to 1000 with a full 30 minute soak' 1 "$about_the_hold"
+
+unnamed_time="Can't read \"an hour\" on line 1: say what this time is for, as in a 2 hour hold or a 2 hour ramp."
+check front-loader '100C/h to 1220, then drop to 950 with an hour there' 1 "$unnamed_time"
+
+check front-loader 'Start at 0600 with max 100C/h to 1000' 1 \
+  "Can't read \"0600\" on line 1: this looks like a time of day: leave it out, or write the number with no 0 in front."
+
 # Only the test-kiln has a slowest rate.
 check test-kiln '10C/h to 100' 0 "Start at 20C
 1. 20C/h to 100C, hold 0 min
@@ -127,6 +142,10 @@ check test-kiln "$(many '0000')1h to 80C" 0 "$hour"
 check test-kiln "$(many 'ramp up ')1h to 80C" 0 "$hour"
 check test-kiln "1h to 80C $(many 'hold ')0" 0 "$hour"
 check test-kiln "1h to 80C$(many ', hold 0')" 0 "$hour"
+check test-kiln "1h to 80C$(many ', hold 0 at 0080C')" 0 "$hour"
+check test-kiln "to 80C with $(many 'up ')1h $(many 'up ')ramp" 0 "$hour"
+check test-kiln "to 80C $(many 'with up ')an hour there" 1 "$unnamed_time"
+check test-kiln "$(many 'up ')to 80C with a $(many 'slow ')full 30 minute soak" 1 "$about_the_hold"
 
 cone="cone $(many '0000')6"
 check test-kiln "60C/h to $cone" 1 \

@@ -146,6 +146,7 @@ static void test_slowest_rate(void) {
 
 // A caller may have stored these, so new cases go after them.
 _Static_assert(firing_Problem_may_be_a_cone == 22 && firing_Problem_list_number == 23, "a problem moved");
+_Static_assert(firing_Problem_cone_not_the_peak == 29 && firing_Problem_time_of_day == 32, "a problem moved");
 _Static_assert(firing_Refusal_ramp_too_slow == 3, "a refusal moved");
 _Static_assert(firing_Cause_combined == 2 && firing_Cause_cone_is_lower == 3, "a cause moved");
 
