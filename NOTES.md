@@ -1,7 +1,11 @@
 # Notes
 
 ## Open questions about the spec
-None.
+- **Should the reviews' three other misreadings be refused?** The last ticket says that wordings outside its rules are read as they were, so these still are, though each breaks a rule below. REVIEWS.md has more on them.
+  - "Fire to 5.5 at 60C/h" goes to 5.5 degrees, where a half cone was meant (rule 12).
+  - "1.4 hours" and "2.3 hours" are decimals if a line between them begins "0.5 hour" (rule 8).
+  - The 30 is dropped from "soak 1 hour" above "30. Then cool to 900", as a list number (rules 2 and 7).
+- **Should "drop to 950 (2 hours there)" be refused?** It's a 2 hour ramp, since the ticket's one rule for such a time needs "with". If it's meant as a soak, that breaks rule 19.
 
 ## What must always hold
 1. A temperature or a rate means the same in either scale, and a rate takes no offset.

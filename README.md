@@ -163,7 +163,7 @@ It gives degrees Celsius, at 15, 60 and 150C an hour (27, 108 and 270F an hour).
 ## What's proved
 Temperatures and rates convert to the nearest hundredth of a degree, and rates take no offset.
 
-The rules below begin at the steps that were read, and end at the program's structs. So "written" means "as the library read it": reading the text and writing the sheet are only tested, and REVIEWS.md lists wordings that have been misread. The proofs also take the chart's numbers on trust.
+The rules below begin at the steps that were read, and end at the program's structs. So "written" means "as the library read it": reading the text and writing the sheet are only tested, and NOTES.md begins with the wordings that are known to be misread. The proofs also take the chart's numbers on trust.
 
 Whenever `firing_fit` gives a program:
 - **No step is dropped.** The settings stand for all of the steps, in order.
@@ -191,7 +191,7 @@ For a refusal:
 Every call ends, and no text or profile can make an index, sum or division stop the calling program. One thing is checked on every call to `firing_fit` instead: that the firing lasts less than 290 million years. A bad enum, an altered struct or running out of memory can still end the process, as "Call it" says. No proof bounds time or memory, so cap the size of what members can paste.
 
 ## What's only tested
-- Reading the text, including the rules on list numbers, degrees and "rate", and that cone 06 is never taken for cone 6, nor a cone for a temperature. Drawn firings are written in many wordings and have to be read back exactly. Those written in ways that aren't promised above, such as with a cone's bare number, both scales or a list with no spaces, have to be read as they were meant or refused. Jumbled ones have to be refused, or keep each number and "max" in its step. A wording that we didn't think of could still be misread.
+- Reading the text, including all of the rules under "Writing a schedule", and that cone 06 is never taken for cone 6, a cone for a temperature, or a cone's temperature for its rate. Drawn firings are written in many wordings and have to be read back exactly. Those written in ways that aren't promised above, such as with a cone's bare number, both scales or a list with no spaces, have to be read as they were meant or refused. A step whose soak is described has to be refused or keep its own pace, and a time of day has to be refused in place of any number. Jumbled ones have to be refused, or keep each number and "max" in its step. A wording that we didn't think of could still be misread.
 - What happens when there are more steps than slots: that the schedule is refused only if no way of combining its ramps fits, which ramps are combined, and that they then take as long as they did. Drawn schedules of up to 30 steps are compared with a plain model that weighs every way, on controllers with each number of slots up to 20, whose other limits are often within one of what's needed. Past that, only one pattern of schedule is tried, on up to 65,535 slots. Those that fire to a cone are drawn with up to 16 steps, and those for a controller with a slowest rate with up to 13.
 - That a slowest rate of 0 or 1, or any on a controller that takes times, changes nothing. The same model checks that.
 - That the library's chart has the numbers that its owner gave. Nothing checks those against real cones.
