@@ -1,38 +1,32 @@
 # Notes
 
-## Open questions about the spec
-- **Should the reviews' three other misreadings be refused?** The last ticket says that wordings outside its rules are read as they were, so these still are, though each breaks a rule below. REVIEWS.md has more on them.
-  - "Fire to 5.5 at 60C/h" goes to 5.5 degrees, where a half cone was meant (rule 12).
-  - "1.4 hours" and "2.3 hours" are decimals if a line between them begins "0.5 hour" (rule 8).
-  - The 30 is dropped from "soak 1 hour" above "30. Then cool to 900", as a list number (rules 2 and 7).
-- **Should "drop to 950 (2 hours there)" be refused?** It's a 2 hour ramp, since the ticket's one rule for such a time needs "with". If it's meant as a soak, that breaks rule 19.
-
 ## What must always hold
+Some rules have known misreadings, which the owner has decided to leave. README.md lists them under "Known misreadings".
+
 1. A temperature or a rate means the same in either scale, and a rate takes no offset.
-2. Every hold lasts exactly the minutes that I wrote, at the temperature where I wrote it. A cone's hold is where the cone is set.
+2. Every hold lasts exactly the minutes that I wrote, at the temperature where I wrote it. A cone's hold is where the cone is set. (See the known misreadings in README.md.)
 3. My pots are never fired hotter than the peak that I wrote, and they do get there. If that's a cone, they get to where it's set.
-4. A step that I marked as a maximum rate never goes faster.
+4. A step that I marked as a maximum rate never goes faster. (See the known misreadings in README.md.)
 5. The settings fit my controller, or the schedule is refused. No step is dropped to make it fit.
 6. I'm told of every step that will take a different time from what I wrote.
-7. A schedule is read as I meant it or refused. No word of it is skipped or guessed at.
-8. List numbers in sequence are never read as decimals.
+7. A schedule is read as I meant it or refused. No word of it is skipped or guessed at. (See the known misreadings in README.md.)
+8. List numbers in sequence are never read as decimals. (See the known misreadings in README.md.)
 9. A number in degrees alone is never a rate.
 10. A schedule that can fit my controller isn't refused, however many slots it has, apart from the limits on a cone's slot that README.md gives.
 11. A cone is set at the chart's temperature for its set rate, rounded down, however ramps are slowed or combined. That's never hotter than its written rate would give.
-12. Cone 06 is never taken for cone 6, nor a cone for a temperature.
+12. Cone 06 is never taken for cone 6, nor a cone for a temperature. (See the known misreadings in README.md.)
 13. A cone is the peak: it's above every other temperature that I wrote, including the start, even where it's set lower.
 14. My sheet never gives a rate that's below my controller's slowest, unless it takes times, and so has none.
 15. A profile with no slowest rate, or one of 1, gets the sheets and refusals that it did before there was such a thing.
 16. A maximum rate that's below my controller's slowest is refused, and so is a cone that the slowest rate would make hotter.
 17. A plain number of 500 or more is never my hold's minutes.
 18. A plain number that could be my cone's temperature is never its rate.
-19. What I say about a soak never sets or limits the pace of its ramp.
+19. What I say about a soak never sets or limits the pace of its ramp. (See the known misreadings in README.md.)
 20. A time of day such as 0600 is never a temperature, a rate or a length of time.
 
 ## Other rules
 Reading:
 - A schedule that names no scale is refused, since 1800F read as Celsius would melt the kiln.
-- A firing starts at 20C unless it says otherwise. A controller that takes ramps as times will run its first ramp faster than planned in a kiln that's colder than that, even if it's marked as a maximum.
 - A time with a colon is always hours and minutes.
 - The library doesn't cap a paste, which is the caller's job. Reading takes up to about 140 bytes of memory for each byte of text.
 - A scale that's named anywhere in a ramp holds for all of it, and for its hold. After a step that uses both, even in its hold, the next has to name one.
@@ -52,9 +46,6 @@ Reading:
 - Holds in a row add up. A hold before any ramp is refused, and so is a ramp to where the kiln already is.
 - Times are whole minutes, up to 999:59. Temperatures and hourly rates have up to two decimal places, aren't negative, and go up to 9999.
 - These are refused, as they can be read in two ways: "hold 2.00", "to 90, soak 90", "to 900 for an hour", "1,5 hours", "600C.5 hours", "to 1 050", "0.5 hours (30 min)" and "10-15".
-- These are read, though something else may have been meant. "1,100C/h" is 1100C an hour even at the start of a line, "1.30 hrs" is 78 minutes, and "ramp 2 to 1000" has a rate of 2. "Cool to 900C 2 hours and 15 minute hold" holds for 135 minutes.
-- A carried unit holds however high that makes the rate, so "1.5C/min to 600, 150 to 1000" ends at 9000C an hour.
-- A line break parts words as a comma does, so "fire" above "down to 900" cools at full speed.
 - A minimum rate or a maximum time is refused, since no controller can promise one.
 
 Fitting:

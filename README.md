@@ -75,8 +75,27 @@ Where the text can't settle what was meant, a simple rule does, and each has its
 - **A step that says "rate", "speed" or "ramp" needs a rate, a time or a word for full speed,** as "fire down" does. So `drop the rate to 60` is refused. The word has to be there, and not parted from its ramp by a comma or the like, so `drop to 60` cools to 60 degrees at full speed even if a rate was meant.
 - **A hold's length needs a unit if it's 500 or more.** So `to 1222, soak 1220` and `soak for 950` are refused: write `hold 600 minutes` or `hold 10:00`. A smaller plain number is minutes, unless it's just what the ramp went to. So `to 460, soak 450` holds for 450 minutes even if a temperature was meant.
 - **What describes a soak never sets or limits its ramp's pace.** So `with a full 30 minute soak` and `with at least a 20 minute soak` are refused, at "full" and "at least". A word that's tied to the ramp stays with it, so `to 1000 at full hold 30` is full speed, and `to 600 at 80C/h max hold 20` is a maximum rate even if the hold's limit was meant.
-- **A length of time that "with" brings in is the ramp's only if it's called a ramp,** as in `with a 4 hour ramp` or `with a ramp of 4 hours`. If it's called a hold or a soak it's part of that, and any other is refused, such as `drop to 950 with an hour there` or `with a 1 hour, 30 minute soak`. The "with" has to be there, so `drop to 950 (2 hours there)` and `drop to 950 in 1 hour, 30 minute soak` give the hours to the ramp even if a hold was meant.
+- **A length of time that "with" brings in is the ramp's only if it's called a ramp,** as in `with a 4 hour ramp` or `with a ramp of 4 hours`. If it's called a hold or a soak it's part of that, and any other is refused, such as `drop to 950 with an hour there` or `with a 1 hour, 30 minute soak`. The "with" has to be there, so `drop to 950 in 1 hour, 30 minute soak` gives the hour to the ramp even if a hold was meant.
 - **A number of exactly four digits that begins with 0 is refused as a time of day,** wherever it stands, unless a scale, "degrees" or a degree sign follows it. So `start at 0600` and `hold 0130` are refused, and `start at 0600C` is 600C. No other number is known for a time of day, so after `100C/h to 600`, `at 1400 heat to 1000` is 1400C an hour even if two o'clock was meant. Likewise `06.00` is a decimal.
+
+## Known misreadings
+These wordings aren't refused, and give a sheet that may not be what the member meant. So do the limits of the simple rules above. Members should compare the sheet with what they wrote before they key it in.
+
+| If you write | What happens | Write this instead |
+|-|-|-|
+| `fire to 5.5 at 60C/h`, for a half cone | The kiln goes to 5.5 degrees. | The chart has no half cones, so give the temperature, as in `fire to 1204C at 60C/h`. |
+| `1.4 hours to 600C` and `2.3 hours to 1000C` in a list, with `0.5 hour soak` on a line between them | The list numbers are read as part of 1.4 and 2.3 hours. | Put a space after each list number, as in `1. 4 hours to 600C`. |
+| `soak 1 hour`, above a line that begins `30. Then` | The 30 is dropped as a list number, so the hold is 60 minutes. | Keep the time on one line, as in `soak 1:30`. |
+| `drop to 950 (2 hours there)` | The ramp takes 2 hours, and there's no hold. | Call it a hold, as in `drop to 950, hold 2 hours`. |
+| `100C/h to 1200 max` | "Max" limits the rate, and not the temperature. | Write `100C/h to 1200`, since the peak is never exceeded anyway. |
+| `1,100C/h to 600`, for a list's first line | The rate is 1100C an hour. | Number the line with a full stop and a space, as in `1. 100C/h to 600`. |
+| `Ramp 2 to 1000`, after a step that has a rate | The 2 is the rate, such as 2C an hour. | Leave out the label and give the rate, as in `150C/h to 1000`. |
+| `1.5C a minute to 600, 150 to 1000` | "A minute" carries forward, so the second rate is 9000C an hour. | Give the new unit, as in `150C/h to 1000`. |
+| `with a 15 minute soak. Hold at 1220 for 15 minutes` | Holds in a row add up, so a hold that's said twice is doubled. | Say each hold once. |
+| `fire`, above a line that begins `down to 900` | The line break parts the two words, so the kiln cools at full speed. | Give the rate, as in `fire down to 900 at 50C/h`. |
+| `max 80C/h to 600`, on a controller that takes times | The maximum is keyed in as 435 minutes, which needs the kiln to start where the sheet says. A colder kiln heats faster. | Say where the kiln starts, as in `from 5C, max 80C/h to 600`. |
+| `1.30 hrs`, for an hour and a half | It's a decimal, which is 78 minutes. | Use a colon, as in `1:30`. |
+| `cool to 900C 2 hours and 15 minute hold` | The kiln cools at full speed, and holds for 135 minutes. | Put a comma before the hold, as in `cool to 900C in 2 hours, hold 15`. |
 
 ## A slowest rate
 A profile's `min_rate` is the slowest rate that its controller takes, in whole degrees an hour of its own scale. A ramp that would be set below it is set at it, whether it heats or cools, was written as a rate or a time, or is combined. This is `10C/h to 100` on the `test-kiln`:
@@ -163,7 +182,7 @@ It gives degrees Celsius, at 15, 60 and 150C an hour (27, 108 and 270F an hour).
 ## What's proved
 Temperatures and rates convert to the nearest hundredth of a degree, and rates take no offset.
 
-The rules below begin at the steps that were read, and end at the program's structs. So "written" means "as the library read it": reading the text and writing the sheet are only tested, and NOTES.md begins with the wordings that are known to be misread. The proofs also take the chart's numbers on trust.
+The rules below begin at the steps that were read, and end at the program's structs. So "written" means "as the library read it": reading the text and writing the sheet are only tested, and some wordings are known to be misread. The proofs also take the chart's numbers on trust.
 
 Whenever `firing_fit` gives a program:
 - **No step is dropped.** The settings stand for all of the steps, in order.
