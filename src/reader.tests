@@ -582,3 +582,50 @@ test "no other number is known for a time of day" {
   expect steps("100C/h to 00600, hold 030, at 1400 heat to 1000, 01:30 to 0.25")
     == "20C 100C/h 600C 30; 600C 1400C/h 1000C 0; 1000C 90m 0.25C 0"
 }
+
+test "a ramp's own fault is reported first, then its hold's, and then a doubtful word" {
+  (step, problem, words) = each(
+    ("50C/h to 1000 with 2 hours", Problem.said_twice, "2 hours"),
+    ("to 1000 max max soak", Problem.said_twice, "max"),
+    ("up to 1000 with a full soak", Problem.no_hold_length, "soak"),
+    ("up to 500 with 2 hours", Problem.unnamed_time, "2 hours"),
+  )
+
+  expect refusal("100C/h to 600, {step}") == (problem, words)
+}
+
+test "\"rate\" ties a bound to its ramp, even beside a hold" {
+  step = each("to 1000 at a rate of 80 max hold 20", "to 1000 at 80C/h max rate 20 minute soak")
+  expect steps("100C/h to 600, {step}") == "20C 100C/h 600C 0; 600C max 80C/h 1000C 20"
+  expect refusal("100C/h to 600, to 1000 at 80C/h max 20 minute soak")
+    == (:may_be_about_the_hold, "max")
+}
+
+test "a word that follows any number straight after \"rate\" or \"ramp\" is left to the ramp" {
+  expect steps("80C/h to rate 600 max hold 20") == "20C max 80C/h 600C 20"
+  expect refusal("80C/h to 600 max hold 20") == (:may_be_about_the_hold, "max")
+  expect refusal("1h to 600C, to ramp 300 with a cool soak 30").0 == :no_pace
+  expect refusal("1h to 600C, to 300 with a cool soak 30") == (:may_be_about_the_hold, "cool")
+}
+
+test "a number after a cone is judged at once, and one before it only if nothing else is wrong" {
+  (step, problem, words) = each(
+    ("to cone 6 at 1222C", Problem.cone_and_temperature, "1222C"),
+    ("to cone 6 at 60 (1222)", Problem.cone_and_temperature, "1222"),
+    ("to cone 6 at 1222 for", Problem.cone_and_temperature, "1222"),
+    ("1222C to cone 6", Problem.no_unit, "1222C"),
+    ("60 (1222) to cone 6", Problem.said_twice, "1222"),
+    ("1222 to cone 6 at 60", Problem.said_twice, "60"),
+    ("1222 to cone 6 for", Problem.out_of_place, "for"),
+    ("1222 to cone 6 hold", Problem.cone_and_temperature, "1222"),
+  )
+
+  expect refusal("100C/h to 600, {step}") == (problem, words)
+}
+
+test "a list number may have a bracket or leading zeros, but only a full stop starts a sequence" {
+  expect steps("1) 1.5 hours to 200C\n2) 2.5 hours to 600") == "20C 90m 200C 0; 200C 150m 600C 0"
+  expect steps("01. 4 hours to 600C\n002. 3 hours to 1000") == "20C 240m 600C 0; 600C 180m 1000C 0"
+  expect steps("1) 4 hours to 600C\n2.5 hours to 1000") == "20C 240m 600C 0; 600C 150m 1000C 0"
+  expect refusal("1. 4 hours to 600C\n2.5 hours to 1000") == (:list_number, "2.5")
+}

@@ -314,3 +314,50 @@ test "a leading zero is read in degrees, and in a number of another size" {
     == "Start at 600C\n1. 240 min to 1000C, hold 0 min\n" + as_written("4h")
   expect last_setting("100C/h to 600, hold 05") == "348 min to 600C, hold 5 min"
 }
+
+test "ramps that cool from a lowered cone can share a slot" {
+  text = "100C/h to 600, 150 to 1100, 100F/h to cone 6, hold 10, cool 80C/h to 1000, 60 to 800"
+  expect sheet(text, front_loader) == """
+    Start at 20C
+    1. 348 min to 600C, hold 0 min
+    2. 200 min to 1100C, hold 0 min
+    3. 128 min to 1217C (cone 6), hold 10 min
+    4. 363 min to 800C, hold 0 min (steps 4 to 5)
+
+    Cone 6 is set at 1217C instead of 1218C: its ramp goes at 55C/h.
+    Step 3's ramp takes 2h 8m instead of 2h 7m 26s: rounded for the controller.
+    Step 4's ramp takes 3h 8m 54s instead of 2h 43m 30s: combined with another step.
+    Step 5's ramp takes 2h 54m 6s instead of 3h 20m: combined with another step.
+    The firing takes 17h 29m instead of 17h 28m 56s.
+
+    """
+}
+
+test "slow cooling ramps that share a slot go at the slowest rate" {
+  expect sheet("from 1000C, cool 10C/h to 900, 12 to 800", test_kiln) == """
+    Start at 1000C
+    1. 20C/h to 800C, hold 0 min (steps 1 to 2)
+
+    Step 1's ramp takes 5h instead of 10h: combined with another step.
+    Step 2's ramp takes 5h instead of 8h 20m: combined with another step.
+    The firing takes 10h instead of 18h 20m.
+
+    """
+}
+
+test "limits are checked in order: the cone, each step's temperature and hold, ramps, then slots" {
+  (text, refusal) = each(
+    ("100C/h to 600, hold 10 hours, 15C/h to cone 6", program.Refusal.ramp_too_slow(2)),
+    ("max 10C/h to 100, hold 10 hours, 100C/h to 1200", program.Refusal.hold_too_long(1)),
+    ("max 10C/h to 100, hold 9 hours, 100C/h to 1200", program.Refusal.temperature_out_of_range(2)),
+    ("max 10C/h to 100, hold 9 hours, 100C/h to 1000", program.Refusal.ramp_too_slow(1)),
+    ("10C/h to 100, hold 9 hours, 100C/h to 1000", program.Refusal.too_few_slots(2)),
+  )
+
+  _ = sheet(text, test_kiln) catch program.Refusal(found) {
+    expect found == refusal
+    return
+  }
+
+  panic("that was fitted")
+}
