@@ -3,10 +3,11 @@
 import ./cone { Cone }
 import ./doubts
 import ./problem { Span }
-import ./terms { Bound, Keyword, Quantity, Term }
+import ./terms { Bound, Keyword, Meaning, Quantity, Term }
 
-// A quantity, where it was written, and how deep in brackets.
-pub data Written { quantity: Quantity, span: Span, depth: Int }
+// A quantity, where it was written, how deep in brackets, and its index among the terms of its ramp
+// or its hold.
+pub data Written { quantity: Quantity, span: Span, depth: Int, index: Size }
 
 pub fn Written.cone(self) -> Cone? {
   if @quantity.unit is :cone(cone) { cone } else { none }
@@ -42,28 +43,47 @@ pub data HoldWords { span: Span, length: Written, at: Written?, says_lasting: Bo
 // A ramp, a hold, or a ramp and then a hold.
 pub data Clause { ramp: RampWords?, hold: HoldWords? }
 
-pub fn read(all: [Term]) -> Clause {
-  // These may come between terms that belong together, as in "at a rate of 80".
-  terms = all.filter(term => not term.is_pace_word())
-  has_pace_word = terms.size < all.size
+pub fn read(terms: [Term]) -> Clause {
+  start = start_of_hold(terms)
+  (ramp_terms, hold_terms) = (terms[..start], terms[start..])
+  var clause = Clause { ramp: read_ramp(ramp_terms), hold: read_hold(hold_terms) }
+  if edit clause.ramp is some(ramp) {
+    doubts.check(ramp_terms, ramp.pace?.index, hold_terms.first())
 
-  var hold_start = terms.find_where(term => term.meaning is :keyword(:hold)) else terms.size
-  if 0 < hold_start < terms.size and follows_its_length(terms, hold_start) { hold_start -= 1 }
-
-  clause = Clause {
-    ramp: if hold_start > 0 { read_ramp(terms[..hold_start], has_pace_word) } else { none },
-    hold: if hold_start < terms.size { read_hold(terms[hold_start..]) } else { none },
+    // A hold has no pace, so a word for one is about the ramp wherever it stands.
+    if hold_terms.any(term => term.is_pace_word()) { ramp.implies_a_pace = true }
   }
 
-  hold = terms.get(hold_start)
-  doubts.check(all[..all.find_where(term => term.span == hold?.span) else all.size], hold)
   clause
 }
 
-fn read_ramp(terms: [Term], has_pace_word: Bool) -> RampWords {
-  require terms.size > 0
+// Returns the index at which the ramp's terms end and the hold's begin.
+fn start_of_hold(terms: [Term]) -> Size {
+  claim result <= terms.size
 
-  var ramp = RampWords { span: span_of(terms), implies_a_pace: has_pace_word }
+  hold = terms.find_where(term => term.meaning is :keyword(:hold)) else return terms.size
+  before = index_before(terms, hold) else return hold
+  if is_leading_length(terms, before, hold) { before } else { hold }
+}
+
+// Whether the term before the word "hold" is the hold's length, as in "a 15 minute hold".
+fn is_leading_length(terms: [Term], before: Size, hold: Size) -> Bool {
+  require before < hold < terms.size
+
+  depth = terms[hold].depth
+  if not terms[before].is_time() or terms[before].depth != depth { return false }
+  for at in hold..terms.size {
+    // The time is the ramp's if the hold has another, unless that only repeats it in brackets.
+    if is_length(terms, at) {
+      return terms[at].depth > depth and keyword_before(terms, before) is not some(:taking)
+    }
+  }
+
+  true
+}
+
+fn read_ramp(terms: [Term]) -> RampWords? {
+  var ramp = RampWords { span: try span_of(terms) }
   for at, term in terms {
     match term.meaning {
       :keyword(:to | :from) => expect_quantity_after(terms, at)
@@ -82,7 +102,7 @@ fn read_ramp(terms: [Term], has_pace_word: Bool) -> RampWords {
       :keyword(:heat) => ramp.says_heat = true
       :keyword(:cool) => ramp.says_cool = true
       :keyword(:fire_down | :ramp_down) => (ramp.says_cool, ramp.implies_a_pace) = (true, true)
-      :keyword(:pace_word | :ramp) => {}  // `read` has taken these out.
+      :keyword(:pace_word | :ramp) => ramp.implies_a_pace = true
       :keyword(:full | :full_speed) => ramp.says_full_speed = true
       :keyword(:naturally) => (ramp.says_cool, ramp.says_full_speed) = (true, true)
       :keyword(:slowly) => ramp.says_slowly = true
@@ -90,10 +110,11 @@ fn read_ramp(terms: [Term], has_pace_word: Bool) -> RampWords {
       // "To 900 for an hour" may mean a hold, so it isn't read as a ramp of an hour.
       :keyword(:lasting | :hold | :separator) => fail term.span.unreadable(:out_of_place)
       :quantity(quantity) => {
-        written = Written { quantity, span: term.span, depth: term.depth }
-        if keyword_at(terms, at - 1) is some(:to) {
+        written = Written { quantity, span: term.span, depth: term.depth, index: at }
+        before = keyword_before(terms, at)
+        if before is some(:to) {
           set_place(edit ramp.to, written)
-        } else if keyword_at(terms, at - 1) is some(:from) {
+        } else if before is some(:from) {
           set_once(edit ramp.from, written)
         } else if ramp.to is some(target) and is_cone_and_temperature(target, written) {
           fail term.span.unreadable(:cone_and_temperature)
@@ -116,17 +137,16 @@ fn read_ramp(terms: [Term], has_pace_word: Bool) -> RampWords {
   ramp
 }
 
-fn read_hold(terms: [Term]) -> HoldWords {
-  require terms.size > 0
-
+fn read_hold(terms: [Term]) -> HoldWords? {
+  span = try span_of(terms)
   var length: Written? = none, temperature: Written? = none
   for at, term in terms {
     match term.meaning {
-      :keyword(:hold) => {}
+      :keyword(:hold | :pace_word | :ramp) => {}
       :keyword(:at | :lasting) => expect_quantity_after(terms, at)
       :keyword(_) => fail term.span.unreadable(:out_of_place)
       :quantity(quantity) => {
-        written = Written { quantity, span: term.span, depth: term.depth }
+        written = Written { quantity, span: term.span, depth: term.depth, index: at }
         if is_length(terms, at) {
           set_once(edit length, written)
         } else {
@@ -136,7 +156,6 @@ fn read_hold(terms: [Term]) -> HoldWords {
     }
   }
 
-  span = span_of(terms)
   HoldWords {
     span,
     length: length else fail span.unreadable(:no_hold_length),
@@ -147,35 +166,17 @@ fn read_hold(terms: [Term]) -> HoldWords {
 
 // Whether a term of a hold says how long it is, and not where, as "at 600" and "600C" do.
 fn is_length(terms: [Term], at: Size) -> Bool {
-  terms.get(at)?.meaning is some(:quantity(quantity))
+  require at < terms.size
+
+  terms[at].meaning is :quantity(quantity)
     and quantity.unit is not :degrees | :cone(_)
-    and keyword_at(terms, at - 1) is not some(:at)
-}
-
-// Whether a time just before the word "hold" is the hold's, as in "a 15 minute hold".
-fn follows_its_length(terms: [Term], hold: Size) -> Bool {
-  require 0 < hold < terms.size
-
-  depth = terms[hold].depth
-  if not terms[hold - 1].is_time() or terms[hold - 1].depth != depth { return false }
-  for at in hold..terms.size {
-    // The time is the ramp's if the hold has another, unless that only repeats it in brackets.
-    if is_length(terms, at) {
-      return terms[at].depth > depth and keyword_at(terms, hold - 2) is not some(:taking)
-    }
-  }
-
-  true
-}
-
-fn keyword_at(terms: [Term], at: Int) -> Keyword? {
-  if terms.get(at)?.meaning is some(:keyword(keyword)) { keyword } else { none }
+    and keyword_before(terms, at) is not some(:at)
 }
 
 fn expect_quantity_after(terms: [Term], at: Size) {
   require at < terms.size
 
-  if terms.get(at + 1)?.meaning is not some(:quantity(_)) {
+  if meaning_after(terms, at) is not some(:quantity(_)) {
     fail terms[at].span.unreadable(:out_of_place)
   }
 }
@@ -183,7 +184,8 @@ fn expect_quantity_after(terms: [Term], at: Size) {
 fn expect_pace_after(terms: [Term], at: Size) {
   require at < terms.size
 
-  if keyword_at(terms, at + 1) is not some(:full | :full_speed | :bound(_) | :bound_after(_)) {
+  if meaning_after(terms, at)
+      is not some(:keyword(:full | :full_speed | :bound(_) | :bound_after(_))) {
     expect_quantity_after(terms, at)
   }
 }
@@ -208,8 +210,31 @@ fn is_cone_and_temperature(target: Written, next: Written) -> Bool {
   next.quantity.unit is :degrees or next.may_be_temperature_of(cone)
 }
 
-fn span_of(terms: [Term]) -> Span {
-  require terms.size > 0
+// The rest of these look past any pace word, since one may come between terms that belong together,
+// as in "at a rate of 80".
 
-  Span { start: terms[0].span.start, end: terms[terms.size - 1].span.end }
+fn index_before(terms: [Term], at: Size) -> Size? {
+  require at < terms.size
+  claim if result is some(before) { before < at }
+
+  terms[..at].find_last_where(term => not term.is_pace_word())
+}
+
+fn keyword_before(terms: [Term], at: Size) -> Keyword? {
+  require at < terms.size
+
+  if terms[try index_before(terms, at)].meaning is :keyword(keyword) { keyword } else { none }
+}
+
+fn meaning_after(terms: [Term], at: Size) -> Meaning? {
+  require at < terms.size
+
+  terms[at + 1..].first_where(term => not term.is_pace_word())?.meaning
+}
+
+// Returns none if there are only pace words, which aren't a ramp by themselves.
+fn span_of(terms: [Term]) -> Span? {
+  first = try terms.first_where(term => not term.is_pace_word())
+  last = try terms.last_where(term => not term.is_pace_word())
+  Span { start: first.span.start, end: last.span.end }
 }

@@ -2,12 +2,14 @@
 
 import ./terms { Gap, Term }
 
-// `ramp` is all of a clause that comes before its hold, and `hold` is that hold's first term.
-pub fn check(ramp: [Term], hold: Term?) {
+// `ramp` has the terms that were read as a ramp, and `pace_at` is the index of its rate or time.
+// `hold` is the first term of the hold that follows it.
+pub fn check(ramp: [Term], pace_at: Size?, hold: Term?) {
   if unnamed_time(ramp) is some(time) { fail time.span.unreadable(:unnamed_time) }
-  if (word_brought_in_for_a_hold(ramp, hold) else word_beside_a_hold(ramp, hold)) is some(word) {
-    fail word.span.unreadable(:may_be_about_the_hold)
-  }
+  word = word_brought_in_for_a_hold(ramp, pace_at, hold)
+    else word_beside_a_hold(ramp, pace_at, hold)
+    else return
+  fail word.span.unreadable(:may_be_about_the_hold)
 }
 
 // Finds a time that "with" brings in and that isn't called a ramp, as in "with an hour there".
@@ -36,7 +38,7 @@ fn unnamed_time(ramp: [Term]) -> Term? {
 
 // Finds the "full" of "with a full heat soak". "With a full" and "with at least" are still waiting
 // for what they describe, even if the line ends there, but "with full" and "with full heat" aren't.
-fn word_brought_in_for_a_hold(ramp: [Term], hold: Term?) -> Term? {
+fn word_brought_in_for_a_hold(ramp: [Term], pace_at: Size?, hold: Term?) -> Term? {
   start = try ramp.find_last_where(term => term.gap.has_with)
   (first, words) = (ramp[start], ramp[start..])
   if not (first.gap.has_filler or first.meaning is :keyword(:bound(_))) { return none }
@@ -49,7 +51,8 @@ fn word_brought_in_for_a_hold(ramp: [Term], hold: Term?) -> Term? {
 
   // "Cool" only means full speed in a step that has no other pace.
   has_pace = any at in 0..start {
-    is_pace(ramp, at) or ramp[at].meaning is :keyword(:cool | :naturally | :full | :full_speed)
+    counts_as_a_pace(ramp, pace_at, at)
+      or ramp[at].meaning is :keyword(:cool | :naturally | :full | :full_speed)
   }
 
   words.first_where(
@@ -59,7 +62,7 @@ fn word_brought_in_for_a_hold(ramp: [Term], hold: Term?) -> Term? {
 }
 
 // Finds the "full" of "full 30 minute soak", or the "max" of "to 600 max soak 20".
-fn word_beside_a_hold(ramp: [Term], hold: Term?) -> Term? {
+fn word_beside_a_hold(ramp: [Term], pace_at: Size?, hold: Term?) -> Term? {
   (word, next) = (try ramp.last(), try hold)
   if not is_an_amount(word) or not runs_into(next) { return none }
 
@@ -71,7 +74,8 @@ fn word_beside_a_hold(ramp: [Term], hold: Term?) -> Term? {
   // "At full hold 30", and "to 600 at 80C/h max hold 20".
   before = ramp.size - 2
   is_the_ramps = word.gap == Gap {}
-    and (ramp.get(before)?.meaning is some(:keyword(:at)) or is_pace(ramp, before))
+    and (ramp.get(before)?.meaning is some(:keyword(:at))
+      or counts_as_a_pace(ramp, pace_at, before))
   if is_the_ramps { none } else { word }
 }
 
@@ -86,7 +90,10 @@ fn runs_into(hold: Term?) -> Bool {
   hold is some(first) and not first.gap.has_with and not first.gap.has_bracket
 }
 
-fn is_pace(ramp: [Term], at: Int) -> Bool {
-  ramp.get(at)?.meaning is some(:quantity(_))
-    and ramp.get(at - 1)?.meaning is not some(:keyword(:to | :from))
+// Any number straight after "rate", "speed" or "ramp" counts too, even the 600 of "to rate 600".
+fn counts_as_a_pace(ramp: [Term], pace_at: Size?, at: Int) -> Bool {
+  pace_at == at
+    or ramp.slice(at - 1, at + 1) is some([word, number])
+      and word.is_pace_word()
+      and number.meaning is :quantity(_)
 }
