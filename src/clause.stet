@@ -95,15 +95,15 @@ fn read_ramp(terms: [Term]) -> RampWords? {
         expect_pace_after(terms, at)
         ramp.says_taking = true
       }
-      :keyword(:bound(bound) | :bound_after(bound)) => {
+      :keyword(:bound(bound)) => {
         if ramp.bound is not none { fail term.span.unreadable(:said_twice) }
         ramp.bound = bound
       }
       :keyword(:heat) => ramp.says_heat = true
       :keyword(:cool) => ramp.says_cool = true
-      :keyword(:fire_down | :ramp_down) => (ramp.says_cool, ramp.implies_a_pace) = (true, true)
-      :keyword(:pace_word | :ramp) => ramp.implies_a_pace = true
-      :keyword(:full | :full_speed) => ramp.says_full_speed = true
+      :keyword(:fire_down) => (ramp.says_cool, ramp.implies_a_pace) = (true, true)
+      :keyword(:pace_word) => ramp.implies_a_pace = true
+      :keyword(:full_speed) => ramp.says_full_speed = true
       :keyword(:naturally) => (ramp.says_cool, ramp.says_full_speed) = (true, true)
       :keyword(:slowly) => ramp.says_slowly = true
       :keyword(:off) => ramp.says_off = true
@@ -142,7 +142,7 @@ fn read_hold(terms: [Term]) -> HoldWords? {
   var length: Written? = none, temperature: Written? = none
   for at, term in terms {
     match term.meaning {
-      :keyword(:hold | :pace_word | :ramp) => {}
+      :keyword(:hold | :pace_word) => {}
       :keyword(:at | :lasting) => expect_quantity_after(terms, at)
       :keyword(_) => fail term.span.unreadable(:out_of_place)
       :quantity(quantity) => {
@@ -184,8 +184,7 @@ fn expect_quantity_after(terms: [Term], at: Size) {
 fn expect_pace_after(terms: [Term], at: Size) {
   require at < terms.size
 
-  if meaning_after(terms, at)
-      is not some(:keyword(:full | :full_speed | :bound(_) | :bound_after(_))) {
+  if meaning_after(terms, at) is not some(:keyword(:full_speed | :bound(_))) {
     expect_quantity_after(terms, at)
   }
 }

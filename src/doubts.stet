@@ -23,7 +23,8 @@ fn unnamed_time(ramp: [Term]) -> Term? {
 
   // It's "over" that brings in the time of "with a cool over 2 hours", but not "with over 2 hours".
   if before.any(term => term.meaning is :keyword(:taking))
-      and ramp[start].meaning is not :keyword(:taking | :bound(_)) {
+      and ramp[start].meaning is not :keyword(:taking)
+      and not is_a_leading_bound(ramp[start]) {
     return none
   }
 
@@ -41,8 +42,8 @@ fn unnamed_time(ramp: [Term]) -> Term? {
 fn word_brought_in_for_a_hold(ramp: [Term], pace_at: Size?, hold: Term?) -> Term? {
   start = try ramp.find_last_where(term => term.gap.has_with)
   (first, words) = (ramp[start], ramp[start..])
-  if not (first.gap.has_filler or first.meaning is :keyword(:bound(_))) { return none }
-  if not (words.all(is_an_amount) or runs_into(hold)) { return none }
+  if not (first.gap.has_filler or is_a_leading_bound(first)) { return none }
+  if not (words.all(may_measure_a_hold) or runs_into(hold)) { return none }
 
   // "With a full speed ramp", "with a max of 80C/h" and "with the heat at full" are the ramp's.
   if words.any(term => says_ramp(term) or term.meaning is :quantity(_) | :keyword(:at)) {
@@ -52,11 +53,12 @@ fn word_brought_in_for_a_hold(ramp: [Term], pace_at: Size?, hold: Term?) -> Term
   // "Cool" only means full speed in a step that has no other pace.
   has_pace = any at in 0..start {
     counts_as_a_pace(ramp, pace_at, at)
-      or ramp[at].meaning is :keyword(:cool | :naturally | :full | :full_speed)
+      or ramp[at].meaning is :keyword(:cool | :naturally | :full_speed)
   }
 
   words.first_where(
-    term => term.meaning is :keyword(:full | :full_speed | :naturally | :bound(_))
+    term => term.meaning is :keyword(:full_speed | :naturally)
+      or is_a_leading_bound(term)
       or term.meaning is :keyword(:cool) and not has_pace
   )
 }
@@ -64,12 +66,10 @@ fn word_brought_in_for_a_hold(ramp: [Term], pace_at: Size?, hold: Term?) -> Term
 // Finds the "full" of "full 30 minute soak", or the "max" of "to 600 max soak 20".
 fn word_beside_a_hold(ramp: [Term], pace_at: Size?, hold: Term?) -> Term? {
   (word, next) = (try ramp.last(), try hold)
-  if not is_an_amount(word) or not runs_into(next) { return none }
+  if not may_measure_a_hold(word) or not runs_into(next) { return none }
 
   // A bound reaches its time past a filler, as in "at least a 20 minute soak".
-  if next.is_time() and (word.meaning is :keyword(:bound(_)) or not next.gap.has_filler) {
-    return word
-  }
+  if next.is_time() and (is_a_leading_bound(word) or not next.gap.has_filler) { return word }
 
   // "At full hold 30", and "to 600 at 80C/h max hold 20".
   before = ramp.size - 2
@@ -79,11 +79,13 @@ fn word_beside_a_hold(ramp: [Term], pace_at: Size?, hold: Term?) -> Term? {
   if is_the_ramps { none } else { word }
 }
 
-fn says_ramp(term: Term) -> Bool { term.meaning is :keyword(:ramp | :ramp_down) }
+fn says_ramp(term: Term) -> Bool { term.hint is some(:names_the_ramp) }
 
-// Whether a word can say how much of a hold there is, as well as how fast a ramp goes.
-fn is_an_amount(term: Term) -> Bool {
-  term.meaning is :keyword(:full | :bound(:at_most | :at_least))
+fn may_measure_a_hold(term: Term) -> Bool { term.hint is some(:may_measure_a_hold) }
+
+// Whether a term is a bound that can be about what follows it, as "max" can and "or less" can't.
+fn is_a_leading_bound(term: Term) -> Bool {
+  term.meaning is :keyword(:bound(_)) and term.hint is not some(:looks_back)
 }
 
 fn runs_into(hold: Term?) -> Bool {

@@ -46,16 +46,18 @@ pub type Keyword =
   | heat
   | cool
   | fire_down
-  | ramp_down
   | pace_word
-  | ramp
-  | full  // By itself, which may not be about speed.
   | full_speed
   | naturally
   | slowly
   | off
   | bound(Bound)
-  | bound_after(Bound)  // One that's only ever about what came before it, such as "or less".
+
+// What a keyword's wording shows about whether it belongs to the ramp or to a hold.
+pub type Hint =
+  | names_the_ramp
+  | may_measure_a_hold  // It can say how much of a hold there is, as well as how fast a ramp goes.
+  | looks_back          // It's only ever about what came before it.
 
 pub type Meaning = quantity(Quantity) | keyword(Keyword)
 
@@ -63,75 +65,75 @@ pub type Meaning = quantity(Quantity) | keyword(Keyword)
 // "Of" never does, since it joins its neighbors, as in "4 hours of ramp".
 pub data Gap { has_with: Bool = false, has_filler: Bool = false, has_bracket: Bool = false }
 
-pub data Term { meaning: Meaning, span: Span, depth: Int, gap: Gap }
+pub data Term { meaning: Meaning, hint: Hint?, span: Span, depth: Int, gap: Gap }
 
 pub fn Term.is_time(self) -> Bool {
   @meaning is :quantity(quantity) and quantity.unit is :minutes
 }
 
-pub fn Term.is_pace_word(self) -> Bool { @meaning is :keyword(:pace_word | :ramp) }
+pub fn Term.is_pace_word(self) -> Bool { @meaning is :keyword(:pace_word) }
 
 // Where one phrase begins with another, the longer has to come first.
-const keywords: List<(Text, Keyword)> = [
-  ("to room temperature", :off),
-  ("to reach", :to),
-  ("to get to", :to),
-  ("to", :to),
-  ("from", :from),
-  ("start at", :from),
-  ("start from", :from),
-  ("starting at", :from),
-  ("starting from", :from),
-  ("max", :bound(:at_most)),
-  ("maximum", :bound(:at_most)),
-  ("at most", :bound(:at_most)),
-  ("no more than", :bound(:at_most)),
-  ("or less", :bound_after(:at_most)),
-  ("minimum", :bound(:at_least)),
-  ("at least", :bound(:at_least)),
-  ("no less than", :bound(:at_least)),
-  ("or more", :bound_after(:at_least)),
-  ("no faster than", :bound(:no_faster)),
-  ("no faster", :bound(:no_faster)),
-  ("or slower", :bound_after(:no_faster)),
-  ("at", :at),
-  ("in", :taking),
-  ("over", :taking),
-  ("hold", :hold),
-  ("soak", :hold),
-  ("dwell", :hold),
-  ("for", :lasting),
-  ("then", :separator),
-  ("and", :separator),
-  ("heat", :heat),
-  ("up", :heat),
-  ("climb", :heat),
-  ("cool", :cool),
-  ("cooling", :cool),
-  ("fire down", :fire_down),
-  ("fire it down", :fire_down),
-  ("ramp down", :ramp_down),
-  ("ramp it down", :ramp_down),
-  ("down fire", :fire_down),
-  ("rate", :pace_word),
-  ("speed", :pace_word),
-  ("ramp", :ramp),
-  ("down", :cool),
-  ("drop", :cool),
-  ("full power", :full_speed),
-  ("full", :full),
-  ("as fast as possible", :full_speed),
-  ("afap", :full_speed),
-  ("crash", :naturally),
-  ("naturally", :naturally),
-  ("natural", :naturally),
-  ("freely", :naturally),
-  ("slow", :slowly),
-  ("slowly", :slowly),
-  ("switch off", :off),
-  ("turn off", :off),
-  ("off", :off),
-  ("end", :off),
+const keywords: List<(Text, Keyword, Hint?)> = [
+  ("to room temperature", :off, none),
+  ("to reach", :to, none),
+  ("to get to", :to, none),
+  ("to", :to, none),
+  ("from", :from, none),
+  ("start at", :from, none),
+  ("start from", :from, none),
+  ("starting at", :from, none),
+  ("starting from", :from, none),
+  ("max", :bound(:at_most), :may_measure_a_hold),
+  ("maximum", :bound(:at_most), :may_measure_a_hold),
+  ("at most", :bound(:at_most), :may_measure_a_hold),
+  ("no more than", :bound(:at_most), :may_measure_a_hold),
+  ("or less", :bound(:at_most), :looks_back),
+  ("minimum", :bound(:at_least), :may_measure_a_hold),
+  ("at least", :bound(:at_least), :may_measure_a_hold),
+  ("no less than", :bound(:at_least), :may_measure_a_hold),
+  ("or more", :bound(:at_least), :looks_back),
+  ("no faster than", :bound(:no_faster), none),
+  ("no faster", :bound(:no_faster), none),
+  ("or slower", :bound(:no_faster), :looks_back),
+  ("at", :at, none),
+  ("in", :taking, none),
+  ("over", :taking, none),
+  ("hold", :hold, none),
+  ("soak", :hold, none),
+  ("dwell", :hold, none),
+  ("for", :lasting, none),
+  ("then", :separator, none),
+  ("and", :separator, none),
+  ("heat", :heat, none),
+  ("up", :heat, none),
+  ("climb", :heat, none),
+  ("cool", :cool, none),
+  ("cooling", :cool, none),
+  ("fire down", :fire_down, none),
+  ("fire it down", :fire_down, none),
+  ("ramp down", :fire_down, :names_the_ramp),
+  ("ramp it down", :fire_down, :names_the_ramp),
+  ("down fire", :fire_down, none),
+  ("rate", :pace_word, none),
+  ("speed", :pace_word, none),
+  ("ramp", :pace_word, :names_the_ramp),
+  ("down", :cool, none),
+  ("drop", :cool, none),
+  ("full power", :full_speed, none),
+  ("full", :full_speed, :may_measure_a_hold),
+  ("as fast as possible", :full_speed, none),
+  ("afap", :full_speed, none),
+  ("crash", :naturally, none),
+  ("naturally", :naturally, none),
+  ("natural", :naturally, none),
+  ("freely", :naturally, none),
+  ("slow", :slowly, none),
+  ("slowly", :slowly, none),
+  ("switch off", :off, none),
+  ("turn off", :off, none),
+  ("off", :off, none),
+  ("end", :off, none),
 ]
 
 // These only show which terms belong together. Any other unknown word is refused, since it may be
@@ -169,7 +171,7 @@ pub fn read(text: [u8]) -> List<Term> {
 
     var cursor = Cursor { tokens: all[at..], expects_temperature }
     first = all[at]
-    meaning = cursor.meaning()
+    found = cursor.meaning_and_hint()
     if cursor.at == 0 { fail first.span.unreadable(:unknown_word) }
     at += cursor.at
     last = all[at - 1]
@@ -178,9 +180,9 @@ pub fn read(text: [u8]) -> List<Term> {
     // "2) an hour to 900" isn't two degrees an hour.
     if last.depth < first.depth { fail span.unreadable(:out_of_place) }
     if first.follows_a_bracket { gap.has_bracket = true }
-    if meaning is some(found) {
-      term = Term { meaning: found, span, depth: first.depth, gap: replace(edit gap, Gap {}) }
-      if not term.is_pace_word() { expects_temperature = found is :keyword(:to | :from) }
+    if found is some((meaning, hint)) {
+      term = Term { meaning, hint, span, depth: first.depth, gap: replace(edit gap, Gap {}) }
+      if not term.is_pace_word() { expects_temperature = meaning is :keyword(:to | :from) }
       terms.push(term)
     } else if first.kind is :word("with") {
       (gap.has_with, gap.has_filler) = (true, false)
@@ -196,19 +198,19 @@ pub fn read(text: [u8]) -> List<Term> {
 type Cursor { tokens: [Token], expects_temperature: Bool, at: Size = 0 } where at <= tokens.size
 
 // Returns none for a filler, which it moves past, and for an unknown word.
-fn Cursor.meaning(edit self) -> Meaning? {
+fn Cursor.meaning_and_hint(edit self) -> (Meaning, Hint?)? {
   if @cone() is some(cone) {
-    return :quantity(Quantity { hundredths: 0, unit: :cone(cone) })
+    return (:quantity(Quantity { hundredths: 0, unit: :cone(cone) }), none)
   }
 
-  if @quantity() is some(quantity) { return :quantity(quantity) }
+  if @quantity() is some(quantity) { return (:quantity(quantity), none) }
   if @tokens.get(@at)?.kind is some(:separator) {
     @at += 1
-    return :keyword(:separator)
+    return (:keyword(:separator), none)
   }
 
-  for (phrase, keyword) in keywords {
-    if @skip(phrase) { return :keyword(keyword) }
+  for (phrase, keyword, hint) in keywords {
+    if @skip(phrase) { return (:keyword(keyword), hint) }
   }
 
   _ = @skip_one_of(fillers)
