@@ -15,7 +15,7 @@ pub fn check(ramp: [Term], pace_at: Size?, hold: Term?) {
 // Finds a time that "with" brings in and that isn't called a ramp, as in "with an hour there".
 fn unnamed_time(ramp: [Term]) -> Term? {
   at = try ramp.find_where(term => term.is_time())
-  start = try ramp[..at + 1].find_last_where(term => term.gap.has_with)
+  start = try ramp[..at + 1].find_last_where(term => term.follows_with())
   before = ramp[start..at]
 
   // "With a ramp of 4 hours", and "with a drop to 950 in 2 hours".
@@ -30,7 +30,7 @@ fn unnamed_time(ramp: [Term]) -> Term? {
 
   // "With a 4 hour cooling ramp", but not "with an hour there ramp down to 900".
   for term in ramp[at + 1..] {
-    if term.gap.has_with or term.gap.has_filler or term.meaning is :quantity(_) { break }
+    if term.gap.fillers is not :absent or term.meaning is :quantity(_) { break }
     if says_ramp(term) { return none }
   }
 
@@ -40,9 +40,9 @@ fn unnamed_time(ramp: [Term]) -> Term? {
 // Finds the "full" of "with a full heat soak". "With a full" and "with at least" are still waiting
 // for what they describe, even if the line ends there, but "with full" and "with full heat" aren't.
 fn word_brought_in_for_a_hold(ramp: [Term], pace_at: Size?, hold: Term?) -> Term? {
-  start = try ramp.find_last_where(term => term.gap.has_with)
+  start = try ramp.find_last_where(term => term.follows_with())
   (first, words) = (ramp[start], ramp[start..])
-  if not (first.gap.has_filler or is_a_leading_bound(first)) { return none }
+  if not (first.gap.fillers is :with_and_more or is_a_leading_bound(first)) { return none }
   if not (words.all(may_measure_a_hold) or runs_into(hold)) { return none }
 
   // "With a full speed ramp", "with a max of 80C/h" and "with the heat at full" are the ramp's.
@@ -69,7 +69,7 @@ fn word_beside_a_hold(ramp: [Term], pace_at: Size?, hold: Term?) -> Term? {
   if not may_measure_a_hold(word) or not runs_into(next) { return none }
 
   // A bound reaches its time past a filler, as in "at least a 20 minute soak".
-  if next.is_time() and (is_a_leading_bound(word) or not next.gap.has_filler) { return word }
+  if next.is_time() and (is_a_leading_bound(word) or next.gap.fillers is :absent) { return word }
 
   // "At full hold 30", and "to 600 at 80C/h max hold 20".
   before = ramp.size - 2
@@ -89,7 +89,7 @@ fn is_a_leading_bound(term: Term) -> Bool {
 }
 
 fn runs_into(hold: Term?) -> Bool {
-  hold is some(first) and not first.gap.has_with and not first.gap.has_bracket
+  hold is some(first) and not first.follows_with() and not first.gap.has_bracket
 }
 
 // Any number straight after "rate", "speed" or "ramp" counts too, even the 600 of "to rate 600".

@@ -61,15 +61,34 @@ pub type Hint =
 
 pub type Meaning = quantity(Quantity) | keyword(Keyword)
 
-// What was left out just before a term. If that has "with", only a filler after it counts.
-// "Of" never does, since it joins its neighbors, as in "4 hours of ramp".
-pub data Gap { has_with: Bool = false, has_filler: Bool = false, has_bracket: Bool = false }
+// The fillers that were left out just before a term. "Of" doesn't count, since it joins its
+// neighbors, as in "4 hours of ramp".
+pub type Fillers =
+  | absent
+  | without_with    // "A" or "it there".
+  | ending_in_with  // "With" or "there with".
+  | with_and_more   // "With a".
+
+fn Fillers.then(self, filler: Str) -> Fillers {
+  match filler {
+    "of" => self
+    "with" => :ending_in_with
+    else => if @has_with() { :with_and_more } else { :without_with }
+  }
+}
+
+fn Fillers.has_with(self) -> Bool { self is :ending_in_with | :with_and_more }
+
+// What was left out just before a term.
+pub data Gap { fillers: Fillers = :absent, has_bracket: Bool = false }
 
 pub data Term { meaning: Meaning, hint: Hint?, span: Span, depth: Int, gap: Gap }
 
 pub fn Term.is_time(self) -> Bool {
   @meaning is :quantity(quantity) and quantity.unit is :minutes
 }
+
+pub fn Term.follows_with(self) -> Bool { @gap.fillers.has_with() }
 
 pub fn Term.is_pace_word(self) -> Bool { @meaning is :keyword(:pace_word) }
 
@@ -184,10 +203,8 @@ pub fn read(text: [u8]) -> List<Term> {
       term = Term { meaning, hint, span, depth: first.depth, gap: replace(edit gap, Gap {}) }
       if not term.is_pace_word() { expects_temperature = meaning is :keyword(:to | :from) }
       terms.push(term)
-    } else if first.kind is :word("with") {
-      (gap.has_with, gap.has_filler) = (true, false)
-    } else if first.kind is not :word("of") {
-      gap.has_filler = true
+    } else if first.kind is :word(filler) {
+      gap.fillers = gap.fillers.then(filler)
     }
   }
 
