@@ -9,17 +9,17 @@ import ./schedule { Step }
 // has to, and keeps the widest spread of rates in any slot as small as it can. If the steps can't
 // fit, it joins as many as possible.
 //
-// Rates are compared as they were written, but it's the `fired` steps that have to be keyed in.
-pub fn choose_joins(steps: [Step], fired: [Step], dial: Dial) -> List<Bool> {
-  proved require rules.are_alike(steps, fired)
-  claim are_allowed(result, steps)
-  claim are_similar(result, steps, dial.controller.similar_percent)
-  claim if steps.size <= dial.controller.slots {
+// The `written` steps' rates are compared, but it's the `fired` steps that have to be keyed in.
+pub fn choose_joins(written: [Step], fired: [Step], dial: Dial) -> List<Bool> {
+  proved require rules.are_alike(written, fired)
+  claim are_allowed(result, written)
+  claim are_similar(result, written, dial.controller.similar_percent)
+  claim if written.size <= dial.controller.slots {
     every is_joined in result { not is_joined }
   }
 
   slots = Int(dial.controller.slots)
-  if steps.size <= slots { return List.filled(steps.size, false) }
+  if written.size <= slots { return List.filled(written.size, false) }
 
   // A ramp that's too slow for a slot of its own can only fit by going at a cone's rate.
   too_slow = fired.find_where(step => dial.ramp(Run.of(step)) is none)
@@ -28,7 +28,7 @@ pub fn choose_joins(steps: [Step], fired: [Step], dial: Dial) -> List<Bool> {
   var narrowest = 0, widest = Int(dial.controller.similar_percent)
   while narrowest < widest {
     spread = (narrowest + widest) / 2
-    tried = join_within(steps, fired, dial, spread)
+    tried = join_within(written, fired, dial, spread)
     is_left_alone = too_slow is some(at) and tried.get(at + 1) is not some(true)
     if slots_used(tried) <= slots and not is_left_alone {
       widest = spread
@@ -37,11 +37,11 @@ pub fn choose_joins(steps: [Step], fired: [Step], dial: Dial) -> List<Bool> {
     }
   }
 
-  var joins = join_within(steps, fired, dial, widest)
+  var joins = join_within(written, fired, dial, widest)
   spec before = joins
-  use_spare_slots(edit joins, steps, fired, dial)
-  prove every a in 0..steps.size {
-    every b in a + 1..steps.size {
+  use_spare_slots(edit joins, written, fired, dial)
+  prove every a in 0..written.size {
+    every b in a + 1..written.size {
       if share_a_slot(joins, a, b) { share_a_slot(before, a, b) }
     }
   }
@@ -49,9 +49,9 @@ pub fn choose_joins(steps: [Step], fired: [Step], dial: Dial) -> List<Bool> {
   joins
 }
 
-pub spec fn are_allowed(joins: [Bool], steps: [Step]) -> Bool {
-  joins.size == steps.size and every at in 1..steps.size {
-    if joins[at] { can_follow(steps[at - 1], steps[at]) }
+pub spec fn are_allowed(joins: [Bool], written: [Step]) -> Bool {
+  joins.size == written.size and every at in 1..written.size {
+    if joins[at] { can_follow(written[at - 1], written[at]) }
   }
 }
 
@@ -61,10 +61,10 @@ pub spec fn share_a_slot(joins: [Bool], first: Int, last: Int) -> Bool {
   }
 }
 
-pub spec fn are_similar(joins: [Bool], steps: [Step], percent: Int) -> Bool {
-  every a in 0..steps.size {
-    every b in a + 1..steps.size {
-      if share_a_slot(joins, a, b) { rules.are_similar(steps[a], steps[b], percent) }
+pub spec fn are_similar(joins: [Bool], written: [Step], percent: Int) -> Bool {
+  every a in 0..written.size {
+    every b in a + 1..written.size {
+      if share_a_slot(joins, a, b) { rules.are_similar(written[a], written[b], percent) }
     }
   }
 }
@@ -72,50 +72,50 @@ pub spec fn are_similar(joins: [Bool], steps: [Step], percent: Int) -> Bool {
 // Makes each run as long as it can be. Any part of a run could be a run itself, so no other choice
 // uses fewer slots. But the start of a cone's run may be too slow without the cone, so a run that
 // can reach the cone carries on to it.
-fn join_within(steps: [Step], fired: [Step], dial: Dial, spread: Int) -> List<Bool> {
+fn join_within(written: [Step], fired: [Step], dial: Dial, spread: Int) -> List<Bool> {
   spec percent = dial.controller.similar_percent
-  proved require spread <= percent, rules.are_alike(steps, fired)
-  claim are_allowed(result, steps)
-  claim are_similar(result, steps, percent)
+  proved require spread <= percent, rules.are_alike(written, fired)
+  claim are_allowed(result, written)
+  claim are_similar(result, written, percent)
 
-  var joins = List.filled(steps.size, false)
-  var run = Run.of(steps.first() else return joins), fired_run = Run.of(fired[0])
+  var joins = List.filled(written.size, false)
+  var run = Run.of(written.first() else return joins), fired_run = Run.of(fired[0])
   var first = 0  // Where the run began.
   cone_run = longest_cone_run(fired, dial, spread)
-  for at in 1..steps.size {
-    invariant 0 <= first < at and joins.size == steps.size and not joins[first]
-    invariant every later in at..steps.size { not joins[later] }
-    invariant (fired_run.timing is none) == (steps[at - 1].pace is :full_speed)
-    invariant every each in first..at { run.spans(steps[each]) }
+  for at in 1..written.size {
+    invariant 0 <= first < at and joins.size == written.size and not joins[first]
+    invariant every later in at..written.size { not joins[later] }
+    invariant (fired_run.timing is none) == (written[at - 1].pace is :full_speed)
+    invariant every each in first..at { run.spans(written[each]) }
 
     // The steps that have been joined so far are similar.
     invariant every a in 0..at {
       every b in a + 1..at {
-        if share_a_slot(joins, a, b) { rules.are_similar(steps[a], steps[b], percent) }
+        if share_a_slot(joins, a, b) { rules.are_similar(written[a], written[b], percent) }
       }
     }
 
-    if can_follow(steps[at - 1], steps[at]) {
+    if can_follow(written[at - 1], written[at]) {
       spec shorter = run
-      run = run.then(steps[at])
+      run = run.then(written[at])
 
       // Without a cone the two are the same.
       fired_run = if cone_run is none { run } else { fired_run.then(fired[at]) }
-      prove every each in first..at + 1 { run.spans(steps[each]) } by {
-        a_longer_run_spans(shorter, steps[at], steps[each])
+      prove every each in first..at + 1 { run.spans(written[each]) } by {
+        a_longer_run_spans(shorter, written[at], written[each])
       }
 
       reaches_cone = cone_run is some(cone) and cone.first <= first and at <= cone.last
       joins[at] = run.spread() <= spread and (reaches_cone or dial.ramp(fired_run) is not none)
       prove every a in first..at {
-        if joins[at] { rules.are_similar(steps[a], steps[at], percent) }
+        if joins[at] { rules.are_similar(written[a], written[at], percent) }
       } by {
-        a_narrow_run_is_similar(run, steps[a], steps[at], percent)
+        a_narrow_run_is_similar(run, written[a], written[at], percent)
       }
     }
 
     if not joins[at] {
-      (run, fired_run) = (Run.of(steps[at]), Run.of(fired[at]))
+      (run, fired_run) = (Run.of(written[at]), Run.of(fired[at]))
       first = at
     }
   }
@@ -142,9 +142,9 @@ data Join { at: Size, spread: Int }
 
 // Parts the neighbors whose rates differ most, until every slot or every step is used. In a tie the
 // earlier are parted, since pots are most fragile early in a firing.
-fn use_spare_slots(edit joins: List<Bool>, steps: [Step], fired: [Step], dial: Dial) {
-  proved require are_allowed(joins, steps), rules.are_alike(steps, fired)
-  claim are_allowed(joins, steps)
+fn use_spare_slots(edit joins: List<Bool>, written: [Step], fired: [Step], dial: Dial) {
+  proved require are_allowed(joins, written), rules.are_alike(written, fired)
+  claim are_allowed(joins, written)
   claim every at in 0..joins.size {
     if joins[at] { (old joins)[at] }
   }
@@ -152,11 +152,11 @@ fn use_spare_slots(edit joins: List<Bool>, steps: [Step], fired: [Step], dial: D
   var joined = List<Join>()
   var run = Run.of(fired.first() else return)
   for at in 1..joins.size {
-    invariant (run.timing is none) == (steps[at - 1].pace is :full_speed)
+    invariant (run.timing is none) == (written[at - 1].pace is :full_speed)
 
     // The start of a cone's run may be too slow to have a slot of its own.
     if joins[at] and dial.ramp(run) is not none {
-      joined.push(Join { at, spread: Run.of(steps[at - 1]).then(steps[at]).spread() })
+      joined.push(Join { at, spread: Run.of(written[at - 1]).then(written[at]).spread() })
     }
 
     run = if joins[at] { run.then(fired[at]) } else { Run.of(fired[at]) }

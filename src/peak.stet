@@ -48,30 +48,29 @@ pub fn steps_as_fired(schedule: Schedule, controller: Controller) -> List<Step> 
   // No step gets hotter, or goes further than it did.
   claim if succeeds {
     every at in 0..result.size {
-      (step, fired) = (schedule.steps[at], result[at])
-      rules.written_heat(fired.to) <= rules.written_heat(step.to)
-        and rules.written_heat(fired.from) <= rules.written_heat(step.from)
-        and rules.pace_rise(fired) <= rules.pace_rise(step)
+      rules.written_heat(result[at].to) <= rules.written_heat(schedule.steps[at].to)
+        and rules.written_heat(result[at].from) <= rules.written_heat(schedule.steps[at].from)
+        and rules.pace_rise(result[at]) <= rules.pace_rise(schedule.steps[at])
     }
   }
 
-  var steps = copy schedule.steps
-  at = schedule.cone_at else return steps
+  var fired = copy schedule.steps
+  at = schedule.cone_at else return fired
 
   // If only full speed is left, the cone has no set rate to read the chart at.
   if controller.slowest_rate() > controller.max_rate {
-    first_ramp = steps[..at].find_where(step => step.pace is not :full_speed) else at
+    first_ramp = fired[..at].find_where(step => step.pace is not :full_speed) else at
     fail Refusal.ramp_too_slow(first_ramp + 1)
   }
 
-  peak = set_temperature(steps[at], controller) else fail Refusal.cone_too_slow(at + 1)
+  peak = set_temperature(fired[at], controller) else fail Refusal.cone_too_slow(at + 1)
 
   // A cone that's sped up may need more heat than was written.
-  if peak.ticks() > steps[at].to.ticks() { fail Refusal.ramp_too_slow(at + 1) }
+  if peak.ticks() > fired[at].to.ticks() { fail Refusal.ramp_too_slow(at + 1) }
   if not schedule.is_all_below(peak) { fail Refusal.cone_not_the_peak(at + 1) }
-  steps[at].to = peak
-  if at + 1 < steps.size { steps[at + 1].from = peak }
-  steps
+  fired[at].to = peak
+  if at + 1 < fired.size { fired[at + 1].from = peak }
+  fired
 }
 
 pub spec fn is_due(refusal: Refusal, schedule: Schedule, controller: Controller) -> Bool {

@@ -109,10 +109,10 @@ export fn fit(schedule: Schedule, controller: Controller) -> Program fails Refus
   // That's still the peak, and no setting is hotter than it, or than the written rate would give.
   claim if succeeds and schedule.cone_at is some(at) and schedule.steps[at].cone is some(cone) {
     step = schedule.steps[at]
-    written = rules.heat(100 * rules.chart_degrees(cone, rules.pace_rise(step)), :celsius)
+    written_peak = rules.heat(100 * rules.chart_degrees(cone, rules.pace_rise(step)), :celsius)
     rules.can_set_cone(step, schedule, controller) and every setting in result.settings {
       setting.to <= rules.set_degrees(step, controller)
-        and rules.heat(100 * setting.to, scale) <= written
+        and rules.heat(100 * setting.to, scale) <= written_peak
     }
   }
 
@@ -177,9 +177,9 @@ export fn fit(schedule: Schedule, controller: Controller) -> Program fails Refus
   }
 
   dial = Dial.new(controller, schedule)
-  steps = schedule.steps[..]
+  written = schedule.steps[..]
   fired = peak.steps_as_fired(schedule, controller)
-  prove every at in 0..fired.size { dial.reaches(steps[at].to) and dial.reaches(fired[at].to) }
+  prove every at in 0..fired.size { dial.reaches(written[at].to) and dial.reaches(fired[at].to) }
   for at, step in fired {
     if not 0 <= dial.degrees(step.to) <= controller.max_temperature {
       prove rules.is_out_of_range(fired[at], controller)
@@ -191,7 +191,7 @@ export fn fit(schedule: Schedule, controller: Controller) -> Program fails Refus
 
   // Without this step and the last, proving that a schedule is accepted takes a long search.
   prove as_fired succeeds and as_fired == fired
-  settings = settings_for(steps, fired, dial)
+  settings = settings_for(written, fired, dial)
   if settings.size > controller.slots { fail Refusal.too_few_slots(settings.size) }
 
   // Without this step the proof of the holds only just passes.
@@ -199,22 +199,22 @@ export fn fit(schedule: Schedule, controller: Controller) -> Program fails Refus
     a_sound_setting_keeps_shape(setting, fired, dial)
   }
 
-  prove every setting in settings { rules.keeps_cone(setting, steps, controller) } by {
-    a_sound_setting_keeps_its_cone(setting, steps, fired, dial)
+  prove every setting in settings { rules.keeps_cone(setting, written, controller) } by {
+    a_sound_setting_keeps_its_cone(setting, written, fired, dial)
   }
 
-  prove every setting in settings { rules.keeps_maximum_rates(setting, scale, steps) } by {
-    a_lower_start_keeps_maximum_rates(setting, scale, steps, fired)
+  prove every setting in settings { rules.keeps_maximum_rates(setting, scale, written) } by {
+    a_lower_start_keeps_maximum_rates(setting, scale, written, fired)
   }
 
   prove every setting in settings {
-    if schedule.cone_at is some(at) { setting.to <= rules.set_degrees(steps[at], controller) }
+    if schedule.cone_at is some(at) { setting.to <= rules.set_degrees(written[at], controller) }
   } by {
     no_setting_is_above_the_cone(setting, schedule, fired, controller)
   }
 
   proof sound_settings_carry_on(settings, fired, dial)
-  comparison = timing.compare(steps, fired, settings, controller)
+  comparison = timing.compare(written, fired, settings, controller)
   Program {
     scale: controller.scale,
     settings,
@@ -226,29 +226,29 @@ export fn fit(schedule: Schedule, controller: Controller) -> Program fails Refus
 }
 
 // Where there are more steps than slots, this doesn't say that no way of combining them would fit.
-spec fn is_due(refusal: Refusal, steps: [Step], controller: Controller) -> Bool {
+spec fn is_due(refusal: Refusal, fired: [Step], controller: Controller) -> Bool {
   match refusal {
-    :too_few_slots(needed) => controller.slots < needed <= steps.size
+    :too_few_slots(needed) => controller.slots < needed <= fired.size
     :temperature_out_of_range(number) =>
-      steps.get(number - 1) is some(step) and rules.is_out_of_range(step, controller)
+      fired.get(number - 1) is some(step) and rules.is_out_of_range(step, controller)
     :hold_too_long(number) =>
-      steps.get(number - 1) is some(step) and step.hold_minutes > controller.max_minutes
-    :ramp_too_slow(number) => steps.get(number - 1) is some(step)
-      and (steps.size > controller.slots or rules.is_too_slow(step, controller))
+      fired.get(number - 1) is some(step) and step.hold_minutes > controller.max_minutes
+    :ramp_too_slow(number) => fired.get(number - 1) is some(step)
+      and (fired.size > controller.slots or rules.is_too_slow(step, controller))
     :cone_too_slow(_) | :cone_not_the_peak(_) => false
   }
 }
 
-fn settings_for(written: [Step], steps: [Step], dial: Dial) -> List<Setting> {
-  proved require rules.are_alike(written, steps)
-  proved require every at in 1..steps.size { steps[at].from == steps[at - 1].to }
-  proved require every step in steps { dial.reaches(step.from) and dial.reaches(step.to) }
-  claim if fails Refusal(refusal) { is_due(refusal, steps, dial.controller) }
-  claim if succeeds { result.size <= steps.size }
-  claim if succeeds and steps.size <= dial.controller.slots { result.size == steps.size }
-  claim if succeeds { rules.covers(result, steps.size) }
+fn settings_for(written: [Step], fired: [Step], dial: Dial) -> List<Setting> {
+  proved require rules.are_alike(written, fired)
+  proved require every at in 1..fired.size { fired[at].from == fired[at - 1].to }
+  proved require every step in fired { dial.reaches(step.from) and dial.reaches(step.to) }
+  claim if fails Refusal(refusal) { is_due(refusal, fired, dial.controller) }
+  claim if succeeds { result.size <= fired.size }
+  claim if succeeds and fired.size <= dial.controller.slots { result.size == fired.size }
+  claim if succeeds { rules.covers(result, fired.size) }
   claim if succeeds {
-    every setting in result { is_sound(setting, steps, dial) }
+    every setting in result { is_sound(setting, fired, dial) }
   }
 
   claim if succeeds {
@@ -257,32 +257,32 @@ fn settings_for(written: [Step], steps: [Step], dial: Dial) -> List<Setting> {
     }
   }
 
-  joins = combine.choose_joins(written, steps, dial)
+  joins = combine.choose_joins(written, fired, dial)
   var settings = List<Setting>(), first = 0
-  for end in 1..steps.size + 1 {
-    invariant every at in first + 1..end { at < steps.size and joins[at] }
-    invariant if steps.size <= dial.controller.slots { settings.size == first == end - 1 }
+  for end in 1..fired.size + 1 {
+    invariant every at in first + 1..end { at < fired.size and joins[at] }
+    invariant if fired.size <= dial.controller.slots { settings.size == first == end - 1 }
 
     // The settings so far stand for the steps before `first`.
     invariant rules.covers(settings, first) and settings.size <= first
 
     // All of `fit`'s claims about a single setting follow from this.
-    invariant every setting in settings { is_sound(setting, steps, dial) }
+    invariant every setting in settings { is_sound(setting, fired, dial) }
 
     // That's apart from their being similar, which goes by how they were written.
     invariant every setting in settings {
       rules.combines_similar_ramps(setting, written, dial.controller.similar_percent)
     }
 
-    if end < steps.size and joins[end] { continue }
-    setting = Setting.of(dial, steps, first, end, settings.size + 1)
+    if end < fired.size and joins[end] { continue }
+    setting = Setting.of(dial, fired, first, end, settings.size + 1)
       else fail Refusal.ramp_too_slow(first + 1)
     prove every a in first..end {
       every b in a + 1..end { combine.share_a_slot(joins, a, b) }
     }
 
     prove rules.combines_similar_ramps(setting, written, dial.controller.similar_percent)
-    proof run.goes_one_way(steps, first, end)
+    proof run.goes_one_way(fired, first, end)
     settings.push(setting)
     first = end
   }
@@ -290,37 +290,37 @@ fn settings_for(written: [Step], steps: [Step], dial: Dial) -> List<Setting> {
   settings
 }
 
-spec fn is_sound(setting: Setting, steps: [Step], dial: Dial) -> Bool {
-  setting.is_made_from(steps, dial)
-    and steps[setting.first_step - 1].from.ticks() != steps[setting.last_step - 1].to.ticks()
-    and every at in setting.first_step..setting.last_step { can_follow(steps[at - 1], steps[at]) }
+spec fn is_sound(setting: Setting, fired: [Step], dial: Dial) -> Bool {
+  setting.is_made_from(fired, dial)
+    and fired[setting.first_step - 1].from.ticks() != fired[setting.last_step - 1].to.ticks()
+    and every at in setting.first_step..setting.last_step { can_follow(fired[at - 1], fired[at]) }
 }
 
-proof fn a_sound_setting_keeps_shape(setting: Setting, steps: [Step], dial: Dial) {
-  require is_sound(setting, steps, dial), every step in steps { dial.reaches(step.to) }
-  claim rules.keeps_shape(setting, dial.controller.scale, steps)
+proof fn a_sound_setting_keeps_shape(setting: Setting, fired: [Step], dial: Dial) {
+  require is_sound(setting, fired, dial), every step in fired { dial.reaches(step.to) }
+  claim rules.keeps_shape(setting, dial.controller.scale, fired)
 }
 
 proof fn a_sound_setting_keeps_its_cone(
   setting: Setting,
-  steps: [Step],
+  written: [Step],
   fired: [Step],
   dial: Dial,
 ) {
   require is_sound(setting, fired, dial), every step in fired { dial.reaches(step.to) }
-  require rules.are_fired_as(steps, fired, dial.controller)
-  claim rules.keeps_cone(setting, steps, dial.controller)
+  require rules.are_fired_as(written, fired, dial.controller)
+  claim rules.keeps_cone(setting, written, dial.controller)
 }
 
 proof fn a_lower_start_keeps_maximum_rates(
   setting: Setting,
   scale: Scale,
-  steps: [Step],
+  written: [Step],
   fired: [Step],
 ) {
-  require rules.are_alike(steps, fired), rules.keeps_maximum_rates(setting, scale, fired)
-  require every at in 0..steps.size { rules.pace_rise(fired[at]) <= rules.pace_rise(steps[at]) }
-  claim rules.keeps_maximum_rates(setting, scale, steps)
+  require rules.are_alike(written, fired), rules.keeps_maximum_rates(setting, scale, fired)
+  require every at in 0..written.size { rules.pace_rise(fired[at]) <= rules.pace_rise(written[at]) }
+  claim rules.keeps_maximum_rates(setting, scale, written)
 }
 
 proof fn no_setting_is_above_the_cone(
@@ -341,9 +341,9 @@ proof fn no_setting_is_above_the_cone(
   prove (schedule.steps[last].cone is not none) == (schedule.cone_at == last)
 }
 
-proof fn sound_settings_carry_on(settings: [Setting], steps: [Step], dial: Dial) {
-  require rules.covers(settings, steps.size),
-    every setting in settings { is_sound(setting, steps, dial) }
-  require every at in 1..steps.size { steps[at].from == steps[at - 1].to }
+proof fn sound_settings_carry_on(settings: [Setting], fired: [Step], dial: Dial) {
+  require rules.covers(settings, fired.size),
+    every setting in settings { is_sound(setting, fired, dial) }
+  require every at in 1..fired.size { fired[at].from == fired[at - 1].to }
   claim every at in 1..settings.size { settings[at].from == settings[at - 1].to }
 }

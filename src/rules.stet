@@ -1,5 +1,9 @@
 // The terms that `fit`'s claims are stated in. They only read fields, and call none of the code, so
 // that a slip there can't change them too.
+//
+// Here and in the rest of fitting, `written` is a schedule's own steps, and `fired` is the same
+// steps with any cone at the temperature that it's set to. A list that's called `steps` may be
+// either.
 
 import ./cone { Cone }
 import ./controller { Controller, Ramp }
@@ -58,9 +62,9 @@ pub spec fn is_read_from_chart(step: Step) -> Bool {
 }
 
 // Whether some heat is above the start, and above every step that isn't to a cone.
-pub spec fn is_above_the_rest(peak: Int, start: Temperature, steps: [Step]) -> Bool {
+pub spec fn is_above_the_rest(peak: Int, start: Temperature, written: [Step]) -> Bool {
   written_heat(start) < peak
-    and every step in steps { step.cone is not none or written_heat(step.to) < peak }
+    and every step in written { step.cone is not none or written_heat(step.to) < peak }
 }
 
 // In degrees an hour, or 0 if the profile gives none that counts.
@@ -115,44 +119,44 @@ pub spec fn can_set_cone(step: Step, schedule: Schedule, controller: Controller)
 
 // The fired steps are the written ones, except that a cone's ends where it's set, and the next
 // starts from there.
-pub spec fn are_fired_as(steps: [Step], fired: [Step], controller: Controller) -> Bool {
-  are_alike(steps, fired) and every at in 0..steps.size {
-    fired[at].from == (if at == 0 { steps[0].from } else { fired[at - 1].to })
-      and if steps[at].cone is none {
-        fired[at].to == steps[at].to
+pub spec fn are_fired_as(written: [Step], fired: [Step], controller: Controller) -> Bool {
+  are_alike(written, fired) and every at in 0..written.size {
+    fired[at].from == (if at == 0 { written[0].from } else { fired[at - 1].to })
+      and if written[at].cone is none {
+        fired[at].to == written[at].to
       } else {
         fired[at].to.scale == controller.scale
-          and fired[at].to.hundredths == 100 * set_degrees(steps[at], controller)
+          and fired[at].to.hundredths == 100 * set_degrees(written[at], controller)
       }
   }
 }
 
 // Whether two lists of steps differ in nothing but how far each goes.
-pub spec fn are_alike(steps: [Step], fired: [Step]) -> Bool {
-  fired.size == steps.size and every at in 0..steps.size {
-    fired[at].pace == steps[at].pace
-      and fired[at].is_maximum == steps[at].is_maximum
-      and fired[at].hold_minutes == steps[at].hold_minutes
-      and fired[at].cone == steps[at].cone
-      and (written_rise(fired[at]) > 0) == (written_rise(steps[at]) > 0)
+pub spec fn are_alike(written: [Step], fired: [Step]) -> Bool {
+  fired.size == written.size and every at in 0..written.size {
+    fired[at].pace == written[at].pace
+      and fired[at].is_maximum == written[at].is_maximum
+      and fired[at].hold_minutes == written[at].hold_minutes
+      and fired[at].cone == written[at].cone
+      and (written_rise(fired[at]) > 0) == (written_rise(written[at]) > 0)
   }
 }
 
 // A setting ends at any cone among its steps, names it, and has the temperature for its set rate.
-pub spec fn keeps_cone(setting: Setting, steps: [Step], controller: Controller) -> Bool {
-  every at in 0..steps.size {
+pub spec fn keeps_cone(setting: Setting, written: [Step], controller: Controller) -> Bool {
+  every at in 0..written.size {
     if at + 1 == setting.last_step {
-      setting.cone == steps[at].cone
-        and if steps[at].cone is not none {
-          setting.to == set_degrees(steps[at], controller)
+      setting.cone == written[at].cone
+        and if written[at].cone is not none {
+          setting.to == set_degrees(written[at], controller)
             and goes_at(
               setting.ramp,
               (setting.to - setting.from).abs(),
-              set_rate(steps[at], controller),
+              set_rate(written[at], controller),
             )
         }
     } else if stands_for(setting, at) {
-      steps[at].cone is none
+      written[at].cone is none
     }
   }
 }
@@ -192,14 +196,14 @@ pub spec fn stands_for(setting: Setting, at: Int) -> Bool {
 }
 
 // A setting ends with its last step's temperature and hold, and passes over no hold or turn.
-pub spec fn keeps_shape(setting: Setting, scale: Scale, steps: [Step]) -> Bool {
-  every at in 0..steps.size {
+pub spec fn keeps_shape(setting: Setting, scale: Scale, fired: [Step]) -> Bool {
+  every at in 0..fired.size {
     if at + 1 == setting.last_step {
-      setting.hold_minutes == steps[at].hold_minutes
-        and is_within_a_degree(setting.to, scale, steps[at].to)
-    } else if stands_for(setting, at) and at + 1 < steps.size {
-      steps[at].hold_minutes == 0
-        and (written_rise(steps[at]) > 0) == (written_rise(steps[at + 1]) > 0)
+      setting.hold_minutes == fired[at].hold_minutes
+        and is_within_a_degree(setting.to, scale, fired[at].to)
+    } else if stands_for(setting, at) and at + 1 < fired.size {
+      fired[at].hold_minutes == 0
+        and (written_rise(fired[at]) > 0) == (written_rise(fired[at + 1]) > 0)
     }
   }
 }
@@ -242,15 +246,15 @@ pub spec fn is_no_faster(ramp: Ramp, degrees: Int, scale: Scale, most: Int, minu
 
 // Full speed is set where it was written and nowhere else, and a step that has a slot to itself is
 // set as near to its pace as it can be. A cone's step goes at its set rate, even if it shares one.
-pub spec fn keeps_pace(setting: Setting, steps: [Step], controller: Controller) -> Bool {
-  every at in 0..steps.size {
+pub spec fn keeps_pace(setting: Setting, fired: [Step], controller: Controller) -> Bool {
+  every at in 0..fired.size {
     if stands_for(setting, at) {
-      (setting.ramp is :full_speed) == (steps[at].pace is :full_speed)
-        and if steps[at].cone is not none {
-          goes_at(setting.ramp, (setting.to - setting.from).abs(), set_rate(steps[at], controller))
+      (setting.ramp is :full_speed) == (fired[at].pace is :full_speed)
+        and if fired[at].cone is not none {
+          goes_at(setting.ramp, (setting.to - setting.from).abs(), set_rate(fired[at], controller))
         } else {
           setting.first_step < setting.last_step
-            or is_nearest(setting.ramp, (setting.to - setting.from).abs(), steps[at], controller)
+            or is_nearest(setting.ramp, (setting.to - setting.from).abs(), fired[at], controller)
         }
     }
   }
@@ -284,24 +288,24 @@ pub spec fn is_nearest(ramp: Ramp, degrees: Int, step: Step, controller: Control
 
 // A setting is no faster than the fastest of its steps, apart from rounding. A cone's is no faster
 // than was written for the cone. Either may go at the slowest rate, as there's nothing below it.
-pub spec fn is_not_rushed(setting: Setting, controller: Controller, steps: [Step]) -> Bool {
+pub spec fn is_not_rushed(setting: Setting, controller: Controller, fired: [Step]) -> Bool {
   scale = controller.scale
-  first = steps.get(setting.first_step - 1) else return false
-  last = steps.get(setting.last_step - 1) else return false
+  first = fired.get(setting.first_step - 1) else return false
+  last = fired.get(setting.last_step - 1) else return false
   if is_at_slowest(setting.ramp, controller) { return true }
   if last.cone is not none {
     return is_no_faster(setting.ramp, (setting.to - setting.from).abs(), scale, pace_rise(last), 60)
   }
 
   distance = (written_heat(last.to) - written_heat(first.from)).abs()
-  setting.ramp is :full_speed or any at in 0..steps.size {
+  setting.ramp is :full_speed or any at in 0..fired.size {
     stands_for(setting, at)
       and rounds_to_no_faster(
         setting.ramp,
         distance,
         scale,
-        pace_rise(steps[at]),
-        pace_minutes(steps[at]),
+        pace_rise(fired[at]),
+        pace_minutes(fired[at]),
       )
   }
 }
@@ -325,11 +329,11 @@ pub spec fn rounds_to_no_faster(
   }
 }
 
-pub spec fn combines_similar_ramps(setting: Setting, steps: [Step], percent: Int) -> Bool {
-  every a in 0..steps.size {
-    every b in a + 1..steps.size {
+pub spec fn combines_similar_ramps(setting: Setting, written: [Step], percent: Int) -> Bool {
+  every a in 0..written.size {
+    every b in a + 1..written.size {
       if stands_for(setting, a) and stands_for(setting, b) {
-        are_similar(steps[a], steps[b], percent)
+        are_similar(written[a], written[b], percent)
       }
     }
   }
@@ -401,26 +405,26 @@ pub spec fn is_within_limits(step: Step, controller: Controller) -> Bool {
 // Each of a setting's steps whose ramp takes a different number of seconds is listed, with both.
 pub spec fn is_reported(
   setting: Setting,
-  steps: [Step],
+  written: [Step],
   fired: [Step],
   differences: [Difference],
 ) -> Bool {
   every at in setting.first_step - 1..setting.last_step {
-    step_is_reported(setting, steps, fired, at, differences)
+    step_is_reported(setting, written, fired, at, differences)
   }
 }
 
 pub spec fn step_is_reported(
   setting: Setting,
-  steps: [Step],
+  written: [Step],
   fired: [Step],
   at: Int,
   differences: [Difference],
 ) -> Bool {
-  written = written_seconds(steps, at)
-  set = set_seconds(setting, fired, at)
-  written == set or any each in differences {
-    each.step == at + 1 and each.written_seconds == written and each.set_seconds == set
+  written_time = written_seconds(written, at)
+  set_time = set_seconds(setting, fired, at)
+  written_time == set_time or any each in differences {
+    each.step == at + 1 and each.written_seconds == written_time and each.set_seconds == set_time
   }
 }
 
@@ -428,22 +432,22 @@ pub spec fn step_is_reported(
 pub spec fn is_true_of(
   difference: Difference,
   setting: Setting,
-  steps: [Step],
+  written: [Step],
   fired: [Step],
   controller: Controller,
 ) -> Bool {
   at = difference.step - 1
-  written = steps.get(at) else return false
+  written_from = written.get(at)?.from else return false
   step = fired.get(at) else return false
   is_combined = setting.first_step < setting.last_step
   is_over =
     pace_rise(step) * 60 > rise(100 * controller.max_rate, controller.scale) * pace_minutes(step)
   is_under = is_under_slowest(step, controller)
   is_after_lower_cone = step.pace is :rate(_)
-    and heat(100 * (setting.from + 1), controller.scale) <= written_heat(written.from)
+    and heat(100 * (setting.from + 1), controller.scale) <= written_heat(written_from)
     and difference.set_seconds < difference.written_seconds
   stands_for(setting, at)
-    and difference.written_seconds == written_seconds(steps, at)
+    and difference.written_seconds == written_seconds(written, at)
     and difference.set_seconds == set_seconds(setting, fired, at)
     and difference.set_seconds != difference.written_seconds
     and match difference.cause {
@@ -462,17 +466,17 @@ pub spec fn are_in_order(differences: [Difference]) -> Bool {
   every at in 1..differences.size { differences[at - 1].step < differences[at].step }
 }
 
-pub spec fn written_seconds(steps: [Step], at: Int) -> Int {
-  step = steps.get(at) else return 0
+pub spec fn written_seconds(written: [Step], at: Int) -> Int {
+  step = written.get(at) else return 0
   if step.pace is :full_speed { return 0 }
   to_seconds(written_rise(step).abs() * pace_minutes(step) * 60_000, pace_rise(step))
 }
 
 // A step gets the same share of its setting's time as it has of the setting's rise.
-pub spec fn set_seconds(setting: Setting, steps: [Step], at: Int) -> Int {
-  first = steps.get(setting.first_step - 1) else return 0
-  last = steps.get(setting.last_step - 1) else return 0
-  step = steps.get(at) else return 0
+pub spec fn set_seconds(setting: Setting, fired: [Step], at: Int) -> Int {
+  first = fired.get(setting.first_step - 1) else return 0
+  last = fired.get(setting.last_step - 1) else return 0
+  step = fired.get(at) else return 0
   part = written_rise(step).abs()
   whole = (written_heat(last.to) - written_heat(first.from)).abs()
   match setting.ramp {

@@ -26,48 +26,48 @@ pub data Setting {
   cone: Cone? = none,
 }
 
-// Returns the one setting that stands for steps[first..end], or none if its ramp is too slow.
-pub fn Setting.of(dial: Dial, steps: [Step], first: Size, end: Size, number: Size) -> Setting? {
-  proved require first < end <= steps.size
-  proved require every at in first + 1..end { can_follow(steps[at - 1], steps[at]) }
-  proved require every at in 1..steps.size { steps[at].from == steps[at - 1].to }
+// Returns the one setting that stands for fired[first..end], or none if its ramp is too slow.
+pub fn Setting.of(dial: Dial, fired: [Step], first: Size, end: Size, number: Size) -> Setting? {
+  proved require first < end <= fired.size
+  proved require every at in first + 1..end { can_follow(fired[at - 1], fired[at]) }
+  proved require every at in 1..fired.size { fired[at].from == fired[at - 1].to }
   claim if result is some(setting) {
     (setting.number, setting.first_step, setting.last_step) == (number, first + 1, end)
-      and setting.is_made_from(steps, dial)
+      and setting.is_made_from(fired, dial)
   }
 
   claim if result is none
       and end == first + 1
-      and dial.reaches(steps[first].from)
-      and dial.reaches(steps[first].to) {
-    rules.is_too_slow(steps[first], dial.controller)
+      and dial.reaches(fired[first].from)
+      and dial.reaches(fired[first].to) {
+    rules.is_too_slow(fired[first], dial.controller)
   }
 
-  run = Run.of_all(steps[first..end])
-  proof only_a_slow_step_is_refused(dial, steps[first])
+  run = Run.of_all(fired[first..end])
+  proof only_a_slow_step_is_refused(dial, fired[first])
   ramp = try dial.ramp(run)
   (from, to) = (dial.degrees(run.from), dial.degrees(run.to))
-  proof a_lone_step_keeps_its_pace(dial, steps[first])
+  proof a_lone_step_keeps_its_pace(dial, fired[first])
   proof a_run_is_not_rushed(dial, run)
-  proof a_cone_is_not_rushed(ramp, (to - from).abs(), steps[end - 1], dial.controller)
+  proof a_cone_is_not_rushed(ramp, (to - from).abs(), fired[end - 1], dial.controller)
 
   // Only the last step can be a cone's, and then the whole slot goes at its set rate.
   prove every at in first..end {
-    (ramp is :full_speed) == (steps[at].pace is :full_speed)
-      and if steps[at].cone is not none {
+    (ramp is :full_speed) == (fired[at].pace is :full_speed)
+      and if fired[at].cone is not none {
         at == end - 1
-          and rules.goes_at(ramp, (to - from).abs(), rules.set_rate(steps[at], dial.controller))
+          and rules.goes_at(ramp, (to - from).abs(), rules.set_rate(fired[at], dial.controller))
       }
   }
 
   prove every at in first..end {
-    if steps[at].is_maximum {
+    if fired[at].is_maximum {
       rules.is_no_faster(
         ramp,
         (to - from).abs(),
         dial.controller.scale,
-        rules.pace_rise(steps[at]),
-        rules.pace_minutes(steps[at]),
+        rules.pace_rise(fired[at]),
+        rules.pace_minutes(fired[at]),
       )
     }
   } by {
@@ -77,8 +77,8 @@ pub fn Setting.of(dial: Dial, steps: [Step], first: Size, end: Size, number: Siz
         (to - from).abs(),
         dial.controller.scale,
         limit,
-        rules.pace_rise(steps[at]),
-        rules.pace_minutes(steps[at]),
+        rules.pace_rise(fired[at]),
+        rules.pace_minutes(fired[at]),
       )
     }
   }
@@ -90,21 +90,21 @@ pub fn Setting.of(dial: Dial, steps: [Step], first: Size, end: Size, number: Siz
     from,
     ramp,
     to,
-    hold_minutes: steps[end - 1].hold_minutes,
-    cone: steps[end - 1].cone,
+    hold_minutes: fired[end - 1].hold_minutes,
+    cone: fired[end - 1].cone,
   }
 }
 
-pub spec fn Setting.is_made_from(self, steps: [Step], dial: Dial) -> Bool {
-  1 <= @first_step <= @last_step <= steps.size
-    and @from == dial.degrees(steps[@first_step - 1].from)
-    and @to == dial.degrees(steps[@last_step - 1].to)
-    and @hold_minutes == steps[@last_step - 1].hold_minutes
-    and @cone == steps[@last_step - 1].cone
+pub spec fn Setting.is_made_from(self, fired: [Step], dial: Dial) -> Bool {
+  1 <= @first_step <= @last_step <= fired.size
+    and @from == dial.degrees(fired[@first_step - 1].from)
+    and @to == dial.degrees(fired[@last_step - 1].to)
+    and @hold_minutes == fired[@last_step - 1].hold_minutes
+    and @cone == fired[@last_step - 1].cone
     and rules.ramp_can_be_keyed_in(@ramp, (@to - @from).abs(), dial.controller)
-    and rules.keeps_maximum_rates(self, dial.controller.scale, steps)
-    and rules.keeps_pace(self, steps, dial.controller)
-    and rules.is_not_rushed(self, dial.controller, steps)
+    and rules.keeps_maximum_rates(self, dial.controller.scale, fired)
+    and rules.keeps_pace(self, fired, dial.controller)
+    and rules.is_not_rushed(self, dial.controller, fired)
 }
 
 proof fn lower_limit_is_enough(

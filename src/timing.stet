@@ -25,25 +25,28 @@ pub data Comparison {
   set_milliseconds: Int = 0,
 }
 
-// `fired` has the same steps, with any cone at the temperature that it's set to.
+// `fired` has the `written` steps, with any cone at the temperature that it's set to.
 pub fn compare(
-  steps: [Step],
+  written: [Step],
   fired: [Step],
   settings: [Setting],
   controller: Controller,
 ) -> Comparison {
-  proved require rules.covers(settings, steps.size), rules.are_alike(steps, fired)
+  proved require rules.covers(settings, written.size), rules.are_alike(written, fired)
   proved require every setting in settings {
-    1 <= setting.first_step <= setting.last_step <= steps.size
+    1 <= setting.first_step <= setting.last_step <= written.size
       and fired[setting.first_step - 1].from.ticks() != fired[setting.last_step - 1].to.ticks()
       and setting.ramp != :degrees_per_hour(0)
   }
 
-  claim every setting in settings { rules.is_reported(setting, steps, fired, result.differences) }
+  claim every setting in settings {
+    rules.is_reported(setting, written, fired, result.differences)
+  }
+
   claim rules.are_in_order(result.differences)
   claim every difference in result.differences {
     any setting in settings {
-      rules.is_true_of(difference, setting, steps, fired, controller)
+      rules.is_true_of(difference, setting, written, fired, controller)
     }
   }
 
@@ -54,32 +57,33 @@ pub fn compare(
     for at in first..setting.last_step {
       // The earlier settings are reported.
       invariant every earlier in settings[..done] {
-        rules.is_reported(earlier, steps, fired, comparison.differences)
+        rules.is_reported(earlier, written, fired, comparison.differences)
       }
 
       // So are this setting's steps so far.
       invariant every before in first..at {
-        rules.step_is_reported(setting, steps, fired, before, comparison.differences)
+        rules.step_is_reported(setting, written, fired, before, comparison.differences)
       }
 
       invariant rules.are_in_order(comparison.differences)
       invariant every difference in comparison.differences { difference.step <= at }
       invariant every difference in comparison.differences {
-        any each in settings { rules.is_true_of(difference, each, steps, fired, controller) }
+        any each in settings {
+          rules.is_true_of(difference, each, written, fired, controller)
+        }
       }
 
-      step = steps[at]
-      written = written_milliseconds(step)
-      set = share_of_milliseconds(setting, distance_of(fired[at]), whole)
-      prove seconds(written) == rules.written_seconds(steps, at)
-      prove seconds(set) == rules.set_seconds(setting, fired, at)
-      comparison.add_time(written + step.hold_minutes * 60_000, set)
-      if seconds(set) != seconds(written) {
+      written_time = written_milliseconds(written[at])
+      set_time = share_of_milliseconds(setting, distance_of(fired[at]), whole)
+      prove seconds(written_time) == rules.written_seconds(written, at)
+      prove seconds(set_time) == rules.set_seconds(setting, fired, at)
+      comparison.add_time(written_time + written[at].hold_minutes * 60_000, set_time)
+      if seconds(set_time) != seconds(written_time) {
         comparison.differences.push(Difference {
           step: at + 1,
-          written_seconds: seconds(written),
-          set_seconds: seconds(set),
-          cause: cause(setting, step, fired[at], set < written, controller),
+          written_seconds: seconds(written_time),
+          set_seconds: seconds(set_time),
+          cause: cause(setting, written[at], fired[at], set_time < written_time, controller),
         })
       }
     }
@@ -117,7 +121,7 @@ fn share_of_milliseconds(setting: Setting, part: Distance, whole: Distance) -> I
 
 fn cause(
   setting: Setting,
-  step: Step,
+  written: Step,
   fired: Step,
   is_shorter: Bool,
   controller: Controller,
@@ -131,6 +135,6 @@ fn cause(
   if is_under { return :under_min_rate }
 
   // Only a cone's set rate can have a step start lower than rounding down would.
-  starts_lower = setting.from < step.from.degrees_at_most(controller.scale)
-  if starts_lower and step.pace is :rate(_) and is_shorter { :cone_is_lower } else { :rounded }
+  starts_lower = setting.from < written.from.degrees_at_most(controller.scale)
+  if starts_lower and written.pace is :rate(_) and is_shorter { :cone_is_lower } else { :rounded }
 }
