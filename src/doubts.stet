@@ -72,10 +72,9 @@ fn word_beside_a_hold(ramp: [Term], pace_at: Size?, hold: Term?) -> Term? {
   if next.is_time() and (is_a_leading_bound(word) or next.gap.fillers is :absent) { return word }
 
   // "At full hold 30", and "to 600 at 80C/h max hold 20".
-  before = ramp.size - 2
+  before = Size.of(ramp.size - 2) else return word
   is_the_ramps = word.gap == Gap {}
-    and (ramp.get(before)?.meaning is some(:keyword(:at))
-      or counts_as_a_pace(ramp, pace_at, before))
+    and (ramp[before].meaning is :keyword(:at) or counts_as_a_pace(ramp, pace_at, before))
   if is_the_ramps { none } else { word }
 }
 
@@ -93,7 +92,7 @@ fn runs_into(hold: Term?) -> Bool {
 }
 
 // Any number straight after "rate", "speed" or "ramp" counts too, even the 600 of "to rate 600".
-fn counts_as_a_pace(ramp: [Term], pace_at: Size?, at: Int) -> Bool {
+fn counts_as_a_pace(ramp: [Term], pace_at: Size?, at: Size) -> Bool {
   pace_at == at
     or ramp.slice(at - 1, at + 1) is some([word, number])
       and word.is_pace_word()
