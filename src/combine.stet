@@ -85,7 +85,7 @@ fn join_within(written: [Step], fired: [Step], dial: Dial, spread: Int) -> List<
   for at in 1..written.size {
     invariant 0 <= first < at and joins.size == written.size and not joins[first]
     invariant every later in at..written.size { not joins[later] }
-    invariant (fired_run.timing is none) == (written[at - 1].pace is :full_speed)
+    invariant (fired_run.pacing is none) == (written[at - 1].pace is :full_speed)
     invariant every each in first..at { run.spans(written[each]) }
 
     // The steps that have been joined so far are similar.
@@ -152,7 +152,7 @@ fn use_spare_slots(edit joins: List<Bool>, written: [Step], fired: [Step], dial:
   var joined = List<Join>()
   var run = Run.of(fired.first() else return)
   for at in 1..joins.size {
-    invariant (run.timing is none) == (written[at - 1].pace is :full_speed)
+    invariant (run.pacing is none) == (written[at - 1].pace is :full_speed)
 
     // The start of a cone's run may be too slow to have a slot of its own.
     if joins[at] and dial.ramp(run) is not none {

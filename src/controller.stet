@@ -1,7 +1,7 @@
 // A kiln's controller, and how temperatures and ramps are rounded to what it can be set to.
 
 import ./rules
-import ./run { Run, Timing }
+import ./run { Run, Pacing }
 import ./schedule { Schedule }
 import ./units { Rate, Scale, Temperature, nearest }
 
@@ -86,58 +86,58 @@ pub fn Dial.degrees(self, temperature: Temperature) -> Degrees {
 pub fn Dial.ramp(self, run: Run) -> Ramp? {
   spec across = (@degrees(run.to) - @degrees(run.from)).abs()
   claim if result is some(ramp) { rules.ramp_can_be_keyed_in(ramp, across, @controller) }
-  claim if result is some(ramp) and run.timing is some(timing) and timing.limit is some(limit) {
+  claim if result is some(ramp) and run.pacing is some(pacing) and pacing.limit is some(limit) {
     rules.is_no_faster(ramp, across, @controller.scale, limit.ticks, limit.minutes)
   }
 
-  claim if result is some(ramp) and run.timing is not none and run.cone_rate is some(written) {
+  claim if result is some(ramp) and run.pacing is not none and run.cone_rate is some(written) {
     rules.goes_at(ramp, across, @controller.cone_rate(written))
   }
 
-  timing = run.timing else return :full_speed
+  pacing = run.pacing else return :full_speed
   if @controller.max_rate == 0 { return none }
   degrees = (@degrees(run.to) - @degrees(run.from)).abs()
-  if run.cone_rate is some(written) { return @cone_ramp(written, timing, degrees) }
+  if run.cone_rate is some(written) { return @cone_ramp(written, pacing, degrees) }
   match @controller.ramp_unit {
-    :degrees_per_hour => :degrees_per_hour(try @rate(run, timing))
-    :minutes => :minutes(try @minutes(timing, degrees))
+    :degrees_per_hour => :degrees_per_hour(try @rate(run, pacing))
+    :minutes => :minutes(try @minutes(pacing, degrees))
   }
 }
 
 // The cone's temperature is only right for its set rate, so that can't give way to an average or to
 // another step's maximum.
-fn Dial.cone_ramp(self, written: Rate, timing: Timing, degrees: Int) -> Ramp? {
+fn Dial.cone_ramp(self, written: Rate, pacing: Pacing, degrees: Int) -> Ramp? {
   require 0 <= degrees <= 20_000
 
   rate = @controller.cone_rate(written)
   if rate == 0 or rate < @controller.slowest_rate() { return none }
   ticks = Int(rate) * @controller.scale.ticks_per_degree()
-  if timing.limit is some(limit) and limit.ticks * 60 < ticks * limit.minutes { return none }
+  if pacing.limit is some(limit) and limit.ticks * 60 < ticks * limit.minutes { return none }
   if @controller.ramp_unit is :degrees_per_hour { return :degrees_per_hour(rate) }
   minutes = max((degrees * 60).ceil_div(rate), 1)
   if minutes <= @controller.max_minutes { :minutes(u16(minutes)) } else { none }
 }
 
-fn Dial.rate(self, run: Run, timing: Timing) -> u16? {
+fn Dial.rate(self, run: Run, pacing: Pacing) -> u16? {
   spec least = max(rules.slowest_rate(@controller), 1)
   claim if result is none {
     least > @controller.max_rate
-      or timing.limit is some(limit)
+      or pacing.limit is some(limit)
         and limit.ticks * 60 < rules.rise(100 * least, @controller.scale) * limit.minutes
   }
 
   degree = @controller.scale.ticks_per_degree()
 
   // Unlike rates are averaged so that the run takes as long as it did.
-  wanted = if timing.slowest.is_slower_than(timing.fastest) {
-    nearest(run.ticks() * 3_600_000 / degree, timing.milliseconds)
+  wanted = if pacing.slowest.is_slower_than(pacing.fastest) {
+    nearest(run.ticks() * 3_600_000 / degree, pacing.milliseconds)
   } else {
-    nearest(timing.slowest.ticks * 60, timing.slowest.minutes * degree)
+    nearest(pacing.slowest.ticks * 60, pacing.slowest.minutes * degree)
   }
 
   lowest = max(@controller.slowest_rate(), 1)
   var rate = min(max(wanted, lowest), Int(@controller.max_rate))
-  if timing.limit is some(limit) {
+  if pacing.limit is some(limit) {
     rate = min(rate, limit.ticks * 60 / (limit.minutes * degree))
   }
 
@@ -145,20 +145,20 @@ fn Dial.rate(self, run: Run, timing: Timing) -> u16? {
 }
 
 // The limits apply to the degrees that are really set, which rounding may have moved apart.
-fn Dial.minutes(self, timing: Timing, degrees: Int) -> u16? {
+fn Dial.minutes(self, pacing: Pacing, degrees: Int) -> u16? {
   require 0 <= degrees <= 20_000, @controller.max_rate > 0
   spec longest = @controller.max_minutes
   claim if result is none {
     longest == 0
-      or timing.milliseconds > longest * 60_000
+      or pacing.milliseconds > longest * 60_000
       or degrees * 60 > longest * @controller.max_rate
-      or timing.limit is some(limit)
+      or pacing.limit is some(limit)
         and rules.rise(100 * degrees, @controller.scale) * limit.minutes > longest * limit.ticks
   }
 
-  wanted = nearest(timing.milliseconds, 60_000)
+  wanted = nearest(pacing.milliseconds, 60_000)
   var minutes = max(max(wanted, 1), (degrees * 60).ceil_div(@controller.max_rate))
-  if timing.limit is some(limit) {
+  if pacing.limit is some(limit) {
     ticks = degrees * @controller.scale.ticks_per_degree()
     minutes = max(minutes, (ticks * limit.minutes).ceil_div(limit.ticks))
   }

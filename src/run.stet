@@ -5,7 +5,8 @@ import ./schedule { Step }
 import ./speed { Speed, add_milliseconds, distance_of }
 import ./units { Rate, Temperature }
 
-pub data Timing {
+// How fast a run's steps go, and how long they take in all.
+pub data Pacing {
   slowest: Speed,
   fastest: Speed,
 
@@ -14,18 +15,18 @@ pub data Timing {
   milliseconds: Int,
 } where milliseconds > 0
 
-// A run at full speed has no timing. One that ends at a cone has the rate that was written for it.
-pub data Run { from: Temperature, to: Temperature, timing: Timing?, cone_rate: Rate? }
+// A run at full speed has no pacing. One that ends at a cone has the rate that was written for it.
+pub data Run { from: Temperature, to: Temperature, pacing: Pacing?, cone_rate: Rate? }
 
 pub fn Run.of(step: Step) -> Run {
-  timing = Speed.of(step).map(speed => Timing {
+  pacing = Speed.of(step).map(speed => Pacing {
     slowest: speed,
     fastest: speed,
     limit: if step.is_maximum { speed } else { none },
     milliseconds: speed.milliseconds_for(distance_of(step)),
   })
 
-  Run { from: step.from, to: step.to, timing, cone_rate: step.cone_rate() }
+  Run { from: step.from, to: step.to, pacing, cone_rate: step.cone_rate() }
 }
 
 // Whether one ramp could stand for both steps, however unlike their rates are. It would lose a hold
@@ -44,7 +45,7 @@ pub fn Run.of_all(steps: [Step]) -> Run {
   claim result.from == steps[0].from and result.to == steps[steps.size - 1].to
   claim result.cone_rate == steps[steps.size - 1].cone_rate()
   claim every step in steps { result.keeps_limit_of(step) }
-  claim every step in steps { (result.timing is none) == (step.pace is :full_speed) }
+  claim every step in steps { (result.pacing is none) == (step.pace is :full_speed) }
   claim if steps.size == 1 { result == Run.of(steps[0]) }
 
   var run = Run.of(steps[0])
@@ -70,41 +71,41 @@ pub fn Run.of_all(steps: [Step]) -> Run {
 
 pub spec fn Run.keeps_limit_of(self, step: Step) -> Bool {
   not step.is_maximum
-    or @timing is some(timing)
-      and timing.limit is some(limit)
+    or @pacing is some(pacing)
+      and pacing.limit is some(limit)
       and limit.ticks * rules.pace_minutes(step) <= rules.pace_rise(step) * limit.minutes
 }
 
 // Whether this step is the run's fastest.
 pub spec fn Run.is_as_fast_as(self, step: Step) -> Bool {
-  timing = @timing else return true
-  timing.fastest.ticks == rules.pace_rise(step)
-    and timing.fastest.minutes == rules.pace_minutes(step)
+  pacing = @pacing else return true
+  pacing.fastest.ticks == rules.pace_rise(step)
+    and pacing.fastest.minutes == rules.pace_minutes(step)
 }
 
 // Whether the run takes at least as long as it would at its fastest step's rate.
 pub spec fn Run.takes_long_enough(self) -> Bool {
-  timing = @timing else return true
-  @ticks() * 60_000 * timing.fastest.minutes <= timing.milliseconds * timing.fastest.ticks
-    and not timing.fastest.is_slower_than(timing.slowest)
+  pacing = @pacing else return true
+  @ticks() * 60_000 * pacing.fastest.minutes <= pacing.milliseconds * pacing.fastest.ticks
+    and not pacing.fastest.is_slower_than(pacing.slowest)
 }
 
 pub fn Run.then(self, step: Step) -> Run {
-  require (@timing is none) == (step.pace is :full_speed)
+  require (@pacing is none) == (step.pace is :full_speed)
 
-  timing = if (@timing, Run.of(step).timing) is (some(a), some(b)) { a.plus(b) } else { none }
-  Run { from: @from, to: step.to, timing, cone_rate: step.cone_rate() }
+  pacing = if (@pacing, Run.of(step).pacing) is (some(a), some(b)) { a.plus(b) } else { none }
+  Run { from: @from, to: step.to, pacing, cone_rate: step.cone_rate() }
 }
 
 // Like `then`, but it adds a step at the start.
 pub fn Run.after(self, step: Step) -> Run {
-  require (@timing is none) == (step.pace is :full_speed)
+  require (@pacing is none) == (step.pace is :full_speed)
 
   Run { ..@then(step), from: step.from, to: @to, cone_rate: @cone_rate }
 }
 
-fn Timing.plus(self, other: Timing) -> Timing {
-  Timing {
+fn Pacing.plus(self, other: Pacing) -> Pacing {
+  Pacing {
     slowest: @slowest.or_slower(other.slowest),
     fastest: if @fastest.is_slower_than(other.fastest) { other.fastest } else { @fastest },
     limit: if (@limit, other.limit) is (some(a), some(b)) {
@@ -118,24 +119,24 @@ fn Timing.plus(self, other: Timing) -> Timing {
 
 // Returns how much faster the fastest step is than the slowest, in percent, rounded up.
 pub fn Run.spread(self) -> Int {
-  timing = @timing else return 0
-  timing.fastest.percent_of(timing.slowest) - 100
+  pacing = @pacing else return 0
+  pacing.fastest.percent_of(pacing.slowest) - 100
 }
 
 pub fn Run.ticks(self) -> Int { (@to.ticks() - @from.ticks()).abs() }
 
 // Whether a step's rate is between this run's slowest and its fastest.
 pub spec fn Run.spans(self, step: Step) -> Bool {
-  timing = @timing else return step.pace is :full_speed
+  pacing = @pacing else return step.pace is :full_speed
   step.pace is not :full_speed
-    and timing.slowest.ticks * rules.pace_minutes(step)
-      <= rules.pace_rise(step) * timing.slowest.minutes
-    and timing.fastest.ticks * rules.pace_minutes(step)
-      >= rules.pace_rise(step) * timing.fastest.minutes
+    and pacing.slowest.ticks * rules.pace_minutes(step)
+      <= rules.pace_rise(step) * pacing.slowest.minutes
+    and pacing.fastest.ticks * rules.pace_minutes(step)
+      >= rules.pace_rise(step) * pacing.fastest.minutes
 }
 
 pub proof fn a_longer_run_spans(run: Run, next: Step, step: Step) {
-  require (run.timing is none) == (next.pace is :full_speed)
+  require (run.pacing is none) == (next.pace is :full_speed)
   claim if run.then(next) returns longer {
     longer.spans(next) and if run.spans(step) { longer.spans(step) }
   }
@@ -146,9 +147,9 @@ pub proof fn a_narrow_run_is_similar(run: Run, a: Step, b: Step, percent: Size) 
     rules.are_similar(a, b, percent)
   }
 
-  if run.timing is some(timing) and run.spans(a) and run.spans(b) and run.spread() <= percent {
-    prove 100 * timing.fastest.ticks * timing.slowest.minutes
-      <= (100 + percent) * timing.slowest.ticks * timing.fastest.minutes
+  if run.pacing is some(pacing) and run.spans(a) and run.spans(b) and run.spread() <= percent {
+    prove 100 * pacing.fastest.ticks * pacing.slowest.minutes
+      <= (100 + percent) * pacing.slowest.ticks * pacing.fastest.minutes
   }
 }
 
@@ -166,15 +167,15 @@ pub proof fn goes_one_way(steps: [Step], first: Size, end: Size) {
 }
 
 proof fn a_longer_run_takes_long_enough(run: Run, next: Step) {
-  require (run.timing is none) == (next.pace is :full_speed)
+  require (run.pacing is none) == (next.pace is :full_speed)
   require run.takes_long_enough(), next.from == run.to
   claim if run.then(next) returns longer { longer.takes_long_enough() }
 
-  if run.timing is some(a) and Run.of(next).timing is some(b) {
+  if run.pacing is some(a) and Run.of(next).pacing is some(b) {
     fastest = if a.fastest.is_slower_than(b.fastest) { b.fastest } else { a.fastest }
     faster_takes_no_longer(run.ticks() * 60_000, a.milliseconds, a.fastest, fastest)
     faster_takes_no_longer(distance_of(next) * 60_000, b.milliseconds, b.fastest, fastest)
-    if run.then(next) returns longer and longer.timing is some(both) {
+    if run.then(next) returns longer and longer.pacing is some(both) {
       prove both.fastest == fastest and both.milliseconds == a.milliseconds + b.milliseconds
       prove longer.ticks() <= run.ticks() + distance_of(next)
       times_add_up(
@@ -202,7 +203,7 @@ proof fn times_add_up(a: Int, b: Int, whole: Int, time_a: Int, time_b: Int, spee
 }
 
 proof fn a_longer_run_keeps_limits(run: Run, next: Step, step: Step) {
-  require (run.timing is none) == (next.pace is :full_speed)
+  require (run.pacing is none) == (next.pace is :full_speed)
   claim if run.then(next) returns longer {
     longer.keeps_limit_of(next) and if run.keeps_limit_of(step) { longer.keeps_limit_of(step) }
   }

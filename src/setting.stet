@@ -71,7 +71,7 @@ pub fn Setting.of(dial: Dial, fired: [Step], first: Size, end: Size, number: Siz
       )
     }
   } by {
-    if run.timing is some(timing) and timing.limit is some(limit) {
+    if run.pacing is some(pacing) and pacing.limit is some(limit) {
       lower_limit_is_enough(
         ramp,
         (to - from).abs(),
@@ -135,16 +135,16 @@ proof fn only_a_slow_step_is_refused(dial: Dial, step: Step) {
   if step.cone is none
       and dial.reaches(step.from)
       and dial.reaches(step.to)
-      and Run.of(step).timing is some(timing) {
+      and Run.of(step).pacing is some(pacing) {
     prove across * degree <= written + 2 * degree
-    prove timing.slowest.ticks == rules.pace_rise(step)
-      and timing.slowest.minutes == rules.pace_minutes(step)
+    prove pacing.slowest.ticks == rules.pace_rise(step)
+      and pacing.slowest.minutes == rules.pace_minutes(step)
     lowest = max(rules.slowest_rate(controller), 1)
     prove if rules.pace_rise(step) * 60 / (rules.pace_minutes(step) * degree) < lowest {
       rules.pace_rise(step) * 60 < lowest * degree * rules.pace_minutes(step)
     }
 
-    prove if timing.milliseconds > controller.max_minutes * 60_000 {
+    prove if pacing.milliseconds > controller.max_minutes * 60_000 {
       written * rules.pace_minutes(step) > controller.max_minutes * rules.pace_rise(step)
     }
 
@@ -172,13 +172,13 @@ proof fn a_lone_step_keeps_its_pace(dial: Dial, step: Step) {
   written = rules.pace_rise(step)
   minutes = rules.pace_minutes(step)
   if step.cone is none
-      and Run.of(step).timing is some(timing)
+      and Run.of(step).pacing is some(pacing)
       and dial.ramp(Run.of(step)) is some(ramp) {
-    prove timing.slowest.ticks == written and timing.slowest.minutes == minutes
+    prove pacing.slowest.ticks == written and pacing.slowest.minutes == minutes
     if ramp is :minutes(set) {
-      prove (set * 60_000 + 30_000) * written >= timing.milliseconds * written
-      prove if set * 60_000 - 30_000 <= timing.milliseconds {
-        (set * 60_000 - 30_001) * written <= (timing.milliseconds - 1) * written
+      prove (set * 60_000 + 30_000) * written >= pacing.milliseconds * written
+      prove if set * 60_000 - 30_000 <= pacing.milliseconds {
+        (set * 60_000 - 30_001) * written <= (pacing.milliseconds - 1) * written
       }
     }
   }
@@ -186,28 +186,28 @@ proof fn a_lone_step_keeps_its_pace(dial: Dial, step: Step) {
 
 proof fn a_run_is_not_rushed(dial: Dial, run: Run) {
   require run.takes_long_enough()
-  claim if run.cone_rate is none and run.timing is some(timing) and dial.ramp(run) is some(ramp) {
+  claim if run.cone_rate is none and run.pacing is some(pacing) and dial.ramp(run) is some(ramp) {
     rules.is_at_slowest(ramp, dial.controller)
       or rules.rounds_to_no_faster(
         ramp,
         run.ticks(),
         dial.controller.scale,
-        timing.fastest.ticks,
-        timing.fastest.minutes,
+        pacing.fastest.ticks,
+        pacing.fastest.minutes,
       )
   }
 
-  if run.cone_rate is none and run.timing is some(timing) and dial.ramp(run) is some(ramp) {
+  if run.cone_rate is none and run.pacing is some(pacing) and dial.ramp(run) is some(ramp) {
     match ramp {
       :degrees_per_hour(rate) if rate > max(rules.slowest_rate(dial.controller), 1) => {
         least = rules.rise(100 * rate - 50, dial.controller.scale)
-        if timing.slowest.is_slower_than(timing.fastest) {
-          rates_are_ordered(least, run.ticks() * 60_000, timing.milliseconds, timing.fastest)
+        if pacing.slowest.is_slower_than(pacing.fastest) {
+          rates_are_ordered(least, run.ticks() * 60_000, pacing.milliseconds, pacing.fastest)
         } else {
-          rates_are_ordered(least, timing.slowest.ticks, timing.slowest.minutes, timing.fastest)
+          rates_are_ordered(least, pacing.slowest.ticks, pacing.slowest.minutes, pacing.fastest)
         }
       }
-      :minutes(set) => { prove timing.milliseconds <= 30_000 * (2 * set + 1) }
+      :minutes(set) => { prove pacing.milliseconds <= 30_000 * (2 * set + 1) }
       else => {}
     }
   }
