@@ -42,7 +42,7 @@ pub fn steps_as_fired(schedule: Schedule, controller: Controller) -> List<Step> 
     succeeds and result == schedule.steps
   }
 
-  claim if fails Refusal(refusal) { is_due(refusal, schedule, controller) }
+  claim if fails Refusal(refusal) { rules.is_due_to_the_cone(refusal, schedule, controller) }
   claim if succeeds { rules.are_fired_as(schedule.steps, result, controller) }
 
   // No step gets hotter, or goes further than it did.
@@ -71,26 +71,6 @@ pub fn steps_as_fired(schedule: Schedule, controller: Controller) -> List<Step> 
   fired[at].to = peak
   if at + 1 < fired.size { fired[at + 1].from = peak }
   fired
-}
-
-pub spec fn is_due(refusal: Refusal, schedule: Schedule, controller: Controller) -> Bool {
-  at = schedule.cone_at else return false
-  step = schedule.steps[at]
-  match refusal {
-    :ramp_too_slow(number) => if number == at + 1 {
-      rules.cannot_speed_cone_up(step, controller)
-    } else {
-      schedule.steps.get(number - 1) is some(other)
-        and other.pace is not :full_speed
-        and rules.slowest_rate(controller) > controller.max_rate
-    }
-    :cone_too_slow(number) => number == at + 1 and not rules.has_a_set_temperature(step, controller)
-    :cone_not_the_peak(number) => number == at + 1
-      and rules.has_a_set_temperature(step, controller)
-      and not rules.cannot_speed_cone_up(step, controller)
-      and not rules.can_set_cone(step, schedule, controller)
-    else => false
-  }
 }
 
 // Returns none if the set rate is too slow for the chart.

@@ -69,7 +69,8 @@ export fn fit(schedule: Schedule, controller: Controller) -> Program fails Refus
 
   // A refusal gives a true reason.
   claim if fails Refusal(refusal) {
-    peak.is_due(refusal, schedule, controller) or is_due(refusal, as_fired, controller)
+    rules.is_due_to_the_cone(refusal, schedule, controller)
+      or rules.is_due_to_a_limit(refusal, as_fired, controller)
   }
 
   // No step is dropped, and the controller can take every setting.
@@ -225,25 +226,11 @@ export fn fit(schedule: Schedule, controller: Controller) -> Program fails Refus
   }
 }
 
-// Where there are more steps than slots, this doesn't say that no way of combining them would fit.
-spec fn is_due(refusal: Refusal, fired: [Step], controller: Controller) -> Bool {
-  match refusal {
-    :too_few_slots(needed) => controller.slots < needed <= fired.size
-    :temperature_out_of_range(number) =>
-      fired.get(number - 1) is some(step) and rules.is_out_of_range(step, controller)
-    :hold_too_long(number) =>
-      fired.get(number - 1) is some(step) and step.hold_minutes > controller.max_minutes
-    :ramp_too_slow(number) => fired.get(number - 1) is some(step)
-      and (fired.size > controller.slots or rules.is_too_slow(step, controller))
-    :cone_too_slow(_) | :cone_not_the_peak(_) => false
-  }
-}
-
 fn settings_for(written: [Step], fired: [Step], dial: Dial) -> List<Setting> {
   proved require rules.are_alike(written, fired)
   proved require every at in 1..fired.size { fired[at].from == fired[at - 1].to }
   proved require every step in fired { dial.reaches(step.from) and dial.reaches(step.to) }
-  claim if fails Refusal(refusal) { is_due(refusal, fired, dial.controller) }
+  claim if fails Refusal(refusal) { rules.is_due_to_a_limit(refusal, fired, dial.controller) }
   claim if succeeds { result.size <= fired.size }
   claim if succeeds and fired.size <= dial.controller.slots { result.size == fired.size }
   claim if succeeds { rules.covers(result, fired.size) }

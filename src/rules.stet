@@ -12,6 +12,7 @@ import ./schedule { Schedule, Step }
 import ./setting { Setting }
 import ./timing { Difference }
 import ./units { Scale, Temperature }
+import ./program
 
 // Heat is measured in 500ths of a Fahrenheit degree, from 0F. F = 9/5 C + 32.
 pub spec fn heat(hundredths: Int, scale: Scale) -> Int {
@@ -490,4 +491,48 @@ pub spec fn set_seconds(setting: Setting, fired: [Step], at: Int) -> Int {
 // Rounds a fraction of milliseconds to the nearest second.
 spec fn to_seconds(dividend: Int, divisor: Int) -> Int {
   if divisor > 0 { (dividend / divisor + 500) / 1000 } else { 0 }
+}
+
+// Whether a refusal gives a true reason why this controller can't set the schedule's cone.
+pub spec fn is_due_to_the_cone(
+  refusal: program.Refusal,
+  schedule: Schedule,
+  controller: Controller,
+) -> Bool {
+  at = schedule.cone_at else return false
+  step = schedule.steps[at]
+  match refusal {
+    :ramp_too_slow(number) => if number == at + 1 {
+      cannot_speed_cone_up(step, controller)
+    } else {
+      schedule.steps.get(number - 1) is some(other)
+        and other.pace is not :full_speed
+        and slowest_rate(controller) > controller.max_rate
+    }
+    :cone_too_slow(number) => number == at + 1 and not has_a_set_temperature(step, controller)
+    :cone_not_the_peak(number) => number == at + 1
+      and has_a_set_temperature(step, controller)
+      and not cannot_speed_cone_up(step, controller)
+      and not can_set_cone(step, schedule, controller)
+    else => false
+  }
+}
+
+// Whether the steps are past the limit that a refusal gives. Where there are more steps than slots,
+// this doesn't say that no way of combining them would fit.
+pub spec fn is_due_to_a_limit(
+  refusal: program.Refusal,
+  fired: [Step],
+  controller: Controller,
+) -> Bool {
+  match refusal {
+    :too_few_slots(needed) => controller.slots < needed <= fired.size
+    :temperature_out_of_range(number) =>
+      fired.get(number - 1) is some(step) and is_out_of_range(step, controller)
+    :hold_too_long(number) =>
+      fired.get(number - 1) is some(step) and step.hold_minutes > controller.max_minutes
+    :ramp_too_slow(number) => fired.get(number - 1) is some(step)
+      and (fired.size > controller.slots or is_too_slow(step, controller))
+    :cone_too_slow(_) | :cone_not_the_peak(_) => false
+  }
 }
