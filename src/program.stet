@@ -83,12 +83,11 @@ export fn fit(schedule: Schedule, controller: Controller) -> Program fails Refus
     every setting in result.settings { rules.can_be_keyed_in(setting, controller) }
   }
 
-  // No rate that the member is given is one that the keypad won't take, even in the cone's line.
-  claim if succeeds and controller.ramp_unit is :degrees_per_hour {
-    (if result.lowered_cone is some(lowered) { lowered.degrees_per_hour >= controller.min_rate })
-      and every setting in result.settings {
-        if setting.ramp is :degrees_per_hour(rate) { rate >= controller.min_rate }
-      }
+  // The rate in the cone's line is one that the keypad takes, too.
+  claim if succeeds
+      and controller.ramp_unit is :degrees_per_hour
+      and result.lowered_cone is some(lowered) {
+    lowered.degrees_per_hour >= controller.min_rate
   }
 
   // Holds keep their exact minutes, and every hold and turning point keeps its temperature.
