@@ -1,8 +1,9 @@
 // Chooses which steps share a slot, when a schedule has more steps than its controller has slots.
 
+import ./band { Band, a_narrow_band_is_similar, a_wider_band_spans }
 import ./controller { Dial }
 import ./rules
-import ./run { Run, a_longer_run_spans, a_narrow_run_is_similar, can_follow }
+import ./run { Run, can_follow }
 import ./schedule { Step }
 
 // Says for each step whether it shares the slot of the one before. It joins no more steps than it
@@ -28,7 +29,7 @@ pub fn choose_joins(written: [Step], fired: [Step], dial: Dial) -> List<Bool> {
   var narrowest = 0, widest = Int(dial.controller.similar_percent)
   while narrowest < widest {
     spread = (narrowest + widest) / 2
-    tried = join_within(written, fired, dial, spread)
+    tried = join_within(written, fired, dial, u16(spread))
     is_left_alone = too_slow is some(at) and tried.get(at + 1) is not some(true)
     if slots_used(tried) <= slots and not is_left_alone {
       widest = spread
@@ -37,7 +38,7 @@ pub fn choose_joins(written: [Step], fired: [Step], dial: Dial) -> List<Bool> {
     }
   }
 
-  var joins = join_within(written, fired, dial, widest)
+  var joins = join_within(written, fired, dial, u16(widest))
   spec before = joins
   use_spare_slots(edit joins, written, fired, dial)
   prove every a in 0..written.size {
@@ -72,21 +73,23 @@ pub spec fn are_similar(joins: [Bool], written: [Step], percent: Int) -> Bool {
 // Makes each run as long as it can be. Any part of a run could be a run itself, so no other choice
 // uses fewer slots. But the start of a cone's run may be too slow without the cone, so a run that
 // can reach the cone carries on to it.
-fn join_within(written: [Step], fired: [Step], dial: Dial, spread: Int) -> List<Bool> {
+fn join_within(written: [Step], fired: [Step], dial: Dial, spread: u16) -> List<Bool> {
   spec percent = dial.controller.similar_percent
   proved require spread <= percent, rules.are_alike(written, fired)
   claim are_allowed(result, written)
   claim are_similar(result, written, percent)
 
   var joins = List.filled(written.size, false)
-  var run = Run.of(written.first() else return joins), fired_run = Run.of(fired[0])
-  var first = 0  // Where the run began.
-  cone_run = longest_cone_run(fired, dial, spread)
+
+  // The band says whether a slot's steps are similar, and the run whether they can be keyed in.
+  var band = Band.of(written.first() else return joins), run = Run.of(fired[0])
+  var first = 0  // Where the slot began.
+  cone_run = longest_cone_run(written, fired, dial, spread)
   for at in 1..written.size {
     invariant 0 <= first < at and joins.size == written.size and not joins[first]
     invariant every later in at..written.size { not joins[later] }
-    invariant (fired_run.pacing is none) == (written[at - 1].pace is :full_speed)
-    invariant every each in first..at { run.spans(written[each]) }
+    invariant (run.pacing is none) == (written[at - 1].pace is :full_speed)
+    invariant every each in first..at { band.spans(written[each]) }
 
     // The steps that have been joined so far are similar.
     invariant every a in 0..at {
@@ -96,26 +99,23 @@ fn join_within(written: [Step], fired: [Step], dial: Dial, spread: Int) -> List<
     }
 
     if can_follow(written[at - 1], written[at]) {
-      spec shorter = run
-      run = run.then(written[at])
-
-      // Without a cone the two are the same.
-      fired_run = if cone_run is none { run } else { fired_run.then(fired[at]) }
-      prove every each in first..at + 1 { run.spans(written[each]) } by {
-        a_longer_run_spans(shorter, written[at], written[each])
+      spec narrower = band
+      (band, run) = (band.including(written[at]), run.then(fired[at]))
+      prove every each in first..at + 1 { band.spans(written[each]) } by {
+        a_wider_band_spans(narrower, written[at], written[each])
       }
 
       reaches_cone = cone_run is some(cone) and cone.first <= first and at <= cone.last
-      joins[at] = run.spread() <= spread and (reaches_cone or dial.ramp(fired_run) is not none)
+      joins[at] = band.is_within(spread) and (reaches_cone or dial.ramp(run) is not none)
       prove every a in first..at {
         if joins[at] { rules.are_similar(written[a], written[at], percent) }
       } by {
-        a_narrow_run_is_similar(run, written[a], written[at], percent)
+        a_narrow_band_is_similar(band, written[a], written[at], spread, percent)
       }
     }
 
     if not joins[at] {
-      (run, fired_run) = (Run.of(written[at]), Run.of(fired[at]))
+      (band, run) = (Band.of(written[at]), Run.of(fired[at]))
       first = at
     }
   }
@@ -126,12 +126,17 @@ fn join_within(written: [Step], fired: [Step], dial: Dial, spread: Int) -> List<
 data ConeRun { first: Size, last: Size }
 
 // Returns the indexes of the steps that could share a cone's slot, if there's a cone.
-fn longest_cone_run(fired: [Step], dial: Dial, spread: Int) -> ConeRun? {
+fn longest_cone_run(written: [Step], fired: [Step], dial: Dial, spread: u16) -> ConeRun? {
+  proved require rules.are_alike(written, fired)
+
   last = try fired.find_where(step => step.cone is not none)
-  var run = Run.of(fired[last]), first = last
+  var band = Band.of(written[last]), run = Run.of(fired[last]), first = last
   while first > 0 and can_follow(fired[first - 1], fired[first]) {
-    run = run.after(fired[first - 1])
-    if run.spread() > spread or dial.ramp(run) is none { break }
+    invariant (band is :full_speed) == (run.pacing is none)
+    invariant (run.pacing is none) == (fired[first].pace is :full_speed)
+
+    (band, run) = (band.including(written[first - 1]), run.after(fired[first - 1]))
+    if not band.is_within(spread) or dial.ramp(run) is none { break }
     first -= 1
   }
 
@@ -156,7 +161,7 @@ fn use_spare_slots(edit joins: List<Bool>, written: [Step], fired: [Step], dial:
 
     // The start of a cone's run may be too slow to have a slot of its own.
     if joins[at] and dial.ramp(run) is not none {
-      joined.push(Join { at, spread: Run.of(written[at - 1]).then(written[at]).spread() })
+      joined.push(Join { at, spread: Band.of(written[at - 1]).including(written[at]).spread() })
     }
 
     run = if joins[at] { run.then(fired[at]) } else { Run.of(fired[at]) }

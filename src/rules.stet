@@ -8,11 +8,11 @@
 import ./cone { Cone }
 import ./controller { Controller, Ramp }
 import ./peak { LoweredCone }
+import ./program { Refusal }
 import ./schedule { Schedule, Step }
 import ./setting { Setting }
 import ./timing { Difference }
 import ./units { Scale, Temperature }
-import ./program
 
 // Heat is measured in 500ths of a Fahrenheit degree, from 0F. F = 9/5 C + 32.
 pub spec fn heat(hundredths: Int, scale: Scale) -> Int {
@@ -495,7 +495,7 @@ spec fn to_seconds(dividend: Int, divisor: Int) -> Int {
 
 // Whether a refusal gives a true reason why this controller can't set the schedule's cone.
 pub spec fn is_due_to_the_cone(
-  refusal: program.Refusal,
+  refusal: Refusal,
   schedule: Schedule,
   controller: Controller,
 ) -> Bool {
@@ -520,11 +520,7 @@ pub spec fn is_due_to_the_cone(
 
 // Whether the steps are past the limit that a refusal gives. Where there are more steps than slots,
 // this doesn't say that no way of combining them would fit.
-pub spec fn is_due_to_a_limit(
-  refusal: program.Refusal,
-  fired: [Step],
-  controller: Controller,
-) -> Bool {
+pub spec fn is_due_to_a_limit(refusal: Refusal, fired: [Step], controller: Controller) -> Bool {
   match refusal {
     :too_few_slots(needed) => controller.slots < needed <= fired.size
     :temperature_out_of_range(number) =>

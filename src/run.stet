@@ -107,7 +107,7 @@ pub fn Run.after(self, step: Step) -> Run {
 fn Pacing.plus(self, other: Pacing) -> Pacing {
   Pacing {
     slowest: @slowest.or_slower(other.slowest),
-    fastest: if @fastest.is_slower_than(other.fastest) { other.fastest } else { @fastest },
+    fastest: @fastest.or_faster(other.fastest),
     limit: if (@limit, other.limit) is (some(a), some(b)) {
       a.or_slower(b)
     } else {
@@ -117,41 +117,7 @@ fn Pacing.plus(self, other: Pacing) -> Pacing {
   }
 }
 
-// Returns how much faster the fastest step is than the slowest, in percent, rounded up.
-pub fn Run.spread(self) -> Int {
-  pacing = @pacing else return 0
-  pacing.fastest.percent_of(pacing.slowest) - 100
-}
-
 pub fn Run.ticks(self) -> Int { (@to.ticks() - @from.ticks()).abs() }
-
-// Whether a step's rate is between this run's slowest and its fastest.
-pub spec fn Run.spans(self, step: Step) -> Bool {
-  pacing = @pacing else return step.pace is :full_speed
-  step.pace is not :full_speed
-    and pacing.slowest.ticks * rules.pace_minutes(step)
-      <= rules.pace_rise(step) * pacing.slowest.minutes
-    and pacing.fastest.ticks * rules.pace_minutes(step)
-      >= rules.pace_rise(step) * pacing.fastest.minutes
-}
-
-pub proof fn a_longer_run_spans(run: Run, next: Step, step: Step) {
-  require (run.pacing is none) == (next.pace is :full_speed)
-  claim if run.then(next) returns longer {
-    longer.spans(next) and if run.spans(step) { longer.spans(step) }
-  }
-}
-
-pub proof fn a_narrow_run_is_similar(run: Run, a: Step, b: Step, percent: Size) {
-  claim if run.spans(a) and run.spans(b) and run.spread() <= percent {
-    rules.are_similar(a, b, percent)
-  }
-
-  if run.pacing is some(pacing) and run.spans(a) and run.spans(b) and run.spread() <= percent {
-    prove 100 * pacing.fastest.ticks * pacing.slowest.minutes
-      <= (100 + percent) * pacing.slowest.ticks * pacing.fastest.minutes
-  }
-}
 
 // Steps that share a slot never end up where they began.
 pub proof fn goes_one_way(steps: [Step], first: Size, end: Size) {
@@ -172,7 +138,7 @@ proof fn a_longer_run_takes_long_enough(run: Run, next: Step) {
   claim if run.then(next) returns longer { longer.takes_long_enough() }
 
   if run.pacing is some(a) and Run.of(next).pacing is some(b) {
-    fastest = if a.fastest.is_slower_than(b.fastest) { b.fastest } else { a.fastest }
+    fastest = a.fastest.or_faster(b.fastest)
     faster_takes_no_longer(run.ticks() * 60_000, a.milliseconds, a.fastest, fastest)
     faster_takes_no_longer(distance_of(next) * 60_000, b.milliseconds, b.fastest, fastest)
     if run.then(next) returns longer and longer.pacing is some(both) {

@@ -36,6 +36,10 @@ pub fn Speed.or_slower(self, other: Speed) -> Speed {
   if other.is_slower_than(self) { other } else { self }
 }
 
+pub fn Speed.or_faster(self, other: Speed) -> Speed {
+  if @is_slower_than(other) { other } else { self }
+}
+
 // This is rounded up.
 pub fn Speed.percent_of(self, other: Speed) -> Int {
   (100 * @ticks * other.minutes).ceil_div(other.ticks * @minutes)
