@@ -330,7 +330,7 @@ fn Cursor.number(edit self) -> Quantity? {
   }
 
   @at += 1
-  if token.may_be_a_time_of_day() and not @is_at_degrees() {
+  if token.may_be_a_time_of_day and not @is_at_degrees() {
     fail token.span.unreadable(:time_of_day)
   }
 

@@ -22,11 +22,7 @@ pub data Token {
   depth: Int = 0,
   follows_a_bracket: Bool = false,
   has_leading_zero: Bool = false,
-}
-
-// Whether this has four digits and begins with 0, as 0600 does.
-pub fn Token.may_be_a_time_of_day(self) -> Bool {
-  @kind is :number(_) and @has_leading_zero and @span.end - @span.start == 4
+  may_be_a_time_of_day: Bool = false,
 }
 
 const digits = ascii_set("0123456789")
@@ -90,64 +86,72 @@ pub fn split(text: [u8]) -> List<Token> {
   tokens
 }
 
-// The digits that begin a line and have a full stop after them. If a digit comes straight after the
-// stop, `decimal` is all that would be read as one number.
-data LineNumber { value: Int, decimal: Span? }
+// Digits that begin a line, and the full stop or the bracket that follows them.
+data LineNumber { digits: [u8], mark: u8, is_spaced: Bool }
+
+fn line_number(line: [u8]) -> LineNumber? {
+  size = line.skip(0, digits)
+  mark = try line.get(size)
+  if size == 0 or mark is not '.' | ')' { return none }
+  LineNumber { digits: line[..size], mark, is_spaced: line.get(size + 1) is some(' ' | '\t') }
+}
+
+// Returns the size of the "2. ", "2) " or "- " that begins a line of a list.
+fn list_marker_size(line: [u8]) -> Size? {
+  if bullets.first_where(bullet => line.starts_with(bullet)) is some(bullet) { return bullet.size }
+  number = try line_number(line)
+
+  // "0600." is left to be refused.
+  if not number.is_spaced or may_be_a_time_of_day(number.digits) { return none }
+  number.digits.size + 2
+}
 
 // Finds the first list number that has no space before its step's digits, as in "1.4 hours" above
 // "2.3 hours". Only being in sequence tells it from a decimal.
 fn find_crowded_list_number(text: [u8]) -> Span? {
-  var last: LineNumber? = none
+  var last_value = 0, last_decimal: Span? = none
   for at in 0..text.size {
     if at > 0 and not line_ends.has(text[at - 1]) { continue }
-    number = line_number(text, at) else continue
-    if last is some(before)
-        and before.value > 0
-        and number.value - 1 == before.value
-        and (before.decimal else number.decimal) is some(span) {
+    start = skip_blanks(text, at)
+    number = line_number(text[start..]) else continue
+    if number.mark != '.' { continue }
+
+    // Like 0, a number that's too large to read is in no sequence.
+    value = number.digits.parse_digits(10) else 0
+    size = size_of_number(text[start..]) else continue
+    decimal = if size > number.digits.size { some(Span { start, end: start + size }) } else { none }
+    if last_value > 0 and value - 1 == last_value and (last_decimal else decimal) is some(span) {
       return span
     }
 
-    last = number
+    (last_value, last_decimal) = (value, decimal)
   }
 
   none
 }
 
-fn line_number(text: [u8], line_start: Size) -> LineNumber? {
-  require line_start <= text.size
+fn skip_blanks(text: [u8], start: Size) -> Size {
+  require start <= text.size
+  claim result <= text.size
 
-  var start = line_start
-  while blanks.first_where(blank => text[start..].starts_with(blank)) is some(blank) {
-    decreases text.size - start
+  var at = start
+  while blanks.first_where(blank => text[at..].starts_with(blank)) is some(blank) {
+    decreases text.size - at
 
-    start += blank.size
+    at += blank.size
   }
 
-  stop = text.skip(start, digits)
-  if stop == start or text.get(stop) is not some('.') { return none }
-
-  // Like 0, a number that's too large to read is in no sequence.
-  value = text[start..stop].parse_digits(10) else 0
-  end = start + try size_of_number(text[start..])
-  LineNumber { value, decimal: if end > stop { Span { start, end } } else { none } }
+  at
 }
+
+// Whether a number is four digits that begin with 0, as 0600 is.
+fn may_be_a_time_of_day(number: [u8]) -> Bool { number is ['0', '0'..='9', '0'..='9', '0'..='9'] }
 
 // The hyphen of "twenty-five" or "15-minute". Any other may be a minus sign or a range.
 fn is_joining_hyphen(text: [u8], at: Size) -> Bool {
   text.slice(at - 1, at + 2) is some([before, '-', after])
     and (before.is_letter() or before.is_digit())
     and after.is_letter()
-}
-
-// Returns the size of the "2. ", "2) " or "- " that begins a line of a list.
-fn list_marker_size(line: [u8]) -> Size? {
-  if bullets.first_where(bullet => line.starts_with(bullet)) is some(bullet) { return bullet.size }
-  size = line.skip(0, digits)
-
-  // "0600." is left to be refused as a time of day.
-  if size == 4 and line[0] == '0' { return none }
-  if size > 0 and line[size..] is ['.' | ')', ' ' | '\t', ..] { size + 2 } else { none }
 }
 
 fn read_token(text: [u8], start: Size) -> Token {
@@ -159,7 +163,12 @@ fn read_token(text: [u8], start: Size) -> Token {
 
     // "20C.5 hours" may have left out the space after a full stop.
     if rest[0] == '.' and may_end_a_sentence(text[..start]) { fail span.unreadable(:bad_number) }
-    return Token { kind: read_number(rest[..size], span), span, has_leading_zero: rest[0] == '0' }
+    return Token {
+      kind: read_number(rest[..size], span),
+      span,
+      has_leading_zero: rest[0] == '0',
+      may_be_a_time_of_day: may_be_a_time_of_day(rest[..size]),
+    }
   }
 
   if rest[0].is_letter() {
