@@ -13,12 +13,6 @@ pub fn Written.cone(self) -> Cone? {
   if @quantity.unit is :cone(cone) { cone } else { none }
 }
 
-// Whether this is a plain number that may be the temperature at which a cone falls, in either
-// scale.
-fn Written.may_be_temperature_of(self, cone: Cone) -> Bool {
-  @quantity.unit is :whole_number | :decimal_number and @quantity.hundredths >= 100 * cone.coolest()
-}
-
 // What a clause says about a ramp. It may leave out anything, which its reader has to deal with.
 pub data RampWords {
   span: Span,
@@ -109,32 +103,43 @@ fn read_ramp(terms: [Term]) -> RampWords? {
       :keyword(:off) => ramp.says_off = true
       // "To 900 for an hour" may mean a hold, so it isn't read as a ramp of an hour.
       :keyword(:lasting | :hold | :separator) => fail term.span.unreadable(:out_of_place)
-      :quantity(quantity) => {
-        written = Written { quantity, span: term.span, depth: term.depth, index: at }
-        before = keyword_before(terms, at)
-        if before is some(:to) {
-          set_place(edit ramp.to, written)
-        } else if before is some(:from) {
-          set_once(edit ramp.from, written)
-        } else if ramp.to is some(target) and is_cone_and_temperature(target, written) {
-          fail term.span.unreadable(:cone_and_temperature)
-        } else if quantity.unit is :cone(_) {
-          fail term.span.unreadable(:out_of_place)
-        } else {
-          set_once(edit ramp.pace, written)
-        }
-      }
+      :quantity(quantity) => ramp.add_quantity(
+        Written { quantity, span: term.span, depth: term.depth, index: at },
+        keyword_before(terms, at),
+      )
     }
   }
 
-  // The temperature may also come first, as in "fire at 2232 to cone 6".
-  if ramp.pace is some(pace)
-      and ramp.to?.cone() is some(cone)
-      and pace.may_be_temperature_of(cone) {
-    fail pace.span.unreadable(:cone_and_temperature)
+  // A pace that came before the target has only now met it, as in "fire at 2232 to cone 6".
+  if ramp.pace is some(pace) { ramp.expect_not_the_target(pace) }
+  ramp
+}
+
+// A quantity is the ramp's pace unless the keyword before it makes it a place.
+fn RampWords.add_quantity(edit self, written: Written, before: Keyword?) {
+  if before is some(:to) { return set_place(edit @to, written) }
+  if before is some(:from) { return set_once(edit @from, written) }
+  @expect_not_the_target(written)
+  if written.cone() is not none { fail written.span.unreadable(:out_of_place) }
+  set_once(edit @pace, written)
+}
+
+// Refuses a quantity that may give the target over again, as a cone for a temperature or as a
+// temperature for a cone.
+fn RampWords.expect_not_the_target(self, written: Written) {
+  target = @to else return
+  may_be_the_target = match (target.quantity.unit, written.quantity.unit) {
+    // "To cone 6 at 1222", in either scale.
+    (:cone(cone), :whole_number | :decimal_number) =>
+      written.quantity.hundredths >= 100 * cone.coolest()
+    // "To cone 6 (1222C)", but not "600C to cone 6", which may say where the step begins.
+    (:cone(_), :degrees) => written.index > target.index
+    (:cone(_), _) => false
+    // "To 2232F (cone 6)".
+    else => written.cone() is not none
   }
 
-  ramp
+  if may_be_the_target { fail written.span.unreadable(:cone_and_temperature) }
 }
 
 fn read_hold(terms: [Term]) -> HoldWords? {
@@ -201,12 +206,6 @@ fn set_place(edit place: Written?, written: Written) {
   }
 
   set_once(edit place, written)
-}
-
-// "To 2232F (cone 6)", or "to cone 6 at 1222".
-fn is_cone_and_temperature(target: Written, next: Written) -> Bool {
-  cone = target.cone() else return next.cone() is not none
-  next.quantity.unit is :degrees or next.may_be_temperature_of(cone)
 }
 
 // The rest of these look past any pace word, since one may come between terms that belong together,
