@@ -21,7 +21,7 @@ export fn parse(text: [u8]) -> Schedule fails Unreadable {
   var reader = Reader { schedule: Schedule.starting_at(room_temperature) }
   for part in terms.read(text).split_where(term => term.meaning is :keyword(:separator)) {
     words = clause.read(part)
-    if words.ramp is some(ramp) { reader.add_ramp(ramp) }
+    if words.ramp is some(ramp) { reader.follow_ramp(ramp) }
     if words.hold is some(hold) { reader.add_hold(hold) }
   }
 
@@ -44,7 +44,8 @@ type Reader {
   is_off: Bool = false,
 }
 
-fn Reader.add_ramp(edit self, ramp: RampWords) {
+// A ramp's words may end the firing, or only say where it starts, and then they add no step.
+fn Reader.follow_ramp(edit self, ramp: RampWords) {
   if ends_the_firing(ramp) {
     @is_off = true
     return
@@ -53,21 +54,52 @@ fn Reader.add_ramp(edit self, ramp: RampWords) {
   if @is_off { fail ramp.span.unreadable(:after_the_end) }
   if ramp.says_off { fail ramp.span.unreadable(:out_of_place) }
   @note_scales([ramp.from, ramp.pace, ramp.to])
-  if ramp.from is some(from) {
-    @begin_at(from)
+  if ramp.from is some(from) { @begin_at(from) }
+  if not is_only_a_start(ramp) { @add_step(ramp) }
+}
 
-    // A start by itself isn't a step, even as "ramp from 20C".
-    if ramp == (RampWords { span: ramp.span, from, implies_a_pace: ramp.implies_a_pace }) { return }
-  }
+// A start by itself isn't a step, even as "ramp from 20C".
+fn is_only_a_start(ramp: RampWords) -> Bool {
+  from = ramp.from else return false
+  ramp == (RampWords { span: ramp.span, from, implies_a_pace: ramp.implies_a_pace })
+}
 
+fn Reader.add_step(edit self, ramp: RampWords) {
   target = ramp.to else fail ramp.span.unreadable(:no_target)
-  if may_be_a_cone(target.quantity, ramp) { fail target.span.unreadable(:may_be_a_cone) }
-  to = if target.cone() is some(cone) {
-    @cone_temperature(cone, ramp, target)
+  (to, pace) = if target.cone() is some(cone) {
+    @ramp_to_cone(cone, ramp, target)
   } else {
-    @temperature(target)
+    @ramp_to_temperature(ramp, target)
   }
 
+  if ramp.bound is some(bound) and not marks_a_maximum_rate(bound, pace) {
+    fail ramp.span.unreadable(:not_a_maximum)
+  }
+
+  @schedule.add_ramp(to, pace, ramp.bound is not none, target.cone())
+  @note_rate_unit(ramp, pace)
+}
+
+fn Reader.ramp_to_temperature(self, ramp: RampWords, target: Written) -> (Temperature, Pace) {
+  if may_be_a_cone(target.quantity, ramp) { fail target.span.unreadable(:may_be_a_cone) }
+  to = @temperature(target)
+  @expect_reachable(to, ramp, target)
+  (to, @pace(ramp, target))
+}
+
+// A cone's temperature depends on its rate, so here the pace is read first.
+fn Reader.ramp_to_cone(self, cone: Cone, ramp: RampWords, target: Written) -> (Temperature, Pace) {
+  if @schedule.cone_at is not none { fail target.span.unreadable(:second_cone) }
+  written = ramp.pace else fail ramp.span.unreadable(:cone_needs_a_rate)
+  :rate(rate) = @pace(ramp, target) else fail written.span.unreadable(:cone_needs_a_rate)
+  to = cone.temperature(rate.ticks_per_hour())
+    else fail written.span.unreadable(:too_slow_for_the_cone)
+  @expect_reachable(to, ramp, target)
+  (to, :rate(rate))
+}
+
+// Refuses a temperature that this ramp can't go to from where the kiln is.
+fn Reader.expect_reachable(self, to: Temperature, ramp: RampWords, target: Written) {
   if not @schedule.keeps_cone_the_peak(to, target.cone()) {
     fail target.span.unreadable(:cone_not_the_peak)
   }
@@ -78,21 +110,12 @@ fn Reader.add_ramp(edit self, ramp: RampWords) {
   if to.ticks() == now { fail target.span.unreadable(:already_there) }
   if ramp.says_heat and to.ticks() < now { fail ramp.span.unreadable(:not_heating) }
   if ramp.says_cool and to.ticks() > now { fail ramp.span.unreadable(:not_cooling) }
-  pace = @pace(ramp, target)
-  if ramp.bound is some(bound) and not marks_a_maximum_rate(bound, pace) {
-    fail ramp.span.unreadable(:not_a_maximum)
-  }
-
-  @schedule.add_ramp(to, pace, ramp.bound is not none, target.cone())
-  if ramp.pace?.quantity.unit is some(:degrees_per(unit)) { @rate_unit = unit }
-  if pace is not :rate(_) { @rate_unit = none }
 }
 
-fn Reader.cone_temperature(self, cone: Cone, ramp: RampWords, target: Written) -> Temperature {
-  if @schedule.cone_at is not none { fail target.span.unreadable(:second_cone) }
-  written = ramp.pace else fail ramp.span.unreadable(:cone_needs_a_rate)
-  :rate(rate) = @pace(ramp, target) else fail written.span.unreadable(:cone_needs_a_rate)
-  cone.temperature(rate.ticks_per_hour()) else fail written.span.unreadable(:too_slow_for_the_cone)
+// A rate's unit carries forward until a ramp has another, or has no rate.
+fn Reader.note_rate_unit(edit self, ramp: RampWords, pace: Pace) {
+  if ramp.pace?.quantity.unit is some(:degrees_per(unit)) { @rate_unit = unit }
+  if pace is not :rate(_) { @rate_unit = none }
 }
 
 // Potters' cones run from 022 to 01, and then from 1 to 14. But "cool to 10" means a cold studio.
