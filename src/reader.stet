@@ -273,36 +273,44 @@ fn is_placed_as_a_rate(ramp: RampWords, number: Written, target: Written) -> Boo
 
 // Whether a bare number may say where its step begins or how far it goes, and not how fast.
 fn Reader.may_be_degrees(self, ramp: RampWords, number: Written, target: Written) -> Bool {
-  from = @schedule.temperature().ticks()
+  from = @schedule.temperature()
+  readings = @readings(number)
+
+  // "600 to 1000"
+  if readings.any(degrees => is_about(degrees.ticks(), from.ticks())) { return true }
+
   is_like_a_range = number.span.start < target.span.start and ramp.bound is none
+  if target.cone() is some(cone) {
+    is_like_a_climb = is_like_a_range and ramp.says_heat and not ramp.says_at
+    return is_like_a_climb and readings.any(degrees => may_be_the_way_to(cone, from, degrees))
+  }
+
   is_like_a_distance = ramp.says_heat or ramp.says_cool
-  for degrees in @readings(number) {
-    // "600 to 1000"
-    if is_about(degrees.ticks(), from) { return true }
-
-    distance = degrees.hundredths * degrees.scale.ticks_per_hundredth
-    if target.cone() is some(cone) {
-      // "Up 120 to cone 6" has no rate if it's a distance, so it may be to anywhere in the cone's
-      // row.
-      degree = Scale.celsius.ticks_per_degree()
-      nearest = min(max(distance, cone.coolest() * degree - from), cone.hottest() * degree - from)
-      if ramp.says_heat and is_like_a_range and not ramp.says_at and is_about(distance, nearest) {
-        return true
-      }
-
-      continue
-    }
-
-    for to in @readings(target) {
+  for to in @readings(target) {
+    distance = (to.ticks() - from.ticks()).abs()
+    for degrees in readings {
       // "Slow cool 1000 to 800" may begin once a hotter kiln has cooled to 1000 by itself.
-      if is_like_a_range and to.ticks() < degrees.ticks() < from { return true }
+      if is_like_a_range and to.ticks() < degrees.ticks() < from.ticks() { return true }
 
       // "Drop 50 to 550"
-      if is_like_a_distance and is_about(distance, (to.ticks() - from).abs()) { return true }
+      if is_like_a_distance and is_about(as_distance(degrees), distance) { return true }
     }
   }
 
   false
+}
+
+// "Up 120 to cone 6" has no rate if it's a distance, so it may be to anywhere in the cone's row.
+fn may_be_the_way_to(cone: Cone, from: Temperature, degrees: Temperature) -> Bool {
+  (distance, degree) = (as_distance(degrees), Scale.celsius.ticks_per_degree())
+  shortest = cone.coolest() * degree - from.ticks()
+  longest = cone.hottest() * degree - from.ticks()
+  is_about(distance, min(max(distance, shortest), longest))
+}
+
+// Returns the ticks in this many degrees, with no offset.
+fn as_distance(degrees: Temperature) -> Int {
+  degrees.hundredths * degrees.scale.ticks_per_hundredth
 }
 
 // The 600 of "600 to 1800F" may be in its own step's scale, or still in that of the step before.
