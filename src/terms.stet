@@ -22,11 +22,11 @@ pub type Unit =
 // No number that can be written is more hundredths than this, even with "and a half" after it.
 const max_written = (tokens.max_number + 2) * 100
 
-// This has room for the largest number of hours, in minutes.
-pub type Hundredths = Int where 0 <= it < 1_000_000_000
+// The hundredths of any unit. This has room for the largest number of hours, in minutes.
+pub type Magnitude = Int where 0 <= it < 1_000_000_000
 
 pub data Quantity {
-  hundredths: Hundredths,
+  hundredths: Magnitude,
   unit: Unit,
   scale: Scale? = none,
   has_leading_zero: Bool = false,
@@ -275,10 +275,10 @@ fn Cursor.quantity(edit self) -> Quantity? {
   Quantity { ..number, unit, scale }
 }
 
-fn length_of_time(hundredths: Hundredths) -> Quantity { Quantity { hundredths, unit: :minutes } }
+fn length_of_time(hundredths: Magnitude) -> Quantity { Quantity { hundredths, unit: :minutes } }
 
 // Reads what may follow "2 hours": "and a half", "and 30 minutes", or the 30 of "2h30".
-fn Cursor.rest_of_hours(edit self, hours: Hundredths) -> Quantity {
+fn Cursor.rest_of_hours(edit self, hours: Magnitude) -> Quantity {
   require hours <= max_written
 
   if @skip("and a half") { return length_of_time(hours * 60 + 3000) }
