@@ -226,8 +226,9 @@ fn Cursor.meaning_and_hint(edit self) -> (Meaning, Hint?)? {
     return (:keyword(:separator), none)
   }
 
+  // Testing a phrase's start first saves splitting most of them into words.
   for (phrase, keyword, hint) in keywords {
-    if @skip(phrase) { return (:keyword(keyword), hint) }
+    if phrase.starts_with(@word()) and @skip(phrase) { return (:keyword(keyword), hint) }
   }
 
   _ = @skip_one_of(fillers)
