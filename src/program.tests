@@ -1,4 +1,6 @@
-import ./kilns { celsius_kiln, fahrenheit_kiln, plain_kiln, slow_kiln, timed_kiln }
+import ./fixtures {
+  bisque, celsius_kiln, fahrenheit_kiln, low_max_rate_kiln, min_rate_kiln, timed_kiln,
+}
 import ./reader { parse }
 
 // Writes each setting as "ramp to hold".
@@ -16,8 +18,6 @@ fn settings(text: Str, controller: Controller) -> Text {
 
   lines.join("; ")
 }
-
-const bisque = "80C an hour to 600, then four hours to 1000, hold 15"
 
 test "a schedule is rewritten in each controller's units" {
   expect settings(bisque, celsius_kiln) == "80/h 600 0; 100/h 1000 15"
@@ -148,7 +148,7 @@ test "a schedule that can just fit isn't refused, however many slots it takes" {
 
 test "a cone is set at the chart's temperature for its set rate, rounded down" {
   expect settings("150C/h to cone 6, hold 10", celsius_kiln) == "150/h 1243 10"
-  expect settings("150C/h to cone 6, hold 10", slow_kiln) == "100/h 1231 10"
+  expect settings("150C/h to cone 6, hold 10", low_max_rate_kiln) == "100/h 1231 10"
   expect settings("107.9F/h to cone 6", celsius_kiln) == "59/h 1221 0"
   expect settings("60C/h to cone 6", fahrenheit_kiln) == "108/h 2231 0"
   expect settings("9999C/h to cone 6", Controller { ..fahrenheit_kiln, max_rate: 65_535 })
@@ -167,9 +167,10 @@ test "a cone's time is that of the degrees that are keyed in, rounded up" {
 
 test "the kiln's maximum applies to a cone as it's set" {
   schedule = parse("100C/h to 1000, 150C/h to cone 6")
-  expect fit(schedule, Controller { ..slow_kiln, max_temperature: 1231 }).settings[1].to == 1231
+  expect fit(schedule, Controller { ..low_max_rate_kiln, max_temperature: 1231 }).settings[1].to
+    == 1231
   expect fit(schedule, Controller {
-    ..slow_kiln,
+    ..low_max_rate_kiln,
     max_temperature: 1230,
   }) fails :temperature_out_of_range(2)
 }
@@ -182,7 +183,7 @@ test "a kiln is refused if its cone would no longer be the peak" {
   )
 
   expect fit(parse(text), celsius_kiln).settings[step - 1].to == 1243
-  expect fit(parse(text), slow_kiln) fails :cone_not_the_peak(step)
+  expect fit(parse(text), low_max_rate_kiln) fails :cone_not_the_peak(step)
 }
 
 test "rounding a cone down may be enough for that" {
@@ -199,9 +200,11 @@ test "a kiln is refused if its top rate is too slow for the chart" {
 test "the step after a cone starts where that's set, and keeps its rate or its time" {
   (cooling, set) =
     each(("50/h to 1111", "50/h"), ("2h to 1111", "60/h"), ("at least 119 min to 1111", "60/h"))
-  expect settings("150C/h to cone 6, {cooling}", slow_kiln) == "100/h 1231 0; {set} 1111 0"
-  expect settings("150C/h to cone 6, 60/h to 1111", Controller { ..slow_kiln, ramp_unit: :minutes })
-    == "727m 1231 0; 120m 1111 0"
+  expect settings("150C/h to cone 6, {cooling}", low_max_rate_kiln) == "100/h 1231 0; {set} 1111 0"
+  expect settings("150C/h to cone 6, 60/h to 1111", Controller {
+    ..low_max_rate_kiln,
+    ramp_unit: :minutes,
+  }) == "727m 1231 0; 120m 1111 0"
 }
 
 test "a cone's slot goes at its set rate, so a lower maximum can't join it" {
@@ -215,7 +218,7 @@ test "a cone's slot goes at its set rate, so a lower maximum can't join it" {
 
 test "ramps are judged by their written rates, however a cone is slowed" {
   (one_slot, two_slots) =
-    (Controller { ..slow_kiln, slots: 1 }, Controller { ..slow_kiln, slots: 2 })
+    (Controller { ..low_max_rate_kiln, slots: 1 }, Controller { ..low_max_rate_kiln, slots: 2 })
   expect settings("max 100C/h to 600, 150 to cone 6", one_slot) == "100/h 1231 0"
   expect settings("99C/h to 600, 150 to cone 6", one_slot) fails :too_few_slots(2)
 
@@ -242,20 +245,20 @@ test "a cone's slot can take ramps that would be too long to key in without it" 
 }
 
 test "ramps after a cone can share a slot that they only fit once it's lowered" {
-  kiln = Controller { ..slow_kiln, ramp_unit: :minutes, slots: 2, max_minutes: 727 }
+  kiln = Controller { ..low_max_rate_kiln, ramp_unit: :minutes, slots: 2, max_minutes: 727 }
   expect settings("150C/h to cone 6, 10/h to 1171, 10/h to 1111", kiln)
     == "727m 1231 0; 720m 1111 0"
 }
 
 test "a ramp that would be set below the slowest rate is set at it" {
-  expect settings("10C/h to 100, 8h to 180, 21/h to 520, cool 5/h to 480", plain_kiln)
+  expect settings("10C/h to 100, 8h to 180, 21/h to 520, cool 5/h to 480", min_rate_kiln)
     == "20/h 100 0; 20/h 180 0; 21/h 520 0; 20/h 480 0"
   expect settings("15C/h to 100, 20C/h to 200", Controller { ..fahrenheit_kiln, min_rate: 30 })
     == "30/h 212 0; 36/h 392 0"
 }
 
 test "so is a combined one, whose parts are still judged as they were written" {
-  kiln = Controller { ..plain_kiln, slots: 1 }
+  kiln = Controller { ..min_rate_kiln, slots: 1 }
   expect settings("10C/h to 60, 15C/h to 120", kiln) == "20/h 120 0"
   expect settings("16C/h to 180, max 24C/h to 200", kiln) == "20/h 200 0"
   expect settings("16C/h to 36, 24C/h to 180", kiln) == "23/h 180 0"
@@ -263,14 +266,14 @@ test "so is a combined one, whose parts are still judged as they were written" {
 }
 
 test "a maximum rate is never sped up, so one that's below the slowest is refused" {
-  kiln = Controller { ..plain_kiln, slots: each(1, 2, 3) }
+  kiln = Controller { ..min_rate_kiln, slots: each(1, 2, 3) }
   slow = each("max 19.99C/h to 100", "at least 2h 1m to 100C", "max 35.99F/h to 100C")
   expect settings("21C/h to 60, {slow}, 21C/h to 200", kiln) fails :ramp_too_slow(2)
   expect settings("max 20C/h to 100", kiln) == "20/h 100 0"
 }
 
 test "a minimum time after a lowered cone may no longer allow the slowest rate" {
-  kiln = Controller { ..slow_kiln, min_rate: 20 }
+  kiln = Controller { ..low_max_rate_kiln, min_rate: 20 }
   expect settings("150C/h to cone 6, at least 93 min to 1200", kiln) == "100/h 1231 0; 20/h 1200 0"
   expect settings("150C/h to cone 6, at least 94 min to 1200", kiln) fails :ramp_too_slow(2)
 }
@@ -281,7 +284,7 @@ test "a controller that takes times ignores its slowest rate" {
 }
 
 test "a slowest rate above the top rate leaves only full speed" {
-  kiln = Controller { ..plain_kiln, max_rate: 100, min_rate: each(101, 200, 65_535) }
+  kiln = Controller { ..min_rate_kiln, max_rate: 100, min_rate: each(101, 200, 65_535) }
   expect settings("{each(50, 100, 150, 250)}C/h to 600", kiln) fails :ramp_too_slow(1)
   expect settings("Full power to 600C", kiln) == "full 600 0"
   expect settings("50C/h to 600, 150 to 900", Controller { ..kiln, min_rate: 100 })
@@ -289,10 +292,11 @@ test "a slowest rate above the top rate leaves only full speed" {
 }
 
 test "a cone is only sped up if the chart has the same temperature for that" {
-  expect settings("19.9C/h to cone 6", plain_kiln) == "20/h 1189 0"
-  expect settings("19.8C/h to cone 6", plain_kiln) fails :ramp_too_slow(1)
-  expect settings("100C/h to 600, 15C/h to cone 6", plain_kiln) fails :ramp_too_slow(2)
-  expect settings("150C/h to cone 6", Controller { ..plain_kiln, min_rate: 200 }) == "200/h 1243 0"
+  expect settings("19.9C/h to cone 6", min_rate_kiln) == "20/h 1189 0"
+  expect settings("19.8C/h to cone 6", min_rate_kiln) fails :ramp_too_slow(1)
+  expect settings("100C/h to 600, 15C/h to cone 6", min_rate_kiln) fails :ramp_too_slow(2)
+  expect settings("150C/h to cone 6", Controller { ..min_rate_kiln, min_rate: 200 })
+    == "200/h 1243 0"
 
   kiln = Controller { ..fahrenheit_kiln, min_rate: 110 }
   expect settings("60C/h to cone 6", kiln) == "110/h 2231 0"
@@ -300,19 +304,19 @@ test "a cone is only sped up if the chart has the same temperature for that" {
 }
 
 test "nor is it sped up past a maximum rate" {
-  kiln = Controller { ..plain_kiln, slots: 1 }
+  kiln = Controller { ..min_rate_kiln, slots: 1 }
   expect settings("max 19.9C/h to cone 6", kiln) fails :ramp_too_slow(1)
   expect settings("max 19.9C/h to 600, 19.9 to cone 6", kiln) fails :ramp_too_slow(1)
   expect settings("max 20C/h to 600, 19.9 to cone 6", kiln) == "20/h 1189 0"
 }
 
 test "slow ramps can share a cone's slot, at its set rate" {
-  expect settings("15C/h to 600, 22 to cone 6", Controller { ..plain_kiln, slots: 1 })
+  expect settings("15C/h to 600, 22 to cone 6", Controller { ..min_rate_kiln, slots: 1 })
     == "22/h 1190 0"
 }
 
 test "a cone is too slow like any other ramp if only full speed is left" {
-  kiln = Controller { ..plain_kiln, max_rate: each(0, 10, 100), min_rate: 200 }
+  kiln = Controller { ..min_rate_kiln, max_rate: each(0, 10, 100), min_rate: 200 }
   expect settings("{each(60, 150, 250)}C/h to cone 6", kiln) fails :ramp_too_slow(1)
   expect settings("full to 600C, 100/h to 1231, 150 to cone 6", kiln) fails :ramp_too_slow(2)
 }

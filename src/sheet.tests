@@ -1,9 +1,9 @@
 import ./controller { Controller }
-import ./kilns { celsius_kiln, fahrenheit_kiln, timed_kiln }
+import ./fixtures { bisque, celsius_kiln, fahrenheit_kiln, timed_kiln }
 import ./program { fit }
 import ./reader { parse }
 
-const glaze = "80C an hour to 600, then four hours to 1000, hold 15, cool to 900, 70/h to 800"
+const glaze = "{bisque}, cool to 900, 70/h to 800"
 
 test duration {
   0      => "0s"

@@ -1,4 +1,6 @@
-import ./kilns { celsius_kiln, fahrenheit_kiln, plain_kiln, slow_kiln, timed_kiln }
+import ./fixtures {
+  bisque, celsius_kiln, fahrenheit_kiln, low_max_rate_kiln, min_rate_kiln, timed_kiln,
+}
 import ./program { fit }
 import ./reader { parse }
 
@@ -6,8 +8,6 @@ fn differences(text: Str, controller: Controller) -> List<(Int, Int, Int, Cause)
   fit(parse(text), controller).differences
     .map(d => (Int(d.step), d.written_seconds, d.set_seconds, d.cause))
 }
-
-const bisque = "80C an hour to 600, then four hours to 1000, hold 15"
 
 test "an exact rewrite has no differences" {
   kiln = each(celsius_kiln, fahrenheit_kiln, timed_kiln)
@@ -52,7 +52,7 @@ test "rounding to seconds doesn't build up in the totals" {
 
 // Returns the causes for the steps that follow a cone, which is set at 1231C instead of 1243C.
 fn causes_after_a_cone(cooling: Str) -> List<Cause> {
-  kiln = Controller { ..slow_kiln, slots: 2 }
+  kiln = Controller { ..low_max_rate_kiln, slots: 2 }
   differences("150C/h to cone 6, {cooling}", kiln)[1..].map(difference => difference.3)
 }
 
@@ -73,10 +73,10 @@ test "a cone that's only rounded down isn't said to be lower" {
 }
 
 test "a step is sped up if its own rate is below the slowest, however slightly" {
-  expect differences("19.99C/h to 100", plain_kiln) == [(1, 14_407, 14_400, :under_min_rate)]
-  expect differences("4h 1m to 100C", plain_kiln) == [(1, 14_460, 14_400, :under_min_rate)]
-  expect differences("20C/h to 100.4", plain_kiln) == [(1, 14_472, 14_400, :rounded)]
-  expect differences("0.5C/h to 30", Controller { ..plain_kiln, min_rate: 2 })
+  expect differences("19.99C/h to 100", min_rate_kiln) == [(1, 14_407, 14_400, :under_min_rate)]
+  expect differences("4h 1m to 100C", min_rate_kiln) == [(1, 14_460, 14_400, :under_min_rate)]
+  expect differences("20C/h to 100.4", min_rate_kiln) == [(1, 14_472, 14_400, :rounded)]
+  expect differences("0.5C/h to 30", Controller { ..min_rate_kiln, min_rate: 2 })
     == [(1, 72_000, 18_000, :under_min_rate)]
 }
 
@@ -87,6 +87,6 @@ test "a controller that takes times never says so" {
 
 test "a step after a lowered cone is sped up by its rate from there" {
   (cooling, seconds) = each(("10/h to 1200", 15_480), ("2h to 1200", 7200))
-  kiln = Controller { ..slow_kiln, min_rate: 20 }
+  kiln = Controller { ..low_max_rate_kiln, min_rate: 20 }
   expect differences("150C/h to cone 6, {cooling}", kiln)[1] == (2, seconds, 5580, :under_min_rate)
 }

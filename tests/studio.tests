@@ -1,22 +1,12 @@
 // Takes members' schedules all the way to the sheets for the studio's kilns.
 
 import /src/controller { Controller }
-import /src/kilns { celsius_kiln, fahrenheit_kiln, plain_kiln, slow_kiln, timed_kiln }
+import /src/fixtures {
+  front_loader, low_max_rate_kiln, min_rate_kiln, stoneware_kiln, test_kiln, top_loader,
+}
 import /src/program { fit }
 import /src/reader { parse }
 import /src/sheet { write_sheet }
-
-const stoneware_kiln = Controller { ..celsius_kiln, max_temperature: 1320 }
-const top_loader = Controller { ..fahrenheit_kiln, max_rate: 1799 }
-const front_loader = Controller { ..timed_kiln, slots: 4, max_rate: 400 }
-
-const test_kiln = Controller {
-  ..celsius_kiln,
-  slots: 1,
-  max_temperature: 1100,
-  max_minutes: 599,
-  min_rate: 20,
-}
 
 fn sheet(text: Str, kiln: Controller = stoneware_kiln) -> Text {
   write_sheet(fit(parse(text), kiln))
@@ -113,7 +103,7 @@ test "a cone is rounded down into Fahrenheit like any peak" {
 
 test "a slow kiln lowers a cone, and the sheet says so" {
   text = "100C/h to 1000, 150C/h to cone 6, hold 10, cool 50C/h to 1100"
-  expect sheet(text, slow_kiln) == """
+  expect sheet(text, low_max_rate_kiln) == """
     Start at 20C
     1. 100C/h to 1000C, hold 0 min
     2. 100C/h to 1231C (cone 6), hold 10 min
@@ -127,7 +117,7 @@ test "a slow kiln lowers a cone, and the sheet says so" {
     """
 
   expect sheet(text, Controller {
-    ..slow_kiln,
+    ..low_max_rate_kiln,
     max_temperature: 1230,
   }) fails program.Refusal.temperature_out_of_range(2)
 }
@@ -170,7 +160,7 @@ test "the test-kiln's one slot goes at the cone's rate" {
 
 test "a slow drying ramp is sped up, and the sheet says so" {
   drying = each("10C/h to 100", "8 hours to 100C")
-  expect sheet("{drying}, hold 60, 100C/h to 600", plain_kiln) == """
+  expect sheet("{drying}, hold 60, 100C/h to 600", min_rate_kiln) == """
     Start at 20C
     1. 20C/h to 100C, hold 60 min
     2. 100C/h to 600C, hold 0 min
@@ -182,7 +172,7 @@ test "a slow drying ramp is sped up, and the sheet says so" {
 }
 
 test "so is slow cooling" {
-  expect sheet("100C/h to 520, cool 5C/h to 480", plain_kiln) == """
+  expect sheet("100C/h to 520, cool 5C/h to 480", min_rate_kiln) == """
     Start at 20C
     1. 100C/h to 520C, hold 0 min
     2. 20C/h to 480C, hold 0 min
@@ -209,7 +199,7 @@ test "a rate that rounds to the slowest is only sped up if it was below it" {
     ("20.4", 122, changed("5h 6m instead of 5h", "rounded for the controller")),
   )
 
-  expect sheet("{rate}C/h to {to}", plain_kiln)
+  expect sheet("{rate}C/h to {to}", min_rate_kiln)
     == "Start at 20C\n1. 20C/h to {to}C, hold 0 min\n{times}"
 }
 
@@ -241,13 +231,13 @@ test "steps that share a sped-up slot are still said to be combined" {
 test "a slowest rate changes nothing on the front-loader, or if it's 0 or 1" {
   expect sheet("10C/h to 100", Controller { ..front_loader, min_rate: 20 })
     == "Start at 20C\n1. 480 min to 100C, hold 0 min\n" + as_written("8h")
-  expect sheet("0.5C/h to 30", Controller { ..plain_kiln, min_rate: each(0, 1) })
+  expect sheet("0.5C/h to 30", Controller { ..min_rate_kiln, min_rate: each(0, 1) })
     == "Start at 20C\n1. 1C/h to 30C, hold 0 min\n"
       + changed("10h instead of 20h", "rounded for the controller")
 }
 
 test "a cone that's sped up isn't lowered, and isn't raised" {
-  expect sheet("100C/h to 900, 19.9C/h to cone 06", plain_kiln) == """
+  expect sheet("100C/h to 900, 19.9C/h to cone 06", min_rate_kiln) == """
     Start at 20C
     1. 100C/h to 900C, hold 0 min
     2. 20C/h to 982C (cone 06), hold 0 min

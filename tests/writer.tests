@@ -17,7 +17,7 @@ pub type Habit =
   | gives_a_distance_for_a_pace
   | gives_a_time_twice
   | leaves_out_a_space
-  | fires_to_a_cone
+  | gives_a_cone_as_a_bare_number
   | gives_a_hold_no_length
   | says_when_for_a_pace
   | gives_a_slow_cool_no_pace
@@ -146,8 +146,9 @@ fn Writer.ramp(edit self, step: Step, says_from: Bool) -> Text {
 
   from = if says_from { "from {@temperature(step.from, from_names)} " } else { "" }
   is_cooling = celsius_of(step.to) < celsius_of(step.from)
-  names_cone = not is_cooling and celsius_of(step.to) > 580.0 and @shows(:fires_to_a_cone)
-  target = if names_cone { @cone() } else { @place(step, to_names) }
+  is_a_bare_cone =
+    not is_cooling and celsius_of(step.to) > 580.0 and @shows(:gives_a_cone_as_a_bare_number)
+  target = if is_a_bare_cone { @bare_cone_number() } else { @place(step, to_names) }
   span = "{from}{@say("to |to |to reach |to get to |-> |→")}{target}"
   verb = @say(if is_cooling { "||cool |down |drop |cooling " } else { "|||heat |up |climb |ramp " })
 
@@ -208,7 +209,7 @@ fn Writer.mention_a_pace(edit self, step: Str) -> Text {
 }
 
 // Potters' cones run from 022, at about 580C, up through 01 and 1 to 14.
-fn Writer.cone(edit self) -> Text {
+fn Writer.bare_cone_number(edit self) -> Text {
   if @one_in(2) { "0{@rng.between(1, 22)}" } else { @whole_number(@rng.between(1, 14)) }
 }
 
