@@ -186,7 +186,7 @@ test "a kiln is refused if its cone would no longer be the peak" {
   expect fit(parse(text), low_max_rate_kiln) fails :cone_not_the_peak(step)
 }
 
-test "rounding a cone down may be enough for that" {
+test "rounding a cone down may be enough to stop it being the peak" {
   expect fit(parse("200F/h to 2231, 108 to cone 6"), fahrenheit_kiln) fails :cone_not_the_peak(2)
   expect settings("200F/h to 2230, 108 to cone 6", fahrenheit_kiln) == "200/h 2230 0; 108/h 2231 0"
 }
@@ -257,7 +257,7 @@ test "a ramp that would be set below the slowest rate is set at it" {
     == "30/h 212 0; 36/h 392 0"
 }
 
-test "so is a combined one, whose parts are still judged as they were written" {
+test "a combined ramp is raised to the slowest rate, but its parts are judged as written" {
   kiln = Controller { ..min_rate_kiln, slots: 1 }
   expect settings("10C/h to 60, 15C/h to 120", kiln) == "20/h 120 0"
   expect settings("16C/h to 180, max 24C/h to 200", kiln) == "20/h 200 0"
@@ -303,7 +303,7 @@ test "a cone is only sped up if the chart has the same temperature for that" {
   expect settings("59.9C/h to cone 6", kiln) fails :ramp_too_slow(1)
 }
 
-test "nor is it sped up past a maximum rate" {
+test "a cone isn't sped up past a maximum rate" {
   kiln = Controller { ..min_rate_kiln, slots: 1 }
   expect settings("max 19.9C/h to cone 6", kiln) fails :ramp_too_slow(1)
   expect settings("max 19.9C/h to 600, 19.9 to cone 6", kiln) fails :ramp_too_slow(1)

@@ -144,7 +144,7 @@ test "a bare number that may not be a rate is refused" {
   expect refusal("80C an hour to 600, 4 hours to 900, 2 to 1000") == (:no_unit, "2")
 }
 
-test "nor is a start or a distance read as a rate for being rounded, or in the other scale" {
+test "a start or a distance isn't read as a rate for being rounded, or in the other scale" {
   expect refusal("80C/h to 600, 600 to 1800F") == (:no_unit, "600")
   expect refusal("80C/h to 600, 601 to 1000") == (:no_unit, "601")
   expect refusal("108F/h to 1000, 538C to 1000C") == (:no_unit, "538C")
@@ -153,12 +153,12 @@ test "nor is a start or a distance read as a rate for being rounded, or in the o
   expect refusal("100F/h to 1000, drop 38C to 500C") == (:no_unit, "38C")
 }
 
-test "nor is a temperature that the kiln cools through" {
+test "a temperature that the kiln cools through isn't read as a rate" {
   expect refusal("80C/h to 1220, slow cool 1000 to 800") == (:no_unit, "1000")
   expect refusal("80C/h to 1220, at 1000C slow cool to 800") == (:no_unit, "1000C")
 }
 
-test "a bare number that's clear of those is still a rate" {
+test "a bare number that's clear of its step's start and distance is a rate" {
   expect refusal("80C/h to 50, 51 to 600") == (:no_unit, "51")
   expect refusal("80C/h to 300, 297 to 600") == (:no_unit, "297")
   expect steps("80C/h to 50, 52 to 300, 296 to 600")
@@ -198,7 +198,7 @@ test "a minimum time is a maximum rate" {
   expect steps(ramp) == "20C max 240m 600C 0"
 }
 
-test "any other bound is refused, and so is one that's cut off from its step" {
+test "a bound is refused if it doesn't mark a maximum rate, or is cut off from its step" {
   text = each("max 4 hours to 600C", "at least 80C/h to 600", "max full speed to 600C")
   expect refusal(text) == (:not_a_maximum, text)
   expect refusal("80C/h to 600, max") == (:no_target, "max")
@@ -306,7 +306,7 @@ test "a list number with no space after it isn't taken for a decimal" {
   expect refusal(text) == (:list_number, number)
 }
 
-test "any other decimal that begins a line is still a decimal" {
+test "a decimal that begins a line is a decimal unless it's in a list's sequence" {
   text = each(
     "1. 1.5 hours to 200C\n2. 2.5 hours to 600C",
     "1.5 hours to 200C, 2.5 hours to 600C",
@@ -355,12 +355,12 @@ test "a step that says rate, speed or ramp is only at full speed if it says so" 
   expect refusal("100C/h to 1000, {step}") == (:no_pace, words)
 }
 
-test "nor is it taken for the end of the firing" {
+test "a step that says rate, speed or ramp isn't taken for the end of the firing" {
   expect refusal("100C/h to 1000, drop the {each("rate", "speed", "ramp")}") == (:no_target, "drop")
   expect refusal("100C/h to 1000, ramp to room temperature").0 == :out_of_place
 }
 
-test "those words change nothing in a step that has its pace" {
+test "rate, speed and ramp change nothing in a step that has its pace" {
   (step, read) = each(
     ("drop to 60", "full 60C 0"),
     ("cool at full speed to 60", "full 60C 0"),
@@ -373,11 +373,11 @@ test "those words change nothing in a step that has its pace" {
   expect steps("100C/h to 1000, {step}") == "20C 100C/h 1000C 0; 1000C {read}"
 }
 
-test "nor do they in a heading or a start, which aren't steps" {
+test "the word ramp changes nothing in a heading or a start, which aren't steps" {
   expect steps("Ramp\nramp from 50C\n100/h to 1000") == "50C 100C/h 1000C 0"
 }
 
-test "\"and a half\" is still part of any other number" {
+test "\"and a half\" is part of its number, unless it's a half hour after a temperature" {
   expect steps("100C/h to 1000, hold 2 and a half hours") == "20C 100C/h 1000C 150"
   expect steps("100C/h to 1000, hold 2 and a half hour") == "20C 100C/h 1000C 150"
   expect steps("to 600C in 2 and a half hour") == "20C 150m 600C 0"
@@ -459,13 +459,16 @@ test "a cone can't be given a temperature too" {
   expect refusal(text) == (:cone_and_temperature, words)
 }
 
-test "nor is its temperature taken for a hold's length or a rate" {
+test "a cone's temperature isn't taken for its hold's length" {
   expect refusal("60C/h to cone 6, soak 1220") == (:no_unit, "1220")
   expect refusal("108F/h to cone 6, soak 2232 at cone 6") == (:no_unit, "2232")
-  expect refusal("108F/h to cone 6, 2232 to 1000C") == (:no_unit, "2232")
-  expect refusal("100C/h to 600, 600 to cone 6") == (:no_unit, "600")
   expect steps("100C/h to 600, to cone 6 at 1184, hold for 1243 min, hold 1184 min")
     == "20C 100C/h 600C 0; 600C 1184C/h 1243C ^6 2427"
+}
+
+test "the kiln's temperature isn't taken for a rate to or from a cone" {
+  expect refusal("108F/h to cone 6, 2232 to 1000C") == (:no_unit, "2232")
+  expect refusal("100C/h to 600, 600 to cone 6") == (:no_unit, "600")
 }
 
 test "a cone is the one peak" {
@@ -481,7 +484,7 @@ test "a cone is the one peak" {
     == "20C 60m 1221.99C 0; 1221.99C 60C/h 1222C ^6 0; 1222C full 1221.99C 0"
 }
 
-test "a cone is refused anywhere else" {
+test "a cone is refused anywhere but as a ramp's target or the place of its hold" {
   text = each(
     "from cone 6, cool to 900C",
     "cone 6\n60C/h to 900",
@@ -498,7 +501,7 @@ test "a distance to anywhere in a cone's row isn't taken for its rate" {
   expect refusal("390C/h to 1046, climb 91 to cone 1") == (:no_unit, "91")
 }
 
-test "but a number that can't be that distance is" {
+test "a number that can't be the distance to a cone is its rate" {
   ramp = each(
     "up 150 to cone 6",
     "up 80 to cone 6",
@@ -538,7 +541,7 @@ test "a full soak doesn't turn on full power" {
   expect refusal("{text} with a full 30 minute soak") == (:may_be_about_the_hold, "full")
 }
 
-test "nor does a bound on a soak make its ramp a maximum" {
+test "a bound on a soak doesn't make its ramp a maximum" {
   (text, bound) = each(
     ("8 hours to 100C with at least a 20 minute soak", "at least"),
     ("10C/h to 100 with a max 20 minute soak", "max"),
@@ -578,7 +581,7 @@ test "a time of day isn't taken for a temperature, a rate or a length of time" {
   expect refusal(text) == (:time_of_day, number)
 }
 
-test "no other number is known for a time of day" {
+test "only four digits that begin with 0 are taken for a time of day" {
   expect steps("100C/h to 00600, hold 030, at 1400 heat to 1000, 01:30 to 0.25")
     == "20C 100C/h 600C 30; 600C 1400C/h 1000C 0; 1000C 90m 0.25C 0"
 }

@@ -80,7 +80,7 @@ test "a step is sped up if its own rate is below the slowest, however slightly" 
     == [(1, 72_000, 18_000, :under_min_rate)]
 }
 
-test "a controller that takes times never says so" {
+test "a controller that takes times never says that a step was sped up" {
   expect differences("7C/h to 100", Controller { ..timed_kiln, min_rate: 20 })
     == [(1, 41_143, 41_160, :rounded)]
 }

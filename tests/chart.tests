@@ -67,11 +67,11 @@ pub fn ends(number: Str) -> (F64, F64) {
   (readings[0], readings[readings.size - 1])
 }
 
-test "the library has the same cones, in order" {
+test "the library has the chart's cones, in order" {
   expect Cone.all.map(cone => copy cone.number()) == numbers()
 }
 
-test "it reads the chart the same way at every half degree an hour, in either scale" {
+test "the library reads the chart rightly at every half degree an hour, in either scale" {
   (cone, scale) = (each(Cone.all), each(Scale.all))
   for halves in 1..600 {
     found = cone.temperature(Rate { hundredths_per_hour: 50 * halves, scale }.ticks_per_hour())

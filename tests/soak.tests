@@ -60,7 +60,7 @@ test "a word for how long a soak is never goes to its ramp" {
   }
 }
 
-test "nor do any others that describe it" {
+test "no word that describes a soak goes to its ramp" {
   for first in amounts + manners + [""] {
     for second in amounts + manners {
       check_soak("with a {first} {second} 30 minute soak")
@@ -71,7 +71,7 @@ test "nor do any others that describe it" {
   }
 }
 
-test "nor does a soak's length, however \"with\" brings it in" {
+test "a soak's length never goes to its ramp, however \"with\" brings it in" {
   for lead in amounts
       + manners
       + ["", "a", "over", "a minimum of", "a slow heat", "no faster than"] {

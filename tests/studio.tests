@@ -101,7 +101,7 @@ test "a cone is rounded down into Fahrenheit like any peak" {
     """
 }
 
-test "a slow kiln lowers a cone, and the sheet says so" {
+test "a low top rate lowers a cone, and the sheet says so" {
   text = "100C/h to 1000, 150C/h to cone 6, hold 10, cool 50C/h to 1100"
   expect sheet(text, low_max_rate_kiln) == """
     Start at 20C
@@ -122,7 +122,7 @@ test "a slow kiln lowers a cone, and the sheet says so" {
   }) fails program.Refusal.temperature_out_of_range(2)
 }
 
-test "so may rounding its rate, even if that's keyed in as a time" {
+test "rounding a cone's rate may lower it, even if that's keyed in as a time" {
   expect sheet("100C/h to 600, 100F/h to cone 6", front_loader) == """
     Start at 20C
     1. 348 min to 600C, hold 0 min
@@ -171,7 +171,7 @@ test "a slow drying ramp is sped up, and the sheet says so" {
     """
 }
 
-test "so is slow cooling" {
+test "slow cooling is sped up, and the sheet says so" {
   expect sheet("100C/h to 520, cool 5C/h to 480", min_rate_kiln) == """
     Start at 20C
     1. 100C/h to 520C, hold 0 min

@@ -23,7 +23,7 @@ test "a likely firing is read as it was meant" (seed: u32) {
   }
 }
 
-test "so is one that fires to a cone" (seed: u32) {
+test "a firing to a cone is read as it was meant" (seed: u32) {
   var rng = random.new(seed)
   for _ in 0..20 {
     plan = random_cone_plan(edit rng)
@@ -33,7 +33,7 @@ test "so is one that fires to a cone" (seed: u32) {
 
 data Wish { to: Temperature, pace: Pace, is_maximum: Bool, hold_minutes: Minutes }
 
-test "so is one with any numbers that a step can have" (
+test "a firing with any numbers that a step can have is read as it was meant" (
   start: Temperature,
   wishes: List<Wish>,
   seed: u64,
