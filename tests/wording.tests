@@ -69,34 +69,53 @@ test "a wording that isn't promised is read as it was meant, or refused" (seed: 
 
 type Degrees = Int where 21 <= it <= 9999
 
-test "a time after a temperature is read the same whether or not that names its scale" (
-  degrees: Degrees,
-) {
-  ramp = each(
+// Each of these ends with a temperature that names no scale.
+fn ramps_to(degrees: Degrees) -> List<Text> {
+  [
     "100/h to {degrees}",
     "2h to reach {degrees.with_commas()}",
     "full → the {degrees}",
     "1h to ninety-five",
     "ramp to {degrees} in 2h from 20",
-  )
+  ]
+}
 
+const half_hours: List<Text> = [
+  "half hour", "half-hour", "half an hour", "30 minute", "0.5 hour", "0:30",
+]
+
+// Returns the steps, which have to be the same whether or not the ramp's end names its scale.
+fn steps_with_or_without_scale(ramp: Str, rest: Str) -> List<Step> {
+  steps = parse("from 20C, {ramp}{rest}").steps
+  expect steps == parse("from 20C, {ramp} C{rest}").steps
+  steps
+}
+
+test "a soak's time after a temperature is read the same whether or not that names its scale" (
+  degrees: Degrees,
+) {
+  (ramp, time) = (each(ramps_to(degrees)), each(half_hours))
   joint = each(" and a ", " and ", ", with a ", ", then a ", " and the ")
-  time = each("half hour", "half-hour", "half an hour", "30 minute", "0.5 hour", "0:30")
-  (before, after) = each(("", " soak"), ("", " to 15"), ("(", " hold)"))
-  texts = ["", " C"].map(scale => "from 20C, {ramp}{scale}{before}{joint}{time}{after}")
-  if joint == ", with a " and after == " to 15" {
-    for text in texts {
-      expect parse(text) fails Unreadable { problem: :unnamed_time, .. }
-    }
+  soak = each("{joint}{time} soak", "({joint}{time} hold)")
+  expect steps_with_or_without_scale(ramp, soak).last()?.hold_minutes == 30
+}
 
-    return
+test "a ramp's time after a temperature is read the same whether or not that names its scale" (
+  degrees: Degrees,
+) {
+  (ramp, time) = (each(ramps_to(degrees)), each(half_hours))
+  joint = each(" and a ", " and ", ", then a ", " and the ")
+  expect steps_with_or_without_scale(ramp, "{joint}{time} to 15").last()?.pace == :minutes(30)
+}
+
+test "a ramp's time that only \"with\" brings in is refused after any temperature" (
+  degrees: Degrees,
+) {
+  (ramp, scale, time) = (each(ramps_to(degrees)), each("", " C"), each(half_hours))
+  expect parse("from 20C, {ramp}{scale}, with a {time} to 15") fails Unreadable {
+    problem: :unnamed_time,
+    ..,
   }
-
-  unnamed = parse(texts[0])
-  expect unnamed.steps == parse(texts[1]).steps
-
-  last = unnamed.steps[unnamed.steps.size - 1]
-  expect last.hold_minutes == 30 or last.pace == :minutes(30)
 }
 
 test "a number that could be a cone's temperature is only its rate if it has a unit of time" (
