@@ -1,9 +1,11 @@
 # firing
 
-A library for C that reads potters' written firing schedules, and rewrites them as numbered settings for a kiln's controller. It converts the units, combines similar ramps if there are too few slots, and reports every step whose time changes. A schedule that can't be read, or can't fit, is refused with the reason.
+Members of a pottery studio share firing schedules in their own words, such as "80C an hour to 600, then four hours to 1000, hold 15". But each kiln's controller has its own units, and only so many slots, each of which takes a ramp, a temperature and a hold.
+
+This library, which a C program calls, reads such a schedule and rewrites it as a sheet of numbered settings for one controller. It converts the units, combines similar ramps if there are too few slots, and reports every step whose time changes. A schedule that can't be read, or can't fit, is refused with the reason. A few wordings are [known to be misread](#known-misreadings).
 
 ## Try it
-hosts/c/booking.c is a small caller, with the profiles of three kilns. Its `test-kiln` has only one slot, and takes no rate below 20C an hour.
+You need `stet` and a C compiler. These commands, run from this folder, build the library and a small caller, hosts/c/booking.c. They then fit a schedule to the `test-kiln`, which has only one slot.
 ```sh
 stet release firing.stet --lib c -o out
 cc -O2 -iquote out hosts/c/booking.c out/libfiring.a -o out/booking
@@ -17,8 +19,10 @@ Step 1's ramp takes 6h 40m instead of 7h 15m: combined with another step.
 Step 2's ramp takes 4h 35m 52s instead of 4h: combined with another step.
 The firing takes 11h 30m 52s instead of 11h 30m.
 ```
+The caller also knows a `top-loader`, which takes rates in Fahrenheit, and a `front-loader`, which takes each ramp as a time.
 
-## Call it
+## Call it from C
+There are three calls. `firing_parse` reads the text, `firing_fit` fits it to a controller, and `firing_write_sheet` writes the result out. Save this as out/example.c:
 ```c
 #include <stdio.h>
 #include <string.h>
@@ -50,7 +54,33 @@ int main(void) {
   firing_drop_Program(&program.ok);
 }
 ```
-A program's `settings` and `differences` are plain structs too. out/firing.h describes them, along with `firing_Schedule_list_steps`, `firing_convert_temperature` and `firing_convert_rate`. A step and a setting each have an optional `cone`, whose value is a constant such as `firing_Cone_cone_06` or `firing_Cone_cone_6`, and `firing_Cone_number` gives its "06" or "6". A program has a `lowered_cone` if its set rate lowered the cone's temperature. Any text and any numbers in a profile are safe to pass, but an enum's value has to be one of its constants. Pass a program or a refusal back as it came, since a field that's outside its range ends the process. Running out of memory ends the process unless the call is inside `firing_TRY`.
+```sh
+cc -O2 out/example.c out/libfiring.a -o out/example && out/example
+```
+```text
+Start at 68F
+1. 144F/h to 1112F, hold 0 min
+2. 180F/h to 1832F, hold 15 min
+
+The firing takes 11h 30m, as written.
+```
+
+### Describing a controller
+A `firing_Controller` is a kiln's profile, and its degrees are whole ones of its own scale. A ramp that's faster than `max_rate`, the top rate, is slowed to it and reported. Every controller is taken to have a full-speed setting as well, which the top rate doesn't limit. Two ramps are similar if the faster exceeds the slower by no more than `similar_percent`. You can leave out `min_rate`, which [has its own section](#a-slowest-rate).
+
+### Reading the results
+You don't have to use the sheet, and out/firing.h describes all of the following.
+- A program's `settings` and `differences` are lists of plain structs.
+- `firing_Schedule_list_steps` gives the steps as they were read.
+- A step and a setting each have an optional [`cone`](#firing-to-a-cone), such as `firing_Cone_cone_06`, and `firing_Cone_number` gives its "06". A program has a `lowered_cone` if the controller's rate lowered the cone's temperature.
+- If a text can't be read, `firing_Unreadable_message` says why, and the failure's `span` says which bytes are at fault. If a schedule doesn't fit, `firing_Refusal_message` says why.
+- `firing_convert_temperature` and `firing_convert_rate` convert hundredths of a degree between the scales.
+
+### What the caller has to do
+- Free each schedule, program and `firing_Text` with its `firing_drop_` function.
+- Give an enum only one of its own constants. Any text, and any numbers in a profile, are safe to pass.
+- Pass a program or a refusal back as it came, since a field that's outside its range ends the process.
+- Limit the size of what members can paste, since the library doesn't. Reading takes up to about 140 bytes of memory for each byte of text. Running out of memory ends the process, unless the call is inside `firing_TRY`.
 
 ## Writing a schedule
 A step is a ramp and any hold after it. Put a comma, a full stop, a new line, "then" or "and" between steps. Lines may be numbered.
@@ -67,7 +97,7 @@ A step is a ramp and any hold after it. Put a comma, a full stop, a new line, "t
 | The start, if it isn't 20C | `from 70F` |
 | The end, if you like | `off`, `cool naturally` |
 
-The scale and the temperature carry forward, and so does a rate's unit, as in `80C an hour to 600, 150 to 1000`. A time with a colon is always hours and minutes, so `hold 15:00` is 15 hours. NOTES.md has the finer rules.
+A schedule has to name its scale, since 1800F read as Celsius would melt the kiln. The scale and the temperature then carry forward, and so does a rate's unit, as in `80C an hour to 600, 150 to 1000`. A time with a colon is always hours and minutes, so `hold 15:00` is 15 hours. NOTES.md has the finer rules.
 
 Where the text can't settle what was meant, a simple rule does, and each has its limit:
 - **List numbers in sequence are never decimals.** Of the lines that begin with digits and a full stop, if one's number is one more than that of the last, both are list numbers, though 0 never is. A list number with a digit straight after its stop is refused. So `1.4 hours to 600C` above `2.3 hours to 1000C` is refused even if decimals were meant: write `1. 4 hours`, or a time like `1:24`. Any other is a decimal, so `1.4 hours to 600C` is 84 minutes if it's alone, on the same line as the next step, or in a list that skips 2.
@@ -97,28 +127,14 @@ These wordings aren't refused, and give a sheet that may not be what the member 
 | `1.30 hrs`, for an hour and a half | It's a decimal, which is 78 minutes. | Use a colon, as in `1:30`. |
 | `cool to 900C 2 hours and 15 minute hold` | The kiln cools at full speed, and holds for 135 minutes. | Put a comma before the hold, as in `cool to 900C in 2 hours, hold 15`. |
 
-## A slowest rate
-A profile's `min_rate` is the slowest rate that its controller takes, in whole degrees an hour of its own scale. A ramp that would be set below it is set at it, whether it heats or cools, was written as a rate or a time, or is combined. This is `10C/h to 100` on the `test-kiln`:
-```text
-Start at 20C
-1. 20C/h to 100C, hold 0 min
-
-Step 1's ramp takes 4h instead of 8h: sped up to the controller's slowest rate.
-The firing takes 4h instead of 8h.
-```
-That cause is `firing_Cause_under_min_rate`. A step that shares a slot is still "combined with another step".
-
-A `min_rate` that's left out, 0 or 1 changes nothing, and a controller that takes times ignores it. Otherwise these are refused as too slow:
-- A maximum rate that's below it, such as `max 10C/h to 100` or `at least 8 hours to 100C`, since that's never sped up.
-- A cone that the chart would put hotter at the slowest rate than at its written one, such as `15C/h to cone 06`.
-- Every ramp but full speed, if it's above `max_rate`.
-
 ## Firing to a cone
-A leading zero matters: cone 06 is far cooler than cone 6. A cone names no scale, and leaves the carried one as it was. Its step needs a rate that's in the chart, and can't be given a temperature too, even in its hold. So a plain number that's as high as the cone's row, as in `fire at 2232 to cone 6`, is refused unless it's given a unit of time. The cone is the peak, so there can only be one, and every other temperature has to be below it, including the start.
+A pyrometric cone is a small piece of clay that slumps once a firing has had enough heat, so potters often name a cone in place of a peak temperature. The slower the kiln climbs, the lower the temperature at which the cone falls, so the library looks that up in the chart below.
+
+A leading zero matters: cone 06 is far cooler than cone 6. A cone names no scale, and leaves the carried one as it was. Its step needs a rate that's in the chart, and can't be given a temperature too, even in its hold. So a plain number before or after the cone that's at least the lowest in the cone's row of the chart, as in `fire at 2232 to cone 6`, is refused unless it's given a unit of time. The cone is the peak, so there can only be one, and every other temperature has to be below it, including the start.
 
 **Its temperature** is read from the chart at its step's rate. Between columns that goes in a straight line, and is rounded down to a whole degree Celsius. Above 150C an hour it's the last column. The written times use this temperature.
 
-**On a controller,** its set rate is the written one, raised to any slowest rate, cut to the top rate and rounded down to a whole degree an hour. The chart is read again at that rate, and rounded down into the controller's scale. The hold is there, the kiln's maximum applies there, and the next step starts from there with its written rate or time. A controller that takes times gets the time at the set rate, rounded up to a whole minute. The kiln is refused if the set rate is below the chart, if it would make the cone hotter than written, or if the cone is no longer above every other temperature.
+**On a controller,** the cone's ramp goes at a *set rate*. That's the written rate, raised to the controller's slowest rate if it has one, cut to its top rate and rounded down to a whole degree an hour. The chart is read again at that rate, and rounded down into the controller's scale. The hold is there, the kiln's maximum applies there, and the next step starts from there with its written rate or time. A controller that takes times gets the time at the set rate, rounded up to a whole minute. The kiln is refused if the set rate is below the chart, if it would make the cone hotter than written, or if the cone is no longer above every other temperature.
 
 If slots run out, similar ramps before the cone's may share its slot. All of it then goes at the set rate, so a step whose maximum is lower can't join. A ramp that's too long to key in only joins a cone's slot when slots run out. That's a limit: such a schedule can fit a controller that takes times and has few slots, and be refused by one that has more.
 
@@ -179,7 +195,25 @@ It gives degrees Celsius, at 15, 60 and 150C an hour (27, 108 and 270F an hour).
 | 13 | 1310 | 1331 | 1348 |
 | 14 | 1351 | 1365 | 1384 |
 
+## A slowest rate
+A profile's `min_rate` is the slowest rate that its controller takes, in whole degrees an hour of its own scale. A ramp that would be set below it is set at it, whether it heats or cools, was written as a rate or a time, or is combined. The `test-kiln` takes no rate below 20C an hour, so `10C/h to 100` gives this sheet:
+```text
+Start at 20C
+1. 20C/h to 100C, hold 0 min
+
+Step 1's ramp takes 4h instead of 8h: sped up to the controller's slowest rate.
+The firing takes 4h instead of 8h.
+```
+In `differences`, that cause is `firing_Cause_under_min_rate`. A step that shares a slot is still "combined with another step".
+
+A `min_rate` that's left out, 0 or 1 changes nothing, and a controller that takes times ignores it. Otherwise a ramp is refused as too slow in three cases:
+- A maximum rate that's below it is never sped up, so the `test-kiln` refuses `max 10C/h to 100` and `at least 8 hours to 100C`.
+- A cone is refused if the chart would put it hotter at the slowest rate than at its written one, as for `15C/h to cone 06`. It's sped up if the chart's temperature stays the same, as for `19.9C/h to cone 06`.
+- If the slowest rate is above `max_rate`, every ramp but full speed is refused, even a cone's.
+
 ## What's proved
+Stet's prover checks these statements for every input.
+
 Temperatures and rates convert to the nearest hundredth of a degree, and rates take no offset.
 
 The rules below begin at the steps that were read, and end at the program's structs. So "written" means "as the library read it": reading the text and writing the sheet are only tested, and some wordings are known to be misread. The proofs also take the chart's numbers on trust.
@@ -195,26 +229,37 @@ Whenever `firing_fit` gives a program:
 - **Only similar ramps are combined,** and only if there are more steps than slots. Those in one slot are all within `similar_percent` of each other. The slot goes no faster than the fastest of them, apart from rounding, unless it's at the controller's slowest rate. That it isn't set too slow is only tested.
 - **Every timing difference is listed.** `differences` has just the steps whose ramps will take a different number of seconds, once each and in order, with both times and the cause.
 
-For a cone:
+These hold for a cone:
 - A schedule has at most one. As written, it's at the chart's temperature for its rate, and is above every other temperature.
 - It's set at the chart's temperature for its set rate, rounded down, which is never hotter than the written rate would give.
 - It's still the peak as it's set. It's above every other written temperature, and no setting is above it.
 - Its slot ends at the cone, and is the only one that names a cone. All of that slot goes at the set rate, or takes the time at that rate rounded up.
 - `lowered_cone` is there just when the set rate lowered the cone, and gives both temperatures and that rate.
 
-For a refusal:
+These hold for a refusal:
 - A step that's refused for its temperature or its hold really is past that limit. A cone that's refused as too slow for the chart, or as no longer the peak, really is.
 - If there's a slot for each step, a schedule that's within the controller's limits is accepted. A ramp that's below the slowest rate is within them, unless it's a maximum or only full speed is left. A cone has to be one that can be set, as "Firing to a cone" says. If ramps are keyed in as times, this asks for two degrees to spare in each ramp, since its ends are rounded.
 - If there are more steps than slots, nothing proves that a refusal for too few slots or a slow ramp was needed, or that the number of slots it asks for is the fewest. Those are only tested.
 
-Every call ends, and no text or profile can make an index, sum or division stop the calling program. One thing is checked on every call to `firing_fit` instead: that the firing lasts less than 290 million years. A bad enum, an altered struct or running out of memory can still end the process, as "Call it" says. No proof bounds time or memory, so cap the size of what members can paste.
+Every call ends, and no text or profile can make an index, sum or division stop the calling program. One thing is checked on every call to `firing_fit` instead: that the firing lasts less than 290 million years. A bad enum, an altered struct or running out of memory can still end the process, as "What the caller has to do" says. No proof bounds time or memory.
 
 ## What's only tested
-- Reading the text, including all of the rules under "Writing a schedule", and that cone 06 is never taken for cone 6, a cone for a temperature, or a cone's temperature for its rate. Drawn firings are written in many wordings and have to be read back exactly. Those written in ways that aren't promised above, such as with a cone's bare number, both scales or a list with no spaces, have to be read as they were meant or refused. A step whose soak is described has to be refused or keep its own pace, and a time of day has to be refused in place of any number. Jumbled ones have to be refused, or keep each number and "max" in its step. A wording that we didn't think of could still be misread.
-- What happens when there are more steps than slots: that the schedule is refused only if no way of combining its ramps fits, which ramps are combined, and that they then take as long as they did. Drawn schedules of up to 30 steps are compared with a plain model that weighs every way, on controllers with each number of slots up to 20, whose other limits are often within one of what's needed. Past that, only one pattern of schedule is tried, on up to 65,535 slots. Those that fire to a cone are drawn with up to 16 steps, and those for a controller with a slowest rate with up to 13.
-- That a slowest rate of 0 or 1, or any on a controller that takes times, changes nothing. The same model checks that.
-- That the library's chart has the numbers that its owner gave. Nothing checks those against real cones.
-- That a temperature goes to the nearer degree, and just where a timed ramp becomes too long. The same model checks those.
-- The totals, which the model checks too, and the sheet. Each drawn program's sheet is read back, and has to give the same program.
-- That a refusal's span is inside the text, and that pastes of a megabyte or two are read promptly.
-- The C callers, which test/hosts.sh builds and runs.
+- **Reading the text is only tested.** That includes all of the rules under "Writing a schedule", and that cone 06 is never taken for cone 6, a cone for a temperature, or a cone's temperature for its rate. A wording that we didn't think of could still be misread.
+  - Random firings are written in many wordings, and have to be read back exactly.
+  - Wordings that aren't promised above, such as a cone's bare number, both scales or a list with no spaces, have to be read as they were meant or refused.
+  - A step whose soak is described has to be refused or keep its own pace, and a time of day has to be refused in place of any number.
+  - Jumbled schedules have to be refused, or keep each number and "max" in its step.
+- **The choice of ramps to combine is only tested.** When there are more steps than slots, a slow, plain model weighs every way of combining them. The library has to agree with it on whether the schedule fits, which ramps are combined, and how long they then take.
+  - The random schedules have up to 30 steps, or 16 with a cone, or 13 for a controller with a slowest rate. Their controllers have each number of slots up to 20, and limits that are often within one of what's needed.
+  - Past that, only one pattern of schedule is tried, on up to 65,535 slots.
+- **The same model checks some finer points.** A temperature has to go to the nearer degree, a timed ramp has to become too long at just the right minute, and the totals have to be right. A slowest rate of 0 or 1, or any on a controller that takes times, has to change nothing.
+- **Writing the sheet is only tested.** Each random program's sheet is read back, and has to give the same program.
+- **The chart is only compared with the numbers that its owner gave.** Nothing checks those against real cones.
+- **The C callers are only tested,** by test/hosts.sh, which also checks that pastes of a megabyte or two are read promptly. Other tests check that a refusal's span is inside the text.
+
+## Changing it
+Run `stet prove --thorough` for the proofs, and `stet test --thorough --scripts` for the tests. NOTES.md has the rules that must always hold.
+
+- **Reading** goes from src/tokens.stet through src/terms.stet and src/clause.stet to src/reader.stet.
+- **Fitting** begins at `fit` in src/program.stet, whose claims are what's proved. They're stated in the terms of src/rules.stet.
+- **Tests** of one module are beside it, and share src/fixtures.tests. The tests in tests/ go through the whole library, and tests/model.tests is the slow model. Keep that and src/rules.stet apart from the code that they check.
