@@ -159,6 +159,9 @@ fn use_spare_slots(edit joins: List<Bool>, written: [Step], fired: [Step], dial:
   for at in 1..joins.size {
     invariant (run.pacing is none) == (written[at - 1].pace is :full_speed)
 
+    // Without this, proving the index below takes a long search.
+    invariant every join in joined { join.at < joins.size }
+
     // The start of a cone's run may be too slow to have a slot of its own.
     if joins[at] and dial.ramp(run) is not none {
       joined.push(Join { at, spread: Band.of(written[at - 1]).including(written[at]).spread() })
